@@ -1,0 +1,120 @@
+// Cables, and the division of their curves into straight pieces.
+
+import shading { Rgb }
+import ./camera { Camera, Vec3, is_in_range, max_length }
+import ./coverage { ribbon_width }
+
+// How far a piece may stray from the curve, in pixels. It's also the most that a cable can jump
+// when it's divided differently in the next frame.
+const tolerance = 1.0 / 16.0
+
+// The longest that a piece may be, as a share of its depth. This keeps its width on screen nearly
+// even, so that its bounds are tight, and keeps its ends close enough to work with in F32.
+const max_relative_length = 0.5
+
+// Half a pixel's diagonal, rounded up.
+const pixel_radius = 0.71
+
+// A cable hangs in a parabola, whose middle is `sag` below the middle of the line between its
+// ends. A negative sag makes an arch. `color` is in linear light.
+pub data Cable { start: Vec3, end: Vec3, sag: F64, diameter: F64, color: Rgb }
+
+pub table CableFault | message: Str {
+  ends               | "its ends must have coordinates within 1e12 of zero"
+  sag                | "its sag must be within 1e12 of zero"
+  diameter           | "its diameter must be from 0 to 1e12"
+  color              | "its color must be finite"
+}
+
+// Returns what keeps the cable from being drawn, if anything does.
+pub fn Cable.fault(self) -> CableFault? {
+  if not is_in_range(@start) or not is_in_range(@end) { return :ends }
+  if not (@sag.abs() <= max_length) { return :sag }
+  if not (0.0 <= @diameter <= max_length) { return :diameter }
+  if not is_finite_color(@color) { return :color }
+  none
+}
+
+pub fn is_finite_color(color: Rgb) -> Bool {
+  color.r.is_finite() and color.g.is_finite() and color.b.is_finite()
+}
+
+// A straight piece of a cable, in the camera's space.
+pub data Piece { start: Vec3, end: Vec3, radius: F64 }
+
+// Part of a parabola in the camera's space, as a quadratic Bézier curve. It lies inside the
+// triangle of its three points.
+data Arc { start: Vec3, control: Vec3, end: Vec3, radius: F64 }
+
+// Divides a cable that has no fault into pieces, in order from its start, and leaves out those
+// that can't be in the picture. `down` is the unit vector that the cable sags along.
+pub fn Cable.divide(self, camera: Camera, down: Vec3) -> List<Piece> {
+  start = camera.point_to_view(@start)
+  end = camera.point_to_view(@end)
+  control = (start + end) * 0.5 + camera.direction_to_view(down) * (2.0 * @sag)
+  var pieces = List<Piece>()
+  Arc { start, control, end, radius: @diameter / 2.0 }.divide(camera, edit pieces)
+  pieces
+}
+
+// Returns the depth that a cable's size on screen is measured at. The axis of a tube that brushes
+// the eye can have a depth of zero or less, where a pixel would have no size.
+pub fn measured_depth(depth: F64, radius: F64, camera: Camera) -> F64 {
+  max(depth, max(camera.near, radius))
+}
+
+// Returns how far a cable's axis can be from the ray of a pixel that the cable touches, where the
+// axis is no deeper than `depth`.
+pub fn reach(radius: F64, depth: F64, camera: Camera) -> F64 {
+  pixel = measured_depth(depth, radius, camera) / camera.focal_length
+  max(radius, F64(ribbon_width) / 2.0 * pixel) + pixel_radius * pixel
+}
+
+fn Arc.divide(self, camera: Camera, edit pieces: List<Piece>) {
+  // Each level halves the length, and 70 of them take the longest cable below the least `near`.
+  max_depth 80
+
+  if @is_out_of_view(camera) { return }
+  if @is_straight_enough(camera) {
+    pieces.push(Piece { start: @start, end: @end, radius: @radius })
+    return
+  }
+
+  // Both halves get the very same middle point, so there's no gap between them.
+  first = (@start + @control) * 0.5
+  second = (@control + @end) * 0.5
+  middle = (first + second) * 0.5
+  Arc { ..self, control: first, end: middle }.divide(camera, edit pieces)
+  Arc { ..self, start: middle, control: second }.divide(camera, edit pieces)
+}
+
+fn Arc.is_out_of_view(self, camera: Camera) -> Bool {
+  deepest = @most(point => point.z)
+  if deepest + @radius < camera.near { return true }
+
+  margin = reach(@radius, deepest, camera)
+  (slope_x, slope_y) = edge_slopes(camera)
+  @most(point => point.z * slope_x - point.x) < -margin * (1.0 + slope_x)
+    or @most(point => point.z * slope_x + point.x) < -margin * (1.0 + slope_x)
+    or @most(point => point.z * slope_y - point.y) < -margin * (1.0 + slope_y)
+    or @most(point => point.z * slope_y + point.y) < -margin * (1.0 + slope_y)
+}
+
+fn Arc.is_straight_enough(self, camera: Camera) -> Bool {
+  depth = measured_depth(-@most(point => -point.z), @radius, camera)
+  bow = (@control - (@start + @end) * 0.5).length() / 2.0
+
+  // Perspective magnifies most in the picture's corners.
+  (slope_x, slope_y) = edge_slopes(camera)
+  stretch = (1.0 + slope_x * slope_x + slope_y * slope_y).sqrt()
+  bow * camera.focal_length * stretch <= tolerance * depth
+    and (@end - @start).length() <= max_relative_length * depth
+}
+
+// Returns the largest value that a linear function has on the arc's triangle.
+fn Arc.most(self, f: fn(Vec3) -> F64) -> F64 { max(f(@start), max(f(@control), f(@end))) }
+
+// Returns x / z at the picture's right edge, and y / z at its bottom.
+fn edge_slopes(camera: Camera) -> (F64, F64) {
+  (F64(camera.width) / 2.0 / camera.focal_length, F64(camera.height) / 2.0 / camera.focal_length)
+}

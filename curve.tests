@@ -1,0 +1,75 @@
+import shading { white }
+import vectors { vec3 }
+
+const down: Vec3 = vec3(0.0, -1.0, 0.0)
+
+fn camera_at(distance: F64) -> Camera {
+  Camera(vec3(0.0, 0.0, distance), vec3(0.0, 0.0, 0.0), 800, 600) catch _ { panic("it's valid") }
+}
+
+fn span(sag: F64) -> Cable {
+  Cable {
+    start: vec3(-20.0, 5.0, 8.0),
+    end: vec3(20.0, 9.0, -8.0),
+    sag,
+    diameter: 0.1,
+    color: white,
+  }
+}
+
+// Returns how far a point in the camera's space appears to be from a piece, in pixels.
+fn pixels_between(point: Vec3, piece: Piece, camera: Camera) -> F64 {
+  from_start = point.xy() / point.z - piece.start.xy() / piece.start.z
+  along = piece.end.xy() / piece.end.z - piece.start.xy() / piece.start.z
+  share = (from_start.dot(along) / along.dot(along)).clamp(0.0, 1.0)
+  (from_start - along * share).length() * camera.focal_length
+}
+
+test "the pieces run from end to end, each starting where the last one stopped" (sag: i8) {
+  camera = camera_at(400.0)
+  cable = span(F64(sag))
+  var reached = camera.point_to_view(cable.start)
+  for piece in cable.divide(camera, down) {
+    expect piece.start == reached
+    reached = piece.end
+  }
+
+  expect reached == camera.point_to_view(cable.end)
+}
+
+test "every point of the parabola is within a sixteenth of a pixel of a piece" {
+  camera = camera_at(each(60.0, 300.0, 5000.0))
+  cable = span(each(0.0, 0.3, 12.0, -6.0))
+  pieces = cable.divide(camera, down)
+  for step in 0..=100 {
+    t = F64(step) / 100.0
+    point = cable.start.mix(cable.end, t) + down * (4.0 * cable.sag * t * (1.0 - t))
+    seen = camera.point_to_view(point)
+    expect pieces.any(piece => pixels_between(seen, piece, camera) <= 1.0 / 16.0)
+  }
+}
+
+test "a cable that's smaller on screen has fewer pieces" {
+  counts = [60.0, 1000.0, 500_000.0].map(far => span(12.0).divide(camera_at(far), down).size)
+  expect counts == [64, 16, 1]
+}
+
+test "a cable that's out of the picture has no pieces" {
+  shift = vec3(each(-500.0, 0.0, 500.0), each(-500.0, 0.0, 500.0), each(0.0, 200.0))
+  cable = Cable { ..span(5.0), start: span(5.0).start + shift, end: span(5.0).end + shift }
+  expect cable.divide(camera_at(100.0), down).is_empty() == (shift.length() > 0.0)
+}
+
+test "the longest cable, through the eye, has few pieces" {
+  camera = Camera(vec3(0.0, 0.0, 0.0), vec3(0.0, 0.0, -1.0), 800, 600, near: 1e-6)
+  far = vec3(0.0, 0.0, 1e12)
+  cable = Cable { start: far, end: -far, sag: each(0.0, 1e-3), diameter: 1e-9, color: white }
+  expect 1 <= cable.divide(camera, down).size <= 250
+}
+
+expect span(each(-1e12, 0.0, 1e12)).fault() is none
+expect span(each(2e12, F64.nan())).fault() == :sag
+expect Cable { ..span(1.0), start: down * F64.infinity() }.fault() == :ends
+expect Cable { ..span(1.0), end: down * 2e12 }.fault() == :ends
+expect Cable { ..span(1.0), diameter: each(-0.1, 2e12, F64.nan()) }.fault() == :diameter
+expect Cable { ..span(1.0), color: white * F32.nan() }.fault() == :color
