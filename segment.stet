@@ -1,0 +1,131 @@
+// What one pixel sees of one straight segment of a cable.
+//
+// A segment is a capsule: all the points within its radius of a line. Each pixel's ray is compared
+// with it in 3D, so its width and depth are right at every point, even in a corner of a wide view
+// or when it points at the eye.
+
+import vectors { vec2, vec3 }
+import ./camera { Camera }
+import ./coverage { Strip, larger, smaller }
+import ./curve { Piece, measured_depth }
+
+type Vec3 = vectors.Vec3<F32>
+
+// A ray is taken to be at least this angle from a segment, so that the two always span a plane.
+const least_angle: F32 = 1e-7
+
+// A pixel in a corner of the widest picture spans a little more than this share of what one in the
+// center does. So this only limits a tube whose axis is out of the picture, beside the eye.
+const least_span = 0.005
+
+// A piece of a cable and what a pixel needs of the camera, in the camera's space.
+pub type Segment {
+  start: Vec3,
+  axis: Vec3,  // A unit vector.
+  length: F32,
+  radius: F32,
+  across: vectors.Vec2<F32>,  // The unit vector at right angles to it in the picture.
+  pixel_across: F32,          // How much of the scene a pixel spans that way, at a depth of 1.
+  least_measured_depth: F32,
+  near: F32,
+  pixel_size: F32,  // At a depth of 1.
+  center_x: F32,
+  center_y: F32,
+}
+
+// `coverage` is the share of the pixel that the segment hides. `depth` is where the pixel's ray
+// enters the segment or, if it misses, where it passes closest.
+pub data Sample { coverage: F32, depth: F32 }
+
+// How a ray passes the endless line that a segment is part of.
+data Pass {
+  ray: Vec3,     // A unit vector.
+  closest: F32,  // How far along the line the ray comes closest.
+  gap: F32,      // How close it comes there.
+  slant: F32,    // How far the ray moves along the line for each unit that it moves across it.
+}
+
+pub fn Segment.new(piece: Piece, camera: Camera) -> Segment {
+  span = piece.end - piece.start
+  axis = span.normalize() else vec3(1.0, 0.0, 0.0)  // With no length it's a ball, so any will do.
+
+  // This is the normal of the plane through the eye and the axis. The farther that plane passes
+  // from the picture's center, the shorter the normal's xy, and the less of the scene a pixel
+  // spans.
+  normal = piece.start.cross(axis).normalize() else axis.unit_perpendicular() else panic("a unit")
+  Segment {
+    start: piece.start.to_f32(),
+    axis: axis.to_f32(),
+    across: (normal.xy().normalize() else vec2(1.0, 0.0)).to_f32(),
+    pixel_across: F32(max(normal.xy().length(), least_span) / camera.focal_length),
+    length: F32(span.length()),
+    radius: F32(piece.radius),
+    least_measured_depth: F32(measured_depth(0.0, piece.radius, camera)),
+    near: F32(camera.near),
+    pixel_size: F32(1.0 / camera.focal_length),
+    center_x: F32(camera.width - 1) / 2.0,
+    center_y: F32(camera.height - 1) / 2.0,
+  }
+}
+
+// Returns what the pixel in the given column and row sees. It only chooses between values and never
+// skips work, so that a loop over pixels can be vectorized.
+pub inline fn Segment.sample(self, column: F32, row: F32) -> Sample {
+  through = vec3((column - @center_x) * @pixel_size, (row - @center_y) * @pixel_size, 1.0)
+  pass = @pass(through * (1.0 / through.length()))
+  point = @point_at(pass.closest)
+
+  // The width is measured at this point of the cable, so it can be a tube here and a ribbon in the
+  // next pixel.
+  per_pixel = 1.0 / (larger(point.z, @least_measured_depth) * @pixel_across)
+  distance = pass.ray.cross(point).length() * per_pixel
+  coverage = Strip.of(2.0 * @radius * per_pixel).coverage(distance, @across.x, @across.y)
+
+  // Where the near plane cuts a tube, the tube is solid. Otherwise its joins would show inside it.
+  depth = @entry_distance(pass) * pass.ray.z
+  is_cut = @contains(through * @near)
+  Sample {
+    coverage: if (depth >= @near) | is_cut { coverage } else { 0.0 },
+    depth: larger(depth, @near),
+  }
+}
+
+inline fn Segment.pass(self, ray: Vec3) -> Pass {
+  crossed = ray.cross(@axis)
+  is_parallel = crossed.length_squared() < least_angle * least_angle
+  sideways = vec3(
+    if is_parallel { 0.0 } else { crossed.x },
+    if is_parallel { ray.z * least_angle } else { crossed.y },
+    if is_parallel { -ray.y * least_angle } else { crossed.z },
+  )
+
+  per_sine = 1.0 / sideways.length()
+  normal = sideways * per_sine
+  Pass {
+    ray,
+    closest: -ray.cross(@start).dot(normal) * per_sine,
+    gap: @start.dot(normal).abs(),
+    slant: ray.dot(@axis) * per_sine,
+  }
+}
+
+// Returns how far the ray goes before it enters the segment, or passes closest to it.
+inline fn Segment.entry_distance(self, pass: Pass) -> F32 {
+  // The capsule is a row of balls, and this is the center of the one that the ray meets first.
+  center = @point_at(pass.closest - half_chord(@radius, pass.gap * pass.gap) * pass.slant)
+  center.dot(pass.ray) - half_chord(@radius, pass.ray.cross(center).length_squared())
+}
+
+inline fn Segment.contains(self, point: Vec3) -> Bool {
+  (point - @point_at((point - @start).dot(@axis))).length_squared() < @radius * @radius
+}
+
+// Returns the point that's `along` the axis, or the end that it lies beyond.
+inline fn Segment.point_at(self, along: F32) -> Vec3 {
+  @start + @axis * smaller(larger(along, 0.0), @length)
+}
+
+// Returns half the length that a line has inside a circle, or 0 if it misses.
+inline fn half_chord(radius: F32, gap_squared: F32) -> F32 {
+  larger(radius * radius - gap_squared, 0.0).sqrt()
+}

@@ -1,0 +1,61 @@
+// At a depth of 100, a pixel in the middle of this camera's picture is 1 unit across. The view's
+// axis goes through the center of the pixel in column 100 and row 100.
+fn segment(start: vectors.Vec3<F64>, end: vectors.Vec3<F64>, diameter: F64) -> Segment {
+  field_of_view = (2.0 * (100.5 / 100.0).atan()).to_degrees()
+  camera = Camera(vec3(0.0, 0.0, 0.0), vec3(0.0, 0.0, -1.0), 201, 201, field_of_view, near: 1.0)
+  Segment(Piece { start, end, radius: diameter / 2.0 }, camera)
+}
+
+fn upright(x: F64, depth: F64, diameter: F64) -> Segment {
+  segment(vec3(x, -20.0, depth), vec3(x, 20.0, depth), diameter)
+}
+
+fn row_total(segment: Segment, row: Int) -> F32 {
+  var total: F32 = 0.0
+  for column in 0..201 { total += segment.sample(F32(column), F32(row)).coverage }
+  total
+}
+
+test "a thin cable is a pixel wide, and as faint as it is thin" {
+  thin = upright(0.0, 100.0, 0.25)
+  expect thin.sample(100.0, 100.0).coverage.is_near(0.25, 1e-5)
+  expect thin.sample(each(99.0, 101.0), 100.0).coverage < 1e-4
+}
+
+test "a thick cable is solid, and its depth is that of its surface" {
+  thick = upright(0.0, 100.0, 10.0)
+  expect thick.sample(each(96.0, 100.0, 104.0), 100.0).coverage == 1.0
+  expect thick.sample(100.0, 100.0).depth.is_near(95.0, 1e-5)
+  expect thick.sample(each(94.0, 106.0), 100.0).coverage == 0.0
+}
+
+test "a cable at the side of a wide view is as much wider as perspective makes it" {
+  expect row_total(upright(75.0, 100.0, 0.4), 100).is_near(0.4 * 1.25, 0.005)
+}
+
+test "one segment is a tube where it's near and a ribbon where it's far" {
+  receding = segment(vec3(0.0, -20.0, 80.0), vec3(0.0, 30.0, 120.0), 1.0)
+  expect receding.sample(100.0, 80.0).coverage == 1.0
+  expect receding.sample(101.0, 80.0).coverage > 0.05
+  expect receding.sample(100.0, 120.0).coverage < 0.9
+  expect receding.sample(101.0, 120.0).coverage < 1e-4
+  for row in 77..123 {
+    depth = 96.0 / (1.0 - 0.8 * F32(row - 100) / 100.0)
+    expect row_total(receding, row).is_near(100.0 / depth, 0.002)
+  }
+}
+
+test "a tube that points at the eye is a disc" {
+  end_on = segment(vec3(0.0, 0.0, 100.0), vec3(0.0, 0.0, 140.0), 10.0)
+  expect end_on.sample(100.0, 100.0).coverage == 1.0
+  expect end_on.sample(100.0, 100.0).depth.is_near(95.0, 1e-5)
+  var area: F32 = 0.0
+  for row in 90..=110 { area += row_total(end_on, row) }
+  expect (area - 78.7).abs() < 1.0
+}
+
+test "nothing is drawn behind the near plane, and a tube that it cuts is solid" {
+  expect upright(0.0, each(-5.0, 0.7), 0.5).sample(100.0, 100.0).coverage == 0.0
+  cut = upright(0.0, each(0.8, 1.2), 0.5).sample(100.0, 100.0)
+  expect cut.coverage == 1.0 and cut.depth == 1.0
+}
