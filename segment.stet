@@ -6,8 +6,9 @@
 
 import vectors { vec2, vec3 }
 import ./camera { Camera }
-import ./coverage { Strip, larger, smaller }
+import ./coverage { Strip, larger, ribbon_width, smaller }
 import ./curve { Piece, measured_depth }
+import ./lighting { exposure, mean_exposure }
 
 type Vec3 = vectors.Vec3<F32>
 
@@ -17,6 +18,10 @@ const least_angle: F32 = 1e-7
 // A pixel in a corner of the widest picture spans a little more than this share of what one in the
 // center does. So this only limits a tube whose axis is out of the picture, beside the eye.
 const least_span = 0.005
+
+// A tube's shading fades in from the width of a ribbon up to this many pixels. A narrower tube has
+// too few pixels to show all of it, and would glitter as its bright side moved between them.
+const fully_shaded_width: F32 = 4.0
 
 // A piece of a cable and what a pixel needs of the camera, in the camera's space.
 pub type Segment {
@@ -31,11 +36,14 @@ pub type Segment {
   pixel_size: F32,  // At a depth of 1.
   center_x: F32,
   center_y: F32,
+  to_sun: Vec3,
+  mean_exposure: F32,
 }
 
 // `coverage` is the share of the pixel that the segment hides. `depth` is where the pixel's ray
-// enters the segment or, if it misses, where it passes closest.
-pub data Sample { coverage: F32, depth: F32 }
+// enters the segment or, if it misses, where it passes closest. `exposure` is the share of the sun
+// that the segment gets there.
+pub data Sample { coverage: F32, depth: F32, exposure: F32 }
 
 // How a ray passes the endless line that a segment is part of.
 data Pass {
@@ -45,7 +53,11 @@ data Pass {
   slant: F32,    // How far the ray moves along the line for each unit that it moves across it.
 }
 
-pub fn Segment.new(piece: Piece, camera: Camera) -> Segment {
+// A point that's `distance` along a ray, and the nearest point of the axis.
+data Hit { distance: F32, center: Vec3 }
+
+// `to_sun` is a unit vector in the camera's space.
+pub fn Segment.new(piece: Piece, camera: Camera, to_sun: vectors.Vec3<F64>) -> Segment {
   span = piece.end - piece.start
   axis = span.normalize() else vec3(1.0, 0.0, 0.0)  // With no length it's a ball, so any will do.
 
@@ -65,6 +77,8 @@ pub fn Segment.new(piece: Piece, camera: Camera) -> Segment {
     pixel_size: F32(1.0 / camera.focal_length),
     center_x: F32(camera.width - 1) / 2.0,
     center_y: F32(camera.height - 1) / 2.0,
+    to_sun: to_sun.to_f32(),
+    mean_exposure: F32(mean_exposure(to_sun.dot(normal), to_sun.dot(normal.cross(axis)))),
   }
 }
 
@@ -77,16 +91,22 @@ pub inline fn Segment.sample(self, column: F32, row: F32) -> Sample {
 
   // The width is measured at this point of the cable, so it can be a tube here and a ribbon in the
   // next pixel.
-  per_pixel = 1.0 / (larger(point.z, @least_measured_depth) * @pixel_across)
+  pixel = larger(point.z, @least_measured_depth) * @pixel_across
+  per_pixel = 1.0 / pixel
+  width = 2.0 * @radius * per_pixel
   distance = pass.ray.cross(point).length() * per_pixel
-  coverage = Strip.of(2.0 * @radius * per_pixel).coverage(distance, @across.x, @across.y)
+  coverage = Strip.of(width).coverage(distance, @across.x, @across.y)
 
   // Where the near plane cuts a tube, the tube is solid. Otherwise its joins would show inside it.
-  depth = @entry_distance(pass) * pass.ray.z
+  depth = @hit(pass, @radius).distance * pass.ray.z
   is_cut = @contains(through * @near)
+
+  shaded = @tube_exposure(pass, distance, width, pixel)
+  roundness = if is_cut { 0.0 } else { roundness_at(width) }
   Sample {
     coverage: if (depth >= @near) | is_cut { coverage } else { 0.0 },
     depth: larger(depth, @near),
+    exposure: @mean_exposure + (shaded - @mean_exposure) * roundness,
   }
 }
 
@@ -109,11 +129,30 @@ inline fn Segment.pass(self, ray: Vec3) -> Pass {
   }
 }
 
-// Returns how far the ray goes before it enters the segment, or passes closest to it.
-inline fn Segment.entry_distance(self, pass: Pass) -> F32 {
+// Finds where the ray enters the segment, if it had the given radius, or else passes closest to it.
+inline fn Segment.hit(self, pass: Pass, radius: F32) -> Hit {
   // The capsule is a row of balls, and this is the center of the one that the ray meets first.
-  center = @point_at(pass.closest - half_chord(@radius, pass.gap * pass.gap) * pass.slant)
-  center.dot(pass.ray) - half_chord(@radius, pass.ray.cross(center).length_squared())
+  center = @point_at(pass.closest - half_chord(radius, pass.gap * pass.gap) * pass.slant)
+  inside = half_chord(radius, pass.ray.cross(center).length_squared())
+  Hit { distance: center.dot(pass.ray) - inside, center }
+}
+
+// Returns how much of a tube's shading shows, from 0 for a ribbon up to 1.
+inline fn roundness_at(width: F32) -> F32 {
+  ramp = (width - ribbon_width) * (1.0 / (fully_shaded_width - ribbon_width))
+  smaller(larger(ramp, 0.0), 1.0)
+}
+
+// `distance` and `width` are in pixels, and `pixel` is the size of one in the scene.
+inline fn Segment.tube_exposure(self, pass: Pass, distance: F32, width: F32, pixel: F32) -> F32 {
+  // An edge pixel is lit by the middle of the part that's covered. Its own center is often on the
+  // rim, whose light changes fast enough to glitter. Widening the tube brings that point under it.
+  half = larger(width, ribbon_width) * 0.5
+  middle = (distance + (half - 0.5)) * 0.5
+  radius = half * pixel * if middle < distance { distance / middle } else { 1.0 }
+  hit = @hit(pass, radius)
+  outward = pass.ray * hit.distance - hit.center
+  exposure(outward.dot(@to_sun) / larger(outward.length(), radius))
 }
 
 inline fn Segment.contains(self, point: Vec3) -> Bool {

@@ -1,9 +1,12 @@
+// The sun is to the right, and behind the eye.
+const to_sun: vectors.Vec3<F64> = vec3(0.8, 0.0, -0.6)
+
 // At a depth of 100, a pixel in the middle of this camera's picture is 1 unit across. The view's
 // axis goes through the center of the pixel in column 100 and row 100.
 fn segment(start: vectors.Vec3<F64>, end: vectors.Vec3<F64>, diameter: F64) -> Segment {
   field_of_view = (2.0 * (100.5 / 100.0).atan()).to_degrees()
   camera = Camera(vec3(0.0, 0.0, 0.0), vec3(0.0, 0.0, -1.0), 201, 201, field_of_view, near: 1.0)
-  Segment(Piece { start, end, radius: diameter / 2.0 }, camera)
+  Segment(Piece { start, end, radius: diameter / 2.0 }, camera, to_sun)
 }
 
 fn upright(x: F64, depth: F64, diameter: F64) -> Segment {
@@ -58,4 +61,31 @@ test "nothing is drawn behind the near plane, and a tube that it cuts is solid" 
   expect upright(0.0, each(-5.0, 0.7), 0.5).sample(100.0, 100.0).coverage == 0.0
   cut = upright(0.0, each(0.8, 1.2), 0.5).sample(100.0, 100.0)
   expect cut.coverage == 1.0 and cut.depth == 1.0
+}
+
+test "a tube is brightest where it faces the sun" {
+  thick = upright(0.0, 1000.0, 200.0)
+  expect thick.sample(108.0, 100.0).exposure > 0.99
+  expect thick.sample(100.0, 100.0).exposure.is_near(0.64, 0.001)
+  expect thick.sample(91.0, 100.0).exposure < 0.2
+}
+
+test "a ribbon is evenly lit" {
+  thin = upright(0.4, 100.0, 0.9)
+  expect thin.sample(100.0, 100.0).exposure == thin.sample(101.0, 100.0).exposure
+}
+
+test "a cable is as bright at any width, and wherever it falls between pixels" {
+  for tenths in 1..80 {
+    for shift in 0..8 {
+      cable = upright(F64(shift) / 8.0, 100.0, F64(tenths) / 10.0)
+      var light: F32 = 0.0
+      for column in 94..=106 {
+        sample = cable.sample(F32(column), 100.0)
+        light += sample.coverage * sample.exposure
+      }
+
+      expect (light / (F32(tenths) / 10.0) / F32(mean_exposure(0.8, 0.6))).is_near(1.0, 0.03)
+    }
+  }
 }
