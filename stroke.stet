@@ -1,0 +1,37 @@
+// What one cable puts in each pixel.
+//
+// Neighboring segments overlap at their join, so that none is skipped. A stroke keeps just one of
+// their samples for each pixel, so that none is painted twice.
+
+import ./segment { Sample }
+
+pub data Mark { pixel: u32, sample: Sample }
+
+// `slots` has the place of each pixel's mark. An entry only counts if that mark names the pixel
+// back, so starting the next cable needn't reset them.
+pub type Stroke { pub readonly marks: List<Mark>, slots: List<u32> }
+
+pub fn Stroke.new(pixel_count: Size) -> Stroke {
+  Stroke { marks: [], slots: List.filled(pixel_count, u32(0)) }
+}
+
+pub fn Stroke.clear(edit self) { @marks.clear() }
+
+// Offers a segment's sample of a pixel whose background is at `background_depth`.
+pub inline fn Stroke.add(edit self, pixel: u32, sample: Sample, background_depth: F32) {
+  if not ((sample.coverage > 0.0) & (sample.depth < background_depth)) { return }
+
+  slot = @slots[pixel]
+  if slot < @marks.size and @marks[slot].pixel == pixel {
+    if is_better(sample, @marks[slot].sample) { @marks[slot].sample = sample }
+  } else {
+    @slots[pixel] = u32(@marks.size)
+    @marks.push(Mark { pixel, sample })
+  }
+}
+
+// At a join, the segment that the pixel lies beside covers more of it than the other's round end
+// does. Inside a tube both cover all of it, and the nearer is the tube's surface.
+inline fn is_better(new: Sample, kept: Sample) -> Bool {
+  new.coverage > kept.coverage or (new.coverage == kept.coverage and new.depth < kept.depth)
+}
