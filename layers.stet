@@ -1,0 +1,38 @@
+// Blends the cables that share a pixel, in order of their depths there.
+
+import shading { Rgb }
+
+// What one cable puts in one pixel. Its depth is positive.
+pub data Fragment { pixel: u32, depth: F32, coverage: F32, color: Rgb }
+
+// A fragment that fills its pixel is painted at once, and only its depth is kept. So memory goes
+// to ribbons and the edges of tubes, however many tubes fill the picture.
+pub type Layers { solid_depths: List<F32>, partial: List<Fragment> }
+
+pub fn Layers.new(pixel_count: Size) -> Layers {
+  Layers { solid_depths: List.filled(pixel_count, F32.infinity()), partial: [] }
+}
+
+// Of two fragments at the same depth, the one that's added first is in front.
+pub inline fn Layers.add(edit self, edit colors: [Rgb], fragment: Fragment) {
+  if not (fragment.depth < @solid_depths[fragment.pixel]) { return }
+
+  if fragment.coverage >= 1.0 {
+    @solid_depths[fragment.pixel] = fragment.depth
+    colors[fragment.pixel] = fragment.color
+  } else {
+    @partial.push(fragment)
+  }
+}
+
+// Blends the partial fragments over the colors that `add` was given, from back to front.
+pub fn Layers.finish(edit self, edit colors: [Rgb]) {
+  // Positive floats are in the same order as their bits.
+  @partial.sort_by_int(fragment => Int(fragment.depth.bits()))
+  for fragment in reverse @partial {
+    if fragment.depth <= @solid_depths[fragment.pixel] {
+      edit color = colors[fragment.pixel]
+      color = color * (1.0 - fragment.coverage) + fragment.color * fragment.coverage
+    }
+  }
+}
