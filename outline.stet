@@ -1,0 +1,97 @@
+// The pixels that a piece of a cable may touch, so that only those are sampled.
+
+import ./camera { Camera, Vec3 }
+import ./curve { Piece, reach }
+
+// The columns or rows from `start` up to, but not including, `end`.
+pub data Span { start: Int, end: Int }
+
+// A line across the picture, as a column for each row. The piece is on one side of it.
+data Edge { slope: F64, offset: F64, is_left: Bool }
+
+// A box in the picture, and the two sides of a wedge that cuts it down to the piece.
+pub type Outline { pub readonly rows: Span, columns: Span, edges: [Edge; 2] }
+
+const no_edge = Edge { slope: 0.0, offset: -1.0, is_left: true }
+
+pub fn Outline.new(piece: Piece, camera: Camera) -> Outline {
+  radius = reach(piece.radius, max(piece.start.z, piece.end.z), camera)
+  Outline {
+    rows: span_of(piece, radius, camera, camera.height, point => point.y),
+    columns: span_of(piece, radius, camera, camera.width, point => point.x),
+    edges: wedge(piece, radius, camera),
+  }
+}
+
+// Returns the columns of a row that the piece may touch. If there are none, `end` may be the less.
+pub inline fn Outline.columns_in(self, row: Int) -> Span {
+  var left = F64(@columns.start), right = F64(@columns.end - 1)
+  for edge in @edges {
+    column = edge.slope * F64(row) + edge.offset
+    if edge.is_left & (column > left) { left = column }
+    if (not edge.is_left) & (column < right) { right = column }
+  }
+
+  whole_pixels(left, right, @columns.end)
+}
+
+// Returns the pixels, out of `size`, whose numbers are from `low` to `high`.
+inline fn whole_pixels(low: F64, high: F64, size: Int) -> Span {
+  Span {
+    start: low.ceil().to_int_clamped(0, size),
+    end: (high.floor() + 1.0).to_int_clamped(0, size),
+  }
+}
+
+// Returns the extent of a capsule along one of the picture's axes, which is `size` pixels long.
+fn span_of(piece: Piece, radius: F64, camera: Camera, size: Int, part: fn(Vec3) -> F64) -> Span {
+  // The capsule lies between two cubes around its ends. Whatever is beyond the near plane still
+  // does after both are stretched to the same depths and cut off at that plane.
+  nearest = min(piece.start.z, piece.end.z) - radius
+  farthest = max(piece.start.z, piece.end.z) + radius
+  var low = F64.infinity(), high = -F64.infinity()
+  for end in [piece.start, piece.end] {
+    depths = if nearest >= camera.near {
+      [end.z - radius, end.z + radius]
+    } else {
+      [camera.near, max(farthest, camera.near)]
+    }
+
+    for depth in depths {
+      low = min(low, (part(end) - radius) / depth)
+      high = max(high, (part(end) + radius) / depth)
+    }
+  }
+
+  center = F64(size - 1) / 2.0
+  whole_pixels(center + low * camera.focal_length, center + high * camera.focal_length, size)
+}
+
+// Returns the edges of an endless cylinder around the piece. They're where the picture meets the
+// two planes that pass through the eye and touch the cylinder.
+fn wedge(piece: Piece, radius: F64, camera: Camera) -> [Edge; 2] {
+  axis = (piece.end - piece.start).normalize() else return [no_edge, no_edge]
+  to_axis = piece.start - axis * piece.start.dot(axis)
+  distance = to_axis.length()
+
+  // From inside the cylinder, it's in every direction.
+  if distance <= radius { return [no_edge, no_edge] }
+
+  toward = to_axis / distance
+  sine = radius / distance
+  aside = toward.cross(axis) * (1.0 - sine * sine).sqrt()
+  [edge_of(toward * sine + aside, camera), edge_of(toward * sine - aside, camera)]
+}
+
+// Returns the edge of the pixels whose rays are on the inner side of a plane through the eye.
+fn edge_of(inward: Vec3, camera: Camera) -> Edge {
+  // A level edge is given a tilt that's far too slight to move it by a pixel.
+  x = if inward.x.abs() < 1e-12 { 1e-12 } else { inward.x }
+  center_x = F64(camera.width - 1) / 2.0
+  center_y = F64(camera.height - 1) / 2.0
+  Edge {
+    slope: -inward.y / x,
+    offset: center_x + (inward.y * center_y - inward.z * camera.focal_length) / x,
+    is_left: x > 0.0,
+  }
+}
