@@ -3,11 +3,59 @@
 
 pub module
 
+import shading { Rgb }
+import vectors { vec3 }
 import ./camera
-
-pub type Side = camera.Side
+import ./curve { is_finite_color }
+import ./lighting
+import ./paint { paint }
 
 pub type Vec3 = camera.Vec3
 pub type Camera = camera.Camera
 pub type CameraError = camera.CameraError
+pub type Side = camera.Side
 pub type Projection = camera.Projection
+pub type Cable = curve.Cable
+pub type CableFault = curve.CableFault
+pub type Light = lighting.Light
+
+// `cable` holds the index of the first cable that can't be drawn.
+pub type DrawError = picture_size | light | down | cable(Int, CableFault)
+
+DrawError is Shown {
+  fn text(self) -> Text {
+    match self {
+      :picture_size => "there must be one color and one depth for each of the camera's pixels"
+      :light => "the light must be finite, and have a direction to the sun"
+      :down => "down must be finite, and not zero"
+      :cable(index, fault) => "cable {index} can't be drawn: {fault.message}"
+    }
+  }
+}
+
+// Draws the cables over `colors`, wherever they're nearer than `depths`.
+//
+// Both lists have the picture's rows from top to bottom. Colors are in linear light. A depth is a
+// distance along the camera's axis, and is infinite for the sky. Cables sag along `down`.
+//
+// Give all of a picture's cables to one call, so that they can be blended in order.
+pub fn draw(
+  edit colors: [Rgb],
+  depths: [F32],
+  view: Camera,
+  cables: [Cable],
+  light: Light = Light {},
+  down: Vec3 = vec3(0.0, -1.0, 0.0),
+) fails DrawError {
+  claim if fails { identical(colors, old colors) }
+
+  if colors.size != view.width * view.height or depths.size != colors.size { fail :picture_size }
+  if not is_finite_color(light.sun) or not is_finite_color(light.ambient) { fail :light }
+  to_sun = light.to_sun.normalize() else fail :light
+  unit_down = down.normalize() else fail :down
+  for index, cable in cables {
+    if cable.fault() is some(fault) { fail :cable(index, fault) }
+  }
+
+  paint(edit colors, depths, view, cables, Light { ..light, to_sun }, unit_down)
+}

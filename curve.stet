@@ -48,12 +48,12 @@ data Arc { start: Vec3, control: Vec3, end: Vec3, radius: F64 }
 
 // Divides a cable that has no fault into pieces, in order from its start, and leaves out those
 // that can't be in the picture. `down` is the unit vector that the cable sags along.
-pub fn Cable.divide(self, camera: Camera, down: Vec3) -> List<Piece> {
-  start = camera.point_to_view(@start)
-  end = camera.point_to_view(@end)
-  control = (start + end) * 0.5 + camera.direction_to_view(down) * (2.0 * @sag)
+pub fn divide(cable: Cable, camera: Camera, down: Vec3) -> List<Piece> {
+  start = camera.point_to_view(cable.start)
+  end = camera.point_to_view(cable.end)
+  control = (start + end) * 0.5 + camera.direction_to_view(down) * (2.0 * cable.sag)
   var pieces = List<Piece>()
-  Arc { start, control, end, radius: @diameter / 2.0 }.divide(camera, edit pieces)
+  Arc { start, control, end, radius: cable.diameter / 2.0 }.divide(camera, edit pieces)
   pieces
 }
 
@@ -70,10 +70,8 @@ pub fn reach(radius: F64, depth: F64, camera: Camera) -> F64 {
   max(radius, F64(ribbon_width) / 2.0 * pixel) + pixel_radius * pixel
 }
 
+// Each level about halves the length, so 70 of them take the longest cable below the least `near`.
 fn Arc.divide(self, camera: Camera, edit pieces: List<Piece>) {
-  // Each level halves the length, and 70 of them take the longest cable below the least `near`.
-  max_depth 80
-
   if @is_out_of_view(camera) { return }
   if @is_straight_enough(camera) {
     pieces.push(Piece { start: @start, end: @end, radius: @radius })

@@ -29,7 +29,7 @@ test "the pieces run from end to end, each starting where the last one stopped" 
   camera = camera_at(400.0)
   cable = span(F64(sag))
   var reached = camera.point_to_view(cable.start)
-  for piece in cable.divide(camera, down) {
+  for piece in divide(cable, camera, down) {
     expect piece.start == reached
     reached = piece.end
   }
@@ -40,7 +40,7 @@ test "the pieces run from end to end, each starting where the last one stopped" 
 test "every point of the parabola is within a sixteenth of a pixel of a piece" {
   camera = camera_at(each(60.0, 300.0, 5000.0))
   cable = span(each(0.0, 0.3, 12.0, -6.0))
-  pieces = cable.divide(camera, down)
+  pieces = divide(cable, camera, down)
   for step in 0..=100 {
     t = F64(step) / 100.0
     point = cable.start.mix(cable.end, t) + down * (4.0 * cable.sag * t * (1.0 - t))
@@ -50,21 +50,21 @@ test "every point of the parabola is within a sixteenth of a pixel of a piece" {
 }
 
 test "a cable that's smaller on screen has fewer pieces" {
-  counts = [60.0, 1000.0, 500_000.0].map(far => span(12.0).divide(camera_at(far), down).size)
+  counts = [60.0, 1000.0, 500_000.0].map(far => divide(span(12.0), camera_at(far), down).size)
   expect counts == [64, 16, 1]
 }
 
 test "a cable that's out of the picture has no pieces" {
   shift = vec3(each(-500.0, 0.0, 500.0), each(-500.0, 0.0, 500.0), each(0.0, 200.0))
   cable = Cable { ..span(5.0), start: span(5.0).start + shift, end: span(5.0).end + shift }
-  expect cable.divide(camera_at(100.0), down).is_empty() == (shift.length() > 0.0)
+  expect divide(cable, camera_at(100.0), down).is_empty() == (shift.length() > 0.0)
 }
 
 test "the longest cable, through the eye, has few pieces" {
   camera = Camera(vec3(0.0, 0.0, 0.0), vec3(0.0, 0.0, -1.0), 800, 600, near: 1e-6)
   far = vec3(0.0, 0.0, 1e12)
   cable = Cable { start: far, end: -far, sag: each(0.0, 1e-3), diameter: 1e-9, color: white }
-  expect 1 <= cable.divide(camera, down).size <= 250
+  expect 1 <= divide(cable, camera, down).size <= 250
 }
 
 expect span(each(-1e12, 0.0, 1e12)).fault() is none

@@ -1,0 +1,109 @@
+// Paints cables into the picture, a band of rows at a time, so that each band's work stays in
+// cache.
+
+import shading { Rgb }
+import ./camera { Camera, Vec3 }
+import ./curve { Cable, divide }
+import ./layers { Fragment, Layers }
+import ./lighting { Light }
+import ./outline { Outline, Span }
+import ./segment { Segment }
+import ./stroke { Stroke }
+
+const band_height = 16
+
+// A cable as the camera sees it. Its color at a point is `shaded + sunlit * exposure`.
+data Strand { parts: List<Part>, shaded: Rgb, sunlit: Rgb }
+
+data Part { segment: Segment, outline: Outline }
+
+// The parts of one strand, from `first` to `last`, that may reach a band.
+data Visit { strand: Int, first: Int, last: Int }
+
+// The cables have no faults, and `down` and `light.to_sun` are unit vectors.
+pub fn paint(
+  edit colors: [Rgb],
+  depths: [F32],
+  camera: Camera,
+  cables: [Cable],
+  light: Light,
+  down: Vec3,
+) {
+  require colors.size == camera.width * camera.height, depths.size == colors.size
+
+  strands = cables.map(cable => Strand(cable, camera, light, down))
+  for index, visits in visits_by_band(strands, camera.height) {
+    rows = Span { start: index * band_height, end: min((index + 1) * band_height, camera.height) }
+    (from, to) = (rows.start * camera.width, rows.end * camera.width)
+    paint_band(edit colors[from..to], depths[from..to], rows, camera.width, strands, visits)
+  }
+}
+
+fn Strand.new(cable: Cable, camera: Camera, light: Light, down: Vec3) -> Strand {
+  to_sun = camera.direction_to_view(light.to_sun)
+  Strand {
+    parts: divide(cable, camera, down).map(piece => Part {
+      segment: Segment(piece, camera, to_sun),
+      outline: Outline(piece, camera),
+    }),
+    shaded: cable.color * light.ambient,
+    sunlit: cable.color * light.sun,
+  }
+}
+
+// Returns each band's visits, in the order of the strands, with at most one for each strand.
+fn visits_by_band(strands: [Strand], height: Int) -> List<List<Visit>> {
+  var bands = List.filled(height.ceil_div(band_height), List<Visit>())
+  for strand, each in strands {
+    for index, part in each.parts {
+      rows = part.outline.rows
+      for edit visits in bands[rows.start / band_height..rows.end.ceil_div(band_height)] {
+        if edit visits.last() is some(visit) and visit.strand == strand {
+          visit.last = index
+        } else {
+          visits.push(Visit { strand, first: index, last: index })
+        }
+      }
+    }
+  }
+
+  bands
+}
+
+// `colors` and `depths` have just the band's rows.
+fn paint_band(
+  edit colors: [Rgb],
+  depths: [F32],
+  rows: Span,
+  width: Int,
+  strands: [Strand],
+  visits: [Visit],
+) {
+  if visits.is_empty() { return }
+
+  var stroke = Stroke(colors.size), layers = Layers(colors.size)
+  for visit in visits {
+    strand = strands[visit.strand]
+    stroke.clear()
+    for part in strand.parts[visit.first..visit.last + 1] {
+      for row in max(rows.start, part.outline.rows.start)..min(rows.end, part.outline.rows.end) {
+        columns = part.outline.columns_in(row)
+        for column in columns.start..columns.end {
+          pixel = (row - rows.start) * width + column
+          stroke.add(u32(pixel), part.segment.sample(F32(column), F32(row)), depths[pixel])
+        }
+      }
+    }
+
+    for mark in stroke.marks {
+      layers.add(edit colors, Fragment {
+        pixel: mark.pixel,
+        depth: mark.sample.depth,
+        coverage: mark.sample.coverage,
+        color: strand.shaded + strand.sunlit * mark.sample.exposure,
+      })
+    }
+  }
+
+  layers.finish(edit colors)
+}
