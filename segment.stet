@@ -15,6 +15,9 @@ type Vec3 = vectors.Vec3<F32>
 // A ray is taken to be at least this angle from a segment, so that the two always span a plane.
 const least_angle: F32 = 1e-7
 
+// Below this, a length's square is lost in F32.
+const least_length: F32 = 1e-18
+
 // A pixel in a corner of the widest picture spans a little more than this share of what one in the
 // center does. So this only limits a tube whose axis is out of the picture, beside the eye.
 const least_span = 0.005
@@ -40,9 +43,9 @@ pub type Segment {
   mean_exposure: F32,
 }
 
-// `coverage` is the share of the pixel that the segment hides. `depth` is where the pixel's ray
-// enters the segment or, if it misses, where it passes closest. `exposure` is the share of the sun
-// that the segment gets there.
+// `coverage` is the share of the pixel that the segment hides. `depth` is that of its surface,
+// where the pixel's ray meets it or passes closest. `exposure` is the share of the sun that it gets
+// there.
 pub data Sample { coverage: F32, depth: F32, exposure: F32 }
 
 // How a ray passes the endless line that a segment is part of.
@@ -53,8 +56,8 @@ data Pass {
   slant: F32,    // How far the ray moves along the line for each unit that it moves across it.
 }
 
-// A point that's `distance` along a ray, and the nearest point of the axis.
-data Hit { distance: F32, center: Vec3 }
+// A point on a segment's surface: the nearest point of the axis, and the direction out from there.
+data Hit { center: Vec3, normal: Vec3 }
 
 // `to_sun` is a unit vector in the camera's space.
 pub fn Segment.new(piece: Piece, camera: Camera, to_sun: vectors.Vec3<F64>) -> Segment {
@@ -97,8 +100,10 @@ pub inline fn Segment.sample(self, column: F32, row: F32) -> Sample {
   distance = pass.ray.cross(point).length() * per_pixel
   coverage = Strip.of(width).coverage(distance, @across.x, @across.y)
 
+  hit = @hit(pass, @radius)
+  depth = hit.center.z + hit.normal.z * @radius
+
   // Where the near plane cuts a tube, the tube is solid. Otherwise its joins would show inside it.
-  depth = @hit(pass, @radius).distance * pass.ray.z
   is_cut = @contains(through * @near)
 
   shaded = @tube_exposure(pass, distance, width, pixel)
@@ -129,12 +134,15 @@ inline fn Segment.pass(self, ray: Vec3) -> Pass {
   }
 }
 
-// Finds where the ray enters the segment, if it had the given radius, or else passes closest to it.
+// Finds where the ray would enter the segment if it had the given radius. If the ray misses, this
+// is the point of the surface that's closest to it. A point on the ray wouldn't do, since that can
+// be in front of a wall that the whole cable is behind.
 inline fn Segment.hit(self, pass: Pass, radius: F32) -> Hit {
   // The capsule is a row of balls, and this is the center of the one that the ray meets first.
   center = @point_at(pass.closest - half_chord(radius, pass.gap * pass.gap) * pass.slant)
   inside = half_chord(radius, pass.ray.cross(center).length_squared())
-  Hit { distance: center.dot(pass.ray) - inside, center }
+  outward = pass.ray * (center.dot(pass.ray) - inside) - center
+  Hit { center, normal: outward * (1.0 / larger(outward.length(), least_length)) }
 }
 
 // Returns how much of a tube's shading shows, from 0 for a ribbon up to 1.
@@ -150,9 +158,7 @@ inline fn Segment.tube_exposure(self, pass: Pass, distance: F32, width: F32, pix
   half = larger(width, ribbon_width) * 0.5
   middle = (distance + (half - 0.5)) * 0.5
   radius = half * pixel * if middle < distance { distance / middle } else { 1.0 }
-  hit = @hit(pass, radius)
-  outward = pass.ray * hit.distance - hit.center
-  exposure(outward.dot(@to_sun) / larger(outward.length(), radius))
+  exposure(@hit(pass, radius).normal.dot(@to_sun))
 }
 
 inline fn Segment.contains(self, point: Vec3) -> Bool {

@@ -1,0 +1,69 @@
+import random
+import shading { gray, rgb }
+import vectors { vec3 }
+import ./segment { Sample }
+
+const down: Vec3 = vec3(0.0, -1.0, 0.0)
+const light = Light { to_sun: vec3(0.6, 0.8, 0.0) }
+
+// The plain version: every segment is sampled at every pixel, with no outlines, bands or layers.
+fn paint_plainly(edit colors: [Rgb], depths: [F32], camera: Camera, cables: [Cable]) {
+  to_sun = camera.direction_to_view(light.to_sun)
+  segments = cables.map(cable => divide(cable, camera, down).map(p => Segment(p, camera, to_sun)))
+  for index, edit color in colors {
+    var seen = List<(Sample, Rgb)>()
+    for number, cable in cables {
+      best = segments[number]
+        .map(segment => segment.sample(F32(index % camera.width), F32(index / camera.width)))
+        .filter(sample => sample.coverage > 0.0 and sample.depth < depths[index])
+        .min_by(sample => (-sample.coverage, sample.depth))
+      if best is some(sample) { seen.push((sample, cable.color)) }
+    }
+
+    seen.sort_by(((sample, _)) => sample.depth)
+    for (sample, paint) in reverse seen {
+      lit = paint * light.ambient + paint * light.sun * sample.exposure
+      color = color * (1.0 - sample.coverage) + lit * sample.coverage
+    }
+  }
+}
+
+fn any_point(edit rng: random.Rng) -> Vec3 { vec3(rng.normal(), rng.normal(), rng.normal()) * 10.0 }
+
+test "the painter gives exactly the plain version's picture" {
+  var rng = random.new(each(0..24))
+  (width, height) = (rng.between(6, 20), rng.between(10, 40))
+  camera = Camera(any_point(edit rng), vec3(0.0, 0.0, 0.0), width, height, 70.0, near: 2.0)
+  cables = List.filled_by(6, i => Cable {
+    start: any_point(edit rng),
+    end: any_point(edit rng),
+    sag: rng.normal() * 3.0,
+    diameter: 5.0 * 0.01.pow(rng.float()),
+    color: rgb(F32(i), 1.0, F32(rng.float())),
+  })
+
+  depths = List.filled_by(width * height, _ => F32(rng.float() * 80.0))
+  var colors = List.filled_by(width * height, i => gray(F32(i) / 100.0))
+  var expected = copy colors
+  paint(edit colors, depths, camera, cables, light, down)
+  paint_plainly(edit expected, depths, camera, cables)
+  expect colors == expected
+}
+
+test "hundreds of cables in the same pixels are blended as the plain version blends them" {
+  var rng = random.new(1)
+  camera = Camera(vec3(0.0, 0.0, 100.0), vec3(0.0, 0.0, 0.0), 5, 5)
+  cables = List.filled_by(300, i => Cable {
+    start: vec3(-9.0, 0.0, F64(rng.below(40))),
+    end: vec3(9.0, 0.0, F64(rng.below(3))),
+    sag: 0.0,
+    diameter: 1.0,
+    color: gray(F32(i)),
+  })
+
+  depths = List.filled(25, F32.infinity())
+  var colors = List.filled(25, gray(0.0)), expected = List.filled(25, gray(0.0))
+  paint(edit colors, depths, camera, cables, light, down)
+  paint_plainly(edit expected, depths, camera, cables)
+  expect colors == expected and colors[12].r > 1.0
+}

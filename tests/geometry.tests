@@ -1,0 +1,137 @@
+// Compares pictures with what geometry says they should be. These tests use only the package's
+// public calls, and work out what they expect by themselves.
+
+import cables { Cable, Camera, Light, Vec3 }
+import random
+import shading { black, white }
+import vectors { vec3 }
+
+// A view from the origin down the negative z axis.
+data View { width: Int, height: Int, focal_length: F64 }
+
+// Returns the share of each pixel that a cable covers, in front of a wall at the given depth.
+fn View.coverage(self, cable: Cable, wall: F32 = F32.infinity()) -> List<F64> {
+  degrees = (2.0 * (F64(@height) / 2.0 / @focal_length).atan()).to_degrees()
+  camera = Camera(vec3(0.0, 0.0, 0.0), vec3(0.0, 0.0, -1.0), @width, @height, degrees)
+  var colors = List.filled(@width * @height, black)
+  flat = Light { sun: black, ambient: white }
+  cables.draw(edit colors, List.filled(colors.size, wall), camera, [cable], flat)
+  colors.map(color => F64(color.r))
+}
+
+fn View.column_total(self, coverage: [F64], column: Int) -> F64 {
+  var total = 0.0
+  for row in 0..@height { total += coverage[row * @width + column] }
+  total
+}
+
+fn cable(start: Vec3, end: Vec3, sag: F64, diameter: F64) -> Cable {
+  Cable { start, end, sag, diameter, color: white }
+}
+
+fn point_on(cable: Cable, t: F64) -> Vec3 {
+  cable.start + (cable.end - cable.start) * t - vec3(0.0, 4.0 * cable.sag * t * (1.0 - t), 0.0)
+}
+
+test "a straight cable has its true width in every column, at any slope" (tilt: i8, shift: u8) {
+  // At the cable's depth, a pixel is 1 unit across.
+  view = View { width: 24, height: 48, focal_length: 2000.0 }
+  slope = F64(tilt) / 100.0
+  diameter = each(0.001, 0.3, 1.0, 2.6)
+  middle = vec3(0.0, F64(shift) / 256.0, -2000.0)
+  half = vec3(3000.0, 3000.0 * slope, 0.0)
+  coverage = view.coverage(cable(middle - half, middle + half, 0.0, diameter))
+  for column in 0..view.width {
+    expect (view.column_total(coverage, column) / diameter / slope.hypot(1.0)).is_near(1.0, 0.001)
+  }
+}
+
+test "no join of a sagging cable is lighter or darker than the rest" {
+  view = View { width: 200, height: 60, focal_length: 2000.0 }
+  diameter = each(0.02, 0.5, 0.99, 1.01, 2.5, 7.0)
+  shift = each(0.0, 0.3, 0.5)
+  (start, end) = (vec3(shift - 120.0, 20.0, -2000.0), vec3(shift + 120.0, 20.0, -2000.0))
+  coverage = view.coverage(cable(start, end, 35.0 + shift, diameter))
+  for column in 0..view.width {
+    slope = 2.0 * (35.0 + shift) * (F64(column) - 99.5 - shift) / (120.0 * 120.0)
+    expect (view.column_total(coverage, column) / diameter / slope.hypot(1.0)).is_near(1.0, 0.015)
+  }
+}
+
+test "a receding cable narrows smoothly from a tube to a ribbon, and then fades" {
+  // The cable is level with the eye, so its width in a column is just diameter / depth.
+  view = View { width: 300, height: 12, focal_length: 400.0 }
+  coverage = view.coverage(cable(vec3(-20.0, 0.0, -20.0), vec3(1000.0, 0.0, -2000.0), 0.0, 0.5))
+  for column in 0..view.width {
+    ray_slope = (F64(column) - 149.5) / 400.0
+    t = (20.0 + 20.0 * ray_slope) / (1020.0 - 1980.0 * ray_slope)
+    width = 0.5 * 400.0 / (20.0 + 1980.0 * t)
+    expect (view.column_total(coverage, column) / width).is_near(1.0, 0.002)
+  }
+}
+
+test "a distant cable keeps its brightness as it drifts across the pixels" {
+  view = View { width: 48, height: 48, focal_length: 2000.0 }
+  (start, end) = (vec3(-15.0, 15.0, -1900.0), vec3(each(-15.0, 0.0, 15.0), -15.0, -2100.0))
+  totals = List.filled_by(16, step => {
+    drift = vec3(F64(step) / 16.0, F64(step) / 11.0, 0.0)
+    view.coverage(cable(start + drift, end + drift, 3.0, 0.05)).sum()
+  })
+
+  expect totals.all(total => (total / totals[0]).is_near(1.0, 0.01))
+}
+
+// Returns whether a ray from the origin meets any of the balls before it reaches the wall.
+fn meets_balls(ray: Vec3, centers: [Vec3], radius: F64, wall: F64) -> Bool {
+  unit = ray / ray.length()
+  centers.any(center => {
+    along = center.dot(unit)
+    inside = radius * radius - center.length_squared() + along * along
+    inside > 0.0 and (along - inside.sqrt()) * -unit.z < wall
+  })
+}
+
+test "a tube covers what rays find of a row of balls along its curve" {
+  var rng = random.new(each(0..8))
+  view = View { width: 20, height: 20, focal_length: 30.0 }
+  start = vec3(rng.normal() * 5.0, rng.normal() * 3.0 + 2.0, -12.0)
+  end = vec3(rng.normal() * 5.0, rng.normal() * 3.0 + 2.0, -24.0)
+  tube = cable(start, end, rng.float() * 5.0, 2.5)
+  centers = List.filled_by(81, i => point_on(tube, F64(i) / 80.0))
+  for index, covered in view.coverage(tube) {
+    var hits = 0
+    for sample in 0..25 {
+      x = F64(index % 20 - 10) + (F64(sample % 5) + 0.5) / 5.0
+      y = F64(index / 20 - 10) + (F64(sample / 5) + 0.5) / 5.0
+      hits += Int(meets_balls(vec3(x, -y, -30.0), centers, 1.25, F64.infinity()))
+    }
+
+    // Five rays across a pixel can be out by a tenth, and the division by a sixteenth.
+    expect covered.is_near(F64(hits) / 25.0, 0.1 + 1.0 / 16.0)
+  }
+}
+
+test "a tube that enters a wall ends where its surface does" {
+  view = View { width: 40, height: 20, focal_length: 60.0 }
+  tube = cable(vec3(-6.0, 1.0, -12.0), vec3(9.0, 0.0, -24.0), 1.0, 2.0)
+  centers = List.filled_by(301, i => point_on(tube, F64(i) / 300.0))
+  in_the_open = view.coverage(tube)
+  for index, covered in view.coverage(tube, 17.0) {
+    ray = vec3(F64(index % 40) - 19.5, 9.5 - F64(index / 40), -60.0)
+    if meets_balls(ray, centers, 1.0, 16.95) {
+      expect covered == in_the_open[index] and covered > 0.4
+    } else if in_the_open[index] == 1.0 and not meets_balls(ray, centers, 1.0, 17.05) {
+      expect covered == 0.0
+    }
+  }
+}
+
+test "a cable that's wholly behind a wall, however slightly, leaves no trace" (seed: u32) {
+  var rng = random.new(seed)
+  view = View { width: 16, height: 16, focal_length: 20.0 }
+  diameter = 8.0 * 0.001.pow(rng.float())
+  depth = 50.001 + diameter / 2.0
+  start = vec3(rng.normal() * 15.0, rng.normal() * 15.0, -depth)
+  end = vec3(rng.normal() * 15.0, rng.normal() * 15.0, -depth - F64(rng.below(2)) * 20.0)
+  expect view.coverage(cable(start, end, rng.normal() * 5.0, diameter), 50.0).all(c => c == 0.0)
+}
