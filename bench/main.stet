@@ -1,0 +1,47 @@
+// Times `draw` on the demo's bridge, and on a thicket of long cables that fills the picture.
+
+import cables { Cable, Camera }
+import random
+import shading { gray }
+import vectors { vec3 }
+import ../demo/bridge
+
+const rounds = 15
+
+fn main() {
+  for (width, height) in [(1920, 1080), (3840, 2160)] {
+    for (name, progress) in [("far", 0.0), ("nearer", 0.4), ("close", 1.0)] {
+      report("bridge, {name}", bridge.flyover(progress, width, height), bridge.rigging(4.0))
+    }
+
+    camera = Camera(vec3(0.0, 900.0, 500.0), vec3(0.0, 900.0, 0.0), width, height)
+    report("thicket of ribbons", camera, thicket(1000, 0.05))
+    report("thicket of tubes", camera, thicket(1000, 2.0))
+  }
+}
+
+fn thicket(count: Size, diameter: F64) -> List<Cable> {
+  var rng = random.new(1), all = List<Cable>()
+  for _ in 0..count {
+    start =
+      vec3(-400.0, 700.0, -100.0) + vec3(rng.float() * 4.0, rng.float() * 2.0, rng.float()) * 200.0
+    end = vec3(-400.0, 700.0, -100.0)
+      + vec3(rng.float() * 4.0, rng.float() * 2.0, rng.float()) * 200.0
+    all.push(Cable { start, end, sag: 30.0, diameter, color: gray(F32(rng.float())) })
+  }
+
+  all
+}
+
+// Prints the best time, and the picture's total green, which a change for speed shouldn't alter.
+fn report(name: Str, camera: Camera, all: [Cable]) {
+  var picture = bridge.render_background(camera), best = 1h
+  for _ in 0..rounds {
+    start = Clock.monotonic()
+    cables.draw(edit picture.colors, picture.depths, camera, all, bridge.light)
+    best = min(best, Clock.monotonic() - start)
+  }
+
+  green = picture.colors.sum(color => F64(color.g))
+  Console.print("{camera.width}x{camera.height} {name}: {all.size} cables in {best} ({green})")
+}
