@@ -2,6 +2,7 @@
 // cache.
 
 import shading { Rgb }
+import ./batch { Batch }
 import ./camera { Camera, Vec3 }
 import ./curve { Cable, divide }
 import ./layers { Fragment, Layers }
@@ -71,7 +72,7 @@ fn visits_by_band(strands: [Strand], height: Int) -> List<List<Visit>> {
 }
 
 // `colors` and `depths` have just the band's rows.
-fn paint_band(
+simd fn paint_band(
   edit colors: [Rgb],
   depths: [F32],
   rows: Span,
@@ -81,18 +82,12 @@ fn paint_band(
 ) {
   if visits.is_empty() { return }
 
-  var stroke = Stroke(colors.size), layers = Layers(colors.size)
+  var stroke = Stroke(colors.size), layers = Layers(colors.size), batch = Batch()
   for visit in visits {
     strand = strands[visit.strand]
     stroke.clear()
     for part in strand.parts[visit.first..visit.last + 1] {
-      for row in max(rows.start, part.outline.rows.start)..min(rows.end, part.outline.rows.end) {
-        columns = part.outline.columns_in(row)
-        for column in columns.start..columns.end {
-          pixel = (row - rows.start) * width + column
-          stroke.add(u32(pixel), part.segment.sample(F32(column), F32(row)), depths[pixel])
-        }
-      }
+      trace_part(edit stroke, edit batch, part, depths, rows, width)
     }
 
     for mark in stroke.marks {
@@ -106,4 +101,34 @@ fn paint_band(
   }
 
   layers.finish(edit colors)
+}
+
+// Adds a part's samples in the band's rows to the stroke. The batch is empty before and after.
+inline fn trace_part(
+  edit stroke: Stroke,
+  edit batch: Batch,
+  part: Part,
+  depths: [F32],
+  rows: Span,
+  width: Int,
+) {
+  for row in max(rows.start, part.outline.rows.start)..min(rows.end, part.outline.rows.end) {
+    var columns = part.outline.columns_in(row)
+    while columns.start < columns.end {
+      columns.start += batch.gather(row, (row - rows.start) * width, columns)
+      if batch.is_full() { drain(edit stroke, edit batch, part.segment, depths) }
+    }
+  }
+
+  drain(edit stroke, edit batch, part.segment, depths)
+}
+
+fn drain(edit stroke: Stroke, edit batch: Batch, segment: Segment, depths: [F32]) {
+  batch.sample(segment)
+  for index in 0..batch.size {
+    pixel = batch.pixels[index]
+    stroke.add(pixel, batch.get(index), depths[pixel])
+  }
+
+  batch.clear()
 }

@@ -28,6 +28,7 @@ const fully_shaded_width: F32 = 4.0
 
 // A piece of a cable and what a pixel needs of the camera, in the camera's space.
 pub type Segment {
+  pub readonly is_all_ribbon: Bool,
   start: Vec3,
   axis: Vec3,  // A unit vector.
   length: F32,
@@ -68,11 +69,16 @@ pub fn Segment.new(piece: Piece, camera: Camera, to_sun: vectors.Vec3<F64>) -> S
   // from the picture's center, the shorter the normal's xy, and the less of the scene a pixel
   // spans.
   normal = piece.start.cross(axis).normalize() else axis.unit_perpendicular() else panic("a unit")
+  pixel_across = max(normal.xy().length(), least_span) / camera.focal_length
+  nearest = measured_depth(min(piece.start.z, piece.end.z), piece.radius, camera)
+  widest = 2.0 * piece.radius / (nearest * pixel_across)
   Segment {
+    // The margin is for rounding. It's only a shortcut, since `sample` draws ribbons too.
+    is_all_ribbon: widest < 0.99 * F64(ribbon_width),
     start: piece.start.to_f32(),
     axis: axis.to_f32(),
     across: (normal.xy().normalize() else vec2(1.0, 0.0)).to_f32(),
-    pixel_across: F32(max(normal.xy().length(), least_span) / camera.focal_length),
+    pixel_across: F32(pixel_across),
     length: F32(span.length()),
     radius: F32(piece.radius),
     least_measured_depth: F32(measured_depth(0.0, piece.radius, camera)),
@@ -113,6 +119,11 @@ pub inline fn Segment.sample(self, column: F32, row: F32) -> Sample {
     depth: larger(depth, @near),
     exposure: @mean_exposure + (shaded - @mean_exposure) * roundness,
   }
+}
+
+// Returns what `sample` does if `is_all_ribbon`, without the work of shading a tube.
+pub inline fn Segment.sample_ribbon(self, column: F32, row: F32) -> Sample {
+  Sample { ..@sample(column, row), exposure: @mean_exposure }
 }
 
 inline fn Segment.pass(self, ray: Vec3) -> Pass {
