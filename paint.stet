@@ -1,6 +1,7 @@
-// Paints cables into the picture, a band of rows at a time, so that each band's work stays in
-// cache.
+// Paints cables into the picture in bands of rows. A band's work stays in cache, and shares nothing
+// with another's, so the bands run on all cores and the picture doesn't depend on how many.
 
+import parallel
 import shading { Rgb }
 import ./batch { Batch }
 import ./camera { Camera, Vec3 }
@@ -32,12 +33,13 @@ pub fn paint(
 ) {
   require colors.size == camera.width * camera.height, depths.size == colors.size
 
-  strands = cables.map(cable => Strand(cable, camera, light, down))
-  for index, visits in visits_by_band(strands, camera.height) {
-    rows = Span { start: index * band_height, end: min((index + 1) * band_height, camera.height) }
-    (from, to) = (rows.start * camera.width, rows.end * camera.width)
-    paint_band(edit colors[from..to], depths[from..to], rows, camera.width, strands, visits)
-  }
+  strands = parallel.map(cables, cable => Strand(cable, camera, light, down))
+  visits = visits_by_band(strands, camera.height)
+  colors.parallel_chunks(band_height * camera.width, (start, edit band) => {
+    rows = Span { start: start / camera.width, end: (start + band.size) / camera.width }
+    behind = depths[start..start + band.size]
+    paint_band(edit band, behind, rows, camera.width, strands, visits[rows.start / band_height])
+  })
 }
 
 fn Strand.new(cable: Cable, camera: Camera, light: Light, down: Vec3) -> Strand {
