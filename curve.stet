@@ -9,8 +9,11 @@ import ./coverage { ribbon_width }
 const tolerance = 1.0 / 16.0
 
 // The longest that a piece may be, as a share of its depth. This keeps its width on screen nearly
-// even, so that its bounds are tight, and keeps its ends close enough to work with in F32.
+// even, so that its outline is tight.
 const max_relative_length = 0.5
+
+// The same, in pixels. Through a long lens, a longer piece would be misplaced by F32's rounding.
+const max_pixel_length = 16_384.0
 
 // Half a pixel's diagonal, rounded up.
 const pixel_radius = 0.71
@@ -105,8 +108,8 @@ fn Arc.is_straight_enough(self, camera: Camera) -> Bool {
   // Perspective magnifies most in the picture's corners.
   (slope_x, slope_y) = edge_slopes(camera)
   stretch = (1.0 + slope_x * slope_x + slope_y * slope_y).sqrt()
-  bow * camera.focal_length * stretch <= tolerance * depth
-    and (@end - @start).length() <= max_relative_length * depth
+  longest = min(max_relative_length, max_pixel_length / camera.focal_length) * depth
+  bow * camera.focal_length * stretch <= tolerance * depth and (@end - @start).length() <= longest
 }
 
 // Returns the largest value that a linear function has on the arc's triangle.

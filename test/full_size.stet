@@ -1,0 +1,39 @@
+// Draws the demo's bridge in 4K, as an optimized build on all cores does, and checks the pictures.
+
+import cables { Camera }
+import shading { black }
+import vectors { vec3 }
+import ../demo/bridge
+
+const width = 3840
+const height = 2160
+
+// The left half of the picture is given a wall that's nearer than any cable.
+fn check(name: Str, camera: Camera) {
+  rigging = bridge.rigging(3.0)
+  depths =
+    List.filled_by(width * height, i => if i % width < width / 2 { 0.05 } else { F32.infinity() })
+  var colors = List.filled(width * height, black)
+  start = Clock.monotonic()
+  cables.draw(edit colors, depths, camera, rigging, bridge.light)
+  Console.print("{name}: {rigging.size} cables in {Clock.monotonic() - start}")
+
+  var painted = 0
+  for index, color in colors {
+    if color == black { continue }
+    if index % width < width / 2 { panic("a cable shows through the wall") }
+    if not (0.0 < color.r <= 1.0) { panic("a pixel is brighter or darker than any cable") }
+    painted += 1
+  }
+
+  if painted < 10_000 { panic("the cables are missing") }
+}
+
+fn main() {
+  check("far", bridge.flyover(0.0, width, height))
+  check("close", bridge.flyover(1.0, width, height))
+  check(
+    "inside a main cable",
+    Camera(vec3(0.0, 60.0, 14.0), vec3(400.0, 60.0, 14.0), width, height),
+  )
+}

@@ -1,0 +1,83 @@
+// Tries the ends of every range that the package accepts.
+
+import cables { Cable, Camera, Light, Vec3 }
+import random
+import shading { black, gray, white }
+import vectors { vec3 }
+
+const origin: Vec3 = vec3(0.0, 0.0, 0.0)
+const ahead: Vec3 = vec3(0.0, 0.0, -1.0)
+const flat = Light { sun: black, ambient: white }
+const lengths = [0.0, 0.0, 1e-300, 1e-30, 1e-6, 0.1, 1.0, 3.0, 1e3, 1e12]
+
+fn any_length(edit rng: random.Rng) -> F64 { lengths[rng.below(lengths.size)] }
+
+fn any_offset(edit rng: random.Rng) -> F64 {
+  any_length(edit rng) * if rng.chance(0.5) { 1.0 } else { -1.0 }
+}
+
+fn any_point(edit rng: random.Rng) -> Vec3 {
+  vec3(any_offset(edit rng), any_offset(edit rng), any_offset(edit rng))
+}
+
+test "any cable leaves each pixel between the background's color and its own" (seed: u32) {
+  var rng = random.new(seed)
+  field_of_view = [0.1, 45.0, 179.0][rng.below(3)]
+  side = rng.between(1, 4)
+  camera = Camera(origin, ahead, side, side, field_of_view, near: [1e-6, 0.1, 1e12][rng.below(3)])
+  cable = Cable {
+    start: any_point(edit rng),
+    end: any_point(edit rng),
+    sag: any_offset(edit rng),
+    diameter: any_length(edit rng),
+    color: white,
+  }
+
+  var colors = List.filled(side * side, gray(0.1))
+  cables.draw(edit colors, List.filled(side * side, F32.infinity()), camera, [cable])
+  expect colors.all(color => 0.0999 <= color.r <= 1.0001)
+}
+
+test "the longest lens still shows a long cable at its true width" {
+  set_time_limit(120s)
+
+  height = 65_536
+  camera = Camera(origin, ahead, 4, height, field_of_view: 0.1)
+  pixel = 1000.0 / camera.focal_length
+  middle = vec3(0.0, 20_000.0 * pixel, -1000.0)
+  half = vec3(180.0, 135.0, 0.0)
+  cable = Cable {
+    start: middle - half,
+    end: middle + half,
+    sag: 0.0,
+    diameter: 0.4 * pixel,
+    color: white,
+  }
+
+  var colors = List.filled(4 * height, black)
+  cables.draw(edit colors, List.filled(4 * height, F32.infinity()), camera, [cable], flat)
+  for column in 0..4 {
+    var total: F32 = 0.0
+    for row in 12_750..12_790 { total += colors[row * 4 + column].r }
+    expect total.is_near(0.4 * 1.25, 0.005)
+  }
+}
+
+test "a scene looks the same at a surveyor's coordinates as at the origin" {
+  pictures = [origin, vec3(5e8, 1e5, -5e9)].map(site => {
+    camera = Camera(site + vec3(0.0, 0.0, 30.0), site, 16, 16)
+    cable = Cable {
+      start: site - vec3(9.0, 0.0, 0.0),
+      end: site + vec3(9.0, 4.0, 3.0),
+      sag: 5.0,
+      diameter: 0.5,
+      color: white,
+    }
+
+    var colors = List.filled(256, black)
+    cables.draw(edit colors, List.filled(256, F32.infinity()), camera, [cable])
+    colors
+  })
+
+  expect pictures[0] == pictures[1] and pictures[0].any(color => color != black)
+}
