@@ -48,6 +48,14 @@ pub fn draw(
   down: Vec3 = vec3(0.0, -1.0, 0.0),
 ) fails DrawError {
   claim if fails { identical(colors, old colors) }
+  claim succeeds
+    == (old colors.size == view.width * view.height
+      and depths.size == old colors.size
+      and is_finite_color(light.sun)
+      and is_finite_color(light.ambient)
+      and light.to_sun.normalize() is not none
+      and down.normalize() is not none
+      and cables.all(cable => cable.fault() is none))
 
   if colors.size != view.width * view.height or depths.size != colors.size { fail :picture_size }
   if not is_finite_color(light.sun) or not is_finite_color(light.ambient) { fail :light }

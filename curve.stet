@@ -73,7 +73,8 @@ pub fn reach(radius: F64, depth: F64, camera: Camera) -> F64 {
   max(radius, F64(ribbon_width) / 2.0 * pixel) + pixel_radius * pixel
 }
 
-// Each level about halves the length, so 70 of them take the longest cable below the least `near`.
+// allow(may-not-terminate): each level about halves the length, so 80 of them take the longest
+// cable below the shortest piece.
 fn Arc.divide(self, camera: Camera, edit pieces: List<Piece>) {
   if @is_out_of_view(camera) { return }
   if @is_straight_enough(camera) {

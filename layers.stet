@@ -15,6 +15,9 @@ pub fn Layers.new(pixel_count: Size) -> Layers {
 
 // Of two fragments at the same depth, the one that's added first is in front.
 pub inline fn Layers.add(edit self, edit colors: [Rgb], fragment: Fragment) {
+  claim colors.size == old colors.size
+  claim every i in 0..colors.size { i == fragment.pixel or identical(colors[i], (old colors)[i]) }
+
   if not (fragment.depth < @solid_depths[fragment.pixel]) { return }
 
   if fragment.coverage >= 1.0 {
@@ -27,6 +30,10 @@ pub inline fn Layers.add(edit self, edit colors: [Rgb], fragment: Fragment) {
 
 // Blends the partial fragments over the colors that `add` was given, from back to front.
 pub fn Layers.finish(edit self, edit colors: [Rgb]) {
+  claim every i in 0..colors.size {
+    identical(colors[i], (old colors)[i]) or any fragment in old @partial { fragment.pixel == i }
+  }
+
   // Positive floats are in the same order as their bits.
   @partial.sort_by_int(fragment => Int(fragment.depth.bits()))
   for fragment in reverse @partial {
