@@ -17,7 +17,8 @@ const band_height = 16
 // A cable as the camera sees it. Its color at a point is `shaded + sunlit * exposure`.
 data Strand { parts: List<Part>, shaded: Rgb, sunlit: Rgb }
 
-data Part { segment: Segment, outline: Outline }
+// Parts that meet have consecutive numbers. Where some of the cable was left out, one is skipped.
+data Part { number: u32, segment: Segment, outline: Outline }
 
 // The parts of one strand, from `first` to `last`, that may reach a band.
 data Visit { strand: Int, first: Int, last: Int }
@@ -44,14 +45,18 @@ pub fn paint(
 
 fn Strand.new(cable: Cable, camera: Camera, light: Light, down: Vec3) -> Strand {
   to_sun = camera.direction_to_view(light.to_sun)
-  Strand {
-    parts: divide(cable, camera, down).map(piece => Part {
+  pieces = divide(cable, camera, down)
+  var parts = List<Part>(), number: u32 = 0
+  for index, piece in pieces {
+    number += if index > 0 and pieces[index - 1].end != piece.start { 2 } else { 1 }
+    parts.push(Part {
+      number,
       segment: Segment(piece, camera, to_sun),
       outline: Outline(piece, camera),
-    }),
-    shaded: cable.color * light.ambient,
-    sunlit: cable.color * light.sun,
+    })
   }
+
+  Strand { parts, shaded: cable.color * light.ambient, sunlit: cable.color * light.sun }
 }
 
 // Returns each band's visits, in the order of the strands, with at most one for each strand.
@@ -118,18 +123,18 @@ inline fn trace_part(
     var columns = part.outline.columns_in(row)
     while columns.start < columns.end {
       columns.start += batch.gather(row, (row - rows.start) * width, columns)
-      if batch.is_full() { drain(edit stroke, edit batch, part.segment, depths) }
+      if batch.is_full() { drain(edit stroke, edit batch, part, depths) }
     }
   }
 
-  drain(edit stroke, edit batch, part.segment, depths)
+  drain(edit stroke, edit batch, part, depths)
 }
 
-fn drain(edit stroke: Stroke, edit batch: Batch, segment: Segment, depths: [F32]) {
-  batch.sample(segment)
+fn drain(edit stroke: Stroke, edit batch: Batch, part: Part, depths: [F32]) {
+  batch.sample(part.segment)
   for index in 0..batch.size {
     pixel = batch.pixels[index]
-    stroke.add(pixel, batch.get(index), depths[pixel])
+    stroke.add(pixel, part.number, batch.get(index), depths[pixel])
   }
 
   batch.clear()

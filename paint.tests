@@ -9,15 +9,27 @@ const light = Light { to_sun: vec3(0.6, 0.8, 0.0) }
 // The plain version: every segment is sampled at every pixel, with no outlines, bands or layers.
 fn paint_plainly(edit colors: [Rgb], depths: [F32], camera: Camera, cables: [Cable]) {
   to_sun = camera.direction_to_view(light.to_sun)
-  segments = cables.map(cable => divide(cable, camera, down).map(p => Segment(p, camera, to_sun)))
+  pieces = cables.map(cable => divide(cable, camera, down))
+  segments = pieces.map(own => own.map(piece => Segment(piece, camera, to_sun)))
   for index, edit color in colors {
     var seen = List<(Sample, Rgb)>()
     for number, cable in cables {
-      best = segments[number]
-        .map(segment => segment.sample(F32(index % camera.width), F32(index / camera.width)))
-        .filter(sample => sample.coverage > 0.0 and sample.depth < depths[index])
-        .min_by(sample => (-sample.coverage, sample.depth))
-      if best is some(sample) { seen.push((sample, cable.color)) }
+      // Each time that the cable passes through the pixel, it leaves a run of samples.
+      var runs: List<List<Sample>> = [[]]
+      for at, piece in pieces[number] {
+        sample = segments[number][at].sample(F32(index % camera.width), F32(index / camera.width))
+        is_apart = at > 0 and pieces[number][at - 1].end != piece.start
+        if is_apart or sample.coverage <= 0.0 { runs.push([]) }
+        if sample.coverage > 0.0 and sample.depth < depths[index] {
+          runs[runs.size - 1].push(sample)
+        }
+      }
+
+      for run in runs {
+        if run.min_by(sample => (-sample.coverage, sample.depth)) is some(best) {
+          seen.push((best, cable.color))
+        }
+      }
     }
 
     seen.sort_by(((sample, _)) => sample.depth)
@@ -30,8 +42,8 @@ fn paint_plainly(edit colors: [Rgb], depths: [F32], camera: Camera, cables: [Cab
 
 fn any_point(edit rng: random.Rng) -> Vec3 { vec3(rng.normal(), rng.normal(), rng.normal()) * 10.0 }
 
-test "the painter gives exactly the plain version's picture" {
-  var rng = random.new(each(0..24))
+test "the painter gives exactly the plain version's picture" (seed: u32) {
+  var rng = random.new(seed)
   (width, height) = (rng.between(6, 20), rng.between(10, 40))
   camera = Camera(any_point(edit rng), vec3(0.0, 0.0, 0.0), width, height, 70.0, near: 2.0)
   cables = List.filled_by(6, i => Cable {

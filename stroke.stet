@@ -1,18 +1,22 @@
 // What one cable puts in each pixel.
 //
-// Neighboring segments overlap at their join, so that none is skipped. A stroke keeps just one of
-// their samples for each pixel, so that none is painted twice.
+// Neighboring segments overlap at their join, so that none is skipped. A stroke keeps just one
+// sample from each run of neighbors that touch a pixel, so that none is painted twice. A cable that
+// leaves the pixel and comes back, as one that's seen edge on does, gets another mark there.
 
 import ./segment { Sample }
 
-pub data Mark { pixel: u32, sample: Sample }
+// `last_segment` is the number of the run's last segment so far.
+pub data Mark { pixel: u32, last_segment: u32, sample: Sample }
 
-// `slots` has the place of each pixel's mark. An entry only counts if that mark names the pixel
-// back, so starting the next cable needn't reset them.
+// `slots` has the place of each pixel's latest mark. An entry only counts if that mark names the
+// pixel back, so starting the next cable needn't reset them.
 pub type Stroke { pub readonly marks: List<Mark>, slots: List<u32> }
-  // So no two marks have the same pixel.
-  claim every i in 0..@marks.size {
-    @marks[i].pixel < @slots.size and @slots[@marks[i].pixel] == i
+  claim every mark in @marks {
+    mark.pixel < @slots.size
+      and @slots[mark.pixel] < @marks.size
+      and @marks[@slots[mark.pixel]].pixel == mark.pixel
+      and @marks[@slots[mark.pixel]].last_segment >= mark.last_segment
   }
 
 pub fn Stroke.new(pixel_count: Size) -> Stroke {
@@ -21,37 +25,49 @@ pub fn Stroke.new(pixel_count: Size) -> Stroke {
 
 pub fn Stroke.clear(edit self) { @marks.clear() }
 
-// Offers a segment's sample of a pixel whose background is at `background_depth`.
-pub inline fn Stroke.add(edit self, pixel: u32, sample: Sample, background_depth: F32) {
-  // A hidden sample is never kept, and a visible one's pixel is never skipped or marked twice.
-  claim if not (sample.depth < background_depth) { identical(@marks, old @marks) }
-  claim if sample.coverage > 0.0 and sample.depth < background_depth {
+// Offers a segment's sample of a pixel whose background is at `background_depth`. Segments are
+// offered in order, and neighbors have consecutive numbers.
+pub inline fn Stroke.add(
+  edit self,
+  pixel: u32,
+  segment: u32,
+  sample: Sample,
+  background_depth: F32,
+) {
+  spec is_seen = sample.coverage > 0.0 and sample.depth < background_depth
+  spec is_join = (old @marks).any(mark => mark.pixel == pixel and segment <= mark.last_segment + 1)
+
+  // A join is never marked twice, and a sample that's in view is never skipped.
+  claim @marks.size == old @marks.size + if is_seen and not is_join { 1 } else { 0 }
+  claim if is_seen {
     any mark in @marks {
-      mark.pixel == pixel and not (mark.sample.coverage < sample.coverage)
+      mark.pixel == pixel
+        and mark.last_segment >= segment
+        and not (mark.sample.coverage < sample.coverage)
     }
   }
 
-  claim every i in 0..(old @marks).size {
-    i < @marks.size and @marks[i].pixel == (old @marks)[i].pixel
-  }
-
+  // Marks stay in their pixels, and only a sample that's in view is ever kept.
+  claim every i in 0..old @marks.size { @marks[i].pixel == (old @marks)[i].pixel }
   claim every i in 0..@marks.size {
-    identical(@marks[i], Mark { pixel, sample })
-      or (i < old @marks.size and identical(@marks[i], (old @marks)[i]))
+    (is_seen and @marks[i].pixel == pixel and identical(@marks[i].sample, sample))
+      or (i < old @marks.size and identical(@marks[i].sample, (old @marks)[i].sample))
   }
 
-  claim every i in 0..@marks.size {
-    every j in 0..i { @marks[i].pixel != @marks[j].pixel }
-  }
+  if not (sample.coverage > 0.0) { return }
 
-  if not ((sample.coverage > 0.0) & (sample.depth < background_depth)) { return }
-
+  is_in_front = sample.depth < background_depth
   slot = @slots[pixel]
-  if slot < @marks.size and @marks[slot].pixel == pixel {
-    if is_better(sample, @marks[slot].sample) { @marks[slot].sample = sample }
-  } else {
+  if slot < @marks.size
+      and @marks[slot].pixel == pixel
+      and segment <= Int(@marks[slot].last_segment) + 1 {
+    // A hidden segment carries the run on too, or its two neighbors would both be painted.
+    edit mark = @marks[slot]
+    mark.last_segment = max(mark.last_segment, segment)
+    if is_in_front and is_better(sample, mark.sample) { mark.sample = sample }
+  } else if is_in_front {
     @slots[pixel] = u32(@marks.size)
-    @marks.push(Mark { pixel, sample })
+    @marks.push(Mark { pixel, last_segment: segment, sample })
   }
 }
 

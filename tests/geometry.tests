@@ -81,6 +81,32 @@ test "a distant cable keeps its brightness as it drifts across the pixels" {
   expect totals.all(total => (total / totals[0]).is_near(1.0, 0.01))
 }
 
+test "both sides of a cable that's seen edge on count, wherever they fall between pixels" {
+  // The sides are less than a pixel apart, and the bottom of the curve may be out of the picture.
+  view = View { width: 8, height: 60, focal_length: 20_000.0 }
+  x = F64(each(0..6)) / 6.0
+  (start, end) = (vec3(x, 40.0, -19_950.0), vec3(x + 0.9, 40.0, -20_050.0))
+  coverage = view.coverage(cable(start, end, each(65.0, 75.0), 0.01))
+  for row in coverage.chunks(8).list()[..52] { expect row.sum().is_near(2.0 * 0.01, 0.0002) }
+}
+
+test "a thin cable's total is its area on screen, from any side" (seed: u32) {
+  var rng = random.new(seed)
+  view = View { width: 48, height: 48, focal_length: 500.0 }
+  start = vec3(rng.float() * 30.0 - 15.0, rng.float() * 15.0, -450.0 - rng.float() * 200.0)
+  end = vec3(rng.float() * 30.0 - 15.0, rng.float() * 15.0, -450.0 - rng.float() * 200.0)
+  thin = cable(start, end, rng.float() * 18.0, 0.001)
+  var area = 0.0
+  for step in 0..200 {
+    (from, to) = (point_on(thin, F64(step) / 200.0), point_on(thin, F64(step + 1) / 200.0))
+    length = (to.xy() / to.z - from.xy() / from.z).length() * 500.0
+    area += length * thin.diameter * 500.0 / -from.z
+  }
+
+  // The round ends add about a pixel's length, and the tip of a sharp bend loses about two.
+  expect -1.5 <= (view.coverage(thin).sum() - area) / thin.diameter <= 1.5
+}
+
 // Returns whether a ray from the origin meets any of the balls before it reaches the wall.
 fn meets_balls(ray: Vec3, centers: [Vec3], radius: F64, wall: F64) -> Bool {
   unit = ray / ray.length()
@@ -92,7 +118,8 @@ fn meets_balls(ray: Vec3, centers: [Vec3], radius: F64, wall: F64) -> Bool {
 }
 
 test "a tube covers what rays find of a row of balls along its curve" {
-  var rng = random.new(each(0..8))
+  // The last of these bends so tightly that both of its sides reach one pixel.
+  var rng = random.new(each(0, 1, 2, 3, 4, 5, 6, 7, 2049276481))
   view = View { width: 20, height: 20, focal_length: 30.0 }
   start = vec3(rng.normal() * 5.0, rng.normal() * 3.0 + 2.0, -12.0)
   end = vec3(rng.normal() * 5.0, rng.normal() * 3.0 + 2.0, -24.0)
