@@ -17,6 +17,7 @@ pub fn Layers.new(pixel_count: Size) -> Layers {
 pub inline fn Layers.add(edit self, edit colors: [Rgb], fragment: Fragment) {
   claim colors.size == old colors.size
   claim every i in 0..colors.size { i == fragment.pixel or identical(colors[i], (old colors)[i]) }
+  claim identical(@partial, old @partial) or identical(@partial, old @partial + [fragment])
 
   if not (fragment.depth < @solid_depths[fragment.pixel]) { return }
 

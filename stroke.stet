@@ -47,8 +47,17 @@ pub inline fn Stroke.add(
     }
   }
 
-  // Marks stay in their pixels, and only a sample that's in view is ever kept.
-  claim every i in 0..old @marks.size { @marks[i].pixel == (old @marks)[i].pixel }
+  claim if sample.coverage > 0.0 and is_join {
+    any mark in @marks { mark.pixel == pixel and mark.last_segment >= segment }
+  }
+
+  // Marks stay in their pixels and never shrink, and only a sample that's in view is ever kept.
+  claim every i in 0..old @marks.size {
+    @marks[i].pixel == (old @marks)[i].pixel
+      and @marks[i].last_segment >= (old @marks)[i].last_segment
+      and not (@marks[i].sample.coverage < (old @marks)[i].sample.coverage)
+  }
+
   claim every i in 0..@marks.size {
     (is_seen and @marks[i].pixel == pixel and identical(@marks[i].sample, sample))
       or (i < old @marks.size and identical(@marks[i].sample, (old @marks)[i].sample))
