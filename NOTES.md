@@ -15,3 +15,19 @@
 5. Where the tower or the deck is in front of the cables, the pixel stays exactly as it was.
 6. Nearer cables are blended over farther ones, pixel by pixel, whatever order they're listed in.
 7. A call that's refused changes no pixel.
+
+## Other rules
+- A cable's ends are round, so it reaches its radius past each endpoint, and a ribbon half a pixel.
+- A curve is drawn within a sixteenth of a pixel of where it is.
+- A ribbon is lit by the mean of its tube. A tube's shading fades in from one pixel wide to four.
+- Cables cast no shadows and get none, and there's no haze.
+- A cable has to be strictly nearer than a pixel's depth to show there. A depth of NaN hides it.
+- A pixel has one depth, so a cable that grazes the deck within a pixel shows or not by that depth.
+- Of two cables at exactly the same depth in a pixel, the one that's listed first is in front.
+- Coverage is blended as opacity, so two cables that each cover half a pixel hide three quarters of
+  it, whichever halves those are. The two sides of a cable that doubles back blend in the same way.
+- Nothing is drawn nearer than the camera's `near`, and a tube that's cut there looks solid.
+- A negative sag makes an arch, and a cable with no diameter draws nothing.
+- Pixels are worked out in 32-bit floats, so these are refused: a coordinate, sag or diameter beyond
+  1e12, a `near` under 1e-6, a picture's side over 65,536 pixels, and a view that's under 0.1 degrees
+  high, or over 179 high or wide.
