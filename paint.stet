@@ -46,14 +46,11 @@ pub fn paint(
 fn Strand.new(cable: Cable, camera: Camera, light: Light, down: Vec3) -> Strand {
   to_sun = camera.direction_to_view(light.to_sun)
   pieces = divide(cable, camera, down)
+  segments = Segment.chain(pieces, camera, to_sun)
   var parts = List<Part>(), number: u32 = 0
   for index, piece in pieces {
     number += if index > 0 and pieces[index - 1].end != piece.start { 2 } else { 1 }
-    parts.push(Part {
-      number,
-      segment: Segment(piece, camera, to_sun),
-      outline: Outline(piece, camera),
-    })
+    parts.push(Part { number, segment: segments[index], outline: Outline(piece, camera) })
   }
 
   Strand { parts, shaded: cable.color * light.ambient, sunlit: cable.color * light.sun }

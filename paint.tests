@@ -10,7 +10,7 @@ const light = Light { to_sun: vec3(0.6, 0.8, 0.0) }
 fn paint_plainly(edit colors: [Rgb], depths: [F32], camera: Camera, cables: [Cable]) {
   to_sun = camera.direction_to_view(light.to_sun)
   pieces = cables.map(cable => divide(cable, camera, down))
-  segments = pieces.map(own => own.map(piece => Segment(piece, camera, to_sun)))
+  segments = pieces.map(own => Segment.chain(own, camera, to_sun))
   for index, edit color in colors {
     var seen = List<(Sample, Rgb)>()
     for number, cable in cables {

@@ -33,8 +33,9 @@ pub type Segment {
   axis: Vec3,  // A unit vector.
   length: F32,
   radius: F32,
+  shaded: Stretch,  // What it's lit as. That's itself, but endless where the cable carries on.
   across: vectors.Vec2<F32>,  // The unit vector at right angles to it in the picture.
-  pixel_across: F32,          // How much of the scene a pixel spans that way, at a depth of 1.
+  pixel_across: F32,  // How much of the scene a pixel spans that way, at a depth of 1.
   least_measured_depth: F32,
   near: F32,
   pixel_size: F32,  // At a depth of 1.
@@ -56,6 +57,9 @@ data Pass {
   gap: F32,      // How close it comes there.
   slant: F32,    // How far the ray moves along the line for each unit that it moves across it.
 }
+
+// Part of the endless line, as distances along it from the segment's start.
+data Stretch { from: F32, to: F32 }
 
 // A point on a segment's surface: the nearest point of the axis, and the direction out from there.
 data Hit { center: Vec3, normal: Vec3 }
@@ -81,6 +85,7 @@ pub fn Segment.new(piece: Piece, camera: Camera, to_sun: vectors.Vec3<F64>) -> S
     pixel_across: F32(pixel_across),
     length: F32(span.length()),
     radius: F32(piece.radius),
+    shaded: Stretch { from: 0.0, to: F32(span.length()) },
     least_measured_depth: F32(measured_depth(0.0, piece.radius, camera)),
     near: F32(camera.near),
     pixel_size: F32(1.0 / camera.focal_length),
@@ -91,12 +96,26 @@ pub fn Segment.new(piece: Piece, camera: Camera, to_sun: vectors.Vec3<F64>) -> S
   }
 }
 
+// Returns a segment for each of a cable's pieces.
+pub fn Segment.chain(pieces: [Piece], camera: Camera, to_sun: vectors.Vec3<F64>) -> List<Segment> {
+  var chain = pieces.map(piece => Segment(piece, camera, to_sun))
+
+  // A round end at a join is inside the tube. If it were lit as round, it would show as a speck
+  // wherever it covers a little more of a pixel than its neighbor does.
+  for index, edit segment in chain {
+    if index > 0 { segment.shaded.from = -F32.infinity() }
+    if index < pieces.size - 1 { segment.shaded.to = F32.infinity() }
+  }
+
+  chain
+}
+
 // Returns what the pixel in the given column and row sees. It only chooses between values and never
 // skips work, so that a loop over pixels can be vectorized.
 pub inline fn Segment.sample(self, column: F32, row: F32) -> Sample {
   through = vec3((column - @center_x) * @pixel_size, (row - @center_y) * @pixel_size, 1.0)
   pass = @pass(through * (1.0 / through.length()))
-  point = @point_at(pass.closest)
+  point = @point_at(pass.closest, @whole())
 
   // The width is measured at this point of the cable, so it can be a tube here and a ribbon in the
   // next pixel.
@@ -106,7 +125,7 @@ pub inline fn Segment.sample(self, column: F32, row: F32) -> Sample {
   distance = pass.ray.cross(point).length() * per_pixel
   coverage = Strip.of(width).coverage(distance, @across.x, @across.y)
 
-  hit = @hit(pass, @radius)
+  hit = @hit(pass, @radius, @whole())
   depth = hit.center.z + hit.normal.z * @radius
 
   // Where the near plane cuts a tube, the tube is solid. Otherwise its joins would show inside it.
@@ -145,12 +164,12 @@ inline fn Segment.pass(self, ray: Vec3) -> Pass {
   }
 }
 
-// Finds where the ray would enter the segment if it had the given radius. If the ray misses, this
-// is the point of the surface that's closest to it. A point on the ray wouldn't do, since that can
-// be in front of a wall that the whole cable is behind.
-inline fn Segment.hit(self, pass: Pass, radius: F32) -> Hit {
+// Finds where the ray would enter the segment if it had the given radius and stretch. If the ray
+// misses, this is the point of the surface that's closest to it. A point on the ray wouldn't do,
+// since that can be in front of a wall that the whole cable is behind.
+inline fn Segment.hit(self, pass: Pass, radius: F32, stretch: Stretch) -> Hit {
   // The capsule is a row of balls, and this is the center of the one that the ray meets first.
-  center = @point_at(pass.closest - half_chord(radius, pass.gap * pass.gap) * pass.slant)
+  center = @point_at(pass.closest - half_chord(radius, pass.gap * pass.gap) * pass.slant, stretch)
   inside = half_chord(radius, pass.ray.cross(center).length_squared())
   outward = pass.ray * (center.dot(pass.ray) - inside) - center
   Hit { center, normal: outward * (1.0 / larger(outward.length(), least_length)) }
@@ -169,17 +188,19 @@ inline fn Segment.tube_exposure(self, pass: Pass, distance: F32, width: F32, pix
   half = larger(width, ribbon_width) * 0.5
   middle = (distance + (half - 0.5)) * 0.5
   radius = half * pixel * if middle < distance { distance / middle } else { 1.0 }
-  exposure(@hit(pass, radius).normal.dot(@to_sun))
+  exposure(@hit(pass, radius, @shaded).normal.dot(@to_sun))
 }
 
 inline fn Segment.contains(self, point: Vec3) -> Bool {
-  (point - @point_at((point - @start).dot(@axis))).length_squared() < @radius * @radius
+  (point - @point_at((point - @start).dot(@axis), @whole())).length_squared() < @radius * @radius
 }
 
-// Returns the point that's `along` the axis, or the end that it lies beyond.
-inline fn Segment.point_at(self, along: F32) -> Vec3 {
-  @start + @axis * smaller(larger(along, 0.0), @length)
+// Returns the point that's `along` the axis, or the end of the stretch that it lies beyond.
+inline fn Segment.point_at(self, along: F32, stretch: Stretch) -> Vec3 {
+  @start + @axis * smaller(larger(along, stretch.from), stretch.to)
 }
+
+inline fn Segment.whole(self) -> Stretch { Stretch { from: 0.0, to: @length } }
 
 // Returns half the length that a line has inside a circle, or 0 if it misses.
 inline fn half_chord(radius: F32, gap_squared: F32) -> F32 {

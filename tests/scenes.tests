@@ -1,0 +1,130 @@
+// Compares whole pictures with the tracer's: under any sun, from a camera that's turned any way,
+// and over a deck with any slope.
+
+import cables { Cable, Light, Vec3 }
+import random
+import shading { Rgb, black, rgb, white }
+import ./tracer { Lens, Trace, any_direction, any_lens }
+
+const background = rgb(0.3, 0.5, 0.7)
+const tints = [rgb(1.0, 0.2, 0.1), rgb(0.1, 0.9, 0.3)]
+
+data Scene { lens: Lens, depths: List<F32>, light: Light }
+
+// The picture is three bands high. Its view is from 10 to 70 degrees, and the deck cuts through it.
+fn any_scene(edit rng: random.Rng) -> Scene {
+  lens = any_lens(edit rng, 24, 36, 26.0 * 8.0.pow(rng.float()))
+  depths = lens.deck(lens.ahead * 6.0, any_direction(edit rng))
+  light = Light {
+    to_sun: any_direction(edit rng),
+    sun: rgb(0.9, 0.8, 0.6),
+    ambient: rgb(0.1, 0.15, 0.3),
+  }
+
+  Scene { lens, depths, light }
+}
+
+// Returns the scene's point that's at the given offsets from the origin, as the lens sees them.
+fn Scene.point(self, rightward: F64, upward: F64, ahead: F64) -> Vec3 {
+  @lens.right * rightward + @lens.up * upward + @lens.ahead * ahead
+}
+
+// Checks each pixel to within `tolerance`, which is given the nearest cable's trace there. Returns
+// how many covered pixels that was, since a pixel is passed over if the depths in it overlap.
+fn Scene.compare(self, all: [Cable], traces: [List<Trace>], tolerance: fn(Trace) -> F64) -> Int {
+  var colors = List.filled(@depths.size, background), compared = 0
+  long_sun = Light { ..@light, to_sun: @light.to_sun * 7.0 }
+  cables.draw(edit colors, @depths, @lens.camera(), all, long_sun)
+  for pixel, color in colors {
+    deck = F64(@depths[pixel])
+    var shown = List<(Trace, Rgb)>()
+    for number, cable in all {
+      if traces[number][pixel].nearest < deck { shown.push((traces[number][pixel], cable.color)) }
+    }
+
+    shown.sort_by(((found, _)) => -found.nearest)
+    var expected = background, behind = deck, is_clear = true
+    for (found, tint) in shown {
+      is_clear = is_clear and found.farthest < behind
+      behind = found.nearest
+      lit = tint * (@light.ambient + @light.sun * F32(found.light))
+      expected = expected.mix(lit, F32(found.coverage))
+    }
+
+    if shown.last() is some((top, _)) {
+      if is_clear { expect difference(color, expected) <= tolerance(top) }
+      compared += Int(is_clear and top.coverage > 0.0)
+    } else {
+      expect color == background
+    }
+  }
+
+  compared
+}
+
+fn difference(a: Rgb, b: Rgb) -> F64 {
+  F64(max((a.r - b.r).abs(), max((a.g - b.g).abs(), (a.b - b.b).abs())))
+}
+
+fn compare_tubes(seed: Int) -> Int {
+  var rng = random.new(seed)
+  scene = any_scene(edit rng)
+  all = List.filled_by(2, i => Cable {
+    start: scene.point(rng.float() * 20.0 - 10.0, 16.0, rng.float() * 16.0 - 8.0),
+    end: scene.point(rng.float() * 20.0 - 10.0, -16.0, rng.float() * 16.0 - 8.0),
+    sag: rng.float() * 3.0,
+    diameter: 6.0 + rng.float(),
+    color: tints[i],
+  })
+
+  // Inside a tube only the light can differ, since both sides draw it with facets. At its edge,
+  // the division can be out by a sixteenth of a pixel too, and the tracer's rays by as much.
+  traces = all.map(cable => scene.lens.trace_tube(cable, scene.light.to_sun))
+  scene.compare(all, traces, top => if top.is_inside { 0.05 } else { 0.15 })
+}
+
+fn compare_ribbons(seed: Int) -> Int {
+  var rng = random.new(seed)
+  scene = any_scene(edit rng)
+  diameter = 0.45 * 0.01.pow(rng.float())
+  all = List.filled_by(2, i => Cable {
+    start: scene.point(rng.float() * 30.0 - 15.0, 32.0, rng.float() * 16.0 - 8.0),
+    end: scene.point(rng.float() * 30.0 - 15.0, -32.0, rng.float() * 16.0 - 8.0),
+    sag: rng.float() * 4.0,
+    diameter,
+    color: tints[i],
+  })
+
+  // Each of the two can be a sixteenth of a pixel out of place.
+  traces = all.map(cable => scene.lens.trace_ribbon(cable, scene.light.to_sun))
+  scene.compare(all, traces, _ => diameter * 2.0 / 16.0)
+}
+
+test "tubes are lit, placed and hidden as the tracer finds" (seed: u32) { _ = compare_tubes(seed) }
+
+test "ribbons are lit, placed and hidden as the tracer finds" (seed: u32) {
+  _ = compare_ribbons(seed)
+}
+
+test "those comparisons pass over few enough pixels to mean something" {
+  seeds = [0, 1, 2, 3, 4, 5]
+  expect seeds.sum(seed => compare_tubes(seed)) > 600
+  expect seeds.sum(seed => compare_ribbons(seed)) > 300
+}
+
+test "no join of a tube is lit differently from the rest" (seed: u32) {
+  // With the sun along a straight tube, all of its surface gets a quarter of the sun. The sun is
+  // red and the ambient light is green, so a pixel's green is its coverage.
+  var rng = random.new(seed)
+  lens = any_lens(edit rng, 32, 32, 24.0)
+  middle = lens.up * (rng.float() * 16.0 - 8.0)
+  half = (lens.right + lens.up * (rng.float() - 0.5) + lens.ahead * (rng.float() * 0.8)) * 300.0
+  diameter = 1.0 + rng.float() * 7.0
+  tube = Cable { start: middle - half, end: middle + half, sag: 0.0, diameter, color: white }
+  light = Light { to_sun: half, sun: rgb(1.0, 0.0, 0.0), ambient: rgb(0.0, 1.0, 0.0) }
+
+  var colors = List.filled(32 * 32, black)
+  cables.draw(edit colors, List.filled(32 * 32, F32.infinity()), lens.camera(), [tube], light)
+  expect colors.any(color => color.g > 0.5)
+  expect colors.all(color => (color.r - color.g / 4.0).abs() < 1e-4)
+}

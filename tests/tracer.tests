@@ -1,0 +1,183 @@
+// A slow renderer for the tests to compare with. It's written from the spec and NOTES.md, and
+// shares nothing with the package: it has its own camera, and never divides a curve into segments.
+
+import cables { Cable, Camera, Vec3 }
+import math { tau }
+import random
+import vectors { vec3 }
+
+// `right`, `up` and `ahead` are unit vectors, and `focal_length` is in pixels.
+pub data Lens {
+  eye: Vec3,
+  right: Vec3,
+  up: Vec3,
+  ahead: Vec3,
+  width: Int,
+  height: Int,
+  focal_length: F64,
+}
+
+// What one cable puts in one pixel, with nothing in front of it. `light` is the mean share of the
+// sun on the part that's covered. The cable's depths in and around the pixel are from `nearest` to
+// `farthest`. `is_inside` says that a tube fills the pixel, with a sixteenth of a pixel to spare.
+pub data Trace {
+  coverage: F64 = 0.0,
+  light: F64 = 0.0,
+  nearest: F64 = F64.infinity(),
+  farthest: F64 = 0.0,
+  is_inside: Bool = false,
+}
+
+pub fn any_direction(edit rng: random.Rng) -> Vec3 {
+  unit(vec3(rng.normal(), rng.normal(), rng.normal()))
+}
+
+// Returns a lens that looks at the origin from any side, and is rolled by any angle.
+pub fn any_lens(edit rng: random.Rng, width: Int, height: Int, focal_length: F64) -> Lens {
+  ahead = any_direction(edit rng)
+  level = unit(ahead.cross(vec3(0.0, 1.0, 0.0)))
+  roll = rng.float() * tau
+  right = level * roll.cos() + level.cross(ahead) * roll.sin()
+
+  // At the origin, a pixel is 1 unit across.
+  Lens {
+    eye: ahead * -focal_length,
+    right,
+    up: right.cross(ahead),
+    ahead,
+    width,
+    height,
+    focal_length,
+  }
+}
+
+pub fn Lens.camera(self) -> Camera {
+  degrees = (2.0 * (F64(@height) / 2.0 / @focal_length).atan()).to_degrees()
+  Camera(@eye, @eye + @ahead * 3.0, @width, @height, degrees, up: @up + @ahead)
+}
+
+// Returns the ray through a place in a pixel, scaled to reach a depth of 1.
+pub fn Lens.ray(self, pixel: Int, x: F64 = 0.5, y: F64 = 0.5) -> Vec3 {
+  rightward = F64(pixel % @width) + x - F64(@width) / 2.0
+  upward = F64(@height) / 2.0 - F64(pixel / @width) - y
+  @ahead + (@right * rightward + @up * upward) / @focal_length
+}
+
+// Returns the depths of an endless deck, which passes through `point`.
+pub fn Lens.deck(self, point: Vec3, normal: Vec3) -> List<F32> {
+  List.filled_by(@width * @height, pixel => {
+    depth = (point - @eye).dot(normal) / @ray(pixel).dot(normal)
+    if depth > 0.0 { F32(depth) } else { F32.infinity() }
+  })
+}
+
+pub fn point_on(cable: Cable, t: F64) -> Vec3 {
+  cable.start + (cable.end - cable.start) * t - vec3(0.0, 4.0 * cable.sag * t * (1.0 - t), 0.0)
+}
+
+// Casts 25 rays through each pixel, at a row of balls along the cable.
+pub fn Lens.trace_tube(self, cable: Cable, to_sun: Vec3) -> List<Trace> {
+  radius = cable.diameter / 2.0
+  balls = List.filled_by(121, i => point_on(cable, F64(i) / 120.0) - @eye)
+  List.filled_by(@width * @height, pixel => {
+    middle = unit(@ray(pixel))
+    close = balls.filter(ball => {
+      ball.cross(middle).length() < radius + 0.9 * ball.dot(@ahead) / @focal_length
+    })
+
+    var found = Trace {}
+    if close.is_empty() { return found }
+
+    for ball in close { found.reach(ball.dot(@ahead), radius, @focal_length) }
+    for k in 0..25 {
+      // No two rays share a row or a column, so a level edge is measured to a 25th of a pixel.
+      ray = unit(@ray(pixel, (F64(k) + 0.5) / 25.0, (F64(k * 7 % 25) + 0.5) / 25.0))
+      if first_normal(ray, close, radius) is some(normal) {
+        found.cover(1.0 / 25.0, share_of_sun(normal, to_sun))
+      }
+    }
+
+    found.is_inside = [(-0.07, -0.07), (-0.07, 1.07), (1.07, -0.07), (1.07, 1.07)].all(((x, y)) => {
+      first_normal(unit(@ray(pixel, x, y)), close, radius) is not none
+    })
+
+    found
+  })
+}
+
+// Scatters the cable's area on screen over a strip that's one pixel wide, a point at a time.
+pub fn Lens.trace_ribbon(self, cable: Cable, to_sun: Vec3) -> List<Trace> {
+  var picture = List.filled(@width * @height, Trace {})
+  for step in 0..1000 {
+    (from, to) = (point_on(cable, F64(step) / 1000.0), point_on(cable, F64(step + 1) / 1000.0))
+    middle = from.mix(to, 0.5)
+    side = unit((middle - @eye).cross(to - from))
+    face = unit(side.cross(to - from))
+    light =
+      mean_share_of_sun(side, if face.dot(@eye - middle) > 0.0 { face } else { -face }, to_sun)
+
+    run = @place(to) - @place(from)
+    across = run.perpendicular() / run.length()
+    half_width = (@place(middle + side * (cable.diameter / 2.0)) - @place(middle)).dot(across).abs()
+    depth = (middle - @eye).dot(@ahead)
+
+    // The strip is the middle 16 of these. The others only note depths in the pixels beside it.
+    for k in -20..20 {
+      place = @place(middle) + across * ((F64(k) + 0.5) / 16.0)
+      if not (0.0 <= place.x < F64(@width) and 0.0 <= place.y < F64(@height)) { continue }
+
+      edit found = picture[place.y.to_int_clamped() * @width + place.x.to_int_clamped()]
+      found.reach(depth, cable.diameter / 2.0, @focal_length)
+      if -8 <= k < 8 { found.cover(run.length() * 2.0 * half_width / 16.0, light) }
+    }
+  }
+
+  picture
+}
+
+// Returns where a point appears, in pixels from the top left.
+pub fn Lens.place(self, point: Vec3) -> vectors.Vec2<F64> {
+  seen = (point - @eye) * (@focal_length / (point - @eye).dot(@ahead))
+  vectors.vec2(F64(@width) / 2.0 + seen.dot(@right), F64(@height) / 2.0 - seen.dot(@up))
+}
+
+// Allows for a curve being drawn up to a sixteenth of a pixel from where it is.
+fn Trace.reach(edit self, depth: F64, radius: F64, focal_length: F64) {
+  margin = radius + depth / focal_length / 16.0
+  @nearest = min(@nearest, depth - margin)
+  @farthest = max(@farthest, depth + margin)
+}
+
+fn Trace.cover(edit self, area: F64, light: F64) {
+  @light = (@light * @coverage + light * area) / (@coverage + area)
+  @coverage += area
+}
+
+// Returns the surface's normal where a ray from the origin first meets one of the balls.
+fn first_normal(ray: Vec3, balls: [Vec3], radius: F64) -> Vec3? {
+  var nearest = F64.infinity(), normal: Vec3? = none
+  for ball in balls {
+    along = ball.dot(ray)
+    inside = radius * radius - ball.length_squared() + along * along
+    if inside > 0.0 and along - inside.sqrt() < nearest {
+      nearest = along - inside.sqrt()
+      normal = (ray * nearest - ball) / radius
+    }
+  }
+
+  normal
+}
+
+fn share_of_sun(normal: Vec3, to_sun: Vec3) -> F64 { ((1.0 + normal.dot(to_sun)) / 2.0).powi(2) }
+
+fn mean_share_of_sun(side: Vec3, face: Vec3, to_sun: Vec3) -> F64 {
+  var total = 0.0
+  for k in 0..16 {
+    u = (F64(k) - 7.5) / 8.0
+    total += share_of_sun(side * u + face * (1.0 - u * u).sqrt(), to_sun)
+  }
+
+  total / 16.0
+}
+
+fn unit(vector: Vec3) -> Vec3 { vector / vector.length() }
