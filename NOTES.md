@@ -17,7 +17,8 @@
 7. A call that's refused changes no pixel.
 
 ## Other rules
-- A cable's ends are round, so it reaches its radius past each endpoint, and a ribbon half a pixel.
+- A cable's ends are round, so it reaches its radius past each endpoint. A ribbon fades out over the
+  pixel on each side of an endpoint.
 - A curve is drawn within a sixteenth of a pixel of where it is.
 - A ribbon is lit by the mean of its tube. A tube's shading fades in from one pixel wide to four.
 - Cables cast no shadows and get none, and there's no haze.

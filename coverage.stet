@@ -19,6 +19,25 @@ pub inline fn Strip.of(true_width: F32) -> Strip {
   }
 }
 
+// Where a segment starts within its cable: how much of the cable is before that point, and after.
+//
+// A ribbon's round ends are as wide as it is, so together they add a pixel to its length, which
+// would double a cable that's one pixel long. Fading the last pixel at each end takes as much away
+// again.
+pub type Taper { before: F32, after: F32, scale: F32 }
+
+pub fn Taper.new(before: F32, after: F32) -> Taper {
+  Taper { before, after, scale: 1.0 / (ribbon_width + smaller(before + after, ribbon_width)) }
+}
+
+// Fades the strip at a point that's `along` from the taper's. A tube's ends are real, so the nearer
+// a ribbon is to being one, the less it fades.
+pub inline fn Strip.tapered(self, taper: Taper, along: F32) -> Strip {
+  nearby = smaller(taper.before + along, ribbon_width) + smaller(taper.after - along, ribbon_width)
+  fade = (1.0 - nearby * taper.scale) * (1.0 - @opacity)
+  Strip { width: @width, opacity: @opacity * (1.0 - fade) }
+}
+
 // Returns the share of a square pixel that the strip hides. Its center line is `distance` from the
 // pixel's center, along the unit vector (normal_x, normal_y).
 //

@@ -6,7 +6,7 @@
 
 import vectors { vec2, vec3 }
 import ./camera { Camera }
-import ./coverage { Strip, larger, ribbon_width, smaller }
+import ./coverage { Strip, Taper, larger, ribbon_width, smaller }
 import ./curve { Piece, measured_depth }
 import ./lighting { exposure, mean_exposure }
 
@@ -36,6 +36,9 @@ pub type Segment {
   shaded: Stretch,  // What it's lit as. That's itself, but endless where the cable carries on.
   across: vectors.Vec2<F32>,  // The unit vector at right angles to it in the picture.
   pixel_across: F32,  // How much of the scene a pixel spans that way, at a depth of 1.
+  foreshortening: F32,  // The share of its length that shows, from 0 if it's end on to 1.
+  apparent_length: F32,  // In pixels.
+  taper: Taper,
   least_measured_depth: F32,
   near: F32,
   pixel_size: F32,  // At a depth of 1.
@@ -76,6 +79,9 @@ pub fn Segment.new(piece: Piece, camera: Camera, to_sun: vectors.Vec3<F64>) -> S
   pixel_across = max(normal.xy().length(), least_span) / camera.focal_length
   nearest = measured_depth(min(piece.start.z, piece.end.z), piece.radius, camera)
   widest = 2.0 * piece.radius / (nearest * pixel_across)
+  foreshortening = piece.start.normalize_or_zero().cross(axis).length()
+  pixel_at_end = measured_depth(piece.end.z, piece.radius, camera) * pixel_across
+  apparent_length = F32(span.length() * foreshortening / pixel_at_end)
   Segment {
     // The margin is for rounding. It's only a shortcut, since `sample` draws ribbons too.
     is_all_ribbon: widest < 0.99 * F64(ribbon_width),
@@ -83,6 +89,9 @@ pub fn Segment.new(piece: Piece, camera: Camera, to_sun: vectors.Vec3<F64>) -> S
     axis: axis.to_f32(),
     across: (normal.xy().normalize() else vec2(1.0, 0.0)).to_f32(),
     pixel_across: F32(pixel_across),
+    foreshortening: F32(foreshortening),
+    apparent_length,
+    taper: Taper(0.0, apparent_length),
     length: F32(span.length()),
     radius: F32(piece.radius),
     shaded: Stretch { from: 0.0, to: F32(span.length()) },
@@ -100,9 +109,14 @@ pub fn Segment.new(piece: Piece, camera: Camera, to_sun: vectors.Vec3<F64>) -> S
 pub fn Segment.chain(pieces: [Piece], camera: Camera, to_sun: vectors.Vec3<F64>) -> List<Segment> {
   var chain = pieces.map(piece => Segment(piece, camera, to_sun))
 
-  // A round end at a join is inside the tube. If it were lit as round, it would show as a speck
-  // wherever it covers a little more of a pixel than its neighbor does.
+  whole = chain.sum(segment => F64(segment.apparent_length))
+  var before = 0.0
   for index, edit segment in chain {
+    segment.taper = Taper(F32(before), F32(whole - before))
+    before += F64(segment.apparent_length)
+
+    // A round end at a join is inside the tube. If it were lit as round, it would show as a speck
+    // wherever it covers a little more of a pixel than its neighbor does.
     if index > 0 { segment.shaded.from = -F32.infinity() }
     if index < pieces.size - 1 { segment.shaded.to = F32.infinity() }
   }
@@ -123,7 +137,8 @@ pub inline fn Segment.sample(self, column: F32, row: F32) -> Sample {
   per_pixel = 1.0 / pixel
   width = 2.0 * @radius * per_pixel
   distance = pass.ray.cross(point).length() * per_pixel
-  coverage = Strip.of(width).coverage(distance, @across.x, @across.y)
+  along = @whole().nearest_to(pass.closest) * @foreshortening * per_pixel
+  coverage = Strip.of(width).tapered(@taper, along).coverage(distance, @across.x, @across.y)
 
   hit = @hit(pass, @radius, @whole())
   depth = hit.center.z + hit.normal.z * @radius
@@ -197,8 +212,10 @@ inline fn Segment.contains(self, point: Vec3) -> Bool {
 
 // Returns the point that's `along` the axis, or the end of the stretch that it lies beyond.
 inline fn Segment.point_at(self, along: F32, stretch: Stretch) -> Vec3 {
-  @start + @axis * smaller(larger(along, stretch.from), stretch.to)
+  @start + @axis * stretch.nearest_to(along)
 }
+
+inline fn Stretch.nearest_to(self, along: F32) -> F32 { smaller(larger(along, @from), @to) }
 
 inline fn Segment.whole(self) -> Stretch { Stretch { from: 0.0, to: @length } }
 

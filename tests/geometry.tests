@@ -2,6 +2,7 @@
 // public calls, and work out what they expect by themselves.
 
 import cables { Cable, Camera, Light, Vec3 }
+import math { pi }
 import random
 import shading { black, white }
 import vectors { vec3 }
@@ -103,8 +104,32 @@ test "a thin cable's total is its area on screen, from any side" (seed: u32) {
     area += length * thin.diameter * 500.0 / -from.z
   }
 
-  // The round ends add about a pixel's length, and the tip of a sharp bend loses about two.
-  expect -1.5 <= (view.coverage(thin).sum() - area) / thin.diameter <= 1.5
+  // The two sides of a sharp bend count once in the pixels at its tip, which loses some length.
+  expect -1.5 <= (view.coverage(thin).sum() - area) / thin.diameter <= 0.5
+}
+
+test "a cable that's only a few pixels long, or less than one, covers its own area" (seed: u32) {
+  var rng = random.new(seed)
+  view = View { width: 12, height: 12, focal_length: 5000.0 }
+  (length, diameter) = (each(0.0, 0.1, 1.0, 2.0, 5.0), each(0.001, 0.3, 1.0))
+  middle = vec3(rng.float(), rng.float(), -5000.0)
+  angle = rng.float() * pi
+  half = vec3(angle.cos(), angle.sin(), rng.normal()) * (length / 2.0)
+  area = length * diameter + pi / 4.0 * diameter * diameter
+  total = view.coverage(cable(middle - half, middle + half, 0.0, diameter)).sum()
+
+  // A pixel treats a round end's edge as straight, which adds a little to it.
+  expect 0.8 * area <= total <= 1.2 * area + 0.25 * diameter * diameter
+}
+
+test "a ribbon stops at its ends, so two that meet leave no bright spot" (shift: u8) {
+  view = View { width: 12, height: 3, focal_length: 1000.0 }
+  meeting = vec3(F64(shift) / 256.0, 0.0, -1000.0)
+  left = view.coverage(cable(meeting - vec3(20.0, 0.0, 0.0), meeting, 0.0, 0.001))
+  right = view.coverage(cable(meeting, meeting + vec3(20.0, 0.0, 0.0), 0.0, 0.001))
+  for pixel in 12..24 {
+    expect ((left[pixel] + right[pixel]) / 0.001).is_near(1.0, 0.002)
+  }
 }
 
 // Returns whether a ray from the origin meets any of the balls before it reaches the wall.
