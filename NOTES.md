@@ -1,6 +1,11 @@
 # Notes
 
 ## Open questions about the spec
+- **Should a cable that grazes the deck keep its strength, or leave the deck's pixels alone?** With one
+  depth for each pixel, it can't do both. A ribbon under a pixel above the deck spills into pixels
+  whose depth is in front of it. Those stay as they were here, so the cable pulses as it crosses the
+  rows, and one that lies on the deck breaks into dashes. Mending that needs more depths per pixel,
+  or a guess at the deck's slope from the pixels around.
 - **Which curve does a cable hang in?** The spec gives only endpoints and sag. It's a parabola here,
   as in bridge design, and the sag is how far its middle hangs below the middle of the chord. A slack
   chain's catenary would look a little rounder.
@@ -16,6 +21,14 @@
 6. Nearer cables are blended over farther ones, pixel by pixel, whatever order they're listed in.
 7. A call that's refused changes no pixel.
 
+Rules 1 and 2 are about what's in view, which rule 5 decides by each pixel's one depth:
+- A ribbon that clears the deck by 1.25 pixels keeps all of its strength. One that's lower keeps at
+  least its clearance: at 0.4 of a pixel, from 0.4 to all of it. One that's less than 1.25 pixels
+  under a sloping deck can show faintly, in pixels whose depth is behind it.
+- Along a cable, its width is exact. At its ends a pixel can only estimate, so a cable of a few pixels
+  or less is within a fifth of its area, plus a quarter of its width squared.
+- A ribbon that doubles back within a pixel loses up to 1.5 pixels of length at the tip.
+
 ## Other rules
 - A cable's ends are round, so it reaches its radius past each endpoint. A ribbon fades out over the
   pixel on each side of an endpoint.
@@ -23,7 +36,6 @@
 - A ribbon is lit by the mean of its tube. A tube's shading fades in from one pixel wide to four.
 - Cables cast no shadows and get none, and there's no haze.
 - A cable has to be strictly nearer than a pixel's depth to show there. A depth of NaN hides it.
-- A pixel has one depth, so a cable that grazes the deck within a pixel shows or not by that depth.
 - Of two cables at exactly the same depth in a pixel, the one that's listed first is in front.
 - Coverage is blended as opacity, so two cables that each cover half a pixel hide three quarters of
   it, whichever halves those are. The two sides of a cable that doubles back blend in the same way.
