@@ -23,6 +23,11 @@ pub fn Outline.new(piece: Piece, camera: Camera) -> Outline {
   }
 }
 
+pub fn Outline.empty() -> Outline {
+  nowhere = Span { start: 0, end: 0 }
+  Outline { rows: nowhere, columns: nowhere, edges: [no_edge, no_edge] }
+}
+
 // Returns the columns of a row that the piece may touch. If there are none, `end` may be the less.
 pub inline fn Outline.columns_in(self, row: Int) -> Span {
   var left = F64(@columns.start), right = F64(@columns.end - 1)

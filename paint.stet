@@ -5,23 +5,17 @@ import parallel
 import shading { Rgb }
 import ./batch { Batch }
 import ./camera { Camera, Vec3 }
-import ./curve { Cable, divide }
+import ./curve { Cable }
 import ./layers { Fragment, Layers }
 import ./lighting { Light }
-import ./outline { Outline, Span }
-import ./segment { Segment }
+import ./outline { Span }
+import ./strand { Part, Strand }
 import ./stroke { Stroke }
 
 const band_height = 16
 
-// A cable as the camera sees it. Its color at a point is `shaded + sunlit * exposure`.
-data Strand { parts: List<Part>, shaded: Rgb, sunlit: Rgb }
-
-// Parts that meet have consecutive numbers. Where some of the cable was left out, one is skipped.
-data Part { number: u32, segment: Segment, outline: Outline }
-
 // The parts of one strand, from `first` to `last`, that may reach a band.
-data Visit { strand: Int, first: Int, last: Int }
+data Visit { strand: Size, first: Size, last: Size }
 
 // The cables have no faults, and `down` and `light.to_sun` are unit vectors.
 pub fn paint(
@@ -41,19 +35,6 @@ pub fn paint(
     behind = depths[start..start + band.size]
     paint_band(edit band, behind, rows, camera.width, strands, visits[rows.start / band_height])
   })
-}
-
-fn Strand.new(cable: Cable, camera: Camera, light: Light, down: Vec3) -> Strand {
-  to_sun = camera.direction_to_view(light.to_sun)
-  pieces = divide(cable, camera, down)
-  segments = Segment.chain(pieces, camera, to_sun)
-  var parts = List<Part>(), number: u32 = 0
-  for index, piece in pieces {
-    number += if index > 0 and pieces[index - 1].end != piece.start { 2 } else { 1 }
-    parts.push(Part { number, segment: segments[index], outline: Outline(piece, camera) })
-  }
-
-  Strand { parts, shaded: cable.color * light.ambient, sunlit: cable.color * light.sun }
 }
 
 // Returns each band's visits, in the order of the strands, with at most one for each strand.
@@ -90,8 +71,8 @@ simd fn paint_band(
   for visit in visits {
     strand = strands[visit.strand]
     stroke.clear()
-    for part in strand.parts[visit.first..visit.last + 1] {
-      trace_part(edit stroke, edit batch, part, depths, rows, width)
+    for number in visit.first..visit.last + 1 {
+      trace_part(edit stroke, edit batch, strand.parts[number], number, depths, rows, width)
     }
 
     for mark in stroke.marks {
@@ -112,6 +93,7 @@ inline fn trace_part(
   edit stroke: Stroke,
   edit batch: Batch,
   part: Part,
+  number: Size,
   depths: [F32],
   rows: Span,
   width: Int,
@@ -120,18 +102,18 @@ inline fn trace_part(
     var columns = part.outline.columns_in(row)
     while columns.start < columns.end {
       columns.start += batch.gather(row, (row - rows.start) * width, columns)
-      if batch.is_full() { drain(edit stroke, edit batch, part, depths) }
+      if batch.is_full() { drain(edit stroke, edit batch, part, number, depths) }
     }
   }
 
-  drain(edit stroke, edit batch, part, depths)
+  drain(edit stroke, edit batch, part, number, depths)
 }
 
-fn drain(edit stroke: Stroke, edit batch: Batch, part: Part, depths: [F32]) {
+fn drain(edit stroke: Stroke, edit batch: Batch, part: Part, number: Size, depths: [F32]) {
   batch.sample(part.segment)
   for index in 0..batch.size {
     pixel = batch.pixels[index]
-    stroke.add(pixel, part.number, batch.get(index), depths[pixel])
+    stroke.add(pixel, number, batch.get(index), depths[pixel])
   }
 
   batch.clear()

@@ -1,7 +1,8 @@
 import random
 import shading { gray, rgb }
 import vectors { vec3 }
-import ./segment { Sample }
+import ./curve { divide }
+import ./segment { Sample, Segment }
 
 const down: Vec3 = vec3(0.0, -1.0, 0.0)
 const light = Light { to_sun: vec3(0.6, 0.8, 0.0) }

@@ -7,11 +7,11 @@
 import ./segment { Sample }
 
 // `last_segment` is the number of the run's last segment so far.
-pub data Mark { pixel: u32, last_segment: u32, sample: Sample }
+pub data Mark { pixel: u32, last_segment: Size, sample: Sample }
 
 // `slots` has the place of each pixel's latest mark. An entry only counts if that mark names the
 // pixel back, so starting the next cable needn't reset them.
-pub type Stroke { pub readonly marks: List<Mark>, slots: List<u32> }
+pub type Stroke { pub readonly marks: List<Mark>, slots: List<Size> }
   claim every mark in @marks {
     mark.pixel < @slots.size
       and @slots[mark.pixel] < @marks.size
@@ -20,7 +20,7 @@ pub type Stroke { pub readonly marks: List<Mark>, slots: List<u32> }
   }
 
 pub fn Stroke.new(pixel_count: Size) -> Stroke {
-  Stroke { marks: [], slots: List.filled(pixel_count, u32(0)) }
+  Stroke { marks: [], slots: List.filled(pixel_count, 0) }
 }
 
 pub fn Stroke.clear(edit self) { @marks.clear() }
@@ -30,7 +30,7 @@ pub fn Stroke.clear(edit self) { @marks.clear() }
 pub inline fn Stroke.add(
   edit self,
   pixel: u32,
-  segment: u32,
+  segment: Size,
   sample: Sample,
   background_depth: F32,
 ) {
@@ -69,13 +69,13 @@ pub inline fn Stroke.add(
   slot = @slots[pixel]
   if slot < @marks.size
       and @marks[slot].pixel == pixel
-      and segment <= Int(@marks[slot].last_segment) + 1 {
+      and segment <= @marks[slot].last_segment + 1 {
     // A hidden segment carries the run on too, or its two neighbors would both be painted.
     edit mark = @marks[slot]
     mark.last_segment = max(mark.last_segment, segment)
     if is_in_front and is_better(sample, mark.sample) { mark.sample = sample }
   } else if is_in_front {
-    @slots[pixel] = u32(@marks.size)
+    @slots[pixel] = @marks.size
     @marks.push(Mark { pixel, last_segment: segment, sample })
   }
 }

@@ -3,7 +3,7 @@ fn sample(coverage: F32, depth: F32) -> Sample { Sample { coverage, depth, expos
 test "a pixel keeps the sample that covers most, and of those the nearest" {
   var stroke = Stroke(4)
   for number, each in [sample(0.2, 1.0), sample(0.6, 7.0), sample(0.6, 5.0), sample(0.6, 6.0)] {
-    stroke.add(2, u32(number), each, 9.0)
+    stroke.add(2, number, each, 9.0)
   }
 
   expect stroke.marks == [Mark { pixel: 2, last_segment: 3, sample: sample(0.6, 5.0) }]

@@ -1,0 +1,30 @@
+// A cable as the camera sees it: a row of segments, each with the pixels that it may touch.
+
+import shading { Rgb }
+import ./camera { Camera, Vec3 }
+import ./curve { Cable, divide }
+import ./lighting { Light }
+import ./outline { Outline }
+import ./segment { Segment }
+
+// Its color at a point is `shaded + sunlit * exposure`.
+pub data Strand { parts: List<Part>, shaded: Rgb, sunlit: Rgb }
+
+// Parts that are next to each other in a strand meet. Where some of the cable was left out, a part
+// with an empty outline stands for it.
+pub data Part { segment: Segment, outline: Outline }
+
+// The cable has no fault, and `down` and `light.to_sun` are unit vectors.
+pub fn Strand.new(cable: Cable, camera: Camera, light: Light, down: Vec3) -> Strand {
+  pieces = divide(cable, camera, down)
+  segments = Segment.chain(pieces, camera, camera.direction_to_view(light.to_sun))
+  var parts = List<Part>()
+  for index, piece in pieces {
+    segment = segments[index]
+    is_apart = index > 0 and pieces[index - 1].end != piece.start
+    if is_apart { parts.push(Part { segment, outline: Outline.empty() }) }
+    parts.push(Part { segment, outline: Outline(piece, camera) })
+  }
+
+  Strand { parts, shaded: cable.color * light.ambient, sunlit: cable.color * light.sun }
+}
