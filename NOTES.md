@@ -38,7 +38,8 @@ Rules 1 and 2 are about what's in view, which rule 5 decides by each pixel's one
 - A cable has to be strictly nearer than a pixel's depth to show there. A depth of NaN hides it.
 - Of two cables at exactly the same depth in a pixel, the one that's listed first is in front.
 - Coverage is blended as opacity, so two cables that each cover half a pixel hide three quarters of
-  it, whichever halves those are. The two sides of a cable that doubles back blend in the same way.
+  it, whichever halves those are. So do the two sides of a ribbon under half a pixel wide that doubles
+  back. A tube that meets itself covers just what its two sides do between them.
 - Nothing is drawn nearer than the camera's `near`, and a tube that's cut there looks solid.
 - A negative sag makes an arch, and a cable with no diameter draws nothing.
 - Pixels are worked out in 32-bit floats, so these are refused: a coordinate, sag or diameter beyond

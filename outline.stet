@@ -40,6 +40,12 @@ pub inline fn Outline.columns_in(self, row: Int) -> Span {
   whole_pixels(left, right, @columns.end)
 }
 
+pub inline fn Outline.has(self, column: Int, row: Int) -> Bool {
+  @rows.has(row) and @columns_in(row).has(column)
+}
+
+pub inline fn Span.has(self, number: Int) -> Bool { @start <= number < @end }
+
 // Returns the pixels, out of `size`, whose numbers are from `low` to `high`.
 inline fn whole_pixels(low: F64, high: F64, size: Int) -> Span {
   Span {

@@ -6,11 +6,6 @@ fn camera_with(field_of_view: F64) -> Camera {
   Camera(vec3(0.0, 0.0, 0.0), vec3(0.0, 0.0, -1.0), 24, 20, field_of_view, near: 0.5)
 }
 
-fn Outline.has(self, column: Int, row: Int) -> Bool {
-  columns = @columns_in(row)
-  @rows.start <= row < @rows.end and columns.start <= column < columns.end
-}
-
 fn expect_outline_holds(piece: Piece, camera: Camera) {
   outline = Outline(piece, camera)
   segment = Segment(piece, camera, vec3(0.0, 0.0, 1.0))

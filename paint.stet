@@ -6,6 +6,7 @@ import shading { Rgb }
 import ./batch { Batch }
 import ./camera { Camera, Vec3 }
 import ./curve { Cable }
+import ./fold { counted_coverage, is_folded }
 import ./layers { Fragment, Layers }
 import ./lighting { Light }
 import ./outline { Span }
@@ -76,10 +77,17 @@ simd fn paint_band(
     }
 
     for mark in stroke.marks {
+      coverage = if is_folded(mark, strand.parts) {
+        (column, row) = (mark.pixel % width, rows.start + mark.pixel / width)
+        counted_coverage(mark, strand.parts, column, row, depths[mark.pixel])
+      } else {
+        mark.sample.coverage
+      }
+
       layers.add(edit colors, Fragment {
         pixel: mark.pixel,
         depth: mark.sample.depth,
-        coverage: mark.sample.coverage,
+        coverage,
         color: strand.shaded + strand.sunlit * mark.sample.exposure,
       })
     }

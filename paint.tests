@@ -1,8 +1,9 @@
 import random
 import shading { gray, rgb }
 import vectors { vec3 }
-import ./curve { divide }
+import ./curve { Piece, divide }
 import ./segment { Sample, Segment }
+import ./stroke { Mark }
 
 const down: Vec3 = vec3(0.0, -1.0, 0.0)
 const light = Light { to_sun: vec3(0.6, 0.8, 0.0) }
@@ -12,24 +13,19 @@ fn paint_plainly(edit colors: [Rgb], depths: [F32], camera: Camera, cables: [Cab
   to_sun = camera.direction_to_view(light.to_sun)
   pieces = cables.map(cable => divide(cable, camera, down))
   segments = pieces.map(own => Segment.chain(own, camera, to_sun))
+  parts = cables.map(cable => Strand(cable, camera, light, down).parts)
   for index, edit color in colors {
+    (column, row) = (index % camera.width, index / camera.width)
     var seen = List<(Sample, Rgb)>()
     for number, cable in cables {
-      // Each time that the cable passes through the pixel, it leaves a run of samples.
-      var runs: List<List<Sample>> = [[]]
-      for at, piece in pieces[number] {
-        sample = segments[number][at].sample(F32(index % camera.width), F32(index / camera.width))
-        is_apart = at > 0 and pieces[number][at - 1].end != piece.start
-        if is_apart or sample.coverage <= 0.0 { runs.push([]) }
-        if sample.coverage > 0.0 and sample.depth < depths[index] {
-          runs[runs.size - 1].push(sample)
+      samples = segments[number].map(segment => segment.sample(F32(column), F32(row)))
+      for mark in plain_marks(pieces[number], samples, depths[index]) {
+        var sample = mark.sample
+        if is_folded(mark, parts[number]) {
+          sample.coverage = counted_coverage(mark, parts[number], column, row, depths[index])
         }
-      }
 
-      for run in runs {
-        if run.min_by(sample => (-sample.coverage, sample.depth)) is some(best) {
-          seen.push((best, cable.color))
-        }
+        seen.push((sample, cable.color))
       }
     }
 
@@ -39,6 +35,30 @@ fn paint_plainly(edit colors: [Rgb], depths: [F32], camera: Camera, cables: [Cab
       color = color * (1.0 - sample.coverage) + lit * sample.coverage
     }
   }
+}
+
+// Each time that a cable passes through a pixel, it leaves a run of samples.
+fn plain_marks(pieces: [Piece], samples: [Sample], depth: F32) -> List<Mark> {
+  var runs: List<List<(Size, Sample)>> = [[]], gaps = 0
+  for at, sample in samples {
+    is_apart = at > 0 and pieces[at - 1].end != pieces[at].start
+    gaps += Int(is_apart)
+    if is_apart or sample.coverage <= 0.0 { runs.push([]) }
+    if sample.coverage > 0.0 { runs[runs.size - 1].push((at + gaps, sample)) }
+  }
+
+  runs.retain(run => run.any(each => each.1.depth < depth))
+  runs.map(run => {
+    in_view = run.filter(each => each.1.depth < depth)
+    best = in_view.min_by(each => (-each.1.coverage, each.1.depth)) else panic("there's one")
+    Mark {
+      pixel: 0,
+      first_segment: in_view[0].0,
+      last_segment: run[run.size - 1].0,
+      sample: best.1,
+      is_shared: runs.size > 1,
+    }
+  })
 }
 
 fn any_point(edit rng: random.Rng) -> Vec3 { vec3(rng.normal(), rng.normal(), rng.normal()) * 10.0 }

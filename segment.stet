@@ -26,6 +26,9 @@ const least_span = 0.005
 // too few pixels to show all of it, and would glitter as its bright side moved between them.
 const fully_shaded_width: F32 = 4.0
 
+// A set of the 64 rays that are spread over a pixel, with a bit for each.
+pub const all_rays = u64.max_value()
+
 // A piece of a cable and what a pixel needs of the camera, in the camera's space.
 pub type Segment {
   pub readonly is_all_ribbon: Bool,
@@ -127,13 +130,13 @@ pub fn Segment.chain(pieces: [Piece], camera: Camera, to_sun: vectors.Vec3<F64>)
 // Returns what the pixel in the given column and row sees. It only chooses between values and never
 // skips work, so that a loop over pixels can be vectorized.
 pub inline fn Segment.sample(self, column: F32, row: F32) -> Sample {
-  through = vec3((column - @center_x) * @pixel_size, (row - @center_y) * @pixel_size, 1.0)
-  pass = @pass(through * (1.0 / through.length()))
+  through = @through(column, row)
+  pass = @pass(through)
   point = @point_at(pass.closest, @whole())
 
   // The width is measured at this point of the cable, so it can be a tube here and a ribbon in the
   // next pixel.
-  pixel = larger(point.z, @least_measured_depth) * @pixel_across
+  pixel = @pixel_at(point)
   per_pixel = 1.0 / pixel
   width = 2.0 * @radius * per_pixel
   distance = pass.ray.cross(point).length() * per_pixel
@@ -160,7 +163,44 @@ pub inline fn Segment.sample_ribbon(self, column: F32, row: F32) -> Sample {
   Sample { ..@sample(column, row), exposure: @mean_exposure }
 }
 
-inline fn Segment.pass(self, ray: Vec3) -> Pass {
+// Returns the segment's width in pixels, where it's closest to the given pixel.
+pub fn Segment.width_at(self, column: F32, row: F32) -> F32 {
+  2.0 * @radius / @pixel_at(@point_at(@pass(@through(column, row)).closest, @whole()))
+}
+
+// Returns those of a pixel's rays that meet the segment.
+pub simd fn Segment.rays_met(self, column: F32, row: F32) -> u64 {
+  var is_met = [false; 64], met: u64 = 0
+  for k in 0..64 {
+    // No two rays share a row or a column, so a level edge is measured to a 64th of a pixel.
+    (x, y) = ((F32(k) - 31.5) / 64.0, (F32((k * 27) & 63) - 31.5) / 64.0)
+    pass = @pass(@through(column + x, row + y))
+    point = @point_at(pass.closest, @whole())
+    is_met[k] = pass.ray.cross(point).length_squared() < @radius * @radius
+  }
+
+  for k in 0..64 {
+    met |= if is_met[k] { u64(1) << k } else { 0 }
+  }
+
+  met
+}
+
+// Returns the cosine of the angle between two segments in the picture.
+pub inline fn Segment.alignment(self, other: Segment) -> F32 { @across.dot(other.across) }
+
+// Returns the point at a depth of 1 that appears at the given place.
+inline fn Segment.through(self, column: F32, row: F32) -> Vec3 {
+  vec3((column - @center_x) * @pixel_size, (row - @center_y) * @pixel_size, 1.0)
+}
+
+// Returns how much of the scene a pixel spans across the segment, at a point of its axis.
+inline fn Segment.pixel_at(self, point: Vec3) -> F32 {
+  larger(point.z, @least_measured_depth) * @pixel_across
+}
+
+inline fn Segment.pass(self, through: Vec3) -> Pass {
+  ray = through * (1.0 / through.length())
   crossed = ray.cross(@axis)
   is_parallel = crossed.length_squared() < least_angle * least_angle
   sideways = vec3(

@@ -5,7 +5,7 @@ import ./camera { Camera, Vec3 }
 import ./curve { Cable, divide }
 import ./lighting { Light }
 import ./outline { Outline }
-import ./segment { Segment }
+import ./segment { Sample, Segment }
 
 // Its color at a point is `shaded + sunlit * exposure`.
 pub data Strand { parts: List<Part>, shaded: Rgb, sunlit: Rgb }
@@ -27,4 +27,10 @@ pub fn Strand.new(cable: Cable, camera: Camera, light: Light, down: Vec3) -> Str
   }
 
   Strand { parts, shaded: cable.color * light.ambient, sunlit: cable.color * light.sun }
+}
+
+// Returns what a pixel sees of the part, which is nothing if it's outside the outline.
+pub inline fn Part.sample(self, column: Int, row: Int) -> Sample {
+  if not @outline.has(column, row) { return Sample { coverage: 0.0, depth: 0.0, exposure: 0.0 } }
+  @segment.sample(F32(column), F32(row))
 }

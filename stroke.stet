@@ -6,8 +6,15 @@
 
 import ./segment { Sample }
 
-// `last_segment` is the number of the run's last segment so far.
-pub data Mark { pixel: u32, last_segment: Size, sample: Sample }
+// The run is from its first segment that's in view to its last one so far. `is_shared` says that
+// the cable has another mark in the pixel.
+pub data Mark {
+  pixel: u32,
+  first_segment: Size,
+  last_segment: Size,
+  sample: Sample,
+  is_shared: Bool,
+}
 
 // `slots` has the place of each pixel's latest mark. An entry only counts if that mark names the
 // pixel back, so starting the next cable needn't reset them.
@@ -67,16 +74,22 @@ pub inline fn Stroke.add(
 
   is_in_front = sample.depth < background_depth
   slot = @slots[pixel]
-  if slot < @marks.size
-      and @marks[slot].pixel == pixel
-      and segment <= @marks[slot].last_segment + 1 {
+  is_marked = slot < @marks.size and @marks[slot].pixel == pixel
+  if is_marked and segment <= @marks[slot].last_segment + 1 {
     // A hidden segment carries the run on too, or its two neighbors would both be painted.
     edit mark = @marks[slot]
     mark.last_segment = max(mark.last_segment, segment)
     if is_in_front and is_better(sample, mark.sample) { mark.sample = sample }
   } else if is_in_front {
+    if is_marked { @marks[slot].is_shared = true }
     @slots[pixel] = @marks.size
-    @marks.push(Mark { pixel, last_segment: segment, sample })
+    @marks.push(Mark {
+      pixel,
+      first_segment: segment,
+      last_segment: segment,
+      sample,
+      is_shared: is_marked,
+    })
   }
 }
 

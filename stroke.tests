@@ -1,12 +1,16 @@
 fn sample(coverage: F32, depth: F32) -> Sample { Sample { coverage, depth, exposure: 0.5 } }
 
+fn only_mark(pixel: u32, last_segment: Size, sample: Sample) -> Mark {
+  Mark { pixel, first_segment: 0, last_segment, sample, is_shared: false }
+}
+
 test "a pixel keeps the sample that covers most, and of those the nearest" {
   var stroke = Stroke(4)
   for number, each in [sample(0.2, 1.0), sample(0.6, 7.0), sample(0.6, 5.0), sample(0.6, 6.0)] {
     stroke.add(2, number, each, 9.0)
   }
 
-  expect stroke.marks == [Mark { pixel: 2, last_segment: 3, sample: sample(0.6, 5.0) }]
+  expect stroke.marks == [only_mark(2, 3, sample(0.6, 5.0))]
 }
 
 test "a sample that's empty, or isn't in front of the background, leaves no mark" {
@@ -20,7 +24,7 @@ test "a hidden part of a cable doesn't displace a part that's in view" {
   var stroke = Stroke(4)
   stroke.add(1, 0, sample(0.3, 2.0), 5.0)
   stroke.add(1, 1, sample(0.9, 8.0), 5.0)
-  expect stroke.marks == [Mark { pixel: 1, last_segment: 1, sample: sample(0.3, 2.0) }]
+  expect stroke.marks == [only_mark(1, 1, sample(0.3, 2.0))]
 }
 
 test "each pixel is marked once, whatever the cable before marked" (before: [u8], pixels: [u8]) {
@@ -41,4 +45,5 @@ test "a cable that comes back to a pixel marks it again, unless it was only hidd
   stroke.add(1, 1, if is_hidden { sample(0.3, 6.0) } else { sample(0.0, 2.0) }, 5.0)
   stroke.add(1, 2, sample(0.3, 3.0), 5.0)
   expect stroke.marks.size == if is_hidden { 1 } else { 2 }
+  expect stroke.marks.all(mark => mark.is_shared == not is_hidden)
 }

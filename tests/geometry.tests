@@ -142,9 +142,8 @@ fn meets_balls(ray: Vec3, centers: [Vec3], radius: F64, wall: F64) -> Bool {
   })
 }
 
-test "a tube covers what rays find of a row of balls along its curve" {
-  // The last of these bends so tightly that both of its sides reach one pixel.
-  var rng = random.new(each(0, 1, 2, 3, 4, 5, 6, 7, 2049276481))
+fn expect_row_of_balls(seed: Int) {
+  var rng = random.new(seed)
   view = View { width: 20, height: 20, focal_length: 30.0 }
   start = vec3(rng.normal() * 5.0, rng.normal() * 3.0 + 2.0, -12.0)
   end = vec3(rng.normal() * 5.0, rng.normal() * 3.0 + 2.0, -24.0)
@@ -161,6 +160,28 @@ test "a tube covers what rays find of a row of balls along its curve" {
     // Five rays across a pixel can be out by a tenth, and the division by a sixteenth.
     expect covered.is_near(F64(hits) / 25.0, 0.1 + 1.0 / 16.0)
   }
+}
+
+test "a tube covers what rays find of a row of balls along its curve" (seed: u32) {
+  expect_row_of_balls(seed)
+}
+
+test "so it does in the bends that it once got wrong" {
+  // The last four bend so tightly that both of their sides reach one pixel.
+  expect_row_of_balls(each(0, 1, 2, 3, 4, 5, 6, 7, 24, 4428, 7795, 2049276481))
+}
+
+test "a cable that's seen edge on has no step where it becomes a tube" {
+  // Its two sides are in line, so a tube hides its far side, though a thin ribbon doesn't.
+  view = View { width: 8, height: 8, focal_length: 2000.0 }
+  x = each(0.0, 0.3, 0.5)
+  (start, end) = (vec3(x, 40.0, -1990.0), vec3(x, 40.0, -2010.0))
+  widths = List.filled_by(71, i => {
+    view.coverage(cable(start, end, 80.0, F64(i + 20) / 50.0))[..8].sum()
+  })
+
+  for i in 1..widths.size { expect widths[i].is_near(widths[i - 1], 0.05) }
+  for i in 31..widths.size { expect widths[i].is_near(F64(i + 20) / 50.0, 0.05) }
 }
 
 test "a tube that enters a wall ends where its surface does" {

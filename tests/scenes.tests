@@ -4,6 +4,7 @@
 import cables { Cable, Light, Vec3 }
 import random
 import shading { Rgb, black, rgb, white }
+import vectors { vec3 }
 import ./tracer { Lens, Trace, any_direction, any_lens }
 
 const background = rgb(0.3, 0.5, 0.7)
@@ -127,4 +128,26 @@ test "no join of a tube is lit differently from the rest" (seed: u32) {
   cables.draw(edit colors, List.filled(32 * 32, F32.infinity()), lens.camera(), [tube], light)
   expect colors.any(color => color.g > 0.5)
   expect colors.all(color => (color.r - color.g / 4.0).abs() < 1e-4)
+}
+
+test "no background shows through the crook of a tightly folded tube" (seed: u32) {
+  var rng = random.new(seed)
+  (right, up, ahead) = (vec3(1.0, 0.0, 0.0), vec3(0.0, 1.0, 0.0), vec3(0.0, 0.0, -1.0))
+  lens = Lens { eye: ahead * -28.0, right, up, ahead, width: 20, height: 20, focal_length: 30.0 }
+  tube = Cable {
+    start: vec3(rng.float() * -2.0, 7.0, 0.0),
+    end: vec3(rng.float() * 4.0, 7.0, rng.float() * -6.0),
+    sag: 5.0 + rng.float() * 8.0,
+    diameter: 1.2 + rng.float() * 3.0,
+    color: white,
+  }
+
+  var colors = List.filled(20 * 20, black)
+  flat = Light { sun: black, ambient: white }
+  cables.draw(edit colors, List.filled(20 * 20, F32.infinity()), lens.camera(), [tube], flat)
+
+  // The division can move each of the crook's two edges by a sixteenth of a pixel.
+  for pixel, found in lens.trace_tube(tube, up) {
+    if found.is_inside and found.coverage > 0.99 { expect colors[pixel].r >= 1.0 - 2.0 / 16.0 }
+  }
 }

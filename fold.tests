@@ -1,0 +1,53 @@
+import vectors { vec3 }
+import ./camera { Camera, Vec3 }
+import ./curve { Piece }
+import ./outline { Outline }
+import ./segment { Segment }
+
+// At a depth of 1,000 a pixel is 1 unit across, and pixel (10, 10) is on the view's axis.
+fn part(start: Vec3, end: Vec3, radius: F64) -> Part {
+  field_of_view = (2.0 * (10.5 / 1000.0).atan()).to_degrees()
+  camera = Camera(vec3(0.0, 0.0, 0.0), vec3(0.0, 0.0, -1.0), 21, 21, field_of_view)
+  piece = Piece { start, end, radius }
+  Part { segment: Segment(piece, camera, vec3(0.0, 0.0, 1.0)), outline: Outline(piece, camera) }
+}
+
+fn upright(x: F64, depth: F64, radius: F64 = 2.0) -> Part {
+  part(vec3(x, -9.0, depth), vec3(x, 9.0, depth), radius)
+}
+
+// Returns what each of the parts' marks covers of pixel (10, 10).
+fn coverages(parts: [Part], background_depth: F32 = F32.infinity()) -> List<F32> {
+  var stroke = Stroke(1)
+  for number, each in parts { stroke.add(0, number, each.sample(10, 10), background_depth) }
+  expect stroke.marks.all(mark => is_folded(mark, parts))
+  stroke.marks.map(mark => counted_coverage(mark, parts, 10, 10, background_depth))
+}
+
+fn elsewhere() -> Part { upright(8.0, 1000.0) }
+
+test "where two sides fill a pixel between them, the farther takes all that the nearer leaves" {
+  (near, far) = (upright(-2.25, 1000.0), upright(1.75, 1001.0))
+  expect coverages([near, elsewhere(), far]) == [0.25, 1.0]
+  expect coverages([far, elsewhere(), near]) == [1.0, 0.25]
+}
+
+test "of two sides at the same depth, the first is in front" {
+  expect coverages([upright(-2.0, 1000.0), elsewhere(), upright(2.0, 1000.0)]) == [0.5, 1.0]
+}
+
+test "a side that's behind the other adds nothing" {
+  expect coverages([upright(2.0, 1000.0), elsewhere(), upright(2.0, 1001.0)]) == [0.5, 0.0]
+}
+
+test "the inside of a square corner is three quarters covered, unless an arm is hidden" {
+  corner = vec3(2.0, 2.0, 1000.0)
+  arms = [part(vec3(2.0, -9.0, 990.0), corner, 2.0), part(corner, vec3(-9.0, 2.0, 1010.0), 2.0)]
+  expect coverages(arms)[0].is_near(0.75, 0.02)
+  expect coverages(arms, 1000.0)[0].is_near(0.5, 0.02)
+}
+
+test "a thin ribbon's sides keep their own coverage" {
+  thin = upright(0.0, 1000.0, 0.1)
+  expect coverages([thin, elsewhere(), thin]).all(each => each == thin.sample(10, 10).coverage)
+}
