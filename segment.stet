@@ -225,9 +225,12 @@ inline fn Segment.pass(self, through: Vec3) -> Pass {
 inline fn Segment.hit(self, pass: Pass, radius: F32, stretch: Stretch) -> Hit {
   // The capsule is a row of balls, and this is the center of the one that the ray meets first.
   center = @point_at(pass.closest - half_chord(radius, pass.gap * pass.gap) * pass.slant, stretch)
-  inside = half_chord(radius, pass.ray.cross(center).length_squared())
-  outward = pass.ray * (center.dot(pass.ray) - inside) - center
-  Hit { center, normal: outward * (1.0 / larger(outward.length(), least_length)) }
+  aside = pass.ray.cross(center)
+  outward = pass.ray.cross(aside) - pass.ray * half_chord(radius, aside.length_squared())
+
+  // This is outward's length, but the processor needn't wait for outward to start on it.
+  length = larger(aside.length(), larger(radius, least_length))
+  Hit { center, normal: outward * (1.0 / length) }
 }
 
 // Returns how much of a tube's shading shows, from 0 for a ribbon up to 1.
