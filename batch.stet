@@ -7,7 +7,10 @@ import ./outline { Span }
 import ./segment { Sample, Segment }
 
 const lanes = 8
-const capacity = 256
+pub const capacity = 256
+
+// This leaves room for a row in a pixel's 32-bit index.
+const max_row_start = 1 << 31
 
 // The pixels that have been gathered, and once `sample` is called, what each of them sees. Entries
 // from `size` on are leftovers. The arrays have room for a last vector that's only partly in use.
@@ -25,13 +28,25 @@ pub fn Batch.new() -> Batch { Batch {} }
 
 pub fn Batch.clear(edit self) { @size = 0 }
 
-pub fn Batch.is_full(self) -> Bool { @size == capacity }
+pub fn Batch.has_room(self, columns: Span) -> Bool {
+  @size + columns.end - columns.start <= capacity
+}
 
-// Adds as many of a row's pixels as will fit, and returns how many that is. `row_start` is the
-// index of the row's first pixel.
-pub inline fn Batch.gather(edit self, row: Int, row_start: Int, columns: Span) -> Int {
-  count = min(columns.end - columns.start, capacity - @size)
+// Adds some of a row's pixels. `row_start` is the index of the row's first pixel.
+pub inline fn Batch.gather(edit self, row: Int, row_start: Int, columns: Span) {
+  require columns.start <= columns.end, @has_room(columns), 0 <= row_start <= max_row_start
+
+  claim @size == old @size + columns.end - columns.start
+  claim every i in 0..old @size { @pixels[i] == (old @pixels)[i] }
+  claim every i in old @size..@size { @pixels[i] == row_start + columns.start + (i - old @size) }
+
+  count = columns.end - columns.start
   for done in 0..count by lanes {
+    invariant every i in 0..@size { @pixels[i] == (old @pixels)[i] }
+    invariant every i in @size..@size + done {
+      @pixels[i] == row_start + columns.start + (i - @size)
+    }
+
     (at, column) = (@size + done, columns.start + done)
     (first_pixel, first_column) = (u32(row_start + column), F32(column))
     for k in 0..lanes { @pixels[at + k] = first_pixel +% u32(k) }
@@ -40,7 +55,6 @@ pub inline fn Batch.gather(edit self, row: Int, row_start: Int, columns: Span) -
   }
 
   @size += count
-  count
 }
 
 pub simd fn Batch.sample(edit self, segment: Segment) {
@@ -51,7 +65,9 @@ pub simd fn Batch.sample(edit self, segment: Segment) {
   }
 }
 
-pub inline fn Batch.get(self, index: Int) -> Sample {
+pub inline fn Batch.get(self, index: Size) -> Sample {
+  require index < @size
+
   Sample { coverage: @coverages[index], depth: @depths[index], exposure: @exposures[index] }
 }
 

@@ -7,9 +7,10 @@ test "a batch takes the pixels that fit, and gives each the sample that it would
   piece = Piece { start: vec3(-9.0, 0.0, 20.0), end: vec3(9.0, 0.1, 22.0), radius: each(0.01, 0.5) }
   segment = Segment(piece, camera, vec3(0.0, -1.0, 0.0))
   var batch = Batch()
-  expect batch.gather(99, 0, Span { start: 150, end: 153 }) == 3
-  expect batch.gather(100, 300, Span { start: 10, end: 290 }) == capacity - 3
-  expect batch.is_full()
+  batch.gather(99, 0, Span { start: 150, end: 153 })
+  expect not batch.has_room(Span { start: 10, end: 264 })
+  batch.gather(100, 300, Span { start: 10, end: 263 })
+  expect batch.size == capacity
 
   batch.sample(segment)
   for index in 0..batch.size {

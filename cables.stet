@@ -3,6 +3,8 @@
 
 pub module
 
+must not panic
+
 import shading { Rgb }
 import vectors { vec3 }
 import ./camera
@@ -47,6 +49,7 @@ pub fn draw(
   light: Light = Light {},
   down: Vec3 = vec3(0.0, -1.0, 0.0),
 ) fails DrawError {
+  claim terminates
   claim if fails { identical(colors, old colors) }
   claim succeeds
     == (old colors.size == view.width * view.height

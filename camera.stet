@@ -13,7 +13,7 @@ pub const max_length = 1e12
 const min_near = 1e-6
 const min_field_of_view = 0.1
 const max_field_of_view = 179.0
-const max_side = 65_536
+pub const max_side = 65_536
 
 pub type Side = Int where 1 <= it <= max_side
 

@@ -15,6 +15,11 @@ const max_relative_length = 0.5
 // The same, in pixels. Through a long lens, a longer piece would be misplaced by F32's rounding.
 const max_pixel_length = 16_384.0
 
+// Halving the longest cable 80 times takes it below the shortest piece, so this is never reached.
+const max_halvings = 100
+
+type Halvings = Int where 0 <= it <= max_halvings
+
 // Half a pixel's diagonal, rounded up.
 const pixel_radius = 0.71
 
@@ -56,7 +61,11 @@ pub fn divide(cable: Cable, camera: Camera, down: Vec3) -> List<Piece> {
   end = camera.point_to_view(cable.end)
   control = (start + end) * 0.5 + camera.direction_to_view(down) * (2.0 * cable.sag)
   var pieces = List<Piece>()
-  Arc { start, control, end, radius: cable.diameter / 2.0 }.divide(camera, edit pieces)
+  Arc { start, control, end, radius: cable.diameter / 2.0 }.divide(
+    camera,
+    max_halvings,
+    edit pieces,
+  )
   pieces
 }
 
@@ -73,11 +82,11 @@ pub fn reach(radius: F64, depth: F64, camera: Camera) -> F64 {
   max(radius, F64(ribbon_width) / 2.0 * pixel) + pixel_radius * pixel
 }
 
-// allow(may-not-terminate): each level about halves the length, so 80 of them take the longest
-// cable below the shortest piece.
-fn Arc.divide(self, camera: Camera, edit pieces: List<Piece>) {
+fn Arc.divide(self, camera: Camera, halvings: Halvings, edit pieces: List<Piece>) {
+  decreases halvings
+
   if @is_out_of_view(camera) { return }
-  if @is_straight_enough(camera) {
+  if halvings == 0 or @is_straight_enough(camera) {
     pieces.push(Piece { start: @start, end: @end, radius: @radius })
     return
   }
@@ -86,8 +95,8 @@ fn Arc.divide(self, camera: Camera, edit pieces: List<Piece>) {
   first = (@start + @control) * 0.5
   second = (@control + @end) * 0.5
   middle = (first + second) * 0.5
-  Arc { ..self, control: first, end: middle }.divide(camera, edit pieces)
-  Arc { ..self, start: middle, control: second }.divide(camera, edit pieces)
+  Arc { ..self, control: first, end: middle }.divide(camera, halvings - 1, edit pieces)
+  Arc { ..self, start: middle, control: second }.divide(camera, halvings - 1, edit pieces)
 }
 
 fn Arc.is_out_of_view(self, camera: Camera) -> Bool {

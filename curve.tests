@@ -67,6 +67,17 @@ test "the longest cable, through the eye, has few pieces" {
   expect 1 <= divide(cable, camera, down).size <= 250
 }
 
+test "no cable needs all of the halvings that are allowed" {
+  // This is the longest lens and the nearest plane, which make the shortest pieces.
+  camera = Camera(vec3(0.0, 0.0, 0.0), vec3(0.0, 0.0, -1.0), 1, 65_536, 0.1, near: 1e-6)
+  far = vec3(each(0.0, 2e12), 2e12, 2e12)
+  whole = Arc { start: -far, control: vec3(0.0, 0.0, 0.0), end: far, radius: 1e-6 }
+  var pieces = List<Piece>(), with_fewer = List<Piece>()
+  whole.divide(camera, max_halvings, edit pieces)
+  whole.divide(camera, 80, edit with_fewer)
+  expect pieces == with_fewer and not pieces.is_empty()
+}
+
 expect span(each(-1e12, 0.0, 1e12)).fault() is none
 expect span(each(2e12, F64.nan())).fault() == :sag
 expect Cable { ..span(1.0), start: down * F64.infinity() }.fault() == :ends

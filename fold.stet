@@ -18,6 +18,8 @@ const least_counted_width: F32 = 0.5
 
 // Returns whether the cable doubles back in the mark's pixel, and doesn't simply fill it.
 pub inline fn is_folded(mark: Mark, parts: [Part]) -> Bool {
+  proved require mark.first_segment <= mark.last_segment < parts.size
+
   mark.sample.coverage < 1.0 and (mark.is_shared or is_bent(mark, parts))
 }
 
@@ -35,6 +37,8 @@ pub fn counted_coverage(
   row: Int,
   background_depth: F32,
 ) -> F32 {
+  proved require mark.first_segment <= mark.last_segment < parts.size
+
   width = parts[mark.first_segment].segment.width_at(F32(column), F32(row))
   if not (width > least_counted_width) { return mark.sample.coverage }
 
@@ -42,6 +46,9 @@ pub fn counted_coverage(
   if mark.is_shared {
     var stroke = Stroke(1)
     for number, part in parts {
+      invariant stroke.pixel_count() == 1
+      invariant every each in stroke.marks { each.last_segment < number }
+
       stroke.add(0, number, part.sample(column, row), background_depth)
     }
 
@@ -67,6 +74,8 @@ fn is_blended_over(mark: Mark, other: Mark) -> Bool {
 
 // Returns the pixel's rays that meet those of a mark's segments that are in view.
 fn rays_met(mark: Mark, parts: [Part], column: Int, row: Int, background_depth: F32) -> u64 {
+  proved require mark.first_segment <= mark.last_segment < parts.size
+
   var met: u64 = 0
   for part in parts[mark.first_segment..mark.last_segment + 1] {
     if part.sample(column, row).depth < background_depth {

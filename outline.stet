@@ -1,20 +1,25 @@
 // The pixels that a piece of a cable may touch, so that only those are sampled.
 
-import ./camera { Camera, Vec3 }
+import ./camera { Camera, Side, Vec3, max_side }
 import ./curve { Piece, reach }
 
+// The number of a column or a row, or of the one after the last.
+pub type Line = Int where 0 <= it <= max_side
+
 // The columns or rows from `start` up to, but not including, `end`.
-pub data Span { start: Int, end: Int }
+pub data Span { start: Line, end: Line }
 
 // A line across the picture, as a column for each row. The piece is on one side of it.
 data Edge { slope: F64, offset: F64, is_left: Bool }
 
 // A box in the picture, and the two sides of a wedge that cuts it down to the piece.
-pub type Outline { pub readonly rows: Span, columns: Span, edges: [Edge; 2] }
+pub type Outline { pub readonly rows: Span, pub readonly columns: Span, edges: [Edge; 2] }
 
 const no_edge = Edge { slope: 0.0, offset: -1.0, is_left: true }
 
 pub fn Outline.new(piece: Piece, camera: Camera) -> Outline {
+  claim result.fits(camera.width, camera.height)
+
   radius = reach(piece.radius, max(piece.start.z, piece.end.z), camera)
   Outline {
     rows: span_of(piece, radius, camera, camera.height, point => point.y),
@@ -28,8 +33,14 @@ pub fn Outline.empty() -> Outline {
   Outline { rows: nowhere, columns: nowhere, edges: [no_edge, no_edge] }
 }
 
+pub spec fn Outline.fits(self, width: Int, height: Int) -> Bool {
+  @columns.end <= width and @rows.end <= height
+}
+
 // Returns the columns of a row that the piece may touch. If there are none, `end` may be the less.
 pub inline fn Outline.columns_in(self, row: Int) -> Span {
+  claim result.end <= @columns.end
+
   var left = F64(@columns.start), right = F64(@columns.end - 1)
   for edge in @edges {
     column = edge.slope * F64(row) + edge.offset
@@ -47,7 +58,7 @@ pub inline fn Outline.has(self, column: Int, row: Int) -> Bool {
 pub inline fn Span.has(self, number: Int) -> Bool { @start <= number < @end }
 
 // Returns the pixels, out of `size`, whose numbers are from `low` to `high`.
-inline fn whole_pixels(low: F64, high: F64, size: Int) -> Span {
+inline fn whole_pixels(low: F64, high: F64, size: Line) -> Span {
   Span {
     start: low.ceil().to_int_clamped(0, size),
     end: (high.floor() + 1.0).to_int_clamped(0, size),
@@ -55,7 +66,9 @@ inline fn whole_pixels(low: F64, high: F64, size: Int) -> Span {
 }
 
 // Returns the extent of a capsule along one of the picture's axes, which is `size` pixels long.
-fn span_of(piece: Piece, radius: F64, camera: Camera, size: Int, part: fn(Vec3) -> F64) -> Span {
+fn span_of(piece: Piece, radius: F64, camera: Camera, size: Side, part: fn(Vec3) -> F64) -> Span {
+  claim result.end <= size
+
   // The capsule lies between two cubes around its ends. Whatever is beyond the near plane still
   // does after both are stretched to the same depths and cut off at that plane.
   nearest = min(piece.start.z, piece.end.z) - radius

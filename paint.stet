@@ -3,8 +3,8 @@
 
 import parallel
 import shading { Rgb }
-import ./batch { Batch }
-import ./camera { Camera, Vec3 }
+import ./batch { Batch, capacity }
+import ./camera { Camera, Side, Vec3 }
 import ./curve { Cable }
 import ./fold { counted_coverage, is_folded }
 import ./layers { Fragment, Layers }
@@ -17,6 +17,12 @@ const band_height = 16
 
 // The parts of one strand, from `first` to `last`, that may reach a band.
 data Visit { strand: Size, first: Size, last: Size }
+
+spec fn are_within(visits: [Visit], strands: [Strand]) -> Bool {
+  every visit in visits {
+    visit.strand < strands.size and visit.last < strands[visit.strand].parts.size
+  }
+}
 
 // The cables have no faults, and `down` and `light.to_sun` are unit vectors.
 pub fn paint(
@@ -39,12 +45,20 @@ pub fn paint(
 }
 
 // Returns each band's visits, in the order of the strands, with at most one for each strand.
-fn visits_by_band(strands: [Strand], height: Int) -> List<List<Visit>> {
+fn visits_by_band(strands: [Strand], height: Side) -> List<List<Visit>> {
+  proved require every strand in strands {
+    every part in strand.parts { part.outline.rows.end <= height }
+  }
+
+  claim result.size == height.ceil_div(band_height)
+  claim every visits in result { are_within(visits, strands) }
+
   var bands = List.filled(height.ceil_div(band_height), List<Visit>())
   for strand, each in strands {
     for index, part in each.parts {
       rows = part.outline.rows
-      for edit visits in bands[rows.start / band_height..rows.end.ceil_div(band_height)] {
+      for band in rows.start / band_height..rows.end.ceil_div(band_height) {
+        edit visits = bands[band]
         if edit visits.last() is some(visit) and visit.strand == strand {
           visit.last = index
         } else {
@@ -57,22 +71,37 @@ fn visits_by_band(strands: [Strand], height: Int) -> List<List<Visit>> {
   bands
 }
 
+spec fn is_band(rows: Span, width: Int, pixel_count: Int) -> Bool {
+  rows.end - rows.start <= band_height and pixel_count == (rows.end - rows.start) * width
+}
+
 // `colors` and `depths` have just the band's rows.
 simd fn paint_band(
   edit colors: [Rgb],
   depths: [F32],
   rows: Span,
-  width: Int,
+  width: Side,
   strands: [Strand],
   visits: [Visit],
 ) {
+  proved require is_band(rows, width, colors.size) and depths.size == colors.size
+  proved require are_within(visits, strands)
+  proved require every strand in strands {
+    every part in strand.parts { part.outline.columns.end <= width }
+  }
+
   if visits.is_empty() { return }
 
   var stroke = Stroke(colors.size), layers = Layers(colors.size), batch = Batch()
   for visit in visits {
+    invariant batch.size == 0 and stroke.pixel_count() == colors.size
+
     strand = strands[visit.strand]
     stroke.clear()
     for number in visit.first..visit.last + 1 {
+      invariant batch.size == 0 and stroke.pixel_count() == colors.size
+      invariant every mark in stroke.marks { mark.last_segment < number }
+
       trace_part(edit stroke, edit batch, strand.parts[number], number, depths, rows, width)
     }
 
@@ -104,13 +133,29 @@ inline fn trace_part(
   number: Size,
   depths: [F32],
   rows: Span,
-  width: Int,
+  width: Side,
 ) {
+  proved require is_band(rows, width, depths.size) and stroke.pixel_count() == depths.size
+  proved require batch.size == 0 and part.outline.columns.end <= width
+  proved require every mark in stroke.marks { mark.last_segment <= number }
+
+  claim batch.size == 0 and stroke.pixel_count() == depths.size
+  claim every mark in stroke.marks { mark.last_segment <= number }
+
   for row in max(rows.start, part.outline.rows.start)..min(rows.end, part.outline.rows.end) {
-    var columns = part.outline.columns_in(row)
-    while columns.start < columns.end {
-      columns.start += batch.gather(row, (row - rows.start) * width, columns)
-      if batch.is_full() { drain(edit stroke, edit batch, part, number, depths) }
+    invariant stroke.pixel_count() == depths.size
+    invariant every i in 0..batch.size { batch.pixels[i] < depths.size }
+    invariant every mark in stroke.marks { mark.last_segment <= number }
+
+    columns = part.outline.columns_in(row)
+    for start in columns.start..columns.end by capacity {
+      invariant stroke.pixel_count() == depths.size
+      invariant every i in 0..batch.size { batch.pixels[i] < depths.size }
+      invariant every mark in stroke.marks { mark.last_segment <= number }
+
+      some_columns = Span { start, end: min(start + capacity, columns.end) }
+      if not batch.has_room(some_columns) { drain(edit stroke, edit batch, part, number, depths) }
+      batch.gather(row, (row - rows.start) * width, some_columns)
     }
   }
 
@@ -118,6 +163,13 @@ inline fn trace_part(
 }
 
 fn drain(edit stroke: Stroke, edit batch: Batch, part: Part, number: Size, depths: [F32]) {
+  proved require stroke.pixel_count() == depths.size
+  proved require every i in 0..batch.size { batch.pixels[i] < depths.size }
+  proved require every mark in stroke.marks { mark.last_segment <= number }
+
+  claim batch.size == 0 and stroke.pixel_count() == depths.size
+  claim every mark in stroke.marks { mark.last_segment <= number }
+
   batch.sample(part.segment)
   for index in 0..batch.size {
     pixel = batch.pixels[index]

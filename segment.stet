@@ -77,8 +77,10 @@ pub fn Segment.new(piece: Piece, camera: Camera, to_sun: vectors.Vec3<F64>) -> S
 
   // This is the normal of the plane through the eye and the axis. The farther that plane passes
   // from the picture's center, the shorter the normal's xy, and the less of the scene a pixel
-  // spans.
-  normal = piece.start.cross(axis).normalize() else axis.unit_perpendicular() else panic("a unit")
+  // spans. If the axis points at the eye, any plane through it will do.
+  any_normal =
+    axis.cross(if axis.x.abs() < 0.5 { vec3(1.0, 0.0, 0.0) } else { vec3(0.0, 1.0, 0.0) })
+  normal = piece.start.cross(axis).normalize() else (any_normal / any_normal.length())
   pixel_across = max(normal.xy().length(), least_span) / camera.focal_length
   nearest = measured_depth(min(piece.start.z, piece.end.z), piece.radius, camera)
   widest = 2.0 * piece.radius / (nearest * pixel_across)
@@ -110,6 +112,8 @@ pub fn Segment.new(piece: Piece, camera: Camera, to_sun: vectors.Vec3<F64>) -> S
 
 // Returns a segment for each of a cable's pieces.
 pub fn Segment.chain(pieces: [Piece], camera: Camera, to_sun: vectors.Vec3<F64>) -> List<Segment> {
+  claim result.size == pieces.size
+
   var chain = pieces.map(piece => Segment(piece, camera, to_sun))
 
   whole = chain.sum(segment => F64(segment.apparent_length))

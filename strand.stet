@@ -16,6 +16,8 @@ pub data Part { segment: Segment, outline: Outline }
 
 // The cable has no fault, and `down` and `light.to_sun` are unit vectors.
 pub fn Strand.new(cable: Cable, camera: Camera, light: Light, down: Vec3) -> Strand {
+  claim result.fits(camera.width, camera.height)
+
   pieces = divide(cable, camera, down)
   segments = Segment.chain(pieces, camera, camera.direction_to_view(light.to_sun))
   var parts = List<Part>()
@@ -27,6 +29,10 @@ pub fn Strand.new(cable: Cable, camera: Camera, light: Light, down: Vec3) -> Str
   }
 
   Strand { parts, shaded: cable.color * light.ambient, sunlit: cable.color * light.sun }
+}
+
+pub spec fn Strand.fits(self, width: Int, height: Int) -> Bool {
+  every part in @parts { part.outline.fits(width, height) }
 }
 
 // Returns what a pixel sees of the part, which is nothing if it's outside the outline.

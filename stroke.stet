@@ -21,14 +21,19 @@ pub data Mark {
 pub type Stroke { pub readonly marks: List<Mark>, slots: List<Size> }
   claim every mark in @marks {
     mark.pixel < @slots.size
+      and mark.first_segment <= mark.last_segment
       and @slots[mark.pixel] < @marks.size
       and @marks[@slots[mark.pixel]].pixel == mark.pixel
       and @marks[@slots[mark.pixel]].last_segment >= mark.last_segment
   }
 
 pub fn Stroke.new(pixel_count: Size) -> Stroke {
+  claim result.pixel_count() == pixel_count and result.marks.is_empty()
+
   Stroke { marks: [], slots: List.filled(pixel_count, 0) }
 }
+
+pub spec fn Stroke.pixel_count(self) -> Int { @slots.size }
 
 pub fn Stroke.clear(edit self) { @marks.clear() }
 
@@ -41,8 +46,16 @@ pub inline fn Stroke.add(
   sample: Sample,
   background_depth: F32,
 ) {
+  proved require pixel < @pixel_count()
+
   spec is_seen = sample.coverage > 0.0 and sample.depth < background_depth
   spec is_join = (old @marks).any(mark => mark.pixel == pixel and segment <= mark.last_segment + 1)
+
+  claim @pixel_count() == old @pixel_count()
+  claim every i in 0..@marks.size {
+    @marks[i].last_segment == segment
+      or (i < old @marks.size and @marks[i].last_segment == (old @marks)[i].last_segment)
+  }
 
   // A join is never marked twice, and a sample that's in view is never skipped.
   claim @marks.size == old @marks.size + if is_seen and not is_join { 1 } else { 0 }
