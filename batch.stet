@@ -58,6 +58,8 @@ pub inline fn Batch.gather(edit self, row: Int, row_start: Int, columns: Span) {
 }
 
 pub simd fn Batch.sample(edit self, segment: Segment) {
+  claim every i in 0..@size { @get(i).depth > 0.0 }
+
   if segment.is_all_ribbon {
     for i in 0..@size.round_up(lanes) { @put(i, segment.sample_ribbon(@columns[i], @rows[i])) }
   } else {

@@ -28,6 +28,7 @@ pub type Camera {
   down: Vec3,
   ahead: Vec3,
 }
+  claim min_near <= @near <= max_length
 
 pub table CameraError | message: Str {
   position            | "the eye and the target must have coordinates within 1e12 of zero"

@@ -1,32 +1,67 @@
 // Blends the cables that share a pixel, in order of their depths there.
 
 import shading { Rgb }
+import ./blend { Fragment, blended, in_pixel, inserted, is_in_order, nearest_first, rank, stacked }
 
-// What one cable puts in one pixel. Its depth is positive.
-pub data Fragment { pixel: u32, depth: F32, coverage: F32, color: Rgb }
+part proofs/layers
 
 // A fragment that fills its pixel is painted at once, and only its depth is kept. So memory goes
 // to ribbons and the edges of tubes, however many tubes fill the picture.
-pub type Layers { solid_depths: List<F32>, partial: List<Fragment> }
-  claim every fragment in @partial { fragment.pixel < @solid_depths.size }
+pub type Layers {
+  solid_depths: List<F32>,
+  partial: List<Fragment>,
+  pub readonly backgrounds: ProofOnly<List<Rgb>>,
+  pub readonly added: ProofOnly<List<Fragment>>,
+}
+  claim @backgrounds.size == @solid_depths.size
+  claim every depth in @solid_depths { depth > 0.0 }
+  claim every fragment in @partial {
+    fragment.pixel < @solid_depths.size and fragment.depth > 0.0 and not fragment.is_solid()
+  }
 
-pub fn Layers.new(pixel_count: Size) -> Layers {
-  Layers { solid_depths: List.filled(pixel_count, F32.infinity()), partial: [] }
+  claim every pixel, depth in @solid_depths {
+    stands_for(in_pixel(@partial, pixel), depth, in_pixel(@added, pixel))
+  }
+
+pub fn Layers.new(colors: [Rgb]) -> Layers {
+  claim identical(result.backgrounds, colors) and result.added.size == 0
+  claim result.have_painted(colors)
+
+  Layers {
+    solid_depths: List.filled(colors.size, F32.infinity()),
+    partial: [],
+    backgrounds: proof_only(colors),
+    added: proof_only([]),
+  }
 }
 
-pub spec fn Layers.pixel_count(self) -> Int { @solid_depths.size }
+// Says that each pixel has the color of its nearest solid fragment, or else its background.
+pub spec fn Layers.have_painted(self, colors: [Rgb]) -> Bool {
+  colors.size == @backgrounds.size and every pixel, color in colors {
+    identical(color, base(nearest_first(in_pixel(@added, pixel)), @backgrounds[pixel]))
+  }
+}
 
 // Of two fragments at the same depth, the one that's added first is in front.
 pub inline fn Layers.add(edit self, edit colors: [Rgb], fragment: Fragment) {
-  proved require fragment.pixel < colors.size and colors.size == @pixel_count()
+  proved require @have_painted(colors)
+  proved require fragment.pixel < colors.size and 0.0 < fragment.depth < F32.infinity()
 
-  claim colors.size == old colors.size and @pixel_count() == old @pixel_count()
-  claim every i in 0..colors.size { i == fragment.pixel or identical(colors[i], (old colors)[i]) }
-  claim identical(@partial, old @partial) or identical(@partial, old @partial + [fragment])
+  claim identical(@added, old @added + [fragment]) and identical(@backgrounds, old @backgrounds)
+  claim @have_painted(colors)
 
+  proof adding_one(
+    in_pixel(@partial, fragment.pixel),
+    @solid_depths[fragment.pixel],
+    in_pixel(@added, fragment.pixel),
+    fragment,
+    @backgrounds[fragment.pixel],
+  )
+
+  @added = proof_only(@added + [fragment])
   if not (fragment.depth < @solid_depths[fragment.pixel]) { return }
 
-  if fragment.coverage >= 1.0 {
+  if fragment.is_solid() {
     @solid_depths[fragment.pixel] = fragment.depth
     colors[fragment.pixel] = fragment.color
   } else {
@@ -35,19 +70,39 @@ pub inline fn Layers.add(edit self, edit colors: [Rgb], fragment: Fragment) {
 }
 
 // Blends the partial fragments over the colors that `add` was given, from back to front.
-pub fn Layers.finish(edit self, edit colors: [Rgb]) {
-  proved require colors.size == @pixel_count()
+pub fn Layers.finish(take self, edit colors: [Rgb]) {
+  proved require @have_painted(colors)
 
-  claim every i in 0..colors.size {
-    identical(colors[i], (old colors)[i]) or any fragment in old @partial { fragment.pixel == i }
+  claim every pixel, color in colors {
+    identical(color, blended(in_pixel((old self).added, pixel), (old self).backgrounds[pixel]))
   }
 
-  // Positive floats are in the same order as their bits.
-  @partial.sort_by_int(fragment => Int(fragment.depth.bits()))
-  for fragment in reverse @partial {
-    if fragment.depth <= @solid_depths[fragment.pixel] {
-      edit color = colors[fragment.pixel]
-      color = color * (1.0 - fragment.coverage) + fragment.color * fragment.coverage
+  spec unsorted = @partial
+  spec added = @added
+  spec backgrounds = @backgrounds
+  Layers { solid_depths, partial, .. } = take self
+  var sorted = partial
+  sorted.sort_by_int(fragment => rank(fragment.depth))
+  proof blend.sorting_agrees(sorted, unsorted)
+
+  for at, fragment in reverse sorted {
+    invariant every pixel, color in colors {
+      identical(
+        color,
+        stacked(up_to(in_pixel(sorted[at..], pixel), solid_depths[pixel]), (old colors)[pixel]),
+      )
     }
+
+    if fragment.depth <= solid_depths[fragment.pixel] {
+      edit color = colors[fragment.pixel]
+      color = fragment.over(color)
+    }
+  }
+
+  prove every pixel, color in colors {
+    identical(color, blended(in_pixel(added, pixel), backgrounds[pixel]))
+  } by {
+    blend.sorting_each_pixel(unsorted, pixel)
+    stacking_splits(nearest_first(in_pixel(added, pixel)), backgrounds[pixel])
   }
 }

@@ -3,8 +3,8 @@ import shading { black, rgb }
 const red = rgb(1.0, 0.0, 0.0)
 const green = rgb(0.0, 1.0, 0.0)
 
-fn blended(fragments: [Fragment]) -> List<Rgb> {
-  var colors = List.filled(3, black), layers = Layers(3)
+fn painted(fragments: [Fragment]) -> List<Rgb> {
+  var colors = List.filled(3, black), layers = Layers(colors)
   for fragment in fragments { layers.add(edit colors, fragment) }
   layers.finish(edit colors)
   colors
@@ -13,7 +13,7 @@ fn blended(fragments: [Fragment]) -> List<Rgb> {
 test "the nearer fragment is on top, whichever is added first" {
   near = Fragment { pixel: 1, depth: 2.0, coverage: 0.5, color: red }
   far = Fragment { pixel: 1, depth: 3.0, coverage: 0.5, color: green }
-  expect blended(each([near, far], [far, near])) == [black, rgb(0.5, 0.25, 0.0), black]
+  expect painted(each([near, far], [far, near])) == [black, rgb(0.5, 0.25, 0.0), black]
 }
 
 // There are few pixels and depths, so that fragments often share a pixel, and tie.
@@ -36,5 +36,5 @@ test "layers agree with painting each pixel from back to front" (drawn: [(Few, F
     }
   }
 
-  expect blended(fragments) == expected
+  expect painted(fragments) == expected
 }

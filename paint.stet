@@ -4,10 +4,11 @@
 import parallel
 import shading { Rgb }
 import ./batch { Batch, capacity }
+import ./blend { Fragment }
 import ./camera { Camera, Side, Vec3 }
 import ./curve { Cable }
 import ./fold { counted_coverage, is_folded }
-import ./layers { Fragment, Layers }
+import ./layers { Layers }
 import ./lighting { Light }
 import ./outline { Span }
 import ./strand { Part, Strand }
@@ -92,9 +93,10 @@ simd fn paint_band(
 
   if visits.is_empty() { return }
 
-  var stroke = Stroke(colors.size), layers = Layers(colors.size), batch = Batch()
+  var stroke = Stroke(colors.size), layers = Layers(colors), batch = Batch()
   for visit in visits {
     invariant batch.size == 0 and stroke.pixel_count() == colors.size
+    invariant layers.have_painted(colors)
 
     strand = strands[visit.strand]
     stroke.clear()
@@ -106,6 +108,8 @@ simd fn paint_band(
     }
 
     for mark in stroke.marks {
+      invariant layers.have_painted(colors)
+
       coverage = if is_folded(mark, strand.parts) {
         (column, row) = (mark.pixel % width, rows.start + mark.pixel / width)
         counted_coverage(mark, strand.parts, column, row, depths[mark.pixel])

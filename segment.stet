@@ -50,6 +50,7 @@ pub type Segment {
   to_sun: Vec3,
   mean_exposure: F32,
 }
+  claim @near > 0.0
 
 // `coverage` is the share of the pixel that the segment hides. `depth` is that of its surface,
 // where the pixel's ray meets it or passes closest. `exposure` is the share of the sun that it gets
@@ -134,6 +135,8 @@ pub fn Segment.chain(pieces: [Piece], camera: Camera, to_sun: vectors.Vec3<F64>)
 // Returns what the pixel in the given column and row sees. It only chooses between values and never
 // skips work, so that a loop over pixels can be vectorized.
 pub inline fn Segment.sample(self, column: F32, row: F32) -> Sample {
+  claim result.depth > 0.0
+
   through = @through(column, row)
   pass = @pass(through)
   point = @point_at(pass.closest, @whole())

@@ -27,6 +27,8 @@ pub type Stroke { pub readonly marks: List<Mark>, slots: List<Size> }
       and @marks[@slots[mark.pixel]].last_segment >= mark.last_segment
   }
 
+  claim every mark in @marks { 0.0 < mark.sample.depth < F32.infinity() }
+
 pub fn Stroke.new(pixel_count: Size) -> Stroke {
   claim result.pixel_count() == pixel_count and result.marks.is_empty()
 
@@ -47,6 +49,7 @@ pub inline fn Stroke.add(
   background_depth: F32,
 ) {
   proved require pixel < @pixel_count()
+  proved require if sample.coverage > 0.0 { sample.depth > 0.0 }
 
   spec is_seen = sample.coverage > 0.0 and sample.depth < background_depth
   spec is_join = (old @marks).any(mark => mark.pixel == pixel and segment <= mark.last_segment + 1)
