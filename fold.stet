@@ -5,9 +5,10 @@
 // itself, two edges may fill a pixel between them, or one may hide the other. Those pixels are
 // rare, so they're worked out again by counting rays.
 
+import ./run { Run, Spot }
 import ./segment { all_rays }
 import ./strand { Part }
-import ./stroke { Mark, Stroke }
+import ./stroke { Stroke }
 
 // Neighbors that point within this cosine of each other, 15 degrees, cover about the same part.
 const least_alignment: F32 = 0.966
@@ -16,70 +17,69 @@ const least_alignment: F32 = 0.966
 // gradually takes over, so that there's no step where a ribbon becomes a tube.
 const least_counted_width: F32 = 0.5
 
-// Returns whether the cable doubles back in the mark's pixel, and doesn't simply fill it.
-pub inline fn is_folded(mark: Mark, parts: [Part]) -> Bool {
-  proved require mark.first_segment <= mark.last_segment < parts.size
+// Returns the share of its pixel that a run is blended with.
+pub inline fn coverage_of(run: Run, parts: [Part], spot: Spot) -> F32 {
+  proved require run.first_segment <= run.last_segment < parts.size
 
-  mark.sample.coverage < 1.0 and (mark.is_shared or is_bent(mark, parts))
+  if is_folded(run, parts) { counted_coverage(run, parts, spot) } else { run.sample.coverage }
 }
 
-inline fn is_bent(mark: Mark, parts: [Part]) -> Bool {
-  mark.first_segment != mark.last_segment
-    and parts[mark.first_segment].segment.alignment(parts[mark.last_segment].segment)
+// Returns whether the cable doubles back in the run's pixel, and doesn't simply fill it.
+inline fn is_folded(run: Run, parts: [Part]) -> Bool {
+  proved require run.first_segment <= run.last_segment < parts.size
+
+  run.sample.coverage < 1.0 and (run.is_shared or is_bent(run, parts))
+}
+
+inline fn is_bent(run: Run, parts: [Part]) -> Bool {
+  run.first_segment != run.last_segment
+    and parts[run.first_segment].segment.alignment(parts[run.last_segment].segment)
       < least_alignment
 }
 
-// Returns the share that a mark covers of what the cable's nearer marks leave of the pixel.
-pub fn counted_coverage(
-  mark: Mark,
-  parts: [Part],
-  column: Int,
-  row: Int,
-  background_depth: F32,
-) -> F32 {
-  proved require mark.first_segment <= mark.last_segment < parts.size
+// Returns the share that a run covers of what the cable's nearer runs leave of the pixel.
+fn counted_coverage(run: Run, parts: [Part], spot: Spot) -> F32 {
+  proved require run.first_segment <= run.last_segment < parts.size
 
-  width = parts[mark.first_segment].segment.width_at(F32(column), F32(row))
-  if not (width > least_counted_width) { return mark.sample.coverage }
+  width = parts[run.first_segment].segment.width_at(F32(spot.column), F32(spot.row))
+  if not (width > least_counted_width) { return run.sample.coverage }
 
   var left = all_rays
-  if mark.is_shared {
+  if run.is_shared {
     var stroke = Stroke(1)
     for number, part in parts {
       invariant stroke.pixel_count() == 1
-      invariant every each in stroke.marks { each.last_segment < number }
+      invariant every each in stroke.marks { each.run.last_segment < number }
 
-      stroke.add(0, number, part.sample(column, row), background_depth)
+      stroke.add(0, number, part.sample(spot.column, spot.row), spot.depth)
     }
 
     for other in stroke.marks {
-      if is_blended_over(other, mark) {
-        left &= ~rays_met(other, parts, column, row, background_depth)
-      }
+      if is_blended_over(other.run, run) { left &= ~rays_met(other.run, parts, spot) }
     }
   }
 
-  if left == 0 { return mark.sample.coverage }
+  if left == 0 { return run.sample.coverage }
 
-  met = left & rays_met(mark, parts, column, row, background_depth)
+  met = left & rays_met(run, parts, spot)
   counted = F32(met.count_ones()) / F32(left.count_ones())
   weight = min((width - least_counted_width) / (1.0 - least_counted_width), 1.0)
-  counted * weight + mark.sample.coverage * (1.0 - weight)
+  counted * weight + run.sample.coverage * (1.0 - weight)
 }
 
-fn is_blended_over(mark: Mark, other: Mark) -> Bool {
-  mark.sample.depth < other.sample.depth
-    or (mark.sample.depth == other.sample.depth and mark.first_segment < other.first_segment)
+fn is_blended_over(run: Run, other: Run) -> Bool {
+  run.sample.depth < other.sample.depth
+    or (run.sample.depth == other.sample.depth and run.first_segment < other.first_segment)
 }
 
-// Returns the pixel's rays that meet those of a mark's segments that are in view.
-fn rays_met(mark: Mark, parts: [Part], column: Int, row: Int, background_depth: F32) -> u64 {
-  proved require mark.first_segment <= mark.last_segment < parts.size
+// Returns the pixel's rays that meet those of a run's segments that are in view.
+fn rays_met(run: Run, parts: [Part], spot: Spot) -> u64 {
+  proved require run.first_segment <= run.last_segment < parts.size
 
   var met: u64 = 0
-  for part in parts[mark.first_segment..mark.last_segment + 1] {
-    if part.sample(column, row).depth < background_depth {
-      met |= part.segment.rays_met(F32(column), F32(row))
+  for part in parts[run.first_segment..run.last_segment + 1] {
+    if part.sample(spot.column, spot.row).depth < spot.depth {
+      met |= part.segment.rays_met(F32(spot.column), F32(spot.row))
     }
   }
 

@@ -16,12 +16,16 @@ fn upright(x: F64, depth: F64, radius: F64 = 2.0) -> Part {
   part(vec3(x, -9.0, depth), vec3(x, 9.0, depth), radius)
 }
 
-// Returns what each of the parts' marks covers of pixel (10, 10).
+// Returns what each of the parts' runs covers of pixel (10, 10).
 fn coverages(parts: [Part], background_depth: F32 = F32.infinity()) -> List<F32> {
   var stroke = Stroke(1)
   for number, each in parts { stroke.add(0, number, each.sample(10, 10), background_depth) }
-  expect stroke.marks.all(mark => is_folded(mark, parts))
-  stroke.marks.map(mark => counted_coverage(mark, parts, 10, 10, background_depth))
+  expect stroke.marks.all(mark => is_folded(mark.run, parts))
+  stroke.marks.map(mark => coverage_of(mark.run, parts, Spot {
+    column: 10,
+    row: 10,
+    depth: background_depth,
+  }))
 }
 
 fn elsewhere() -> Part { upright(8.0, 1000.0) }

@@ -7,10 +7,11 @@ import ./batch { Batch, capacity }
 import ./blend { Fragment }
 import ./camera { Camera, Side, Vec3 }
 import ./curve { Cable }
-import ./fold { counted_coverage, is_folded }
+import ./fold { coverage_of }
 import ./layers { Layers }
 import ./lighting { Light }
 import ./outline { Span }
+import ./run { Spot }
 import ./strand { Part, Strand }
 import ./stroke { Stroke }
 
@@ -102,7 +103,7 @@ simd fn paint_band(
     stroke.clear()
     for number in visit.first..visit.last + 1 {
       invariant batch.size == 0 and stroke.pixel_count() == colors.size
-      invariant every mark in stroke.marks { mark.last_segment < number }
+      invariant every mark in stroke.marks { mark.run.last_segment < number }
 
       trace_part(edit stroke, edit batch, strand.parts[number], number, depths, rows, width)
     }
@@ -110,18 +111,13 @@ simd fn paint_band(
     for mark in stroke.marks {
       invariant layers.have_painted(colors)
 
-      coverage = if is_folded(mark, strand.parts) {
-        (column, row) = (mark.pixel % width, rows.start + mark.pixel / width)
-        counted_coverage(mark, strand.parts, column, row, depths[mark.pixel])
-      } else {
-        mark.sample.coverage
-      }
-
+      (column, row) = (mark.pixel % width, rows.start + mark.pixel / width)
+      spot = Spot { column, row, depth: depths[mark.pixel] }
       layers.add(edit colors, Fragment {
         pixel: mark.pixel,
-        depth: mark.sample.depth,
-        coverage,
-        color: strand.shaded + strand.sunlit * mark.sample.exposure,
+        depth: mark.run.sample.depth,
+        coverage: coverage_of(mark.run, strand.parts, spot),
+        color: strand.shaded + strand.sunlit * mark.run.sample.exposure,
       })
     }
   }
@@ -141,21 +137,21 @@ inline fn trace_part(
 ) {
   proved require is_band(rows, width, depths.size) and stroke.pixel_count() == depths.size
   proved require batch.size == 0 and part.outline.columns.end <= width
-  proved require every mark in stroke.marks { mark.last_segment <= number }
+  proved require every mark in stroke.marks { mark.run.last_segment <= number }
 
   claim batch.size == 0 and stroke.pixel_count() == depths.size
-  claim every mark in stroke.marks { mark.last_segment <= number }
+  claim every mark in stroke.marks { mark.run.last_segment <= number }
 
   for row in max(rows.start, part.outline.rows.start)..min(rows.end, part.outline.rows.end) {
     invariant stroke.pixel_count() == depths.size
     invariant every i in 0..batch.size { batch.pixels[i] < depths.size }
-    invariant every mark in stroke.marks { mark.last_segment <= number }
+    invariant every mark in stroke.marks { mark.run.last_segment <= number }
 
     columns = part.outline.columns_in(row)
     for start in columns.start..columns.end by capacity {
       invariant stroke.pixel_count() == depths.size
       invariant every i in 0..batch.size { batch.pixels[i] < depths.size }
-      invariant every mark in stroke.marks { mark.last_segment <= number }
+      invariant every mark in stroke.marks { mark.run.last_segment <= number }
 
       some_columns = Span { start, end: min(start + capacity, columns.end) }
       if not batch.has_room(some_columns) { drain(edit stroke, edit batch, part, number, depths) }
@@ -169,10 +165,10 @@ inline fn trace_part(
 fn drain(edit stroke: Stroke, edit batch: Batch, part: Part, number: Size, depths: [F32]) {
   proved require stroke.pixel_count() == depths.size
   proved require every i in 0..batch.size { batch.pixels[i] < depths.size }
-  proved require every mark in stroke.marks { mark.last_segment <= number }
+  proved require every mark in stroke.marks { mark.run.last_segment <= number }
 
   claim batch.size == 0 and stroke.pixel_count() == depths.size
-  claim every mark in stroke.marks { mark.last_segment <= number }
+  claim every mark in stroke.marks { mark.run.last_segment <= number }
 
   batch.sample(part.segment)
   for index in 0..batch.size {

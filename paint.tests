@@ -2,8 +2,8 @@ import random
 import shading { gray, rgb }
 import vectors { vec3 }
 import ./curve { Piece, divide }
+import ./run { Run }
 import ./segment { Sample, Segment }
-import ./stroke { Mark }
 
 const down: Vec3 = vec3(0.0, -1.0, 0.0)
 const light = Light { to_sun: vec3(0.6, 0.8, 0.0) }
@@ -19,13 +19,9 @@ fn paint_plainly(edit colors: [Rgb], depths: [F32], camera: Camera, cables: [Cab
     var seen = List<(Sample, Rgb)>()
     for number, cable in cables {
       samples = segments[number].map(segment => segment.sample(F32(column), F32(row)))
-      for mark in plain_marks(pieces[number], samples, depths[index]) {
-        var sample = mark.sample
-        if is_folded(mark, parts[number]) {
-          sample.coverage = counted_coverage(mark, parts[number], column, row, depths[index])
-        }
-
-        seen.push((sample, cable.color))
+      for run in plain_runs(pieces[number], samples, depths[index]) {
+        coverage = coverage_of(run, parts[number], Spot { column, row, depth: depths[index] })
+        seen.push((Sample { ..run.sample, coverage }, cable.color))
       }
     }
 
@@ -38,7 +34,7 @@ fn paint_plainly(edit colors: [Rgb], depths: [F32], camera: Camera, cables: [Cab
 }
 
 // Each time that a cable passes through a pixel, it leaves a run of samples.
-fn plain_marks(pieces: [Piece], samples: [Sample], depth: F32) -> List<Mark> {
+fn plain_runs(pieces: [Piece], samples: [Sample], depth: F32) -> List<Run> {
   var runs: List<List<(Size, Sample)>> = [[]], gaps = 0
   for at, sample in samples {
     is_apart = at > 0 and pieces[at - 1].end != pieces[at].start
@@ -51,8 +47,7 @@ fn plain_marks(pieces: [Piece], samples: [Sample], depth: F32) -> List<Mark> {
   runs.map(run => {
     in_view = run.filter(each => each.1.depth < depth)
     best = in_view.min_by(each => (-each.1.coverage, each.1.depth)) else panic("there's one")
-    Mark {
-      pixel: 0,
+    Run {
       first_segment: in_view[0].0,
       last_segment: run[run.size - 1].0,
       sample: best.1,

@@ -1,33 +1,24 @@
-// What one cable puts in each pixel.
-//
-// Neighboring segments overlap at their join, so that none is skipped. A stroke keeps just one
-// sample from each run of neighbors that touch a pixel, so that none is painted twice. A cable that
-// leaves the pixel and comes back, as one that's seen edge on does, gets another mark there.
+// Gathers one cable's runs in all of a band's pixels.
 
+import ./run { Run, is_better, offered }
 import ./segment { Sample }
 
-// The run is from its first segment that's in view to its last one so far. `is_shared` says that
-// the cable has another mark in the pixel.
-pub data Mark {
-  pixel: u32,
-  first_segment: Size,
-  last_segment: Size,
-  sample: Sample,
-  is_shared: Bool,
-}
+part proofs/stroke
+
+pub data Mark { pixel: u32, run: Run }
 
 // `slots` has the place of each pixel's latest mark. An entry only counts if that mark names the
 // pixel back, so starting the next cable needn't reset them.
 pub type Stroke { pub readonly marks: List<Mark>, slots: List<Size> }
-  claim every mark in @marks {
+  claim every i, mark in @marks {
     mark.pixel < @slots.size
-      and mark.first_segment <= mark.last_segment
-      and @slots[mark.pixel] < @marks.size
+      and mark.run.first_segment <= mark.run.last_segment
+      and i <= @slots[mark.pixel] < @marks.size
       and @marks[@slots[mark.pixel]].pixel == mark.pixel
-      and @marks[@slots[mark.pixel]].last_segment >= mark.last_segment
+      and @marks[@slots[mark.pixel]].run.last_segment >= mark.run.last_segment
   }
 
-  claim every mark in @marks { 0.0 < mark.sample.depth < F32.infinity() }
+  claim every mark in @marks { 0.0 < mark.run.sample.depth < F32.infinity() }
 
 pub fn Stroke.new(pixel_count: Size) -> Stroke {
   claim result.pixel_count() == pixel_count and result.marks.is_empty()
@@ -36,6 +27,12 @@ pub fn Stroke.new(pixel_count: Size) -> Stroke {
 }
 
 pub spec fn Stroke.pixel_count(self) -> Int { @slots.size }
+
+pub spec fn Stroke.runs_in(self, pixel: Int) -> [Run] { runs_among(@marks, pixel) }
+
+pub spec fn runs_among(marks: [Mark], pixel: Int) -> [Run] {
+  marks.filter(mark => mark.pixel == pixel).map(mark => mark.run)
+}
 
 pub fn Stroke.clear(edit self) { @marks.clear() }
 
@@ -52,12 +49,22 @@ pub inline fn Stroke.add(
   proved require if sample.coverage > 0.0 { sample.depth > 0.0 }
 
   spec is_seen = sample.coverage > 0.0 and sample.depth < background_depth
-  spec is_join = (old @marks).any(mark => mark.pixel == pixel and segment <= mark.last_segment + 1)
+  spec is_join =
+    (old @marks).any(mark => mark.pixel == pixel and segment <= mark.run.last_segment + 1)
+
+  claim identical(
+    @runs_in(pixel),
+    offered((old self).runs_in(pixel), segment, sample, background_depth),
+  )
+
+  claim every other in 0..@pixel_count() {
+    other == pixel or identical(@runs_in(other), (old self).runs_in(other))
+  }
 
   claim @pixel_count() == old @pixel_count()
   claim every i in 0..@marks.size {
-    @marks[i].last_segment == segment
-      or (i < old @marks.size and @marks[i].last_segment == (old @marks)[i].last_segment)
+    @marks[i].run.last_segment == segment
+      or (i < old @marks.size and @marks[i].run.last_segment == (old @marks)[i].run.last_segment)
   }
 
   // A join is never marked twice, and a sample that's in view is never skipped.
@@ -65,25 +72,25 @@ pub inline fn Stroke.add(
   claim if is_seen {
     any mark in @marks {
       mark.pixel == pixel
-        and mark.last_segment >= segment
-        and not (mark.sample.coverage < sample.coverage)
+        and mark.run.last_segment >= segment
+        and not (mark.run.sample.coverage < sample.coverage)
     }
   }
 
   claim if sample.coverage > 0.0 and is_join {
-    any mark in @marks { mark.pixel == pixel and mark.last_segment >= segment }
+    any mark in @marks { mark.pixel == pixel and mark.run.last_segment >= segment }
   }
 
   // Marks stay in their pixels and never shrink, and only a sample that's in view is ever kept.
   claim every i in 0..old @marks.size {
     @marks[i].pixel == (old @marks)[i].pixel
-      and @marks[i].last_segment >= (old @marks)[i].last_segment
-      and not (@marks[i].sample.coverage < (old @marks)[i].sample.coverage)
+      and @marks[i].run.last_segment >= (old @marks)[i].run.last_segment
+      and not (@marks[i].run.sample.coverage < (old @marks)[i].run.sample.coverage)
   }
 
   claim every i in 0..@marks.size {
-    (is_seen and @marks[i].pixel == pixel and identical(@marks[i].sample, sample))
-      or (i < old @marks.size and identical(@marks[i].sample, (old @marks)[i].sample))
+    (is_seen and @marks[i].pixel == pixel and identical(@marks[i].run.sample, sample))
+      or (i < old @marks.size and identical(@marks[i].run.sample, (old @marks)[i].run.sample))
   }
 
   if not (sample.coverage > 0.0) { return }
@@ -91,26 +98,20 @@ pub inline fn Stroke.add(
   is_in_front = sample.depth < background_depth
   slot = @slots[pixel]
   is_marked = slot < @marks.size and @marks[slot].pixel == pixel
-  if is_marked and segment <= @marks[slot].last_segment + 1 {
+  spec before = @marks
+  proof if is_marked { latest_is_last(before, slot) } else { unmarked_has_none(before, pixel) }
+
+  if is_marked and segment <= @marks[slot].run.last_segment + 1 {
     // A hidden segment carries the run on too, or its two neighbors would both be painted.
     edit mark = @marks[slot]
-    mark.last_segment = max(mark.last_segment, segment)
-    if is_in_front and is_better(sample, mark.sample) { mark.sample = sample }
+    mark.run.last_segment = max(mark.run.last_segment, segment)
+    if is_in_front and is_better(sample, mark.run.sample) { mark.run.sample = sample }
+    proof editing_latest(before, @marks, slot)
   } else if is_in_front {
-    if is_marked { @marks[slot].is_shared = true }
+    if is_marked { @marks[slot].run.is_shared = true }
+    proof if is_marked { editing_latest(before, @marks, slot) }
     @slots[pixel] = @marks.size
-    @marks.push(Mark {
-      pixel,
-      first_segment: segment,
-      last_segment: segment,
-      sample,
-      is_shared: is_marked,
-    })
+    run = Run { first_segment: segment, last_segment: segment, sample, is_shared: is_marked }
+    @marks.push(Mark { pixel, run })
   }
-}
-
-// At a join, the segment that the pixel lies beside covers more of it than the other's round end
-// does. Inside a tube both cover all of it, and the nearer is the tube's surface.
-inline fn is_better(new: Sample, kept: Sample) -> Bool {
-  new.coverage > kept.coverage or (new.coverage == kept.coverage and new.depth < kept.depth)
 }
