@@ -17,8 +17,8 @@ const max_row_start = 1 << 31
 pub type Batch {
   pub readonly size: Int where 0 <= it <= capacity = 0,
   pub readonly pixels: [u32; capacity + lanes] = [0; capacity + lanes],
-  columns: [F32; capacity + lanes] = [0.0; capacity + lanes],
-  rows: [F32; capacity + lanes] = [0.0; capacity + lanes],
+  pub readonly columns: [F32; capacity + lanes] = [0.0; capacity + lanes],
+  pub readonly rows: [F32; capacity + lanes] = [0.0; capacity + lanes],
   coverages: [F32; capacity + lanes] = [0.0; capacity + lanes],
   depths: [F32; capacity + lanes] = [0.0; capacity + lanes],
   exposures: [F32; capacity + lanes] = [0.0; capacity + lanes],
@@ -36,29 +36,57 @@ pub fn Batch.has_room(self, columns: Span) -> Bool {
 pub inline fn Batch.gather(edit self, row: Int, row_start: Int, columns: Span) {
   require columns.start <= columns.end, @has_room(columns), 0 <= row_start <= max_row_start
 
-  claim @size == old @size + columns.end - columns.start
-  claim every i in 0..old @size { @pixels[i] == (old @pixels)[i] }
-  claim every i in old @size..@size { @pixels[i] == row_start + columns.start + (i - old @size) }
+  claim @follows(old self, row, row_start, columns)
 
   count = columns.end - columns.start
   for done in 0..count by lanes {
-    invariant every i in 0..@size { @pixels[i] == (old @pixels)[i] }
+    invariant @starts_with(old self) and @size == old @size
     invariant every i in @size..@size + done {
-      @pixels[i] == row_start + columns.start + (i - @size)
+      @holds(i, row, row_start, columns.start + i - @size)
     }
 
     (at, column) = (@size + done, columns.start + done)
-    (first_pixel, first_column) = (u32(row_start + column), F32(column))
+    (first_pixel, first_column) = (u32(row_start + column), i32(column))
     for k in 0..lanes { @pixels[at + k] = first_pixel +% u32(k) }
-    for k in 0..lanes { @columns[at + k] = first_column + F32(k) }
+    for k in 0..lanes { @columns[at + k] = F32(first_column +% i32(k)) }
     for k in 0..lanes { @rows[at + k] = F32(row) }
   }
 
   @size += count
 }
 
+pub spec fn Batch.has(self, pixel: Int) -> Bool {
+  any i in 0..@size { @pixels[i] == pixel }
+}
+
+// Says that this batch has the pixels of an earlier one, and then the given ones.
+pub spec fn Batch.follows(self, earlier: Batch, row: Int, row_start: Int, columns: Span) -> Bool {
+  @size == earlier.size + columns.end - columns.start
+    and @starts_with(earlier)
+    and every i in earlier.size..@size {
+      @holds(i, row, row_start, columns.start + i - earlier.size)
+    }
+}
+
+spec fn Batch.starts_with(self, other: Batch) -> Bool {
+  every i in 0..other.size {
+    @pixels[i] == other.pixels[i]
+      and identical(@columns[i], other.columns[i])
+      and identical(@rows[i], other.rows[i])
+  }
+}
+
+spec fn Batch.holds(self, index: Int, row: Int, row_start: Int, column: Int) -> Bool {
+  0 <= index < capacity + lanes
+    and @pixels[index] == row_start + column
+    and identical(@columns[index], F32(column))
+    and identical(@rows[index], F32(row))
+}
+
 pub simd fn Batch.sample(edit self, segment: Segment) {
-  claim every i in 0..@size { @get(i).depth > 0.0 }
+  claim every i in 0..@size {
+    identical(@get(i), segment.quick_sample(@columns[i], @rows[i]))
+  }
 
   if segment.is_all_ribbon {
     for i in 0..@size.round_up(lanes) { @put(i, segment.sample_ribbon(@columns[i], @rows[i])) }

@@ -52,6 +52,8 @@ pub inline fn Outline.columns_in(self, row: Int) -> Span {
 }
 
 pub inline fn Outline.has(self, column: Int, row: Int) -> Bool {
+  claim never panics
+
   @rows.has(row) and @columns_in(row).has(column)
 }
 

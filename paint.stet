@@ -3,7 +3,8 @@
 
 import parallel
 import shading { Rgb }
-import ./batch { Batch, capacity }
+import ./band { Band, band_height, misses }
+import ./batch { Batch }
 import ./blend { Fragment }
 import ./camera { Camera, Side, Vec3 }
 import ./curve { Cable }
@@ -11,18 +12,33 @@ import ./fold { coverage_of }
 import ./layers { Layers }
 import ./lighting { Light }
 import ./outline { Span }
-import ./run { Spot }
-import ./strand { Part, Strand }
-import ./stroke { Stroke }
-
-const band_height = 16
+import ./strand { Strand }
+import ./stroke { Stroke, each_mark_is_a_run }
 
 // The parts of one strand, from `first` to `last`, that may reach a band.
 data Visit { strand: Size, first: Size, last: Size }
 
-spec fn are_within(visits: [Visit], strands: [Strand]) -> Bool {
-  every visit in visits {
-    visit.strand < strands.size and visit.last < strands[visit.strand].parts.size
+// Says that the visits are in the order of their strands, and have every part that reaches the
+// rows.
+spec fn are_complete(visits: [Visit], strands: [Strand], top: Int, bottom: Int) -> Bool {
+  are_in_order(visits, strands) and every strand, each in strands {
+    every index, part in each.parts {
+      misses(part, top, bottom) or is_visited(visits, strand, index)
+    }
+  }
+}
+
+spec fn are_in_order(visits: [Visit], strands: [Strand]) -> Bool {
+  every j, visit in visits {
+    visit.strand < strands.size
+      and visit.first <= visit.last < strands[visit.strand].parts.size
+      and every i in 0..j { visits[i].strand < visit.strand }
+  }
+}
+
+spec fn is_visited(visits: [Visit], strand: Int, index: Int) -> Bool {
+  any visit in visits {
+    visit.strand == strand and visit.first <= index <= visit.last
   }
 }
 
@@ -39,10 +55,10 @@ pub fn paint(
 
   strands = parallel.map(cables, cable => Strand(cable, camera, light, down))
   visits = visits_by_band(strands, camera.height)
-  colors.parallel_chunks(band_height * camera.width, (start, edit band) => {
-    rows = Span { start: start / camera.width, end: (start + band.size) / camera.width }
-    behind = depths[start..start + band.size]
-    paint_band(edit band, behind, rows, camera.width, strands, visits[rows.start / band_height])
+  colors.parallel_chunks(band_height * camera.width, (start, edit chunk) => {
+    rows = Span { start: start / camera.width, end: (start + chunk.size) / camera.width }
+    band = Band { rows, width: camera.width, depths: depths[start..start + chunk.size] }
+    paint_band(edit chunk, band, strands, visits[rows.start / band_height])
   })
 }
 
@@ -53,19 +69,27 @@ fn visits_by_band(strands: [Strand], height: Side) -> List<List<Visit>> {
   }
 
   claim result.size == height.ceil_div(band_height)
-  claim every visits in result { are_within(visits, strands) }
+  claim every number, visits in result {
+    are_complete(visits, strands, number * band_height, (number + 1) * band_height)
+  }
 
   var bands = List.filled(height.ceil_div(band_height), List<Visit>())
   for strand, each in strands {
+    invariant bands.size == height.ceil_div(band_height)
+    invariant every number, visits in bands { reach(visits, strands, number, strand, 0) }
+
     for index, part in each.parts {
+      invariant bands.size == height.ceil_div(band_height)
+      invariant every number, visits in bands { reach(visits, strands, number, strand, index) }
+
       rows = part.outline.rows
-      for band in rows.start / band_height..rows.end.ceil_div(band_height) {
-        edit visits = bands[band]
-        if edit visits.last() is some(visit) and visit.strand == strand {
-          visit.last = index
-        } else {
-          visits.push(Visit { strand, first: index, last: index })
+      for number in rows.start / band_height..rows.end.ceil_div(band_height) {
+        invariant bands.size == height.ceil_div(band_height)
+        invariant every other, visits in bands {
+          reach(visits, strands, other, strand, if other < number { index + 1 } else { index })
         }
+
+        add_visit(edit bands[number], strand, index)
       }
     }
   }
@@ -73,23 +97,36 @@ fn visits_by_band(strands: [Strand], height: Side) -> List<List<Visit>> {
   bands
 }
 
-spec fn is_band(rows: Span, width: Int, pixel_count: Int) -> Bool {
-  rows.end - rows.start <= band_height and pixel_count == (rows.end - rows.start) * width
+inline fn add_visit(edit visits: List<Visit>, strand: Size, index: Size) {
+  if edit visits.last() is some(visit) and visit.strand == strand {
+    visit.last = index
+  } else {
+    visits.push(Visit { strand, first: index, last: index })
+  }
 }
 
-// `colors` and `depths` have just the band's rows.
-simd fn paint_band(
-  edit colors: [Rgb],
-  depths: [F32],
-  rows: Span,
-  width: Side,
-  strands: [Strand],
-  visits: [Visit],
-) {
-  proved require is_band(rows, width, colors.size) and depths.size == colors.size
-  proved require are_within(visits, strands)
+// The same as `are_complete`, for a band and just the parts before the given one.
+spec fn reach(visits: [Visit], strands: [Strand], band: Int, strand: Int, index: Int) -> Bool {
+  are_in_order(visits, strands)
+    and (every visit in visits {
+      visit.strand < strand or (visit.strand == strand and visit.last < index)
+    })
+    and every s, each in strands {
+      every i, part in each.parts {
+        is_later = s > strand or (s == strand and i >= index)
+        is_later
+          or misses(part, band * band_height, (band + 1) * band_height)
+          or is_visited(visits, s, i)
+      }
+    }
+}
+
+// `colors` has just the band's rows.
+simd fn paint_band(edit colors: [Rgb], band: Band, strands: [Strand], visits: [Visit]) {
+  proved require band.is_valid() and band.depths.size == colors.size
+  proved require are_complete(visits, strands, band.rows.start, band.rows.end)
   proved require every strand in strands {
-    every part in strand.parts { part.outline.columns.end <= width }
+    every part in strand.parts { part.outline.columns.end <= band.width }
   }
 
   if visits.is_empty() { return }
@@ -100,81 +137,35 @@ simd fn paint_band(
     invariant layers.have_painted(colors)
 
     strand = strands[visit.strand]
-    stroke.clear()
-    for number in visit.first..visit.last + 1 {
-      invariant batch.size == 0 and stroke.pixel_count() == colors.size
-      invariant every mark in stroke.marks { mark.run.last_segment < number }
-
-      trace_part(edit stroke, edit batch, strand.parts[number], number, depths, rows, width)
-    }
-
-    for mark in stroke.marks {
-      invariant layers.have_painted(colors)
-
-      (column, row) = (mark.pixel % width, rows.start + mark.pixel / width)
-      spot = Spot { column, row, depth: depths[mark.pixel] }
-      layers.add(edit colors, Fragment {
-        pixel: mark.pixel,
-        depth: mark.run.sample.depth,
-        coverage: coverage_of(mark.run, strand.parts, spot),
-        color: strand.shaded + strand.sunlit * mark.run.sample.exposure,
-      })
-    }
+    band.trace(edit stroke, edit batch, strand, visit.first, visit.last)
+    add_marks(edit layers, edit colors, band, strand, stroke)
   }
 
   layers.finish(edit colors)
 }
 
-// Adds a part's samples in the band's rows to the stroke. The batch is empty before and after.
-inline fn trace_part(
-  edit stroke: Stroke,
-  edit batch: Batch,
-  part: Part,
-  number: Size,
-  depths: [F32],
-  rows: Span,
-  width: Side,
+inline fn add_marks(
+  edit layers: Layers,
+  edit colors: [Rgb],
+  band: Band,
+  strand: Strand,
+  stroke: Stroke,
 ) {
-  proved require is_band(rows, width, depths.size) and stroke.pixel_count() == depths.size
-  proved require batch.size == 0 and part.outline.columns.end <= width
-  proved require every mark in stroke.marks { mark.run.last_segment <= number }
+  proved require layers.have_painted(colors) and band.depths.size == colors.size
+  proved require band.is_traced(stroke, strand, strand.parts.size)
 
-  claim batch.size == 0 and stroke.pixel_count() == depths.size
-  claim every mark in stroke.marks { mark.run.last_segment <= number }
+  claim layers.have_painted(colors)
 
-  for row in max(rows.start, part.outline.rows.start)..min(rows.end, part.outline.rows.end) {
-    invariant stroke.pixel_count() == depths.size
-    invariant every i in 0..batch.size { batch.pixels[i] < depths.size }
-    invariant every mark in stroke.marks { mark.run.last_segment <= number }
+  proof each_mark_is_a_run(stroke)
+  prove every mark in stroke.marks { mark.run.last_segment < strand.parts.size }
+  for mark in stroke.marks {
+    invariant layers.have_painted(colors)
 
-    columns = part.outline.columns_in(row)
-    for start in columns.start..columns.end by capacity {
-      invariant stroke.pixel_count() == depths.size
-      invariant every i in 0..batch.size { batch.pixels[i] < depths.size }
-      invariant every mark in stroke.marks { mark.run.last_segment <= number }
-
-      some_columns = Span { start, end: min(start + capacity, columns.end) }
-      if not batch.has_room(some_columns) { drain(edit stroke, edit batch, part, number, depths) }
-      batch.gather(row, (row - rows.start) * width, some_columns)
-    }
+    layers.add(edit colors, Fragment {
+      pixel: mark.pixel,
+      depth: mark.run.sample.depth,
+      coverage: coverage_of(mark.run, strand.parts, band.spot(mark.pixel)),
+      color: strand.shaded + strand.sunlit * mark.run.sample.exposure,
+    })
   }
-
-  drain(edit stroke, edit batch, part, number, depths)
-}
-
-fn drain(edit stroke: Stroke, edit batch: Batch, part: Part, number: Size, depths: [F32]) {
-  proved require stroke.pixel_count() == depths.size
-  proved require every i in 0..batch.size { batch.pixels[i] < depths.size }
-  proved require every mark in stroke.marks { mark.run.last_segment <= number }
-
-  claim batch.size == 0 and stroke.pixel_count() == depths.size
-  claim every mark in stroke.marks { mark.run.last_segment <= number }
-
-  batch.sample(part.segment)
-  for index in 0..batch.size {
-    pixel = batch.pixels[index]
-    stroke.add(pixel, number, batch.get(index), depths[pixel])
-  }
-
-  batch.clear()
 }

@@ -2,7 +2,7 @@ import random
 import shading { gray, rgb }
 import vectors { vec3 }
 import ./curve { Piece, divide }
-import ./run { Run }
+import ./run { Run, Spot }
 import ./segment { Sample, Segment }
 
 const down: Vec3 = vec3(0.0, -1.0, 0.0)

@@ -170,6 +170,14 @@ pub inline fn Segment.sample_ribbon(self, column: F32, row: F32) -> Sample {
   Sample { ..@sample(column, row), exposure: @mean_exposure }
 }
 
+// Returns what `sample` does, by the shortcut if there is one.
+pub fn Segment.quick_sample(self, column: F32, row: F32) -> Sample {
+  claim never panics
+  claim result.depth > 0.0
+
+  if @is_all_ribbon { @sample_ribbon(column, row) } else { @sample(column, row) }
+}
+
 // Returns the segment's width in pixels, where it's closest to the given pixel.
 pub fn Segment.width_at(self, column: F32, row: F32) -> F32 {
   2.0 * @radius / @pixel_at(@point_at(@pass(@through(column, row)).closest, @whole()))

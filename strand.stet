@@ -37,6 +37,8 @@ pub spec fn Strand.fits(self, width: Int, height: Int) -> Bool {
 
 // Returns what a pixel sees of the part, which is nothing if it's outside the outline.
 pub inline fn Part.sample(self, column: Int, row: Int) -> Sample {
+  claim never panics
+
   if not @outline.has(column, row) { return Sample { coverage: 0.0, depth: 0.0, exposure: 0.0 } }
-  @segment.sample(F32(column), F32(row))
+  @segment.quick_sample(F32(column), F32(row))
 }

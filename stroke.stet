@@ -30,6 +30,19 @@ pub spec fn Stroke.pixel_count(self) -> Int { @slots.size }
 
 pub spec fn Stroke.runs_in(self, pixel: Int) -> [Run] { runs_among(@marks, pixel) }
 
+pub proof fn each_mark_is_a_run(stroke: Stroke) {
+  claim every mark in stroke.marks {
+    mark.pixel < stroke.pixel_count()
+      and any run in stroke.runs_in(mark.pixel) { identical(run, mark.run) }
+  }
+
+  prove every i, mark in stroke.marks {
+    any run in stroke.runs_in(mark.pixel) { identical(run, mark.run) }
+  } by {
+    splitting_at(stroke.marks, i, mark.pixel)
+  }
+}
+
 pub spec fn runs_among(marks: [Mark], pixel: Int) -> [Run] {
   marks.filter(mark => mark.pixel == pixel).map(mark => mark.run)
 }
