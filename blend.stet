@@ -60,6 +60,11 @@ pub spec fn in_pixel(fragments: [Fragment], pixel: Int) -> [Fragment] {
   fragments.filter(each => each.pixel == pixel)
 }
 
+// Returns the fragments as they'd be if each were seen by itself, in pixel 0.
+pub spec fn without_pixels(fragments: [Fragment]) -> [Fragment] {
+  fragments.map(each => Fragment { ..each, pixel: 0 })
+}
+
 // No fragment is lost or repeated, and none is put in front of a nearer one.
 pub proof fn nearer_is_in_front(fragments: [Fragment]) {
   require every each in fragments { each.depth > 0.0 }

@@ -10,7 +10,9 @@ import vectors { vec3 }
 import ./camera
 import ./curve { is_finite_color }
 import ./lighting
-import ./paint { paint }
+import ./paint { paint, spot_in }
+import ./picture { are_hidden, color_at, hidden_cables_change_nothing }
+import ./strand { Strand }
 
 pub type Vec3 = camera.Vec3
 pub type Camera = camera.Camera
@@ -60,6 +62,17 @@ pub fn draw(
       and down.normalize() is not none
       and cables.all(cable => cable.fault() is none))
 
+  // Each pixel gets the blend of the cables' layers there, and one that they're hidden in keeps
+  // every bit of its color.
+  claim if succeeds and light.to_sun.normalize() is some(sun) and down.normalize() is some(below) {
+    strands = cables.map(cable => Strand(cable, view, Light { ..light, to_sun: sun }, below))
+    every pixel, color in colors {
+      (spot, background) = (spot_in(view, depths, pixel), (old colors)[pixel])
+      identical(color, color_at(strands, spot, background))
+        and if are_hidden(strands, spot) { identical(color, background) }
+    }
+  }
+
   if colors.size != view.width * view.height or depths.size != colors.size { fail :picture_size }
   if not is_finite_color(light.sun) or not is_finite_color(light.ambient) { fail :light }
   to_sun = light.to_sun.normalize() else fail :light
@@ -69,4 +82,11 @@ pub fn draw(
   }
 
   paint(edit colors, depths, view, cables, Light { ..light, to_sun }, unit_down)
+
+  spec strands = cables.map(cable => Strand(cable, view, Light { ..light, to_sun }, unit_down))
+  prove every pixel, color in colors {
+    if are_hidden(strands, spot_in(view, depths, pixel)) { identical(color, (old colors)[pixel]) }
+  } by {
+    hidden_cables_change_nothing(strands, spot_in(view, depths, pixel), (old colors)[pixel])
+  }
 }

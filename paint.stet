@@ -3,17 +3,21 @@
 
 import parallel
 import shading { Rgb }
-import ./band { Band, band_height, misses }
+import ./band { Band, band_height, misses, skipping }
 import ./batch { Batch }
-import ./blend { Fragment }
+import ./blend { Fragment, blended, in_pixel }
 import ./camera { Camera, Side, Vec3 }
 import ./curve { Cable }
 import ./fold { coverage_of }
 import ./layers { Layers }
 import ./lighting { Light }
 import ./outline { Span }
+import ./picture { color_at, layer_of, layers_of, layers_of_all }
+import ./run { Spot, runs_of }
 import ./strand { Strand }
-import ./stroke { Stroke, each_mark_is_a_run }
+import ./stroke { Mark, Stroke, each_mark_is_a_run, runs_among }
+
+part proofs/paint
 
 // The parts of one strand, from `first` to `last`, that may reach a band.
 data Visit { strand: Size, first: Size, last: Size }
@@ -42,6 +46,12 @@ spec fn is_visited(visits: [Visit], strand: Int, index: Int) -> Bool {
   }
 }
 
+pub spec fn spot_in(camera: Camera, depths: [F32], pixel: Int) -> Spot {
+  require 0 <= pixel < depths.size <= camera.width * camera.height
+
+  Spot { column: pixel % camera.width, row: pixel / camera.width, depth: depths[pixel] }
+}
+
 // The cables have no faults, and `down` and `light.to_sun` are unit vectors.
 pub fn paint(
   edit colors: [Rgb],
@@ -53,12 +63,27 @@ pub fn paint(
 ) {
   require colors.size == camera.width * camera.height, depths.size == colors.size
 
+  spec seen = cables.map(cable => Strand(cable, camera, light, down))
+  claim every pixel, color in colors {
+    identical(color, color_at(seen, spot_in(camera, depths, pixel), (old colors)[pixel]))
+  }
+
   strands = parallel.map(cables, cable => Strand(cable, camera, light, down))
   visits = visits_by_band(strands, camera.height)
   colors.parallel_chunks(band_height * camera.width, (start, edit chunk) => {
+    invariant every pixel, color in colors {
+      background = (old colors)[pixel]
+      if pixel < start {
+        identical(color, color_at(strands, spot_in(camera, depths, pixel), background))
+      } else {
+        identical(color, background)
+      }
+    }
+
     rows = Span { start: start / camera.width, end: (start + chunk.size) / camera.width }
     band = Band { rows, width: camera.width, depths: depths[start..start + chunk.size] }
     paint_band(edit chunk, band, strands, visits[rows.start / band_height])
+    proof spots_agree(band, camera, depths, start)
   })
 }
 
@@ -129,19 +154,37 @@ simd fn paint_band(edit colors: [Rgb], band: Band, strands: [Strand], visits: [V
     every part in strand.parts { part.outline.columns.end <= band.width }
   }
 
+  claim every pixel, color in colors {
+    identical(color, color_at(strands, band.spot(pixel), (old colors)[pixel]))
+  }
+
+  proof passing_over(band, strands, visits, 0)
   if visits.is_empty() { return }
 
   var stroke = Stroke(colors.size), layers = Layers(colors), batch = Batch()
-  for visit in visits {
+  for at, visit in visits {
     invariant batch.size == 0 and stroke.pixel_count() == colors.size
-    invariant layers.have_painted(colors)
+    invariant layers.have_painted(colors) and identical(layers.backgrounds, old colors)
+    invariant every pixel in 0..colors.size {
+      identical(
+        layers_in(layers.added, pixel),
+        layers_of_all(strands[..next_strand(strands, visits, at)], band.spot(pixel)),
+      )
+    }
 
     strand = strands[visit.strand]
     band.trace(edit stroke, edit batch, strand, visit.first, visit.last)
     add_marks(edit layers, edit colors, band, strand, stroke)
+    proof passing_over(band, strands, visits, at + 1)
   }
 
+  spec added = layers.added
   layers.finish(edit colors)
+  prove every pixel, color in colors {
+    identical(color, blended(layers_in(added, pixel), (old colors)[pixel]))
+  } by {
+    blend.pixels_are_ignored(in_pixel(added, pixel), (old colors)[pixel])
+  }
 }
 
 inline fn add_marks(
@@ -154,12 +197,26 @@ inline fn add_marks(
   proved require layers.have_painted(colors) and band.depths.size == colors.size
   proved require band.is_traced(stroke, strand, strand.parts.size)
 
-  claim layers.have_painted(colors)
+  claim layers.have_painted(colors) and identical(layers.backgrounds, old layers.backgrounds)
+  claim every pixel in 0..colors.size {
+    identical(
+      layers_in(layers.added, pixel),
+      layers_in(old layers.added, pixel) + layers_of(strand, band.spot(pixel)),
+    )
+  }
 
   proof each_mark_is_a_run(stroke)
   prove every mark in stroke.marks { mark.run.last_segment < strand.parts.size }
-  for mark in stroke.marks {
-    invariant layers.have_painted(colors)
+  for at, mark in stroke.marks {
+    invariant layers.have_painted(colors) and identical(layers.backgrounds, old layers.backgrounds)
+    invariant every pixel in 0..colors.size {
+      runs = runs_among(stroke.marks[..at], pixel)
+      identical(
+        layers_in(layers.added, pixel),
+        layers_in(old layers.added, pixel)
+          + runs.map(run => layer_of(strand, run, band.spot(pixel))),
+      )
+    }
 
     layers.add(edit colors, Fragment {
       pixel: mark.pixel,

@@ -93,3 +93,45 @@ pub proof fn sorting_each_pixel(fragments: [Fragment], pixel: Int) {
     filter_inserted(nearest_first(fragments[..last]), fragments[last], each => each.pixel == pixel)
   }
 }
+
+pub proof fn pixels_are_ignored(fragments: [Fragment], background: Rgb) {
+  claim identical(blended(without_pixels(fragments), background), blended(fragments, background))
+
+  sorting_ignores_pixels(fragments)
+  stacking_ignores_pixels(nearest_first(fragments), background)
+}
+
+proof fn sorting_ignores_pixels(fragments: [Fragment]) {
+  claim identical(
+    nearest_first(without_pixels(fragments)),
+    without_pixels(nearest_first(fragments)),
+  )
+
+  if fragments.size > 0 {
+    last = fragments.size - 1
+    sorting_ignores_pixels(fragments[..last])
+    prove identical(without_pixels(fragments)[..last], without_pixels(fragments[..last]))
+    inserting_ignores_pixels(nearest_first(fragments[..last]), fragments[last])
+  }
+}
+
+proof fn inserting_ignores_pixels(sorted: [Fragment], new: Fragment) {
+  claim identical(
+    inserted(without_pixels(sorted), Fragment { ..new, pixel: 0 }),
+    without_pixels(inserted(sorted, new)),
+  )
+
+  if sorted.size > 0 {
+    inserting_ignores_pixels(sorted[1..], new)
+    prove identical(without_pixels(sorted)[1..], without_pixels(sorted[1..]))
+  }
+}
+
+proof fn stacking_ignores_pixels(sorted: [Fragment], background: Rgb) {
+  claim identical(stacked(without_pixels(sorted), background), stacked(sorted, background))
+
+  if sorted.size > 0 {
+    stacking_ignores_pixels(sorted[1..], background)
+    prove identical(without_pixels(sorted)[1..], without_pixels(sorted[1..]))
+  }
+}

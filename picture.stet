@@ -1,0 +1,81 @@
+// What `draw` leaves in a pixel, worked out for that pixel alone. Nothing here is compiled: the
+// painter works by bands and batches, and is proved to give exactly these colors.
+
+import shading { Rgb }
+import ./blend { Fragment, blended }
+import ./fold { coverage_of }
+import ./run { Run, Spot, is_in_view, runs_of, touches }
+import ./strand { Strand }
+
+// Returns a pixel's color once the strands are drawn over its background.
+pub spec fn color_at(strands: [Strand], spot: Spot, background: Rgb) -> Rgb {
+  blended(layers_of_all(strands, spot), background)
+}
+
+pub spec fn layers_of_all(strands: [Strand], spot: Spot) -> [Fragment] {
+  if strands.size == 0 { return [] }
+  layers_of_all(strands[..strands.size - 1], spot) + layers_of(strands[strands.size - 1], spot)
+}
+
+// A cable has one layer in a pixel for each of its runs there.
+pub spec fn layers_of(strand: Strand, spot: Spot) -> [Fragment] {
+  runs_of(strand, strand.parts.size, spot).map(run => layer_of(strand, run, spot))
+}
+
+// Its `pixel` is 0, since it's seen by itself.
+pub spec fn layer_of(strand: Strand, run: Run, spot: Spot) -> Fragment {
+  opaque
+
+  is_valid = run.first_segment <= run.last_segment < strand.parts.size
+  Fragment {
+    pixel: 0,
+    depth: run.sample.depth,
+    coverage: if is_valid { coverage_of(run, strand.parts, spot) } else { 0.0 },
+    color: strand.shaded + strand.sunlit * run.sample.exposure,
+  }
+}
+
+// Says that no part of any strand is in view in the pixel.
+pub spec fn are_hidden(strands: [Strand], spot: Spot) -> Bool {
+  every strand in strands {
+    every part in 0..strand.parts.size { not is_in_view(strand, part, spot) }
+  }
+}
+
+pub proof fn hidden_cables_change_nothing(strands: [Strand], spot: Spot, background: Rgb) {
+  require are_hidden(strands, spot)
+
+  claim layers_of_all(strands, spot).size == 0
+  claim identical(color_at(strands, spot, background), background)
+
+  if strands.size > 0 {
+    last = strands[strands.size - 1]
+    hidden_cables_change_nothing(strands[..strands.size - 1], spot, background)
+    run.nothing_hidden_is_kept(last, last.parts.size, spot)
+    kept = runs_of(last, last.parts.size, spot)
+    if kept.size > 0 { prove kept[0].first_segment > kept[0].last_segment }
+  }
+}
+
+// A cable that passes through a pixel once leaves one layer there if any of it is in view, however
+// many of its segments meet in that pixel.
+pub proof fn one_pass_is_one_layer(strand: Strand, spot: Spot, first: Int, last: Int) {
+  require every part in 0..strand.parts.size {
+    touches(strand, part, spot) == (first <= part <= last)
+  }
+
+  claim layers_of(strand, spot).size <= 1
+  claim every part in 0..strand.parts.size {
+    if is_in_view(strand, part, spot) { layers_of(strand, spot).size == 1 }
+  } by {
+    run.no_segment_is_skipped(strand, strand.parts.size, spot, part)
+  }
+
+  run.no_join_is_painted_twice(strand, strand.parts.size, spot)
+  run.nothing_hidden_is_kept(strand, strand.parts.size, spot)
+  kept = runs_of(strand, strand.parts.size, spot)
+  if kept.size > 1 {
+    prove first <= kept[0].last_segment and kept[1].first_segment <= last
+    prove touches(strand, kept[0].last_segment + 1, spot)
+  }
+}
