@@ -12,7 +12,7 @@ import ./curve { is_finite_color }
 import ./lighting
 import ./paint { paint, spot_in }
 import ./picture { are_hidden, color_at, hidden_cables_change_nothing }
-import ./strand { Strand }
+import ./strand { Strand, nearest_depth }
 
 pub type Vec3 = camera.Vec3
 pub type Camera = camera.Camera
@@ -73,6 +73,15 @@ pub fn draw(
     }
   }
 
+  // Whatever the samples say, a cable that's wholly behind a pixel's depth can't show there.
+  claim if succeeds and down.normalize() is some(below) {
+    every pixel, color in colors {
+      if cables.all(cable => nearest_depth(cable, view, below) >= depths[pixel]) {
+        identical(color, (old colors)[pixel])
+      }
+    }
+  }
+
   if colors.size != view.width * view.height or depths.size != colors.size { fail :picture_size }
   if not is_finite_color(light.sun) or not is_finite_color(light.ambient) { fail :light }
   to_sun = light.to_sun.normalize() else fail :light
@@ -88,5 +97,11 @@ pub fn draw(
     if are_hidden(strands, spot_in(view, depths, pixel)) { identical(color, (old colors)[pixel]) }
   } by {
     hidden_cables_change_nothing(strands, spot_in(view, depths, pixel), (old colors)[pixel])
+  }
+
+  prove every pixel, depth in depths {
+    if cables.all(cable => nearest_depth(cable, view, unit_down) >= depth) {
+      are_hidden(strands, spot_in(view, depths, pixel))
+    }
   }
 }

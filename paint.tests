@@ -12,8 +12,12 @@ const light = Light { to_sun: vec3(0.6, 0.8, 0.0) }
 fn paint_plainly(edit colors: [Rgb], depths: [F32], camera: Camera, cables: [Cable]) {
   to_sun = camera.direction_to_view(light.to_sun)
   pieces = cables.map(cable => divide(cable, camera, down))
-  segments = pieces.map(own => Segment.chain(own, camera, to_sun))
   parts = cables.map(cable => Strand(cable, camera, light, down).parts)
+  segments = List.filled_by(cables.size, number => {
+    nearest = parts[number].first()?.segment.least_depth else 0.0
+    Segment.chain(pieces[number], nearest, camera, to_sun)
+  })
+
   for index, edit color in colors {
     (column, row) = (index % camera.width, index / camera.width)
     var seen = List<(Sample, Rgb)>()

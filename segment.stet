@@ -44,13 +44,14 @@ pub type Segment {
   taper: Taper,
   least_measured_depth: F32,
   near: F32,
-  pixel_size: F32,  // At a depth of 1.
+  pub readonly least_depth: F32,  // No part of its cable is drawn nearer than this.
+  pixel_size: F32,                // At a depth of 1.
   center_x: F32,
   center_y: F32,
   to_sun: Vec3,
   mean_exposure: F32,
 }
-  claim @near > 0.0
+  claim @least_depth > 0.0
 
 // `coverage` is the share of the pixel that the segment hides. `depth` is that of its surface,
 // where the pixel's ray meets it or passes closest. `exposure` is the share of the sun that it gets
@@ -103,6 +104,7 @@ pub fn Segment.new(piece: Piece, camera: Camera, to_sun: vectors.Vec3<F64>) -> S
     shaded: Stretch { from: 0.0, to: F32(span.length()) },
     least_measured_depth: F32(measured_depth(0.0, piece.radius, camera)),
     near: F32(camera.near),
+    least_depth: F32(camera.near),
     pixel_size: F32(1.0 / camera.focal_length),
     center_x: F32(camera.width - 1) / 2.0,
     center_y: F32(camera.height - 1) / 2.0,
@@ -111,15 +113,23 @@ pub fn Segment.new(piece: Piece, camera: Camera, to_sun: vectors.Vec3<F64>) -> S
   }
 }
 
-// Returns a segment for each of a cable's pieces.
-pub fn Segment.chain(pieces: [Piece], camera: Camera, to_sun: vectors.Vec3<F64>) -> List<Segment> {
+// Returns a segment for each of a cable's pieces. No point of the cable is nearer than `nearest`,
+// and rounding won't put a sample there either.
+pub fn Segment.chain(
+  pieces: [Piece],
+  nearest: F32,
+  camera: Camera,
+  to_sun: vectors.Vec3<F64>,
+) -> List<Segment> {
   claim result.size == pieces.size
+  claim every segment in result { not (segment.least_depth < nearest) }
 
   var chain = pieces.map(piece => Segment(piece, camera, to_sun))
 
   whole = chain.sum(segment => F64(segment.apparent_length))
   var before = 0.0
   for index, edit segment in chain {
+    segment.least_depth = larger(nearest, segment.least_depth)
     segment.taper = Taper(F32(before), F32(whole - before))
     before += F64(segment.apparent_length)
 
@@ -135,7 +145,7 @@ pub fn Segment.chain(pieces: [Piece], camera: Camera, to_sun: vectors.Vec3<F64>)
 // Returns what the pixel in the given column and row sees. It only chooses between values and never
 // skips work, so that a loop over pixels can be vectorized.
 pub inline fn Segment.sample(self, column: F32, row: F32) -> Sample {
-  claim result.depth > 0.0
+  claim result.depth >= @least_depth
 
   through = @through(column, row)
   pass = @pass(through)
@@ -160,7 +170,7 @@ pub inline fn Segment.sample(self, column: F32, row: F32) -> Sample {
   roundness = if is_cut { 0.0 } else { roundness_at(width) }
   Sample {
     coverage: if (depth >= @near) | is_cut { coverage } else { 0.0 },
-    depth: larger(depth, @near),
+    depth: larger(depth, @least_depth),
     exposure: @mean_exposure + (shaded - @mean_exposure) * roundness,
   }
 }
@@ -173,7 +183,7 @@ pub inline fn Segment.sample_ribbon(self, column: F32, row: F32) -> Sample {
 // Returns what `sample` does, by the shortcut if there is one.
 pub fn Segment.quick_sample(self, column: F32, row: F32) -> Sample {
   claim never panics
-  claim result.depth > 0.0
+  claim result.depth >= @least_depth
 
   if @is_all_ribbon { @sample_ribbon(column, row) } else { @sample(column, row) }
 }

@@ -17,9 +17,12 @@ pub data Part { segment: Segment, outline: Outline }
 // The cable has no fault, and `down` and `light.to_sun` are unit vectors.
 pub fn Strand.new(cable: Cable, camera: Camera, light: Light, down: Vec3) -> Strand {
   claim result.fits(camera.width, camera.height)
+  claim result.is_no_nearer_than(nearest_depth(cable, camera, down))
 
+  ends = min(camera.point_to_view(cable.start).z, camera.point_to_view(cable.end).z)
+  nearest = ends + min(cable.sag * camera.direction_to_view(down).z, 0.0) - cable.diameter / 2.0
   pieces = divide(cable, camera, down)
-  segments = Segment.chain(pieces, camera, camera.direction_to_view(light.to_sun))
+  segments = Segment.chain(pieces, F32(nearest), camera, camera.direction_to_view(light.to_sun))
   var parts = List<Part>()
   for index, piece in pieces {
     segment = segments[index]
@@ -33,6 +36,19 @@ pub fn Strand.new(cable: Cable, camera: Camera, light: Light, down: Vec3) -> Str
 
 pub spec fn Strand.fits(self, width: Int, height: Int) -> Bool {
   every part in @parts { part.outline.fits(width, height) }
+}
+
+// No point of a cable is nearer than its nearer end, less its radius, and less however far its sag
+// brings its middle toward the camera.
+pub spec fn nearest_depth(cable: Cable, camera: Camera, down: Vec3) -> F32 {
+  nearer_end = min(camera.point_to_view(cable.start).z, camera.point_to_view(cable.end).z)
+  sag_in_depth = cable.sag * camera.direction_to_view(down).z
+  radius = cable.diameter / 2.0
+  F32(nearer_end + min(sag_in_depth, 0.0) - radius)
+}
+
+pub spec fn Strand.is_no_nearer_than(self, depth: F32) -> Bool {
+  every part in @parts { not (part.segment.least_depth < depth) }
 }
 
 // Returns what a pixel sees of the part, which is nothing if it's outside the outline.
