@@ -62,6 +62,7 @@ pub inline fn Band.trace(
   stroke.clear()
   proof skipping(self, strand, 0, first)
   for number in first..last + 1 {
+    // The parts before this one are all in the stroke.
     invariant batch.size == 0 and @is_traced(stroke, strand, number)
 
     @trace_part(edit stroke, edit batch, strand, number)
@@ -123,9 +124,6 @@ fn Band.drain(self, edit stroke: Stroke, edit batch: Batch, strand: Strand, numb
   for index in 0..batch.size {
     invariant @is_partly_traced(stroke, strand, number)
     invariant every i in 0..index { @is_done(stroke, strand, number, batch.pixels[i]) }
-    invariant every pixel in 0..@depths.size {
-      if @is_done(old stroke, strand, number, pixel) { @is_done(stroke, strand, number, pixel) }
-    }
 
     pixel = batch.pixels[index]
     prove identical(batch.get(index), seen(strand, number, @spot(pixel)))

@@ -40,11 +40,6 @@ pub inline fn Batch.gather(edit self, row: Int, row_start: Int, columns: Span) {
 
   count = columns.end - columns.start
   for done in 0..count by lanes {
-    invariant @starts_with(old self) and @size == old @size
-    invariant every i in @size..@size + done {
-      @holds(i, row, row_start, columns.start + i - @size)
-    }
-
     (at, column) = (@size + done, columns.start + done)
     (first_pixel, first_column) = (u32(row_start + column), i32(column))
     for k in 0..lanes { @pixels[at + k] = first_pixel +% u32(k) }

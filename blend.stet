@@ -89,7 +89,6 @@ pub proof fn listing_order_is_ignored(a: [Fragment], b: [Fragment], background: 
 
   claim identical(blended(a, background), blended(b, background))
 
-  sorting_keeps_all(a)
   sorting_keeps_all(b)
   permutation_sorted(nearest_first(a), nearest_first(b), (x, y) => rank(x.depth) < rank(y.depth))
 }

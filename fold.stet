@@ -48,7 +48,6 @@ fn counted_coverage(run: Run, parts: [Part], spot: Spot) -> F32 {
   if run.is_shared {
     var stroke = Stroke(1)
     for number, part in parts {
-      invariant stroke.pixel_count() == 1
       invariant every each in stroke.marks { each.run.last_segment < number }
 
       stroke.add(0, number, part.sample(spot.column, spot.row), spot.depth)

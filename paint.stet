@@ -100,16 +100,9 @@ fn visits_by_band(strands: [Strand], height: Side) -> List<List<Visit>> {
 
   var bands = List.filled(height.ceil_div(band_height), List<Visit>())
   for strand, each in strands {
-    invariant bands.size == height.ceil_div(band_height)
-    invariant every number, visits in bands { reach(visits, strands, number, strand, 0) }
-
     for index, part in each.parts {
-      invariant bands.size == height.ceil_div(band_height)
-      invariant every number, visits in bands { reach(visits, strands, number, strand, index) }
-
       rows = part.outline.rows
       for number in rows.start / band_height..rows.end.ceil_div(band_height) {
-        invariant bands.size == height.ceil_div(band_height)
         invariant every other, visits in bands {
           reach(visits, strands, other, strand, if other < number { index + 1 } else { index })
         }
@@ -163,8 +156,6 @@ simd fn paint_band(edit colors: [Rgb], band: Band, strands: [Strand], visits: [V
 
   var stroke = Stroke(colors.size), layers = Layers(colors), batch = Batch()
   for at, visit in visits {
-    invariant batch.size == 0 and stroke.pixel_count() == colors.size
-    invariant layers.have_painted(colors) and identical(layers.backgrounds, old colors)
     invariant every pixel in 0..colors.size {
       identical(
         layers_in(layers.added, pixel),

@@ -52,8 +52,6 @@ pub proof fn hidden_cables_change_nothing(strands: [Strand], spot: Spot, backgro
     last = strands[strands.size - 1]
     hidden_cables_change_nothing(strands[..strands.size - 1], spot, background)
     run.nothing_hidden_is_kept(last, last.parts.size, spot)
-    kept = runs_of(last, last.parts.size, spot)
-    if kept.size > 0 { prove kept[0].first_segment > kept[0].last_segment }
   }
 }
 
@@ -76,6 +74,5 @@ pub proof fn one_pass_is_one_layer(strand: Strand, spot: Spot, first: Int, last:
   kept = runs_of(strand, strand.parts.size, spot)
   if kept.size > 1 {
     prove first <= kept[0].last_segment and kept[1].first_segment <= last
-    prove touches(strand, kept[0].last_segment + 1, spot)
   }
 }

@@ -35,12 +35,6 @@ pub proof fn each_mark_is_a_run(stroke: Stroke) {
     mark.pixel < stroke.pixel_count()
       and any run in stroke.runs_in(mark.pixel) { identical(run, mark.run) }
   }
-
-  prove every i, mark in stroke.marks {
-    any run in stroke.runs_in(mark.pixel) { identical(run, mark.run) }
-  } by {
-    splitting_at(stroke.marks, i, mark.pixel)
-  }
 }
 
 pub spec fn runs_among(marks: [Mark], pixel: Int) -> [Run] {

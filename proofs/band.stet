@@ -59,14 +59,6 @@ pub proof fn pixel_is_inside(band: Band, pixel: Int) {
   claim pixel == (spot.row - band.rows.start) * band.width + spot.column
 }
 
-proof fn place_is_inside(band: Band, row: Int, column: Int) {
-  require band.is_valid(), band.rows.start <= row < band.rows.end, 0 <= column < band.width
-
-  spec pixel = (row - band.rows.start) * band.width + column
-  claim 0 <= pixel < band.depths.size
-  claim band.spot(pixel).row == row and band.spot(pixel).column == column
-}
-
 proof fn gathering(
   band: Band,
   stroke: Stroke,
@@ -90,18 +82,9 @@ proof fn gathering(
 
   claim band.is_under_way(stroke, after, strand, number, row, columns.end)
 
-  prove every i in before.size..after.size {
-    after.pixels[i] < band.depths.size
-      and band.spot(after.pixels[i]).row == row
-      and band.spot(after.pixels[i]).column == columns.start + i - before.size
-  } by {
-    place_is_inside(band, row, columns.start + i - before.size)
-  }
-
   prove every pixel in 0..band.depths.size {
     if band.spot(pixel).row == row and columns.has(band.spot(pixel).column) { after.has(pixel) }
   } by {
-    pixel_is_inside(band, pixel)
     prove after.pixels[before.size + band.spot(pixel).column - columns.start] == pixel
   }
 }
@@ -121,7 +104,6 @@ pub proof fn skipping(band: Band, strand: Strand, from: Int, to: Int) {
   claim every pixel in 0..band.depths.size {
     identical(runs_of(strand, to, band.spot(pixel)), runs_of(strand, from, band.spot(pixel)))
   } by {
-    pixel_is_inside(band, pixel)
     if from < to { skipping(band, strand, from, to - 1) }
   }
 }

@@ -121,17 +121,11 @@ proof fn inserting_ignores_pixels(sorted: [Fragment], new: Fragment) {
     without_pixels(inserted(sorted, new)),
   )
 
-  if sorted.size > 0 {
-    inserting_ignores_pixels(sorted[1..], new)
-    prove identical(without_pixels(sorted)[1..], without_pixels(sorted[1..]))
-  }
+  if sorted.size > 0 { inserting_ignores_pixels(sorted[1..], new) }
 }
 
 proof fn stacking_ignores_pixels(sorted: [Fragment], background: Rgb) {
   claim identical(stacked(without_pixels(sorted), background), stacked(sorted, background))
 
-  if sorted.size > 0 {
-    stacking_ignores_pixels(sorted[1..], background)
-    prove identical(without_pixels(sorted)[1..], without_pixels(sorted[1..]))
-  }
+  if sorted.size > 0 { stacking_ignores_pixels(sorted[1..], background) }
 }

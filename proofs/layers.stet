@@ -62,10 +62,6 @@ proof fn adding_one(
     if is_nearer and new.is_solid() { new.color } else { base(nearest_first(added), background) },
   )
 
-  blend.ranks_keep_order(new.depth, solid_depth)
-  blend.ranks_keep_order(new.depth, F32.infinity())
-  prove identical(nearest_first(added + [new]), inserted(nearest_first(added), new))
-  prove identical(nearest_first(partial + [new]), inserted(nearest_first(partial), new))
   if not is_nearer {
     inserting_behind(nearest_first(added), new, background)
   } else if new.is_solid() {
@@ -88,7 +84,6 @@ proof fn inserting_behind(sorted: [Fragment], new: Fragment, background: Rgb) {
   claim identical(base(inserted(sorted, new), background), base(sorted, background))
   claim identical(base_depth(inserted(sorted, new)), base_depth(sorted))
 
-  base_is_behind(sorted)
   if sorted.size > 0 and not sorted[0].is_solid() { inserting_behind(sorted[1..], new, background) }
 }
 
@@ -112,13 +107,6 @@ proof fn inserting_partial(sorted: [Fragment], new: Fragment, background: Rgb) {
   if sorted.size > 0 and not sorted[0].is_solid() {
     inserting_partial(sorted[1..], new, background)
   }
-}
-
-proof fn base_is_behind(sorted: [Fragment]) {
-  claim identical(base_depth(sorted), F32.infinity())
-    or any each in sorted { identical(each.depth, base_depth(sorted)) }
-
-  if sorted.size > 0 { base_is_behind(sorted[1..]) }
 }
 
 proof fn cutting_twice(fragments: [Fragment], far: F32, near: F32) {

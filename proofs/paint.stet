@@ -25,7 +25,6 @@ proof fn passing_over(band: Band, strands: [Strand], visits: [Visit], at: Int) {
     )
   }
 
-  prove every visit in visits { visit.strand < from or to <= visit.strand }
   missing_the_band(band, strands, from, to)
 }
 

@@ -21,8 +21,6 @@ proof fn splitting_at(marks: [Mark], slot: Int, pixel: Int) {
       + (if marks[slot].pixel == pixel { [marks[slot].run] } else { [] })
       + runs_among(marks[slot + 1..], pixel),
   )
-
-  prove identical(marks, marks[..slot] + [marks[slot]] + marks[slot + 1..])
 }
 
 proof fn latest_is_last(marks: [Mark], slot: Int) {
@@ -30,9 +28,6 @@ proof fn latest_is_last(marks: [Mark], slot: Int) {
 
   spec pixel = marks[slot].pixel
   claim identical(runs_among(marks, pixel), runs_among(marks[..slot], pixel) + [marks[slot].run])
-
-  splitting_at(marks, slot, pixel)
-  unmarked_has_none(marks[slot + 1..], pixel)
 }
 
 proof fn editing_latest(before: [Mark], after: [Mark], slot: Int) {
@@ -46,10 +41,5 @@ proof fn editing_latest(before: [Mark], after: [Mark], slot: Int) {
     other == pixel or identical(runs_among(after, other), runs_among(before, other))
   } by {
     splitting_at(before, slot, other)
-    splitting_at(after, slot, other)
   }
-
-  prove identical(after[..slot], before[..slot])
-    and identical(after[slot + 1..], before[slot + 1..])
-  latest_is_last(after, slot)
 }
