@@ -17,15 +17,8 @@ const least_alignment: F32 = 0.966
 // gradually takes over, so that there's no step where a ribbon becomes a tube.
 const least_counted_width: F32 = 0.5
 
-// Returns the share of its pixel that a run is blended with.
-pub inline fn coverage_of(run: Run, parts: [Part], spot: Spot) -> F32 {
-  proved require run.first_segment <= run.last_segment < parts.size
-
-  if is_folded(run, parts) { counted_coverage(run, parts, spot) } else { run.sample.coverage }
-}
-
 // Returns whether the cable doubles back in the run's pixel, and doesn't simply fill it.
-inline fn is_folded(run: Run, parts: [Part]) -> Bool {
+pub inline fn is_folded(run: Run, parts: [Part]) -> Bool {
   proved require run.first_segment <= run.last_segment < parts.size
 
   run.sample.coverage < 1.0 and (run.is_shared or is_bent(run, parts))
@@ -38,7 +31,7 @@ inline fn is_bent(run: Run, parts: [Part]) -> Bool {
 }
 
 // Returns the share that a run covers of what the cable's nearer runs leave of the pixel.
-fn counted_coverage(run: Run, parts: [Part], spot: Spot) -> F32 {
+pub fn counted_coverage(run: Run, parts: [Part], spot: Spot) -> F32 {
   proved require run.first_segment <= run.last_segment < parts.size
 
   width = parts[run.first_segment].segment.width_at(F32(spot.column), F32(spot.row))

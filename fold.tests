@@ -21,7 +21,7 @@ fn coverages(parts: [Part], background_depth: F32 = F32.infinity()) -> List<F32>
   var stroke = Stroke(1)
   for number, each in parts { stroke.add(0, number, each.sample(10, 10), background_depth) }
   expect stroke.marks.all(mark => is_folded(mark.run, parts))
-  stroke.marks.map(mark => coverage_of(mark.run, parts, Spot {
+  stroke.marks.map(mark => counted_coverage(mark.run, parts, Spot {
     column: 10,
     row: 10,
     depth: background_depth,

@@ -8,7 +8,7 @@ import ./batch { Batch }
 import ./blend { Fragment, blended, in_pixel }
 import ./camera { Camera, Side, Vec3 }
 import ./curve { Cable }
-import ./fold { coverage_of }
+import ./fold { counted_coverage, is_folded }
 import ./layers { Layers }
 import ./lighting { Light }
 import ./outline { Span }
@@ -209,10 +209,17 @@ inline fn add_marks(
       )
     }
 
+    // Finding the spot takes a division, so it's left until it's needed.
+    coverage = if is_folded(mark.run, strand.parts) {
+      counted_coverage(mark.run, strand.parts, band.spot(mark.pixel))
+    } else {
+      mark.run.sample.coverage
+    }
+
     layers.add(edit colors, Fragment {
       pixel: mark.pixel,
       depth: mark.run.sample.depth,
-      coverage: coverage_of(mark.run, strand.parts, band.spot(mark.pixel)),
+      coverage,
       color: strand.shaded + strand.sunlit * mark.run.sample.exposure,
     })
   }

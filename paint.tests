@@ -24,8 +24,13 @@ fn paint_plainly(edit colors: [Rgb], depths: [F32], camera: Camera, cables: [Cab
     for number, cable in cables {
       samples = segments[number].map(segment => segment.sample(F32(column), F32(row)))
       for run in plain_runs(pieces[number], samples, depths[index]) {
-        coverage = coverage_of(run, parts[number], Spot { column, row, depth: depths[index] })
-        seen.push((Sample { ..run.sample, coverage }, cable.color))
+        var sample = run.sample
+        if is_folded(run, parts[number]) {
+          spot = Spot { column, row, depth: depths[index] }
+          sample.coverage = counted_coverage(run, parts[number], spot)
+        }
+
+        seen.push((sample, cable.color))
       }
     }
 

@@ -3,7 +3,7 @@
 
 import shading { Rgb }
 import ./blend { Fragment, blended }
-import ./fold { coverage_of }
+import ./fold { counted_coverage, is_folded }
 import ./run { Run, Spot, is_in_view, runs_of, touches }
 import ./strand { Strand }
 
@@ -26,11 +26,16 @@ pub spec fn layers_of(strand: Strand, spot: Spot) -> [Fragment] {
 pub spec fn layer_of(strand: Strand, run: Run, spot: Spot) -> Fragment {
   opaque
 
-  is_valid = run.first_segment <= run.last_segment < strand.parts.size
+  is_counted =
+    run.first_segment <= run.last_segment < strand.parts.size and is_folded(run, strand.parts)
   Fragment {
     pixel: 0,
     depth: run.sample.depth,
-    coverage: if is_valid { coverage_of(run, strand.parts, spot) } else { 0.0 },
+    coverage: if is_counted {
+      counted_coverage(run, strand.parts, spot)
+    } else {
+      run.sample.coverage
+    },
     color: strand.shaded + strand.sunlit * run.sample.exposure,
   }
 }
