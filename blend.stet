@@ -16,14 +16,10 @@ pub spec fn blended(fragments: [Fragment], background: Rgb) -> Rgb {
 // Puts each fragment over all of those that come after it.
 pub spec fn stacked(fragments: [Fragment], background: Rgb) -> Rgb {
   if fragments.size == 0 { return background }
-  if fragments[0].is_solid() { return fragments[0].color }
-  fragments[0].over(stacked(fragments[1..], background))
-}
 
-pub inline fn Fragment.is_solid(self) -> Bool { @coverage >= 1.0 }
-
-pub inline fn Fragment.over(self, behind: Rgb) -> Rgb {
-  behind * (1.0 - @coverage) + @color * @coverage
+  top = fragments[0]
+  if top.coverage >= 1.0 { return top.color }
+  stacked(fragments[1..], background) * (1.0 - top.coverage) + top.color * top.coverage
 }
 
 // Of two fragments at the same depth, the one that came first stays first.
@@ -54,7 +50,7 @@ pub spec fn is_in_order(fragments: [Fragment]) -> Bool {
 }
 
 // Positive floats are in the same order as their bits.
-pub inline fn rank(depth: F32) -> Int { Int(depth.bits()) }
+pub spec fn rank(depth: F32) -> Int { Int(depth.bits()) }
 
 pub spec fn in_pixel(fragments: [Fragment], pixel: Int) -> [Fragment] {
   fragments.filter(each => each.pixel == pixel)

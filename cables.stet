@@ -62,8 +62,8 @@ pub fn draw(
       and down.normalize() is not none
       and cables.all(cable => cable.fault() is none))
 
-  // Each pixel gets the blend of the cables' layers there, and one that they're hidden in keeps
-  // every bit of its color.
+  // Each pixel gets the blend of the cables' layers there, and one that they're hidden in stays
+  // exactly as it was.
   claim if succeeds and light.to_sun.normalize() is some(sun) and down.normalize() is some(below) {
     strands = cables.map(cable => Strand(cable, view, Light { ..light, to_sun: sun }, below))
     every pixel, color in colors {

@@ -36,6 +36,12 @@ pub table CableFault | message: Str {
 
 // Returns what keeps the cable from being drawn, if anything does.
 pub fn Cable.fault(self) -> CableFault? {
+  spec lengths = [@start.x, @start.y, @start.z, @end.x, @end.y, @end.z, @sag, @diameter]
+  claim (result is none)
+    == (lengths.all(length => -1e12 <= length <= 1e12)
+      and @diameter >= 0.0
+      and [@color.r, @color.g, @color.b].all(part => part.is_finite()))
+
   if not is_in_range(@start) or not is_in_range(@end) { return :ends }
   if not (@sag.abs() <= max_length) { return :sag }
   if not (0.0 <= @diameter <= max_length) { return :diameter }
@@ -44,6 +50,8 @@ pub fn Cable.fault(self) -> CableFault? {
 }
 
 pub fn is_finite_color(color: Rgb) -> Bool {
+  claim result == [color.r, color.g, color.b].all(part => -F32.infinity() < part < F32.infinity())
+
   color.r.is_finite() and color.g.is_finite() and color.b.is_finite()
 }
 

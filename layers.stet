@@ -16,7 +16,7 @@ pub type Layers {
   claim @backgrounds.size == @solid_depths.size
   claim every depth in @solid_depths { depth > 0.0 }
   claim every fragment in @partial {
-    fragment.pixel < @solid_depths.size and fragment.depth > 0.0 and not fragment.is_solid()
+    fragment.pixel < @solid_depths.size and fragment.depth > 0.0 and not is_solid(fragment)
   }
 
   claim every pixel, depth in @solid_depths {
@@ -61,7 +61,7 @@ pub inline fn Layers.add(edit self, edit colors: [Rgb], fragment: Fragment) {
   @added = proof_only(@added + [fragment])
   if not (fragment.depth < @solid_depths[fragment.pixel]) { return }
 
-  if fragment.is_solid() {
+  if fragment.coverage >= 1.0 {
     @solid_depths[fragment.pixel] = fragment.depth
     colors[fragment.pixel] = fragment.color
   } else {
@@ -82,7 +82,9 @@ pub fn Layers.finish(take self, edit colors: [Rgb]) {
   spec backgrounds = @backgrounds
   Layers { solid_depths, partial, .. } = take self
   var sorted = partial
-  sorted.sort_by_int(fragment => rank(fragment.depth))
+
+  // Positive floats are in the same order as their bits.
+  sorted.sort_by_int(fragment => Int(fragment.depth.bits()))
   proof blend.sorting_agrees(sorted, unsorted)
 
   for at, fragment in reverse sorted {
@@ -95,7 +97,7 @@ pub fn Layers.finish(take self, edit colors: [Rgb]) {
 
     if fragment.depth <= solid_depths[fragment.pixel] {
       edit color = colors[fragment.pixel]
-      color = fragment.over(color)
+      color = color * (1.0 - fragment.coverage) + fragment.color * fragment.coverage
     }
   }
 

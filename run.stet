@@ -14,12 +14,6 @@ pub data Run { first_segment: Size, last_segment: Size, sample: Sample, is_share
 // A pixel of the picture, and the depth of the background there.
 pub data Spot { column: Int, row: Int, depth: F32 }
 
-// At a join, the segment that the pixel lies beside covers more of it than the other's round end
-// does. Inside a tube both cover all of it, and the nearer is the tube's surface.
-pub inline fn is_better(new: Sample, kept: Sample) -> Bool {
-  new.coverage > kept.coverage or (new.coverage == kept.coverage and new.depth < kept.depth)
-}
-
 // Returns a pixel's runs once one more segment has offered its sample there.
 pub spec fn offered(runs: [Run], segment: Size, sample: Sample, background_depth: F32) -> [Run] {
   opaque
@@ -34,7 +28,9 @@ pub spec fn offered(runs: [Run], segment: Size, sample: Sample, background_depth
 
   (earlier, last) = (runs[..runs.size - 1], runs[runs.size - 1])
   if segment <= last.last_segment + 1 {
-    kept = if is_in_front and is_better(sample, last.sample) { sample } else { last.sample }
+    covers_more = sample.coverage > last.sample.coverage
+    is_nearer = sample.coverage == last.sample.coverage and sample.depth < last.sample.depth
+    kept = if is_in_front and (covers_more or is_nearer) { sample } else { last.sample }
     return earlier + [Run { ..last, last_segment: max(last.last_segment, segment), sample: kept }]
   }
 

@@ -1,6 +1,6 @@
 // Gathers one cable's runs in all of a band's pixels.
 
-import ./run { Run, is_better, offered }
+import ./run { Run, offered }
 import ./segment { Sample }
 
 part proofs/stroke
@@ -121,4 +121,10 @@ pub inline fn Stroke.add(
     run = Run { first_segment: segment, last_segment: segment, sample, is_shared: is_marked }
     @marks.push(Mark { pixel, run })
   }
+}
+
+// At a join, the segment that the pixel lies beside covers more of it than the other's round end
+// does. Inside a tube both cover all of it, and the nearer is the tube's surface.
+inline fn is_better(new: Sample, kept: Sample) -> Bool {
+  new.coverage > kept.coverage or (new.coverage == kept.coverage and new.depth < kept.depth)
 }

@@ -2,12 +2,6 @@
 
 part of blend
 
-pub proof fn ranks_keep_order(a: F32, b: F32) {
-  require a > 0.0, b > 0.0
-
-  claim (a < b) == (rank(a) < rank(b))
-}
-
 // Where `inserted` puts a fragment.
 spec fn place(sorted: [Fragment], new: Fragment) -> Int {
   claim 0 <= result <= sorted.size

@@ -3,22 +3,24 @@
 
 part of layers
 
+spec fn is_solid(fragment: Fragment) -> Bool { fragment.coverage >= 1.0 }
+
 // The fragments that come before the first solid one.
 spec fn see_through(sorted: [Fragment]) -> [Fragment] {
-  if sorted.size == 0 or sorted[0].is_solid() { return [] }
+  if sorted.size == 0 or is_solid(sorted[0]) { return [] }
   [sorted[0]] + see_through(sorted[1..])
 }
 
 // The color behind those.
 spec fn base(sorted: [Fragment], background: Rgb) -> Rgb {
   if sorted.size == 0 { return background }
-  if sorted[0].is_solid() { sorted[0].color } else { base(sorted[1..], background) }
+  if is_solid(sorted[0]) { sorted[0].color } else { base(sorted[1..], background) }
 }
 
 // And its depth.
 spec fn base_depth(sorted: [Fragment]) -> F32 {
   if sorted.size == 0 { return F32.infinity() }
-  if sorted[0].is_solid() { sorted[0].depth } else { base_depth(sorted[1..]) }
+  if is_solid(sorted[0]) { sorted[0].depth } else { base_depth(sorted[1..]) }
 }
 
 spec fn up_to(fragments: [Fragment], depth: F32) -> [Fragment] {
@@ -52,19 +54,19 @@ proof fn adding_one(
 
   spec is_nearer = new.depth < solid_depth
   claim if not is_nearer { stands_for(partial, solid_depth, added + [new]) }
-  claim if is_nearer and new.is_solid() { stands_for(partial, new.depth, added + [new]) }
-  claim if is_nearer and not new.is_solid() {
+  claim if is_nearer and is_solid(new) { stands_for(partial, new.depth, added + [new]) }
+  claim if is_nearer and not is_solid(new) {
     stands_for(partial + [new], solid_depth, added + [new])
   }
 
   claim identical(
     base(nearest_first(added + [new]), background),
-    if is_nearer and new.is_solid() { new.color } else { base(nearest_first(added), background) },
+    if is_nearer and is_solid(new) { new.color } else { base(nearest_first(added), background) },
   )
 
   if not is_nearer {
     inserting_behind(nearest_first(added), new, background)
-  } else if new.is_solid() {
+  } else if is_solid(new) {
     inserting_solid(nearest_first(added), new, background)
     cutting_twice(nearest_first(partial), solid_depth, new.depth)
   } else {
@@ -84,29 +86,27 @@ proof fn inserting_behind(sorted: [Fragment], new: Fragment, background: Rgb) {
   claim identical(base(inserted(sorted, new), background), base(sorted, background))
   claim identical(base_depth(inserted(sorted, new)), base_depth(sorted))
 
-  if sorted.size > 0 and not sorted[0].is_solid() { inserting_behind(sorted[1..], new, background) }
+  if sorted.size > 0 and not is_solid(sorted[0]) { inserting_behind(sorted[1..], new, background) }
 }
 
 proof fn inserting_solid(sorted: [Fragment], new: Fragment, background: Rgb) {
-  require is_in_order(sorted), rank(new.depth) < rank(base_depth(sorted)), new.is_solid()
+  require is_in_order(sorted), rank(new.depth) < rank(base_depth(sorted)), is_solid(new)
 
   claim identical(see_through(inserted(sorted, new)), up_to(see_through(sorted), new.depth))
   claim identical(base(inserted(sorted, new), background), new.color)
   claim identical(base_depth(inserted(sorted, new)), new.depth)
 
-  if sorted.size > 0 and not sorted[0].is_solid() { inserting_solid(sorted[1..], new, background) }
+  if sorted.size > 0 and not is_solid(sorted[0]) { inserting_solid(sorted[1..], new, background) }
 }
 
 proof fn inserting_partial(sorted: [Fragment], new: Fragment, background: Rgb) {
-  require rank(new.depth) < rank(base_depth(sorted)), not new.is_solid()
+  require rank(new.depth) < rank(base_depth(sorted)), not is_solid(new)
 
   claim identical(see_through(inserted(sorted, new)), inserted(see_through(sorted), new))
   claim identical(base(inserted(sorted, new), background), base(sorted, background))
   claim identical(base_depth(inserted(sorted, new)), base_depth(sorted))
 
-  if sorted.size > 0 and not sorted[0].is_solid() {
-    inserting_partial(sorted[1..], new, background)
-  }
+  if sorted.size > 0 and not is_solid(sorted[0]) { inserting_partial(sorted[1..], new, background) }
 }
 
 proof fn cutting_twice(fragments: [Fragment], far: F32, near: F32) {
