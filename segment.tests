@@ -89,3 +89,16 @@ test "a cable is as bright at any width, and wherever it falls between pixels" {
     }
   }
 }
+
+test "only a cable's own two ends are lit as round" {
+  camera = Camera(vec3(0.0, 0.0, 0.0), vec3(0.0, 0.0, -1.0), 9, 9)
+  pieces = List.filled_by(3, i => Piece {
+    start: vec3(F64(i), 0.0, 9.0),
+    end: vec3(F64(i + 1), 0.0, 9.0),
+    radius: 1.0,
+  })
+
+  chain = Segment.chain(pieces, 0.0, camera, to_sun)
+  expect chain.map(link => link.shaded.from.is_finite()) == [true, false, false]
+  expect chain.map(link => link.shaded.to.is_finite()) == [false, false, true]
+}

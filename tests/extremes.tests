@@ -81,3 +81,11 @@ test "a scene looks the same at a surveyor's coordinates as at the origin" {
 
   expect pictures[0] == pictures[1] and pictures[0].any(color => color != black)
 }
+
+test "from inside a tube, whichever way it runs, the whole picture is that tube" {
+  half = each(vec3(9.0, 0.0, 0.0), vec3(0.0, 9.0, 0.0), vec3(0.0, 0.0, 9.0))
+  tube = Cable { start: -half, end: half, sag: 0.0, diameter: 2.0, color: white }
+  var colors = List.filled(64, gray(5.0))
+  cables.draw(edit colors, List.filled(64, F32.infinity()), Camera(origin, ahead, 8, 8), [tube])
+  expect colors.all(color => 0.2 <= color.r <= 1.0)
+}
