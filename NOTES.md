@@ -22,11 +22,12 @@
 7. A call that's refused changes no pixel.
 
 Rules 1 and 2 are about what's in view, which rule 5 decides by each pixel's one depth:
-- A ribbon that clears the deck by 1.25 pixels keeps all of its strength. One that's lower keeps at
-  least its clearance: at 0.4 of a pixel, from 0.4 to all of it. One that's less than 1.25 pixels
-  under a sloping deck can show faintly, in pixels whose depth is behind it.
-- Along a cable, its width is exact. At its ends a pixel can only estimate, so a cable of a few pixels
-  or less is within a fifth of its area, plus a quarter of its width squared.
+- A ribbon that clears the deck by 1.25 pixels keeps all of its strength. A lower one that runs
+  across the picture keeps at least its clearance: at 0.4 of a pixel, from 0.4 to all of it. One that's
+  less than 1.25 pixels under a sloping deck can show, in pixels whose depth is behind it.
+- At a cable's ends a pixel can only estimate its area. So a cable of a few pixels or less is within a
+  fifth of its area, plus a quarter of its width squared. One that points at the eye from the edge
+  of a wide view can be further over.
 - A ribbon that doubles back within a pixel loses up to 1.5 pixels of length at the tip.
 
 ## Other rules
@@ -39,7 +40,7 @@ Rules 1 and 2 are about what's in view, which rule 5 decides by each pixel's one
 - Of two cables at exactly the same depth in a pixel, the one that's listed first is in front.
 - Coverage is blended as opacity, so two cables that each cover half a pixel hide three quarters of
   it, whichever halves those are. So do the two sides of a ribbon under half a pixel wide that doubles
-  back. A tube that meets itself covers just what its two sides do between them.
+  back. A tube that meets itself covers what its two sides do between them.
 - Nothing is drawn nearer than the camera's `near`, and a tube that's cut there looks solid.
 - A negative sag makes an arch, and a cable with no diameter draws nothing.
 - Pixels are worked out in 32-bit floats, so these are refused: a coordinate, sag or diameter beyond

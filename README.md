@@ -52,23 +52,44 @@ fn main() {
 flight toward a suspension bridge with 412 cables.
 
 bench/main.stet is built the same way. On four cores, it draws a bridge of 764 cables in 1 to 5 ms at
-1920x1080, and in 2 to 20 ms at 3840x2160.
+1920x1080, and in 2 to 20 ms at 3840x2160. A tube that's seen exactly edge on costs the most, about
+0.8 ms if it's as high as a 1080p picture, since rays are counted where its two sides meet.
 
 ## What's proved
-- `draw` fails exactly when its checks on the picture's size, the light, `down` or a cable do, and
-  then it changes no pixel. That those checks accept the right numbers is only tested.
-- Given a width on screen, a cable of a pixel or more is a solid strip of that width, and a thinner
-  one is a strip one pixel wide whose opacity is that width.
-- When a cable's segments are gathered, one that shares a pixel with the segment before it never adds
-  a second layer there. A segment that's in view always leaves its pixel a layer that covers at least
-  as much as it does, and one that isn't in front of the background is never kept.
-- Blending changes only the pixels that were given a layer.
+These hold for every call of `draw`. A *sample* is the coverage, depth and light that one pixel sees
+of one straight segment of a cable.
+- **It always ends, and nothing in the package panics,** short of running out of memory.
+- **A refused call changes no pixel.** It's refused exactly when the picture's size is wrong, a color
+  isn't finite, a cable's numbers are out of range, or `down` or the way to the sun has no direction.
+- **Each pixel gets exactly the color that picture.stet works out for it alone,** from its samples.
+  So the bands, batches and cores change nothing, and the next three hold of whole pictures.
+- **A hidden pixel stays exactly as it was,** where no sample is in front of its depth. Whatever the
+  samples say, so does one whose depth is no farther than any cable could be: its nearer end, less its
+  radius and any sag toward the camera.
+- **No join is skipped or painted twice.** A cable has one layer for each pass through a pixel in which
+  it's in view, however many segments meet there. The layer has one of their samples that's in view,
+  and no other that's in view covers more.
+- **Nearer layers are blended over farther ones,** and none is lost or repeated. The order in which a
+  pixel gets them only matters for those at the same depth.
+
+Given a width on screen, it's also proved that a cable of a pixel or more is a solid strip of that
+width, and a thinner one a strip one pixel wide whose opacity is that width.
+
+The proofs stop at the samples: they take the division of a curve, each segment's outline and its
+samples from the code. Where a cable doubles back in a pixel, its layer's coverage is worked out again
+by counting rays, and they take that from the code too. The prover assumes that those functions
+return when a claim calls them.
 
 ## What's only tested
-Everything else, including each width, depth and coverage that those steps are given, the way the
-steps are put together, the order of the blend, and that nothing panics.
-- Pictures are compared with geometry: a cable has its true width at any slope and across its joins,
-  keeps its brightness as it moves, passes smoothly from tube to ribbon, and leaves no trace from
-  behind a wall.
-- The fast painter gives exactly the picture of a plain one that samples every segment at every pixel.
+All of the geometry and lighting, and so that a cable is in the right place, is as wide as it should
+be, never breaks into dashes, and has no step from tube to ribbon. So are the camera and its limits.
+- Whole pictures are compared with a tracer that shares no code with the package, under any sun, from
+  a camera that's turned any way and over a deck with any slope. Pixels in which the depths of two
+  things overlap are left out.
+- A cable has its true width at any slope and across its joins, keeps its brightness as it moves, and
+  is lit evenly across its joins. A tightly folded tube lets no more than an eighth of the background
+  through a pixel that it fills.
+- A cable that grazes the deck, is only a pixel long or doubles back keeps to the limits in NOTES.md.
+- The outlines leave nothing out: a plain painter that samples every segment at every pixel gives
+  exactly the same picture.
 - The ends of each range are tried, and so is the demo's bridge in 4K.
