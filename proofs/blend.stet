@@ -104,7 +104,6 @@ proof fn sorting_ignores_pixels(fragments: [Fragment]) {
   if fragments.size > 0 {
     last = fragments.size - 1
     sorting_ignores_pixels(fragments[..last])
-    prove identical(without_pixels(fragments)[..last], without_pixels(fragments[..last]))
     inserting_ignores_pixels(nearest_first(fragments[..last]), fragments[last])
   }
 }
