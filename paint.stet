@@ -13,7 +13,7 @@ import ./layers { Layers }
 import ./lighting { Light }
 import ./outline { Span }
 import ./picture { color_at, layer_of, layers_of, layers_of_all }
-import ./run { Spot, runs_of }
+import ./run { Run, Spot, runs_of }
 import ./strand { Strand }
 import ./stroke { Mark, Stroke, each_mark_is_a_run, runs_among }
 
@@ -216,11 +216,19 @@ inline fn add_marks(
       mark.run.sample.coverage
     }
 
-    layers.add(edit colors, Fragment {
+    fragment = Fragment {
       pixel: mark.pixel,
       depth: mark.run.sample.depth,
       coverage,
       color: strand.shaded + strand.sunlit * mark.run.sample.exposure,
-    })
+    }
+
+    // These steps spare an importer's proof a long search.
+    prove identical(
+      Fragment { ..fragment, pixel: 0 },
+      layer_of(strand, mark.run, band.spot(mark.pixel)),
+    )
+    proof one_more_mark(layers.added, fragment, stroke.marks, at)
+    layers.add(edit colors, fragment)
   }
 }

@@ -78,6 +78,17 @@ pub proof fn no_join_is_painted_twice(strand: Strand, count: Int, spot: Spot) {
   if count > 0 { no_join_is_painted_twice(strand, count - 1, spot) }
 }
 
+// A run never leaves the pixel, so two passes are never taken for one.
+pub proof fn each_run_is_one_pass(strand: Strand, count: Int, spot: Spot) {
+  require 0 <= count <= strand.parts.size
+
+  claim every run in runs_of(strand, count, spot) {
+    every part in run.first_segment..run.last_segment + 1 { touches(strand, part, spot) }
+  }
+
+  if count > 0 { each_run_is_one_pass(strand, count - 1, spot) }
+}
+
 // Each segment that's in view is in a run, whose sample covers at least as much as it does.
 pub proof fn no_segment_is_skipped(strand: Strand, count: Int, spot: Spot, part: Int) {
   require part < count <= strand.parts.size, is_in_view(strand, part, spot)

@@ -6,6 +6,20 @@ spec fn layers_in(fragments: [Fragment], pixel: Int) -> [Fragment] {
   blend.without_pixels(in_pixel(fragments, pixel))
 }
 
+proof fn one_more_mark(added: [Fragment], new: Fragment, marks: [Mark], at: Int) {
+  require 0 <= at < marks.size
+
+  claim every pixel: Int {
+    more: [Fragment] = if new.pixel == pixel { [Fragment { ..new, pixel: 0 }] } else { [] }
+    identical(layers_in(added + [new], pixel), layers_in(added, pixel) + more)
+  }
+
+  claim every pixel: Int {
+    more: [Run] = if marks[at].pixel == pixel { [marks[at].run] } else { [] }
+    identical(runs_among(marks[..at + 1], pixel), runs_among(marks[..at], pixel) + more)
+  }
+}
+
 // The strand of the visit with this index, or after the last one, the number of strands.
 spec fn next_strand(strands: [Strand], visits: [Visit], at: Int) -> Int {
   if 0 <= at < visits.size { visits[at].strand } else { strands.size }
