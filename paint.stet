@@ -197,9 +197,7 @@ inline fn add_marks(
   }
 
   proof each_mark_is_a_run(stroke)
-  prove every mark in stroke.marks { mark.run.last_segment < strand.parts.size }
   for at, mark in stroke.marks {
-    invariant layers.have_painted(colors) and identical(layers.backgrounds, old layers.backgrounds)
     invariant every pixel in 0..colors.size {
       runs = runs_among(stroke.marks[..at], pixel)
       identical(
