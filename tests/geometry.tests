@@ -184,6 +184,14 @@ test "a cable that's seen edge on has no step where it becomes a tube" {
   for i in 31..widths.size { expect widths[i].is_near(F64(i + 20) / 50.0, 0.05) }
 }
 
+test "a tube that recedes into a ribbon has no hole in its bend, whichever end is its start" {
+  // It's a pixel and a half wide at its near end, and a third of a pixel at its far one.
+  view = View { width: 24, height: 24, focal_length: 443.5 }
+  (near, far) = (vec3(3.23, -0.3, -255.0), vec3(11.53, 1.62, -1254.0))
+  (start, end) = each((near, far), (far, near))
+  expect view.coverage(cable(start, end, 5.23, 0.86))[14 * 24 + 16].is_near(0.9, 1.0 / 16.0)
+}
+
 test "a tube that enters a wall ends where its surface does" {
   view = View { width: 40, height: 20, focal_length: 60.0 }
   tube = cable(vec3(-6.0, 1.0, -12.0), vec3(9.0, 0.0, -24.0), 1.0, 2.0)
