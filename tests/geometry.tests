@@ -192,6 +192,18 @@ test "a tube that recedes into a ribbon has no hole in its bend, whichever end i
   expect view.coverage(cable(start, end, 5.23, 0.86))[14 * 24 + 16].is_near(0.9, 1.0 / 16.0)
 }
 
+test "a cable covers the same of each pixel, whichever end is its start" (seed: u32) {
+  var rng = random.new(seed)
+  view = View { width: 16, height: 16, focal_length: 30.0 * 50.0.pow(rng.float()) }
+  near = vec3(rng.normal() * 2.0, rng.normal() + 2.0, -view.focal_length)
+  far = (near + vec3(rng.normal(), rng.normal(), 0.0)) * 10.0.pow(rng.float())
+  (sag, diameter) = (rng.float() * 10.0, 0.3 * 10.0.pow(rng.float()))
+  outward = view.coverage(cable(near, far, sag, diameter))
+  for pixel, covered in view.coverage(cable(far, near, sag, diameter)) {
+    expect covered.is_near(outward[pixel], 0.05)
+  }
+}
+
 test "a tube that enters a wall ends where its surface does" {
   view = View { width: 40, height: 20, focal_length: 60.0 }
   tube = cable(vec3(-6.0, 1.0, -12.0), vec3(9.0, 0.0, -24.0), 1.0, 2.0)
