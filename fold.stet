@@ -34,7 +34,7 @@ inline fn is_bent(run: Run, parts: [Part]) -> Bool {
 pub fn counted_coverage(run: Run, parts: [Part], spot: Spot) -> F32 {
   proved require run.first_segment <= run.last_segment < parts.size
 
-  width = parts[run.first_segment].segment.width_at(F32(spot.column), F32(spot.row))
+  width = greatest_width(run, parts, spot)
   if not (width > least_counted_width) { return run.sample.coverage }
 
   var left = all_rays
@@ -57,6 +57,18 @@ pub fn counted_coverage(run: Run, parts: [Part], spot: Spot) -> F32 {
   counted = F32(met.count_ones()) / F32(left.count_ones())
   weight = min((width - least_counted_width) / (1.0 - least_counted_width), 1.0)
   counted * weight + run.sample.coverage * (1.0 - weight)
+}
+
+// A run that recedes from the eye can be a tube at one end and a thin ribbon at the other.
+fn greatest_width(run: Run, parts: [Part], spot: Spot) -> F32 {
+  proved require run.first_segment <= run.last_segment < parts.size
+
+  var width: F32 = 0.0
+  for part in parts[run.first_segment..run.last_segment + 1] {
+    width = max(width, part.segment.width_at(F32(spot.column), F32(spot.row)))
+  }
+
+  width
 }
 
 fn is_blended_over(run: Run, other: Run) -> Bool {
