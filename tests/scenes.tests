@@ -151,3 +151,23 @@ test "no background shows through the crook of a tightly folded tube" (seed: u32
     if found.is_inside and found.coverage > 0.99 { expect colors[pixel].r >= 1.0 - 2.0 / 16.0 }
   }
 }
+
+// Draws a white cable in a red sun and green ambient light, so that a pixel's green is its
+// coverage, and its red is that times the share of the sun that it gets.
+fn lit_in_red(lens: Lens, cable: Cable, to_sun: Vec3) -> List<Rgb> {
+  var colors = List.filled(lens.width * lens.height, black)
+  light = Light { to_sun, sun: rgb(1.0, 0.0, 0.0), ambient: rgb(0.0, 1.0, 0.0) }
+  cables.draw(edit colors, List.filled(colors.size, F32.infinity()), lens.camera(), [cable], light)
+  colors
+}
+
+test "the bottom of a tube that's seen edge on doesn't glitter" {
+  // All that shows is the underside of its nearer half, which gets at most a quarter of the sun.
+  (right, up, ahead) = (vec3(1.0, 0.0, 0.0), vec3(0.0, 1.0, 0.0), vec3(0.0, 0.0, -1.0))
+  lens = Lens { eye: ahead * -600.0, right, up, ahead, width: 24, height: 24, focal_length: 600.0 }
+  top = up * 120.0 + right * each(0.0, 0.5, 2.0, 4.0)
+  (start, end) = (top - ahead * 200.0, top + ahead * 200.0)
+  colors = lit_in_red(lens, Cable { start, end, sag: 120.0, diameter: 20.0, color: white }, up)
+  expect colors.any(color => color.g == 1.0)
+  expect colors.all(color => color.r <= color.g / 4.0)
+}
