@@ -171,3 +171,32 @@ test "the bottom of a tube that's seen edge on doesn't glitter" {
   expect colors.any(color => color.g == 1.0)
   expect colors.all(color => color.r <= color.g / 4.0)
 }
+
+// Draws a thick, slack tube from any side, and returns each pixel's color and its trace.
+fn any_folded_tube(seed: Int) -> (List<Rgb>, List<Trace>) {
+  var rng = random.new(seed)
+  lens = any_lens(edit rng, 20, 20, 60.0 * 20.0.pow(rng.float()))
+  sag = 4.0 + rng.float() * 12.0
+  (top, half) = (vec3(0.0, sag, 0.0), any_direction(edit rng) * (rng.float() * 10.0))
+  diameter = 6.0 + rng.float() * 6.0
+  tube = Cable { start: top - half, end: top + half, sag, diameter, color: white }
+  to_sun = any_direction(edit rng)
+  (lit_in_red(lens, tube, to_sun), lens.trace_tube(tube, to_sun))
+}
+
+test "a tube that folds over itself has no specks of the wrong light, from any side" (seed: u32) {
+  // A layer has one depth in a pixel, so where two sides cut through each other there, it may get
+  // the light of just one of them. It never gets a light that neither has.
+  (colors, traces) = any_folded_tube(seed)
+  for pixel, found in traces {
+    (lit, covered) = (F64(colors[pixel].r), F64(colors[pixel].g))
+    expect covered * found.darkest - 0.15 <= lit <= covered * found.brightest + 0.15
+  }
+}
+
+test "a tube that looks straight, but bends toward the eye, hides its own far part" {
+  (colors, traces) = any_folded_tube(2666537442)
+  for pixel, found in traces {
+    expect F64(colors[pixel].r).is_near(found.coverage * found.light, 0.15)
+  }
+}

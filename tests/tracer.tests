@@ -18,11 +18,14 @@ pub data Lens {
 }
 
 // What one cable puts in one pixel, with nothing in front of it. `light` is the mean share of the
-// sun on the part that's covered. The cable's depths in and around the pixel are from `nearest` to
-// `farthest`. `is_inside` says that a tube fills the pixel, with a sixteenth of a pixel to spare.
+// sun on the part that's covered, whose points get from `darkest` to `brightest`. The cable's
+// depths in and around the pixel are from `nearest` to `farthest`. `is_inside` says that a tube
+// fills the pixel, with a sixteenth of a pixel to spare.
 pub data Trace {
   coverage: F64 = 0.0,
   light: F64 = 0.0,
+  darkest: F64 = 1.0,
+  brightest: F64 = 0.0,
   nearest: F64 = F64.infinity(),
   farthest: F64 = 0.0,
   is_inside: Bool = false,
@@ -151,6 +154,8 @@ fn Trace.reach(edit self, depth: F64, radius: F64, focal_length: F64) {
 fn Trace.cover(edit self, area: F64, light: F64) {
   @light = (@light * @coverage + light * area) / (@coverage + area)
   @coverage += area
+  @darkest = min(@darkest, light)
+  @brightest = max(@brightest, light)
 }
 
 // Returns the surface's normal where a ray from the origin first meets one of the balls.
