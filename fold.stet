@@ -1,12 +1,14 @@
-// What a tube covers of a pixel in which it meets itself.
+// What a pixel sees of a tube that meets itself there.
 //
 // A sample says how much of a pixel a segment covers, but not which part. That's enough along a
 // tube, where neighbors cover the same part. In the crook of a bend, or where a tube passes behind
-// itself, two edges may fill a pixel between them, or one may hide the other. Those pixels are
-// rare, so they're worked out again by counting rays.
+// itself, two edges may fill a pixel between them, or one may hide the other. In a bend, the
+// segment that covers the most may not be the one that's seen, so its light can be wrong too. Those
+// pixels are rare, so they're worked out again by casting rays.
 
+import ./probe { Probe }
 import ./run { Run, Spot }
-import ./segment { all_rays }
+import ./segment { Sample, all_rays }
 import ./strand { Part }
 import ./stroke { Stroke }
 
@@ -17,11 +19,11 @@ const least_alignment: F32 = 0.966
 // gradually takes over, so that there's no step where a ribbon becomes a tube.
 const least_counted_width: F32 = 0.5
 
-// Returns whether the cable doubles back in the run's pixel, and doesn't simply fill it.
+// Returns whether the cable doubles back in the run's pixel, so that its sample may be wrong.
 pub inline fn is_folded(run: Run, parts: [Part]) -> Bool {
   proved require run.first_segment <= run.last_segment < parts.size
 
-  run.sample.coverage < 1.0 and (run.is_shared or is_bent(run, parts))
+  (run.is_shared and run.sample.coverage < 1.0) or is_bent(run, parts)
 }
 
 inline fn is_bent(run: Run, parts: [Part]) -> Bool {
@@ -30,12 +32,33 @@ inline fn is_bent(run: Run, parts: [Part]) -> Bool {
       < least_alignment
 }
 
-// Returns the share that a run covers of what the cable's nearer runs leave of the pixel.
-pub fn counted_coverage(run: Run, parts: [Part], spot: Spot) -> F32 {
+// Returns a folded run's sample, with the coverage and the light that rays find.
+pub fn traced_sample(run: Run, parts: [Part], spot: Spot) -> Sample {
   proved require run.first_segment <= run.last_segment < parts.size
 
-  width = greatest_width(run, parts, spot)
-  if not (width > least_counted_width) { return run.sample.coverage }
+  // Only a tube can fill a pixel, and then there's nothing to count.
+  var sample = run.sample, weight: F32 = 1.0
+  if sample.coverage < 1.0 {
+    width = greatest_width(run, parts, spot)
+    if not (width > least_counted_width) { return sample }
+
+    weight = min((width - least_counted_width) / (1.0 - least_counted_width), 1.0)
+    if counted_coverage(run, parts, spot) is some(counted) {
+      sample.coverage = counted * weight + sample.coverage * (1.0 - weight)
+    }
+  }
+
+  if is_bent(run, parts) and probed_exposure(run, parts, spot) is some(probed) {
+    sample.exposure = probed * weight + sample.exposure * (1.0 - weight)
+  }
+
+  sample
+}
+
+// Returns the share that a run covers of what the cable's nearer runs leave of the pixel, or none
+// if they leave nothing.
+fn counted_coverage(run: Run, parts: [Part], spot: Spot) -> F32? {
+  proved require run.first_segment <= run.last_segment < parts.size
 
   var left = all_rays
   if run.is_shared {
@@ -51,12 +74,21 @@ pub fn counted_coverage(run: Run, parts: [Part], spot: Spot) -> F32 {
     }
   }
 
-  if left == 0 { return run.sample.coverage }
+  if left == 0 { return none }
 
   met = left & rays_met(run, parts, spot)
-  counted = F32(met.count_ones()) / F32(left.count_ones())
-  weight = min((width - least_counted_width) / (1.0 - least_counted_width), 1.0)
-  counted * weight + run.sample.coverage * (1.0 - weight)
+  F32(met.count_ones()) / F32(left.count_ones())
+}
+
+fn probed_exposure(run: Run, parts: [Part], spot: Spot) -> F32? {
+  proved require run.first_segment <= run.last_segment < parts.size
+
+  var probe = Probe()
+  for part in parts[run.first_segment..run.last_segment + 1] {
+    part.segment.offer_to(edit probe, F32(spot.column), F32(spot.row), spot.depth)
+  }
+
+  probe.exposure()
 }
 
 // A run that recedes from the eye can be a tube at one end and a thin ribbon at the other.

@@ -21,11 +21,8 @@ fn coverages(parts: [Part], background_depth: F32 = F32.infinity()) -> List<F32>
   var stroke = Stroke(1)
   for number, each in parts { stroke.add(0, number, each.sample(10, 10), background_depth) }
   expect stroke.marks.all(mark => is_folded(mark.run, parts))
-  stroke.marks.map(mark => counted_coverage(mark.run, parts, Spot {
-    column: 10,
-    row: 10,
-    depth: background_depth,
-  }))
+  spot = Spot { column: 10, row: 10, depth: background_depth }
+  stroke.marks.map(mark => traced_sample(mark.run, parts, spot).coverage)
 }
 
 fn elsewhere() -> Part { upright(8.0, 1000.0) }
@@ -54,4 +51,15 @@ test "the inside of a square corner is three quarters covered, unless an arm is 
 test "a thin ribbon's sides keep their own coverage" {
   thin = upright(0.0, 1000.0, 0.1)
   expect coverages([thin, elsewhere(), thin]).all(each => each == thin.sample(10, 10).coverage)
+}
+
+test "an arm that's hidden lends a corner none of its light" {
+  corner = vec3(2.0, 2.0, 1000.0)
+  arms = [part(vec3(2.0, -9.0, 990.0), corner, 2.0), part(corner, vec3(-9.0, -9.0, 1001.0), 2.0)]
+  run = Run { first_segment: 0, last_segment: 1, sample: arms[0].sample(10, 10), is_shared: false }
+  spot = Spot { column: 10, row: 10, depth: 998.2 }
+  expect probed_exposure(run, arms, spot)
+    == probed_exposure(Run { ..run, last_segment: 0 }, arms, spot)
+  expect probed_exposure(run, arms, spot)
+    != probed_exposure(run, arms, Spot { ..spot, depth: 2000.0 })
 }

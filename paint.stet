@@ -8,7 +8,7 @@ import ./batch { Batch }
 import ./blend { Fragment, blended, in_pixel }
 import ./camera { Camera, Side, Vec3 }
 import ./curve { Cable }
-import ./fold { counted_coverage, is_folded }
+import ./fold { is_folded, traced_sample }
 import ./layers { Layers }
 import ./lighting { Light }
 import ./outline { Span }
@@ -208,17 +208,17 @@ inline fn add_marks(
     }
 
     // Finding the spot takes a division, so it's left until it's needed.
-    coverage = if is_folded(mark.run, strand.parts) {
-      counted_coverage(mark.run, strand.parts, band.spot(mark.pixel))
+    sample = if is_folded(mark.run, strand.parts) {
+      traced_sample(mark.run, strand.parts, band.spot(mark.pixel))
     } else {
-      mark.run.sample.coverage
+      mark.run.sample
     }
 
     fragment = Fragment {
       pixel: mark.pixel,
       depth: mark.run.sample.depth,
-      coverage,
-      color: strand.shaded + strand.sunlit * mark.run.sample.exposure,
+      coverage: sample.coverage,
+      color: strand.shaded + strand.sunlit * sample.exposure,
     }
 
     // These steps spare an importer's proof a long search.

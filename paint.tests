@@ -27,7 +27,7 @@ fn paint_plainly(edit colors: [Rgb], depths: [F32], camera: Camera, cables: [Cab
         var sample = run.sample
         if is_folded(run, parts[number]) {
           spot = Spot { column, row, depth: depths[index] }
-          sample.coverage = counted_coverage(run, parts[number], spot)
+          sample = traced_sample(run, parts[number], spot)
         }
 
         seen.push((sample, cable.color))

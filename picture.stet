@@ -3,7 +3,7 @@
 
 import shading { Rgb }
 import ./blend { Fragment, blended }
-import ./fold { counted_coverage, is_folded }
+import ./fold { is_folded, traced_sample }
 import ./run { Run, Spot, is_in_view, runs_of, touches }
 import ./strand { Strand }
 
@@ -26,17 +26,14 @@ pub spec fn layers_of(strand: Strand, spot: Spot) -> [Fragment] {
 pub spec fn layer_of(strand: Strand, run: Run, spot: Spot) -> Fragment {
   opaque
 
-  is_counted =
+  is_traced =
     run.first_segment <= run.last_segment < strand.parts.size and is_folded(run, strand.parts)
+  sample = if is_traced { traced_sample(run, strand.parts, spot) } else { run.sample }
   Fragment {
     pixel: 0,
     depth: run.sample.depth,
-    coverage: if is_counted {
-      counted_coverage(run, strand.parts, spot)
-    } else {
-      run.sample.coverage
-    },
-    color: strand.shaded + strand.sunlit * run.sample.exposure,
+    coverage: sample.coverage,
+    color: strand.shaded + strand.sunlit * sample.exposure,
   }
 }
 

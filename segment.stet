@@ -9,6 +9,7 @@ import ./camera { Camera }
 import ./coverage { Strip, Taper, larger, ribbon_width, smaller }
 import ./curve { Piece, measured_depth }
 import ./lighting { exposure, mean_exposure }
+import ./probe { Finding, Probe, probe_rays }
 
 type Vec3 = vectors.Vec3<F32>
 
@@ -134,7 +135,8 @@ pub fn Segment.chain(
     before += F64(segment.apparent_length)
 
     // A round end at a join is inside the tube. If it were lit as round, it would show as a speck
-    // wherever it covers a little more of a pixel than its neighbor does.
+    // wherever it covers a little more of a pixel than its neighbor does. Where the cable bends
+    // sharply a join does show, and fold.stet lights it again.
     if index > 0 { segment.shaded.from = -F32.infinity() }
     if index < pieces.size - 1 { segment.shaded.to = F32.infinity() }
   }
@@ -167,11 +169,10 @@ pub inline fn Segment.sample(self, column: F32, row: F32) -> Sample {
   is_cut = @contains(through * @near)
 
   shaded = @tube_exposure(pass, distance, width, pixel)
-  roundness = if is_cut { 0.0 } else { roundness_at(width) }
   Sample {
     coverage: if (depth >= @near) | is_cut { coverage } else { 0.0 },
     depth: larger(depth, @least_depth),
-    exposure: @mean_exposure + (shaded - @mean_exposure) * roundness,
+    exposure: @faded(shaded, roundness_at(width), is_cut),
   }
 }
 
@@ -197,8 +198,7 @@ pub fn Segment.width_at(self, column: F32, row: F32) -> F32 {
 pub simd fn Segment.rays_met(self, column: F32, row: F32) -> u64 {
   var is_met = [false; 64], met: u64 = 0
   for k in 0..64 {
-    // No two rays share a row or a column, so a level edge is measured to a 64th of a pixel.
-    (x, y) = ((F32(k) - 31.5) / 64.0, (F32((k * 27) & 63) - 31.5) / 64.0)
+    (x, y) = ray_offset(k, 64)
     pass = @pass(@through(column + x, row + y))
     point = @point_at(pass.closest, @whole())
     is_met[k] = pass.ray.cross(point).length_squared() < @radius * @radius
@@ -211,8 +211,50 @@ pub simd fn Segment.rays_met(self, column: F32, row: F32) -> u64 {
   met
 }
 
-// Returns the cosine of the angle between two segments in the picture.
-pub inline fn Segment.alignment(self, other: Segment) -> F32 { @across.dot(other.across) }
+// Offers the probe what each of its rays finds in a pixel. Both ends are lit as round here, since
+// the probe keeps only the nearest surface, and so never one that's inside the tube.
+pub simd fn Segment.offer_to(
+  self,
+  edit probe: Probe,
+  column: F32,
+  row: F32,
+  background_depth: F32,
+) {
+  for k in 0..probe_rays {
+    (x, y) = ray_offset(k, probe_rays)
+    through = @through(column + x, row + y)
+    pass = @pass(through)
+    point = @point_at(pass.closest, @whole())
+    hit = @hit(pass, @radius, @whole())
+    is_cut = @contains(through * @near)
+    found = Finding {
+      miss: larger(pass.ray.cross(point).length() - @radius, 0.0),
+      depth: hit.center.z + hit.normal.z * @radius,
+      exposure: @faded(
+        exposure(hit.normal.dot(@to_sun)),
+        roundness_at(2.0 * @radius / @pixel_at(point)),
+        is_cut,
+      ),
+    }
+
+    probe.offer(k, found, ((found.depth >= @near) | is_cut) & (found.depth < background_depth))
+  }
+}
+
+// Returns the cosine of the angle between two segments, in the picture or in the scene, whichever
+// angle is the greater. A bend toward the eye looks straight, but can hide part of the tube.
+pub inline fn Segment.alignment(self, other: Segment) -> F32 {
+  smaller(@across.dot(other.across), @axis.dot(other.axis))
+}
+
+// Returns where one of `count` rays passes through a pixel, from its center. No two share a row or
+// a column, so a level edge is measured as finely as it can be.
+inline fn ray_offset(ray: Int, count: Int) -> (F32, F32) {
+  require 0 <= ray < count <= 64, count.is_power_of_two()
+
+  middle = F32(count - 1) / 2.0
+  ((F32(ray) - middle) / F32(count), (F32((ray * 27) & (count - 1)) - middle) / F32(count))
+}
 
 // Returns the point at a depth of 1 that appears at the given place.
 inline fn Segment.through(self, column: F32, row: F32) -> Vec3 {
@@ -262,6 +304,11 @@ inline fn Segment.hit(self, pass: Pass, radius: F32, stretch: Stretch) -> Hit {
 inline fn roundness_at(width: F32) -> F32 {
   ramp = (width - ribbon_width) * (1.0 / (fully_shaded_width - ribbon_width))
   smaller(larger(ramp, 0.0), 1.0)
+}
+
+// Returns the exposure that a tube's surface is drawn with. A cut face is lit evenly.
+inline fn Segment.faded(self, shaded: F32, roundness: F32, is_cut: Bool) -> F32 {
+  @mean_exposure + (shaded - @mean_exposure) * if is_cut { 0.0 } else { roundness }
 }
 
 // `distance` and `width` are in pixels, and `pixel` is the size of one in the scene.
