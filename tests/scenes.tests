@@ -107,6 +107,10 @@ test "ribbons are lit, placed and hidden as the tracer finds" (seed: u32) {
   _ = compare_ribbons(seed)
 }
 
+test "so is a ribbon that has a join just where it goes behind the deck" {
+  _ = compare_ribbons(734643121)
+}
+
 test "those comparisons pass over few enough pixels to mean something" {
   seeds = [0, 1, 2, 3, 4, 5]
   expect seeds.sum(seed => compare_tubes(seed)) > 600

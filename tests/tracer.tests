@@ -126,12 +126,16 @@ pub fn Lens.trace_ribbon(self, cable: Cable, to_sun: Vec3) -> List<Trace> {
 
     // The strip is the middle 16 of these. The others only note depths in the pixels beside it.
     for k in -20..20 {
-      place = @place(middle) + across * ((F64(k) + 0.5) / 16.0)
-      if not (0.0 <= place.x < F64(@width) and 0.0 <= place.y < F64(@height)) { continue }
-
-      edit found = picture[place.y.to_int_clamped() * @width + place.x.to_int_clamped()]
+      pixel = @pixel_at(@place(middle) + across * ((F64(k) + 0.5) / 16.0)) else continue
+      edit found = picture[pixel]
       found.reach(depth, cable.diameter / 2.0, @focal_length)
       if -8 <= k < 8 { found.cover(run.length() * 2.0 * half_width / 16.0, light) }
+    }
+
+    // Where a ribbon goes behind the deck, the part that's in front spills along it too.
+    for offset in [-0.5, 0.5] {
+      pixel = @pixel_at(@place(middle) + run * (offset / run.length())) else continue
+      picture[pixel].reach(depth, cable.diameter / 2.0, @focal_length)
     }
   }
 
@@ -142,6 +146,11 @@ pub fn Lens.trace_ribbon(self, cable: Cable, to_sun: Vec3) -> List<Trace> {
 pub fn Lens.place(self, point: Vec3) -> vectors.Vec2<F64> {
   seen = (point - @eye) * (@focal_length / (point - @eye).dot(@ahead))
   vectors.vec2(F64(@width) / 2.0 + seen.dot(@right), F64(@height) / 2.0 - seen.dot(@up))
+}
+
+fn Lens.pixel_at(self, place: vectors.Vec2<F64>) -> Int? {
+  if not (0.0 <= place.x < F64(@width) and 0.0 <= place.y < F64(@height)) { return none }
+  place.y.to_int_clamped() * @width + place.x.to_int_clamped()
 }
 
 // Allows for a curve being drawn up to a sixteenth of a pixel from where it is.
