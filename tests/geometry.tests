@@ -228,3 +228,14 @@ test "a cable that's wholly behind a wall, however slightly, leaves no trace" (s
   end = vec3(rng.normal() * 15.0, rng.normal() * 15.0, -depth - F64(rng.below(2)) * 20.0)
   expect view.coverage(cable(start, end, rng.normal() * 5.0, diameter), 50.0).all(c => c == 0.0)
 }
+
+test "a tube that the eye passes just over has a smooth edge" {
+  // The tube's radius is 1, and its axis is straight under the eye.
+  view = View { width: 4, height: 60, focal_length: 40.0 }
+  height = 1.1 + F64(each(0..10)) / 100.0
+  coverage = view.coverage(cable(vec3(-9.0, -height, 0.0), vec3(9.0, -height, 0.0), 0.0, 2.0))
+  edge = 40.0 * (height * height - 1.0).sqrt()
+  for row in 0..60 {
+    expect coverage[row * 4].is_near((F64(row - 29) - edge).clamp(0.0, 1.0), 0.02)
+  }
+}
