@@ -6,6 +6,7 @@ import math { pi }
 import random
 import shading { black, white }
 import vectors { vec3 }
+import ./tracer { any_direction }
 
 // A view from the origin down the negative z axis.
 data View { width: Int, height: Int, focal_length: F64 }
@@ -237,5 +238,34 @@ test "a tube that the eye passes just over has a smooth edge" {
   edge = 40.0 * (height * height - 1.0).sqrt()
   for row in 0..60 {
     expect coverage[row * 4].is_near((F64(row - 29) - edge).clamp(0.0, 1.0), 0.02)
+  }
+}
+
+// Returns whether a ray from the origin meets a straight tube that the origin is outside of.
+fn meets_tube(ray: Vec3, tube: Cable) -> Bool {
+  span = tube.end - tube.start
+  (from, run) = (tube.start.cross(ray), span.cross(ray))
+  closest = tube.start + span * (-from.dot(run) / run.length_squared()).clamp(0.0, 1.0)
+  closest.dot(ray) > 0.0 and closest.cross(ray).length() < tube.diameter / 2.0 * ray.length()
+}
+
+test "a tube's edge covers what rays find, however close it is to the eye" (seed: u32) {
+  var rng = random.new(seed)
+  view = View { width: 20, height: 20, focal_length: 15.0 + rng.float() * 25.0 }
+  axis = any_direction(edit rng)
+  aside = axis.cross(any_direction(edit rng))
+  beside_eye = aside * ((11.0 + rng.float() * 9.0) / aside.length())
+  (start, end) = (beside_eye - axis * (rng.float() * 40.0), beside_eye + axis * 40.0)
+  tube = cable(start, end, 0.0, 20.0)
+  for index, covered in view.coverage(tube) {
+    var hits = 0
+    for k in 0..64 {
+      x = F64(index % 20 - 10) + (F64(k) + 0.5) / 64.0
+      y = F64(index / 20 - 10) + (F64(k * 19 % 64) + 0.5) / 64.0
+      hits += Int(meets_tube(vec3(x, -y, -view.focal_length), tube))
+    }
+
+    // The rays can be out by a sixteenth, and a pixel treats a curved edge as straight.
+    expect covered.is_near(F64(hits) / 64.0, 0.125)
   }
 }
