@@ -86,7 +86,8 @@ pub fn measured_depth(depth: F64, radius: F64, camera: Camera) -> F64 {
 // Returns how far a cable's axis can be from the ray of a pixel that the cable touches, where the
 // axis is no deeper than `depth`.
 pub fn reach(radius: F64, depth: F64, camera: Camera) -> F64 {
-  pixel = measured_depth(depth, radius, camera) / camera.focal_length
+  // A tube's pixels are measured at its edge, which can be deeper than its axis.
+  pixel = (measured_depth(depth, radius, camera) + radius) / camera.focal_length
   max(radius, F64(ribbon_width) / 2.0 * pixel) + pixel_radius * pixel
 }
 

@@ -67,6 +67,9 @@ data Pass {
   slant: F32,    // How far the ray moves along the line for each unit that it moves across it.
 }
 
+// How much of the scene a pixel spans across an edge, and which way that is in the picture.
+data Gauge { pixel: F32, across: vectors.Vec2<F32> }
+
 // Part of the endless line, as distances along it from the segment's start.
 data Stretch { from: F32, to: F32 }
 
@@ -145,8 +148,9 @@ pub fn Segment.chain(
 }
 
 // Returns what the pixel in the given column and row sees. It only chooses between values and never
-// skips work, so that a loop over pixels can be vectorized.
-pub inline fn Segment.sample(self, column: F32, row: F32) -> Sample {
+// skips work, so that a loop over pixels can be vectorized. If `may_be_tube` is a constant false,
+// the compiler leaves out the work that only a tube needs.
+pub inline fn Segment.sample(self, column: F32, row: F32, may_be_tube: Bool = true) -> Sample {
   claim result.depth >= @least_depth
 
   through = @through(column, row)
@@ -155,12 +159,19 @@ pub inline fn Segment.sample(self, column: F32, row: F32) -> Sample {
 
   // The width is measured at this point of the cable, so it can be a tube here and a ribbon in the
   // next pixel.
-  pixel = @pixel_at(point)
-  per_pixel = 1.0 / pixel
+  at_axis = Gauge { pixel: @pixel_at(point), across: @across }
+  per_axis_pixel = 1.0 / at_axis.pixel
+  roundness = if may_be_tube { roundness_at(2.0 * @radius * per_axis_pixel) } else { 0.0 }
+
+  // A ribbon is measured at its axis, which keeps its width exact, and a tube at its edge.
+  toward_edge = at_axis.toward(@gauge_at_edge(pass, point), roundness)
+  gauge = if roundness > 0.0 { toward_edge } else { at_axis }
+  per_pixel = 1.0 / gauge.pixel
   width = 2.0 * @radius * per_pixel
   distance = pass.ray.cross(point).length() * per_pixel
-  along = @whole().nearest_to(pass.closest) * @foreshortening * per_pixel
-  coverage = Strip.of(width).tapered(@taper, along).coverage(distance, @across.x, @across.y)
+  along = @whole().nearest_to(pass.closest) * @foreshortening * per_axis_pixel
+  strip = Strip.of(width).tapered(@taper, along)
+  coverage = strip.coverage(distance, gauge.across.x, gauge.across.y)
 
   hit = @hit(pass, @radius, @whole())
   depth = hit.center.z + hit.normal.z * @radius
@@ -168,17 +179,17 @@ pub inline fn Segment.sample(self, column: F32, row: F32) -> Sample {
   // Where the near plane cuts a tube, the tube is solid. Otherwise its joins would show inside it.
   is_cut = @contains(through * @near)
 
-  shaded = @tube_exposure(pass, distance, width, pixel)
+  shaded = @tube_exposure(pass, distance, width, gauge.pixel)
   Sample {
     coverage: if (depth >= @near) | is_cut { coverage } else { 0.0 },
     depth: larger(depth, @least_depth),
-    exposure: @faded(shaded, roundness_at(width), is_cut),
+    exposure: @faded(shaded, roundness, is_cut),
   }
 }
 
 // Returns what `sample` does if `is_all_ribbon`, without the work of shading a tube.
 pub inline fn Segment.sample_ribbon(self, column: F32, row: F32) -> Sample {
-  Sample { ..@sample(column, row), exposure: @mean_exposure }
+  Sample { ..@sample(column, row, may_be_tube: false), exposure: @mean_exposure }
 }
 
 // Returns what `sample` does, by the shortcut if there is one.
@@ -264,6 +275,27 @@ inline fn Segment.through(self, column: F32, row: F32) -> Vec3 {
 // Returns how much of the scene a pixel spans across the segment, at a point of its axis.
 inline fn Segment.pixel_at(self, point: Vec3) -> F32 {
   larger(point.z, @least_measured_depth) * @pixel_across
+}
+
+// Returns the gauge where a ray passes the tube's edge, beside a point of its axis. The edge can be
+// at quite another depth and slope than the axis, if it's close to the eye or in a wide view.
+inline fn Segment.gauge_at_edge(self, pass: Pass, point: Vec3) -> Gauge {
+  aside = pass.ray.cross(point)
+  outward = pass.ray.cross(aside) * (1.0 / larger(aside.length(), least_length))
+  depth = larger(point.z + outward.z * @radius, @near)
+
+  // A ray through the axis has no way outward, and the margin gives it one.
+  across = outward.xy().abs() + 1e-6
+  Gauge { pixel: depth * across.length() * @pixel_size, across }
+}
+
+// Returns the gauge that's `share` of the way to another, with a unit vector across.
+inline fn Gauge.toward(self, other: Gauge, share: F32) -> Gauge {
+  across = @across.abs() * (1.0 - share) + other.across * share
+  Gauge {
+    pixel: @pixel * (1.0 - share) + other.pixel * share,
+    across: across * (1.0 / across.length()),
+  }
 }
 
 inline fn Segment.pass(self, through: Vec3) -> Pass {

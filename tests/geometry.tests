@@ -172,6 +172,8 @@ test "so it does in the bends that it once got wrong" {
   expect_row_of_balls(each(0, 1, 2, 3, 4, 5, 6, 7, 24, 4428, 7795, 2049276481))
 }
 
+test "so does the round end of a tube that's three pixels wide" { expect_row_of_balls(2169943336) }
+
 test "a cable that's seen edge on has no step where it becomes a tube" {
   // Its two sides are in line, so a tube hides its far side, though a thin ribbon doesn't.
   view = View { width: 8, height: 8, focal_length: 2000.0 }

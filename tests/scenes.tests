@@ -173,7 +173,9 @@ test "the bottom of a tube that's seen edge on doesn't glitter" {
   (start, end) = (top - ahead * 200.0, top + ahead * 200.0)
   colors = lit_in_red(lens, Cable { start, end, sag: 120.0, diameter: 20.0, color: white }, up)
   expect colors.any(color => color.g == 1.0)
-  expect colors.all(color => color.r <= color.g / 4.0)
+
+  // A pixel whose very corner touches just one segment isn't seen as a bend, but is all but empty.
+  expect colors.all(color => color.r <= color.g / 4.0 + 0.001)
 }
 
 // Draws a thick, slack tube from any side, and returns each pixel's color and its trace.
