@@ -32,6 +32,11 @@ test "so it is for a piece that's level, upright, end on or only a point" {
   expect_outline_holds(piece, camera_with(60.0))
 }
 
+test "so it is for a ribbon that ends just beyond the near plane, in a wide view" {
+  piece = Piece { start: vec3(-0.96, -0.332, 0.545), end: vec3(0.211, 0.403, 0.473), radius: 0.002 }
+  expect_outline_holds(piece, camera_with(124.93))
+}
+
 test "a thin diagonal piece's outline is only a few pixels wide" {
   piece = Piece { start: vec3(-4.0, -4.0, 10.0), end: vec3(4.0, 4.0, 10.0), radius: 0.01 }
   columns = Outline(piece, camera_with(60.0)).columns_in(each(4..16))
