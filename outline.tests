@@ -37,6 +37,18 @@ test "so it is for a ribbon that ends just beyond the near plane, in a wide view
   expect_outline_holds(piece, camera_with(124.93))
 }
 
+test "so it is for any piece that lies along the near plane" (seed: u32) {
+  var rng = random.new(seed)
+  camera = camera_with(30.0 + 140.0 * rng.float())
+  pixel = camera.near / camera.focal_length
+  ends = List.filled_by(2, _ => {
+    vec3(rng.normal() * 8.0 * pixel, rng.normal() * 8.0 * pixel, camera.near + rng.normal() * pixel)
+  })
+
+  radius = pixel * 4.0 * 0.01.pow(rng.float())
+  expect_outline_holds(Piece { start: ends[0], end: ends[1], radius }, camera)
+}
+
 test "a thin diagonal piece's outline is only a few pixels wide" {
   piece = Piece { start: vec3(-4.0, -4.0, 10.0), end: vec3(4.0, 4.0, 10.0), radius: 0.01 }
   columns = Outline(piece, camera_with(60.0)).columns_in(each(4..16))
