@@ -71,16 +71,19 @@ inline fn whole_pixels(low: F64, high: F64, size: Line) -> Span {
 fn span_of(piece: Piece, radius: F64, camera: Camera, size: Side, part: fn(Vec3) -> F64) -> Span {
   claim result.end <= size
 
-  // The capsule lies between two cubes around its ends. Whatever is beyond the near plane still
-  // does after both are stretched to the same depths and cut off at that plane.
+  // A ray can pass a surface that's just beyond the near plane while it's still short of it.
+  cut = max(camera.near - (radius - piece.radius), camera.near * 1e-6)
+
+  // The capsule lies between two cubes around its ends. Whatever is beyond the cut still does after
+  // both are stretched to the same depths and cut off there.
   nearest = min(piece.start.z, piece.end.z) - radius
   farthest = max(piece.start.z, piece.end.z) + radius
   var low = F64.infinity(), high = -F64.infinity()
   for end in [piece.start, piece.end] {
-    depths = if nearest >= camera.near {
+    depths = if nearest >= cut {
       [end.z - radius, end.z + radius]
     } else {
-      [camera.near, max(farthest, camera.near)]
+      [cut, max(farthest, cut)]
     }
 
     for depth in depths {
