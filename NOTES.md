@@ -4,8 +4,16 @@
 - **Should a cable that grazes the deck keep its strength, or leave the deck's pixels alone?** With one
   depth for each pixel, it can't do both. A ribbon under a pixel above the deck spills into pixels
   whose depth is in front of it. Those stay as they were here, so the cable pulses as it crosses the
-  rows, and one that lies on the deck breaks into dashes. Mending that needs more depths per pixel,
-  or a guess at the deck's slope from the pixels around.
+  rows, and one that lies on the deck breaks into dashes. One that's just under a sloping deck shows
+  through it: at a tenth of a pixel under, with up to two thirds of its strength. Mending those needs
+  more depths per pixel, or a guess at the deck's slope from the pixels around.
+- **Should cables that are in line hide each other?** Ribbons are blended as opacity, as the spec
+  says, so they add up. Looking exactly along a row of 100 hangers, each 0.09 of a pixel wide, gives a
+  line that pulses from 1.3 to 2 pixels wide, where a photograph would show just one hanger. Mending
+  that needs a record of which part of a pixel each cable covers.
+- **Does a cable that's under a pixel long have to keep its brightness?** It's a faint dot, such as a
+  wire that points at the eye, and it twinkles as the limits below say. Mending that needs ribbons to
+  be measured in the picture, and summed along their length.
 - **Which curve does a cable hang in?** The spec gives only endpoints and sag. It's a parabola here,
   as in bridge design, and the sag is how far its middle hangs below the middle of the chord. A slack
   chain's catenary would look a little rounder.
@@ -25,9 +33,10 @@ Rules 1 and 2 are about what's in view, which rule 5 decides by each pixel's one
 - A ribbon that clears the deck by 1.25 pixels keeps all of its strength. A lower one that runs
   across the picture keeps at least its clearance: at 0.4 of a pixel, from 0.4 to all of it. One that's
   less than 1.25 pixels under a sloping deck can show, in pixels whose depth is behind it.
-- At a cable's ends a pixel can only estimate its area. So a cable of a few pixels or less is within a
-  fifth of its area, plus a quarter of its width squared. One that points at the eye from the edge
-  of a wide view can be further over.
+- At a cable's ends a pixel can only estimate its area. So a cable of a few pixels or less is within
+  about a fifth of its area, plus a quarter of its width squared. If it's under two pixels long and
+  recedes steeply, it can cover over twice its area. If it's under one, it also twinkles as it moves:
+  by up to 1.4 times within 30 degrees of the view's axis, and twice at 45. At 60 it can blink out.
 - A ribbon that doubles back within a pixel loses up to 1.5 pixels of length at the tip.
 
 ## Other rules
@@ -42,6 +51,7 @@ Rules 1 and 2 are about what's in view, which rule 5 decides by each pixel's one
   it, whichever halves those are. So do the two sides of a ribbon under half a pixel wide that doubles
   back. A tube that meets itself covers what its two sides do between them.
 - Nothing is drawn nearer than the camera's `near`, and a tube that's cut there looks solid.
+- Edges are smoothed, except where `near` cuts a tube, or one tube's surface cuts through another's.
 - A negative sag makes an arch, and a cable with no diameter draws nothing.
 - Pixels are worked out in 32-bit floats, so these are refused: a coordinate, sag or diameter beyond
   1e12, a `near` under 1e-6, a picture's side over 65,536 pixels, and a view that's under 0.1 degrees

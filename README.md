@@ -51,16 +51,18 @@ fn main() {
 `stet build demo/main.stet -o tmp/demo`, and then run `./demo` in tmp/. It saves four PNG files of a
 flight toward a suspension bridge with 412 cables.
 
-bench/main.stet is built the same way. On four cores, it draws a bridge of 764 cables in 1 to 5 ms at
-1920x1080, and in 2 to 20 ms at 3840x2160. A tube that's seen exactly edge on costs the most, about
-0.8 ms if it's as high as a 1080p picture, since rays are counted where its two sides meet.
+bench/main.stet is built the same way. On four cores, it draws a bridge of 764 cables in 2 to 9 ms at
+1920x1080, and in 4 to 40 ms at 3840x2160. Rays are cast wherever a tube meets itself, so one that's
+seen exactly edge on takes 1 to 2 ms if it's as high as a 1080p picture. A tight fold that fills a 4K
+picture takes seconds, and so does the view from inside a tube through the longest lens.
 
 ## What's proved
 These hold for every call of `draw`. A *sample* is the coverage, depth and light that one pixel sees
 of one straight segment of a cable.
 - **It always ends, and nothing in the package panics,** short of running out of memory.
-- **A refused call changes no pixel.** It's refused exactly when the picture's size is wrong, a color
-  isn't finite, a cable's numbers are out of range, or `down` or the way to the sun has no direction.
+- **A refused call changes no pixel.** It's refused exactly when the picture's size is wrong, a
+  cable's or the light's color isn't finite, a cable's numbers are out of range, or `down` or the way
+  to the sun has no direction. The background's colors and depths aren't checked.
 - **Each pixel gets exactly the color that picture.stet works out for it alone,** from its samples.
   So the bands, batches and cores change nothing, and the next three hold of whole pictures.
 - **A hidden pixel stays exactly as it was,** where no sample is in front of its depth. Whatever the
@@ -68,7 +70,7 @@ of one straight segment of a cable.
   radius and any sag toward the camera.
 - **No join is skipped or painted twice.** A cable has one layer for each pass through a pixel in which
   it's in view, however many segments meet there. The layer has one of their samples that's in view,
-  and no other that's in view covers more.
+  and no other that's in view covers more. That the segments meet end to end is only tested.
 - **Nearer layers are blended over farther ones,** and none is lost or repeated. The order in which a
   pixel gets them only matters for those at the same depth.
 
@@ -76,9 +78,9 @@ Given a width on screen, it's also proved that a cable of a pixel or more is a s
 width, and a thinner one a strip one pixel wide whose opacity is that width.
 
 The proofs stop at the samples: they take the division of a curve, each segment's outline and its
-samples from the code. Where a cable doubles back in a pixel, its layer's coverage is worked out again
-by counting rays, and they take that from the code too. The prover assumes that those functions
-return when a claim calls them.
+samples from the code. Where a cable bends sharply or doubles back in a pixel, its layer's coverage
+and light are worked out again by casting rays, and they take that from the code too. The prover
+assumes that those functions return when a claim calls them.
 
 ## What's only tested
 All of the geometry and lighting, and so that a cable is in the right place, is as wide as it should
@@ -88,8 +90,11 @@ be, never breaks into dashes, and has no step from tube to ribbon. So are the ca
   things overlap are left out.
 - A cable has its true width at any slope and across its joins, keeps its brightness as it moves, and
   is lit evenly across its joins. A tightly folded tube lets no more than an eighth of the background
-  through a pixel that it fills.
+  through a pixel that it fills, and has no specks of the wrong light.
+- A cable covers the same pixels whichever end is its start, and a tube's edge is smooth even a tenth
+  of its radius from the eye.
 - A cable that grazes the deck, is only a pixel long or doubles back keeps to the limits in NOTES.md.
+  Those for a dot that recedes steeply, or is far off the view's axis, were only measured.
 - The outlines leave nothing out: a plain painter that samples every segment at every pixel gives
   exactly the same picture.
 - The ends of each range are tried, and so is the demo's bridge in 4K.

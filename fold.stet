@@ -19,7 +19,7 @@ const least_alignment: F32 = 0.966
 // gradually takes over, so that there's no step where a ribbon becomes a tube.
 const least_counted_width: F32 = 0.5
 
-// Returns whether the cable doubles back in the run's pixel, so that its sample may be wrong.
+// Returns whether the cable bends sharply or doubles back in the pixel, so its sample may be wrong.
 pub inline fn is_folded(run: Run, parts: [Part]) -> Bool {
   proved require run.first_segment <= run.last_segment < parts.size
 
