@@ -49,6 +49,11 @@ test "so it is for any piece that lies along the near plane" (seed: u32) {
   expect_outline_holds(Piece { start: ends[0], end: ends[1], radius }, camera)
 }
 
+test "so it is for a piece that a ray passes only behind the eye" {
+  piece = Piece { start: vec3(2.7, -7.2, 0.7), end: vec3(0.56, -2.0, 0.93), radius: 0.05 }
+  expect_outline_holds(piece, camera_with(172.0))
+}
+
 test "a thin diagonal piece's outline is only a few pixels wide" {
   piece = Piece { start: vec3(-4.0, -4.0, 10.0), end: vec3(4.0, 4.0, 10.0), radius: 0.01 }
   columns = Outline(piece, camera_with(60.0)).columns_in(each(4..16))
