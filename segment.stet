@@ -175,13 +175,14 @@ pub inline fn Segment.sample(self, column: F32, row: F32, may_be_tube: Bool = tr
 
   hit = @hit(pass, @radius, @whole())
   depth = hit.center.z + hit.normal.z * @radius
+  is_ahead = (depth >= @near) & (pass.ray.dot(point) > 0.0)
 
   // Where the near plane cuts a tube, the tube is solid. Otherwise its joins would show inside it.
   is_cut = @contains(through * @near)
 
   shaded = @tube_exposure(pass, distance, width, gauge.pixel)
   Sample {
-    coverage: if (depth >= @near) | is_cut { coverage } else { 0.0 },
+    coverage: if is_ahead | is_cut { coverage } else { 0.0 },
     depth: larger(depth, @least_depth),
     exposure: @faded(shaded, roundness, is_cut),
   }
