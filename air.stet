@@ -1,0 +1,90 @@
+// What a haze does to the things that a camera sees through it. Cables and backgrounds both get
+// their haze from `Air.hazed`, so they can't disagree.
+//
+// It's all in F64. An exponent is a height times a falloff, so F32's rounding would show as bands.
+
+import shading { Rgb, rgb }
+import ./camera { Camera, Vec3 }
+import ./haze { Haze, HazeColor, HazeLayer }
+
+pub type Air {
+  pub readonly camera: Camera,
+  down: Vec3,
+  profiles: List<Profile>,
+  start: F64,
+  color: HazeColor,
+}
+  claim if @color is :per_pixel(colors) { colors.size == @camera.width * @camera.height }
+
+// A layer that has some density. It's kept as a logarithm, since the density at the eye can be too
+// large or too small for a float, while that at the other end of a ray isn't.
+data Profile { log_density_at_eye: F64, falloff: F64 }
+
+// `down` is a unit vector.
+pub fn Air.new(take haze: Haze, camera: Camera, down: Vec3) -> Air {
+  require if haze.color is :per_pixel(colors) { colors.size == camera.width * camera.height }
+
+  eye_height = -camera.eye.dot(down)
+  profiles = haze.layers.filter(layer => layer.density > 0.0).map(layer => Profile {
+    log_density_at_eye: layer.density.ln() - layer.falloff * (eye_height - layer.level),
+    falloff: layer.falloff,
+  })
+
+  Air { camera, down, profiles, start: haze.start, color: haze.color }
+}
+
+pub inline fn Air.is_clear(self) -> Bool { @profiles.is_empty() }
+
+// Returns how a point of the given color looks, if it's at that depth in that pixel.
+pub fn Air.hazed(self, color: Rgb, column: Int, row: Int, depth: F32) -> Rgb {
+  require 0 <= column < @camera.width, 0 <= row < @camera.height
+
+  if @is_clear() { return color }
+
+  haze_color = match @color {
+    :uniform(all) => all
+    :per_pixel(colors) => colors[row * @camera.width + column]
+  }
+
+  mixed(color, haze_color, @transmittance(column, row, depth))
+}
+
+// Returns the share of its color that a point keeps, from 0 to 1.
+fn Air.transmittance(self, column: Int, row: Int, depth: F32) -> F64 {
+  ray = @camera.ray(F64(column) + 0.5, F64(row) + 0.5)
+  length = ray.length()
+  distance = F64(depth) * length
+  if distance <= @start { return 1.0 }
+
+  rise = -ray.dot(@down) / length
+  var total = 0.0
+  for profile in @profiles { total += profile.integral(rise, @start, distance) }
+  (-total).exp()
+}
+
+// Integrates the density between two distances along a ray, which climbs by `rise` in each unit.
+// `to` is the greater, and may be infinite. So may the result, but it's never NaN.
+inline fn Profile.integral(self, rise: F64, from: F64, to: F64) -> F64 {
+  decay = @falloff * rise
+  if decay <= 0.0 and to == F64.infinity() { return F64.infinity() }
+
+  // Working from the denser end leaves just this factor to overflow or vanish.
+  densest = (@log_density_at_eye - decay * if decay < 0.0 { to } else { from }).exp()
+
+  // expm1 is accurate however nearly level the ray is, so the two formulas meet without a seam.
+  thinning = decay.abs() * (to - from)
+  if thinning < F64.epsilon() { return densest * (to - from) }
+  densest * -(-thinning).expm1() / decay.abs()
+}
+
+// Keeps a share of a color. The ends are exact, and an infinite color that's hidden leaves no NaN.
+inline fn mixed(color: Rgb, haze_color: Rgb, kept: F64) -> Rgb {
+  if kept == 1.0 { return color }
+  if kept == 0.0 { return haze_color }
+
+  rgb(
+    F32(F64(color.r) * kept + F64(haze_color.r) * (1.0 - kept)),
+    F32(F64(color.g) * kept + F64(haze_color.g) * (1.0 - kept)),
+    F32(F64(color.b) * kept + F64(haze_color.b) * (1.0 - kept)),
+  )
+}
