@@ -7,8 +7,10 @@ must not panic
 
 import shading { Rgb }
 import vectors { vec3 }
+import ./air { Air }
 import ./camera
 import ./curve { is_finite_color }
+import ./haze
 import ./lighting
 import ./paint { paint, spot_in }
 import ./picture { are_hidden, color_at, hidden_cables_change_nothing }
@@ -22,9 +24,13 @@ pub type Projection = camera.Projection
 pub type Cable = curve.Cable
 pub type CableFault = curve.CableFault
 pub type Light = lighting.Light
+pub type Haze = haze.Haze
+pub type HazeLayer = haze.HazeLayer
+pub type HazeColor = haze.HazeColor
+pub type HazeFault = haze.HazeFault
 
 // `cable` holds the index of the first cable that can't be drawn.
-pub type DrawError = picture_size | light | down | cable(Int, CableFault)
+pub type DrawError = picture_size | light | down | cable(Int, CableFault) | haze(HazeFault)
 
 DrawError is Shown {
   fn text(self) -> Text {
@@ -33,6 +39,7 @@ DrawError is Shown {
       :light => "the light must be finite, and have a direction to the sun"
       :down => "down must be finite, and not zero"
       :cable(index, fault) => "cable {index} can't be drawn: {fault.message}"
+      :haze(fault) => "the haze can't be used: {fault}"
     }
   }
 }
@@ -104,4 +111,35 @@ pub fn draw(
       are_hidden(strands, spot_in(view, depths, pixel))
     }
   }
+}
+
+// Puts haze on a background that has none. Call it before `draw`, with the same arguments.
+//
+// An infinite depth takes the limit along its ray. A depth that's NaN, zero or negative leaves its
+// pixel as it was.
+pub fn haze_background(
+  edit colors: [Rgb],
+  depths: [F32],
+  view: Camera,
+  haze: Haze,
+  down: Vec3 = vec3(0.0, -1.0, 0.0),
+) fails DrawError {
+  claim terminates
+  claim if fails { identical(colors, old colors) }
+  claim succeeds
+    == (old colors.size == view.width * view.height
+      and depths.size == old colors.size
+      and down.normalize() is not none
+      and haze.is_valid(depths.size))
+
+  if colors.size != view.width * view.height or depths.size != colors.size { fail :picture_size }
+  unit_down = down.normalize() else fail :down
+  if haze.fault(colors.size) is some(fault) { fail :haze(fault) }
+
+  air = Air(haze, view, unit_down)
+  colors.parallel_each((pixel, edit color) => {
+    if depths[pixel] > 0.0 {
+      color = air.hazed(color, pixel % view.width, pixel / view.width, depths[pixel])
+    }
+  })
 }
