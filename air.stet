@@ -33,6 +33,10 @@ pub fn Air.new(take haze: Haze, camera: Camera, down: Vec3) -> Air {
   Air { camera, down, profiles, start: haze.start, color: haze.color }
 }
 
+pub spec fn Air.has(self, column: Int, row: Int) -> Bool {
+  0 <= column < @camera.width and 0 <= row < @camera.height
+}
+
 pub inline fn Air.is_clear(self) -> Bool { @profiles.is_empty() }
 
 // Returns how a point of the given color looks, if it's at that depth in that pixel.

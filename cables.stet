@@ -48,6 +48,7 @@ DrawError is Shown {
 //
 // Both lists have the picture's rows from top to bottom. Colors are in linear light. A depth is a
 // distance along the camera's axis, and is infinite for the sky. Cables sag along `down`.
+// `haze` only colors the cables. `haze_background` does the rest of the picture.
 //
 // Give all of a picture's cables to one call, so that they can be blended in order.
 pub fn draw(
@@ -57,6 +58,7 @@ pub fn draw(
   cables: [Cable],
   light: Light = Light {},
   down: Vec3 = vec3(0.0, -1.0, 0.0),
+  haze: Haze = Haze.clear(),
 ) fails DrawError {
   claim terminates
   claim if fails { identical(colors, old colors) }
@@ -67,15 +69,17 @@ pub fn draw(
       and is_finite_color(light.ambient)
       and light.to_sun.normalize() is not none
       and down.normalize() is not none
-      and cables.all(cable => cable.fault() is none))
+      and cables.all(cable => cable.fault() is none)
+      and haze.is_valid(depths.size))
 
   // Each pixel gets the blend of the cables' layers there, and one that they're hidden in stays
   // exactly as it was.
   claim if succeeds and light.to_sun.normalize() is some(sun) and down.normalize() is some(below) {
     strands = cables.map(cable => Strand(cable, view, Light { ..light, to_sun: sun }, below))
+    air = Air(haze, view, below)
     every pixel, color in colors {
       (spot, background) = (spot_in(view, depths, pixel), (old colors)[pixel])
-      identical(color, color_at(strands, spot, background))
+      identical(color, color_at(strands, air, spot, background))
         and if are_hidden(strands, spot) { identical(color, background) }
     }
   }
@@ -97,13 +101,16 @@ pub fn draw(
     if cable.fault() is some(fault) { fail :cable(index, fault) }
   }
 
-  paint(edit colors, depths, view, cables, Light { ..light, to_sun }, unit_down)
+  if haze.fault(colors.size) is some(fault) { fail :haze(fault) }
+
+  air = Air(haze, view, unit_down)
+  paint(edit colors, depths, view, cables, Light { ..light, to_sun }, unit_down, air)
 
   spec strands = cables.map(cable => Strand(cable, view, Light { ..light, to_sun }, unit_down))
   prove every pixel, color in colors {
     if are_hidden(strands, spot_in(view, depths, pixel)) { identical(color, (old colors)[pixel]) }
   } by {
-    hidden_cables_change_nothing(strands, spot_in(view, depths, pixel), (old colors)[pixel])
+    hidden_cables_change_nothing(strands, air, spot_in(view, depths, pixel), (old colors)[pixel])
   }
 
   prove every pixel, depth in depths {

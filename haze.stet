@@ -1,6 +1,6 @@
 // A haze, as a caller describes it. air.stet works out what it does to a picture.
 
-import shading { Rgb }
+import shading { Rgb, black }
 import ./camera { max_length }
 import ./curve { is_finite_color }
 
@@ -13,6 +13,9 @@ pub data HazeLayer { density: F64, level: F64 = 0.0, falloff: F64 = 0.0 }
 
 // In linear light. `per_pixel` has the picture's rows from top to bottom, and only borrows them.
 pub type HazeColor = uniform(Rgb) | per_pixel([Rgb])
+
+// Returns no haze at all, which is what a drawing has unless it's given one.
+pub fn Haze.clear() -> Haze { Haze { layers: [], color: :uniform(black) } }
 
 // The first three hold the index of the layer.
 pub type HazeFault = density(Int) | level(Int) | falloff(Int) | start | color | color_count

@@ -3,6 +3,7 @@
 
 import parallel
 import shading { Rgb }
+import ./air { Air }
 import ./band { Band, band_height, misses, skipping }
 import ./batch { Batch }
 import ./blend { Fragment, blended, in_pixel }
@@ -12,7 +13,7 @@ import ./fold { is_folded, traced_sample }
 import ./layers { Layers }
 import ./lighting { Light }
 import ./outline { Span }
-import ./picture { color_at, layer_of, layers_of, layers_of_all }
+import ./picture { color_at, hazed_layer, hazed_layers, layer_of, layers_of, layers_of_all }
 import ./run { Run, Spot, runs_of }
 import ./strand { Strand }
 import ./stroke { Mark, Stroke, each_mark_is_a_run, runs_among }
@@ -60,12 +61,14 @@ pub fn paint(
   cables: [Cable],
   light: Light,
   down: Vec3,
+  air: Air,
 ) {
   require colors.size == camera.width * camera.height, depths.size == colors.size
+  require air.camera.width == camera.width, air.camera.height == camera.height
 
   spec seen = cables.map(cable => Strand(cable, camera, light, down))
   claim every pixel, color in colors {
-    identical(color, color_at(seen, spot_in(camera, depths, pixel), (old colors)[pixel]))
+    identical(color, color_at(seen, air, spot_in(camera, depths, pixel), (old colors)[pixel]))
   }
 
   strands = parallel.map(cables, cable => Strand(cable, camera, light, down))
@@ -74,7 +77,7 @@ pub fn paint(
     invariant every pixel, color in colors {
       background = (old colors)[pixel]
       if pixel < start {
-        identical(color, color_at(strands, spot_in(camera, depths, pixel), background))
+        identical(color, color_at(strands, air, spot_in(camera, depths, pixel), background))
       } else {
         identical(color, background)
       }
@@ -82,7 +85,7 @@ pub fn paint(
 
     rows = Span { start: start / camera.width, end: (start + chunk.size) / camera.width }
     band = Band { rows, width: camera.width, depths: depths[start..start + chunk.size] }
-    paint_band(edit chunk, band, strands, visits[rows.start / band_height])
+    paint_band(edit chunk, band, air, strands, visits[rows.start / band_height])
     proof spots_agree(band, camera, depths, start)
   })
 }
@@ -139,8 +142,13 @@ spec fn reach(visits: [Visit], strands: [Strand], band: Int, strand: Int, index:
     }
 }
 
+spec fn is_in_picture(band: Band, air: Air) -> Bool {
+  band.width == air.camera.width and 0 <= band.rows.start and band.rows.end <= air.camera.height
+}
+
 // `colors` has just the band's rows.
-simd fn paint_band(edit colors: [Rgb], band: Band, strands: [Strand], visits: [Visit]) {
+simd fn paint_band(edit colors: [Rgb], band: Band, air: Air, strands: [Strand], visits: [Visit]) {
+  proved require is_in_picture(band, air)
   proved require band.is_valid() and band.depths.size == colors.size
   proved require are_complete(visits, strands, band.rows.start, band.rows.end)
   proved require every strand in strands {
@@ -148,7 +156,7 @@ simd fn paint_band(edit colors: [Rgb], band: Band, strands: [Strand], visits: [V
   }
 
   claim every pixel, color in colors {
-    identical(color, color_at(strands, band.spot(pixel), (old colors)[pixel]))
+    identical(color, color_at(strands, air, band.spot(pixel), (old colors)[pixel]))
   }
 
   proof passing_over(band, strands, visits, 0)
@@ -159,13 +167,17 @@ simd fn paint_band(edit colors: [Rgb], band: Band, strands: [Strand], visits: [V
     invariant every pixel in 0..colors.size {
       identical(
         layers_in(layers.added, pixel),
-        layers_of_all(strands[..next_strand(strands, visits, at)], band.spot(pixel)),
+        hazed_layers(
+          layers_of_all(strands[..next_strand(strands, visits, at)], band.spot(pixel)),
+          air,
+          band.spot(pixel),
+        ),
       )
     }
 
     strand = strands[visit.strand]
     band.trace(edit stroke, edit batch, strand, visit.first, visit.last)
-    add_marks(edit layers, edit colors, band, strand, stroke)
+    add_marks(edit layers, edit colors, band, air, strand, stroke)
     proof passing_over(band, strands, visits, at + 1)
   }
 
@@ -182,9 +194,11 @@ inline fn add_marks(
   edit layers: Layers,
   edit colors: [Rgb],
   band: Band,
+  air: Air,
   strand: Strand,
   stroke: Stroke,
 ) {
+  proved require band.is_valid() and is_in_picture(band, air)
   proved require layers.have_painted(colors) and band.depths.size == colors.size
   proved require band.is_traced(stroke, strand, strand.parts.size)
 
@@ -192,7 +206,8 @@ inline fn add_marks(
   claim every pixel in 0..colors.size {
     identical(
       layers_in(layers.added, pixel),
-      layers_in(old layers.added, pixel) + layers_of(strand, band.spot(pixel)),
+      layers_in(old layers.added, pixel)
+        + hazed_layers(layers_of(strand, band.spot(pixel)), air, band.spot(pixel)),
     )
   }
 
@@ -202,8 +217,11 @@ inline fn add_marks(
       runs = runs_among(stroke.marks[..at], pixel)
       identical(
         layers_in(layers.added, pixel),
-        layers_in(old layers.added, pixel)
-          + runs.map(run => layer_of(strand, run, band.spot(pixel))),
+        layers_in(old layers.added, pixel) + hazed_layers(
+          runs.map(run => layer_of(strand, run, band.spot(pixel))),
+          air,
+          band.spot(pixel),
+        ),
       )
     }
 
@@ -214,17 +232,22 @@ inline fn add_marks(
       mark.run.sample
     }
 
-    fragment = Fragment {
+    var fragment = Fragment {
       pixel: mark.pixel,
       depth: mark.run.sample.depth,
       coverage: sample.coverage,
       color: strand.shaded + strand.sunlit * sample.exposure,
     }
 
+    if not air.is_clear() {
+      spot = band.spot(mark.pixel)
+      fragment.color = air.hazed(fragment.color, spot.column, spot.row, fragment.depth)
+    }
+
     // These steps spare an importer's proof a long search.
     prove identical(
       Fragment { ..fragment, pixel: 0 },
-      layer_of(strand, mark.run, band.spot(mark.pixel)),
+      hazed_layer(layer_of(strand, mark.run, band.spot(mark.pixel)), air, band.spot(mark.pixel)),
     )
     proof one_more_mark(layers.added, fragment, stroke.marks, at)
     layers.add(edit colors, fragment)

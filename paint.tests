@@ -2,6 +2,7 @@ import random
 import shading { gray, rgb }
 import vectors { vec3 }
 import ./curve { Piece, divide }
+import ./haze { Haze, HazeLayer }
 import ./run { Run, Spot }
 import ./segment { Sample, Segment }
 
@@ -9,7 +10,7 @@ const down: Vec3 = vec3(0.0, -1.0, 0.0)
 const light = Light { to_sun: vec3(0.6, 0.8, 0.0) }
 
 // The plain version: every segment is sampled at every pixel, with no outlines, bands or layers.
-fn paint_plainly(edit colors: [Rgb], depths: [F32], camera: Camera, cables: [Cable]) {
+fn paint_plainly(edit colors: [Rgb], depths: [F32], camera: Camera, cables: [Cable], air: Air) {
   to_sun = camera.direction_to_view(light.to_sun)
   pieces = cables.map(cable => divide(cable, camera, down))
   parts = cables.map(cable => Strand(cable, camera, light, down).parts)
@@ -37,7 +38,8 @@ fn paint_plainly(edit colors: [Rgb], depths: [F32], camera: Camera, cables: [Cab
     seen.sort_by(((sample, _)) => sample.depth)
     for (sample, paint) in reverse seen {
       lit = paint * light.ambient + paint * light.sun * sample.exposure
-      color = color * (1.0 - sample.coverage) + lit * sample.coverage
+      hazed = air.hazed(lit, column, row, sample.depth)
+      color = color * (1.0 - sample.coverage) + hazed * sample.coverage
     }
   }
 }
@@ -81,9 +83,17 @@ test "the painter gives exactly the plain version's picture" (seed: u32) {
 
   depths = List.filled_by(width * height, _ => F32(rng.float() * 80.0))
   var colors = List.filled_by(width * height, i => gray(F32(i) / 100.0))
+  sky = List.filled_by(width * height, i => rgb(0.5, F32(i), 2.0))
+  fog = Haze {
+    layers: [HazeLayer { density: 0.05, falloff: 0.1 }],
+    color: :per_pixel(sky),
+    start: 3.0,
+  }
+
+  air = Air(each(Haze.clear(), fog), camera, down)
   var expected = copy colors
-  paint(edit colors, depths, camera, cables, light, down)
-  paint_plainly(edit expected, depths, camera, cables)
+  paint(edit colors, depths, camera, cables, light, down, air)
+  paint_plainly(edit expected, depths, camera, cables, air)
   expect colors == expected
 }
 
@@ -100,7 +110,8 @@ test "hundreds of cables in the same pixels are blended as the plain version ble
 
   depths = List.filled(25, F32.infinity())
   var colors = List.filled(25, gray(0.0)), expected = List.filled(25, gray(0.0))
-  paint(edit colors, depths, camera, cables, light, down)
-  paint_plainly(edit expected, depths, camera, cables)
+  air = Air(Haze.clear(), camera, down)
+  paint(edit colors, depths, camera, cables, light, down, air)
+  paint_plainly(edit expected, depths, camera, cables, air)
   expect colors == expected and colors[12].r > 1.0
 }

@@ -2,14 +2,25 @@
 // painter works by bands and batches, and is proved to give exactly these colors.
 
 import shading { Rgb }
+import ./air { Air }
 import ./blend { Fragment, blended }
 import ./fold { is_folded, traced_sample }
 import ./run { Run, Spot, is_in_view, runs_of, touches }
 import ./strand { Strand }
 
 // Returns a pixel's color once the strands are drawn over its background.
-pub spec fn color_at(strands: [Strand], spot: Spot, background: Rgb) -> Rgb {
-  blended(layers_of_all(strands, spot), background)
+pub spec fn color_at(strands: [Strand], air: Air, spot: Spot, background: Rgb) -> Rgb {
+  blended(hazed_layers(layers_of_all(strands, spot), air, spot), background)
+}
+
+// Haze changes each layer's color, by that layer's own depth, and nothing else about it.
+pub spec fn hazed_layers(layers: [Fragment], air: Air, spot: Spot) -> [Fragment] {
+  layers.map(layer => hazed_layer(layer, air, spot))
+}
+
+pub spec fn hazed_layer(layer: Fragment, air: Air, spot: Spot) -> Fragment {
+  if not air.has(spot.column, spot.row) { return layer }
+  Fragment { ..layer, color: air.hazed(layer.color, spot.column, spot.row, layer.depth) }
 }
 
 pub spec fn layers_of_all(strands: [Strand], spot: Spot) -> [Fragment] {
@@ -44,15 +55,20 @@ pub spec fn are_hidden(strands: [Strand], spot: Spot) -> Bool {
   }
 }
 
-pub proof fn hidden_cables_change_nothing(strands: [Strand], spot: Spot, background: Rgb) {
+pub proof fn hidden_cables_change_nothing(
+  strands: [Strand],
+  air: Air,
+  spot: Spot,
+  background: Rgb,
+) {
   require are_hidden(strands, spot)
 
   claim layers_of_all(strands, spot).size == 0
-  claim identical(color_at(strands, spot, background), background)
+  claim identical(color_at(strands, air, spot, background), background)
 
   if strands.size > 0 {
     last = strands[strands.size - 1]
-    hidden_cables_change_nothing(strands[..strands.size - 1], spot, background)
+    hidden_cables_change_nothing(strands[..strands.size - 1], air, spot, background)
     run.nothing_hidden_is_kept(last, last.parts.size, spot)
   }
 }

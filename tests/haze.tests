@@ -1,7 +1,7 @@
 // Worked examples of haze. Unless one says otherwise, the picture is black and infinitely deep, the
-// eye is at the origin and looks along -z, and the haze is white.
+// eye is at the origin and looks along -z, cables are black and the haze is white.
 
-import cables { Camera, Haze, HazeLayer, Vec3, haze_background }
+import cables { Cable, Camera, Haze, HazeLayer, Light, Vec3, draw, haze_background }
 import shading { Rgb, black, gray, rgb, white }
 import vectors { vec3 }
 
@@ -11,6 +11,9 @@ const origin: Vec3 = vec3(0.0, 0.0, 0.0)
 const ahead: Vec3 = vec3(0.0, 0.0, -1.0)
 const thin_air = HazeLayer { density: 0.001 }
 const bank = HazeLayer { density: 0.002, level: 0.0, falloff: 0.01 }
+
+// This leaves a cable its own color.
+const flat = Light { sun: black, ambient: white }
 
 fn view(target: Vec3 = ahead, degrees: F64 = 10.0, eye: Vec3 = origin) -> Camera {
   Camera(eye, target, side, side, degrees) catch _ { panic("it's valid") }
@@ -28,6 +31,28 @@ fn hazed(haze: Haze, camera: Camera, depths: [F32] = all_at()) -> List<Rgb> {
   var colors = plain()
   haze_background(edit colors, depths, camera, haze)
   colors
+}
+
+fn bar(y: F64 = 0.0, z: F64 = -1000.0, diameter: F64 = 10.0, color: Rgb = black) -> Cable {
+  Cable { start: vec3(-200.0, y, z), end: vec3(200.0, y, z), sag: 0.0, diameter, color }
+}
+
+fn drawn(
+  all: [Cable],
+  haze: Haze,
+  camera: Camera = view(),
+  depths: [F32] = all_at(),
+  background: [Rgb] = plain(),
+) -> List<Rgb> {
+  var colors = copy background
+  draw(edit colors, depths, camera, all, flat, haze: haze)
+  colors
+}
+
+fn column_sum(colors: [Rgb], column: Int) -> F32 {
+  var total: F32 = 0.0
+  for row in 0..side { total += colors[row * side + column].r }
+  total
 }
 
 fn is_near(a: Rgb, b: Rgb, tolerance: F32 = 0.002) -> Bool {
@@ -77,7 +102,99 @@ test "hazing a background is refused for a wrong size or way down, and changes n
   expect colors == plain()
 }
 
-test "a bad haze is refused, and changes nothing" {
+test "a tube is hazed from the start to its surface" {
+  (start, expected) = each((0.0, F32(0.630)), (500.0, F32(0.390)), (2000.0, F32(0.0)))
+  colors = drawn([bar()], white_haze([thin_air], start))
+  expect is_near(colors[middle], gray(expected)) and colors[0] == black
+}
+
+test "a ribbon is hazed as a tube is, and still covers its own width" {
+  (ribbon, haze) = (bar(diameter: 0.2), white_haze([thin_air]))
+  expect column_sum(drawn([ribbon], haze), 50).is_near(0.073, 0.002)
+  over_white = drawn([ribbon], haze, background: plain(white))
+  expect (F32(side) - column_sum(over_white, 50)).is_near(0.042, 0.002)
+}
+
+test "a cable's haze doesn't change as the camera turns" {
+  (start, end) = (vec3(0.0, -500.0, -1000.0), vec3(0.0, 500.0, -1000.0))
+  post = Cable { start, end, sag: 0.0, diameter: 100.0, color: black }
+  (degrees, column) = each((0.0, 50), (40.0, 8))
+  camera = view(vec3(degrees.to_radians().tan(), 0.0, -1.0), 90.0)
+  expect is_near(drawn([post], white_haze([thin_air]), camera)[50 * side + column], gray(0.613))
+}
+
+// Returns the middle of a picture of a bar, from straight behind or above the origin.
+fn bar_from(height: F64, cable: Cable, haze: Haze, is_z_up: Bool) -> Rgb {
+  (eye, up) = (turned(vec3(0.0, height, 0.0), is_z_up), turned(vec3(0.0, 1.0, 0.0), is_z_up))
+  (start, end) = (turned(cable.start, is_z_up), turned(cable.end, is_z_up))
+  camera = Camera(eye, start.mix(end, 0.5), side, side, 10.0, up)
+  var colors = plain()
+  draw(edit colors, all_at(), camera, [Cable { ..cable, start, end }], flat, -up, haze)
+  colors[middle]
+}
+
+fn turned(point: Vec3, is_z_up: Bool) -> Vec3 {
+  if is_z_up { vec3(point.x, -point.z, point.y) } else { point }
+}
+
+test "a fog bank thins with height, and layers add, whichever way is up" {
+  is_z_up = each(false, true)
+  (fog, both) = (white_haze([bank]), white_haze([bank, thin_air]))
+  expect is_near(bar_from(100.0, bar(y: 100.0), fog, is_z_up), gray(0.519))
+  expect is_near(bar_from(300.0, bar(z: -400.0), fog, is_z_up), gray(0.264))
+  expect is_near(bar_from(300.0, bar(z: -400.0), both, is_z_up), gray(0.552))
+}
+
+test "each of a pixel's cables is hazed at its own depth, unless it's hidden" {
+  red = bar(0.0, -500.0, 0.4331, rgb(1.0, 0.0, 0.0))
+  blue = bar(0.0, -2000.0, 1.7325, rgb(0.0, 0.0, 1.0))
+  (both, haze) = (each([red, blue], [blue, red]), white_haze([thin_air]))
+  expect is_near(drawn(both, haze)[middle], rgb(0.716, 0.413, 0.447))
+  expect is_near(drawn(both, haze, depths: all_at(1000.0))[middle], rgb(0.5, 0.197, 0.197))
+  expect bits(drawn(both, haze, depths: all_at(400.0))[middle]) == bits(black)
+}
+
+test "haze grows steadily along a cable that recedes from a tube to a ribbon" {
+  (start, end) = (vec3(-8.0, 0.0, -100.0), vec3(160.0, 0.0, -2000.0))
+  cable = Cable { start, end, sag: 20.0, diameter: 1.0, color: black }
+  in_haze = drawn([cable], white_haze([thin_air]))
+  var clear = plain(), ratios = List<F32>()
+  draw(edit clear, all_at(), view(), [Cable { ..cable, color: white }], flat)
+  for column in 0..side {
+    covered = column_sum(clear, column)
+    if covered > 0.0 { ratios.push(column_sum(in_haze, column) / covered) }
+  }
+
+  expect ratios.size > 90
+  expect ratios[0].is_near(0.1, 0.01) and ratios[ratios.size - 1].is_near(0.86, 0.01)
+  for at in 1..ratios.size { expect ratios[at] >= ratios[at - 1] - 0.002 }
+}
+
+test "a cable just in front of a wall of its own color is lost against it" {
+  haze = white_haze([thin_air, bank])
+  var wall = plain(gray(0.3))
+  haze_background(edit wall, all_at(1000.0), view(), haze)
+  colors = drawn([bar(0.0, -999.0, 0.2, gray(0.3))], haze, view(), all_at(1000.0), wall)
+  expect colors != wall
+  for pixel, color in colors { expect is_near(color, wall[pixel], 0.001) }
+}
+
+test "a cable vanishes into a graded sky that's also the haze's color" {
+  sky = List.filled_by(side * side, i => rgb(0.0, 0.0, 1.0).mix(white, F32(i / side) / 100.0))
+  haze = Haze { layers: [HazeLayer { density: 1.0 }], color: :per_pixel(sky) }
+  for pixel, color in drawn([bar()], haze, background: sky) {
+    expect is_near(color, sky[pixel], 0.00001)
+  }
+}
+
+test "far under a layer's level a cable is lost, and far above it the cable is clear" {
+  (level, expected) = each((1e6, white), (-1e6, black))
+  colors = drawn([bar()], white_haze([HazeLayer { density: 1.0, level, falloff: 1.0 }]))
+  expect colors[middle] == expected
+  expect colors.all(color => [color.r, color.g, color.b].all(part => part.is_finite()))
+}
+
+test "a bad haze is refused by both calls, and changes nothing" {
   too_few = List.filled(10_200, white)
   (haze, fault) = each(
     (white_haze([HazeLayer { density: -1.0 }]), cables.HazeFault.density(0)),
@@ -87,6 +204,8 @@ test "a bad haze is refused, and changes nothing" {
 
   var colors = plain()
   expect haze_background(edit colors, all_at(), view(), haze) fails :haze(found) and found == fault
+  expect draw(edit colors, all_at(), view(), [bar()], haze: haze) fails :haze(also)
+    and also == fault
   expect colors == plain()
 }
 
