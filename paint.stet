@@ -177,7 +177,14 @@ simd fn paint_band(edit colors: [Rgb], band: Band, air: Air, strands: [Strand], 
 
     strand = strands[visit.strand]
     band.trace(edit stroke, edit batch, strand, visit.first, visit.last)
-    add_marks(edit layers, edit colors, band, air, strand, stroke)
+
+    // Each call is compiled separately, so clear air doesn't pay for haze in the inner loop.
+    if air.is_clear() {
+      add_marks(edit layers, edit colors, band, air, strand, stroke, is_hazy: false)
+    } else {
+      add_marks(edit layers, edit colors, band, air, strand, stroke, is_hazy: true)
+    }
+
     proof passing_over(band, strands, visits, at + 1)
   }
 
@@ -197,8 +204,9 @@ inline fn add_marks(
   air: Air,
   strand: Strand,
   stroke: Stroke,
+  is_hazy: Bool,
 ) {
-  proved require band.is_valid() and is_in_picture(band, air)
+  proved require band.is_valid() and is_in_picture(band, air) and is_hazy != air.is_clear()
   proved require layers.have_painted(colors) and band.depths.size == colors.size
   proved require band.is_traced(stroke, strand, strand.parts.size)
 
@@ -239,7 +247,7 @@ inline fn add_marks(
       color: strand.shaded + strand.sunlit * sample.exposure,
     }
 
-    if not air.is_clear() {
+    if is_hazy {
       spot = band.spot(mark.pixel)
       fragment.color = air.hazed(fragment.color, spot.column, spot.row, fragment.depth)
     }
