@@ -1,7 +1,7 @@
 // A suspension bridge, and a small ray caster that renders all of it but the cables. Lengths are in
 // meters. The deck runs along x, and the water is at y = 0.
 
-import cables { Cable, Camera, Light, Vec3 }
+import cables { Cable, Camera, Haze, HazeLayer, Light, Vec3 }
 import parallel
 import shading { Rgb, rgb }
 import vectors { vec3 }
@@ -20,7 +20,15 @@ const cable_z = 14.0
 
 const red = rgb(0.62, 0.09, 0.04)
 const steel = rgb(0.1, 0.1, 0.11)
-const haze = rgb(0.74, 0.8, 0.86)
+const sky = rgb(0.1, 0.3, 0.72)
+const water = rgb(0.04, 0.2, 0.3)
+
+// Thin air pales the sky toward the horizon. The fog bank hides the deck, and not the towers' tops.
+const thin_air = HazeLayer { density: 0.00016, falloff: 0.002 }
+const fog_bank = HazeLayer { density: 0.003, level: 75.0, falloff: 0.06 }
+
+pub const haze = Haze { layers: [thin_air], color: :uniform(rgb(0.74, 0.8, 0.86)) }
+pub const fog = Haze { layers: [thin_air, fog_bank], color: :uniform(rgb(0.84, 0.86, 0.89)) }
 
 data Block { low: Vec3, high: Vec3, color: Rgb }
 
@@ -65,6 +73,15 @@ pub fn flyover(progress: F64, width: Int, height: Int) -> Camera {
   Camera(eye, target, width, height, field_of_view: 36.0)
 }
 
+// Returns a finished picture, in which the bridge and its cables have the same haze.
+pub fn render(camera: Camera, all: [Cable], weather: Haze) -> List<Rgb> {
+  var picture = render_background(camera)
+  cables.haze_background(edit picture.colors, picture.depths, camera, weather)
+  cables.draw(edit picture.colors, picture.depths, camera, all, light, haze: weather)
+  picture.colors
+}
+
+// It has no haze yet.
 pub fn render_background(camera: Camera) -> Background {
   solids = blocks()
   seen = parallel.filled_by(camera.width * camera.height, index => {
@@ -103,12 +120,8 @@ fn block(x: F64, y: F64, z: F64, size: Vec3, color: Rgb) -> Block {
 
 // Returns the color and depth that a ray from `Camera.ray` sees.
 fn cast(eye: Vec3, ray: Vec3, solids: [Block]) -> (Rgb, F64) {
-  rise = F32(ray.y / ray.length())
-  var depth = F64.infinity(), color = haze.mix(rgb(0.16, 0.36, 0.75), min(rise * 3.0, 1.0))
-  if ray.y < 0.0 {
-    depth = -eye.y / ray.y
-    color = rgb(0.08, 0.24, 0.33).mix(haze, (rise * 7.0).exp())
-  }
+  var depth = F64.infinity(), color = sky
+  if ray.y < 0.0 { (color, depth) = (water, -eye.y / ray.y) }
 
   for solid in solids {
     (to_low, to_high) = ((solid.low - eye).over(ray), (solid.high - eye).over(ray))
@@ -118,7 +131,7 @@ fn cast(eye: Vec3, ray: Vec3, solids: [Block]) -> (Rgb, F64) {
       axis = if entry == enter.x { 0 } else if entry == enter.y { 1 } else { 2 }
       facing = -ray.component(axis).sign() * light.to_sun.component(axis)
       lit = solid.color * (light.ambient + light.sun * F32(max(facing, 0.0)))
-      (color, depth) = (haze.mix(lit, F32(-entry / 15_000.0).exp()), entry)
+      (color, depth) = (lit, entry)
     }
   }
 

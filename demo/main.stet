@@ -1,6 +1,7 @@
-// Flies toward a suspension bridge, and saves four pictures of it in the current folder.
+// Flies toward a suspension bridge, and saves four pictures of it in the current folder. A fifth
+// has its towers rising out of a fog bank.
 
-import cables
+import cables { Haze }
 import io
 import ./bridge
 import ./png_file
@@ -8,13 +9,15 @@ import ./png_file
 const frames = 4
 
 fn main() {
-  rigging = bridge.rigging(8.0)
   for frame in 0..frames {
-    camera = bridge.flyover(F64(frame) / F64(frames - 1), 1280, 720)
-    var picture = bridge.render_background(camera)
-    cables.draw(edit picture.colors, picture.depths, camera, rigging, bridge.light)
-
-    io.save("flyover-{frame}.png", png_file.encode(picture.colors, camera.width))
-    Console.print("flyover-{frame}.png: {rigging.size} cables")
+    save("flyover-{frame}.png", F64(frame) / F64(frames - 1), bridge.haze)
   }
+
+  save("fog.png", 0.2, bridge.fog)
+}
+
+fn save(file: Path, progress: F64, weather: Haze) {
+  (camera, rigging) = (bridge.flyover(progress, 1280, 720), bridge.rigging(8.0))
+  io.save(file, png_file.encode(bridge.render(camera, rigging, weather), camera.width))
+  Console.print("{file}: {rigging.size} cables")
 }
