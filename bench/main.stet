@@ -1,12 +1,14 @@
-// Times `draw` on the demo's bridge, and on a thicket of long cables that fills the picture.
+// Times `draw` on the demo's bridge, and on a thicket of long cables that fills the picture. Each
+// is drawn in clear air, in one layer of haze and in two. It times `haze_background` too.
 
-import cables { Cable, Camera }
+import cables { Cable, Camera, Haze }
 import random
 import shading { gray }
 import vectors { vec3 }
 import ../demo/bridge
 
 const rounds = 15
+const weathers = [("clear", Haze.clear()), ("haze", bridge.haze), ("fog", bridge.fog)]
 
 fn main() {
   for (width, height) in [(1920, 1080), (3840, 2160)] {
@@ -17,6 +19,7 @@ fn main() {
     camera = Camera(vec3(0.0, 900.0, 500.0), vec3(0.0, 900.0, 0.0), width, height)
     report("thicket of ribbons", camera, thicket(1000, 0.05))
     report("thicket of tubes", camera, thicket(1000, 2.0))
+    report_background(bridge.flyover(0.4, width, height))
   }
 }
 
@@ -35,13 +38,31 @@ fn thicket(count: Size, diameter: F64) -> List<Cable> {
 
 // Prints the best time, and the picture's total green, which a change for speed shouldn't alter.
 fn report(name: Str, camera: Camera, all: [Cable]) {
-  var picture = bridge.render_background(camera), best = 1h
-  for _ in 0..rounds {
-    start = Clock.monotonic()
-    cables.draw(edit picture.colors, picture.depths, camera, all, bridge.light)
-    best = min(best, Clock.monotonic() - start)
-  }
+  background = bridge.render_background(camera)
+  for (weather, haze) in weathers {
+    var colors = copy background.colors, best = 1h
+    for _ in 0..rounds {
+      start = Clock.monotonic()
+      cables.draw(edit colors, background.depths, camera, all, bridge.light, haze: haze)
+      best = min(best, Clock.monotonic() - start)
+    }
 
-  green = picture.colors.sum(color => F64(color.g))
-  Console.print("{camera.width}x{camera.height} {name}: {all.size} cables in {best} ({green})")
+    green = colors.sum(color => F64(color.g))
+    size = "{camera.width}x{camera.height}"
+    Console.print("{size} {name}, {weather}: {all.size} cables in {best} ({green})")
+  }
+}
+
+fn report_background(camera: Camera) {
+  var picture = bridge.render_background(camera)
+  for (weather, haze) in weathers {
+    var best = 1h
+    for _ in 0..rounds {
+      start = Clock.monotonic()
+      cables.haze_background(edit picture.colors, picture.depths, camera, haze)
+      best = min(best, Clock.monotonic() - start)
+    }
+
+    Console.print("{camera.width}x{camera.height} background, {weather}: in {best}")
+  }
 }
