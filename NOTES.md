@@ -58,7 +58,8 @@ Haze:
 - A point keeps e^(−the density integrated along the ray through its pixel's center, from the haze's
   start to the point) of its lit color, and the rest is the haze's color. The start is a distance along
   that ray, and not a depth.
-- In each pixel, a cable is hazed at the one depth by which it's hidden and blended there.
+- In each pixel, a cable is hazed at one depth. Where a tube bends sharply, that's the mean depth of
+  the surface that's seen there. The haze isn't smoothed across the rim of a tube that's seen end on.
 - An infinite depth takes the limit along its ray. So a layer with no falloff hides all of the sky, and
   any other hides it at and below the horizon, however thin it is and however far above it the eye is.
 - Hazing a background leaves a pixel as it was if its depth is NaN, zero or negative. The camera's

@@ -3,10 +3,10 @@
 // A sample says how much of a pixel a segment covers, but not which part. That's enough along a
 // tube, where neighbors cover the same part. In the crook of a bend, or where a tube passes behind
 // itself, two edges may fill a pixel between them, or one may hide the other. In a bend, the
-// segment that covers the most may not be the one that's seen, so its light can be wrong too. Those
-// pixels are rare, so they're worked out again by casting rays.
+// segment that covers the most may not be the one that's seen, so its light and its haze can be
+// wrong too. Those pixels are rare, so they're worked out again by casting rays.
 
-import ./probe { Probe }
+import ./probe { Finding, Probe }
 import ./run { Run, Spot }
 import ./segment { Sample, all_rays }
 import ./strand { Part }
@@ -32,7 +32,8 @@ inline fn is_bent(run: Run, parts: [Part]) -> Bool {
       < least_alignment
 }
 
-// Returns a folded run's sample, with the coverage and the light that rays find.
+// Returns a folded run's sample, with the coverage, the light and the depth that rays find. That
+// depth is only for its haze. The run is still blended in the order of its own sample's.
 pub fn traced_sample(run: Run, parts: [Part], spot: Spot) -> Sample {
   proved require run.first_segment <= run.last_segment < parts.size
 
@@ -48,8 +49,9 @@ pub fn traced_sample(run: Run, parts: [Part], spot: Spot) -> Sample {
     }
   }
 
-  if is_bent(run, parts) and probed_exposure(run, parts, spot) is some(probed) {
-    sample.exposure = probed * weight + sample.exposure * (1.0 - weight)
+  if is_bent(run, parts) and probed(run, parts, spot) is some(found) {
+    sample.depth = found.depth * weight + sample.depth * (1.0 - weight)
+    sample.exposure = found.exposure * weight + sample.exposure * (1.0 - weight)
   }
 
   sample
@@ -80,7 +82,7 @@ fn counted_coverage(run: Run, parts: [Part], spot: Spot) -> F32? {
   F32(met.count_ones()) / F32(left.count_ones())
 }
 
-fn probed_exposure(run: Run, parts: [Part], spot: Spot) -> F32? {
+fn probed(run: Run, parts: [Part], spot: Spot) -> Finding? {
   proved require run.first_segment <= run.last_segment < parts.size
 
   var probe = Probe()
@@ -88,7 +90,7 @@ fn probed_exposure(run: Run, parts: [Part], spot: Spot) -> F32? {
     part.segment.offer_to(edit probe, F32(spot.column), F32(spot.row), spot.depth)
   }
 
-  probe.exposure()
+  probe.mean(parts[run.first_segment].segment.least_depth)
 }
 
 // A run that recedes from the eye can be a tube at one end and a thin ribbon at the other.

@@ -13,7 +13,7 @@ import ./fold { is_folded, traced_sample }
 import ./layers { Layers }
 import ./lighting { Light }
 import ./outline { Span }
-import ./picture { color_at, hazed_layer, hazed_layers, layer_of, layers_of, layers_of_all }
+import ./picture { color_at, layer_of, layers_of, layers_of_all }
 import ./run { Run, Spot, runs_of }
 import ./strand { Strand }
 import ./stroke { Mark, Stroke, each_mark_is_a_run, runs_among }
@@ -159,7 +159,7 @@ simd fn paint_band(edit colors: [Rgb], band: Band, air: Air, strands: [Strand], 
     identical(color, color_at(strands, air, band.spot(pixel), (old colors)[pixel]))
   }
 
-  proof passing_over(band, strands, visits, 0)
+  proof passing_over(band, air, strands, visits, 0)
   if visits.is_empty() { return }
 
   var stroke = Stroke(colors.size), layers = Layers(colors), batch = Batch()
@@ -167,11 +167,7 @@ simd fn paint_band(edit colors: [Rgb], band: Band, air: Air, strands: [Strand], 
     invariant every pixel in 0..colors.size {
       identical(
         layers_in(layers.added, pixel),
-        hazed_layers(
-          layers_of_all(strands[..next_strand(strands, visits, at)], band.spot(pixel)),
-          air,
-          band.spot(pixel),
-        ),
+        layers_of_all(strands[..next_strand(strands, visits, at)], air, band.spot(pixel)),
       )
     }
 
@@ -185,7 +181,7 @@ simd fn paint_band(edit colors: [Rgb], band: Band, air: Air, strands: [Strand], 
       add_marks(edit layers, edit colors, band, air, strand, stroke, is_hazy: true)
     }
 
-    proof passing_over(band, strands, visits, at + 1)
+    proof passing_over(band, air, strands, visits, at + 1)
   }
 
   spec added = layers.added
@@ -214,8 +210,7 @@ inline fn add_marks(
   claim every pixel in 0..colors.size {
     identical(
       layers_in(layers.added, pixel),
-      layers_in(old layers.added, pixel)
-        + hazed_layers(layers_of(strand, band.spot(pixel)), air, band.spot(pixel)),
+      layers_in(old layers.added, pixel) + layers_of(strand, air, band.spot(pixel)),
     )
   }
 
@@ -225,11 +220,8 @@ inline fn add_marks(
       runs = runs_among(stroke.marks[..at], pixel)
       identical(
         layers_in(layers.added, pixel),
-        layers_in(old layers.added, pixel) + hazed_layers(
-          runs.map(run => layer_of(strand, run, band.spot(pixel))),
-          air,
-          band.spot(pixel),
-        ),
+        layers_in(old layers.added, pixel)
+          + runs.map(run => layer_of(strand, air, run, band.spot(pixel))),
       )
     }
 
@@ -249,13 +241,13 @@ inline fn add_marks(
 
     if is_hazy {
       spot = band.spot(mark.pixel)
-      fragment.color = air.hazed(fragment.color, spot.column, spot.row, fragment.depth)
+      fragment.color = air.hazed(fragment.color, spot.column, spot.row, sample.depth)
     }
 
     // These steps spare an importer's proof a long search.
     prove identical(
       Fragment { ..fragment, pixel: 0 },
-      hazed_layer(layer_of(strand, mark.run, band.spot(mark.pixel)), air, band.spot(mark.pixel)),
+      layer_of(strand, air, mark.run, band.spot(mark.pixel)),
     )
     proof one_more_mark(layers.added, fragment, stroke.marks, at)
     layers.add(edit colors, fragment)

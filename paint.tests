@@ -21,7 +21,7 @@ fn paint_plainly(edit colors: [Rgb], depths: [F32], camera: Camera, cables: [Cab
 
   for index, edit color in colors {
     (column, row) = (index % camera.width, index / camera.width)
-    var seen = List<(Sample, Rgb)>()
+    var seen = List<(F32, Sample, Rgb)>()
     for number, cable in cables {
       samples = segments[number].map(segment => segment.sample(F32(column), F32(row)))
       for run in plain_runs(pieces[number], samples, depths[index]) {
@@ -31,12 +31,12 @@ fn paint_plainly(edit colors: [Rgb], depths: [F32], camera: Camera, cables: [Cab
           sample = traced_sample(run, parts[number], spot)
         }
 
-        seen.push((sample, cable.color))
+        seen.push((run.sample.depth, sample, cable.color))
       }
     }
 
-    seen.sort_by(((sample, _)) => sample.depth)
-    for (sample, paint) in reverse seen {
+    seen.sort_by(((depth, _, _)) => depth)
+    for (_, sample, paint) in reverse seen {
       lit = paint * light.ambient + paint * light.sun * sample.exposure
       hazed = air.hazed(lit, column, row, sample.depth)
       color = color * (1.0 - sample.coverage) + hazed * sample.coverage

@@ -8,33 +8,25 @@ import ./fold { is_folded, traced_sample }
 import ./run { Run, Spot, is_in_view, runs_of, touches }
 import ./strand { Strand }
 
-// Returns a pixel's color once the strands are drawn over its background.
-pub spec fn color_at(strands: [Strand], air: Air, spot: Spot, background: Rgb) -> Rgb {
-  blended(hazed_layers(layers_of_all(strands, spot), air, spot), background)
+// Returns a pixel's color once the strands are drawn over its background. Here and below, an `air`
+// of none leaves haze out altogether.
+pub spec fn color_at(strands: [Strand], air: Air?, spot: Spot, background: Rgb) -> Rgb {
+  blended(layers_of_all(strands, air, spot), background)
 }
 
-// Haze changes each layer's color, by that layer's own depth, and nothing else about it.
-pub spec fn hazed_layers(layers: [Fragment], air: Air, spot: Spot) -> [Fragment] {
-  layers.map(layer => hazed_layer(layer, air, spot))
-}
-
-pub spec fn hazed_layer(layer: Fragment, air: Air, spot: Spot) -> Fragment {
-  if not air.has(spot.column, spot.row) { return layer }
-  Fragment { ..layer, color: air.hazed(layer.color, spot.column, spot.row, layer.depth) }
-}
-
-pub spec fn layers_of_all(strands: [Strand], spot: Spot) -> [Fragment] {
+pub spec fn layers_of_all(strands: [Strand], air: Air?, spot: Spot) -> [Fragment] {
   if strands.size == 0 { return [] }
-  layers_of_all(strands[..strands.size - 1], spot) + layers_of(strands[strands.size - 1], spot)
+  layers_of_all(strands[..strands.size - 1], air, spot)
+    + layers_of(strands[strands.size - 1], air, spot)
 }
 
 // A cable has one layer in a pixel for each of its runs there.
-pub spec fn layers_of(strand: Strand, spot: Spot) -> [Fragment] {
-  runs_of(strand, strand.parts.size, spot).map(run => layer_of(strand, run, spot))
+pub spec fn layers_of(strand: Strand, air: Air?, spot: Spot) -> [Fragment] {
+  runs_of(strand, strand.parts.size, spot).map(run => layer_of(strand, air, run, spot))
 }
 
 // Its `pixel` is 0, since it's seen by itself.
-pub spec fn layer_of(strand: Strand, run: Run, spot: Spot) -> Fragment {
+pub spec fn layer_of(strand: Strand, air: Air?, run: Run, spot: Spot) -> Fragment {
   opaque
 
   is_traced =
@@ -44,7 +36,16 @@ pub spec fn layer_of(strand: Strand, run: Run, spot: Spot) -> Fragment {
     pixel: 0,
     depth: run.sample.depth,
     coverage: sample.coverage,
-    color: strand.shaded + strand.sunlit * sample.exposure,
+    color: seen_through(air, strand.shaded + strand.sunlit * sample.exposure, spot, sample.depth),
+  }
+}
+
+// Returns how a point of the given color looks at a depth in the pixel.
+pub spec fn seen_through(air: Air?, color: Rgb, spot: Spot, depth: F32) -> Rgb {
+  if air is some(hazy) and hazy.has(spot.column, spot.row) {
+    hazy.hazed(color, spot.column, spot.row, depth)
+  } else {
+    color
   }
 }
 
@@ -57,13 +58,13 @@ pub spec fn are_hidden(strands: [Strand], spot: Spot) -> Bool {
 
 pub proof fn hidden_cables_change_nothing(
   strands: [Strand],
-  air: Air,
+  air: Air?,
   spot: Spot,
   background: Rgb,
 ) {
   require are_hidden(strands, spot)
 
-  claim layers_of_all(strands, spot).size == 0
+  claim layers_of_all(strands, air, spot).size == 0
   claim identical(color_at(strands, air, spot, background), background)
 
   if strands.size > 0 {
@@ -75,14 +76,14 @@ pub proof fn hidden_cables_change_nothing(
 
 // A cable that passes through a pixel once leaves one layer there if any of it is in view, however
 // many of its segments meet in that pixel.
-pub proof fn one_pass_is_one_layer(strand: Strand, spot: Spot, first: Int, last: Int) {
+pub proof fn one_pass_is_one_layer(strand: Strand, air: Air?, spot: Spot, first: Int, last: Int) {
   require every part in 0..strand.parts.size {
     touches(strand, part, spot) == (first <= part <= last)
   }
 
-  claim layers_of(strand, spot).size <= 1
+  claim layers_of(strand, air, spot).size <= 1
   claim every part in 0..strand.parts.size {
-    if is_in_view(strand, part, spot) { layers_of(strand, spot).size == 1 }
+    if is_in_view(strand, part, spot) { layers_of(strand, air, spot).size == 1 }
   } by {
     run.no_segment_is_skipped(strand, strand.parts.size, spot, part)
   }

@@ -1,4 +1,4 @@
-// Finds how a pixel is lit, from what a few rays through it meet of a cable.
+// Finds how a pixel is lit and how deep it sees, from what a few rays through it meet of a cable.
 
 pub const probe_rays = 8
 
@@ -26,19 +26,20 @@ pub inline fn Probe.offer(edit self, ray: Int, found: Finding, is_in_view: Bool)
   @exposures[ray] = if is_kept { found.exposure } else { @exposures[ray] }
 }
 
-// Returns the mean exposure of the rays that met the cable, or else of the closest miss. Returns
-// none if nothing was in view.
-pub fn Probe.exposure(self) -> F32? {
-  var least_miss = F32.infinity(), total: F32 = 0.0, count: F32 = 0.0
-  for miss in @misses { least_miss = min(least_miss, miss) }
-  if not least_miss.is_finite() { return none }
+// Returns the mean finding of the rays that met the cable, or else the closest miss. Returns none
+// if nothing was in view. A ray that finds a tube cut open counts as finding it at `least_depth`.
+pub fn Probe.mean(self, least_depth: F32) -> Finding? {
+  var miss = F32.infinity(), depth: F32 = 0.0, exposure: F32 = 0.0, count: F32 = 0.0
+  for each in @misses { miss = min(miss, each) }
+  if not miss.is_finite() { return none }
 
-  for ray, miss in @misses {
-    if miss == least_miss {
-      total += @exposures[ray]
+  for ray, each in @misses {
+    if each == miss {
+      depth += max(@depths[ray], least_depth)
+      exposure += @exposures[ray]
       count += 1.0
     }
   }
 
-  total / count
+  Finding { miss, depth: depth / count, exposure: exposure / count }
 }

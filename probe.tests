@@ -9,18 +9,25 @@ test "each ray keeps the nearest surface that it meets, and those that miss don'
   probe.offer(0, found(0.1, 1.0, 9.0), true)
   probe.offer(1, found(0.0, 5.0, 1.0), true)
   probe.offer(2, found(0.1, 1.0, 9.0), true)
-  expect probe.exposure() == 1.5
+  expect probe.mean(0.1) == found(0.0, 3.5, 1.5)
 }
 
 test "if every ray misses, the closest one gives the light" {
   var probe = Probe()
   probe.offer(0, found(0.2, 1.0, 9.0), true)
   probe.offer(7, found(0.1, 5.0, 0.5), true)
-  expect probe.exposure() == 0.5
+  expect probe.mean(0.1) == found(0.1, 5.0, 0.5)
 }
 
 test "what's out of view gives no light" {
   var probe = Probe()
   probe.offer(0, found(0.0, 1.0, 0.5), false)
-  expect probe.exposure() is none
+  expect probe.mean(0.1) is none
+}
+
+test "a tube that's cut open is found at the cut, and not behind the eye" {
+  var probe = Probe()
+  probe.offer(0, found(0.0, -90.0, 0.5), true)
+  probe.offer(1, found(0.0, 3.0, 0.5), true)
+  expect probe.mean(1.0) == found(0.0, 2.0, 0.5)
 }

@@ -26,7 +26,7 @@ spec fn next_strand(strands: [Strand], visits: [Visit], at: Int) -> Int {
 }
 
 // The strands between one visit and the next have no layers in the band.
-proof fn passing_over(band: Band, strands: [Strand], visits: [Visit], at: Int) {
+proof fn passing_over(band: Band, air: Air, strands: [Strand], visits: [Visit], at: Int) {
   require band.is_valid(), are_complete(visits, strands, band.rows.start, band.rows.end)
   require 0 <= at <= visits.size
 
@@ -34,15 +34,15 @@ proof fn passing_over(band: Band, strands: [Strand], visits: [Visit], at: Int) {
   spec to = next_strand(strands, visits, at)
   claim every pixel in 0..band.depths.size {
     identical(
-      layers_of_all(strands[..to], band.spot(pixel)),
-      layers_of_all(strands[..from], band.spot(pixel)),
+      layers_of_all(strands[..to], air, band.spot(pixel)),
+      layers_of_all(strands[..from], air, band.spot(pixel)),
     )
   }
 
-  missing_the_band(band, strands, from, to)
+  missing_the_band(band, air, strands, from, to)
 }
 
-proof fn missing_the_band(band: Band, strands: [Strand], from: Int, to: Int) {
+proof fn missing_the_band(band: Band, air: Air, strands: [Strand], from: Int, to: Int) {
   require band.is_valid(), 0 <= from <= to <= strands.size
   require every number in from..to {
     every part in strands[number].parts { misses(part, band.rows.start, band.rows.end) }
@@ -52,13 +52,13 @@ proof fn missing_the_band(band: Band, strands: [Strand], from: Int, to: Int) {
 
   claim every pixel in 0..band.depths.size {
     identical(
-      layers_of_all(strands[..to], band.spot(pixel)),
-      layers_of_all(strands[..from], band.spot(pixel)),
+      layers_of_all(strands[..to], air, band.spot(pixel)),
+      layers_of_all(strands[..from], air, band.spot(pixel)),
     )
   }
 
   if from < to {
-    missing_the_band(band, strands, from, to - 1)
+    missing_the_band(band, air, strands, from, to - 1)
     skipping(band, strands[to - 1], 0, strands[to - 1].parts.size)
   }
 }

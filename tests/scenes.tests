@@ -206,3 +206,20 @@ test "a tube that looks straight, but bends toward the eye, hides its own far pa
     expect F64(colors[pixel].r).is_near(found.coverage * found.light, 0.15)
   }
 }
+
+test "a main cable that's seen along its length has no specks of its far side's haze" {
+  (right, up, ahead) = (vec3(1.0, 0.0, 0.0), vec3(0.0, 1.0, 0.0), vec3(0.0, 0.0, -1.0))
+  clear = Lens { eye: ahead * -600.0, right, up, ahead, width: 24, height: 24, focal_length: 600.0 }
+  lens = Lens { ..clear, haze_density: 0.004, haze_start: 400.0 }
+  (top, half) = (up * 16.0, right * each(4.0, 7.0, 10.0) - ahead * 200.0)
+  diameter = each(8.0, 12.0)
+  tube = Cable { start: top - half, end: top + half, sag: 20.0, diameter, color: black }
+  var colors = List.filled(24 * 24, black)
+  sky = List.filled(24 * 24, F32.infinity())
+  cables.draw(edit colors, sky, lens.camera(), [tube], haze: lens.haze(white))
+
+  expect colors.count(color => color.r > 0.1) > 100
+  for pixel, found in lens.trace_tube(tube, up) {
+    expect F64(colors[pixel].r).is_near(found.coverage * (1.0 - found.kept), 0.08)
+  }
+}

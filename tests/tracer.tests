@@ -1,12 +1,14 @@
 // A slow renderer for the tests to compare with. It's written from the spec and NOTES.md, and
 // shares nothing with the package: it has its own camera, and never divides a curve into segments.
 
-import cables { Cable, Camera, Vec3 }
+import cables { Cable, Camera, Haze, HazeLayer, Vec3 }
 import math { tau }
 import random
+import shading { Rgb }
 import vectors { vec3 }
 
-// `right`, `up` and `ahead` are unit vectors, and `focal_length` is in pixels.
+// `right`, `up` and `ahead` are unit vectors, and `focal_length` is in pixels. It looks through an
+// even haze, which has the given density from `haze_start` on.
 pub data Lens {
   eye: Vec3,
   right: Vec3,
@@ -15,17 +17,21 @@ pub data Lens {
   width: Int,
   height: Int,
   focal_length: F64,
+  haze_density: F64 = 0.0,
+  haze_start: F64 = 0.0,
 }
 
 // What one cable puts in one pixel, with nothing in front of it. `light` is the mean share of the
-// sun on the part that's covered, whose points get from `darkest` to `brightest`. The cable's
-// depths in and around the pixel are from `nearest` to `farthest`. `is_inside` says that a tube
-// fills the pixel, with a sixteenth of a pixel to spare.
+// sun on the part that's covered, whose points get from `darkest` to `brightest`. `kept` is the
+// mean share of its color that the haze leaves. The cable's depths in and around the pixel are from
+// `nearest` to `farthest`. `is_inside` says that a tube fills the pixel, with a sixteenth of a
+// pixel to spare.
 pub data Trace {
   coverage: F64 = 0.0,
   light: F64 = 0.0,
   darkest: F64 = 1.0,
   brightest: F64 = 0.0,
+  kept: F64 = 0.0,
   nearest: F64 = F64.infinity(),
   farthest: F64 = 0.0,
   is_inside: Bool = false,
@@ -57,6 +63,18 @@ pub fn any_lens(edit rng: random.Rng, width: Int, height: Int, focal_length: F64
 pub fn Lens.camera(self) -> Camera {
   degrees = (2.0 * (F64(@height) / 2.0 / @focal_length).atan()).to_degrees()
   Camera(@eye, @eye + @ahead * 3.0, @width, @height, degrees, up: @up + @ahead)
+}
+
+pub fn Lens.haze(self, color: Rgb) -> Haze {
+  Haze {
+    layers: [HazeLayer { density: @haze_density }],
+    color: :uniform(color),
+    start: @haze_start,
+  }
+}
+
+fn Lens.kept_at(self, distance: F64) -> F64 {
+  (-@haze_density * max(distance - @haze_start, 0.0)).exp()
 }
 
 // Returns the ray through a place in a pixel, scaled to reach a depth of 1.
@@ -95,13 +113,13 @@ pub fn Lens.trace_tube(self, cable: Cable, to_sun: Vec3) -> List<Trace> {
     for k in 0..25 {
       // No two rays share a row or a column, so a level edge is measured to a 25th of a pixel.
       ray = unit(@ray(pixel, (F64(k) + 0.5) / 25.0, (F64(k * 7 % 25) + 0.5) / 25.0))
-      if first_normal(ray, close, radius) is some(normal) {
-        found.cover(1.0 / 25.0, share_of_sun(normal, to_sun))
+      if first_hit(ray, close, radius) is some((distance, normal)) {
+        found.cover(1.0 / 25.0, share_of_sun(normal, to_sun), @kept_at(distance))
       }
     }
 
     found.is_inside = [(-0.07, -0.07), (-0.07, 1.07), (1.07, -0.07), (1.07, 1.07)].all(((x, y)) => {
-      first_normal(unit(@ray(pixel, x, y)), close, radius) is not none
+      first_hit(unit(@ray(pixel, x, y)), close, radius) is not none
     })
 
     found
@@ -129,7 +147,13 @@ pub fn Lens.trace_ribbon(self, cable: Cable, to_sun: Vec3) -> List<Trace> {
       pixel = @pixel_at(@place(middle) + across * ((F64(k) + 0.5) / 16.0)) else continue
       edit found = picture[pixel]
       found.reach(depth, cable.diameter / 2.0, @focal_length)
-      if -8 <= k < 8 { found.cover(run.length() * 2.0 * half_width / 16.0, light) }
+      if -8 <= k < 8 {
+        found.cover(
+          run.length() * 2.0 * half_width / 16.0,
+          light,
+          @kept_at((middle - @eye).length()),
+        )
+      }
     }
 
     // Where a ribbon goes behind the deck, the part that's in front spills along it too.
@@ -160,15 +184,16 @@ fn Trace.reach(edit self, depth: F64, radius: F64, focal_length: F64) {
   @farthest = max(@farthest, depth + margin)
 }
 
-fn Trace.cover(edit self, area: F64, light: F64) {
+fn Trace.cover(edit self, area: F64, light: F64, kept: F64) {
   @light = (@light * @coverage + light * area) / (@coverage + area)
+  @kept = (@kept * @coverage + kept * area) / (@coverage + area)
   @coverage += area
   @darkest = min(@darkest, light)
   @brightest = max(@brightest, light)
 }
 
-// Returns the surface's normal where a ray from the origin first meets one of the balls.
-fn first_normal(ray: Vec3, balls: [Vec3], radius: F64) -> Vec3? {
+// Returns the distance and the normal where a ray from the origin first meets one of the balls.
+fn first_hit(ray: Vec3, balls: [Vec3], radius: F64) -> (F64, Vec3)? {
   var nearest = F64.infinity(), normal: Vec3? = none
   for ball in balls {
     along = ball.dot(ray)
@@ -179,7 +204,7 @@ fn first_normal(ray: Vec3, balls: [Vec3], radius: F64) -> Vec3? {
     }
   }
 
-  normal
+  (nearest, try normal)
 }
 
 fn share_of_sun(normal: Vec3, to_sun: Vec3) -> F64 { ((1.0 + normal.dot(to_sun)) / 2.0).powi(2) }
