@@ -1,7 +1,7 @@
 // Draws the demo's bridge in 4K, as an optimized build on all cores does, and checks the pictures.
 
-import cables { Camera }
-import shading { black }
+import cables { Camera, Haze }
+import shading { black, gray }
 import vectors { vec3 }
 import ../demo/bridge
 
@@ -29,9 +29,26 @@ fn check(name: Str, camera: Camera) {
   if painted < 10_000 { panic("the cables are missing") }
 }
 
+// Each pixel has its own haze color, and is a wall of that color, so haze can't change it.
+fn check_fog(camera: Camera) {
+  sky = List.filled_by(width * height, i => gray(F32(i % 1000) / 1000.0))
+  fog = Haze { ..bridge.fog, color: :per_pixel(sky) }
+  depths = List.filled_by(width * height, i => if i % 2 == 0 { 5000.0 } else { F32.infinity() })
+  var colors = copy sky
+  start = Clock.monotonic()
+  cables.haze_background(edit colors, depths, camera, fog)
+  if colors != sky { panic("a pixel got another's haze") }
+
+  cables.draw(edit colors, depths, camera, bridge.rigging(3.0), bridge.light, haze: fog)
+  Console.print("fog: the background and the cables in {Clock.monotonic() - start}")
+  if colors == sky { panic("the cables are missing") }
+  if not colors.all(color => 0.0 <= color.r <= 1.0) { panic("a pixel in fog is out of range") }
+}
+
 fn main() {
   check("far", bridge.flyover(0.0, width, height))
   check("close", bridge.flyover(1.0, width, height))
+  check_fog(bridge.flyover(1.0, width, height))
   check(
     "inside a main cable",
     Camera(vec3(0.0, 60.0, 14.0), vec3(400.0, 60.0, 14.0), width, height),

@@ -1,6 +1,6 @@
 // Tries the ends of every range that the package accepts.
 
-import cables { Cable, Camera, Light, Vec3 }
+import cables { Cable, Camera, Haze, HazeLayer, Light, Vec3 }
 import random
 import shading { black, gray, white }
 import vectors { vec3 }
@@ -35,6 +35,19 @@ test "any cable leaves each pixel between the background's color and its own" (s
 
   var colors = List.filled(side * side, gray(0.1))
   cables.draw(edit colors, List.filled(side * side, F32.infinity()), camera, [cable])
+  expect colors.all(color => 0.0999 <= color.r <= 1.0001)
+
+  // So does any haze whose color is between them.
+  layers = List.filled_by(2, _ => HazeLayer {
+    density: any_length(edit rng),
+    level: any_offset(edit rng),
+    falloff: any_length(edit rng),
+  })
+
+  haze = Haze { layers, color: :uniform(gray(0.5)), start: any_length(edit rng) }
+  sky = List.filled(side * side, F32.infinity())
+  cables.haze_background(edit colors, sky, camera, haze)
+  cables.draw(edit colors, sky, camera, [cable], haze: haze)
   expect colors.all(color => 0.0999 <= color.r <= 1.0001)
 }
 

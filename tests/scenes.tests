@@ -1,20 +1,23 @@
 // Compares whole pictures with the tracer's: under any sun, from a camera that's turned any way,
 // and over a deck with any slope.
 
-import cables { Cable, Light, Vec3 }
+import cables { Cable, Haze, HazeLayer, Light, Vec3 }
 import random
 import shading { Rgb, black, rgb, white }
 import vectors { vec3 }
 import ./tracer { Lens, Trace, any_direction, any_lens }
 
 const background = rgb(0.3, 0.5, 0.7)
+const haze_color = rgb(0.9, 0.7, 1.0)
 const tints = [rgb(1.0, 0.2, 0.1), rgb(0.1, 0.9, 0.3)]
 
 data Scene { lens: Lens, depths: List<F32>, light: Light }
 
 // The picture is three bands high. Its view is from 10 to 70 degrees, and the deck cuts through it.
-fn any_scene(edit rng: random.Rng) -> Scene {
-  lens = any_lens(edit rng, 24, 36, 26.0 * 8.0.pow(rng.float()))
+// The haze starts among the cables.
+fn any_scene(edit rng: random.Rng, haze_density: F64) -> Scene {
+  clear = any_lens(edit rng, 24, 36, 26.0 * 8.0.pow(rng.float()))
+  lens = Lens { ..clear, haze_density, haze_start: clear.focal_length - 8.0 }
   depths = lens.deck(lens.ahead * 6.0, any_direction(edit rng))
   light = Light {
     to_sun: any_direction(edit rng),
@@ -35,7 +38,7 @@ fn Scene.point(self, rightward: F64, upward: F64, ahead: F64) -> Vec3 {
 fn Scene.compare(self, all: [Cable], traces: [List<Trace>], tolerance: fn(Trace) -> F64) -> Int {
   var colors = List.filled(@depths.size, background), compared = 0
   long_sun = Light { ..@light, to_sun: @light.to_sun * 7.0 }
-  cables.draw(edit colors, @depths, @lens.camera(), all, long_sun)
+  cables.draw(edit colors, @depths, @lens.camera(), all, long_sun, haze: @lens.haze(haze_color))
   for pixel, color in colors {
     deck = F64(@depths[pixel])
     var shown = List<(Trace, Rgb)>()
@@ -49,7 +52,7 @@ fn Scene.compare(self, all: [Cable], traces: [List<Trace>], tolerance: fn(Trace)
       is_clear = is_clear and found.farthest < behind
       behind = found.nearest
       lit = tint * (@light.ambient + @light.sun * F32(found.light))
-      expected = expected.mix(lit, F32(found.coverage))
+      expected = expected.mix(haze_color.mix(lit, F32(found.kept)), F32(found.coverage))
     }
 
     if shown.last() is some((top, _)) {
@@ -67,9 +70,9 @@ fn difference(a: Rgb, b: Rgb) -> F64 {
   F64(max((a.r - b.r).abs(), max((a.g - b.g).abs(), (a.b - b.b).abs())))
 }
 
-fn compare_tubes(seed: Int) -> Int {
+fn compare_tubes(seed: Int, haze_density: F64 = 0.0) -> Int {
   var rng = random.new(seed)
-  scene = any_scene(edit rng)
+  scene = any_scene(edit rng, haze_density)
   all = List.filled_by(2, i => Cable {
     start: scene.point(rng.float() * 20.0 - 10.0, 16.0, rng.float() * 16.0 - 8.0),
     end: scene.point(rng.float() * 20.0 - 10.0, -16.0, rng.float() * 16.0 - 8.0),
@@ -84,9 +87,9 @@ fn compare_tubes(seed: Int) -> Int {
   scene.compare(all, traces, top => if top.is_inside { 0.05 } else { 0.15 })
 }
 
-fn compare_ribbons(seed: Int) -> Int {
+fn compare_ribbons(seed: Int, haze_density: F64 = 0.0) -> Int {
   var rng = random.new(seed)
-  scene = any_scene(edit rng)
+  scene = any_scene(edit rng, haze_density)
   diameter = 0.45 * 0.01.pow(rng.float())
   all = List.filled_by(2, i => Cable {
     start: scene.point(rng.float() * 30.0 - 15.0, 32.0, rng.float() * 16.0 - 8.0),
@@ -110,6 +113,10 @@ test "ribbons are lit, placed and hidden as the tracer finds" (seed: u32) {
 test "so is a ribbon that has a join just where it goes behind the deck" {
   _ = compare_ribbons(734643121)
 }
+
+test "tubes are hazed as the tracer finds" (seed: u32) { _ = compare_tubes(seed, 0.06) }
+
+test "ribbons are hazed as the tracer finds" (seed: u32) { _ = compare_ribbons(seed, 0.06) }
 
 test "those comparisons pass over few enough pixels to mean something" {
   seeds = [0, 1, 2, 3, 4, 5]
@@ -222,4 +229,39 @@ test "a main cable that's seen along its length has no specks of its far side's 
   for pixel, found in lens.trace_tube(tube, up) {
     expect F64(colors[pixel].r).is_near(found.coverage * (1.0 - found.kept), 0.08)
   }
+}
+
+// Draws tubes and ribbons that fold, cross and go behind the deck. They're all a full green.
+fn any_tangle(seed: Int, haze: Haze) -> List<Rgb> {
+  var rng = random.new(seed)
+  scene = any_scene(edit rng, 0.0)
+  all = List.filled_by(6, i => Cable {
+    start: any_direction(edit rng) * 14.0,
+    end: any_direction(edit rng) * 14.0,
+    sag: rng.float() * 15.0,
+    diameter: 6.0 * 0.02.pow(rng.float()),
+    color: rgb(F32(i), 1.0, 0.0),
+  })
+
+  var colors = List.filled(scene.depths.size, black)
+  light = Light { sun: rgb(1.0, 0.0, 0.0), ambient: white }
+  cables.draw(edit colors, scene.depths, scene.lens.camera(), all, light, haze: haze)
+  colors
+}
+
+test "haze changes no cable's coverage, and no pixel in which they're all hidden" (seed: u32) {
+  // The haze is a full green too, so a pixel's green is its coverage. Only the haze has blue.
+  layers = [HazeLayer { density: 0.01, falloff: 0.01 }]
+  hazy = any_tangle(seed, Haze { layers, color: :uniform(white) })
+  for pixel, clear in any_tangle(seed, Haze.clear()) {
+    expect hazy[pixel].g == clear.g
+    expect if clear.g == 0.0 { hazy[pixel] == black } else { hazy[pixel].b > 0.0 }
+  }
+}
+
+test "a haze with no layers or no density leaves the picture exactly as it is with none" (
+  seed: u32,
+) {
+  layers = List.filled(each(0, 2), HazeLayer { density: 0.0, level: 1e12, falloff: 1e12 })
+  expect any_tangle(seed, Haze { layers, color: :uniform(white) }) == any_tangle(seed, Haze.clear())
 }
