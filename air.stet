@@ -24,6 +24,9 @@ data Profile { log_density_at_eye: F64, falloff: F64 }
 pub fn Air.new(take haze: Haze, camera: Camera, down: Vec3) -> Air {
   require if haze.color is :per_pixel(colors) { colors.size == camera.width * camera.height }
 
+  claim identical(result.camera, camera)
+  claim result.is_clear() == (old haze).has_no_density()
+
   eye_height = -camera.eye.dot(down)
   profiles = haze.layers.filter(layer => layer.density > 0.0).map(layer => Profile {
     log_density_at_eye: layer.density.ln() - layer.falloff * (eye_height - layer.level),
@@ -42,6 +45,9 @@ pub inline fn Air.is_clear(self) -> Bool { @profiles.is_empty() }
 // Returns how a point of the given color looks, if it's at that depth in that pixel.
 pub fn Air.hazed(self, color: Rgb, column: Int, row: Int, depth: F32) -> Rgb {
   require 0 <= column < @camera.width, 0 <= row < @camera.height
+
+  claim never panics
+  claim if @is_clear() { identical(result, color) }
 
   if @is_clear() { return color }
 

@@ -13,7 +13,9 @@ import ./curve { is_finite_color }
 import ./haze
 import ./lighting
 import ./paint { paint, spot_in }
-import ./picture { are_hidden, color_at, hidden_cables_change_nothing }
+import ./picture {
+  are_hidden, color_at, haze_changes_only_colors, hidden_cables_change_nothing, seen_through,
+}
 import ./strand { Strand, nearest_depth }
 
 pub type Vec3 = camera.Vec3
@@ -73,14 +75,15 @@ pub fn draw(
       and haze.is_valid(depths.size))
 
   // Each pixel gets the blend of the cables' layers there, and one that they're hidden in stays
-  // exactly as it was.
+  // exactly as it was. A haze with no density changes nothing.
   claim if succeeds and light.to_sun.normalize() is some(sun) and down.normalize() is some(below) {
     strands = cables.map(cable => Strand(cable, view, Light { ..light, to_sun: sun }, below))
     air = Air(haze, view, below)
     every pixel, color in colors {
       (spot, background) = (spot_in(view, depths, pixel), (old colors)[pixel])
       identical(color, color_at(strands, air, spot, background))
-        and if are_hidden(strands, spot) { identical(color, background) }
+        and (if are_hidden(strands, spot) { identical(color, background) })
+        and if haze.has_no_density() { identical(color, color_at(strands, none, spot, background)) }
     }
   }
 
@@ -113,6 +116,14 @@ pub fn draw(
     hidden_cables_change_nothing(strands, air, spot_in(view, depths, pixel), (old colors)[pixel])
   }
 
+  prove every pixel, color in colors {
+    if haze.has_no_density() {
+      identical(color, color_at(strands, none, spot_in(view, depths, pixel), (old colors)[pixel]))
+    }
+  } by {
+    haze_changes_only_colors(strands, air, spot_in(view, depths, pixel))
+  }
+
   prove every pixel, depth in depths {
     if cables.all(cable => nearest_depth(cable, view, unit_down) >= depth) {
       are_hidden(strands, spot_in(view, depths, pixel))
@@ -138,6 +149,19 @@ pub fn haze_background(
       and depths.size == old colors.size
       and down.normalize() is not none
       and haze.is_valid(depths.size))
+
+  // A surface gets its haze from `seen_through`, as a cable's layer does.
+  claim if succeeds and down.normalize() is some(below) {
+    air = Air(haze, view, below)
+    every pixel, color in colors {
+      (spot, surface) = (spot_in(view, depths, pixel), (old colors)[pixel])
+      is_hazed = spot.depth > 0.0 and not haze.has_no_density()
+      identical(
+        color,
+        if is_hazed { seen_through(air, surface, spot, spot.depth) } else { surface },
+      )
+    }
+  }
 
   if colors.size != view.width * view.height or depths.size != colors.size { fail :picture_size }
   unit_down = down.normalize() else fail :down

@@ -66,3 +66,7 @@ pub spec fn Haze.is_valid(self, pixel_count: Int) -> Bool {
     0.0 <= layer.density <= 1e12 and -1e12 <= layer.level <= 1e12 and 0.0 <= layer.falloff <= 1e12
   }
 }
+
+pub spec fn Haze.has_no_density(self) -> Bool {
+  every layer in @layers { not (layer.density > 0.0) }
+}

@@ -95,3 +95,38 @@ pub proof fn one_pass_is_one_layer(strand: Strand, air: Air?, spot: Spot, first:
     prove first <= kept[0].last_segment and kept[1].first_segment <= last
   }
 }
+
+// In haze, a pixel has the same layers as without it, in the same order and each with the same
+// depth and coverage. In clear air they have the same colors too.
+pub proof fn haze_changes_only_colors(strands: [Strand], air: Air, spot: Spot) {
+  spec hazy = layers_of_all(strands, air, spot)
+  spec clear = layers_of_all(strands, none, spot)
+  claim hazy.size == clear.size
+  claim every i, layer in hazy {
+    identical(layer, Fragment { ..clear[i], color: layer.color })
+  }
+
+  claim if air.is_clear() { identical(hazy, clear) }
+
+  if strands.size > 0 {
+    haze_changes_only_colors(strands[..strands.size - 1], air, spot)
+  }
+}
+
+// A layer gets the haze that a surface of the background gets at the same depth. That's the depth
+// that it's blended by, unless rays were cast to find another.
+pub proof fn a_layer_is_hazed_as_a_surface_is(strand: Strand, air: Air, run: Run, spot: Spot) {
+  require run.first_segment <= run.last_segment < strand.parts.size
+
+  spec clear = layer_of(strand, none, run, spot)
+  spec depth = if is_folded(run, strand.parts) {
+    traced_sample(run, strand.parts, spot).depth
+  } else {
+    clear.depth
+  }
+
+  claim identical(
+    layer_of(strand, air, run, spot).color,
+    seen_through(air, clear.color, spot, depth),
+  )
+}
