@@ -4,6 +4,7 @@ Draws hanging cables over a picture that you've already rendered, such as a brid
 rigging. Where a cable is at least a pixel wide it's a shaded tube. Where it's thinner, it's a ribbon
 one pixel wide and as faint as the cable is thin, so it fades with distance and never breaks into
 dashes. Cables are hidden by whatever is in front of them, and are blended in depth order.
+They can fade into haze and fog, along with the rest of the picture.
 
 Add it to a program with `stet add PATH/TO/THIS/FOLDER bridge/cables`.
 
@@ -40,31 +41,71 @@ fn main() {
 |-|-|
 | `Camera(eye, target, width, height)` | Makes a perspective camera. `field_of_view` (45 degrees from top to bottom), `up` (+y) and `near` (0.1) are optional. |
 | `camera.ray(x, y)`, `camera.project(point)` | Go between the picture and the scene, to render a background that lines up. |
-| `cables.draw(edit colors, depths, camera, cables)` | Draws all of a picture's cables. `light` (a sun and ambient light) and `down` (-y) are optional. |
+| `cables.draw(edit colors, depths, camera, cables)` | Draws all of a picture's cables. `light` (a sun and ambient light), `down` (-y) and `haze` (none) are optional. |
+| `cables.haze_background(edit colors, depths, camera, haze)` | Puts haze on a background that has none. `down` (-y) is optional. |
 
 - The scene is right-handed, in any unit. If its z is up, pass both `up` and `down`.
+- A cable hangs in a parabola, whose middle is `sag` below the middle of the line between its ends.
 - Pixels run in rows from the top left. Colors are in linear light, so convert to sRGB afterward.
 - A depth is the distance along the camera's axis, and is infinite for the sky. Depths are only read.
 - Bad input, such as a NaN or a negative diameter, fails with a `CameraError` or a `DrawError`.
 
+## Haze and fog
+Give the same haze to both calls, background first. `draw` hazes only the cables, each at its own depth
+in each pixel. Here are the lines that replace the call of `draw` above, once you've imported `Haze`,
+`HazeLayer` and shading's `rgb` too:
+
+```stet
+thin_air = HazeLayer { density: 0.0002 }
+fog_bank = HazeLayer { density: 0.003, level: 10.0, falloff: 0.06 }
+haze = Haze { layers: [thin_air, fog_bank], color: :uniform(rgb(0.84, 0.86, 0.89)) }
+
+cables.haze_background(edit colors, depths, camera, haze)
+cables.draw(edit colors, depths, camera, [wire], haze: haze)
+```
+
+- A point keeps e^(−the density integrated along its pixel's ray) of its color, and the rest is the
+  haze's. So at a density of 0.001, something 1,000 units away keeps 37%.
+- A layer's density at height h is density × e^(−falloff × (h − level)), and the layers' densities add.
+  `level` and `falloff` are 0 unless given. Height is from the scene's origin, opposite to `down`.
+- The air within the haze's `start` of the eye is clear. That's 0 unless given.
+- `color: :per_pixel(sky)` gives each pixel its own haze color, such as from a picture of the sky alone.
+  It's only borrowed, so make a copy first if it's the picture that you're drawing on.
+- A layer with no falloff hides the sky, while a fog bank leaves some of it overhead.
+  `haze_background` leaves a pixel as it was if its depth is NaN, zero or negative.
+
+Haze about doubles the time that `draw` takes, and a second layer adds about a fifth to that. Drawing
+with no haze pays nothing for it. On four cores, `haze_background` takes about 30 ms at 1920x1080 and
+120 ms at 3840x2160, and a third more with a second layer.
+
+## Limits
+- A pixel's one depth decides what's hidden, so a cable within 1.25 pixels of the deck can pulse or
+  break into dashes if it's above, and show through if it's below.
+- Cables that are in line add up as opacity, so a row of hangers seen end on is darker than one hanger.
+- A cable under a pixel long twinkles as it moves, and far off the view's axis it can blink out.
+
+NOTES.md has the figures.
+
 ## The demo
 `stet build demo/main.stet -o tmp/demo`, and then run `./demo` in tmp/. It saves four PNG files of a
-flight toward a suspension bridge with 412 cables.
+flight toward a suspension bridge with 412 cables, and fog.png, in which its towers rise out of a fog
+bank.
 
-bench/main.stet is built the same way. On four cores, it draws a bridge of 764 cables in 2 to 9 ms at
-1920x1080, and in 4 to 40 ms at 3840x2160. Rays are cast wherever a tube meets itself, so one that's
-seen exactly edge on takes 1 to 2 ms if it's as high as a 1080p picture. A tight fold that fills a 4K
-picture takes seconds, and so does the view from inside a tube through the longest lens.
+bench/main.stet is built the same way. On four cores and with no haze, it draws a bridge of 764 cables
+in 2 to 9 ms at 1920x1080, and in 4 to 40 ms at 3840x2160. Rays are cast wherever a tube meets itself,
+so one that's seen exactly edge on takes 1 to 2 ms if it's as high as a 1080p picture. A tight fold that
+fills a 4K picture takes seconds, and so does the view from inside a tube through the longest lens.
 
 ## What's proved
 These hold for every call of `draw`. A *sample* is the coverage, depth and light that one pixel sees
 of one straight segment of a cable.
 - **It always ends, and nothing in the package panics,** short of running out of memory.
 - **A refused call changes no pixel.** It's refused exactly when the picture's size is wrong, a
-  cable's or the light's color isn't finite, a cable's numbers are out of range, or `down` or the way
-  to the sun has no direction. The background's colors and depths aren't checked.
+  cable's, the light's or the haze's color isn't finite, a cable's or the haze's numbers are out of
+  range, the haze has the wrong count of colors, or `down` or the way to the sun has no direction. The
+  background's colors and depths aren't checked.
 - **Each pixel gets exactly the color that picture.stet works out for it alone,** from its samples.
-  So the bands, batches and cores change nothing, and the next three hold of whole pictures.
+  So the bands, batches and cores change nothing, and the next five hold of whole pictures.
 - **A hidden pixel stays exactly as it was,** where no sample is in front of its depth. Whatever the
   samples say, so does one whose depth is no farther than any cable could be: its nearer end, less its
   radius and any sag toward the camera.
@@ -73,14 +114,22 @@ of one straight segment of a cable.
   and no other that's in view covers more. That the segments meet end to end is only tested.
 - **Nearer layers are blended over farther ones,** and none is lost or repeated. The order in which a
   pixel gets them only matters for those at the same depth.
+- **Haze changes only the colors of a pixel's layers,** and not their number, coverage or order. With no
+  layers or no density, it changes nothing.
+- **A cable and a surface at the same depth in a pixel get the same haze.** In a sharp bend, the cable's
+  depth is the one that rays find. How much haze they both get is only tested.
+
+`haze_background` always ends too. It's refused exactly when the picture's size, `down` or the haze is
+wrong, and then changes no pixel. It leaves a pixel exactly as it was if its depth is NaN, zero or
+negative, or if the haze has no density.
 
 Given a width on screen, it's also proved that a cable of a pixel or more is a solid strip of that
 width, and a thinner one a strip one pixel wide whose opacity is that width.
 
 The proofs stop at the samples: they take the division of a curve, each segment's outline and its
-samples from the code. Where a cable bends sharply or doubles back in a pixel, its layer's coverage
-and light are worked out again by casting rays, and they take that from the code too. The prover
-assumes that those functions return when a claim calls them.
+samples from the code. Where a cable bends sharply or doubles back in a pixel, its layer's coverage,
+its light and the depth for its haze are worked out again by casting rays, and they take that from the
+code too. The prover assumes that those functions return when a claim calls them.
 
 ## What's only tested
 All of the geometry and lighting, and so that a cable is in the right place, is as wide as it should
@@ -97,4 +146,8 @@ be, never breaks into dashes, and has no step from tube to ribbon. So are the ca
   Those for a dot that recedes steeply, or is far off the view's axis, were only measured.
 - The outlines leave nothing out: a plain painter that samples every segment at every pixel gives
   exactly the same picture.
-- The ends of each range are tried, and so is the demo's bridge in 4K.
+- The share of its color that a point keeps in haze is compared with a sum of densities along its ray.
+  It's from 0 to 1 and never NaN, and has no seam at a level ray or at an infinite depth.
+- Hazy tubes and ribbons are compared with the tracer, and a cable that's seen along its length has no
+  specks of the wrong haze. Haze grows steadily along a cable that recedes from a tube to a ribbon.
+- The ends of each range are tried, and so is the demo's bridge in 4K, with and without fog.
