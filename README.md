@@ -52,8 +52,8 @@ fn main() {
 
 ## Haze and fog
 Give the same haze to both calls, background first. `draw` hazes only the cables, each at its own depth
-in each pixel. Here are the lines that replace the call of `draw` above, once you've imported `Haze`,
-`HazeLayer` and shading's `rgb` too:
+in each pixel. This uses the camera, background and wire from above, and also imports `Haze`,
+`HazeLayer` and shading's `rgb`:
 
 ```stet
 thin_air = HazeLayer { density: 0.0002 }
