@@ -17,6 +17,9 @@ None.
 10. With no haze, no layers or no density, every pixel is exactly what it is in clear air.
 11. However deep in a layer or far above it the eye is, a point keeps from none to all of its color,
     and haze makes no NaN. A level or nearly level ray gives no seam.
+12. Bands stay where they're painted on a cable, wherever the camera is.
+13. Bands change only a cable's color: never how much of a pixel it covers, which cable is in front, or
+    a pixel in which it's hidden.
 
 Rules 1 and 2 are about what's in view. A pixel's one depth decides that, even where a cable grazes the
 deck. They hold within these limits:
@@ -67,3 +70,16 @@ Haze:
 - Both calls refuse a negative density, falloff or start, any of those or a level that isn't finite or
   is beyond 1e12, a haze color that isn't finite, and the wrong count of colors. They do so even if the
   haze has no density.
+
+Bands:
+- From its start, a cable has its own color and the second one by turns, each for one band length. That
+  is measured along the cable as it hangs, and the last band is cut short where the cable ends.
+- A band goes all the way around, square to the cable. A round end has the color of the band that it
+  closes. A last band that's no longer than the rounding of the cable's coordinates doesn't count.
+- The second color is lit and hazed just as the cable's own is, on tubes and ribbons alike.
+- A band's edges are smoothed, so a pixel that sees both colors gets a mix of them.
+- Bands that are too short to show would sparkle, against rule 1. So from 1.5 pixels long on screen down
+  to 0.75, they fade into the mean color of the whole cable. A tube's round ends keep their own colors.
+- Where `near` cuts a tube, the cut face has the color of the band that it's in.
+- `draw` refuses a band length that's zero, negative, not finite or beyond 1e12, and a second color that
+  isn't finite. It does so even if the cable has no diameter or is out of the picture.
