@@ -24,6 +24,7 @@ pub type CameraError = camera.CameraError
 pub type Side = camera.Side
 pub type Projection = camera.Projection
 pub type Cable = curve.Cable
+pub type Bands = curve.Bands
 pub type CableFault = curve.CableFault
 pub type Light = lighting.Light
 pub type Haze = haze.Haze

@@ -25,13 +25,19 @@ const pixel_radius = 0.71
 
 // A cable hangs in a parabola, whose middle is `sag` below the middle of the line between its
 // ends. A negative sag makes an arch. `color` is in linear light.
-pub data Cable { start: Vec3, end: Vec3, sag: F64, diameter: F64, color: Rgb }
+pub data Cable { start: Vec3, end: Vec3, sag: F64, diameter: F64, color: Rgb, bands: Bands? = none }
+
+// From its start, a cable has its own color and this one by turns, each for `length`. That's in the
+// scene's units, and is measured along the cable as it hangs.
+pub data Bands { color: Rgb, length: F64 }
 
 pub table CableFault | message: Str {
   ends               | "its ends must have coordinates within 1e12 of zero"
   sag                | "its sag must be within 1e12 of zero"
   diameter           | "its diameter must be from 0 to 1e12"
   color              | "its color must be finite"
+  band_length        | "its band length must be above 0, and at most 1e12"
+  band_color         | "its bands' color must be finite"
 }
 
 // Returns what keeps the cable from being drawn, if anything does.
@@ -40,12 +46,18 @@ pub fn Cable.fault(self) -> CableFault? {
   claim (result is none)
     == (lengths.all(length => -1e12 <= length <= 1e12)
       and @diameter >= 0.0
-      and [@color.r, @color.g, @color.b].all(part => part.is_finite()))
+      and [@color.r, @color.g, @color.b].all(part => part.is_finite())
+      and if @bands is some(bands) { 0.0 < bands.length <= 1e12 and is_finite_color(bands.color) })
 
   if not is_in_range(@start) or not is_in_range(@end) { return :ends }
   if not (@sag.abs() <= max_length) { return :sag }
   if not (0.0 <= @diameter <= max_length) { return :diameter }
   if not is_finite_color(@color) { return :color }
+  if @bands is some(bands) {
+    if not (0.0 < bands.length <= max_length) { return :band_length }
+    if not is_finite_color(bands.color) { return :band_color }
+  }
+
   none
 }
 

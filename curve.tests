@@ -84,3 +84,8 @@ expect Cable { ..span(1.0), start: down * F64.infinity() }.fault() == :ends
 expect Cable { ..span(1.0), end: down * 2e12 }.fault() == :ends
 expect Cable { ..span(1.0), diameter: each(-0.1, 2e12, F64.nan()) }.fault() == :diameter
 expect Cable { ..span(1.0), color: white * F32.nan() }.fault() == :color
+
+fn banded(length: F64) -> Cable { Cable { ..span(1.0), bands: Bands { color: white, length } } }
+
+expect banded(each(5e-324, 1.0, 1e12)).fault() is none
+expect banded(each(-0.0, 1.0001e12, F64.infinity(), -F64.infinity())).fault() == :band_length
