@@ -67,12 +67,35 @@ pub fn is_finite_color(color: Rgb) -> Bool {
   color.r.is_finite() and color.g.is_finite() and color.b.is_finite()
 }
 
+// Part of a cable, by the parabola's parameter, which is 0 at its start and 1 at its end.
+pub data Portion { from: F64 = 0.0, to: F64 = 1.0 }
+
+// Returns how fast, and which way, a point moves through the scene as that parameter grows.
+pub fn Cable.velocity(self, at: F64, down: Vec3) -> Vec3 {
+  @end - @start + down * (4.0 * @sag * (1.0 - 2.0 * at))
+}
+
+// Returns the length of the cable as it hangs, from its start to a value of the parameter.
+pub fn Cable.length_to(self, at: F64, down: Vec3) -> F64 {
+  level = (@end - @start).cross(down).length()
+  (first, last) = (@velocity(0.0, down).dot(down), @velocity(at, down).dot(down))
+  speeds = level.hypot(first) + level.hypot(last)
+  if speeds == 0.0 { return 0.0 }
+
+  // The textbook's formula divides a difference by the sag, so it's all rounding for a taut cable.
+  // This is the same one, as a sum of terms that are never negative. `turn` is only 1 if a cable
+  // doubles straight back, and then `level` is too small to count.
+  turn = (last - first).abs() / speeds
+  curving = if 0.0 < turn < 1.0 { turn.atanh() / turn } else { 1.0 }
+  at * (speeds / 4.0 + ((first + last).powi(2) / 4.0 + level * level * curving) / speeds)
+}
+
 // A straight piece of a cable, in the camera's space.
-pub data Piece { start: Vec3, end: Vec3, radius: F64 }
+pub data Piece { start: Vec3, end: Vec3, radius: F64, portion: Portion = Portion {} }
 
 // Part of a parabola in the camera's space, as a quadratic Bézier curve. It lies inside the
 // triangle of its three points.
-data Arc { start: Vec3, control: Vec3, end: Vec3, radius: F64 }
+data Arc { start: Vec3, control: Vec3, end: Vec3, radius: F64, portion: Portion = Portion {} }
 
 // Divides a cable that has no fault into pieces, in order from its start, and leaves out those
 // that can't be in the picture. `down` is the unit vector that the cable sags along.
@@ -108,7 +131,7 @@ fn Arc.divide(self, camera: Camera, halvings: Halvings, edit pieces: List<Piece>
 
   if @is_out_of_view(camera) { return }
   if halvings == 0 or @is_straight_enough(camera) {
-    pieces.push(Piece { start: @start, end: @end, radius: @radius })
+    pieces.push(Piece { start: @start, end: @end, radius: @radius, portion: @portion })
     return
   }
 
@@ -116,8 +139,17 @@ fn Arc.divide(self, camera: Camera, halvings: Halvings, edit pieces: List<Piece>
   first = (@start + @control) * 0.5
   second = (@control + @end) * 0.5
   middle = (first + second) * 0.5
-  Arc { ..self, control: first, end: middle }.divide(camera, halvings - 1, edit pieces)
-  Arc { ..self, start: middle, control: second }.divide(camera, halvings - 1, edit pieces)
+  halfway = (@portion.from + @portion.to) * 0.5
+  before = Arc { ..self, control: first, end: middle, portion: Portion { ..@portion, to: halfway } }
+  after = Arc {
+    ..self,
+    start: middle,
+    control: second,
+    portion: Portion { ..@portion, from: halfway },
+  }
+
+  before.divide(camera, halvings - 1, edit pieces)
+  after.divide(camera, halvings - 1, edit pieces)
 }
 
 fn Arc.is_out_of_view(self, camera: Camera) -> Bool {

@@ -78,6 +78,31 @@ test "no cable needs all of the halvings that are allowed" {
   expect pieces == with_fewer and not pieces.is_empty()
 }
 
+fn point_on(cable: Cable, t: F64) -> Vec3 {
+  cable.start.mix(cable.end, t) + down * (4.0 * cable.sag * t * (1.0 - t))
+}
+
+test "a piece knows its portion of the cable, even if others were left out" {
+  (camera, cable) = (camera_at(20.0), span(each(3.0, 30.0)))
+  pieces = divide(cable, camera, down)
+  expect pieces[0].portion.from > 0.0
+  for piece in pieces {
+    expect (camera.point_to_view(point_on(cable, piece.portion.from)) - piece.start).length() < 1e-9
+    expect (camera.point_to_view(point_on(cable, piece.portion.to)) - piece.end).length() < 1e-9
+  }
+}
+
+test "a cable's length is that of many short steps along it, however it hangs" {
+  end = each(vec3(30.0, 9.0, -8.0), vec3(0.0, -30.0, 0.0), vec3(1e-7, 5.0, 0.0), down * 0.0)
+  cable = Cable { ..span(each(0.0, 1e-12, 1e-5, 7.5, -40.0)), start: down * 0.0, end }
+  var walked = 0.0
+  for step in 1..=1280 {
+    t = F64(step) / 1280.0
+    walked += (point_on(cable, t) - point_on(cable, F64(step - 1) / 1280.0)).length()
+    if step % 128 == 0 { expect cable.length_to(t, down).is_near(walked, 1e-4) }
+  }
+}
+
 expect span(each(-1e12, 0.0, 1e12)).fault() is none
 expect span(each(2e12, F64.nan())).fault() == :sag
 expect Cable { ..span(1.0), start: down * F64.infinity() }.fault() == :ends
