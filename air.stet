@@ -3,9 +3,10 @@
 //
 // It's all in F64. An exponent is a height times a falloff, so F32's rounding would show as bands.
 
-import shading { Rgb, rgb }
+import shading { Rgb }
 import ./camera { Camera, Vec3 }
 import ./haze { Haze, HazeColor, HazeLayer }
+import ./lighting { mixed }
 
 pub type Air {
   pub readonly camera: Camera,
@@ -85,16 +86,4 @@ inline fn Profile.integral(self, rise: F64, from: F64, to: F64) -> F64 {
   thinning = decay.abs() * (to - from)
   if thinning < F64.epsilon() { return densest * (to - from) }
   densest * -(-thinning).expm1() / decay.abs()
-}
-
-// Keeps a share of a color. The ends are exact, and an infinite color that's hidden leaves no NaN.
-inline fn mixed(color: Rgb, haze_color: Rgb, kept: F64) -> Rgb {
-  if kept == 1.0 { return color }
-  if kept == 0.0 { return haze_color }
-
-  rgb(
-    F32(F64(color.r) * kept + F64(haze_color.r) * (1.0 - kept)),
-    F32(F64(color.g) * kept + F64(haze_color.g) * (1.0 - kept)),
-    F32(F64(color.b) * kept + F64(haze_color.b) * (1.0 - kept)),
-  )
 }

@@ -1,5 +1,5 @@
 import random
-import shading { black, gray, white }
+import shading { black, gray, rgb, white }
 import vectors { vec3 }
 
 const origin: Vec3 = vec3(0.0, 0.0, 0.0)

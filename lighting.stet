@@ -4,7 +4,7 @@
 // formula. A ribbon is lit by that mean, and is just as bright as the tube that it stands for.
 
 import math { pi }
-import shading { Rgb, gray }
+import shading { Rgb, gray, rgb }
 import vectors { vec3 }
 import ./camera { Vec3 }
 
@@ -30,4 +30,16 @@ pub fn mean_exposure(side: F64, face: F64) -> F64 {
   mean_cosine = face * pi / 4.0
   mean_square = (side * side + 2.0 * face * face) / 3.0
   (1.0 + 2.0 * mean_cosine + mean_square) / 4.0
+}
+
+// Keeps a share of a color. The ends are exact, and an infinite color that's hidden leaves no NaN.
+pub inline fn mixed(color: Rgb, other: Rgb, kept: F64) -> Rgb {
+  if kept == 1.0 { return color }
+  if kept == 0.0 { return other }
+
+  rgb(
+    F32(F64(color.r) * kept + F64(other.r) * (1.0 - kept)),
+    F32(F64(color.g) * kept + F64(other.g) * (1.0 - kept)),
+    F32(F64(color.b) * kept + F64(other.b) * (1.0 - kept)),
+  )
 }

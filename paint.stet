@@ -239,6 +239,12 @@ inline fn add_marks(
       color: strand.shaded + strand.sunlit * sample.exposure,
     }
 
+    if strand.paintwork is some(paintwork) {
+      spot = band.spot(mark.pixel)
+      fragment.color =
+        paintwork.color(fragment.color, sample.exposure, mark.run, strand.parts, spot)
+    }
+
     if is_hazy {
       spot = band.spot(mark.pixel)
       fragment.color = air.hazed(fragment.color, spot.column, spot.row, sample.depth)

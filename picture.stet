@@ -36,7 +36,18 @@ pub spec fn layer_of(strand: Strand, air: Air?, run: Run, spot: Spot) -> Fragmen
     pixel: 0,
     depth: run.sample.depth,
     coverage: sample.coverage,
-    color: seen_through(air, strand.shaded + strand.sunlit * sample.exposure, spot, sample.depth),
+    color: seen_through(air, lit_color(strand, run, spot, sample.exposure), spot, sample.depth),
+  }
+}
+
+// Returns a run's color before any haze.
+pub spec fn lit_color(strand: Strand, run: Run, spot: Spot, exposure: F32) -> Rgb {
+  own = strand.shaded + strand.sunlit * exposure
+  if strand.paintwork is some(paintwork)
+      and run.first_segment <= run.last_segment < strand.parts.size {
+    paintwork.color(own, exposure, run, strand.parts, spot)
+  } else {
+    own
   }
 }
 

@@ -10,6 +10,7 @@ import ./coverage { Strip, Taper, larger, ribbon_width, smaller }
 import ./curve { Piece, measured_depth }
 import ./lighting { exposure, mean_exposure }
 import ./probe { Finding, Probe, probe_rays }
+import ./stripes { Window }
 
 type Vec3 = vectors.Vec3<F32>
 
@@ -204,6 +205,43 @@ pub fn Segment.quick_sample(self, column: F32, row: F32) -> Sample {
 // Returns the segment's width in pixels, where it's closest to the given pixel.
 pub fn Segment.width_at(self, column: F32, row: F32) -> F32 {
   2.0 * @radius / @pixel_at(@point_at(@pass(@through(column, row)).closest, @whole()))
+}
+
+// Returns what a pixel sees along the endless tube that the segment is part of, measured from the
+// segment's start.
+pub fn Segment.window(self, column: F32, row: F32) -> Window {
+  through = @through(column, row)
+  radius = F64(@radius)
+  if @contains(through * @near) {
+    middle = F64((through * @near - @start).dot(@axis))
+    return Window { middle, size: F64(@near * @pixel_size), start_cap: radius, end_cap: radius }
+  }
+
+  // A slanting ray meets the surface before it passes the axis, by more in the tube's middle than
+  // at its edge. So this is found for each half of the width that the pixel has.
+  pass = @pass(through)
+  point = @point_at(pass.closest, @whole())
+  half_pixel = @pixel_at(point) * 0.5
+  half_width = larger(@radius, half_pixel * ribbon_width)
+  inner = smaller(larger((pass.gap - half_pixel) / half_width, -1.0), 1.0)
+  outer = smaller((pass.gap + half_pixel) / half_width, 1.0)
+  (left, right) = (inner * 0.75 + outer * 0.25, inner * 0.25 + outer * 0.75)
+  first = radius * F64(half_chord(1.0, left * left))
+  second = radius * F64(half_chord(1.0, right * right))
+  (height, slant) = ((first + second) / 2.0, F64(pass.slant))
+
+  // The pixel's size along the cable, and its size across, each add to the length that it sees.
+  hit = @hit(pass, @radius, @whole())
+  pixel = larger(hit.center.z + hit.normal.z * @radius, @near) * @pixel_size
+  lengthwise = F64(pixel / larger((@axis.xy() - through.xy() * @axis.z).length(), least_angle))
+  crosswise = 2.0 * (first - second) * slant
+  per_sine = (1.0 + slant * slant).sqrt()
+  Window {
+    middle: F64(pass.closest) - height * slant,
+    size: (lengthwise * lengthwise + crosswise * crosswise).sqrt(),
+    start_cap: height * (per_sine + slant),
+    end_cap: height * (per_sine - slant),
+  }
 }
 
 // Returns those of a pixel's rays that meet the segment.

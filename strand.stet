@@ -2,17 +2,19 @@
 
 import shading { Rgb }
 import ./camera { Camera, Vec3 }
-import ./curve { Cable, divide }
+import ./curve { Cable, Portion, divide }
 import ./lighting { Light }
 import ./outline { Outline }
+import ./paintwork { Paintwork }
 import ./segment { Sample, Segment }
 
-// Its color at a point is `shaded + sunlit * exposure`.
-pub data Strand { parts: List<Part>, shaded: Rgb, sunlit: Rgb }
+// Its color at a point is `shaded + sunlit * exposure`, except in the bands of its paintwork.
+pub data Strand { parts: List<Part>, shaded: Rgb, sunlit: Rgb, paintwork: Paintwork? }
+  where if paintwork is some(painted) { painted.extents.size == parts.size }
 
 // Parts that are next to each other in a strand meet. Where some of the cable was left out, a part
 // with an empty outline stands for it.
-pub data Part { segment: Segment, outline: Outline }
+pub data Part { segment: Segment, outline: Outline, portion: Portion = Portion {} }
 
 // The cable has no fault, and `down` and `light.to_sun` are unit vectors.
 pub fn Strand.new(cable: Cable, camera: Camera, light: Light, down: Vec3) -> Strand {
@@ -28,10 +30,11 @@ pub fn Strand.new(cable: Cable, camera: Camera, light: Light, down: Vec3) -> Str
     segment = segments[index]
     is_apart = index > 0 and pieces[index - 1].end != piece.start
     if is_apart { parts.push(Part { segment, outline: Outline.empty() }) }
-    parts.push(Part { segment, outline: Outline(piece, camera) })
+    parts.push(Part { segment, outline: Outline(piece, camera), portion: piece.portion })
   }
 
-  Strand { parts, shaded: cable.color * light.ambient, sunlit: cable.color * light.sun }
+  paintwork = cable.bands.map(bands => Paintwork(cable, bands, parts, light, down))
+  Strand { parts, shaded: cable.color * light.ambient, sunlit: cable.color * light.sun, paintwork }
 }
 
 pub spec fn Strand.fits(self, width: Int, height: Int) -> Bool {
