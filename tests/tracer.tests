@@ -23,19 +23,23 @@ pub data Lens {
 
 // What one cable puts in one pixel, with nothing in front of it. `light` is the mean share of the
 // sun on the part that's covered, whose points get from `darkest` to `brightest`. `kept` is the
-// mean share of its color that the haze leaves. The cable's depths in and around the pixel are from
-// `nearest` to `farthest`. `is_inside` says that a tube fills the pixel, with a sixteenth of a
-// pixel to spare.
+// mean share of its color that the haze leaves, and `banded` the share that has its bands' color.
+// The cable's depths in and around the pixel are from `nearest` to `farthest`. `is_inside` says
+// that a tube fills the pixel, with a sixteenth of a pixel to spare.
 pub data Trace {
   coverage: F64 = 0.0,
   light: F64 = 0.0,
   darkest: F64 = 1.0,
   brightest: F64 = 0.0,
   kept: F64 = 0.0,
+  banded: F64 = 0.0,
   nearest: F64 = F64.infinity(),
   farthest: F64 = 0.0,
   is_inside: Bool = false,
 }
+
+// `center` is from the eye, and `along` is from the cable's start.
+data Ball { center: Vec3, along: F64 }
 
 pub fn any_direction(edit rng: random.Rng) -> Vec3 {
   unit(vec3(rng.normal(), rng.normal(), rng.normal()))
@@ -96,25 +100,48 @@ pub fn point_on(cable: Cable, t: F64) -> Vec3 {
   cable.start + (cable.end - cable.start) * t - vec3(0.0, 4.0 * cable.sag * t * (1.0 - t), 0.0)
 }
 
+// Returns the distances along a cable to the ends of equal steps, found by walking them.
+fn distances(cable: Cable, steps: Int) -> List<F64> {
+  var all: List<F64> = [0.0]
+  for step in 0..steps {
+    (from, to) = (F64(step) / F64(steps), F64(step + 1) / F64(steps))
+    all.push(all[step] + (point_on(cable, to) - point_on(cable, from)).length())
+  }
+
+  all
+}
+
+// Returns 1 if the cable has its bands' color at a distance from its start, and otherwise 0.
+fn banded_at(cable: Cable, distance: F64) -> F64 {
+  bands = cable.bands else return 0.0
+  F64((distance / bands.length).to_int_clamped() % 2)
+}
+
 // Casts 25 rays through each pixel, at a row of balls along the cable.
-pub fn Lens.trace_tube(self, cable: Cable, to_sun: Vec3) -> List<Trace> {
+pub fn Lens.trace_tube(self, cable: Cable, to_sun: Vec3, steps: Int = 120) -> List<Trace> {
   radius = cable.diameter / 2.0
-  balls = List.filled_by(121, i => point_on(cable, F64(i) / 120.0) - @eye)
+  along = distances(cable, steps)
+  balls = List.filled_by(steps + 1, i => Ball {
+    center: point_on(cable, F64(i) / F64(steps)) - @eye,
+    along: along[i],
+  })
+
   List.filled_by(@width * @height, pixel => {
     middle = unit(@ray(pixel))
     close = balls.filter(ball => {
-      ball.cross(middle).length() < radius + 0.9 * ball.dot(@ahead) / @focal_length
+      ball.center.cross(middle).length() < radius + 0.9 * ball.center.dot(@ahead) / @focal_length
     })
 
     var found = Trace {}
     if close.is_empty() { return found }
 
-    for ball in close { found.reach(ball.dot(@ahead), radius, @focal_length) }
+    for ball in close { found.reach(ball.center.dot(@ahead), radius, @focal_length) }
     for k in 0..25 {
       // No two rays share a row or a column, so a level edge is measured to a 25th of a pixel.
       ray = unit(@ray(pixel, (F64(k) + 0.5) / 25.0, (F64(k * 7 % 25) + 0.5) / 25.0))
-      if first_hit(ray, close, radius) is some((distance, normal)) {
-        found.cover(1.0 / 25.0, share_of_sun(normal, to_sun), @kept_at(distance))
+      if first_hit(ray, close, radius) is some((distance, ball)) {
+        light = share_of_sun((ray * distance - ball.center) / radius, to_sun)
+        found.cover(1.0 / 25.0, light, @kept_at(distance), banded_at(cable, ball.along))
       }
     }
 
@@ -129,6 +156,7 @@ pub fn Lens.trace_tube(self, cable: Cable, to_sun: Vec3) -> List<Trace> {
 // Scatters the cable's area on screen over a strip that's one pixel wide, a point at a time.
 pub fn Lens.trace_ribbon(self, cable: Cable, to_sun: Vec3) -> List<Trace> {
   var picture = List.filled(@width * @height, Trace {})
+  along = distances(cable, 1000)
   for step in 0..1000 {
     (from, to) = (point_on(cable, F64(step) / 1000.0), point_on(cable, F64(step + 1) / 1000.0))
     middle = from.mix(to, 0.5)
@@ -152,6 +180,7 @@ pub fn Lens.trace_ribbon(self, cable: Cable, to_sun: Vec3) -> List<Trace> {
           run.length() * 2.0 * half_width / 16.0,
           light,
           @kept_at((middle - @eye).length()),
+          banded_at(cable, (along[step] + along[step + 1]) / 2.0),
         )
       }
     }
@@ -184,27 +213,28 @@ fn Trace.reach(edit self, depth: F64, radius: F64, focal_length: F64) {
   @farthest = max(@farthest, depth + margin)
 }
 
-fn Trace.cover(edit self, area: F64, light: F64, kept: F64) {
+fn Trace.cover(edit self, area: F64, light: F64, kept: F64, banded: F64) {
   @light = (@light * @coverage + light * area) / (@coverage + area)
   @kept = (@kept * @coverage + kept * area) / (@coverage + area)
+  @banded = (@banded * @coverage + banded * area) / (@coverage + area)
   @coverage += area
   @darkest = min(@darkest, light)
   @brightest = max(@brightest, light)
 }
 
-// Returns the distance and the normal where a ray from the origin first meets one of the balls.
-fn first_hit(ray: Vec3, balls: [Vec3], radius: F64) -> (F64, Vec3)? {
-  var nearest = F64.infinity(), normal: Vec3? = none
+// Returns the first of the balls that a ray from the origin meets, and how far away that is.
+fn first_hit(ray: Vec3, balls: [Ball], radius: F64) -> (F64, Ball)? {
+  var nearest = F64.infinity(), met: Ball? = none
   for ball in balls {
-    along = ball.dot(ray)
-    inside = radius * radius - ball.length_squared() + along * along
+    along = ball.center.dot(ray)
+    inside = radius * radius - ball.center.length_squared() + along * along
     if inside > 0.0 and along - inside.sqrt() < nearest {
       nearest = along - inside.sqrt()
-      normal = (ray * nearest - ball) / radius
+      met = ball
     }
   }
 
-  (nearest, try normal)
+  (nearest, try met)
 }
 
 fn share_of_sun(normal: Vec3, to_sun: Vec3) -> F64 { ((1.0 + normal.dot(to_sun)) / 2.0).powi(2) }

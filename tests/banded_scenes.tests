@@ -1,0 +1,122 @@
+// Compares banded cables with the tracer's, and with themselves as the camera moves. Cables are red
+// with white bands, so a pixel's red is its coverage, and its green is how much of that is white.
+
+import cables { Bands, Cable, Camera, Light, Vec3 }
+import random
+import shading { Rgb, black, rgb, white }
+import vectors { vec3 }
+import ./tracer { Lens, Trace, any_direction, any_lens }
+
+const up: Vec3 = vec3(0.0, 1.0, 0.0)
+
+fn banded(start: Vec3, end: Vec3, sag: F64, diameter: F64, length: F64) -> Cable {
+  Cable {
+    start,
+    end,
+    sag,
+    diameter,
+    color: rgb(1.0, 0.0, 0.0),
+    bands: Bands { color: white, length },
+  }
+}
+
+fn drawn(cable: Cable, camera: Camera) -> List<Rgb> {
+  var colors = List.filled(camera.width * camera.height, black)
+  flat = Light { sun: black, ambient: white }
+  cables.draw(edit colors, List.filled(colors.size, F32.infinity()), camera, [cable], flat)
+  colors
+}
+
+// Returns a lens that looks along -z at the origin, where a pixel is 1 unit across.
+fn level_lens(width: Int, height: Int, focal_length: F64 = 1000.0) -> Lens {
+  (right, ahead) = (vec3(1.0, 0.0, 0.0), vec3(0.0, 0.0, -1.0))
+  Lens { eye: ahead * -focal_length, right, up, ahead, width, height, focal_length }
+}
+
+// Returns the most that a pixel's white is out by. Its coverage is tested elsewhere.
+fn worst_error(colors: [Rgb], traces: [Trace]) -> F64 {
+  expect colors.any(color => color.g > 0.0) and colors.any(color => color.g < color.r)
+  var worst = 0.0
+  for pixel, found in traces {
+    share = F64(colors[pixel].g / max(colors[pixel].r, 1e-30))
+    worst = max(worst, (share - found.banded).abs() * min(found.coverage, F64(colors[pixel].r)))
+  }
+
+  worst
+}
+
+// Returns a cable that crosses the view, leans by up to 45 degrees and may start far outside it.
+fn any_crossing(edit rng: random.Rng, lens: Lens, diameter: F64) -> Cable {
+  half = lens.up + lens.right * (rng.float() - 0.5) + lens.ahead * (rng.float() * 2.0 - 1.0)
+  start = half * (7.0 + rng.float() * 20.0) + any_direction(edit rng)
+  banded(start, half * -8.0, rng.float() * 2.0, diameter, 4.0 + rng.float() * 4.0)
+}
+
+test "a tube's bands are where the tracer finds them, from any side" (seed: u32) {
+  var rng = random.new(seed)
+  lens = any_lens(edit rng, 16, 24, 60.0 * 20.0.pow(rng.float()))
+  tube = any_crossing(edit rng, lens, 1.0 + rng.float() * 7.0)
+
+  // Both sides estimate a pixel's area, and can have a band's edge a sixteenth of a pixel out.
+  expect worst_error(drawn(tube, lens.camera()), lens.trace_tube(tube, up, 400)) <= 0.25
+}
+
+test "so are a ribbon's" (seed: u32) {
+  var rng = random.new(seed)
+  lens = any_lens(edit rng, 16, 24, 60.0 * 20.0.pow(rng.float()))
+  ribbon = any_crossing(edit rng, lens, 0.3 * 0.01.pow(rng.float()))
+  expect worst_error(drawn(ribbon, lens.camera()), lens.trace_ribbon(ribbon, up))
+    <= 0.25 * ribbon.diameter
+}
+
+test "a band's edge glides across the pixels, with no step" {
+  (lens, diameter) = (level_lens(12, 9), each(0.1, 1.0, 6.0))
+  pixel_at_surface = 1.0 - diameter / 2000.0
+  for sixteenths in 0..16 {
+    shift = F64(sixteenths) / 16.0
+    cable = banded(vec3(shift - 50.0, 0.0, 0.0), vec3(50.0, 0.0, 0.0), 0.0, diameter, 50.0)
+    color = drawn(cable, lens.camera())[4 * 12 + 6]
+    expect F64(color.g / color.r).is_near(1.0 - shift / pixel_at_surface, 0.002)
+  }
+}
+
+test "bands that are too short to show don't sparkle, at any slope or width" (seed: u32) {
+  // The cable leans away, so its bands are from 0.1 to 7 units long.
+  var rng = random.new(seed)
+  lens = any_lens(edit rng, 12, 12, 5000.0)
+  lean = rng.float() * 10.0
+  half = (lens.right + lens.ahead * lean) * 20.0
+  length = (0.1 + rng.float() * 0.6) * lean.hypot(1.0)
+  cable =
+    banded(-half, half + any_direction(edit rng) * 0.1, 0.0, 6.0 * 0.01.pow(rng.float()), length)
+  colors = drawn(cable, lens.camera())
+  expect colors.any(color => color.r > 0.0)
+  for color in colors { expect (color.g - color.r / 2.0).abs() <= color.r * 0.01 }
+}
+
+test "a distant cable keeps its color as it drifts, whatever the length of its bands" {
+  (lens, length) = (level_lens(32, 32), each(0.3, 0.8, 1.0, 1.2, 2.0, 5.0))
+  half = each(vec3(12.0, 0.0, 0.0), vec3(9.0, 9.0, 0.0), vec3(4.0, 11.0, 9.0))
+  shares = List.filled_by(8, step => {
+    drift = vec3(F64(step) / 8.0, F64(step) / 11.0, 0.0)
+    colors = drawn(banded(drift - half, drift + half, 1.0, 0.05, length), lens.camera())
+    colors.sum(color => color.g) / colors.sum(color => color.r)
+  })
+
+  expect shares.all(share => share.is_near(shares[0], 0.02))
+}
+
+test "a tube that's seen end on has the color of its nearer end" {
+  (near, far) = (vec3(each(0.0, 0.3), 0.0, 100.0), vec3(0.0, 0.0, -100.0))
+  camera = level_lens(12, 12).camera()
+  expect drawn(banded(near, far, 0.0, 8.0, 50.01), camera).all(color => color.g <= 0.01)
+  colors = drawn(banded(far, near, 0.0, 8.0, 50.01), camera)
+  expect colors[6 * 12 + 6] == white and colors.all(color => color.g >= color.r - 0.01)
+}
+
+test "a tube that the near plane cuts has the color of the band that's cut" {
+  tube = banded(vec3(0.0, 0.0, 20.0), vec3(0.0, 0.0, -80.0), 0.0, 9.0, 10.0)
+  (near, green) = each((5.0, F32(0.0)), (15.0, F32(1.0)))
+  camera = Camera(vec3(0.0, 0.0, 0.0), vec3(0.0, 0.0, -1.0), 8, 8, 10.0, near: near)
+  expect drawn(tube, camera).all(color => color == rgb(1.0, green, green))
+}
