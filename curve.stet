@@ -75,6 +75,16 @@ pub fn Cable.velocity(self, at: F64, down: Vec3) -> Vec3 {
   @end - @start + down * (4.0 * @sag * (1.0 - 2.0 * at))
 }
 
+// Returns a vector toward the center of the cable's bend there, whose length is 1 over its radius.
+pub fn Cable.curvature(self, at: F64, down: Vec3) -> Vec3 {
+  (velocity, pull) = (@velocity(at, down), down * (-8.0 * @sag))
+  per_square = 1.0 / velocity.length_squared()
+  curvature = (pull - velocity * (pull.dot(velocity) * per_square)) * per_square
+
+  // A cable that has stopped to double straight back bends no one way.
+  if curvature.is_finite() { curvature } else { Vec3.zero() }
+}
+
 // Returns the length of the cable as it hangs, from its start to a value of the parameter.
 pub fn Cable.length_to(self, at: F64, down: Vec3) -> F64 {
   level = (@end - @start).cross(down).length()

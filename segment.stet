@@ -4,6 +4,7 @@
 // with it in 3D, so its width and depth are right at every point, even in a corner of a wide view
 // or when it points at the eye.
 
+import arrays
 import vectors { vec2, vec3 }
 import ./camera { Camera }
 import ./coverage { Strip, Taper, larger, ribbon_width, smaller }
@@ -27,6 +28,10 @@ const least_span = 0.005
 // A tube's shading fades in from the width of a ribbon up to this many pixels. A narrower tube has
 // too few pixels to show all of it, and would glitter as its bright side moved between them.
 const fully_shaded_width: F32 = 4.0
+
+// Bands crowd together inside a bend, and would meet at its center. They're kept at least this
+// share of their length apart.
+const least_spread = 0.25
 
 // A set of the 64 rays that are spread over a pixel, with a bit for each.
 pub const all_rays = u64.max_value()
@@ -64,6 +69,7 @@ pub data Sample { coverage: F32, depth: F32, exposure: F32 }
 data Pass {
   ray: Vec3,     // A unit vector.
   closest: F32,  // How far along the line the ray comes closest.
+  normal: Vec3,  // The unit vector at right angles to both.
   gap: F32,      // How close it comes there.
   slant: F32,    // How far the ray moves along the line for each unit that it moves across it.
 }
@@ -207,41 +213,70 @@ pub fn Segment.width_at(self, column: F32, row: F32) -> F32 {
   2.0 * @radius / @pixel_at(@point_at(@pass(@through(column, row)).closest, @whole()))
 }
 
-// Returns what a pixel sees along the endless tube that the segment is part of, measured from the
-// segment's start.
-pub fn Segment.window(self, column: F32, row: F32) -> Window {
+// Returns what a pixel sees along the cable, measured from the segment's start. The cable carries
+// on past both ends, with the given curvature.
+pub fn Segment.window(self, column: F32, row: F32, curvature: vectors.Vec3<F64>) -> Window {
   through = @through(column, row)
-  radius = F64(@radius)
-  if @contains(through * @near) {
-    middle = F64((through * @near - @start).dot(@axis))
-    return Window { middle, size: F64(@near * @pixel_size), start_cap: radius, end_cap: radius }
+  (straight, outward) = if @contains(through * @near) {
+    @cut_window(through)
+  } else {
+    @surface_window(through)
   }
 
-  // A slanting ray meets the surface before it passes the axis, by more in the tube's middle than
-  // at its edge. So this is found for each half of the width that the pixel has.
+  // Bands are square to the curve, so they fan out on the outside of a bend. If they were square to
+  // each segment, they'd kink at joins, and jump whenever the cable was divided differently.
+  scale = 1.0 / max(1.0 - outward.dot(curvature), least_spread)
+  halfway = F64(@length) / 2.0
+  Window {
+    middle: halfway + (straight.middle - halfway) * scale,
+    size: straight.size * scale,
+    start_cap: straight.start_cap * scale,
+    end_cap: straight.end_cap * scale,
+  }
+}
+
+// Returns the window on a straight tube's cut face, and the way to the pixel from the axis.
+inline fn Segment.cut_window(self, through: Vec3) -> (Window, vectors.Vec3<F64>) {
+  along = (through * @near - @start).dot(@axis)
+  (size, radius) = (F64(@near * @pixel_size), F64(@radius))
+  outward = through * @near - @start - @axis * along
+  (Window { middle: F64(along), size, start_cap: radius, end_cap: radius }, outward.to_f64())
+}
+
+// Returns the same for its surface.
+inline fn Segment.surface_window(self, through: Vec3) -> (Window, vectors.Vec3<F64>) {
   pass = @pass(through)
-  point = @point_at(pass.closest, @whole())
-  half_pixel = @pixel_at(point) * 0.5
+  half_pixel = @pixel_at(@point_at(pass.closest, @whole())) * 0.5
   half_width = larger(@radius, half_pixel * ribbon_width)
-  inner = smaller(larger((pass.gap - half_pixel) / half_width, -1.0), 1.0)
-  outer = smaller((pass.gap + half_pixel) / half_width, 1.0)
-  (left, right) = (inner * 0.75 + outer * 0.25, inner * 0.25 + outer * 0.75)
-  first = radius * F64(half_chord(1.0, left * left))
-  second = radius * F64(half_chord(1.0, right * right))
-  (height, slant) = ((first + second) / 2.0, F64(pass.slant))
+
+  // These are the pixel's two sides, from -1 to 1 across the cable as it's drawn.
+  [low, high] = arrays.map([-half_pixel, half_pixel], side => {
+    smaller(larger((side - @start.dot(pass.normal)) / half_width, -1.0), 1.0)
+  })
+
+  // A slanting ray meets the surface before it passes the axis, the more so the higher the surface
+  // rises toward the eye. That height is found for each half of the pixel.
+  [first, second] = arrays.map([F32(0.25), 0.75], share => {
+    across = low + (high - low) * share
+    F64(@radius * half_chord(1.0, across * across))
+  })
 
   // The pixel's size along the cable, and its size across, each add to the length that it sees.
+  (height, slant) = ((first + second) / 2.0, F64(pass.slant))
   hit = @hit(pass, @radius, @whole())
   pixel = larger(hit.center.z + hit.normal.z * @radius, @near) * @pixel_size
   lengthwise = F64(pixel / larger((@axis.xy() - through.xy() * @axis.z).length(), least_angle))
   crosswise = 2.0 * (first - second) * slant
   per_sine = (1.0 + slant * slant).sqrt()
-  Window {
+  window = Window {
     middle: F64(pass.closest) - height * slant,
     size: (lengthwise * lengthwise + crosswise * crosswise).sqrt(),
     start_cap: height * (per_sine + slant),
     end_cap: height * (per_sine - slant),
   }
+
+  aside = pass.normal * (@radius * (low + high) * 0.5)
+  (window, (aside + pass.normal.cross(@axis) * F32(height)).to_f64())
 }
 
 // Returns those of a pixel's rays that meet the segment.
@@ -352,6 +387,7 @@ inline fn Segment.pass(self, through: Vec3) -> Pass {
   Pass {
     ray,
     closest: -ray.cross(@start).dot(normal) * per_sine,
+    normal,
     gap: @start.dot(normal).abs(),
     slant: ray.dot(@axis) * per_sine,
   }

@@ -10,7 +10,7 @@ import ./segment { Sample, Segment }
 
 // Its color at a point is `shaded + sunlit * exposure`, except in the bands of its paintwork.
 pub data Strand { parts: List<Part>, shaded: Rgb, sunlit: Rgb, paintwork: Paintwork? }
-  where if paintwork is some(painted) { painted.extents.size == parts.size }
+  where if paintwork is some(painted) { painted.places.size == parts.size }
 
 // Parts that are next to each other in a strand meet. Where some of the cable was left out, a part
 // with an empty outline stands for it.
@@ -33,7 +33,7 @@ pub fn Strand.new(cable: Cable, camera: Camera, light: Light, down: Vec3) -> Str
     parts.push(Part { segment, outline: Outline(piece, camera), portion: piece.portion })
   }
 
-  paintwork = cable.bands.map(bands => Paintwork(cable, bands, parts, light, down))
+  paintwork = cable.bands.map(bands => Paintwork(cable, bands, parts, camera, light, down))
   Strand { parts, shaded: cable.color * light.ambient, sunlit: cable.color * light.sun, paintwork }
 }
 

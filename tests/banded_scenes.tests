@@ -52,7 +52,7 @@ fn any_crossing(edit rng: random.Rng, lens: Lens, diameter: F64) -> Cable {
   banded(start, half * -8.0, rng.float() * 2.0, diameter, 4.0 + rng.float() * 4.0)
 }
 
-test "a tube's bands are where the tracer finds them, from any side" (seed: u32) {
+fn compare_tube(seed: Int) {
   var rng = random.new(seed)
   lens = any_lens(edit rng, 16, 24, 60.0 * 20.0.pow(rng.float()))
   tube = any_crossing(edit rng, lens, 1.0 + rng.float() * 7.0)
@@ -61,12 +61,28 @@ test "a tube's bands are where the tracer finds them, from any side" (seed: u32)
   expect worst_error(drawn(tube, lens.camera()), lens.trace_tube(tube, up, 400)) <= 0.25
 }
 
+test "a tube's bands are where the tracer finds them, from any side" (seed: u32) {
+  compare_tube(seed)
+}
+
+test "so are those of a thick tube that has few segments" { compare_tube(2639856969) }
+
 test "so are a ribbon's" (seed: u32) {
   var rng = random.new(seed)
   lens = any_lens(edit rng, 16, 24, 60.0 * 20.0.pow(rng.float()))
   ribbon = any_crossing(edit rng, lens, 0.3 * 0.01.pow(rng.float()))
   expect worst_error(drawn(ribbon, lens.camera()), lens.trace_ribbon(ribbon, up))
     <= 0.25 * ribbon.diameter
+}
+
+test "a band's edge is square to a thick, slack tube, however that's divided" {
+  // The two bands meet at the bottom, where there's always a join. That's between columns 3 and 4.
+  radius = each(20.0, 45.0, 70.0)
+  (top, half) = (up * (8.0 * radius), vec3(8.0 * radius, 0.0, 0.0))
+  tube = banded(top - half, top + half, 8.0 * radius, 2.0 * radius, 11.831543 * radius)
+  for pixel, color in drawn(tube, level_lens(8, 150, 1e4).camera()) {
+    expect color.g.is_near(if pixel % 8 < 4 { 0.0 } else { color.r }, 0.05)
+  }
 }
 
 test "a band's edge glides across the pixels, with no step" {
