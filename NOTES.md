@@ -80,6 +80,9 @@ Bands:
 - A band's edges are smoothed, so a pixel that sees both colors gets a mix of them.
 - Bands that are too short to show would sparkle, against rule 1. So from 1.5 pixels long on screen down
   to 0.75, they fade into the mean color of the whole cable. A tube's round ends keep their own colors.
+- Rule 12 has a limit at the tip of a hairpin. If a thick tube's axis turns back within a pixel, and a
+  band's edge is that close to the turn, any of the tip can get the other band's color. Where the two
+  sides coincide, either one's bands can show.
 - Where `near` cuts a tube, the cut face has the color of the band that it's in.
 - `draw` refuses a band length that's zero, negative, not finite or beyond 1e12, and a second color that
   isn't finite. It does so even if the cable has no diameter or is out of the picture.

@@ -26,7 +26,9 @@ pub inline fn is_folded(run: Run, parts: [Part]) -> Bool {
   (run.is_shared and run.sample.coverage < 1.0) or is_bent(run, parts)
 }
 
-inline fn is_bent(run: Run, parts: [Part]) -> Bool {
+pub inline fn is_bent(run: Run, parts: [Part]) -> Bool {
+  proved require run.first_segment <= run.last_segment < parts.size
+
   run.first_segment != run.last_segment
     and parts[run.first_segment].segment.alignment(parts[run.last_segment].segment)
       < least_alignment
@@ -37,16 +39,13 @@ inline fn is_bent(run: Run, parts: [Part]) -> Bool {
 pub fn traced_sample(run: Run, parts: [Part], spot: Spot) -> Sample {
   proved require run.first_segment <= run.last_segment < parts.size
 
-  // Only a tube can fill a pixel, and then there's nothing to count.
-  var sample = run.sample, weight: F32 = 1.0
-  if sample.coverage < 1.0 {
-    width = greatest_width(run, parts, spot)
-    if not (width > least_counted_width) { return sample }
+  weight = weight_of_rays(run, parts, spot)
+  if weight == 0.0 { return run.sample }
 
-    weight = min((width - least_counted_width) / (1.0 - least_counted_width), 1.0)
-    if counted_coverage(run, parts, spot) is some(counted) {
-      sample.coverage = counted * weight + sample.coverage * (1.0 - weight)
-    }
+  // If the pixel is full, there's nothing to count.
+  var sample = run.sample
+  if sample.coverage < 1.0 and counted_coverage(run, parts, spot) is some(counted) {
+    sample.coverage = counted * weight + sample.coverage * (1.0 - weight)
   }
 
   if is_bent(run, parts) and probed(run, parts, spot) is some(found) {
@@ -55,6 +54,18 @@ pub fn traced_sample(run: Run, parts: [Part], spot: Spot) -> Sample {
   }
 
   sample
+}
+
+// Returns how much what rays find of a run counts, from 0 for a thin ribbon up to 1 for a tube.
+pub inline fn weight_of_rays(run: Run, parts: [Part], spot: Spot) -> F32 {
+  proved require run.first_segment <= run.last_segment < parts.size
+
+  // Only a tube can fill a pixel.
+  if not (run.sample.coverage < 1.0) { return 1.0 }
+
+  width = greatest_width(run, parts, spot)
+  if not (width > least_counted_width) { return 0.0 }
+  min((width - least_counted_width) / (1.0 - least_counted_width), 1.0)
 }
 
 // Returns the share that a run covers of what the cable's nearer runs leave of the pixel, or none

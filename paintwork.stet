@@ -4,10 +4,16 @@
 import shading { Rgb }
 import ./camera { Camera, Vec3 }
 import ./curve { Bands, Cable, Portion }
+import ./fold { is_bent, weight_of_rays }
 import ./lighting { Light, mixed }
+import ./probe { Probe, probe_rays }
 import ./run { Run, Spot }
+import ./segment { ray_offset }
 import ./strand { Part }
 import ./stripes { Extent, Stripes, Window }
+
+// About how far apart a probe's rays are, in pixels.
+const ray_spacing = 1.0 / F64(probe_rays).sqrt()
 
 // `shaded` and `sunlit` are as in a Strand, for the second color. Each part has a place.
 pub data Paintwork { stripes: Stripes, places: List<Place>, shaded: Rgb, sunlit: Rgb }
@@ -50,20 +56,89 @@ pub fn Paintwork.color(self, own: Rgb, exposure: F32, run: Run, parts: [Part], s
 pub fn Paintwork.share(self, run: Run, parts: [Part], spot: Spot) -> F64 {
   proved require run.first_segment <= run.last_segment < parts.size == @places.size
 
-  within = Extent {
-    from: @places[run.first_segment].extent.from,
-    to: @places[run.last_segment].extent.to,
-  }
+  if is_bent(run, parts) and @share_in_bend(run, parts, spot) is some(share) { return share }
 
-  @share_on(sampled_segment(run, parts, spot), within, parts, spot)
+  // Along a gentle curve, any of the segments can stand for the rest.
+  window = @window(sampled_segment(run, parts, spot), parts, F32(spot.column), F32(spot.row))
+  @stripes.share(window, @extent(run.first_segment, run.last_segment))
 }
 
-fn Paintwork.share_on(self, number: Size, within: Extent, parts: [Part], spot: Spot) -> F64 {
+// In a bend, a pixel can see parts of the cable that are far apart along it, and one can hide
+// another. Returns none if it finds none of them.
+fn Paintwork.share_in_bend(self, run: Run, parts: [Part], spot: Spot) -> F64? {
+  proved require run.first_segment <= run.last_segment < parts.size == @places.size
+
+  weight = F64(weight_of_rays(run, parts, spot))
+  if weight == 0.0 { return @share_by_area(run, parts, spot) }
+
+  by_rays = try @share_by_rays(run, parts, spot)
+  if weight == 1.0 { return by_rays }
+  by_rays * weight + (@share_by_area(run, parts, spot) else by_rays) * (1.0 - weight)
+}
+
+// A thin ribbon hides next to none of itself, so each segment counts by how much of it shows.
+fn Paintwork.share_by_area(self, run: Run, parts: [Part], spot: Spot) -> F64? {
+  proved require run.first_segment <= run.last_segment < parts.size == @places.size
+
+  var total = 0.0, whole_area = 0.0
+  for number in run.first_segment..run.last_segment + 1 {
+    sample = parts[number].sample(spot.column, spot.row)
+    if not (sample.depth < spot.depth) { continue }
+
+    area = F64(sample.coverage) * min(F64(parts[number].segment.apparent_length), 1.0)
+    window = @window(number, parts, F32(spot.column), F32(spot.row))
+    total += area * @stripes.share(window, @around(number, run))
+    whole_area += area
+  }
+
+  if whole_area > 0.0 { total / whole_area } else { none }
+}
+
+fn Paintwork.share_by_rays(self, run: Run, parts: [Part], spot: Spot) -> F64? {
+  proved require run.first_segment <= run.last_segment < parts.size == @places.size
+
+  var probe = Probe(), met: [Size; probe_rays] = [run.first_segment; probe_rays]
+  for number in run.first_segment..run.last_segment + 1 {
+    invariant every each in met { run.first_segment <= each <= run.last_segment }
+
+    earlier = probe
+    parts[number].segment.offer_to(edit probe, F32(spot.column), F32(spot.row), spot.depth)
+    for ray in 0..probe_rays {
+      if probe.has_improved(earlier, ray) { met[ray] = number }
+    }
+  }
+
+  var total = 0.0, count = 0.0
+  for ray, number in met {
+    if not probe.counts(ray) { continue }
+
+    (x, y) = ray_offset(ray, probe_rays)
+    window = @window(number, parts, F32(spot.column) + x, F32(spot.row) + y)
+    total += @stripes.share(window, @around(number, run), ray_spacing)
+    count += 1.0
+  }
+
+  if count > 0.0 { total / count } else { none }
+}
+
+fn Paintwork.window(self, number: Size, parts: [Part], column: F32, row: F32) -> Window {
   proved require number < parts.size == @places.size
 
-  place = @places[number]
-  window = parts[number].segment.window(F32(spot.column), F32(spot.row), place.curvature)
-  @stripes.share(Window { ..window, middle: place.extent.from + window.middle }, within)
+  window = parts[number].segment.window(column, row, @places[number].curvature)
+  Window { ..window, middle: @places[number].extent.from + window.middle }
+}
+
+// In a bend a segment only stands for its neighbors, or one that's seen end on would stand for all.
+fn Paintwork.around(self, number: Size, run: Run) -> Extent {
+  proved require run.first_segment <= number <= run.last_segment < @places.size
+
+  @extent(max(number - 1, run.first_segment), min(number + 1, run.last_segment))
+}
+
+fn Paintwork.extent(self, first: Size, last: Size) -> Extent {
+  proved require first <= last < @places.size
+
+  Extent { from: @places[first].extent.from, to: @places[last].extent.to }
 }
 
 // Returns the segment whose sample the run kept.

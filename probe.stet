@@ -43,3 +43,17 @@ pub fn Probe.mean(self, least_depth: F32) -> Finding? {
 
   Finding { miss, depth: depth / count, exposure: exposure / count }
 }
+
+// Says that a ray has a better finding than it had in an earlier copy of the probe.
+pub inline fn Probe.has_improved(self, earlier: Probe, ray: Int) -> Bool {
+  require 0 <= ray < probe_rays
+
+  (@misses[ray] != earlier.misses[ray]) | (@depths[ray] != earlier.depths[ray])
+}
+
+// Says that a ray is one of those that `mean` counts.
+pub fn Probe.counts(self, ray: Int) -> Bool {
+  require 0 <= ray < probe_rays
+
+  @misses[ray].is_finite() and @misses.all(miss => @misses[ray] <= miss)
+}

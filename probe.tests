@@ -31,3 +31,15 @@ test "a tube that's cut open is found at the cut, and not behind the eye" {
   probe.offer(1, found(0.0, 3.0, 0.5), true)
   expect probe.mean(1.0) == found(0.0, 2.0, 0.5)
 }
+
+test "a probe says which rays found something better, and which of them count" {
+  var probe = Probe()
+  expect not probe.counts(0)
+  for ray in 0..3 { probe.offer(ray, found(0.1, 5.0, 0.5), true) }
+  earlier = probe
+  probe.offer(0, found(0.0, 5.0, 0.5), true)
+  probe.offer(1, found(0.1, 4.0, 0.5), true)
+  probe.offer(2, found(0.1, 6.0, 0.5), true)
+  expect [0, 1, 2].map(ray => probe.has_improved(earlier, ray)) == [true, true, false]
+  expect [0, 1, 7].map(ray => probe.counts(ray)) == [true, false, false]
+}

@@ -47,7 +47,7 @@ pub type Segment {
   across: vectors.Vec2<F32>,  // The unit vector at right angles to it in the picture.
   pixel_across: F32,  // How much of the scene a pixel spans that way, at a depth of 1.
   foreshortening: F32,  // The share of its length that shows, from 0 if it's end on to 1.
-  apparent_length: F32,  // In pixels.
+  pub readonly apparent_length: F32,  // In pixels.
   taper: Taper,
   least_measured_depth: F32,
   near: F32,
@@ -334,7 +334,7 @@ pub inline fn Segment.alignment(self, other: Segment) -> F32 {
 
 // Returns where one of `count` rays passes through a pixel, from its center. No two share a row or
 // a column, so a level edge is measured as finely as it can be.
-inline fn ray_offset(ray: Int, count: Int) -> (F32, F32) {
+pub inline fn ray_offset(ray: Int, count: Int) -> (F32, F32) {
   require 0 <= ray < count <= 64, count.is_power_of_two()
 
   middle = F32(count - 1) / 2.0

@@ -41,14 +41,16 @@ pub fn Stripes.new(cable: Cable, band_length: F64, down: Vec3) -> Stripes {
   }
 }
 
-// Returns the share in a pixel that can see no more of the cable than `within`.
-pub fn Stripes.share(self, window: Window, within: Extent) -> F64 {
+// Returns the share in a pixel that can see no more of the cable than `within`. One of several
+// rays through the pixel takes just a `fraction` of its window.
+pub fn Stripes.share(self, window: Window, within: Extent, fraction: F64 = 1.0) -> F64 {
   low = if within.from > 0.0 { within.from } else { -window.start_cap }
   high = if within.to < @length { within.to } else { @length + window.end_cap }
 
   // A ribbon is drawn a little past its ends, and those pixels see the last of it.
   middle = min(max(window.middle, low), high)
-  (from, to) = (max(middle - window.size / 2.0, low), min(middle + window.size / 2.0, high))
+  half = window.size * fraction / 2.0
+  (from, to) = (max(middle - half, low), min(middle + half, high))
   if to <= 0.0 { return 0.0 }
   if from >= @length { return @last_share }
 

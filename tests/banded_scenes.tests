@@ -39,7 +39,11 @@ fn worst_error(colors: [Rgb], traces: [Trace]) -> F64 {
   var worst = 0.0
   for pixel, found in traces {
     share = F64(colors[pixel].g / max(colors[pixel].r, 1e-30))
-    worst = max(worst, (share - found.banded).abs() * min(found.coverage, F64(colors[pixel].r)))
+
+    // A pixel that has over half of a band may have faded some or all of the way to an even mix.
+    faded = if found.last_band - found.first_band > 0.5 { 0.5 } else { found.banded }
+    nearest = share.clamp(min(found.banded, faded), max(found.banded, faded))
+    worst = max(worst, (share - nearest).abs() * min(found.coverage, F64(colors[pixel].r)))
   }
 
   worst
@@ -67,6 +71,8 @@ test "a tube's bands are where the tracer finds them, from any side" (seed: u32)
 
 test "so are those of a thick tube that has few segments" { compare_tube(2639856969) }
 
+test "so are those that fade at a slanting tube's rim" { compare_tube(1142373707) }
+
 test "so are a ribbon's" (seed: u32) {
   var rng = random.new(seed)
   lens = any_lens(edit rng, 16, 24, 60.0 * 20.0.pow(rng.float()))
@@ -74,6 +80,45 @@ test "so are a ribbon's" (seed: u32) {
   expect worst_error(drawn(ribbon, lens.camera()), lens.trace_ribbon(ribbon, up))
     <= 0.25 * ribbon.diameter
 }
+
+test "a main cable that's seen along its length has no specks of its far side's bands" {
+  lens = level_lens(20, 20)
+  (top, half) = (up * 6.3, lens.right * each(0.5, 4.0, 7.0) + lens.ahead * 150.0)
+  cable = banded(top - half, top + half, 10.0, each(0.05, 1.5, 9.0), each(47.0, 79.0))
+  traces = if cable.diameter < 1.0 {
+    lens.trace_ribbon(cable, up)
+  } else {
+    lens.trace_tube(cable, up, 400)
+  }
+
+  expect worst_error(drawn(cable, lens.camera()), traces) <= 0.25 * min(cable.diameter, 1.0)
+}
+
+// Its axis turns with a radius of a pixel or more. NOTES.md has the limit for a tighter one.
+fn compare_folded_tube(seed: Int, tolerance: F64) {
+  var rng = random.new(seed)
+  lens = any_lens(edit rng, 20, 20, 60.0 * 20.0.pow(rng.float()))
+  sag = 4.0 + rng.float() * 8.0
+  (top, half) = (up * (sag - 4.0), vec3(5.0 + rng.float() * 3.0, rng.float() * 5.0, 0.0))
+  tube = banded(top - half, top + half, sag, 5.0 + rng.float() * 7.0, 3.0 + rng.float() * 6.0)
+  (colors, traces) = (drawn(tube, lens.camera()), lens.trace_tube(tube, up, 400))
+  for pixel in 21..379 {
+    around = [-21, -20, -19, -1, 0, 1, 19, 20, 21].map(offset => traces[pixel + offset])
+    for share in [0.0, 1.0] {
+      if around.all(found => found.coverage > 0.0 and found.banded == share) {
+        expect F64(colors[pixel].g).is_near(share * F64(colors[pixel].r), tolerance)
+      }
+    }
+  }
+}
+
+test "a tube that folds over itself has the right color away from its bands' edges" (seed: u32) {
+  // A layer has one color in a pixel. If the near side hides just a white half of the far side, the
+  // half that shows is still half white.
+  compare_folded_tube(seed, 0.25)
+}
+
+test "a band that's just hidden in a crook doesn't tint it" { compare_folded_tube(1186322774, 0.1) }
 
 test "a band's edge is square to a thick, slack tube, however that's divided" {
   // The two bands meet at the bottom, where there's always a join. That's between columns 3 and 4.

@@ -24,8 +24,9 @@ pub data Lens {
 // What one cable puts in one pixel, with nothing in front of it. `light` is the mean share of the
 // sun on the part that's covered, whose points get from `darkest` to `brightest`. `kept` is the
 // mean share of its color that the haze leaves, and `banded` the share that has its bands' color.
-// The cable's depths in and around the pixel are from `nearest` to `farthest`. `is_inside` says
-// that a tube fills the pixel, with a sixteenth of a pixel to spare.
+// What's covered is from `first_band` to `last_band`, counted in bands from the cable's start. The
+// cable's depths in and around the pixel are from `nearest` to `farthest`. `is_inside` says that a
+// tube fills the pixel, with a sixteenth of a pixel to spare.
 pub data Trace {
   coverage: F64 = 0.0,
   light: F64 = 0.0,
@@ -33,6 +34,8 @@ pub data Trace {
   brightest: F64 = 0.0,
   kept: F64 = 0.0,
   banded: F64 = 0.0,
+  first_band: F64 = F64.infinity(),
+  last_band: F64 = 0.0,
   nearest: F64 = F64.infinity(),
   farthest: F64 = 0.0,
   is_inside: Bool = false,
@@ -111,10 +114,8 @@ fn distances(cable: Cable, steps: Int) -> List<F64> {
   all
 }
 
-// Returns 1 if the cable has its bands' color at a distance from its start, and otherwise 0.
-fn banded_at(cable: Cable, distance: F64) -> F64 {
-  bands = cable.bands else return 0.0
-  F64((distance / bands.length).to_int_clamped() % 2)
+fn in_bands(cable: Cable, distance: F64) -> F64 {
+  distance / (cable.bands?.length else F64.infinity())
 }
 
 // Casts 25 rays through each pixel, at a row of balls along the cable.
@@ -141,7 +142,7 @@ pub fn Lens.trace_tube(self, cable: Cable, to_sun: Vec3, steps: Int = 120) -> Li
       ray = unit(@ray(pixel, (F64(k) + 0.5) / 25.0, (F64(k * 7 % 25) + 0.5) / 25.0))
       if first_hit(ray, close, radius) is some((distance, ball)) {
         light = share_of_sun((ray * distance - ball.center) / radius, to_sun)
-        found.cover(1.0 / 25.0, light, @kept_at(distance), banded_at(cable, ball.along))
+        found.cover(1.0 / 25.0, light, @kept_at(distance), in_bands(cable, ball.along))
       }
     }
 
@@ -180,7 +181,7 @@ pub fn Lens.trace_ribbon(self, cable: Cable, to_sun: Vec3) -> List<Trace> {
           run.length() * 2.0 * half_width / 16.0,
           light,
           @kept_at((middle - @eye).length()),
-          banded_at(cable, (along[step] + along[step + 1]) / 2.0),
+          in_bands(cable, (along[step] + along[step + 1]) / 2.0),
         )
       }
     }
@@ -213,10 +214,12 @@ fn Trace.reach(edit self, depth: F64, radius: F64, focal_length: F64) {
   @farthest = max(@farthest, depth + margin)
 }
 
-fn Trace.cover(edit self, area: F64, light: F64, kept: F64, banded: F64) {
+fn Trace.cover(edit self, area: F64, light: F64, kept: F64, band: F64) {
   @light = (@light * @coverage + light * area) / (@coverage + area)
   @kept = (@kept * @coverage + kept * area) / (@coverage + area)
-  @banded = (@banded * @coverage + banded * area) / (@coverage + area)
+  @banded = (@banded * @coverage + F64(band.to_int_clamped() % 2) * area) / (@coverage + area)
+  @first_band = min(@first_band, band)
+  @last_band = max(@last_band, band)
   @coverage += area
   @darkest = min(@darkest, light)
   @brightest = max(@brightest, light)
