@@ -1,7 +1,7 @@
 import random
 import shading { gray, rgb }
 import vectors { vec3 }
-import ./curve { Piece, divide }
+import ./curve { Bands, Piece, divide }
 import ./haze { Haze, HazeLayer }
 import ./run { Run, Spot }
 import ./segment { Sample, Segment }
@@ -13,7 +13,8 @@ const light = Light { to_sun: vec3(0.6, 0.8, 0.0) }
 fn paint_plainly(edit colors: [Rgb], depths: [F32], camera: Camera, cables: [Cable], air: Air) {
   to_sun = camera.direction_to_view(light.to_sun)
   pieces = cables.map(cable => divide(cable, camera, down))
-  parts = cables.map(cable => Strand(cable, camera, light, down).parts)
+  strands = cables.map(cable => Strand(cable, camera, light, down))
+  parts = strands.map(strand => strand.parts)
   segments = List.filled_by(cables.size, number => {
     nearest = parts[number].first()?.segment.least_depth else 0.0
     Segment.chain(pieces[number], nearest, camera, to_sun)
@@ -25,23 +26,30 @@ fn paint_plainly(edit colors: [Rgb], depths: [F32], camera: Camera, cables: [Cab
     for number, cable in cables {
       samples = segments[number].map(segment => segment.sample(F32(column), F32(row)))
       for run in plain_runs(pieces[number], samples, depths[index]) {
+        spot = Spot { column, row, depth: depths[index] }
         var sample = run.sample
-        if is_folded(run, parts[number]) {
-          spot = Spot { column, row, depth: depths[index] }
-          sample = traced_sample(run, parts[number], spot)
+        if is_folded(run, parts[number]) { sample = traced_sample(run, parts[number], spot) }
+
+        var lit = lit_plainly(cable.color, sample)
+        if cable.bands is some(bands) and strands[number].paintwork is some(paintwork) {
+          share = paintwork.share(run, parts[number], spot)
+          lit = lighting.mixed(lit_plainly(bands.color, sample), lit, share)
         }
 
-        seen.push((run.sample.depth, sample, cable.color))
+        seen.push((run.sample.depth, sample, lit))
       }
     }
 
     seen.sort_by(((depth, _, _)) => depth)
-    for (_, sample, paint) in reverse seen {
-      lit = paint * light.ambient + paint * light.sun * sample.exposure
+    for (_, sample, lit) in reverse seen {
       hazed = air.hazed(lit, column, row, sample.depth)
       color = color * (1.0 - sample.coverage) + hazed * sample.coverage
     }
   }
+}
+
+fn lit_plainly(paint: Rgb, sample: Sample) -> Rgb {
+  paint * light.ambient + paint * light.sun * sample.exposure
 }
 
 // Each time that a cable passes through a pixel, it leaves a run of samples.
@@ -79,6 +87,7 @@ test "the painter gives exactly the plain version's picture" (seed: u32) {
     sag: rng.normal() * 3.0,
     diameter: 5.0 * 0.01.pow(rng.float()),
     color: rgb(F32(i), 1.0, F32(rng.float())),
+    bands: if i % 2 == 0 { none } else { Bands { color: gray(0.3), length: F64(i) } },
   })
 
   depths = List.filled_by(width * height, _ => F32(rng.float() * 80.0))

@@ -1,6 +1,6 @@
 // Draws the demo's bridge in 4K, as an optimized build on all cores does, and checks the pictures.
 
-import cables { Camera, Haze }
+import cables { Bands, Cable, Camera, Haze }
 import shading { black, gray }
 import vectors { vec3 }
 import ../demo/bridge
@@ -9,8 +9,8 @@ const width = 3840
 const height = 2160
 
 // The left half of the picture is given a wall that's nearer than any cable.
-fn check(name: Str, camera: Camera) {
-  rigging = bridge.rigging(3.0)
+fn check(name: Str, camera: Camera, bands: Bands? = none) {
+  rigging = bridge.rigging(3.0).map(cable => Cable { ..cable, bands })
   depths =
     List.filled_by(width * height, i => if i % width < width / 2 { 0.05 } else { F32.infinity() })
   var colors = List.filled(width * height, black)
@@ -49,8 +49,10 @@ fn main() {
   check("far", bridge.flyover(0.0, width, height))
   check("close", bridge.flyover(1.0, width, height))
   check_fog(bridge.flyover(1.0, width, height))
-  check(
-    "inside a main cable",
-    Camera(vec3(0.0, 60.0, 14.0), vec3(400.0, 60.0, 14.0), width, height),
-  )
+  inside = Camera(vec3(0.0, 60.0, 14.0), vec3(400.0, 60.0, 14.0), width, height)
+  check("inside a main cable", inside)
+
+  bands = Bands { color: gray(0.7), length: 2.0 }
+  check("close, with bands", bridge.flyover(1.0, width, height), bands)
+  check("inside a main cable, with bands", inside, bands)
 }

@@ -1,6 +1,6 @@
 // Tries the ends of every range that the package accepts.
 
-import cables { Cable, Camera, Haze, HazeLayer, Light, Vec3 }
+import cables { Bands, Cable, Camera, Haze, HazeLayer, Light, Vec3 }
 import random
 import shading { black, gray, white }
 import vectors { vec3 }
@@ -35,6 +35,12 @@ test "any cable leaves each pixel between the background's color and its own" (s
 
   var colors = List.filled(side * side, gray(0.1))
   cables.draw(edit colors, List.filled(side * side, F32.infinity()), camera, [cable])
+  expect colors.all(color => 0.0999 <= color.r <= 1.0001)
+
+  // So do any bands whose color is between them.
+  bands = Bands { color: gray(0.5), length: max(any_length(edit rng), 5e-324) }
+  banded = Cable { ..cable, bands }
+  cables.draw(edit colors, List.filled(side * side, F32.infinity()), camera, [banded])
   expect colors.all(color => 0.0999 <= color.r <= 1.0001)
 
   // So does any haze whose color is between them.
@@ -101,4 +107,37 @@ test "from inside a tube, whichever way it runs, the whole picture is that tube"
   var colors = List.filled(64, gray(5.0))
   cables.draw(edit colors, List.filled(64, F32.infinity()), Camera(origin, ahead, 8, 8), [tube])
   expect colors.all(color => 0.2 <= color.r <= 1.0)
+}
+
+test "bands keep their places at the far end of the longest cable" {
+  (start, end) = (vec3(-1e12, 0.0, -100.0), vec3(1e3, 0.0, -100.0))
+  bands = Bands { color: white, length: 4.0 }
+  cable = Cable { start, end, sag: 0.0, diameter: 3.0, color: black, bands }
+  camera = Camera(origin, ahead, 16, 1, field_of_view: (2.0 * 0.005.atan()).to_degrees())
+  var colors = List.filled(16, gray(9.0))
+  cables.draw(edit colors, List.filled(16, F32.infinity()), camera, [cable], flat)
+  for column in [1, 2, 5, 6, 9, 10, 13, 14] { expect colors[column] == gray(F32(column / 4 % 2)) }
+}
+
+test "the brightest and darkest colors mix without overflowing" {
+  bands = Bands { color: gray(-F32.max_value()), length: 0.7 }
+  half = vec3(9.0, 1.0, 0.0)
+  cable = Cable {
+    start: ahead * 9.0 - half,
+    end: ahead * 9.0 + half,
+    sag: 0.0,
+    diameter: 9.0,
+    color: gray(F32.max_value()),
+    bands,
+  }
+
+  var colors = List.filled(64, black)
+  cables.draw(
+    edit colors,
+    List.filled(64, F32.infinity()),
+    Camera(origin, ahead, 8, 8, 10.0),
+    [cable],
+    flat,
+  )
+  expect colors.all(color => color.r.is_finite()) and colors.any(color => color.r.abs() < 3e38)
 }

@@ -1,7 +1,7 @@
 // Compares whole pictures with the tracer's: under any sun, from a camera that's turned any way,
 // and over a deck with any slope.
 
-import cables { Cable, Haze, HazeLayer, Light, Vec3 }
+import cables { Bands, Cable, Haze, HazeLayer, Light, Vec3 }
 import random
 import shading { Rgb, black, rgb, white }
 import vectors { vec3 }
@@ -232,7 +232,7 @@ test "a main cable that's seen along its length has no specks of its far side's 
 }
 
 // Draws tubes and ribbons that fold, cross and go behind the deck. They're all a full green.
-fn any_tangle(seed: Int, haze: Haze) -> List<Rgb> {
+fn any_tangle(seed: Int, haze: Haze, band_length: F64? = none) -> List<Rgb> {
   var rng = random.new(seed)
   scene = any_scene(edit rng, 0.0)
   all = List.filled_by(6, i => Cable {
@@ -241,6 +241,7 @@ fn any_tangle(seed: Int, haze: Haze) -> List<Rgb> {
     sag: rng.float() * 15.0,
     diameter: 6.0 * 0.02.pow(rng.float()),
     color: rgb(F32(i), 1.0, 0.0),
+    bands: band_length.map(length => Bands { color: rgb(F32(i), 1.0, 1.0), length }),
   })
 
   var colors = List.filled(scene.depths.size, black)
@@ -264,4 +265,15 @@ test "a haze with no layers or no density leaves the picture exactly as it is wi
 ) {
   layers = List.filled(each(0, 2), HazeLayer { density: 0.0, level: 1e12, falloff: 1e12 })
   expect any_tangle(seed, Haze { layers, color: :uniform(white) }) == any_tangle(seed, Haze.clear())
+}
+
+test "bands change no cable's coverage or order, and no pixel in which they're all hidden" (
+  seed: u32,
+) {
+  // Each cable's red is its own, so a pixel's red shows their order. Only the bands have blue.
+  banded = any_tangle(seed, Haze.clear(), each(0.01, 3.0))
+  for pixel, plain in any_tangle(seed, Haze.clear()) {
+    expect banded[pixel].r == plain.r and banded[pixel].g == plain.g
+    expect 0.0 <= banded[pixel].b <= plain.g
+  }
 }
