@@ -174,8 +174,19 @@ simd fn paint_band(edit colors: [Rgb], band: Band, air: Air, strands: [Strand], 
     strand = strands[visit.strand]
     band.trace(edit stroke, edit batch, strand, visit.first, visit.last)
 
-    // Each call is compiled separately, so clear air doesn't pay for haze in the inner loop.
-    if air.is_clear() {
+    // Each call is compiled separately, so the inner loop only pays for the haze or paint it has.
+    if strand.paintwork is not none {
+      add_marks(
+        edit layers,
+        edit colors,
+        band,
+        air,
+        strand,
+        stroke,
+        not air.is_clear(),
+        is_painted: true,
+      )
+    } else if air.is_clear() {
       add_marks(edit layers, edit colors, band, air, strand, stroke, is_hazy: false)
     } else {
       add_marks(edit layers, edit colors, band, air, strand, stroke, is_hazy: true)
@@ -201,7 +212,9 @@ inline fn add_marks(
   strand: Strand,
   stroke: Stroke,
   is_hazy: Bool,
+  is_painted: Bool = false,
 ) {
+  proved require is_painted == (strand.paintwork is not none)
   proved require band.is_valid() and is_in_picture(band, air) and is_hazy != air.is_clear()
   proved require layers.have_painted(colors) and band.depths.size == colors.size
   proved require band.is_traced(stroke, strand, strand.parts.size)
@@ -239,7 +252,7 @@ inline fn add_marks(
       color: strand.shaded + strand.sunlit * sample.exposure,
     }
 
-    if strand.paintwork is some(paintwork) {
+    if is_painted and strand.paintwork is some(paintwork) {
       spot = band.spot(mark.pixel)
       fragment.color =
         paintwork.color(fragment.color, sample.exposure, mark.run, strand.parts, spot)
