@@ -1,19 +1,23 @@
 // Times `draw` on the demo's bridge, and on a thicket of long cables that fills the picture. Each
-// is drawn in clear air, in one layer of haze and in two. It times `haze_background` too.
+// is drawn in clear air, in one layer of haze and in two. It times `haze_background` too, and the
+// bridge with bands on all of its cables.
 
-import cables { Cable, Camera, Haze }
+import cables { Bands, Cable, Camera, Haze }
 import random
 import shading { gray }
 import vectors { vec3 }
 import ../demo/bridge
 
 const rounds = 15
+const bands = Bands { color: gray(0.9), length: 5.0 }
 const weathers = [("clear", Haze.clear()), ("haze", bridge.haze), ("fog", bridge.fog)]
 
 fn main() {
   for (width, height) in [(1920, 1080), (3840, 2160)] {
     for (name, progress) in [("far", 0.0), ("nearer", 0.4), ("close", 1.0)] {
       report("bridge, {name}", bridge.flyover(progress, width, height), bridge.rigging(4.0))
+      banded = bridge.rigging(4.0).map(cable => Cable { ..cable, bands })
+      report("banded bridge, {name}", bridge.flyover(progress, width, height), banded)
     }
 
     camera = Camera(vec3(0.0, 900.0, 500.0), vec3(0.0, 900.0, 0.0), width, height)
