@@ -152,7 +152,8 @@ simd fn paint_band(edit colors: [Rgb], band: Band, air: Air, strands: [Strand], 
   proved require band.is_valid() and band.depths.size == colors.size
   proved require are_complete(visits, strands, band.rows.start, band.rows.end)
   proved require every strand in strands {
-    every part in strand.parts { part.outline.columns.end <= band.width }
+    strand.has_all_places()
+      and every part in strand.parts { part.outline.columns.end <= band.width }
   }
 
   claim every pixel, color in colors {
@@ -214,7 +215,7 @@ inline fn add_marks(
   is_hazy: Bool,
   is_painted: Bool = false,
 ) {
-  proved require is_painted == (strand.paintwork is not none)
+  proved require is_painted == (strand.paintwork is not none) and strand.has_all_places()
   proved require band.is_valid() and is_in_picture(band, air) and is_hazy != air.is_clear()
   proved require layers.have_painted(colors) and band.depths.size == colors.size
   proved require band.is_traced(stroke, strand, strand.parts.size)

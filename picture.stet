@@ -44,7 +44,7 @@ pub spec fn layer_of(strand: Strand, air: Air?, run: Run, spot: Spot) -> Fragmen
 pub spec fn lit_color(strand: Strand, run: Run, spot: Spot, exposure: F32) -> Rgb {
   own = strand.shaded + strand.sunlit * exposure
   if strand.paintwork is some(paintwork)
-      and run.first_segment <= run.last_segment < strand.parts.size {
+      and run.first_segment <= run.last_segment < strand.parts.size == paintwork.places.size {
     paintwork.color(own, exposure, run, strand.parts, spot)
   } else {
     own

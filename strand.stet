@@ -10,7 +10,6 @@ import ./segment { Sample, Segment }
 
 // Its color at a point is `shaded + sunlit * exposure`, except in the bands of its paintwork.
 pub data Strand { parts: List<Part>, shaded: Rgb, sunlit: Rgb, paintwork: Paintwork? }
-  where if paintwork is some(painted) { painted.places.size == parts.size }
 
 // Parts that are next to each other in a strand meet. Where some of the cable was left out, a part
 // with an empty outline stands for it.
@@ -18,7 +17,7 @@ pub data Part { segment: Segment, outline: Outline, portion: Portion = Portion {
 
 // The cable has no fault, and `down` and `light.to_sun` are unit vectors.
 pub fn Strand.new(cable: Cable, camera: Camera, light: Light, down: Vec3) -> Strand {
-  claim result.fits(camera.width, camera.height)
+  claim result.fits(camera.width, camera.height) and result.has_all_places()
   claim result.is_no_nearer_than(nearest_depth(cable, camera, down))
 
   ends = min(camera.point_to_view(cable.start).z, camera.point_to_view(cable.end).z)
@@ -39,6 +38,10 @@ pub fn Strand.new(cable: Cable, camera: Camera, light: Light, down: Vec3) -> Str
 
 pub spec fn Strand.fits(self, width: Int, height: Int) -> Bool {
   every part in @parts { part.outline.fits(width, height) }
+}
+
+pub spec fn Strand.has_all_places(self) -> Bool {
+  if @paintwork is some(paintwork) { paintwork.places.size == @parts.size } else { true }
 }
 
 // No point of a cable is nearer than its nearer end, less its radius, and less however far its sag
