@@ -141,3 +141,42 @@ pub proof fn a_layer_is_hazed_as_a_surface_is(strand: Strand, air: Air, run: Run
     seen_through(air, clear.color, spot, depth),
   )
 }
+
+// With bands, a pixel has the same layers as without them, in the same order and each with the same
+// depth and coverage. strand.stet's `bands_are_only_paint` shows that the parts are the same.
+pub proof fn bands_change_only_colors(banded: [Strand], plain: [Strand], air: Air?, spot: Spot) {
+  require banded.size == plain.size
+  require every i, strand in banded { identical(strand.parts, plain[i].parts) }
+
+  spec with_bands = layers_of_all(banded, air, spot)
+  spec without = layers_of_all(plain, air, spot)
+  claim with_bands.size == without.size
+  claim every i, layer in with_bands {
+    identical(layer, Fragment { ..without[i], color: layer.color })
+  }
+
+  if banded.size > 0 {
+    last = banded.size - 1
+    bands_change_only_colors(banded[..last], plain[..last], air, spot)
+    run.runs_depend_only_on_parts(banded[last], plain[last], banded[last].parts.size, spot)
+  }
+}
+
+// Where a run is all in bands of one color, its layer is just what a cable of that color would
+// have.
+pub proof fn a_band_is_lit_and_hazed_as_a_cable_is(
+  strand: Strand,
+  air: Air?,
+  run: Run,
+  spot: Spot,
+) {
+  require run.first_segment <= run.last_segment < strand.parts.size, strand.has_all_places()
+
+  claim if strand.paintwork is some(paintwork) {
+    own = Strand { ..strand, paintwork: none }
+    second = Strand { ..own, shaded: paintwork.shaded, sunlit: paintwork.sunlit }
+    (layer, share) = (layer_of(strand, air, run, spot), paintwork.share(run, strand.parts, spot))
+    (if share == 0.0 { identical(layer, layer_of(own, air, run, spot)) })
+      and if share == 1.0 { identical(layer, layer_of(second, air, run, spot)) }
+  }
+}

@@ -114,3 +114,11 @@ pub proof fn nothing_hidden_is_kept(strand: Strand, count: Int, spot: Spot) {
 
   if count > 0 { nothing_hidden_is_kept(strand, count - 1, spot) }
 }
+
+pub proof fn runs_depend_only_on_parts(one: Strand, other: Strand, count: Int, spot: Spot) {
+  require identical(one.parts, other.parts), 0 <= count <= one.parts.size
+
+  claim identical(runs_of(one, count, spot), runs_of(other, count, spot))
+
+  if count > 0 { runs_depend_only_on_parts(one, other, count - 1, spot) }
+}

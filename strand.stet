@@ -20,6 +20,18 @@ pub fn Strand.new(cable: Cable, camera: Camera, light: Light, down: Vec3) -> Str
   claim result.fits(camera.width, camera.height) and result.has_all_places()
   claim result.is_no_nearer_than(nearest_depth(cable, camera, down))
 
+  // The bands are taken off first, so they can't affect the cable's shape.
+  parts = parts_of(Cable { ..cable, bands: none }, camera, light, down)
+  paintwork = cable.bands.map(bands => Paintwork(cable, bands, parts, camera, light, down))
+  Strand { parts, shaded: cable.color * light.ambient, sunlit: cable.color * light.sun, paintwork }
+}
+
+fn parts_of(cable: Cable, camera: Camera, light: Light, down: Vec3) -> List<Part> {
+  claim every part in result {
+    part.outline.fits(camera.width, camera.height)
+      and not (part.segment.least_depth < nearest_depth(cable, camera, down))
+  }
+
   ends = min(camera.point_to_view(cable.start).z, camera.point_to_view(cable.end).z)
   nearest = ends + min(cable.sag * camera.direction_to_view(down).z, 0.0) - cable.diameter / 2.0
   pieces = divide(cable, camera, down)
@@ -32,8 +44,7 @@ pub fn Strand.new(cable: Cable, camera: Camera, light: Light, down: Vec3) -> Str
     parts.push(Part { segment, outline: Outline(piece, camera), portion: piece.portion })
   }
 
-  paintwork = cable.bands.map(bands => Paintwork(cable, bands, parts, camera, light, down))
-  Strand { parts, shaded: cable.color * light.ambient, sunlit: cable.color * light.sun, paintwork }
+  parts
 }
 
 pub spec fn Strand.fits(self, width: Int, height: Int) -> Bool {
@@ -63,4 +74,20 @@ pub inline fn Part.sample(self, column: Int, row: Int) -> Sample {
 
   if not @outline.has(column, row) { return Sample { coverage: 0.0, depth: 0.0, exposure: 0.0 } }
   @segment.quick_sample(F32(column), F32(row))
+}
+
+// Bands don't touch a cable's segments or its own color, and their color is lit as a cable of that
+// color is. A cable with no bands has no paintwork.
+pub proof fn bands_are_only_paint(cable: Cable, camera: Camera, light: Light, down: Vec3) {
+  spec strand = Strand(cable, camera, light, down)
+  claim identical(Strand(Cable { ..cable, bands: none }, camera, light, down), Strand {
+    ..strand,
+    paintwork: none,
+  })
+
+  claim (strand.paintwork is none) == (cable.bands is none)
+  claim if cable.bands is some(bands) and strand.paintwork is some(paintwork) {
+    other = Strand(Cable { ..cable, color: bands.color }, camera, light, down)
+    identical(paintwork.shaded, other.shaded) and identical(paintwork.sunlit, other.sunlit)
+  }
 }
