@@ -86,6 +86,8 @@ pub fn paint(
     rows = Span { start: start / camera.width, end: (start + chunk.size) / camera.width }
     band = Band { rows, width: camera.width, depths: depths[start..start + chunk.size] }
     paint_band(edit chunk, band, air, strands, visits[rows.start / band_height])
+
+    // The band numbers its pixels from its own top, and they're the picture's from `start` on.
     proof spots_agree(band, camera, depths, start)
   })
 }
