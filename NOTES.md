@@ -77,7 +77,8 @@ Bands:
 - A band goes all the way around, square to the cable. A round end has the color of the band that it
   closes. A last band that's no longer than the rounding of the cable's coordinates doesn't count.
 - The second color is lit and hazed just as the cable's own is, on tubes and ribbons alike.
-- A band's edges are smoothed, so a pixel that sees both colors gets a mix of them.
+- A band's edges are smoothed, so a pixel that sees both colors gets a mix of them. It has one mix for
+  each pass of a cable, so a band that a nearer edge just hides can tint that pixel by up to a quarter.
 - Bands that are too short to show would sparkle, against rule 1. So from 1.5 pixels long on screen down
   to 0.75, they fade into the mean color of the whole cable. A tube's round ends keep their own colors.
 - Rule 12 has a limit at the tip of a hairpin. If a thick tube's axis turns back within a pixel, and a

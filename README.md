@@ -4,7 +4,7 @@ Draws hanging cables over a picture that you've already rendered, such as a brid
 rigging. Where a cable is at least a pixel wide it's a shaded tube. Where it's thinner, it's a ribbon
 one pixel wide and as faint as the cable is thin, so it fades with distance and never breaks into
 dashes. Cables are hidden by whatever is in front of them, and are blended in depth order.
-They can fade into haze and fog, along with the rest of the picture.
+They can be painted in warning bands, and fade into haze and fog along with the rest of the picture.
 
 Add it to a program with `stet add PATH/TO/THIS/FOLDER bridge/cables`.
 
@@ -50,6 +50,33 @@ fn main() {
 - A depth is the distance along the camera's axis, and is infinite for the sky. Depths are only read.
 - Bad input, such as a NaN or a negative diameter, fails with a `CameraError` or a `DrawError`.
 
+## Warning bands
+Give a cable `bands`, with a second color and a band length. This red and white stay uses the camera
+and background from above, and also imports `Bands` and shading's `rgb`:
+
+```stet
+stay = Cable {
+  start: vec3(0.0, 300.0, 0.0),
+  end: vec3(250.0, -100.0, 0.0),
+  sag: 10.0,
+  diameter: 4.0,
+  color: rgb(0.8, 0.02, 0.02),
+  bands: Bands { color: white, length: 30.0 },
+}
+
+cables.draw(edit colors, depths, camera, [stay])
+```
+
+- From its `start`, the cable has its own color for one `length`, then the second color, and so on. The
+  last band is cut short, and a round end has the color of the band that it closes.
+- `length` is in the scene's units, along the cable as it hangs. It must be above 0, and at most 1e12.
+- The second color is in linear light, and is lit and hazed as the cable's own is.
+- A band's edges are smoothed. Bands under 1.5 pixels long on screen fade into the cable's mean color,
+  so a distant red and white stay is pink, and doesn't sparkle.
+
+A cable with bands takes about three times as long to draw in clear air, and twice as long in haze.
+A cable with none does no work for them.
+
 ## Haze and fog
 Give the same haze to both calls, background first. `draw` hazes only the cables, each at its own depth
 in each pixel. This uses the camera, background and wire from above, and also imports `Haze`,
@@ -83,6 +110,7 @@ with no haze pays nothing for it. On four cores, `haze_background` takes about 3
   break into dashes if it's above, and show through if it's below.
 - Cables that are in line add up as opacity, so a row of hangers seen end on is darker than one hanger.
 - A cable under a pixel long twinkles as it moves, and far off the view's axis it can blink out.
+- If a thick tube turns back on itself within a pixel, its tip can get the next band's color.
 
 NOTES.md has the figures.
 
@@ -101,11 +129,11 @@ These hold for every call of `draw`. A *sample* is the coverage, depth and light
 of one straight segment of a cable.
 - **It always ends, and nothing in the package panics,** short of running out of memory.
 - **A refused call changes no pixel.** It's refused exactly when the picture's size is wrong, a
-  cable's, the light's or the haze's color isn't finite, a cable's or the haze's numbers are out of
-  range, the haze has the wrong count of colors, or `down` or the way to the sun has no direction. The
-  background's colors and depths aren't checked.
+  cable's, its bands', the light's or the haze's color isn't finite, a cable's, its bands' or the haze's
+  numbers are out of range, the haze has the wrong count of colors, or `down` or the way to the sun has
+  no direction. The background's colors and depths aren't checked.
 - **Each pixel gets exactly the color that picture.stet works out for it alone,** from its samples.
-  So the bands, batches and cores change nothing, and the next five hold of whole pictures.
+  So sharing the rows among cores changes nothing, and the next seven hold of whole pictures.
 - **A hidden pixel stays exactly as it was,** where no sample is in front of its depth. Whatever the
   samples say, so does one whose depth is no farther than any cable could be: its nearer end, less its
   radius and any sag toward the camera.
@@ -118,6 +146,9 @@ of one straight segment of a cable.
   layers or no density, it changes nothing.
 - **A cable and a surface at the same depth in a pixel get the same haze.** In a sharp bend, the cable's
   depth is the one that rays find. How much haze they both get is only tested.
+- **Bands change only the colors of a pixel's layers,** and not their number, coverage or order.
+- **A band is lit and hazed as a cable of its color is.** A layer that's found to be all in one color is
+  exactly what a plain cable of that color would have. Finding which band a pixel sees is only tested.
 
 `haze_background` always ends too. It's refused exactly when the picture's size, `down` or the haze is
 wrong, and then changes no pixel. It leaves a pixel exactly as it was if its depth is NaN, zero or
@@ -150,4 +181,8 @@ be, never breaks into dashes, and has no step from tube to ribbon. So are the ca
   It's from 0 to 1 and never NaN, and has no seam at a level ray or at an infinite depth.
 - Hazy tubes and ribbons are compared with the tracer, and a cable that's seen along its length has no
   specks of the wrong haze. Haze grows steadily along a cable that recedes from a tube to a ribbon.
-- The ends of each range are tried, and so is the demo's bridge in 4K, with and without fog.
+- Bands are compared with the tracer's from any side, on tubes, ribbons and folded tubes, so they stay
+  where they're painted. A cable's length is compared with many short steps along it.
+- A band's edge glides across the pixels, bands that are too short to show don't sparkle, and a distant
+  banded cable keeps its color as it drifts. The limit for a hairpin's tip was only observed.
+- The ends of each range are tried, and so is the demo's bridge in 4K: plain, in fog and with bands.
