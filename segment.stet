@@ -4,7 +4,6 @@
 // with it in 3D, so its width and depth are right at every point, even in a corner of a wide view
 // or when it points at the eye.
 
-import arrays
 import vectors { vec2, vec3 }
 import ./camera { Camera }
 import ./coverage { Strip, Taper, larger, ribbon_width, smaller }
@@ -250,16 +249,15 @@ inline fn Segment.surface_window(self, through: Vec3) -> (Window, vectors.Vec3<F
   half_width = larger(@radius, half_pixel * ribbon_width)
 
   // These are the pixel's two sides, from -1 to 1 across the cable as it's drawn.
-  [low, high] = arrays.map([-half_pixel, half_pixel], side => {
-    smaller(larger((side - @start.dot(pass.normal)) / half_width, -1.0), 1.0)
-  })
+  center = -@start.dot(pass.normal)
+  low = smaller(larger((center - half_pixel) / half_width, -1.0), 1.0)
+  high = smaller(larger((center + half_pixel) / half_width, -1.0), 1.0)
 
   // A slanting ray meets the surface before it passes the axis, the more so the higher the surface
   // rises toward the eye. That height is found for each half of the pixel.
-  [first, second] = arrays.map([F32(0.25), 0.75], share => {
-    across = low + (high - low) * share
-    F64(@radius * half_chord(1.0, across * across))
-  })
+  (lower, upper) = (low + (high - low) * 0.25, low + (high - low) * 0.75)
+  first = F64(@radius * half_chord(1.0, lower * lower))
+  second = F64(@radius * half_chord(1.0, upper * upper))
 
   // The pixel's size along the cable, and its size across, each add to the length that it sees.
   (height, slant) = ((first + second) / 2.0, F64(pass.slant))
