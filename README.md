@@ -125,42 +125,45 @@ so one that's seen exactly edge on takes 1 to 2 ms if it's as high as a 1080p pi
 fills a 4K picture takes seconds, and so does the view from inside a tube through the longest lens.
 
 ## What's proved
-These hold for every call of `draw`. A *sample* is the coverage, depth and light that one pixel sees
-of one straight segment of a cable.
+`draw` divides each cable into straight segments. A *sample* is the coverage, depth and light that one
+pixel sees of one segment. Each time a cable passes through a pixel in view, its samples there make one
+*layer*, and the pixel's layers are blended over the background.
+
+**The proofs take the segments and their samples as given.** That those are right is only tested, and
+so is that a cable shows up at all. The same goes for a pixel in which a cable bends sharply or doubles
+back, where rays are cast to find the layer's coverage, its light and the depth for its haze. The prover
+assumes that this code returns an answer.
+
+These hold for every call of `draw`:
 - **It always ends, and nothing in the package panics,** short of running out of memory.
-- **A refused call changes no pixel.** It's refused exactly when the picture's size is wrong, a
-  cable's, its bands', the light's or the haze's color isn't finite, a cable's, its bands' or the haze's
-  numbers are out of range, the haze has the wrong count of colors, or `down` or the way to the sun has
-  no direction. The background's colors and depths aren't checked.
-- **Each pixel gets exactly the color that picture.stet works out for it alone,** from its samples.
-  So sharing the rows among cores changes nothing, and the next seven hold of whole pictures.
-- **A hidden pixel stays exactly as it was,** where no sample is in front of its depth. Whatever the
-  samples say, so does one whose depth is no farther than any cable could be: its nearer end, less its
-  radius and any sag toward the camera.
-- **No join is skipped or painted twice.** A cable has one layer for each pass through a pixel in which
-  it's in view, however many segments meet there. The layer has one of their samples that's in view,
-  and no other that's in view covers more. That the segments meet end to end is only tested.
-- **Nearer layers are blended over farther ones,** and none is lost or repeated. The order in which a
-  pixel gets them only matters for those at the same depth.
-- **Haze changes only the colors of a pixel's layers,** and not their number, coverage or order. With no
-  layers or no density, it changes nothing.
-- **A cable and a surface at the same depth in a pixel get the same haze.** In a sharp bend, the cable's
-  depth is the one that rays find. How much haze they both get is only tested.
-- **Bands change only the colors of a pixel's layers,** and not their number, coverage or order.
-- **A band is lit and hazed as a cable of its color is.** A layer that's found to be all in one color is
-  exactly what a plain cable of that color would have. Finding which band a pixel sees is only tested.
+- **A refused call changes no pixel.** It's refused exactly when there's the wrong count of colors or
+  depths, a color isn't finite, a number is out of range, or `down` or `to_sun` has no direction. That
+  covers the cables, their bands, the light and the haze, but not the values in the background. That the
+  error names the right cable and fault is only tested.
+- **Sharing the rows among cores changes nothing.** Each pixel gets exactly the color that picture.stet
+  works out for that pixel alone.
+- **A hidden pixel stays exactly as it was.** A pixel is hidden if no sample is in front of its depth.
+  Whatever the samples say, it's also hidden if every cable in the call is wholly behind that depth,
+  going by the cable's nearer end, less its radius and any sag toward the camera.
+- **No join is skipped or painted twice.** Neighboring segments that touch a pixel make just one layer,
+  from the sample in view that covers the most. That a cable's segments meet end to end, and are kept as
+  neighbors, is only tested.
+- **Nearer layers are blended over farther ones,** and none is lost or repeated. The order of the
+  cables only matters for layers at the same depth.
+- **Haze and bands change only the colors of a pixel's layers,** and not their number, coverage or
+  order. A haze with no density changes nothing.
+- **A cable and a background surface at the same depth in a pixel get the same haze,** if both calls
+  are given the same camera, haze and `down`. How much haze they get is only tested.
+- **A band is lit and hazed as a cable of its color is,** in a pixel that's found to see only one of the
+  two colors. Finding which band a pixel sees is only tested. So is mixing the colors, at a band's edge
+  and where distant bands fade.
+- **A cable under a pixel wide becomes a strip one pixel wide, whose opacity is its true width.** A wider
+  one becomes a solid strip of its own width. Measuring that width, fading a ribbon's ends and finding how
+  much of each pixel the strip covers are only tested.
 
 `haze_background` always ends too. It's refused exactly when the picture's size, `down` or the haze is
 wrong, and then changes no pixel. It leaves a pixel exactly as it was if its depth is NaN, zero or
 negative, or if the haze has no density.
-
-Given a width on screen, it's also proved that a cable of a pixel or more is a solid strip of that
-width, and a thinner one a strip one pixel wide whose opacity is that width.
-
-The proofs stop at the samples: they take the division of a curve, each segment's outline and its
-samples from the code. Where a cable bends sharply or doubles back in a pixel, its layer's coverage,
-its light and the depth for its haze are worked out again by casting rays, and they take that from the
-code too. The prover assumes that those functions return when a claim calls them.
 
 ## What's only tested
 All of the geometry and lighting, and so that a cable is in the right place, is as wide as it should
