@@ -84,6 +84,15 @@ test "a background whose z is up gets the same haze" {
   for pixel, color in hazed(white_haze([bank]), y_up) { expect is_near(color, colors[pixel], 1e-6) }
 }
 
+test "a fog bank leaves no dashes along the horizon when down is along no axis" {
+  (eye, target, up) = (vec3(300.0, 600.0, 600.0), vec3(2300.0, -400.0, 600.0), vec3(1.0, 2.0, 2.0))
+  fog = white_haze([HazeLayer { density: 0.003, level: 10.0, falloff: 0.06 }])
+  var colors = plain()
+  haze_background(edit colors, all_at(), Camera(eye, target, side, side, up: up), fog, -up)
+  expect colors[49 * side..50 * side].all(color => is_near(color, black))
+  expect colors[50 * side..52 * side].all(color => is_near(color, white))
+}
+
 test "a depth that's NaN, zero or negative leaves its pixel as it was" {
   background = rgb(0.1, -0.0, 7.0)
   var colors = plain(background), depths = all_at()
