@@ -2,8 +2,10 @@
 // eye is at the origin and looks along -z, cables are black and the haze is white.
 
 import cables { Cable, Camera, Haze, HazeLayer, Light, Vec3, draw, haze_background }
+import random
 import shading { Rgb, black, gray, rgb, white }
 import vectors { vec3 }
+import ./tracer { any_direction }
 
 const side = 101
 const middle = 50 * side + 50
@@ -91,6 +93,28 @@ test "a fog bank leaves no dashes along the horizon when down is along no axis" 
   haze_background(edit colors, all_at(), Camera(eye, target, side, side, up: up), fog, -up)
   expect colors[49 * side..50 * side].all(color => is_near(color, black))
   expect colors[50 * side..52 * side].all(color => is_near(color, white))
+}
+
+test "the horizon is in the same row whichever way is down, and wherever the eye is" (seed: u32) {
+  // The eye is anywhere from beside the origin to above a globe, and its target is near or far.
+  var rng = random.new(seed)
+  up = any_direction(edit rng)
+  forward = up.cross(any_direction(edit rng))
+  eye = any_direction(edit rng) * 1e7.pow(rng.float())
+  target = eye + forward * (1e4.pow(rng.float()) / forward.length())
+  fog = white_haze([HazeLayer { density: 0.003, level: eye.dot(up) - 890.0, falloff: 0.06 }])
+  var colors = List.filled(15 * 3, black)
+  camera = Camera(eye, target, 15, 3, 1.0 + rng.float() * 60.0, up)
+  haze_background(edit colors, all_at()[..colors.size], camera, fog, -up)
+  for pixel, color in colors {
+    expect is_near(color, if pixel < 15 { black } else { white })
+  }
+}
+
+test "a ray that climbs by more than rounding escapes a fog bank, however slightly it does" {
+  eye = vec3(each(0.0, 5e9), 900.0, 0.0)
+  fog = white_haze([HazeLayer { density: 0.003, level: 10.0, falloff: 0.06 }])
+  expect is_near(hazed(fog, view(eye + vec3(0.0, 1e-10, -1.0), eye: eye))[middle], black)
 }
 
 test "a depth that's NaN, zero or negative leaves its pixel as it was" {
