@@ -16,7 +16,7 @@ None.
    a pixel in which it's hidden. Drawing cables never hazes the background.
 10. With no haze, no layers or no density, every pixel is exactly what it is in clear air.
 11. However deep in a layer or far above it the eye is, a point keeps from none to all of its color,
-    and haze makes no NaN. A level or nearly level ray gives no seam.
+    and haze makes no NaN. A level or nearly level ray gives no seam, whichever way is down.
 12. Bands stay where they're painted on a cable, wherever the camera is.
 13. Bands change only a cable's color: never how much of a pixel it covers, which cable is in front, or
     a pixel in which it's hidden.

@@ -100,6 +100,9 @@ cables.draw(edit colors, depths, camera, [wire], haze: haze)
   It's only borrowed, so make a copy first if it's the picture that you're drawing on.
 - A layer with no falloff hides the sky, while a fog bank leaves some of it overhead.
   `haze_background` leaves a pixel as it was if its depth is NaN, zero or negative.
+- In both calls, a ray that's level to within rounding counts as level. The limit is a slope of
+  1e-14 × (1 + s / d), and never over 1e-6. Here d is the distance from the eye to the target, and s
+  is |x × down.x| + |y × down.y| + |z × down.z| at the eye, for a `down` of length 1.
 
 Haze about doubles the time that `draw` takes, and a second layer adds about a fifth to that. Drawing
 with no haze pays nothing for it. On four cores, `haze_background` takes about 30 ms at 1920x1080 and
@@ -181,7 +184,8 @@ be, never breaks into dashes, and has no step from tube to ribbon. So are the ca
 - The outlines leave nothing out: a plain painter that samples every segment at every pixel gives
   exactly the same picture.
 - The share of its color that a point keeps in haze is compared with a sum of densities along its ray.
-  It's from 0 to 1 and never NaN, and has no seam at a level ray or at an infinite depth.
+  It's from 0 to 1 and never NaN, and has no seam at a level ray or at an infinite depth. The horizon
+  is in the same row whichever way is down, up to 1e7 from the origin.
 - Hazy tubes and ribbons are compared with the tracer, and a cable that's seen along its length has no
   specks of the wrong haze. Haze grows steadily along a cable that recedes from a tube to a ribbon.
 - Bands are compared with the tracer's from any side, on tubes, ribbons and folded tubes, so they stay

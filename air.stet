@@ -11,6 +11,7 @@ import ./lighting { mixed }
 pub type Air {
   pub readonly camera: Camera,
   down: Vec3,
+  level_rise: F64,  // A ray that climbs or falls by no more than this in each unit is level.
   profiles: List<Profile>,
   start: F64,
   color: HazeColor,
@@ -34,7 +35,8 @@ pub fn Air.new(take haze: Haze, camera: Camera, down: Vec3) -> Air {
     falloff: layer.falloff,
   })
 
-  Air { camera, down, profiles, start: haze.start, color: haze.color }
+  level_rise = camera.rounding_toward(down)
+  Air { camera, down, level_rise, profiles, start: haze.start, color: haze.color }
 }
 
 pub spec fn Air.has(self, column: Int, row: Int) -> Bool {
@@ -67,7 +69,9 @@ fn Air.transmittance(self, column: Int, row: Int, depth: F32) -> F64 {
   distance = F64(depth) * length
   if distance <= @start { return 1.0 }
 
-  rise = -ray.dot(@down) / length
+  // A level ray never leaves a layer, and one that climbs at all does. Rounding mustn't pick which.
+  rounded_rise = -ray.dot(@down) / length
+  rise = if rounded_rise.abs() <= @level_rise { 0.0 } else { rounded_rise }
   var total = 0.0
   for profile in @profiles { total += profile.integral(rise, @start, distance) }
   (-total).exp()

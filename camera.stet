@@ -15,6 +15,11 @@ const min_field_of_view = 0.1
 const max_field_of_view = 179.0
 pub const max_side = 65_536
 
+// The first allows for a few dozen roundings of an F64. The second keeps a target that's all but at
+// the eye from putting the whole picture in doubt.
+const ray_rounding = 1e-14
+const max_ray_rounding = 1e-6
+
 pub type Side = Int where 1 <= it <= max_side
 
 pub type Camera {
@@ -24,6 +29,7 @@ pub type Camera {
   pub readonly near: F64,
   // In pixels: something of size 1 at depth 1 is this many pixels across.
   pub readonly focal_length: F64,
+  target_distance: F64,
   right: Vec3,
   down: Vec3,
   ahead: Vec3,
@@ -71,7 +77,8 @@ pub fn Camera.new(
   // With less than this, rounding would decide which way the picture is turned.
   if sideways.length() < 1e-9 { fail :direction }
   right = sideways / sideways.length()
-  Camera { eye, width, height, near, focal_length, right, down: ahead.cross(right), ahead }
+  (target_distance, down) = ((target - eye).dot(ahead), ahead.cross(right))
+  Camera { eye, width, height, near, focal_length, target_distance, right, down, ahead }
 }
 
 // Returns where a point of the scene appears, which may be outside the picture, or none if its
@@ -91,6 +98,12 @@ pub fn Camera.project(self, point: Vec3) -> Projection? {
 pub fn Camera.ray(self, x: F64, y: F64) -> Vec3 {
   across = @right * (x - F64(@width) / 2.0) + @down * (y - F64(@height) / 2.0)
   @ahead + across / @focal_length
+}
+
+// Returns the angle by which rounding may have tilted a ray toward a unit vector. Far from the
+// origin, most of it comes from the coordinates of the eye and the target.
+internal fn Camera.rounding_toward(self, direction: Vec3) -> F64 {
+  min(ray_rounding * (1.0 + @eye.abs().dot(direction.abs()) / @target_distance), max_ray_rounding)
 }
 
 // Converts a point of the scene to the camera's space.
