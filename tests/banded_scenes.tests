@@ -181,3 +181,13 @@ test "a tube that the near plane cuts has the color of the band that's cut" {
   camera = Camera(vec3(0.0, 0.0, 0.0), vec3(0.0, 0.0, -1.0), 8, 8, 10.0, near: near)
   expect drawn(tube, camera).all(color => color == rgb(1.0, green, green))
 }
+
+test "a sagging cable's cut face has the color of the band that it's in" {
+  (sag, length, eye, green) = each(
+    (110.0, 2.0, vec3(6.7, 60.03, 0.0), F32(1.0)),
+    (10.0, 10.0, vec3(19.8, 160.02, 0.0), F32(0.0)),
+  )
+  main = banded(vec3(-400.0, 170.0, 0.0), vec3(400.0, 170.0, 0.0), sag, 1.0, length)
+  camera = Camera(eye, eye + vec3(10.0, 0.0, 0.0), 101, 101)
+  expect drawn(main, camera).all(color => color == rgb(1.0, green, green))
+}
