@@ -5,7 +5,7 @@ import cables { Bands, Cable, Camera, Light, Vec3 }
 import random
 import shading { Rgb, black, rgb, white }
 import vectors { vec3 }
-import ./tracer { Lens, Trace, any_direction, any_lens }
+import ./tracer { Lens, Trace, any_direction, any_lens, locate, point_on }
 
 const up: Vec3 = vec3(0.0, 1.0, 0.0)
 
@@ -190,4 +190,45 @@ test "a sagging cable's cut face has the color of the band that it's in" {
   main = banded(vec3(-400.0, 170.0, 0.0), vec3(400.0, 170.0, 0.0), sag, 1.0, length)
   camera = Camera(eye, eye + vec3(10.0, 0.0, 0.0), 101, 101)
   expect drawn(main, camera).all(color => color == rgb(1.0, green, green))
+}
+
+// Puts the eye in or near a tube, and returns how many pixels of the cut face it checked.
+fn compare_cut_face(seed: Int) -> Int {
+  var rng = random.new(seed)
+  half = vec3(6.0, rng.normal(), 0.0)
+  tube = banded(-half, half, 6.0 * 0.01.pow(rng.float()), 2.0, 0.3 + rng.float())
+  at = 0.2 + rng.float() * 0.6
+  (middle, step) = (point_on(tube, at), point_on(tube, at + 0.001) - point_on(tube, at))
+
+  // The view is along the tube either way, or is turned from that by any angle.
+  along = (if rng.chance(0.5) { step } else { -step }) / step.length()
+  ahead = along + any_direction(edit rng) * (4.0 * 0.001.pow(rng.float()))
+  near = 2.0 * 0.02.pow(rng.float())
+  eye = middle
+    + any_direction(edit rng) * 0.8.pow(rng.float() * 20.0)
+    - ahead * (near / ahead.length())
+  camera = Camera(eye, eye + ahead, 12, 12, 10.0 + rng.float() * 40.0, vec3(0.1, 0.2, 1.0), near)
+  cuts = List.filled_by(144, i => eye + camera.ray(F64(i % 12) + 0.5, F64(i / 12) + 0.5) * near)
+
+  // This leaves out the face's rim, and a pixel and a little more on each side of a band's edge.
+  (colors, length) = (drawn(tube, camera), tube.bands?.length else 0.0)
+  margin = near / camera.focal_length + 0.02
+  var compared = 0
+  for pixel, (from_axis, distance) in locate(tube, cuts) {
+    if from_axis < 0.98 and margin < distance.floor_mod(length) < length - margin {
+      is_white = distance.floor_mod(2.0 * length) > length
+      expect colors[pixel].g.is_near(if is_white { colors[pixel].r } else { 0.0 }, 0.01)
+      compared += 1
+    }
+  }
+
+  compared
+}
+
+test "any cut face has the colors of the bands that it's in" (seed: u32) {
+  _ = compare_cut_face(seed)
+}
+
+test "that comparison passes over few enough pixels to mean something" {
+  expect [0, 1, 2, 3, 4, 5].sum(seed => compare_cut_face(seed)) > 400
 }

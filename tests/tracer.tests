@@ -114,6 +114,16 @@ fn distances(cable: Cable, steps: Int) -> List<F64> {
   all
 }
 
+// Returns how far a point is from a cable's axis, and how far along the cable it is.
+pub fn locate(cable: Cable, points: [Vec3], steps: Int = 2000) -> List<(F64, F64)> {
+  along = distances(cable, steps)
+  axis = List.filled_by(steps + 1, i => point_on(cable, F64(i) / F64(steps)))
+  points.map(point => {
+    at = axis.find_min_by(each => (each - point).length_squared()) else panic("it has steps")
+    ((axis[at] - point).length(), along[at])
+  })
+}
+
 fn in_bands(cable: Cable, distance: F64) -> F64 {
   distance / (cable.bands?.length else F64.infinity())
 }
