@@ -189,7 +189,8 @@ be, never breaks into dashes, and has no step from tube to ribbon. So are the ca
 - Hazy tubes and ribbons are compared with the tracer, and a cable that's seen along its length has no
   specks of the wrong haze. Haze grows steadily along a cable that recedes from a tube to a ribbon.
 - Bands are compared with the tracer's from any side, on tubes, ribbons and folded tubes, so they stay
-  where they're painted. A cable's length is compared with many short steps along it.
+  where they're painted. So are those on a face that `near` cuts. A cable's length is compared
+  with many short steps along it.
 - A band's edge glides across the pixels, bands that are too short to show don't sparkle, and a distant
   banded cable keeps its color as it drifts. The limit for a hairpin's tip was only observed.
 - The ends of each range are tried, and so is the demo's bridge in 4K: plain, in fog and with bands.

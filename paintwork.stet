@@ -56,10 +56,14 @@ pub fn Paintwork.color(self, own: Rgb, exposure: F32, run: Run, parts: [Part], s
 pub fn Paintwork.share(self, run: Run, parts: [Part], spot: Spot) -> F64 {
   proved require run.first_segment <= run.last_segment < parts.size == @places.size
 
-  if is_bent(run, parts) and @share_in_bend(run, parts, spot) is some(share) { return share }
+  (column, row) = (F32(spot.column), F32(spot.row))
+  cut = cut_segment(run, parts, column, row)
+  if cut is none and is_bent(run, parts) and @share_in_bend(run, parts, spot) is some(share) {
+    return share
+  }
 
   // Along a gentle curve, any of the segments can stand for the rest.
-  window = @window(sampled_segment(run, parts, spot), parts, F32(spot.column), F32(spot.row))
+  window = @window(cut else sampled_segment(run, parts, spot), parts, column, row)
   @stripes.share(window, @extent(run.first_segment, run.last_segment))
 }
 
@@ -113,8 +117,10 @@ fn Paintwork.share_by_rays(self, run: Run, parts: [Part], spot: Spot) -> F64? {
     if not probe.counts(ray) { continue }
 
     (x, y) = ray_offset(ray, probe_rays)
-    window = @window(number, parts, F32(spot.column) + x, F32(spot.row) + y)
-    total += @stripes.share(window, @around(number, run), ray_spacing)
+    (column, row) = (F32(spot.column) + x, F32(spot.row) + y)
+    is_cut = parts[number].segment.cut_at(column, row) is not none
+    seen = if is_cut { cut_segment(run, parts, column, row) else number } else { number }
+    total += @stripes.share(@window(seen, parts, column, row), @around(seen, run), ray_spacing)
     count += 1.0
   }
 
@@ -139,6 +145,23 @@ fn Paintwork.extent(self, first: Size, last: Size) -> Extent {
   proved require first <= last < @places.size
 
   Extent { from: @places[first].extent.from, to: @places[last].extent.to }
+}
+
+// Returns the segment that the cut face is in at the given place, if the near plane cuts the tube
+// there. Any segment within a radius of the cut is cut too, so it's the one with the closest axis.
+fn cut_segment(run: Run, parts: [Part], column: F32, row: F32) -> Size? {
+  proved require run.first_segment <= run.last_segment < parts.size
+
+  claim if result is some(number) { run.first_segment <= number <= run.last_segment }
+
+  var closest: Size? = none, least = F32.infinity()
+  for number in run.first_segment..run.last_segment + 1 {
+    if parts[number].segment.cut_at(column, row) is some(gap) and gap < least {
+      (closest, least) = (number, gap)
+    }
+  }
+
+  closest
 }
 
 // Returns the segment whose sample the run kept.

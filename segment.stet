@@ -212,6 +212,13 @@ pub fn Segment.width_at(self, column: F32, row: F32) -> F32 {
   2.0 * @radius / @pixel_at(@point_at(@pass(@through(column, row)).closest, @whole()))
 }
 
+// If the near plane cuts the segment at the given place, returns the square of that point's
+// distance from the axis.
+pub inline fn Segment.cut_at(self, column: F32, row: F32) -> F32? {
+  gap_squared = @gap_squared(@through(column, row) * @near)
+  if gap_squared < @radius * @radius { gap_squared } else { none }
+}
+
 // Returns what a pixel sees along the cable, measured from the segment's start. The cable carries
 // on past both ends, with the given curvature.
 pub fn Segment.window(self, column: F32, row: F32, curvature: vectors.Vec3<F64>) -> Window {
@@ -426,8 +433,10 @@ inline fn Segment.tube_exposure(self, pass: Pass, distance: F32, width: F32, pix
   exposure(@hit(pass, radius, @shaded).normal.dot(@to_sun))
 }
 
-inline fn Segment.contains(self, point: Vec3) -> Bool {
-  (point - @point_at((point - @start).dot(@axis), @whole())).length_squared() < @radius * @radius
+inline fn Segment.contains(self, point: Vec3) -> Bool { @gap_squared(point) < @radius * @radius }
+
+inline fn Segment.gap_squared(self, point: Vec3) -> F32 {
+  (point - @point_at((point - @start).dot(@axis), @whole())).length_squared()
 }
 
 // Returns the point that's `along` the axis, or the end of the stretch that it lies beyond.

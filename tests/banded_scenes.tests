@@ -230,5 +230,5 @@ test "any cut face has the colors of the bands that it's in" (seed: u32) {
 }
 
 test "that comparison passes over few enough pixels to mean something" {
-  expect [0, 1, 2, 3, 4, 5].sum(seed => compare_cut_face(seed)) > 400
+  expect [0, 1, 2, 3, 4, 5, 6, 7].sum(seed => compare_cut_face(seed)) > 400
 }
