@@ -277,3 +277,24 @@ test "bands change no cable's coverage or order, and no pixel in which they're a
     expect 0.0 <= banded[pixel].b <= plain.g
   }
 }
+
+test "a gently sagging tube has no specks of the wrong light, from any place in line with it" (
+  seed: u32,
+) {
+  // The lens looks along the tube's underside, where its outline turns. It's from 8 to 40 pixels
+  // wide there, and the eye is in its plane or beside it.
+  var rng = random.new(seed)
+  (right, up, ahead) = (vec3(1.0, 0.0, 0.0), vec3(0.0, 1.0, 0.0), vec3(0.0, 0.0, -1.0))
+  distance = 30.0 + rng.float() * 120.0
+  eye = ahead * -distance + right * (rng.normal() * 0.1.powi(rng.below(4)))
+  lens = Lens { eye, right, up, ahead, width: 20, height: 20, focal_length: 1200.0 }
+  sag = 0.1 + rng.float() * 0.9
+  (top, half) = (up * (sag + 0.45 + rng.float() * 0.1), ahead * 25.0)
+  tube = Cable { start: top - half, end: top + half, sag, diameter: 1.0, color: white }
+  to_sun = any_direction(edit rng)
+  colors = lit_in_red(lens, tube, to_sun)
+  for pixel, found in lens.trace_tube(tube, to_sun, 200) {
+    (lit, covered) = (F64(colors[pixel].r), F64(colors[pixel].g))
+    expect covered * found.darkest - 0.15 <= lit <= covered * found.brightest + 0.15
+  }
+}
