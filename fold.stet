@@ -12,9 +12,6 @@ import ./segment { Sample, all_rays }
 import ./strand { Part }
 import ./stroke { Stroke }
 
-// Neighbors that point within this cosine of each other, 15 degrees, cover about the same part.
-const least_alignment: F32 = 0.966
-
 // Rays are too coarse for a ribbon that's narrower than this. From here up to a pixel, the count
 // gradually takes over, so that there's no step where a ribbon becomes a tube.
 const least_counted_width: F32 = 0.5
@@ -30,8 +27,7 @@ pub inline fn is_bent(run: Run, parts: [Part]) -> Bool {
   proved require run.first_segment <= run.last_segment < parts.size
 
   run.first_segment != run.last_segment
-    and parts[run.first_segment].segment.alignment(parts[run.last_segment].segment)
-      < least_alignment
+    and not parts[run.first_segment].segment.is_in_line_with(parts[run.last_segment].segment)
 }
 
 // Returns a folded run's sample, with the coverage, the light and the depth that rays find. That

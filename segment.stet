@@ -17,6 +17,12 @@ type Vec3 = vectors.Vec3<F32>
 // A ray is taken to be at least this angle from a segment, so that the two always span a plane.
 const least_angle: F32 = 1e-7
 
+// Neighbors that turn by less than this, which is 15 degrees, look about the same.
+const greatest_turn: F32 = 0.26
+
+// Rounding alone can put this angle between the segments of a straight cable.
+const straight_angle: F32 = 1e-6
+
 // Below this, a length's square is lost in F32.
 const least_length: F32 = 1e-18
 
@@ -46,6 +52,7 @@ pub type Segment {
   across: vectors.Vec2<F32>,  // The unit vector at right angles to it in the picture.
   pixel_across: F32,  // How much of the scene a pixel spans that way, at a depth of 1.
   foreshortening: F32,  // The share of its length that shows, from 0 if it's end on to 1.
+  least_sine: F32,  // Of the angle between it and any ray that meets it.
   pub readonly apparent_length: F32,  // In pixels.
   taper: Taper,
   least_measured_depth: F32,
@@ -97,6 +104,7 @@ pub fn Segment.new(piece: Piece, camera: Camera, to_sun: vectors.Vec3<F64>) -> S
   nearest = measured_depth(min(piece.start.z, piece.end.z), piece.radius, camera)
   widest = 2.0 * piece.radius / (nearest * pixel_across)
   foreshortening = piece.start.normalize_or_zero().cross(axis).length()
+  clearance = max(piece.start.cross(axis).length() - piece.radius, 0.0)
   pixel_at_end = measured_depth(piece.end.z, piece.radius, camera) * pixel_across
   apparent_length = F32(span.length() * foreshortening / pixel_at_end)
   Segment {
@@ -107,6 +115,7 @@ pub fn Segment.new(piece: Piece, camera: Camera, to_sun: vectors.Vec3<F64>) -> S
     across: (normal.xy().normalize() else vec2(1.0, 0.0)).to_f32(),
     pixel_across: F32(pixel_across),
     foreshortening: F32(foreshortening),
+    least_sine: F32(clearance / max(piece.start.length(), piece.end.length())),
     apparent_length,
     taper: Taper(0.0, apparent_length),
     length: F32(span.length()),
@@ -331,10 +340,15 @@ pub simd fn Segment.offer_to(
   }
 }
 
-// Returns the cosine of the angle between two segments, in the picture or in the scene, whichever
-// angle is the greater. A bend toward the eye looks straight, but can hide part of the tube.
-pub inline fn Segment.alignment(self, other: Segment) -> F32 {
-  smaller(@across.dot(other.across), @axis.dot(other.axis))
+// Returns whether either of two neighbors can stand for the other, in a pixel that both touch.
+//
+// The picture alone can't tell. A bend toward the eye looks straight, but can hide part of the
+// tube. And a ray that's nearly along them can come at one from above and the other from below,
+// however slight the bend. So the bend is measured against the ray's own angle too.
+pub inline fn Segment.is_in_line_with(self, other: Segment) -> Bool {
+  most = larger(smaller(@least_sine, other.least_sine) * greatest_turn, straight_angle)
+  (@axis - other.axis).length_squared() <= most * most
+    and (@across - other.across).length_squared() <= greatest_turn * greatest_turn
 }
 
 // Returns where one of `count` rays passes through a pixel, from its center. No two share a row or

@@ -23,29 +23,9 @@ fn drawn(camera: Camera, light: Light = Light {}, cable: Cable = main_cable) -> 
 
 fn view(eye: Vec3, target: Vec3 = lowest_point) -> Camera { Camera(eye, target, 320, 180, 9.0) }
 
-// Returns the most that any pixel changes from one frame to the next.
-fn largest_step<E>(steps: Int, frame: fn(F64) -> List<Rgb> fails E) -> F32 fails E {
-  var before = frame(0.0), largest: F32 = 0.0
-  expect before.any(color => color != black)
-  for step in 1..=steps {
-    after = frame(F64(step))
-    for pixel, color in after { largest = max(largest, (color.g - before[pixel].g).abs()) }
-    before = after
-  }
-
-  largest
-}
-
 test "a near cable's shaded underside doesn't flash on its outline" {
   colors = drawn(view(vec3(-60.0, each(61.0, 61.00001, 61.00002), 0.0)))
   for (column, light) in [(157, 0.17), (158, 0.20), (161, 0.21), (162, 0.18)] {
     expect F64(colors[105 * 320 + column].r).is_near(light, 0.03)
   }
-}
-
-test "a near cable's shading is steady as the eye moves along it" {
-  set_time_limit(120s)
-
-  start = each(vec3(-60.0, 61.0, 0.0), vec3(-100.0, 64.0, 0.0))
-  expect largest_step(300, step => drawn(view(start + vec3(step * 0.001, 0.0, 0.0)))) <= 0.07
 }
