@@ -42,4 +42,10 @@ fn main() {
   for eye in [vec3(-60.0, 61.0, 0.0), vec3(-100.0, 64.0, 0.0)] {
     Flight { eye, eye_step: vec3(0.001, 0.0, 0.0) }.check(0.07)
   }
+
+  for eye in [vec3(-2400.0, 60.0, 14.0), vec3(-1800.0, 60.0, 0.0), vec3(-3000.0, 60.0, 28.0)] {
+    for light in [Light {}, Light { sun: black, ambient: white }] {
+      Flight { eye, target_step: vec3(0.0, 0.01, 0.0) }.check(0.04, light)
+    }
+  }
 }

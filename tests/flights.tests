@@ -29,3 +29,11 @@ test "a near cable's shaded underside doesn't flash on its outline" {
     expect F64(colors[105 * 320 + column].r).is_near(light, 0.03)
   }
 }
+
+test "a distant cable's turn doesn't flash" {
+  lights = [60.66, 60.67, 60.68].map(y => {
+    drawn(view(vec3(-2400.0, 60.0, 14.0), vec3(0.0, y, 0.0)))[90 * 320 + 159].r
+  })
+
+  expect lights[0] > 0.05 and lights.all(one => lights.all(other => one.is_near(other, 0.005)))
+}
