@@ -1,11 +1,16 @@
 // Flies the camera in tiny steps, and checks that no pixel jumps. The main cable is seen along its
 // length, as it is on the approach to a bridge.
 
-import cables { Cable, Camera, Light, Vec3 }
+import cables { Cable, Camera, Haze, HazeLayer, Light, Vec3 }
+import random
 import shading { Rgb, black, white }
 import vectors { vec3 }
+import ./tracer { any_direction }
 
 const lowest_point: Vec3 = vec3(0.0, 60.0, 0.0)
+
+const flat = Light { sun: black, ambient: white }
+const focal_length = 1144.0
 
 const main_cable = Cable {
   start: vec3(-400.0, 170.0, 0.0),
@@ -15,13 +20,38 @@ const main_cable = Cable {
   color: white,
 }
 
-fn drawn(camera: Camera, light: Light = Light {}, cable: Cable = main_cable) -> List<Rgb> {
+fn drawn(
+  camera: Camera,
+  light: Light = Light {},
+  cable: Cable = main_cable,
+  haze: Haze = Haze.clear(),
+) -> List<Rgb> {
   var colors = List.filled(camera.width * camera.height, black)
-  cables.draw(edit colors, List.filled(colors.size, F32.infinity()), camera, [cable], light)
+  cables.draw(
+    edit colors,
+    List.filled(colors.size, F32.infinity()),
+    camera,
+    [cable],
+    light,
+    haze: haze,
+  )
   colors
 }
 
 fn view(eye: Vec3, target: Vec3 = lowest_point) -> Camera { Camera(eye, target, 320, 180, 9.0) }
+
+// Returns the most that any pixel changes from one frame to the next.
+fn largest_step<E>(steps: Int, frame: fn(F64) -> List<Rgb> fails E) -> F32 fails E {
+  var before = frame(0.0), largest: F32 = 0.0
+  expect before.any(color => color != black)
+  for step in 1..=steps {
+    after = frame(F64(step))
+    for pixel, color in after { largest = max(largest, (color.g - before[pixel].g).abs()) }
+    before = after
+  }
+
+  largest
+}
 
 test "a near cable's shaded underside doesn't flash on its outline" {
   colors = drawn(view(vec3(-60.0, each(61.0, 61.00001, 61.00002), 0.0)))
@@ -36,4 +66,39 @@ test "a distant cable's turn doesn't flash" {
   })
 
   expect lights[0] > 0.05 and lights.all(one => lights.all(other => one.is_near(other, 0.005)))
+}
+
+// Returns the largest step as a small view of the cable's turn slides by 0.005 of a pixel a frame.
+// The cable is `width` pixels wide there, and the eye is in its plane or beside it.
+fn largest_step_at_turn(
+  edit rng: random.Rng,
+  width: F64,
+  cable: Cable = main_cable,
+  density: F64 = 0.0,
+) -> F32 {
+  distance = focal_length / width
+  aside = if rng.chance(0.3) { 0.0 } else { rng.float() * distance * 0.015 }
+  eye = vec3(-distance, 59.5, aside)
+  slide = any_direction(edit rng).cross(vec3(1.0, 0.0, 0.0)).normalize_or_zero() / width
+  target =
+    lowest_point + vec3(0.0, min(width, 1.0) / width - 0.5, 0.0) + any_direction(edit rng) / width
+  light = if rng.chance(0.3) { flat } else { Light { to_sun: any_direction(edit rng) } }
+  haze = Haze {
+    layers: [HazeLayer { density }],
+    color: :uniform(black),
+    start: max(distance - 200.0, 0.0),
+  }
+
+  degrees = (2.0 * (4.0 / focal_length).atan()).to_degrees()
+  largest_step(60, step => {
+    drawn(Camera(eye, target + slide * (step * 0.005), 8, 8, degrees), light, cable, haze)
+  })
+}
+
+test "a ribbon's turn changes smoothly, from any place in line with it and in any light" (
+  seed: u32,
+) {
+  var rng = random.new(seed)
+  width = 0.2 + rng.float() * 0.3
+  expect largest_step_at_turn(edit rng, width, density: each(0.0, 0.003)) <= 0.04
 }
