@@ -5,12 +5,14 @@
 // itself, two edges may fill a pixel between them, or one may hide the other. In a bend, the
 // segment that covers the most may not be the one that's seen, so its light and its haze can be
 // wrong too. Those pixels are rare, so they're worked out again by casting rays.
+// Rays are too coarse for a thin ribbon, which turn.stet deals with.
 
 import ./probe { Finding, Probe }
 import ./run { Run, Spot }
 import ./segment { Sample, all_rays }
 import ./strand { Part }
 import ./stroke { Stroke }
+import ./turn { turning_sample }
 
 // Rays are too coarse for a ribbon that's narrower than this. From here up to a pixel, the count
 // gradually takes over, so that there's no step where a ribbon becomes a tube.
@@ -30,16 +32,17 @@ pub inline fn is_bent(run: Run, parts: [Part]) -> Bool {
     and not parts[run.first_segment].segment.is_in_line_with(parts[run.last_segment].segment)
 }
 
-// Returns a folded run's sample, with the coverage, the light and the depth that rays find. That
+// Returns a folded run's sample, with the coverage, the light and the depth of all that shows. That
 // depth is only for its haze. The run is still blended in the order of its own sample's.
 pub fn traced_sample(run: Run, parts: [Part], spot: Spot) -> Sample {
   proved require run.first_segment <= run.last_segment < parts.size
 
   weight = weight_of_rays(run, parts, spot)
-  if weight == 0.0 { return run.sample }
+  is_turning = weight < 1.0 and is_bent(run, parts)
+  var sample = if is_turning { turning_sample(run, parts, spot) } else { run.sample }
+  if weight == 0.0 { return sample }
 
   // If the pixel is full, there's nothing to count.
-  var sample = run.sample
   if sample.coverage < 1.0 and counted_coverage(run, parts, spot) is some(counted) {
     sample.coverage = counted * weight + sample.coverage * (1.0 - weight)
   }

@@ -11,6 +11,7 @@ import ./run { Run, Spot }
 import ./segment { ray_offset }
 import ./strand { Part }
 import ./stripes { Extent, Stripes, Window }
+import ./turn { glimpses }
 
 // About how far apart a probe's rays are, in pixels.
 const ray_spacing = 1.0 / F64(probe_rays).sqrt()
@@ -80,19 +81,15 @@ fn Paintwork.share_in_bend(self, run: Run, parts: [Part], spot: Spot) -> F64? {
   by_rays * weight + (@share_by_area(run, parts, spot) else by_rays) * (1.0 - weight)
 }
 
-// A thin ribbon hides next to none of itself, so each segment counts by how much of it shows.
+// Each of a thin ribbon's segments counts by how much of it shows, as it does for the light.
 fn Paintwork.share_by_area(self, run: Run, parts: [Part], spot: Spot) -> F64? {
   proved require run.first_segment <= run.last_segment < parts.size == @places.size
 
   var total = 0.0, whole_area = 0.0
-  for number in run.first_segment..run.last_segment + 1 {
-    sample = parts[number].sample(spot.column, spot.row)
-    if not (sample.depth < spot.depth) { continue }
-
-    area = F64(sample.coverage) * min(F64(parts[number].segment.apparent_length), 1.0)
-    window = @window(number, parts, F32(spot.column), F32(spot.row))
-    total += area * @stripes.share(window, @around(number, run))
-    whole_area += area
+  for glimpse in glimpses(run, parts, spot) {
+    window = @window(glimpse.segment, parts, F32(spot.column), F32(spot.row))
+    total += glimpse.share * @stripes.share(window, @around(glimpse.segment, run))
+    whole_area += glimpse.share
   }
 
   if whole_area > 0.0 { total / whole_area } else { none }

@@ -53,7 +53,7 @@ pub type Segment {
   pixel_across: F32,  // How much of the scene a pixel spans that way, at a depth of 1.
   foreshortening: F32,  // The share of its length that shows, from 0 if it's end on to 1.
   least_sine: F32,  // Of the angle between it and any ray that meets it.
-  pub readonly apparent_length: F32,  // In pixels.
+  apparent_length: F32,  // In pixels.
   taper: Taper,
   least_measured_depth: F32,
   near: F32,
@@ -349,6 +349,23 @@ pub inline fn Segment.is_in_line_with(self, other: Segment) -> Bool {
   most = larger(smaller(@least_sine, other.least_sine) * greatest_turn, straight_angle)
   (@axis - other.axis).length_squared() <= most * most
     and (@across - other.across).length_squared() <= greatest_turn * greatest_turn
+}
+
+pub inline fn Segment.is_nearer_than(self, other: Segment) -> Bool {
+  @start.z + @axis.z * @length * 0.5 < other.start.z + other.axis.z * other.length * 0.5
+}
+
+// Returns how much of a pixel a ribbon covers with just the point where the next segment starts.
+pub fn Segment.coverage_at_join(self, next: Segment, column: F32, row: F32) -> F32 {
+  larger(@coverage_at(@length, column, row), next.coverage_at(0.0, column, row))
+}
+
+inline fn Segment.coverage_at(self, along: F32, column: F32, row: F32) -> F32 {
+  (point, through) = (@point_at(along, @whole()), @through(column, row))
+  per_pixel = 1.0 / @pixel_at(point)
+  distance = through.cross(point).length() / through.length() * per_pixel
+  strip = Strip.of(2.0 * @radius * per_pixel).tapered(@taper, along * @foreshortening * per_pixel)
+  strip.coverage(distance, @across.x, @across.y)
 }
 
 // Returns where one of `count` rays passes through a pixel, from its center. No two share a row or

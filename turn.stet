@@ -1,0 +1,74 @@
+// What a pixel sees of a ribbon that turns back there.
+//
+// The segment that covers the most can't stand for the rest. The two sides of a turn have different
+// light, depth and bands, and either may cover the most. And when the tip leaves the pixel, they
+// become two runs, which both count. So each segment counts here, less what it shares with its
+// neighbors. That gives one side's coverage if there's only one, and both as the tip leaves.
+
+import ./run { Run, Spot }
+import ./segment { Sample }
+import ./strand { Part }
+
+// One of a run's segments, and the share of the pixel in which it shows.
+pub data Glimpse { segment: Size, sample: Sample, share: F64 }
+
+// Returns the sample of a run that's all ribbon, with its mean depth and light.
+pub fn turning_sample(run: Run, parts: [Part], spot: Spot) -> Sample {
+  proved require run.first_segment <= run.last_segment < parts.size
+
+  var coverage = 0.0, depth = 0.0, exposure = 0.0
+  for glimpse in glimpses(run, parts, spot) {
+    coverage += glimpse.share
+    depth += F64(glimpse.sample.depth) * glimpse.share
+    exposure += F64(glimpse.sample.exposure) * glimpse.share
+  }
+
+  // It can be too faint to have a share at all.
+  if not (coverage > 0.0) { return run.sample }
+  Sample {
+    coverage: F32(coverage),
+    depth: F32(depth / coverage),
+    exposure: F32(exposure / coverage),
+  }
+}
+
+// Returns those segments of a run that's all ribbon that are in view, from its nearer end.
+pub fn glimpses(run: Run, parts: [Part], spot: Spot) -> List<Glimpse> {
+  proved require run.first_segment <= run.last_segment < parts.size
+
+  claim every glimpse in result { run.first_segment <= glimpse.segment <= run.last_segment }
+
+  // `shared` is the least that the cable has covered since the last segment that's in view.
+  var found = List<Glimpse>(), clear = List<F64>(), shared: F32 = 0.0
+  for number in run.first_segment..run.last_segment + 1 {
+    invariant clear.size == found.size
+
+    sample = parts[number].sample(spot.column, spot.row)
+    if sample.depth < spot.depth {
+      // Two neighbors each give up half of the opacity that they share.
+      half = (1.0 - F64(min(shared, sample.coverage))).sqrt()
+      if edit clear.last() is some(previous) { previous /= half }
+      clear.push((1.0 - F64(sample.coverage)) / half)
+      found.push(Glimpse { segment: number, sample, share: 0.0 })
+      shared = sample.coverage
+    }
+
+    if number < run.last_segment {
+      (this, next) = (parts[number].segment, parts[number + 1].segment)
+      shared = min(shared, this.coverage_at_join(next, F32(spot.column), F32(spot.row)))
+    }
+  }
+
+  if parts[run.last_segment].segment.is_nearer_than(parts[run.first_segment].segment) {
+    found.reverse()
+    clear.reverse()
+  }
+
+  var left = 1.0
+  for at, edit glimpse in found {
+    glimpse.share = left * (1.0 - clear[at])
+    left *= clear[at]
+  }
+
+  found
+}
