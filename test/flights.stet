@@ -7,6 +7,8 @@ import vectors { vec3 }
 
 const lowest_point: Vec3 = vec3(0.0, 60.0, 0.0)
 
+const flat = Light { sun: black, ambient: white }
+
 const main_cable = Cable {
   start: vec3(-400.0, 170.0, 0.0),
   end: vec3(400.0, 170.0, 0.0),
@@ -43,8 +45,11 @@ fn main() {
     Flight { eye, eye_step: vec3(0.001, 0.0, 0.0) }.check(0.07)
   }
 
+  // In flat light all of the outline shows, at every slope.
+  Flight { eye: vec3(-198.75, 61.13, 2.62), target_step: vec3(0.0, 0.0, 0.001) }.check(0.07, flat)
+
   for eye in [vec3(-2400.0, 60.0, 14.0), vec3(-1800.0, 60.0, 0.0), vec3(-3000.0, 60.0, 28.0)] {
-    for light in [Light {}, Light { sun: black, ambient: white }] {
+    for light in [Light {}, flat] {
       Flight { eye, target_step: vec3(0.0, 0.01, 0.0) }.check(0.04, light)
     }
   }
