@@ -20,18 +20,13 @@ const main_cable = Cable {
   color: white,
 }
 
-fn drawn(
-  camera: Camera,
-  light: Light = Light {},
-  cable: Cable = main_cable,
-  haze: Haze = Haze.clear(),
-) -> List<Rgb> {
+fn drawn(camera: Camera, light: Light = Light {}, haze: Haze = Haze.clear()) -> List<Rgb> {
   var colors = List.filled(camera.width * camera.height, black)
   cables.draw(
     edit colors,
     List.filled(colors.size, F32.infinity()),
     camera,
-    [cable],
+    [main_cable],
     light,
     haze: haze,
   )
@@ -69,19 +64,14 @@ test "a distant cable's turn doesn't flash" {
 }
 
 // Returns the largest step as a small view of the cable's turn slides by 0.005 of a pixel a frame.
-// The cable is `width` pixels wide there, and the eye is in its plane or beside it.
-fn largest_step_at_turn(
-  edit rng: random.Rng,
-  width: F64,
-  cable: Cable = main_cable,
-  density: F64 = 0.0,
-) -> F32 {
+// The cable is `width` pixels wide there, the eye is in its plane or beside it, and the view is
+// rolled by any angle.
+fn largest_step_at_turn(edit rng: random.Rng, width: F64, density: F64 = 0.0) -> F32 {
   distance = focal_length / width
   aside = if rng.chance(0.3) { 0.0 } else { rng.float() * distance * 0.015 }
   eye = vec3(-distance, 59.5, aside)
   slide = any_direction(edit rng).cross(vec3(1.0, 0.0, 0.0)).normalize_or_zero() / width
-  target =
-    lowest_point + vec3(0.0, min(width, 1.0) / width - 0.5, 0.0) + any_direction(edit rng) / width
+  target = vec3(0.0, 59.5, 0.0) + any_direction(edit rng) / width
   light = if rng.chance(0.3) { flat } else { Light { to_sun: any_direction(edit rng) } }
   haze = Haze {
     layers: [HazeLayer { density }],
@@ -89,9 +79,10 @@ fn largest_step_at_turn(
     start: max(distance - 200.0, 0.0),
   }
 
-  degrees = (2.0 * (4.0 / focal_length).atan()).to_degrees()
-  largest_step(60, step => {
-    drawn(Camera(eye, target + slide * (step * 0.005), 8, 8, degrees), light, cable, haze)
+  up = vec3(0.0, rng.normal(), rng.normal())
+  degrees = (2.0 * (10.0 / focal_length).atan()).to_degrees()
+  largest_step(30, step => {
+    drawn(Camera(eye, target + slide * (step * 0.005), 20, 20, degrees, up), light, haze)
   })
 }
 
@@ -101,4 +92,13 @@ test "a ribbon's turn changes smoothly, from any place in line with it and in an
   var rng = random.new(seed)
   width = 0.2 + rng.float() * 0.3
   expect largest_step_at_turn(edit rng, width, density: each(0.0, 0.003)) <= 0.04
+}
+
+test "so does a tube's, at any width, and so does that of one that's becoming a ribbon" (
+  seed: u32,
+) {
+  // Dividing the curve differently can move an edge by a sixteenth of a pixel.
+  var rng = random.new(seed)
+  width = 0.5 * 60.0.pow(rng.float())
+  expect largest_step_at_turn(edit rng, width, density: each(0.0, 0.003)) <= 0.07
 }
