@@ -9,7 +9,7 @@
 
 import ./probe { Finding, Probe }
 import ./run { Run, Spot }
-import ./segment { Sample, all_rays }
+import ./segment { Covers, Sample }
 import ./strand { Part }
 import ./stroke { Stroke }
 import ./turn { turning_sample }
@@ -72,7 +72,7 @@ pub inline fn weight_of_rays(run: Run, parts: [Part], spot: Spot) -> F32 {
 fn counted_coverage(run: Run, parts: [Part], spot: Spot) -> F32? {
   proved require run.first_segment <= run.last_segment < parts.size
 
-  var left = all_rays
+  var covers: Covers = [0.0; 64]
   if run.is_shared {
     var stroke = Stroke(1)
     for number, part in parts {
@@ -82,14 +82,15 @@ fn counted_coverage(run: Run, parts: [Part], spot: Spot) -> F32? {
     }
 
     for other in stroke.marks {
-      if is_blended_over(other.run, run) { left &= ~rays_met(other.run, parts, spot) }
+      if is_blended_over(other.run, run) { cover(edit covers, other.run, parts, spot) }
     }
   }
 
-  if left == 0 { return none }
+  taken = covers.sum()
+  if not (taken < 64.0) { return none }
 
-  met = left & rays_met(run, parts, spot)
-  F32(met.count_ones()) / F32(left.count_ones())
+  cover(edit covers, run, parts, spot)
+  (covers.sum() - taken) / (64.0 - taken)
 }
 
 fn probed(run: Run, parts: [Part], spot: Spot) -> Finding? {
@@ -120,16 +121,13 @@ fn is_blended_over(run: Run, other: Run) -> Bool {
     or (run.sample.depth == other.sample.depth and run.first_segment < other.first_segment)
 }
 
-// Returns the pixel's rays that meet those of a run's segments that are in view.
-fn rays_met(run: Run, parts: [Part], spot: Spot) -> u64 {
+// Adds those of a run's segments that are in view to what's covered of the pixel's rays.
+fn cover(edit covers: Covers, run: Run, parts: [Part], spot: Spot) {
   proved require run.first_segment <= run.last_segment < parts.size
 
-  var met: u64 = 0
   for part in parts[run.first_segment..run.last_segment + 1] {
     if part.sample(spot.column, spot.row).depth < spot.depth {
-      met |= part.segment.rays_met(F32(spot.column), F32(spot.row))
+      part.segment.cover(edit covers, F32(spot.column), F32(spot.row))
     }
   }
-
-  met
 }

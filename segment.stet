@@ -38,8 +38,12 @@ const fully_shaded_width: F32 = 4.0
 // share of their length apart.
 const least_spread = 0.25
 
-// A set of the 64 rays that are spread over a pixel, with a bit for each.
-pub const all_rays = u64.max_value()
+// A ray is a beam this many pixels wide, which an edge covers by degrees. If it only met or missed,
+// a pixel would jump each time that an edge crossed a row of rays.
+const cover_beam: F32 = 1.0 / 16.0
+
+// How much is covered of each of the 64 rays that are spread over a pixel, from 0 to 1.
+pub type Covers = [F32; 64]
 
 // A piece of a cable and what a pixel needs of the camera, in the camera's space.
 pub type Segment {
@@ -293,21 +297,14 @@ inline fn Segment.surface_window(self, through: Vec3) -> (Window, vectors.Vec3<F
   (window, (aside + pass.normal.cross(@axis) * F32(height)).to_f64())
 }
 
-// Returns those of a pixel's rays that meet the segment.
-pub simd fn Segment.rays_met(self, column: F32, row: F32) -> u64 {
-  var is_met = [false; 64], met: u64 = 0
+// Adds the segment to what's covered of a pixel's rays.
+pub simd fn Segment.cover(self, edit covers: Covers, column: F32, row: F32) {
   for k in 0..64 {
     (x, y) = ray_offset(k, 64)
     pass = @pass(@through(column + x, row + y))
-    point = @point_at(pass.closest, @whole())
-    is_met[k] = pass.ray.cross(point).length_squared() < @radius * @radius
+    inset = @inset(pass, @point_at(pass.closest, @whole()))
+    covers[k] = larger(covers[k], smaller(0.5 + inset * (1.0 / cover_beam), 1.0))
   }
-
-  for k in 0..64 {
-    met |= if is_met[k] { u64(1) << k } else { 0 }
-  }
-
-  met
 }
 
 // Offers the probe what each of its rays finds in a pixel. Both ends are lit as round here, since
@@ -385,6 +382,11 @@ inline fn Segment.through(self, column: F32, row: F32) -> Vec3 {
 // Returns how much of the scene a pixel spans across the segment, at a point of its axis.
 inline fn Segment.pixel_at(self, point: Vec3) -> F32 {
   larger(point.z, @least_measured_depth) * @pixel_across
+}
+
+// Returns how many pixels inside the segment's edge a ray passes, beside a point of its axis.
+inline fn Segment.inset(self, pass: Pass, point: Vec3) -> F32 {
+  (@radius - pass.ray.cross(point).length()) / @pixel_at(point)
 }
 
 // Returns the gauge where a ray passes the tube's edge, beside a point of its axis. The edge can be
