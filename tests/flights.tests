@@ -94,11 +94,19 @@ test "a ribbon's turn changes smoothly, from any place in line with it and in an
   expect largest_step_at_turn(edit rng, width, density: each(0.0, 0.003)) <= 0.04
 }
 
-test "so does a tube's, at any width, and so does that of one that's becoming a ribbon" (
-  seed: u32,
-) {
+fn expect_smooth_tube(seed: Int) {
   // Dividing the curve differently can move an edge by a sixteenth of a pixel.
   var rng = random.new(seed)
   width = 0.5 * 60.0.pow(rng.float())
   expect largest_step_at_turn(edit rng, width, density: each(0.0, 0.003)) <= 0.07
+}
+
+test "so does a tube's, at any width, and so does that of one that's becoming a ribbon" (
+  seed: u32,
+) {
+  expect_smooth_tube(seed)
+}
+
+test "so do those whose coverage or light once jumped with a ray" {
+  expect_smooth_tube(each(2454289657, 25635))
 }
