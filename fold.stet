@@ -97,11 +97,20 @@ fn probed(run: Run, parts: [Part], spot: Spot) -> Finding? {
   proved require run.first_segment <= run.last_segment < parts.size
 
   var probe = Probe()
-  for part in parts[run.first_segment..run.last_segment + 1] {
-    part.segment.offer_to(edit probe, F32(spot.column), F32(spot.row), spot.depth)
+  for step in 0..run.last_segment - run.first_segment + 1 {
+    segment = parts[from_nearer_end(run, parts, step)].segment
+    segment.offer_to(edit probe, F32(spot.column), F32(spot.row), spot.depth)
   }
 
-  probe.mean(parts[run.first_segment].segment.least_depth)
+  probe.mean()
+}
+
+// Returns the number of the run's segment that's `step` from its nearer end.
+pub inline fn from_nearer_end(run: Run, parts: [Part], step: Size) -> Size {
+  proved require run.first_segment + step <= run.last_segment < parts.size
+
+  is_approaching = parts[run.last_segment].segment.is_nearer_than(parts[run.first_segment].segment)
+  if is_approaching { run.last_segment - step } else { run.first_segment + step }
 }
 
 // A run that recedes from the eye can be a tube at one end and a thin ribbon at the other.

@@ -66,7 +66,7 @@ test "an arm that's hidden lends a corner none of its light" {
   corner = vec3(2.0, 2.0, 1000.0)
   arms = [part(vec3(2.0, -9.0, 990.0), corner, 2.0), part(corner, vec3(-9.0, -9.0, 1001.0), 2.0)]
   run = Run { first_segment: 0, last_segment: 1, sample: arms[0].sample(10, 10), is_shared: false }
-  spot = Spot { column: 10, row: 10, depth: 998.2 }
+  spot = Spot { column: 10, row: 10, depth: 998.1 }
   expect probed(run, arms, spot) == probed(Run { ..run, last_segment: 0 }, arms, spot)
   expect probed(run, arms, spot)?.exposure
     != probed(run, arms, Spot { ..spot, depth: 2000.0 })?.exposure

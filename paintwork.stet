@@ -4,7 +4,7 @@
 import shading { Rgb }
 import ./camera { Camera, Vec3 }
 import ./curve { Bands, Cable, Portion }
-import ./fold { is_bent, weight_of_rays }
+import ./fold { from_nearer_end, is_bent, weight_of_rays }
 import ./lighting { Light, mixed }
 import ./probe { Probe, probe_rays }
 import ./run { Run, Spot }
@@ -99,26 +99,25 @@ fn Paintwork.share_by_rays(self, run: Run, parts: [Part], spot: Spot) -> F64? {
   proved require run.first_segment <= run.last_segment < parts.size == @places.size
 
   var probe = Probe(), met: [Size; probe_rays] = [run.first_segment; probe_rays]
-  for number in run.first_segment..run.last_segment + 1 {
+  for step in 0..run.last_segment - run.first_segment + 1 {
     invariant every each in met { run.first_segment <= each <= run.last_segment }
 
-    earlier = probe
+    number = from_nearer_end(run, parts, step)
     parts[number].segment.offer_to(edit probe, F32(spot.column), F32(spot.row), spot.depth)
     for ray in 0..probe_rays {
-      if probe.has_improved(earlier, ray) { met[ray] = number }
+      if probe.taken[ray] > 0.5 { met[ray] = number }
     }
   }
 
   var total = 0.0, count = 0.0
   for ray, number in met {
-    if not probe.counts(ray) { continue }
-
     (x, y) = ray_offset(ray, probe_rays)
     (column, row) = (F32(spot.column) + x, F32(spot.row) + y)
     is_cut = parts[number].segment.cut_at(column, row) is not none
     seen = if is_cut { cut_segment(run, parts, column, row) else number } else { number }
-    total += @stripes.share(@window(seen, parts, column, row), @around(seen, run), ray_spacing)
-    count += 1.0
+    share = @stripes.share(@window(seen, parts, column, row), @around(seen, run), ray_spacing)
+    total += share * F64(probe.covers[ray])
+    count += F64(probe.covers[ray])
   }
 
   if count > 0.0 { total / count } else { none }

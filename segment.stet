@@ -39,8 +39,14 @@ const fully_shaded_width: F32 = 4.0
 const least_spread = 0.25
 
 // A ray is a beam this many pixels wide, which an edge covers by degrees. If it only met or missed,
-// a pixel would jump each time that an edge crossed a row of rays.
+// a pixel would jump each time that an edge crossed a row of rays. A probe has fewer, so they're
+// wider.
 const cover_beam: F32 = 1.0 / 16.0
+const probe_beam: F32 = 0.35
+
+// A probe's ray that misses still counts for this much, and less the farther it passes. So even a
+// pixel that's covered too little for any ray to be met has a light.
+const stray_cover: F32 = 0.001
 
 // How much is covered of each of the 64 rays that are spread over a pixel, from 0 to 1.
 pub type Covers = [F32; 64]
@@ -67,6 +73,8 @@ pub type Segment {
   center_y: F32,
   to_sun: Vec3,
   mean_exposure: F32,
+  start_exposure: F32,  // The same at each of its ends, where it's shared with a neighbor.
+  end_exposure: F32,
 }
   claim @least_depth > 0.0
 
@@ -111,6 +119,7 @@ pub fn Segment.new(piece: Piece, camera: Camera, to_sun: vectors.Vec3<F64>) -> S
   clearance = max(piece.start.cross(axis).length() - piece.radius, 0.0)
   pixel_at_end = measured_depth(piece.end.z, piece.radius, camera) * pixel_across
   apparent_length = F32(span.length() * foreshortening / pixel_at_end)
+  mean = F32(mean_exposure(to_sun.dot(normal), to_sun.dot(normal.cross(axis))))
   Segment {
     // The margin is for rounding. It's only a shortcut, since `sample` draws ribbons too.
     is_all_ribbon: widest < 0.99 * F64(ribbon_width),
@@ -132,7 +141,9 @@ pub fn Segment.new(piece: Piece, camera: Camera, to_sun: vectors.Vec3<F64>) -> S
     center_x: F32(camera.width - 1) / 2.0,
     center_y: F32(camera.height - 1) / 2.0,
     to_sun: to_sun.to_f32(),
-    mean_exposure: F32(mean_exposure(to_sun.dot(normal), to_sun.dot(normal.cross(axis)))),
+    mean_exposure: mean,
+    start_exposure: mean,
+    end_exposure: mean,
   }
 }
 
@@ -161,6 +172,15 @@ pub fn Segment.chain(
     // sharply a join does show, and fold.stet lights it again.
     if index > 0 { segment.shaded.from = -F32.infinity() }
     if index < pieces.size - 1 { segment.shaded.to = F32.infinity() }
+  }
+
+  // A ray meets a join's ball in both segments, and only rounding says which is the nearer.
+  for index in 1..chain.size {
+    if pieces[index - 1].end != pieces[index].start { continue }
+
+    at_join = (chain[index - 1].mean_exposure + chain[index].mean_exposure) * 0.5
+    chain[index - 1].end_exposure = at_join
+    chain[index].start_exposure = at_join
   }
 
   chain
@@ -203,7 +223,7 @@ pub inline fn Segment.sample(self, column: F32, row: F32, may_be_tube: Bool = tr
   Sample {
     coverage: if is_ahead | is_cut { coverage } else { 0.0 },
     depth: larger(depth, @least_depth),
-    exposure: @faded(shaded, roundness, is_cut),
+    exposure: faded(@mean_exposure, shaded, roundness, is_cut),
   }
 }
 
@@ -323,17 +343,21 @@ pub simd fn Segment.offer_to(
     point = @point_at(pass.closest, @whole())
     hit = @hit(pass, @radius, @whole())
     is_cut = @contains(through * @near)
+    depth = hit.center.z + hit.normal.z * @radius
+    beams = @inset(pass, point) * (1.0 / probe_beam)
+    along = smaller(larger((hit.center - @start).dot(@axis) / @length, 0.0), 1.0)
     found = Finding {
-      miss: larger(pass.ray.cross(point).length() - @radius, 0.0),
-      depth: hit.center.z + hit.normal.z * @radius,
-      exposure: @faded(
+      cover: larger(smaller(0.5 + beams, 1.0), stray_cover / (1.0 + beams * beams)),
+      depth: larger(depth, @least_depth),  // A tube that's cut open is found at the cut.
+      exposure: faded(
+        @start_exposure + (@end_exposure - @start_exposure) * along,
         exposure(hit.normal.dot(@to_sun)),
         roundness_at(2.0 * @radius / @pixel_at(point)),
         is_cut,
       ),
     }
 
-    probe.offer(k, found, ((found.depth >= @near) | is_cut) & (found.depth < background_depth))
+    probe.offer(k, found, ((depth >= @near) | is_cut) & (depth < background_depth))
   }
 }
 
@@ -452,8 +476,8 @@ inline fn roundness_at(width: F32) -> F32 {
 }
 
 // Returns the exposure that a tube's surface is drawn with. A cut face is lit evenly.
-inline fn Segment.faded(self, shaded: F32, roundness: F32, is_cut: Bool) -> F32 {
-  @mean_exposure + (shaded - @mean_exposure) * if is_cut { 0.0 } else { roundness }
+inline fn faded(mean: F32, shaded: F32, roundness: F32, is_cut: Bool) -> F32 {
+  mean + (shaded - mean) * if is_cut { 0.0 } else { roundness }
 }
 
 // `distance` and `width` are in pixels, and `pixel` is the size of one in the scene.
