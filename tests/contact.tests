@@ -2,8 +2,11 @@
 // is the wire's.
 
 import cables { Cable, Camera, Light, Vec3 }
+import math { tau }
+import random
 import shading { Rgb, black, white }
 import vectors { vec3 }
+import ./tracer { Lens, any_direction, any_lens }
 
 const main_cable = Cable {
   start: vec3(-400.0, 170.0, 0.0),
@@ -50,4 +53,89 @@ test "so is one that's straight in front of it" {
 test "a wire that's behind a cable, or on its axis, is hidden" {
   offset = each(vec3(0.0, -0.4, -0.4), Vec3.zero())
   expect columns(vec3(0.0, 260.0, 200.0), offset).all(sum => sum == 0.0)
+}
+
+// A black cable that crosses the view at any slant. `side` is across it in the picture, and `face`
+// is out of it toward the eye. A pixel is 1 unit across.
+data Host { lens: Lens, cable: Cable, axis: Vec3, side: Vec3, face: Vec3 }
+
+fn any_host(edit rng: random.Rng) -> Host {
+  lens = any_lens(edit rng, 20, 20, 5000.0)
+  angle = rng.float() * tau
+  leaning = lens.right * angle.cos() + lens.up * angle.sin() + lens.ahead * (rng.normal() * 2.0)
+  axis = leaning.normalize_or_zero()
+  side = axis.cross(lens.ahead).normalize_or_zero()
+  (middle, half) = (any_direction(edit rng), leaning * 20.0)
+  diameter = 0.3 * 40.0.pow(rng.float())
+  cable = Cable { start: middle - half, end: middle + half, sag: 0.0, diameter, color: black }
+  Host { lens, cable, axis, side, face: axis.cross(side) }
+}
+
+// Returns a wire whose axis is `distance` from the host's. It's at `angle` around from the host's
+// face, and is twisted from running along the host by `twist`.
+fn Host.wire(self, diameter: F64, distance: F64, angle: F64, twist: F64 = 0.0) -> Cable {
+  outward = @face * angle.cos() + @side * angle.sin()
+  middle = @cable.start.mix(@cable.end, 0.5) + outward * distance
+  way = @axis * twist.cos() + @axis.cross(outward) * twist.sin()
+  half = way * ((@cable.end - @cable.start).length() / 2.0)
+  Cable { start: middle - half, end: middle + half, sag: 0.0, diameter, color: white }
+}
+
+fn Host.drawn_with(self, wire: Cable) -> List<Rgb> {
+  colors = drawn(@lens.camera(), [@cable, wire])
+  expect colors == drawn(@lens.camera(), [wire, @cable])
+  colors
+}
+
+fn expect_full_strength(seed: Int) {
+  // The wire runs along the host on any side that shows, or across its face at any angle.
+  var rng = random.new(seed)
+  host = any_host(edit rng)
+  diameter = host.cable.diameter * min(1.2 * 0.01.pow(rng.float()), 1.0)
+  distance = (host.cable.diameter + diameter) / 2.0 + max(rng.normal() * 0.3, 0.0)
+  (angle, twist) = if rng.chance(0.7) {
+    (rng.float() * 3.1 - 1.55, 0.0)
+  } else {
+    (0.0, rng.float() * tau)
+  }
+
+  wire = host.wire(diameter, distance, angle, twist)
+  colors = host.drawn_with(wire)
+  for pixel, alone in drawn(host.lens.camera(), [wire]) {
+    expect F64(colors[pixel].r).is_near(F64(alone.r), 0.05 * min(diameter, 1.0))
+  }
+}
+
+test "a wire with nothing in front of it keeps its strength, on any cable and from any side" (
+  seed: u32,
+) {
+  expect_full_strength(seed)
+}
+
+fn expect_hidden(seed: Int) {
+  // The wire is anywhere inside the host or straight behind it, and may touch its surface.
+  var rng = random.new(seed)
+  host = any_host(edit rng)
+  diameter = host.cable.diameter * 0.9 * 0.01.pow(rng.float())
+  room = (host.cable.diameter - diameter) / 2.0
+  wire = if rng.chance(0.6) {
+    host.wire(diameter, room * min(rng.float() * 1.3, 1.0), rng.float() * tau)
+  } else {
+    (aside, behind) = (room * (rng.float() * 1.9 - 0.95), rng.float() * host.cable.diameter * 2.0)
+    host.wire(diameter, aside.hypot(behind), aside.atan2(-behind))
+  }
+
+  // Coverage is blended as opacity, so it only shows in as much of a pixel as the host leaves.
+  colors = host.drawn_with(wire)
+  covered = drawn(host.lens.camera(), [Cable { ..host.cable, color: white }])
+  for pixel, alone in drawn(host.lens.camera(), [wire]) {
+    expect colors[pixel].r.is_near(
+      alone.r * (1.0 - covered[pixel].r),
+      F32(0.02 * min(diameter, 1.0)),
+    )
+  }
+}
+
+test "a wire that's inside any cable, or behind it, is hidden wherever that covers" (seed: u32) {
+  expect_hidden(seed)
 }
