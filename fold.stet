@@ -19,17 +19,19 @@ import ./turn { turning_sample }
 const least_counted_width: F32 = 0.5
 
 // Returns whether the cable bends sharply or doubles back in the pixel, so its sample may be wrong.
-pub inline fn is_folded(run: Run, parts: [Part]) -> Bool {
+pub inline fn is_folded(run: Run, parts: [Part], spot: Spot) -> Bool {
   proved require run.first_segment <= run.last_segment < parts.size
 
-  (run.is_shared and run.sample.coverage < 1.0) or is_bent(run, parts)
+  (run.is_shared and run.sample.coverage < 1.0) or is_bent(run, parts, spot)
 }
 
-pub inline fn is_bent(run: Run, parts: [Part]) -> Bool {
+pub inline fn is_bent(run: Run, parts: [Part], spot: Spot) -> Bool {
   proved require run.first_segment <= run.last_segment < parts.size
 
-  run.first_segment != run.last_segment
-    and not parts[run.first_segment].segment.is_in_line_with(parts[run.last_segment].segment)
+  if run.first_segment == run.last_segment { return false }
+
+  (column, row) = (F32(spot.column), F32(spot.row))
+  not parts[run.first_segment].segment.is_in_line_with(parts[run.last_segment].segment, column, row)
 }
 
 // Returns a folded run's sample, with the coverage, the light and the depth of all that shows. That
@@ -38,7 +40,7 @@ pub fn traced_sample(run: Run, parts: [Part], spot: Spot) -> Sample {
   proved require run.first_segment <= run.last_segment < parts.size
 
   weight = weight_of_rays(run, parts, spot)
-  is_turning = weight < 1.0 and is_bent(run, parts)
+  is_turning = weight < 1.0 and is_bent(run, parts, spot)
   var sample = if is_turning { turning_sample(run, parts, spot) } else { run.sample }
   if weight == 0.0 { return sample }
 
@@ -47,7 +49,7 @@ pub fn traced_sample(run: Run, parts: [Part], spot: Spot) -> Sample {
     sample.coverage = counted * weight + sample.coverage * (1.0 - weight)
   }
 
-  if is_bent(run, parts) and probed(run, parts, spot) is some(found) {
+  if is_bent(run, parts, spot) and probed(run, parts, spot) is some(found) {
     sample.depth = found.depth * weight + sample.depth * (1.0 - weight)
     sample.exposure = found.exposure * weight + sample.exposure * (1.0 - weight)
   }

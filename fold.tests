@@ -20,8 +20,8 @@ fn upright(x: F64, depth: F64, radius: F64 = 2.0) -> Part {
 fn coverages(parts: [Part], background_depth: F32 = F32.infinity()) -> List<F32> {
   var stroke = Stroke(1)
   for number, each in parts { stroke.add(0, number, each.sample(10, 10), background_depth) }
-  expect stroke.marks.all(mark => is_folded(mark.run, parts))
   spot = Spot { column: 10, row: 10, depth: background_depth }
+  expect stroke.marks.all(mark => is_folded(mark.run, parts, spot))
   stroke.marks.map(mark => traced_sample(mark.run, parts, spot).coverage)
 }
 

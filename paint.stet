@@ -242,7 +242,7 @@ inline fn add_marks(
     }
 
     // Finding the spot takes a division, so it's left until it's needed.
-    sample = if is_folded(mark.run, strand.parts) {
+    sample = if is_folded(mark.run, strand.parts, band.spot(mark.pixel)) {
       traced_sample(mark.run, strand.parts, band.spot(mark.pixel))
     } else {
       mark.run.sample

@@ -28,7 +28,7 @@ fn paint_plainly(edit colors: [Rgb], depths: [F32], camera: Camera, cables: [Cab
       for run in plain_runs(pieces[number], samples, depths[index]) {
         spot = Spot { column, row, depth: depths[index] }
         var sample = run.sample
-        if is_folded(run, parts[number]) { sample = traced_sample(run, parts[number], spot) }
+        if is_folded(run, parts[number], spot) { sample = traced_sample(run, parts[number], spot) }
 
         var lit = lit_plainly(cable.color, sample)
         if cable.bands is some(bands) and strands[number].paintwork is some(paintwork) {

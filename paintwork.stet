@@ -59,7 +59,7 @@ pub fn Paintwork.share(self, run: Run, parts: [Part], spot: Spot) -> F64 {
 
   (column, row) = (F32(spot.column), F32(spot.row))
   cut = cut_segment(run, parts, column, row)
-  if cut is none and is_bent(run, parts) and @share_in_bend(run, parts, spot) is some(share) {
+  if cut is none and is_bent(run, parts, spot) and @share_in_bend(run, parts, spot) is some(share) {
     return share
   }
 
@@ -145,7 +145,7 @@ fn Paintwork.extent(self, first: Size, last: Size) -> Extent {
 
 // Returns the segment that the cut face is in at the given place, if the near plane cuts the tube
 // there. Any segment within a radius of the cut is cut too, so it's the one with the closest axis.
-fn cut_segment(run: Run, parts: [Part], column: F32, row: F32) -> Size? {
+inline fn cut_segment(run: Run, parts: [Part], column: F32, row: F32) -> Size? {
   proved require run.first_segment <= run.last_segment < parts.size
 
   claim if result is some(number) { run.first_segment <= number <= run.last_segment }

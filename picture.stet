@@ -30,7 +30,7 @@ pub spec fn layer_of(strand: Strand, air: Air?, run: Run, spot: Spot) -> Fragmen
   opaque
 
   is_traced =
-    run.first_segment <= run.last_segment < strand.parts.size and is_folded(run, strand.parts)
+    run.first_segment <= run.last_segment < strand.parts.size and is_folded(run, strand.parts, spot)
   sample = if is_traced { traced_sample(run, strand.parts, spot) } else { run.sample }
   Fragment {
     pixel: 0,
@@ -130,7 +130,7 @@ pub proof fn a_layer_is_hazed_as_a_surface_is(strand: Strand, air: Air, run: Run
   require run.first_segment <= run.last_segment < strand.parts.size
 
   spec clear = layer_of(strand, none, run, spot)
-  spec depth = if is_folded(run, strand.parts) {
+  spec depth = if is_folded(run, strand.parts, spot) {
     traced_sample(run, strand.parts, spot).depth
   } else {
     clear.depth

@@ -62,11 +62,11 @@ pub type Segment {
   across: vectors.Vec2<F32>,  // The unit vector at right angles to it in the picture.
   pixel_across: F32,  // How much of the scene a pixel spans that way, at a depth of 1.
   foreshortening: F32,  // The share of its length that shows, from 0 if it's end on to 1.
-  least_sine: F32,  // Of the angle between it and any ray that meets it.
   apparent_length: F32,  // In pixels.
   taper: Taper,
   least_measured_depth: F32,
   near: F32,
+  reaches_near: Bool,
   pub readonly least_depth: F32,  // No part of its cable is drawn nearer than this.
   pixel_size: F32,                // At a depth of 1.
   center_x: F32,
@@ -116,7 +116,6 @@ pub fn Segment.new(piece: Piece, camera: Camera, to_sun: vectors.Vec3<F64>) -> S
   nearest = measured_depth(min(piece.start.z, piece.end.z), piece.radius, camera)
   widest = 2.0 * piece.radius / (nearest * pixel_across)
   foreshortening = piece.start.normalize_or_zero().cross(axis).length()
-  clearance = max(piece.start.cross(axis).length() - piece.radius, 0.0)
   pixel_at_end = measured_depth(piece.end.z, piece.radius, camera) * pixel_across
   apparent_length = F32(span.length() * foreshortening / pixel_at_end)
   mean = F32(mean_exposure(to_sun.dot(normal), to_sun.dot(normal.cross(axis))))
@@ -128,7 +127,6 @@ pub fn Segment.new(piece: Piece, camera: Camera, to_sun: vectors.Vec3<F64>) -> S
     across: (normal.xy().normalize() else vec2(1.0, 0.0)).to_f32(),
     pixel_across: F32(pixel_across),
     foreshortening: F32(foreshortening),
-    least_sine: F32(clearance / max(piece.start.length(), piece.end.length())),
     apparent_length,
     taper: Taper(0.0, apparent_length),
     length: F32(span.length()),
@@ -136,6 +134,7 @@ pub fn Segment.new(piece: Piece, camera: Camera, to_sun: vectors.Vec3<F64>) -> S
     shaded: Stretch { from: 0.0, to: F32(span.length()) },
     least_measured_depth: F32(measured_depth(0.0, piece.radius, camera)),
     near: F32(camera.near),
+    reaches_near: min(piece.start.z, piece.end.z) - piece.radius < camera.near,
     least_depth: F32(camera.near),
     pixel_size: F32(1.0 / camera.focal_length),
     center_x: F32(camera.width - 1) / 2.0,
@@ -248,6 +247,8 @@ pub fn Segment.width_at(self, column: F32, row: F32) -> F32 {
 // If the near plane cuts the segment at the given place, returns the square of that point's
 // distance from the axis.
 pub inline fn Segment.cut_at(self, column: F32, row: F32) -> F32? {
+  if not @reaches_near { return none }
+
   gap_squared = @gap_squared(@through(column, row) * @near)
   if gap_squared < @radius * @radius { gap_squared } else { none }
 }
@@ -366,10 +367,13 @@ pub simd fn Segment.offer_to(
 // The picture alone can't tell. A bend toward the eye looks straight, but can hide part of the
 // tube. And a ray that's nearly along them can come at one from above and the other from below,
 // however slight the bend. So the bend is measured against the ray's own angle too.
-pub inline fn Segment.is_in_line_with(self, other: Segment) -> Bool {
-  most = larger(smaller(@least_sine, other.least_sine) * greatest_turn, straight_angle)
-  (@axis - other.axis).length_squared() <= most * most
-    and (@across - other.across).length_squared() <= greatest_turn * greatest_turn
+pub inline fn Segment.is_in_line_with(self, other: Segment, column: F32, row: F32) -> Bool {
+  through = @through(column, row)
+  aside = smaller(through.cross(@axis).length_squared(), through.cross(other.axis).length_squared())
+  most = greatest_turn * greatest_turn
+  (@across - other.across).length_squared() <= most
+    and (@axis - other.axis).length_squared() * through.length_squared()
+      <= larger(aside * most, straight_angle * straight_angle)
 }
 
 pub inline fn Segment.is_nearer_than(self, other: Segment) -> Bool {
