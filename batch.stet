@@ -6,7 +6,8 @@
 import ./outline { Span }
 import ./segment { Sample, Segment }
 
-const lanes = 8
+// A sample is one long chain of steps, so two vectors of 8 at a time keep the processor busier.
+const lanes = 16
 pub const capacity = 256
 
 // This leaves room for a row in a pixel's 32-bit index.
@@ -84,9 +85,17 @@ pub simd fn Batch.sample(edit self, segment: Segment) {
   }
 
   if segment.is_all_ribbon {
-    for i in 0..@size.round_up(lanes) { @put(i, segment.sample_ribbon(@columns[i], @rows[i])) }
+    for at in 0..@size by lanes {
+      for k in 0..lanes {
+        @put(at + k, segment.sample_ribbon(@columns[at + k], @rows[at + k]))
+      }
+    }
   } else {
-    for i in 0..@size.round_up(lanes) { @put(i, segment.sample(@columns[i], @rows[i])) }
+    for at in 0..@size by lanes {
+      for k in 0..lanes {
+        @put(at + k, segment.sample(@columns[at + k], @rows[at + k]))
+      }
+    }
   }
 }
 

@@ -100,8 +100,14 @@ pub fn Cable.length_to(self, at: F64, down: Vec3) -> F64 {
   at * (speeds / 4.0 + ((first + last).powi(2) / 4.0 + level * level * curving) / speeds)
 }
 
-// A straight piece of a cable, in the camera's space.
-pub data Piece { start: Vec3, end: Vec3, radius: F64, portion: Portion = Portion {} }
+// A straight piece of a cable, in the camera's space. `bow` goes from its middle to the curve's.
+pub data Piece {
+  start: Vec3,
+  end: Vec3,
+  radius: F64,
+  portion: Portion = Portion {},
+  bow: Vec3 = Vec3.zero(),
+}
 
 // Part of a parabola in the camera's space, as a quadratic Bézier curve. It lies inside the
 // triangle of its three points.
@@ -141,7 +147,7 @@ fn Arc.divide(self, camera: Camera, halvings: Halvings, edit pieces: List<Piece>
 
   if @is_out_of_view(camera) { return }
   if halvings == 0 or @is_straight_enough(camera) {
-    pieces.push(Piece { start: @start, end: @end, radius: @radius, portion: @portion })
+    pieces.push(Piece { start: @start, end: @end, radius: @radius, portion: @portion, bow: @bow() })
     return
   }
 
@@ -176,7 +182,7 @@ fn Arc.is_out_of_view(self, camera: Camera) -> Bool {
 
 fn Arc.is_straight_enough(self, camera: Camera) -> Bool {
   depth = measured_depth(-@most(point => -point.z), @radius, camera)
-  bow = (@control - (@start + @end) * 0.5).length() / 2.0
+  bow = @bow().length()
 
   // Perspective magnifies most in the picture's corners.
   (slope_x, slope_y) = edge_slopes(camera)
@@ -184,6 +190,8 @@ fn Arc.is_straight_enough(self, camera: Camera) -> Bool {
   longest = min(max_relative_length, max_pixel_length / camera.focal_length) * depth
   bow * camera.focal_length * stretch <= tolerance * depth and (@end - @start).length() <= longest
 }
+
+fn Arc.bow(self) -> Vec3 { (@control - (@start + @end) * 0.5) * 0.5 }
 
 // Returns the largest value that a linear function has on the arc's triangle.
 fn Arc.most(self, f: fn(Vec3) -> F64) -> F64 { max(f(@start), max(f(@control), f(@end))) }

@@ -7,6 +7,7 @@
 // wrong too. Those pixels are rare, so they're worked out again by casting rays.
 // Rays are too coarse for a thin ribbon, which turn.stet deals with.
 
+import ./coverage { larger }
 import ./probe { Finding, Probe }
 import ./run { Run, Spot }
 import ./segment { Covers, Sample }
@@ -25,6 +26,11 @@ pub inline fn is_folded(run: Run, parts: [Part], spot: Spot) -> Bool {
   (run.is_shared and run.sample.coverage < 1.0) or is_bent(run, parts, spot)
 }
 
+// Says the same of some pixel, without the cost of finding which this is.
+pub inline fn may_be_folded(run: Run) -> Bool {
+  run.is_shared or run.first_segment != run.last_segment
+}
+
 pub inline fn is_bent(run: Run, parts: [Part], spot: Spot) -> Bool {
   proved require run.first_segment <= run.last_segment < parts.size
 
@@ -34,27 +40,31 @@ pub inline fn is_bent(run: Run, parts: [Part], spot: Spot) -> Bool {
   not parts[run.first_segment].segment.is_in_line_with(parts[run.last_segment].segment, column, row)
 }
 
-// Returns a folded run's sample, with the coverage, the light and the depth of all that shows. That
-// depth is only for its haze. The run is still blended in the order of its own sample's.
+// Returns a folded run's sample, with the coverage, the light and the depth of all that shows. Its
+// own sample's depth can jump from one side of the fold to the other.
 pub fn traced_sample(run: Run, parts: [Part], spot: Spot) -> Sample {
   proved require run.first_segment <= run.last_segment < parts.size
+
+  claim result.depth > 0.0
 
   weight = weight_of_rays(run, parts, spot)
   is_turning = weight < 1.0 and is_bent(run, parts, spot)
   var sample = if is_turning { turning_sample(run, parts, spot) } else { run.sample }
-  if weight == 0.0 { return sample }
 
   // If the pixel is full, there's nothing to count.
-  if sample.coverage < 1.0 and counted_coverage(run, parts, spot) is some(counted) {
+  if weight > 0.0
+      and sample.coverage < 1.0
+      and counted_coverage(run, parts, spot) is some(counted) {
     sample.coverage = counted * weight + sample.coverage * (1.0 - weight)
   }
 
-  if is_bent(run, parts, spot) and probed(run, parts, spot) is some(found) {
+  if weight > 0.0 and is_bent(run, parts, spot) and probed(run, parts, spot) is some(found) {
     sample.depth = found.depth * weight + sample.depth * (1.0 - weight)
     sample.exposure = found.exposure * weight + sample.exposure * (1.0 - weight)
   }
 
-  sample
+  // Rounding mustn't bring it nearer than the cable is.
+  Sample { ..sample, depth: larger(sample.depth, parts[run.first_segment].segment.least_depth) }
 }
 
 // Returns how much what rays find of a run counts, from 0 for a thin ribbon up to 1 for a tube.

@@ -1,6 +1,8 @@
+import shading { white }
 import vectors { vec3 }
 import ./camera { Camera, Vec3 }
-import ./curve { Piece }
+import ./contact { Body }
+import ./curve { Cable, Piece }
 import ./outline { Outline }
 import ./segment { Segment }
 
@@ -9,7 +11,12 @@ fn part(start: Vec3, end: Vec3, radius: F64) -> Part {
   field_of_view = (2.0 * (10.5 / 1000.0).atan()).to_degrees()
   camera = Camera(vec3(0.0, 0.0, 0.0), vec3(0.0, 0.0, -1.0), 21, 21, field_of_view)
   piece = Piece { start, end, radius }
-  Part { segment: Segment(piece, camera, vec3(0.0, 0.0, 1.0)), outline: Outline(piece, camera) }
+  cable = Cable { start, end, sag: 0.0, diameter: 2.0 * radius, color: white }
+  Part {
+    segment: Segment(piece, camera, vec3(0.0, 0.0, 1.0)),
+    outline: Outline(piece, camera),
+    body: Box.of(Body(piece, cable, camera, vec3(0.0, -1.0, 0.0))),
+  }
 }
 
 fn upright(x: F64, depth: F64, radius: F64 = 2.0) -> Part {

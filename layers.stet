@@ -1,110 +1,175 @@
 // Blends the cables that share a pixel, in order of their depths there.
 
 import shading { Rgb }
-import ./blend { Fragment, blended, in_pixel, inserted, is_in_order, nearest_first, rank, stacked }
+import ./band { Band }
+import ./blend {
+  Fragment, blended, in_play, inserted, is_in_order, most_neighbors, nearest_first, rank, settled,
+  stacked, tinted,
+}
+import ./coverage { smaller }
+import ./run { Spot }
 
 part proofs/layers
 
-// A fragment that fills its pixel is painted at once, and only its depth is kept. So memory goes
-// to ribbons and the edges of tubes, however many tubes fill the picture.
+// `previous` counts the links up to the pixel's last one before this, and is 0 if it has none.
+data Link { fragment: Fragment, pixel: u32, previous: Size }
+
+// Each pixel has a chain of links, and `latest` counts the links up to its last one. Of two solid
+// fragments in a row, just the nearer is kept. So memory goes to ribbons and the edges of tubes,
+// however many tubes fill the picture.
 pub type Layers {
-  solid_depths: List<F32>,
-  partial: List<Fragment>,
-  pub readonly backgrounds: ProofOnly<List<Rgb>>,
-  pub readonly added: ProofOnly<List<Fragment>>,
+  links: List<Link>,
+  latest: List<Size>,
+  pub readonly added: ProofOnly<List<List<Fragment>>>,
 }
-  claim @backgrounds.size == @solid_depths.size
-  claim every depth in @solid_depths { depth > 0.0 }
-  claim every fragment in @partial {
-    fragment.pixel < @solid_depths.size and fragment.depth > 0.0 and not is_solid(fragment)
+  claim @added.size == @latest.size
+  claim every link in @links { link.fragment.depth > 0.0 }
+  claim every at, link in @links {
+    link.pixel < @latest.size
+      and at < @latest[link.pixel]
+      and is_latest(@links, link.pixel, link.previous, at)
   }
 
-  claim every pixel, depth in @solid_depths {
-    stands_for(in_pixel(@partial, pixel), depth, in_pixel(@added, pixel))
+  claim every pixel, count in @latest {
+    is_latest(@links, pixel, count, @links.size) and stands_for(kept(@links, pixel), @added[pixel])
   }
 
-pub fn Layers.new(colors: [Rgb]) -> Layers {
-  claim identical(result.backgrounds, colors) and result.added.size == 0
-  claim result.have_painted(colors)
+pub fn Layers.new(pixel_count: Size) -> Layers {
+  claim result.added.size == pixel_count and every each in result.added { each.size == 0 }
 
   Layers {
-    solid_depths: List.filled(colors.size, F32.infinity()),
-    partial: [],
-    backgrounds: proof_only(colors),
-    added: proof_only([]),
-  }
-}
-
-// Says that each pixel has the color of its nearest solid fragment, or else its background.
-pub spec fn Layers.have_painted(self, colors: [Rgb]) -> Bool {
-  colors.size == @backgrounds.size and every pixel, color in colors {
-    identical(color, base(nearest_first(in_pixel(@added, pixel)), @backgrounds[pixel]))
+    links: [],
+    latest: List.filled(pixel_count, 0),
+    added: proof_only(nothing_in(pixel_count)),
   }
 }
 
 // Of two fragments at the same depth, the one that's added first is in front.
-pub inline fn Layers.add(edit self, edit colors: [Rgb], fragment: Fragment) {
-  proved require @have_painted(colors)
-  proved require fragment.pixel < colors.size and 0.0 < fragment.depth < F32.infinity()
+pub inline fn Layers.add(edit self, pixel: u32, fragment: Fragment) {
+  from fragment
 
-  claim identical(@added, old @added + [fragment]) and identical(@backgrounds, old @backgrounds)
-  claim @have_painted(colors)
+  proved require pixel < @added.size and fragment.depth > 0.0
 
-  proof adding_one(
-    in_pixel(@partial, fragment.pixel),
-    @solid_depths[fragment.pixel],
-    in_pixel(@added, fragment.pixel),
-    fragment,
-    @backgrounds[fragment.pixel],
-  )
+  claim identical(@added, (old @added).with_item_at(pixel, (old @added)[pixel] + [fragment]))
 
-  @added = proof_only(@added + [fragment])
-  if not (fragment.depth < @solid_depths[fragment.pixel]) { return }
-
-  if fragment.coverage >= 1.0 {
-    @solid_depths[fragment.pixel] = fragment.depth
-    colors[fragment.pixel] = fragment.color
+  spec before = @links
+  proof adding_one(kept(before, pixel), @added[pixel], fragment)
+  @added = proof_only(@added.with_item_at(pixel, @added[pixel] + [fragment]))
+  previous = @latest[pixel]
+  if previous > 0 and fragment.is_solid() and @links[previous - 1].fragment.is_solid() {
+    edit last = @links[previous - 1].fragment
+    if fragment.depth < last.depth { last = fragment }
+    proof editing_latest(before, @links, previous - 1)
   } else {
-    @partial.push(fragment)
+    @links.push(Link { fragment, pixel, previous })
+    @latest[pixel] = @links.size
   }
 }
 
-// Blends the partial fragments over the colors that `add` was given, from back to front.
-pub fn Layers.finish(take self, edit colors: [Rgb]) {
-  proved require @have_painted(colors)
+// Blends each of the band's pixels over its color.
+pub fn Layers.finish(self, edit colors: [Rgb], band: Band) {
+  proved require colors.size == @added.size == band.depths.size
 
   claim every pixel, color in colors {
-    identical(color, blended(in_pixel((old self).added, pixel), (old self).backgrounds[pixel]))
+    identical(color, blended(@added[pixel], band.spot(pixel), (old colors)[pixel]))
   }
 
-  spec unsorted = @partial
-  spec added = @added
-  spec backgrounds = @backgrounds
-  Layers { solid_depths, partial, .. } = take self
-  var sorted = partial
-
-  // Positive floats are in the same order as their bits.
-  sorted.sort_by_int(fragment => Int(fragment.depth.bits()))
-  proof blend.sorting_agrees(sorted, unsorted)
-
-  for at, fragment in reverse sorted {
+  var stack = List<Fragment>()
+  for at, link in @links {
     invariant every pixel, color in colors {
+      background = (old colors)[pixel]
+      is_done = 0 < @latest[pixel] <= at
       identical(
         color,
-        stacked(up_to(in_pixel(sorted[at..], pixel), solid_depths[pixel]), (old colors)[pixel]),
+        if is_done { blended(@added[pixel], band.spot(pixel), background) } else { background },
       )
     }
 
-    if fragment.depth <= solid_depths[fragment.pixel] {
-      edit color = colors[fragment.pixel]
-      color = color * (1.0 - fragment.coverage) + fragment.color * fragment.coverage
+    if @latest[link.pixel] != at + 1 { continue }
+
+    // Most pixels have just one fragment, or two that are well apart.
+    edit color = colors[link.pixel]
+    last = link.fragment
+    proof last_link(@links, link.pixel, at + 1, @links.size)
+    if link.previous == 0 {
+      proof blend.one_alone(last, band.spot(link.pixel), color)
+      color = last.over(color)
+      continue
+    }
+
+    first = @links[link.previous - 1].fragment
+    if @links[link.previous - 1].previous == 0
+        and not (first.is_close_to(last) or last.is_close_to(first)) {
+      proof last_link(@links, link.pixel, link.previous, at)
+      proof blend.two_apart(first, last, band.spot(link.pixel), color)
+      color = if last.depth < first.depth {
+        last.over(first.over(color))
+      } else {
+        first.over(last.over(color))
+      }
+    } else {
+      @gather(edit stack, link.pixel)
+      color = blend_all(edit stack, band.spot(link.pixel), color)
     }
   }
+}
 
-  prove every pixel, color in colors {
-    identical(color, blended(in_pixel(added, pixel), backgrounds[pixel]))
-  } by {
-    blend.sorting_each_pixel(unsorted, pixel)
-    stacking_splits(nearest_first(in_pixel(added, pixel)), backgrounds[pixel])
+// Replaces the stack with a pixel's fragments, in the order that they were added.
+inline fn Layers.gather(self, edit stack: List<Fragment>, pixel: u32) {
+  from self
+
+  proved require pixel < @latest.size
+
+  claim identical(stack, kept(@links, pixel))
+
+  stack.clear()
+  var count = @latest[pixel]
+  spec var end = @links.size
+  while count > 0 {
+    invariant end <= @links.size and is_latest(@links, pixel, count, end)
+    invariant identical(kept(@links[..end], pixel) + stack.reversed(), kept(@links, pixel))
+    decreases count
+
+    proof last_link(@links, pixel, count, end)
+    spec end = count - 1
+    stack.push(@links[count - 1].fragment)
+    count = @links[count - 1].previous
   }
+
+  stack.reverse()
+}
+
+fn blend_all(edit stack: List<Fragment>, spot: Spot, background: Rgb) -> Rgb {
+  claim identical(result, blended(old stack, spot, background))
+
+  // Positive floats are in the same order as their bits.
+  stack.sort_by_int(fragment => Int(fragment.depth.bits()))
+  proof blend.sorting_agrees(stack, old stack)
+  proof blend.in_play_by_first_solid(stack)
+  if stack.find_where(fragment => fragment.is_solid()) is some(first) and first + 1 < stack.size {
+    var behind = stack.split_off(first + 1)
+    behind.retain(fragment => not fragment.is_solid())
+    stack.append(behind)
+  }
+
+  spec unsettled = stack
+  var color = background, least = F32.infinity()
+  for at in reverse 0..stack.size {
+    invariant identical(stack, unsettled[..at] + settled(unsettled[at..], spot))
+    invariant identical(color, stacked(settled(unsettled[at..], spot), background))
+
+    // No fragment behind this one reaches nearer than `least`, so most have none to look at.
+    invariant least == least
+      and every each in unsettled[at..] { not (each.depth - each.reach < least) }
+
+    top = stack[at]
+    if least < top.depth + top.reach {
+      stack[at].color = tinted(top, stack[at + 1..min(at + 1 + most_neighbors, stack.size)], spot)
+    }
+
+    color = stack[at].over(color)
+    least = smaller(top.depth - top.reach, least)
+  }
+
+  color
 }

@@ -1,18 +1,20 @@
 import shading { black, rgb }
+import ./outline { Span }
 
 const red = rgb(1.0, 0.0, 0.0)
 const green = rgb(0.0, 1.0, 0.0)
 
-fn painted(fragments: [Fragment]) -> List<Rgb> {
-  var colors = List.filled(3, black), layers = Layers(colors)
-  for fragment in fragments { layers.add(edit colors, fragment) }
-  layers.finish(edit colors)
+fn painted(fragments: [(u32, Fragment)]) -> List<Rgb> {
+  var colors = List.filled(3, black), layers = Layers(3)
+  for (pixel, fragment) in fragments { layers.add(pixel, fragment) }
+  depths = List.filled(3, F32.infinity())
+  layers.finish(edit colors, Band { rows: Span { start: 0, end: 1 }, width: 3, depths })
   colors
 }
 
 test "the nearer fragment is on top, whichever is added first" {
-  near = Fragment { pixel: 1, depth: 2.0, coverage: 0.5, color: red }
-  far = Fragment { pixel: 1, depth: 3.0, coverage: 0.5, color: green }
+  near = (u32(1), Fragment { depth: 2.0, coverage: 0.5, color: red })
+  far = (u32(1), Fragment { depth: 3.0, coverage: 0.5, color: green })
   expect painted(each([near, far], [far, near])) == [black, rgb(0.5, 0.25, 0.0), black]
 }
 
@@ -20,19 +22,23 @@ test "the nearer fragment is on top, whichever is added first" {
 type Few = Int where 0 <= it <= 2
 
 test "layers agree with painting each pixel from back to front" (drawn: [(Few, Few, Few, u8)]) {
-  fragments = drawn.map(((pixel, depth, quarters, tint)) => Fragment {
-    pixel: u32(pixel),
-    depth: F32(depth + 1) * 0.7,
-    coverage: F32(quarters + 2) / 4.0,
-    color: rgb(F32(tint), 1.0, 0.0),
-  })
+  fragments = drawn.map(
+    ((pixel, depth, quarters, tint)) => (
+      u32(pixel),
+      Fragment {
+        depth: F32(depth + 1) * 0.7,
+        coverage: F32(quarters + 2) / 4.0,
+        color: rgb(F32(tint), 1.0, 0.0),
+      },
+    )
+  )
 
   var expected = List.filled(3, black)
   for depth in reverse 1..4 {
-    for each in reverse fragments {
+    for (pixel, each) in reverse fragments {
       if each.depth != F32(depth) * 0.7 { continue }
-      behind = expected[each.pixel] * (1.0 - each.coverage)
-      expected[each.pixel] = behind + each.color * each.coverage
+      behind = expected[pixel] * (1.0 - each.coverage)
+      expected[pixel] = behind + each.color * each.coverage
     }
   }
 

@@ -6,10 +6,10 @@ import shading { Rgb }
 import ./air { Air }
 import ./band { Band, band_height, misses, skipping }
 import ./batch { Batch }
-import ./blend { Fragment, blended, in_pixel }
+import ./blend { Fragment }
 import ./camera { Camera, Side, Vec3 }
 import ./curve { Cable }
-import ./fold { is_folded, traced_sample }
+import ./fold { is_folded, may_be_folded, traced_sample }
 import ./layers { Layers }
 import ./lighting { Light }
 import ./outline { Span }
@@ -165,11 +165,12 @@ simd fn paint_band(edit colors: [Rgb], band: Band, air: Air, strands: [Strand], 
   proof passing_over(band, air, strands, visits, 0)
   if visits.is_empty() { return }
 
-  var stroke = Stroke(colors.size), layers = Layers(colors), batch = Batch()
+  var stroke = Stroke(colors.size), layers = Layers(colors.size), batch = Batch()
   for at, visit in visits {
+    invariant layers.added.size == colors.size
     invariant every pixel in 0..colors.size {
       identical(
-        layers_in(layers.added, pixel),
+        layers.added[pixel],
         layers_of_all(strands[..next_strand(strands, visits, at)], air, band.spot(pixel)),
       )
     }
@@ -179,37 +180,21 @@ simd fn paint_band(edit colors: [Rgb], band: Band, air: Air, strands: [Strand], 
 
     // Each call is compiled separately, so the inner loop only pays for the haze or paint it has.
     if strand.paintwork is not none {
-      add_marks(
-        edit layers,
-        edit colors,
-        band,
-        air,
-        strand,
-        stroke,
-        not air.is_clear(),
-        is_painted: true,
-      )
+      add_marks(edit layers, band, air, strand, stroke, not air.is_clear(), is_painted: true)
     } else if air.is_clear() {
-      add_marks(edit layers, edit colors, band, air, strand, stroke, is_hazy: false)
+      add_marks(edit layers, band, air, strand, stroke, is_hazy: false)
     } else {
-      add_marks(edit layers, edit colors, band, air, strand, stroke, is_hazy: true)
+      add_marks(edit layers, band, air, strand, stroke, is_hazy: true)
     }
 
     proof passing_over(band, air, strands, visits, at + 1)
   }
 
-  spec added = layers.added
-  layers.finish(edit colors)
-  prove every pixel, color in colors {
-    identical(color, blended(layers_in(added, pixel), (old colors)[pixel]))
-  } by {
-    blend.pixels_are_ignored(in_pixel(added, pixel), (old colors)[pixel])
-  }
+  layers.finish(edit colors, band)
 }
 
 inline fn add_marks(
   edit layers: Layers,
-  edit colors: [Rgb],
   band: Band,
   air: Air,
   strand: Strand,
@@ -217,42 +202,45 @@ inline fn add_marks(
   is_hazy: Bool,
   is_painted: Bool = false,
 ) {
+  from strand
   proved require is_painted == (strand.paintwork is not none) and strand.has_all_places()
   proved require band.is_valid() and is_in_picture(band, air) and is_hazy != air.is_clear()
-  proved require layers.have_painted(colors) and band.depths.size == colors.size
+  proved require layers.added.size == band.depths.size
   proved require band.is_traced(stroke, strand, strand.parts.size)
 
-  claim layers.have_painted(colors) and identical(layers.backgrounds, old layers.backgrounds)
-  claim every pixel in 0..colors.size {
+  claim layers.added.size == band.depths.size
+  claim every pixel in 0..band.depths.size {
     identical(
-      layers_in(layers.added, pixel),
-      layers_in(old layers.added, pixel) + layers_of(strand, air, band.spot(pixel)),
+      layers.added[pixel],
+      (old layers.added)[pixel] + layers_of(strand, air, band.spot(pixel)),
     )
   }
 
   proof each_mark_is_a_run(stroke)
   for at, mark in stroke.marks {
-    invariant every pixel in 0..colors.size {
+    invariant layers.added.size == band.depths.size
+    invariant every pixel in 0..band.depths.size {
       runs = runs_among(stroke.marks[..at], pixel)
       identical(
-        layers_in(layers.added, pixel),
-        layers_in(old layers.added, pixel)
-          + runs.map(run => layer_of(strand, air, run, band.spot(pixel))),
+        layers.added[pixel],
+        (old layers.added)[pixel] + runs.map(run => layer_of(strand, air, run, band.spot(pixel))),
       )
     }
 
     // Finding the spot takes a division, so it's left until it's needed.
-    sample = if is_folded(mark.run, strand.parts, band.spot(mark.pixel)) {
+    sample = if may_be_folded(mark.run)
+        and is_folded(mark.run, strand.parts, band.spot(mark.pixel)) {
       traced_sample(mark.run, strand.parts, band.spot(mark.pixel))
     } else {
       mark.run.sample
     }
 
     var fragment = Fragment {
-      pixel: mark.pixel,
-      depth: mark.run.sample.depth,
+      depth: sample.depth,
       coverage: sample.coverage,
       color: strand.shaded + strand.sunlit * sample.exposure,
+      reach: strand.parts[mark.run.first_segment].body.reach(),
+      body: strand.parts[mark.run.first_segment].body,
     }
 
     if is_painted and strand.paintwork is some(paintwork) {
@@ -267,11 +255,8 @@ inline fn add_marks(
     }
 
     // These steps spare an importer's proof a long search.
-    prove identical(
-      Fragment { ..fragment, pixel: 0 },
-      layer_of(strand, air, mark.run, band.spot(mark.pixel)),
-    )
-    proof one_more_mark(layers.added, fragment, stroke.marks, at)
-    layers.add(edit colors, fragment)
+    prove identical(fragment, layer_of(strand, air, mark.run, band.spot(mark.pixel)))
+    proof one_more_mark(stroke.marks, at)
+    layers.add(mark.pixel, fragment)
   }
 }

@@ -22,7 +22,7 @@ fn paint_plainly(edit colors: [Rgb], depths: [F32], camera: Camera, cables: [Cab
 
   for index, edit color in colors {
     (column, row) = (index % camera.width, index / camera.width)
-    var seen = List<(F32, Sample, Rgb)>()
+    var seen = List<Fragment>()
     for number, cable in cables {
       samples = segments[number].map(segment => segment.sample(F32(column), F32(row)))
       for run in plain_runs(pieces[number], samples, depths[index]) {
@@ -36,16 +36,34 @@ fn paint_plainly(edit colors: [Rgb], depths: [F32], camera: Camera, cables: [Cab
           lit = lighting.mixed(lit_plainly(bands.color, sample), lit, share)
         }
 
-        seen.push((run.sample.depth, sample, lit))
+        body = parts[number][run.first_segment].body
+        seen.push(Fragment {
+          depth: sample.depth,
+          coverage: sample.coverage,
+          color: air.hazed(lit, column, row, sample.depth),
+          reach: body.reach(),
+          body,
+        })
       }
     }
 
-    seen.sort_by(((depth, _, _)) => depth)
-    for (_, sample, lit) in reverse seen {
-      hazed = air.hazed(lit, column, row, sample.depth)
-      color = color * (1.0 - sample.coverage) + hazed * sample.coverage
-    }
+    color = blend_plainly(seen, Spot { column, row, depth: depths[index] }, color)
   }
+}
+
+// Only the nearest solid layer counts, and each layer is tinted by the 8 behind it.
+fn blend_plainly(seen: [Fragment], spot: Spot, background: Rgb) -> Rgb {
+  var layers = List<Fragment>(), color = background
+  for layer in seen.sorted_by(layer => layer.depth) {
+    if layer.coverage < 1.0 or layers.all(nearer => nearer.coverage < 1.0) { layers.push(layer) }
+  }
+
+  for at in reverse 0..layers.size {
+    layers[at].color = blend.tinted(layers[at], layers[at + 1..].first_items(8), spot)
+    color = color * (1.0 - layers[at].coverage) + layers[at].color * layers[at].coverage
+  }
+
+  color
 }
 
 fn lit_plainly(paint: Rgb, sample: Sample) -> Rgb {

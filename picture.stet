@@ -11,7 +11,7 @@ import ./strand { Strand }
 // Returns a pixel's color once the strands are drawn over its background. Here and below, an `air`
 // of none leaves haze out altogether.
 pub spec fn color_at(strands: [Strand], air: Air?, spot: Spot, background: Rgb) -> Rgb {
-  blended(layers_of_all(strands, air, spot), background)
+  blended(layers_of_all(strands, air, spot), spot, background)
 }
 
 pub spec fn layers_of_all(strands: [Strand], air: Air?, spot: Spot) -> [Fragment] {
@@ -25,18 +25,18 @@ pub spec fn layers_of(strand: Strand, air: Air?, spot: Spot) -> [Fragment] {
   runs_of(strand, strand.parts.size, spot).map(run => layer_of(strand, air, run, spot))
 }
 
-// Its `pixel` is 0, since it's seen by itself.
 pub spec fn layer_of(strand: Strand, air: Air?, run: Run, spot: Spot) -> Fragment {
   opaque
 
-  is_traced =
-    run.first_segment <= run.last_segment < strand.parts.size and is_folded(run, strand.parts, spot)
+  has_parts = run.first_segment <= run.last_segment < strand.parts.size
+  is_traced = has_parts and is_folded(run, strand.parts, spot)
   sample = if is_traced { traced_sample(run, strand.parts, spot) } else { run.sample }
   Fragment {
-    pixel: 0,
-    depth: run.sample.depth,
+    depth: sample.depth,
     coverage: sample.coverage,
     color: seen_through(air, lit_color(strand, run, spot, sample.exposure), spot, sample.depth),
+    reach: if has_parts { strand.parts[run.first_segment].body.reach() } else { 0.0 },
+    body: if has_parts { strand.parts[run.first_segment].body } else { none },
   }
 }
 
@@ -124,21 +124,14 @@ pub proof fn haze_changes_only_colors(strands: [Strand], air: Air, spot: Spot) {
   }
 }
 
-// A layer gets the haze that a surface of the background gets at the same depth. That's the depth
-// that it's blended by, unless rays were cast to find another.
+// A layer gets the haze that a surface of the background gets at the same depth.
 pub proof fn a_layer_is_hazed_as_a_surface_is(strand: Strand, air: Air, run: Run, spot: Spot) {
   require run.first_segment <= run.last_segment < strand.parts.size
 
   spec clear = layer_of(strand, none, run, spot)
-  spec depth = if is_folded(run, strand.parts, spot) {
-    traced_sample(run, strand.parts, spot).depth
-  } else {
-    clear.depth
-  }
-
   claim identical(
     layer_of(strand, air, run, spot).color,
-    seen_through(air, clear.color, spot, depth),
+    seen_through(air, clear.color, spot, clear.depth),
   )
 }
 

@@ -216,7 +216,7 @@ pub inline fn Segment.sample(self, column: F32, row: F32, may_be_tube: Bool = tr
   is_ahead = (depth >= @near) & (pass.ray.dot(point) > 0.0)
 
   // Where the near plane cuts a tube, the tube is solid. Otherwise its joins would show inside it.
-  is_cut = @contains(through * @near)
+  is_cut = @reaches_near and @contains(through * @near)
 
   shaded = @tube_exposure(pass, distance, width, gauge.pixel)
   Sample {

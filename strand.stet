@@ -2,6 +2,7 @@
 
 import shading { Rgb }
 import ./camera { Camera, Vec3 }
+import ./contact { Body }
 import ./curve { Cable, Portion, divide }
 import ./lighting { Light }
 import ./outline { Outline }
@@ -13,7 +14,7 @@ pub data Strand { parts: List<Part>, shaded: Rgb, sunlit: Rgb, paintwork: Paintw
 
 // Parts that are next to each other in a strand meet. Where some of the cable was left out, a part
 // with an empty outline stands for it.
-pub data Part { segment: Segment, outline: Outline, portion: Portion = Portion {} }
+pub data Part { segment: Segment, outline: Outline, body: Box<Body>, portion: Portion = Portion {} }
 
 // The cable has no fault, and `down` and `light.to_sun` are unit vectors.
 pub fn Strand.new(cable: Cable, camera: Camera, light: Light, down: Vec3) -> Strand {
@@ -38,10 +39,10 @@ fn parts_of(cable: Cable, camera: Camera, light: Light, down: Vec3) -> List<Part
   segments = Segment.chain(pieces, F32(nearest), camera, camera.direction_to_view(light.to_sun))
   var parts = List<Part>()
   for index, piece in pieces {
-    segment = segments[index]
+    (segment, body) = (segments[index], Box.of(Body(piece, cable, camera, down)))
     is_apart = index > 0 and pieces[index - 1].end != piece.start
-    if is_apart { parts.push(Part { segment, outline: Outline.empty() }) }
-    parts.push(Part { segment, outline: Outline(piece, camera), portion: piece.portion })
+    if is_apart { parts.push(Part { segment, outline: Outline.empty(), body }) }
+    parts.push(Part { segment, outline: Outline(piece, camera), body, portion: piece.portion })
   }
 
   parts

@@ -74,51 +74,59 @@ pub proof fn filter_inserted(sorted: [Fragment], new: Fragment, keep: fn(Fragmen
   if sorted.size > 0 { filter_inserted(sorted[1..], new, keep) }
 }
 
-// Sorting a band's fragments sorts each pixel's.
-pub proof fn sorting_each_pixel(fragments: [Fragment], pixel: Int) {
+pub proof fn in_play_keeps_partial(sorted: [Fragment]) {
   claim identical(
-    in_pixel(nearest_first(fragments), pixel),
-    nearest_first(in_pixel(fragments, pixel)),
+    in_play(sorted).filter(each => not each.is_solid()),
+    sorted.filter(each => not each.is_solid()),
   )
 
-  if fragments.size > 0 {
-    last = fragments.size - 1
-    sorting_each_pixel(fragments[..last], pixel)
-    filter_inserted(nearest_first(fragments[..last]), fragments[last], each => each.pixel == pixel)
+  if sorted.size > 0 { in_play_keeps_partial(sorted[1..]) }
+}
+
+pub proof fn in_play_by_first_solid(sorted: [Fragment]) {
+  claim identical(
+    in_play(sorted),
+    if sorted.find_where(each => each.is_solid()) is some(first) {
+      sorted[..first + 1] + sorted[first + 1..].filter(each => not each.is_solid())
+    } else {
+      sorted
+    },
+  )
+
+  if sorted.size > 0 { in_play_by_first_solid(sorted[1..]) }
+}
+
+proof fn stacking_apart(sorted: [Fragment], spot: Spot, background: Rgb) {
+  require are_apart(sorted)
+
+  claim identical(stacked(settled(in_play(sorted), spot), background), stacked(sorted, background))
+  claim every each in in_play(sorted) {
+    any other in sorted { identical(each, other) }
   }
+
+  if sorted.size > 0 { stacking_apart(sorted[1..], spot, background) }
 }
 
-pub proof fn pixels_are_ignored(fragments: [Fragment], background: Rgb) {
-  claim identical(blended(without_pixels(fragments), background), blended(fragments, background))
+pub proof fn one_alone(fragment: Fragment, spot: Spot, background: Rgb) {
+  claim identical(blended([fragment], spot, background), fragment.over(background))
 
-  sorting_ignores_pixels(fragments)
-  stacking_ignores_pixels(nearest_first(fragments), background)
+  depths_decide_when_apart([fragment], spot, background)
 }
 
-proof fn sorting_ignores_pixels(fragments: [Fragment]) {
+pub proof fn two_apart(first: Fragment, last: Fragment, spot: Spot, background: Rgb) {
+  require not first.is_close_to(last),
+    not last.is_close_to(first),
+    first.depth > 0.0,
+    last.depth > 0.0
+
   claim identical(
-    nearest_first(without_pixels(fragments)),
-    without_pixels(nearest_first(fragments)),
+    blended([first, last], spot, background),
+    if last.depth < first.depth {
+      last.over(first.over(background))
+    } else {
+      first.over(last.over(background))
+    },
   )
 
-  if fragments.size > 0 {
-    last = fragments.size - 1
-    sorting_ignores_pixels(fragments[..last])
-    inserting_ignores_pixels(nearest_first(fragments[..last]), fragments[last])
-  }
-}
-
-proof fn inserting_ignores_pixels(sorted: [Fragment], new: Fragment) {
-  claim identical(
-    inserted(without_pixels(sorted), Fragment { ..new, pixel: 0 }),
-    without_pixels(inserted(sorted, new)),
-  )
-
-  if sorted.size > 0 { inserting_ignores_pixels(sorted[1..], new) }
-}
-
-proof fn stacking_ignores_pixels(sorted: [Fragment], background: Rgb) {
-  claim identical(stacked(without_pixels(sorted), background), stacked(sorted, background))
-
-  if sorted.size > 0 { stacking_ignores_pixels(sorted[1..], background) }
+  depths_decide_when_apart([first, last], spot, background)
 }

@@ -1,116 +1,135 @@
-// Why it's enough to keep a pixel's partial fragments, and the depth and color of its nearest
-// solid one.
+// Why a pixel's chain has all that's needed of the fragments that were added there.
 
 part of layers
 
-spec fn is_solid(fragment: Fragment) -> Bool { fragment.coverage >= 1.0 }
-
-// The fragments that come before the first solid one.
-spec fn see_through(sorted: [Fragment]) -> [Fragment] {
-  if sorted.size == 0 or is_solid(sorted[0]) { return [] }
-  [sorted[0]] + see_through(sorted[1..])
+spec fn kept(links: [Link], pixel: Int) -> [Fragment] {
+  links.filter(link => link.pixel == pixel).map(link => link.fragment)
 }
 
-// The color behind those.
-spec fn base(sorted: [Fragment], background: Rgb) -> Rgb {
-  if sorted.size == 0 { return background }
-  if is_solid(sorted[0]) { sorted[0].color } else { base(sorted[1..], background) }
+spec fn nothing_in(pixel_count: Int) -> [[Fragment]] {
+  claim result.size == max(pixel_count, 0) and every each in result { each.size == 0 }
+
+  if pixel_count <= 0 { [] } else { nothing_in(pixel_count - 1) + [[]] }
 }
 
-// And its depth.
-spec fn base_depth(sorted: [Fragment]) -> F32 {
-  if sorted.size == 0 { return F32.infinity() }
-  if is_solid(sorted[0]) { sorted[0].depth } else { base_depth(sorted[1..]) }
+// Says that of the first `end` links, the pixel's last is the last of the first `count`.
+spec fn is_latest(links: [Link], pixel: Int, count: Int, end: Int) -> Bool {
+  0 <= count <= end <= links.size
+    and (count == 0 or links[count - 1].pixel == pixel)
+    and every at in count..end { links[at].pixel != pixel }
 }
 
-spec fn up_to(fragments: [Fragment], depth: F32) -> [Fragment] {
-  fragments.filter(each => rank(each.depth) <= rank(depth))
+spec fn stands_for(chain: [Fragment], added: [Fragment]) -> Bool {
+  identical(in_play(nearest_first(chain)), in_play(nearest_first(added)))
 }
 
-// Says that what's kept of a pixel is all that can show of the fragments that were added there.
-spec fn stands_for(partial: [Fragment], solid_depth: F32, added: [Fragment]) -> Bool {
-  identical(solid_depth, base_depth(nearest_first(added)))
-    and identical(up_to(nearest_first(partial), solid_depth), see_through(nearest_first(added)))
-}
+proof fn last_link(links: [Link], pixel: Int, count: Int, end: Int) {
+  require is_latest(links, pixel, count, end)
 
-proof fn stacking_splits(sorted: [Fragment], background: Rgb) {
   claim identical(
-    stacked(sorted, background),
-    stacked(see_through(sorted), base(sorted, background)),
+    kept(links[..end], pixel),
+    if count == 0 {
+      []
+    } else {
+      kept(links[..count - 1], pixel) + [links[count - 1].fragment]
+    },
   )
-
-  if sorted.size > 0 { stacking_splits(sorted[1..], background) }
 }
 
-proof fn adding_one(
-  partial: [Fragment],
-  solid_depth: F32,
-  added: [Fragment],
-  new: Fragment,
-  background: Rgb,
-) {
-  require stands_for(partial, solid_depth, added)
-  require solid_depth > 0.0 and 0.0 < new.depth < F32.infinity()
+proof fn splitting_at(links: [Link], at: Int, pixel: Int) {
+  require 0 <= at < links.size
 
-  spec is_nearer = new.depth < solid_depth
-  claim if not is_nearer { stands_for(partial, solid_depth, added + [new]) }
-  claim if is_nearer and is_solid(new) { stands_for(partial, new.depth, added + [new]) }
-  claim if is_nearer and not is_solid(new) {
-    stands_for(partial + [new], solid_depth, added + [new])
+  claim identical(
+    kept(links, pixel),
+    kept(links[..at], pixel)
+      + (if links[at].pixel == pixel { [links[at].fragment] } else { [] })
+      + kept(links[at + 1..], pixel),
+  )
+}
+
+proof fn editing_latest(before: [Link], after: [Link], at: Int) {
+  require 0 <= at < before.size == after.size
+  require is_latest(before, before[at].pixel, at + 1, before.size)
+  require identical(after, before.with_item_at(at, after[at])), after[at].pixel == before[at].pixel
+
+  spec pixel = before[at].pixel
+  claim identical(kept(before, pixel), kept(before[..at], pixel) + [before[at].fragment])
+  claim identical(kept(after, pixel), kept(before[..at], pixel) + [after[at].fragment])
+  claim every other: Int {
+    other == pixel or identical(kept(after, other), kept(before, other))
+  } by {
+    splitting_at(before, at, other)
+  }
+}
+
+proof fn adding_one(chain: [Fragment], added: [Fragment], new: Fragment) {
+  require stands_for(chain, added)
+
+  claim stands_for(chain + [new], added + [new])
+  claim if chain.size > 0 and new.is_solid() and chain[chain.size - 1].is_solid() {
+    is_nearer = rank(new.depth) < rank(chain[chain.size - 1].depth)
+    stands_for(if is_nearer { chain[..chain.size - 1] + [new] } else { chain }, added + [new])
   }
 
-  claim identical(
-    base(nearest_first(added + [new]), background),
-    if is_nearer and is_solid(new) { new.color } else { base(nearest_first(added), background) },
-  )
+  inserting_in_play(nearest_first(chain), new)
+  inserting_in_play(nearest_first(added), new)
+  if chain.size > 0 and new.is_solid() and chain[chain.size - 1].is_solid() {
+    (earlier, last) = (nearest_first(chain[..chain.size - 1]), chain[chain.size - 1])
+    if rank(new.depth) < rank(last.depth) {
+      inserting_either_first(earlier, last, new)
+      inserting_hidden(earlier, new, last)
+    } else {
+      inserting_hidden(earlier, last, new)
+    }
+  }
+}
 
-  if not is_nearer {
-    inserting_behind(nearest_first(added), new, background)
-  } else if is_solid(new) {
-    inserting_solid(nearest_first(added), new, background)
-    cutting_twice(nearest_first(partial), solid_depth, new.depth)
+// What's out of play stays so, whatever is added.
+proof fn inserting_in_play(sorted: [Fragment], new: Fragment) {
+  require is_in_order(sorted)
+
+  claim identical(in_play(inserted(sorted, new)), in_play(inserted(in_play(sorted), new)))
+
+  if sorted.size == 0 { return }
+
+  (top, rest) = (sorted[0], sorted[1..])
+  if rank(new.depth) < rank(top.depth) {
+    blend.in_play_keeps_partial(sorted)
+    in_play_twice(sorted)
+    prove identical(inserted(in_play(sorted), new), [new] + in_play(sorted))
+  } else if top.is_solid() {
+    partial = rest.filter(each => not each.is_solid())
+    blend.filter_inserted(rest, new, each => not each.is_solid())
+    blend.filter_inserted(partial, new, each => not each.is_solid())
+    prove identical(inserted(in_play(sorted), new), [top] + inserted(partial, new))
   } else {
-    inserting_partial(nearest_first(added), new, background)
-    blend.filter_inserted(
-      nearest_first(partial),
-      new,
-      each => rank(each.depth) <= rank(solid_depth),
-    )
+    inserting_in_play(rest, new)
+    prove identical(inserted(in_play(sorted), new), [top] + inserted(in_play(rest), new))
   }
 }
 
-proof fn inserting_behind(sorted: [Fragment], new: Fragment, background: Rgb) {
-  require is_in_order(sorted), rank(base_depth(sorted)) <= rank(new.depth) < rank(F32.infinity())
+proof fn in_play_twice(sorted: [Fragment]) {
+  claim identical(in_play(in_play(sorted)), in_play(sorted))
 
-  claim identical(see_through(inserted(sorted, new)), see_through(sorted))
-  claim identical(base(inserted(sorted, new), background), base(sorted, background))
-  claim identical(base_depth(inserted(sorted, new)), base_depth(sorted))
-
-  if sorted.size > 0 and not is_solid(sorted[0]) { inserting_behind(sorted[1..], new, background) }
+  if sorted.size > 0 { in_play_twice(sorted[1..]) }
 }
 
-proof fn inserting_solid(sorted: [Fragment], new: Fragment, background: Rgb) {
-  require is_in_order(sorted), rank(new.depth) < rank(base_depth(sorted)), is_solid(new)
+proof fn inserting_either_first(sorted: [Fragment], far: Fragment, near: Fragment) {
+  require rank(near.depth) < rank(far.depth)
 
-  claim identical(see_through(inserted(sorted, new)), up_to(see_through(sorted), new.depth))
-  claim identical(base(inserted(sorted, new), background), new.color)
-  claim identical(base_depth(inserted(sorted, new)), new.depth)
+  claim identical(inserted(inserted(sorted, far), near), inserted(inserted(sorted, near), far))
 
-  if sorted.size > 0 and not is_solid(sorted[0]) { inserting_solid(sorted[1..], new, background) }
+  if sorted.size > 0 { inserting_either_first(sorted[1..], far, near) }
 }
 
-proof fn inserting_partial(sorted: [Fragment], new: Fragment, background: Rgb) {
-  require rank(new.depth) < rank(base_depth(sorted)), not is_solid(new)
+proof fn inserting_hidden(sorted: [Fragment], near: Fragment, far: Fragment) {
+  require is_in_order(sorted), near.is_solid(), far.is_solid(), rank(near.depth) <= rank(far.depth)
 
-  claim identical(see_through(inserted(sorted, new)), inserted(see_through(sorted), new))
-  claim identical(base(inserted(sorted, new), background), base(sorted, background))
-  claim identical(base_depth(inserted(sorted, new)), base_depth(sorted))
+  claim identical(in_play(inserted(inserted(sorted, near), far)), in_play(inserted(sorted, near)))
 
-  if sorted.size > 0 and not is_solid(sorted[0]) { inserting_partial(sorted[1..], new, background) }
-}
-
-proof fn cutting_twice(fragments: [Fragment], far: F32, near: F32) {
-  require rank(near) <= rank(far)
-
-  claim identical(up_to(up_to(fragments, far), near), up_to(fragments, near))
+  blend.filter_inserted(sorted, far, each => not each.is_solid())
+  if sorted.size > 0 {
+    inserting_hidden(sorted[1..], near, far)
+    blend.filter_inserted(inserted(sorted[1..], near), far, each => not each.is_solid())
+  }
 }

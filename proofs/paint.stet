@@ -2,17 +2,8 @@
 
 part of paint
 
-spec fn layers_in(fragments: [Fragment], pixel: Int) -> [Fragment] {
-  blend.without_pixels(in_pixel(fragments, pixel))
-}
-
-proof fn one_more_mark(added: [Fragment], new: Fragment, marks: [Mark], at: Int) {
+proof fn one_more_mark(marks: [Mark], at: Int) {
   require 0 <= at < marks.size
-
-  claim every pixel: Int {
-    more: [Fragment] = if new.pixel == pixel { [Fragment { ..new, pixel: 0 }] } else { [] }
-    identical(layers_in(added + [new], pixel), layers_in(added, pixel) + more)
-  }
 
   claim every pixel: Int {
     more: [Run] = if marks[at].pixel == pixel { [marks[at].run] } else { [] }
