@@ -45,7 +45,30 @@ fn check_fog(camera: Camera) {
   if not colors.all(color => 0.0 <= color.r <= 1.0) { panic("a pixel in fog is out of range") }
 }
 
+// Each of the cables is close to all of the others, in every pixel that they touch.
+fn check_bundle() {
+  bundle = List.filled_by(100_000, i => Cable {
+    start: vec3(-3.0, F64(i % 317) * 1e-4, F64(i % 311) * 1e-4),
+    end: vec3(3.0, F64(i % 313) * 1e-4, F64(i % 307) * 1e-4),
+    sag: 0.0,
+    diameter: 0.1 + F64(i % 100) * 1e-3,
+    color: gray(F32(i % 10) / 10.0),
+  })
+
+  var colors = List.filled(64, black)
+  camera = Camera(vec3(0.0, 0.0, 20.0), vec3(0.0, 0.0, 0.0), 8, 8)
+  start = Clock.monotonic()
+  cables.draw(edit colors, List.filled(64, F32.infinity()), camera, bundle)
+  Console.print("bundle: {bundle.size} cables in {Clock.monotonic() - start}")
+  if not colors.all(color => 0.0 <= color.r <= 1.0) {
+    panic("a pixel of the bundle is out of range")
+  }
+
+  if colors.all(color => color == black) { panic("the bundle is missing") }
+}
+
 fn main() {
+  check_bundle()
   check("far", bridge.flyover(0.0, width, height))
   check("close", bridge.flyover(1.0, width, height))
   check_fog(bridge.flyover(1.0, width, height))

@@ -1,10 +1,10 @@
 // A white wire on, beside and inside a black cable, in flat light. So all of the light in a picture
 // is the wire's.
 
-import cables { Cable, Camera, Light, Vec3 }
+import cables { Cable, Camera, Haze, HazeLayer, Light, Vec3 }
 import math { tau }
 import random
-import shading { Rgb, black, white }
+import shading { Rgb, black, rgb, white }
 import vectors { vec3 }
 import ./tracer { Lens, any_direction, any_lens }
 
@@ -16,17 +16,21 @@ const main_cable = Cable {
   color: black,
 }
 
-fn drawn(camera: Camera, all: [Cable]) -> List<Rgb> {
+fn drawn(camera: Camera, all: [Cable], haze: Haze = Haze.clear()) -> List<Rgb> {
   var colors = List.filled(camera.width * camera.height, black)
   flat = Light { sun: black, ambient: white }
-  cables.draw(edit colors, List.filled(colors.size, F32.infinity()), camera, all, flat)
+  cables.draw(edit colors, List.filled(colors.size, F32.infinity()), camera, all, flat, haze: haze)
   colors
+}
+
+fn wire_at(offset: Vec3, diameter: F64 = 0.04, color: Rgb = white) -> Cable {
+  (start, end) = (main_cable.start + offset, main_cable.end + offset)
+  Cable { ..main_cable, start, end, diameter, color }
 }
 
 // Returns each column's light, with the wire moved from the main cable's axis, in either order.
 fn columns(eye: Vec3, offset: Vec3) -> List<F32> {
-  (start, end) = (main_cable.start + offset, main_cable.end + offset)
-  wire = Cable { ..main_cable, start, end, diameter: 0.04, color: white }
+  wire = wire_at(offset)
   camera = Camera(eye, vec3(0.0, 60.0, 0.0), 320, 180, 9.0)
   var sums = List.filled(320, F32(0.0))
   for pixel, color in drawn(camera, each([main_cable, wire], [wire, main_cable])) {
@@ -138,4 +142,74 @@ fn expect_hidden(seed: Int) {
 
 test "a wire that's inside any cable, or behind it, is hidden wherever that covers" (seed: u32) {
   expect_hidden(seed)
+}
+
+fn small_view(eye: Vec3, shift: F64 = 0.0) -> Camera {
+  Camera(eye, vec3(0.0, 60.0 + shift, 0.0), 24, 24, 1.2)
+}
+
+test "a wire on a sagging cable shows, and one in it doesn't, though it's thinner than the division" (
+  seed: u32,
+) {
+  // The eye is above the cable, at any distance, and up to 70 degrees around toward one end.
+  var rng = random.new(seed)
+  (around, above) = (rng.float() * 1.2, 0.3 + rng.float())
+  way = vec3(around.sin() * above.cos(), above.sin(), around.cos() * above.cos())
+  camera = small_view(vec3(0.0, 60.0, 0.0) + way * (100.0 * 20.0.pow(rng.float())))
+  covered = drawn(camera, [Cable { ..main_cable, color: white }])
+  is_inside = each(false, true)
+  wire = wire_at(vec3(0.0, if is_inside { 0.497 } else { 0.503 }, 0.0), 0.004)
+  colors = drawn(camera, [main_cable, wire])
+  for pixel, alone in drawn(camera, [wire]) {
+    expect colors[pixel].r.is_near(
+      alone.r * if is_inside { 1.0 - covered[pixel].r } else { 1.0 },
+      1e-4,
+    )
+  }
+}
+
+test "two wires that share a pixel on a cable both show, each in its own haze" {
+  camera = small_view(vec3(0.0, 260.0, 200.0), F64(each(0..8)) / 32.0)
+  red = wire_at(vec3(0.0, 0.52, 0.04), color: rgb(1.0, 0.0, 0.0))
+  blue = wire_at(vec3(0.0, 0.52, -0.04), color: rgb(0.0, 0.0, 1.0))
+  haze = Haze { layers: [HazeLayer { density: 0.002 }], color: :uniform(black) }
+  colors = drawn(camera, each([main_cable, red, blue], [blue, main_cable, red]), haze)
+  for pixel, alone in drawn(camera, [red, blue], haze) {
+    expect colors[pixel].r.is_near(alone.r, 1e-4) and colors[pixel].b.is_near(alone.b, 1e-4)
+  }
+}
+
+test "a wire fades as it goes behind a cable's rim, and doesn't blink out" {
+  // The wire moves around the cable by 0.01 of a pixel in each frame.
+  camera = small_view(vec3(0.0, 60.0, 283.0), 0.1)
+  frames = List.filled_by(200, step => {
+    angle = F64(step) * 0.005
+    drawn(camera, [main_cable, wire_at(vec3(0.0, angle.cos(), -angle.sin()) * 0.52)])
+  })
+
+  expect frames[0].sum(color => color.r) > 3.5 and frames[199].sum(color => color.r) < 0.5
+  for step in 1..200 {
+    for pixel, color in frames[step] { expect color.r.is_near(frames[step - 1][pixel].r, 0.015) }
+  }
+}
+
+test "a wire on a cable that's seen along its length is steady" {
+  // Its turn is in view, where a layer's depth mustn't jump from one side to the other.
+  eye = each(vec3(-498.0, 110.0, 10.5), vec3(-457.0, 66.0, 6.9), vec3(-438.0, 83.7, 14.9))
+  both = [main_cable, wire_at(vec3(0.0, 0.65, 0.0), 0.26)]
+  frames = List.filled_by(200, step => drawn(small_view(eye, F64(step) * 0.002), both))
+  expect frames[0].any(color => color.r > 0.2)
+  for step in 1..200 {
+    for pixel, color in frames[step] { expect color.r.is_near(frames[step - 1][pixel].r, 0.07) }
+  }
+}
+
+test "a wire that comes out of a cable's end isn't hidden by it" {
+  socket = Cable { ..main_cable, start: vec3(-9.0, 60.0, 0.0), end: vec3(0.0, 60.0, 0.0), sag: 0.0 }
+  wire = Cable { ..socket, end: vec3(9.0, 60.0, 0.0), diameter: 0.04, color: white }
+  camera = small_view(vec3(200.0, 60.0, each(60.0, 200.0)))
+  colors = drawn(camera, [socket, wire])
+  for pixel, alone in drawn(camera, [wire]) {
+    if pixel % 24 >= 15 { expect colors[pixel].r.is_near(alone.r, 1e-6) }
+  }
 }

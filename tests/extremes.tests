@@ -37,6 +37,18 @@ test "any cable leaves each pixel between the background's color and its own" (s
   cables.draw(edit colors, List.filled(side * side, F32.infinity()), camera, [cable])
   expect colors.all(color => 0.0999 <= color.r <= 1.0001)
 
+  // So does a wire that runs beside it, or in it.
+  shift = vec3(0.0, any_length(edit rng) * -cable.start.y.sign(), 0.0)
+  wire = Cable {
+    ..cable,
+    start: cable.start + shift,
+    diameter: any_length(edit rng),
+    color: gray(0.5),
+  }
+
+  cables.draw(edit colors, List.filled(side * side, F32.infinity()), camera, [cable, wire])
+  expect colors.all(color => 0.0999 <= color.r <= 1.0001)
+
   // So do any bands whose color is between them.
   bands = Bands { color: gray(0.5), length: max(any_length(edit rng), 5e-324) }
   banded = Cable { ..cable, bands }
