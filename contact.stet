@@ -63,7 +63,8 @@ data Offset { aside: F64, behind: F64 }
 data Section { side: Vec3, back: Vec3 }
 
 // The share of a wire's width that's hidden, where it's the most and the least so around a pixel.
-data Hiding { most: F64, least: F64 }
+// The host is taken as endless, so `trust` in what it hides falls to 0 at its round end.
+data Hiding { most: F64, least: F64, trust: F64 }
 
 pub fn Body.new(piece: Piece, cable: Cable, camera: Camera, down: Vec3) -> Body {
   (span, middle) = (piece.end - piece.start, piece.start.mix(piece.end, 0.5))
@@ -133,15 +134,24 @@ fn traced_share(nearer: Contact, deeper: Contact, spot: Spot) -> F64 {
     deeper.body.radius < nearer.body.radius
   }
 
-  // It's only moved if all of it around the pixel agrees. So one that enters its host there, or
-  // crosses behind it, stays where its depth puts it.
-  if is_wire_deeper {
-    hiding = hiding_of(deeper.body, other, nearer.body, one, ray)
-    1.0 - min(hiding.most / F64(nearer.coverage), 1.0)
+  (wire, on_wire, host, on_host) = if is_wire_deeper {
+    (deeper, other, nearer, one)
   } else {
-    hiding = hiding_of(nearer.body, one, deeper.body, other, ray)
-    min(hiding.least / F64(deeper.coverage), 1.0)
+    (nearer, one, deeper, other)
   }
+
+  hiding = hiding_of(wire.body, on_wire, host.body, on_host, ray)
+  surely_in_front = 1.0 - min(hiding.most / F64(host.coverage), 1.0)
+  surely_behind = min(hiding.least / F64(host.coverage), 1.0)
+
+  // The rest enters its host here, or crosses behind it, and stays where its depth puts it. So that
+  // the pixel doesn't jump as the two depths cross, it's split evenly when they're the same.
+  quarter_pixel = F64(wire.depth) * wire.body.pixel_size / 4.0
+  margin = F64(wire.body.thickness) / 4.0 * min(quarter_pixel / wire.body.radius, 1.0)
+  tie = max(1.0 - F64(deeper.depth - nearer.depth) / margin, 0.0)
+  in_doubt = (1.0 - surely_in_front - surely_behind) * tie / 2.0
+  if is_wire_deeper { return surely_in_front + in_doubt * hiding.trust }
+  (surely_behind + in_doubt) * hiding.trust
 }
 
 // Returns how much a host hides of a wire, from the places that the pixel sees of each.
@@ -166,7 +176,9 @@ fn hiding_of(wire: Body, on_wire: Place, host: Body, seen: Place, through: Vec3)
   low = max((middle - 0.5 * pixel) / half_width, -1.0)
   step = (min((middle + 0.5 * pixel) / half_width, 1.0) - low) / F64(places)
 
-  var hiding = Hiding { most: 0.0, least: 0.0 }
+  to_end = min(on_host.at - host.first, host.last - on_host.at) * on_host.velocity.length()
+  trust = (to_end / (length + wire.radius)).clamp(0.0, 1.0)
+  var hiding = Hiding { most: 0.0, least: 0.0, trust }
   for number in 0..places {
     across = low + step * (F64(number) + 0.5)
     outward = own.side * across - own.back * (1.0 - across * across).sqrt()
@@ -179,10 +191,7 @@ fn hiding_of(wire: Body, on_wire: Place, host: Body, seen: Place, through: Vec3)
     hiding.least += (1.0 - (most - host.radius) * per_clearance).clamp(0.0, 1.0) / F64(places)
   }
 
-  // The tangent is endless, so it may hide what the host's round end doesn't.
-  at = on_host.in_the_way(on_wire.point, ray)
-  to_end = min(at - host.first, host.last - at) * on_host.velocity.length()
-  Hiding { ..hiding, least: hiding.least * (to_end / (length + wire.radius)).clamp(0.0, 1.0) }
+  hiding
 }
 
 // Returns the point at a depth of 1 that appears at the pixel's center.
