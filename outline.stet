@@ -9,13 +9,14 @@ pub type Line = Int where 0 <= it <= max_side
 // The columns or rows from `start` up to, but not including, `end`.
 pub data Span { start: Line, end: Line }
 
-// A line across the picture, as a column for each row. The piece is on one side of it.
-data Edge { slope: F64, offset: F64, is_left: Bool }
+// A line across the picture, as a column for each row. The piece is on one side of it, so it has an
+// offset as a left edge or as a right one. The other is infinite, which spares each row a choice.
+data Edge { slope: F64, left: F64, right: F64 }
 
 // A box in the picture, and the two sides of a wedge that cuts it down to the piece.
 pub type Outline { pub readonly rows: Span, pub readonly columns: Span, edges: [Edge; 2] }
 
-const no_edge = Edge { slope: 0.0, offset: -1.0, is_left: true }
+const no_edge = Edge { slope: 0.0, left: -F64.infinity(), right: F64.infinity() }
 
 pub fn Outline.new(piece: Piece, camera: Camera) -> Outline {
   claim result.fits(camera.width, camera.height)
@@ -43,9 +44,9 @@ pub inline fn Outline.columns_in(self, row: Int) -> Span {
 
   var left = F64(@columns.start), right = F64(@columns.end - 1)
   for edge in @edges {
-    column = edge.slope * F64(row) + edge.offset
-    if edge.is_left & (column > left) { left = column }
-    if (not edge.is_left) & (column < right) { right = column }
+    shift = edge.slope * F64(row)
+    if shift + edge.left > left { left = shift + edge.left }
+    if shift + edge.right < right { right = shift + edge.right }
   }
 
   whole_pixels(left, right, @columns.end)
@@ -118,9 +119,7 @@ fn edge_of(inward: Vec3, camera: Camera) -> Edge {
   x = if inward.x.abs() < 1e-12 { 1e-12 } else { inward.x }
   center_x = F64(camera.width - 1) / 2.0
   center_y = F64(camera.height - 1) / 2.0
-  Edge {
-    slope: -inward.y / x,
-    offset: center_x + (inward.y * center_y - inward.z * camera.focal_length) / x,
-    is_left: x > 0.0,
-  }
+  offset = center_x + (inward.y * center_y - inward.z * camera.focal_length) / x
+  open = Edge { ..no_edge, slope: -inward.y / x }
+  if x > 0.0 { Edge { ..open, left: offset } } else { Edge { ..open, right: offset } }
 }
