@@ -4,12 +4,15 @@
 None.
 
 ## Rules that must always hold
-1. A cable never breaks into dashes or sparkles, however thin it is and however it crosses the pixels.
+1. A cable never breaks into dashes or sparkles, however thin it is and however it crosses the pixels,
+   even when it's seen along its length or lies on another cable.
 2. A cable covers as much of the picture as its true width does.
 3. The joins between a cable's segments don't show: none is skipped, and none is painted twice.
 4. Each point of a cable is a tube or a ribbon by its own width on screen, with no step between them.
 5. Where the tower or the deck is in front of the cables, the pixel stays exactly as it was.
 6. Nearer cables are blended over farther ones, pixel by pixel, whatever order they're listed in.
+   A wire with nothing in front of it is as strong on a cable as it is alone, and one that's behind
+   a cable or inside it stays hidden.
 7. A call that's refused changes no pixel.
 8. A cable and a background surface at the same depth in a pixel get the same haze.
 9. Haze changes only a cable's color: never how much of a pixel it covers, which cable is in front, or
@@ -32,6 +35,17 @@ deck. They hold within these limits:
   recedes steeply, it can cover over twice its area. If it's under one, it also twinkles as it moves:
   by up to 1.4 times within 30 degrees of the view's axis, and twice at 45. At 60 it can blink out.
 - A ribbon that doubles back within a pixel loses up to 1.5 pixels of length at the tip.
+- A pixel can step by about a sixteenth of a cable's light when the curve is divided differently, or
+  when a turn begins to count in it. Bands at a ribbon's turn can step by a little more.
+
+Rule 6, and rule 1 for cables that touch, hold within these limits:
+- Coverage is blended as opacity, so a hidden wire shows in whatever share of a pixel its cable leaves.
+  That's within a pixel of the cable's outline, and anywhere on a ribbon.
+- Each pass of a cable has one depth in a pixel. So from within a degree or two of a sagging cable's
+  plane, where its two sides overlap, a wire on it can be on the wrong side of one, and can step.
+- These are ordered only by their depths at a pixel's center: two cables that both fill the pixel, one
+  that passes through the inner half of another at over 15 degrees, one that anywhere bends more tightly
+  than five of its radii, and two that have eight other layers between them.
 
 ## Other rules
 - A cable hangs in a parabola, and its sag is how far its middle is below the middle of the chord.
@@ -42,7 +56,10 @@ deck. They hold within these limits:
 - A ribbon is lit by the mean of its tube. A tube's shading fades in from one pixel wide to four.
 - Cables cast no shadows and get none.
 - A cable has to be strictly nearer than a pixel's depth to show there. A depth of NaN hides it.
-- Of two cables at exactly the same depth in a pixel, the one that's listed first is in front.
+- Of two cables at exactly the same depth in a pixel, the one that's listed first is in front. If they
+  differ in diameter and one doesn't fill the pixel, their shapes decide instead, as they do nearby.
+- A wire that's beside a cable in the picture, and up to about a diameter behind it, is drawn over that
+  cable's edge. One that's partly sunk into a cable, or partly behind it, fades by how much is hidden.
 - Coverage is blended as opacity, so two cables that each cover half a pixel hide three quarters of
   it, whichever halves those are. So do the two sides of a ribbon under half a pixel wide that doubles
   back. A tube that meets itself covers what its two sides do between them.
@@ -61,8 +78,8 @@ Haze:
 - A point keeps e^(−the density integrated along the ray through its pixel's center, from the haze's
   start to the point) of its lit color, and the rest is the haze's color. The start is a distance along
   that ray, and not a depth.
-- In each pixel, a cable is hazed at one depth. Where a tube bends sharply, that's the mean depth of
-  the surface that's seen there. The haze isn't smoothed across the rim of a tube that's seen end on.
+- In each pixel, a cable is hazed at one depth. Where it turns or is seen along its length, that's the
+  mean depth of what's seen there. The haze isn't smoothed across the rim of a tube that's seen end on.
 - An infinite depth takes the limit along its ray. So a layer with no falloff hides all of the sky, and
   any other hides it at and below the horizon, however thin it is and however far above it the eye is.
 - Hazing a background leaves a pixel as it was if its depth is NaN, zero or negative. The camera's

@@ -3,7 +3,8 @@
 Draws hanging cables over a picture that you've already rendered, such as a bridge without its
 rigging. Where a cable is at least a pixel wide it's a shaded tube. Where it's thinner, it's a ribbon
 one pixel wide and as faint as the cable is thin, so it fades with distance and never breaks into
-dashes. Cables are hidden by whatever is in front of them, and are blended in depth order.
+dashes. Cables are hidden by whatever is in front of them, and are blended in depth order, even where
+a thin wire lies on a thick one.
 They can be painted in warning bands, and fade into haze and fog along with the rest of the picture.
 
 Add it to a program with `stet add PATH/TO/THIS/FOLDER bridge/cables`.
@@ -112,6 +113,9 @@ with no haze pays nothing for it. On four cores, `haze_background` takes about 3
 - A pixel's one depth decides what's hidden, so a cable within 1.25 pixels of the deck can pulse or
   break into dashes if it's above, and show through if it's below.
 - Cables that are in line add up as opacity, so a row of hangers seen end on is darker than one hanger.
+- A wire that's behind a cable or inside it shows faintly in any pixel that the cable doesn't fill.
+- A wire on a cable can be on the wrong side of it where the cable's two sides overlap, as they do from
+  almost exactly in its plane. One on a cable that bends within five of its radii can break into dashes.
 - A cable under a pixel long twinkles as it moves, and far off the view's axis it can blink out.
 - If a thick tube turns back on itself within a pixel, its tip can get the next band's color.
 
@@ -126,6 +130,8 @@ bench/main.stet is built the same way. On four cores and with no haze, it draws 
 in 2 to 9 ms at 1920x1080, and in 4 to 40 ms at 3840x2160. Rays are cast wherever a tube meets itself,
 so one that's seen exactly edge on takes 1 to 2 ms if it's as high as a 1080p picture. A tight fold that
 fills a 4K picture takes seconds, and so does the view from inside a tube through the longest lens.
+Where many cables share each pixel it's slower: 1,000 tubes that cross each other all over a 1080p
+picture take about 0.1 s, and a bundle of 100,000 that all touch takes 1.5 s for a few pixels.
 
 ## What's proved
 `draw` divides each cable into straight segments. A *sample* is the coverage, depth and light that one
@@ -133,9 +139,9 @@ pixel sees of one segment. Each time a cable passes through a pixel in view, its
 *layer*, and the pixel's layers are blended over the background.
 
 **The proofs take the segments and their samples as given.** That those are right is only tested, and
-so is that a cable shows up at all. The same goes for a pixel in which a cable bends sharply or doubles
-back, where rays are cast to find the layer's coverage, its light and the depth for its haze. The prover
-assumes that this code returns an answer.
+so is that a cable shows up at all. The same goes for a pixel in which a cable turns, doubles back or
+is seen along its length, where the layer's coverage, light and depth are worked out again from all of
+its segments there. The prover assumes that this code returns an answer.
 
 These hold for every call of `draw`:
 - **It always ends, and nothing in the package panics,** short of running out of memory.
@@ -152,7 +158,9 @@ These hold for every call of `draw`:
   from the sample in view that covers the most. That a cable's segments meet end to end, and are kept as
   neighbors, is only tested.
 - **Nearer layers are blended over farther ones,** and none is lost or repeated. The order of the
-  cables only matters for layers at the same depth.
+  cables only matters for layers at the same depth. If two layers are so close that the deeper could
+  really be in front, it may be painted on the nearer, which changes only that one's color. Which layers
+  are close, and how much is painted, are only tested.
 - **Haze and bands change only the colors of a pixel's layers,** and not their number, coverage or
   order. A haze with no density changes nothing.
 - **A cable and a background surface at the same depth in a pixel get the same haze,** if both calls
@@ -181,6 +189,11 @@ be, never breaks into dashes, and has no step from tube to ribbon. So are the ca
   of its radius from the eye.
 - A cable that grazes the deck, is only a pixel long or doubles back keeps to the limits in NOTES.md.
   Those for a dot that recedes steeply, or is far off the view's axis, were only measured.
+- As the view slides over a cable's turn in steps of 0.005 of a pixel, from in line with it and in any
+  sun or an even haze, no pixel of a ribbon changes by over 0.04, nor one of a tube by over 0.07.
+- A wire on, beside or across a cable is as strong as it is alone, from any side and in either order.
+  One that's inside or behind it is hidden wherever the cable covers, and fades as it goes behind the
+  rim. The limits for cables that touch, and for bands at a turn, were only measured.
 - The outlines leave nothing out: a plain painter that samples every segment at every pixel gives
   exactly the same picture.
 - The share of its color that a point keeps in haze is compared with a sum of densities along its ray.

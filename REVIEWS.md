@@ -112,3 +112,5 @@ fog, and a row of pixels that's exactly level.
 - **What it did:** 41 of that row's pixels stay black, scattered among 60 white ones.
 
 I have nothing to add to the list above for the owner to decide.
+
+Bugs 1 to 5 have since been fixed, and their inputs are in the tests.
