@@ -100,7 +100,6 @@ pub fn Layers.finish(self, edit colors: [Rgb], band: Band) {
     first = @links[link.previous - 1].fragment
     if @links[link.previous - 1].previous == 0
         and not (first.is_close_to(last) or last.is_close_to(first)) {
-      proof last_link(@links, link.pixel, link.previous, at)
       proof blend.two_apart(first, last, band.spot(link.pixel), color)
       color = if last.depth < first.depth {
         last.over(first.over(color))
@@ -126,7 +125,6 @@ inline fn Layers.gather(self, edit stack: List<Fragment>, pixel: u32) {
   var count = @latest[pixel]
   spec var end = @links.size
   while count > 0 {
-    invariant end <= @links.size and is_latest(@links, pixel, count, end)
     invariant identical(kept(@links[..end], pixel) + stack.reversed(), kept(@links, pixel))
     decreases count
 

@@ -167,7 +167,6 @@ simd fn paint_band(edit colors: [Rgb], band: Band, air: Air, strands: [Strand], 
 
   var stroke = Stroke(colors.size), layers = Layers(colors.size), batch = Batch()
   for at, visit in visits {
-    invariant layers.added.size == colors.size
     invariant every pixel in 0..colors.size {
       identical(
         layers.added[pixel],
@@ -218,7 +217,6 @@ inline fn add_marks(
 
   proof each_mark_is_a_run(stroke)
   for at, mark in stroke.marks {
-    invariant layers.added.size == band.depths.size
     invariant every pixel in 0..band.depths.size {
       runs = runs_among(stroke.marks[..at], pixel)
       identical(

@@ -41,8 +41,6 @@ pub fn glimpses(run: Run, parts: [Part], spot: Spot) -> List<Glimpse> {
   // `shared` is the least that the cable has covered since the last segment that's in view.
   var found = List<Glimpse>(), clear = List<F64>(), shared: F32 = 0.0
   for number in run.first_segment..run.last_segment + 1 {
-    invariant clear.size == found.size
-
     sample = parts[number].sample(spot.column, spot.row)
     if sample.depth < spot.depth {
       // Two neighbors each give up half of the opacity that they share.

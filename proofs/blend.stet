@@ -109,8 +109,6 @@ proof fn stacking_apart(sorted: [Fragment], spot: Spot, background: Rgb) {
 
 pub proof fn one_alone(fragment: Fragment, spot: Spot, background: Rgb) {
   claim identical(blended([fragment], spot, background), fragment.over(background))
-
-  depths_decide_when_apart([fragment], spot, background)
 }
 
 pub proof fn two_apart(first: Fragment, last: Fragment, spot: Spot, background: Rgb) {
