@@ -4,8 +4,8 @@ Draws hanging cables over a picture that you've already rendered, such as a brid
 rigging. Where a cable is at least a pixel wide it's a shaded tube. Where it's thinner, it's a ribbon
 one pixel wide and as faint as the cable is thin, so it fades with distance and never breaks into
 dashes. Cables are hidden by whatever is in front of them, and are blended in depth order, even where
-a thin wire lies on a thick one.
-They can be painted in warning bands, and fade into haze and fog along with the rest of the picture.
+a thin wire lies on a thick one. They can be painted in warning bands, and fade into haze and fog
+along with the rest of the picture.
 
 Add it to a program with `stet add PATH/TO/THIS/FOLDER bridge/cables`.
 

@@ -4,8 +4,8 @@
 // tube, where neighbors cover the same part. In the crook of a bend, or where a tube passes behind
 // itself, two edges may fill a pixel between them, or one may hide the other. In a bend, the
 // segment that covers the most may not be the one that's seen, so its light and its haze can be
-// wrong too. Those pixels are rare, so they're worked out again by casting rays.
-// Rays are too coarse for a thin ribbon, which turn.stet deals with.
+// wrong too. Those pixels are rare, so they're worked out again by casting rays. Rays are too
+// coarse for a thin ribbon, which turn.stet deals with.
 
 import ./coverage { larger }
 import ./probe { Finding, Probe }
@@ -19,14 +19,15 @@ import ./turn { turning_sample }
 // gradually takes over, so that there's no step where a ribbon becomes a tube.
 const least_counted_width: F32 = 0.5
 
-// Returns whether the cable bends sharply or doubles back in the pixel, so its sample may be wrong.
+// Returns whether the cable bends, as the pixel's ray sees it, or doubles back there. If so, the
+// run's sample may be wrong.
 pub inline fn is_folded(run: Run, parts: [Part], spot: Spot) -> Bool {
   proved require run.first_segment <= run.last_segment < parts.size
 
   (run.is_shared and run.sample.coverage < 1.0) or is_bent(run, parts, spot)
 }
 
-// Says the same of some pixel, without the cost of finding which this is.
+// A cheap first check: if this is false, the run isn't folded, whichever pixel it's in.
 pub inline fn may_be_folded(run: Run) -> Bool {
   run.is_shared or run.first_segment != run.last_segment
 }

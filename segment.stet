@@ -185,9 +185,9 @@ pub fn Segment.chain(
   chain
 }
 
-// Returns what the pixel in the given column and row sees. It only chooses between values and never
-// skips work, so that a loop over pixels can be vectorized. If `may_be_tube` is a constant false,
-// the compiler leaves out the work that only a tube needs.
+// Returns what the pixel in the given column and row sees. It never skips work for just some
+// pixels, so that a loop over them can be vectorized. If `may_be_tube` is a constant false, the
+// compiler leaves out the work that only a tube needs.
 pub inline fn Segment.sample(self, column: F32, row: F32, may_be_tube: Bool = true) -> Sample {
   claim result.depth >= @least_depth
 
