@@ -110,16 +110,40 @@ with no haze pays nothing for it. On four cores, `haze_background` takes about 3
 120 ms at 3840x2160, and a third more with a second layer.
 
 ## Limits
-- A pixel's one depth decides what's hidden, so a cable within 1.25 pixels of the deck can pulse or
-  break into dashes if it's above, and show through if it's below.
-- Cables that are in line add up as opacity, so a row of hangers seen end on is darker than one hanger.
-- A wire that's behind a cable or inside it shows faintly in any pixel that the cable doesn't fill.
-- A wire on a cable can be on the wrong side of it where the cable's two sides overlap, as they do from
-  almost exactly in its plane. One on a cable that bends within five of its radii can break into dashes.
-- A cable under a pixel long twinkles as it moves, and far off the view's axis it can blink out.
-- If a thick tube turns back on itself within a pixel, its tip can get the next band's color.
+A pixel has only one depth, and that decides what's hidden in it.
+- A ribbon that clears the deck by 1.25 pixels keeps all of its strength. A lower one that runs across
+  the picture keeps at least its clearance: at 0.4 of a pixel, from 0.4 to all of it. So it pulses as it
+  crosses the rows, and one that lies on the deck breaks into dashes.
+- A ribbon that's less than 1.25 pixels under a sloping deck can show through it.
 
-NOTES.md has the figures.
+Cables are blended as opacity, so two that each cover half of a pixel hide three quarters of it,
+whichever halves those are. So do the two sides of a ribbon under half a pixel wide that doubles back.
+- Cables that are in line add up. Looking exactly along a row of 100 hangers, each 0.09 of a pixel wide,
+  gives a line that pulses from 1.0 to 2 pixels wide.
+- Cables that are laid end to end are stronger where they meet: 1.12 times at 0.2 of a pixel wide, and
+  1.24 times at 0.6.
+- A wire that's behind a cable or inside it shows in whatever share of a pixel that cable leaves. That
+  happens within a pixel of a tube's outline, and anywhere on a ribbon.
+
+Cables that touch can be in the wrong order.
+- From within a degree or two of a sagging cable's plane, where its two sides overlap, a wire on it can
+  be on the wrong side of one, and can jump between frames.
+- Some pairs are ordered only by their depths at a pixel's center, so a wire can break into dashes
+  there. That's so if both fill the pixel, if one passes through the inner half of the other at over 15
+  degrees, if either bends anywhere more tightly than five of its radii, or if cables pass between them
+  eight times in that pixel.
+
+Ends and tight bends are estimated.
+- A cable of a few pixels or less covers its area to within about a fifth, plus a quarter of its width
+  squared. If it's under two pixels long and recedes steeply, it can cover over twice its area.
+- A cable under a pixel long twinkles as it moves: by up to 1.4 times within 30 degrees of the view's
+  axis, and twice at 45. At 60 it can blink out.
+- A ribbon that doubles back within a pixel loses up to 1.5 pixels of length at the tip.
+- Between frames, a pixel can jump by about a sixteenth of a cable's light when the curve is divided
+  differently, or when a bend begins to count in it. Bands in a ribbon's bend can jump by a little more.
+- If a thick tube's axis turns back within a pixel, and a band's edge is that close to the tip, any of
+  the tip can get the other band's color. Where the two sides coincide, either one's bands can show.
+- A band that a nearer edge of its own cable just hides can tint that pixel by up to a quarter.
 
 ## The demo
 `stet build demo/main.stet -o tmp/demo`, and then run `./demo` in tmp/. It saves four PNG files of a
@@ -187,7 +211,7 @@ be, never breaks into dashes, and has no step from tube to ribbon. So are the ca
   through a pixel that it fills, and has no specks of the wrong light.
 - A cable covers the same pixels whichever end is its start, and a tube's edge is smooth even a tenth
   of its radius from the eye.
-- A cable that grazes the deck, is only a pixel long or doubles back keeps to the limits in NOTES.md.
+- A cable that grazes the deck, is only a pixel long or doubles back keeps to the limits above.
   Those for a dot that recedes steeply, or is far off the view's axis, were only measured.
 - As the view slides over a cable's turn in steps of 0.005 of a pixel, from in line with it and in any
   sun or an even haze, no pixel of a ribbon changes by over 0.04, nor one of a tube by over 0.07.

@@ -94,7 +94,7 @@ test "a main cable that's seen along its length has no specks of its far side's 
   expect worst_error(drawn(cable, lens.camera()), traces) <= 0.25 * min(cable.diameter, 1.0)
 }
 
-// Its axis turns with a radius of a pixel or more. NOTES.md has the limit for a tighter one.
+// Its axis turns with a radius of a pixel or more. README.md has the limit for a tighter one.
 fn compare_folded_tube(seed: Int, tolerance: F64) {
   var rng = random.new(seed)
   lens = any_lens(edit rng, 20, 20, 60.0 * 20.0.pow(rng.float()))
