@@ -1,55 +1,18 @@
 // Flies the camera in tiny steps, and checks that no pixel jumps. The main cable is seen along its
 // length, as it is on the approach to a bridge.
 
-import cables { Cable, Camera, Haze, HazeLayer, Light, Vec3 }
+import cables { Camera, Haze, HazeLayer, Light }
 import random
-import shading { Rgb, black, white }
+import shading { black }
 import vectors { vec3 }
+import ./support { drawn, field_of_view, flat_light, largest_step, long_view, main_cable }
 import ./tracer { any_direction }
 
-const lowest_point: Vec3 = vec3(0.0, 60.0, 0.0)
-
-const flat = Light { sun: black, ambient: white }
 const focal_length = 1144.0
 
-const main_cable = Cable {
-  start: vec3(-400.0, 170.0, 0.0),
-  end: vec3(400.0, 170.0, 0.0),
-  sag: 110.0,
-  diameter: 1.0,
-  color: white,
-}
-
-fn drawn(camera: Camera, light: Light = Light {}, haze: Haze = Haze.clear()) -> List<Rgb> {
-  var colors = List.filled(camera.width * camera.height, black)
-  cables.draw(
-    edit colors,
-    List.filled(colors.size, F32.infinity()),
-    camera,
-    [main_cable],
-    light,
-    haze: haze,
-  )
-  colors
-}
-
-fn view(eye: Vec3, target: Vec3 = lowest_point) -> Camera { Camera(eye, target, 320, 180, 9.0) }
-
-// Returns the most that any pixel changes from one frame to the next.
-fn largest_step<E>(steps: Int, frame: fn(F64) -> List<Rgb> fails E) -> F32 fails E {
-  var before = frame(0.0), largest: F32 = 0.0
-  expect before.any(color => color != black)
-  for step in 1..=steps {
-    after = frame(F64(step))
-    for pixel, color in after { largest = max(largest, (color.g - before[pixel].g).abs()) }
-    before = after
-  }
-
-  largest
-}
-
 test "a near cable's shaded underside doesn't flash on its outline" {
-  colors = drawn(view(vec3(-60.0, each(61.0, 61.00001, 61.00002), 0.0)))
+  camera = long_view(vec3(-60.0, each(61.0, 61.00001, 61.00002), 0.0))
+  colors = drawn([main_cable], camera, Light {})
   for (column, light) in [(157, 0.17), (158, 0.20), (161, 0.21), (162, 0.18)] {
     expect F64(colors[105 * 320 + column].r).is_near(light, 0.03)
   }
@@ -57,7 +20,8 @@ test "a near cable's shaded underside doesn't flash on its outline" {
 
 test "a distant cable's turn doesn't flash" {
   lights = [60.66, 60.67, 60.68].map(y => {
-    drawn(view(vec3(-2400.0, 60.0, 14.0), vec3(0.0, y, 0.0)))[90 * 320 + 159].r
+    camera = long_view(vec3(-2400.0, 60.0, 14.0), vec3(0.0, y, 0.0))
+    drawn([main_cable], camera, Light {})[90 * 320 + 159].r
   })
 
   expect lights[0] > 0.05 and lights.all(one => lights.all(other => one.is_near(other, 0.005)))
@@ -72,7 +36,7 @@ fn largest_step_at_turn(edit rng: random.Rng, width: F64, density: F64 = 0.0) ->
   eye = vec3(-distance, 59.5, aside)
   slide = any_direction(edit rng).cross(vec3(1.0, 0.0, 0.0)).normalize_or_zero() / width
   target = vec3(0.0, 59.5, 0.0) + any_direction(edit rng) / width
-  light = if rng.chance(0.3) { flat } else { Light { to_sun: any_direction(edit rng) } }
+  light = if rng.chance(0.3) { flat_light } else { Light { to_sun: any_direction(edit rng) } }
   haze = Haze {
     layers: [HazeLayer { density }],
     color: :uniform(black),
@@ -80,9 +44,10 @@ fn largest_step_at_turn(edit rng: random.Rng, width: F64, density: F64 = 0.0) ->
   }
 
   up = vec3(0.0, rng.normal(), rng.normal())
-  degrees = (2.0 * (10.0 / focal_length).atan()).to_degrees()
+  degrees = field_of_view(20, focal_length)
   largest_step(30, step => {
-    drawn(Camera(eye, target + slide * (step * 0.005), 20, 20, degrees, up), light, haze)
+    camera = Camera(eye, target + slide * (step * 0.005), 20, 20, degrees, up)
+    drawn([main_cable], camera, light, haze)
   })
 }
 
