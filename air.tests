@@ -1,9 +1,8 @@
 import random
 import shading { black, gray, rgb, white }
 import vectors { vec3 }
+import ./tests/support { any_point, down, origin }
 
-const origin: Vec3 = vec3(0.0, 0.0, 0.0)
-const down: Vec3 = vec3(0.0, -1.0, 0.0)
 const bank = HazeLayer { density: 0.002, falloff: 0.01 }
 
 // Returns the air in front of a picture of one pixel, whose ray climbs by `slope`.
@@ -11,8 +10,6 @@ fn looking(slope: F64, layers: [HazeLayer], start: F64 = 0.0, color: Rgb = white
   camera = Camera(origin, vec3(0.0, slope, -1.0), 1, 1)
   Air(Haze { layers, color: :uniform(color), start }, camera, down)
 }
-
-fn any_point(edit rng: random.Rng) -> Vec3 { vec3(rng.normal(), rng.normal(), rng.normal()) * 99.0 }
 
 // The plain version: it adds up the densities at many points between two others.
 fn summed_density(layers: [HazeLayer], up: Vec3, from: Vec3, to: Vec3) -> F64 {
@@ -27,8 +24,8 @@ fn summed_density(layers: [HazeLayer], up: Vec3, from: Vec3, to: Vec3) -> F64 {
 
 test "a point keeps what summing the density along its ray says, whichever way is up" (seed: u32) {
   var rng = random.new(seed)
-  camera = Camera(any_point(edit rng), any_point(edit rng), 7, 5, 90.0)
-  up = any_point(edit rng).normalize() else panic("it isn't zero")
+  camera = Camera(any_point(edit rng, 99.0), any_point(edit rng, 99.0), 7, 5, 90.0)
+  up = any_point(edit rng, 99.0).normalize() else panic("it isn't zero")
   layers = List.filled_by(rng.below(4), _ => HazeLayer {
     density: rng.float() * 0.003,
     level: rng.normal() * 50.0,

@@ -1,7 +1,7 @@
 import shading { white }
 import vectors { vec3 }
-
-const down: Vec3 = vec3(0.0, -1.0, 0.0)
+import ./tests/support { down }
+import ./tests/tracer { point_on }
 
 fn camera_at(distance: F64) -> Camera {
   Camera(vec3(0.0, 0.0, distance), vec3(0.0, 0.0, 0.0), 800, 600) catch _ { panic("it's valid") }
@@ -42,9 +42,7 @@ test "every point of the parabola is within a sixteenth of a pixel of a piece" {
   cable = span(each(0.0, 0.3, 12.0, -6.0))
   pieces = divide(cable, camera, down)
   for step in 0..=100 {
-    t = F64(step) / 100.0
-    point = cable.start.mix(cable.end, t) + down * (4.0 * cable.sag * t * (1.0 - t))
-    seen = camera.point_to_view(point)
+    seen = camera.point_to_view(point_on(cable, F64(step) / 100.0))
     expect pieces.any(piece => pixels_between(seen, piece, camera) <= 1.0 / 16.0)
   }
 }
@@ -76,10 +74,6 @@ test "no cable needs all of the halvings that are allowed" {
   whole.divide(camera, max_halvings, edit pieces)
   whole.divide(camera, 80, edit with_fewer)
   expect pieces == with_fewer and not pieces.is_empty()
-}
-
-fn point_on(cable: Cable, t: F64) -> Vec3 {
-  cable.start.mix(cable.end, t) + down * (4.0 * cable.sag * t * (1.0 - t))
 }
 
 test "a piece knows its portion of the cable, even if others were left out" {

@@ -1,21 +1,21 @@
 import shading { white }
 import vectors { vec3 }
-import ./camera { Camera, Vec3 }
+import ./camera { Vec3 }
 import ./contact { Body }
 import ./curve { Cable, Piece }
 import ./outline { Outline }
 import ./segment { Segment }
+import ./tests/support { down, level_view }
 
 // At a depth of 1,000 a pixel is 1 unit across, and pixel (10, 10) is on the view's axis.
 fn part(start: Vec3, end: Vec3, radius: F64) -> Part {
-  field_of_view = (2.0 * (10.5 / 1000.0).atan()).to_degrees()
-  camera = Camera(vec3(0.0, 0.0, 0.0), vec3(0.0, 0.0, -1.0), 21, 21, field_of_view)
+  camera = level_view(21, 21, 1000.0)
   piece = Piece { start, end, radius }
   cable = Cable { start, end, sag: 0.0, diameter: 2.0 * radius, color: white }
   Part {
     segment: Segment(piece, camera, vec3(0.0, 0.0, 1.0)),
     outline: Outline(piece, camera),
-    body: Box.of(Body(piece, cable, camera, vec3(0.0, -1.0, 0.0))),
+    body: Box.of(Body(piece, cable, camera, down)),
   }
 }
 

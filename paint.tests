@@ -5,8 +5,8 @@ import ./curve { Bands, Piece, divide }
 import ./haze { Haze, HazeLayer }
 import ./run { Run, Spot }
 import ./segment { Sample, Segment }
+import ./tests/support { any_point, down }
 
-const down: Vec3 = vec3(0.0, -1.0, 0.0)
 const light = Light { to_sun: vec3(0.6, 0.8, 0.0) }
 
 // The plain version: every segment is sampled at every pixel, with no outlines, bands or layers.
@@ -93,15 +93,13 @@ fn plain_runs(pieces: [Piece], samples: [Sample], depth: F32) -> List<Run> {
   })
 }
 
-fn any_point(edit rng: random.Rng) -> Vec3 { vec3(rng.normal(), rng.normal(), rng.normal()) * 10.0 }
-
 test "the painter gives exactly the plain version's picture" (seed: u32) {
   var rng = random.new(seed)
   (width, height) = (rng.between(6, 20), rng.between(10, 40))
-  camera = Camera(any_point(edit rng), vec3(0.0, 0.0, 0.0), width, height, 70.0, near: 2.0)
+  camera = Camera(any_point(edit rng, 10.0), vec3(0.0, 0.0, 0.0), width, height, 70.0, near: 2.0)
   cables = List.filled_by(6, i => Cable {
-    start: any_point(edit rng),
-    end: any_point(edit rng),
+    start: any_point(edit rng, 10.0),
+    end: any_point(edit rng, 10.0),
     sag: rng.normal() * 3.0,
     diameter: 5.0 * 0.01.pow(rng.float()),
     color: rgb(F32(i), 1.0, F32(rng.float())),

@@ -1,11 +1,12 @@
+import ./tests/support { level_view }
+
 // The sun is to the right, and behind the eye.
 const to_sun: vectors.Vec3<F64> = vec3(0.8, 0.0, -0.6)
 
 // At a depth of 100, a pixel in the middle of this camera's picture is 1 unit across. The view's
 // axis goes through the center of the pixel in column 100 and row 100.
 fn segment(start: vectors.Vec3<F64>, end: vectors.Vec3<F64>, diameter: F64) -> Segment {
-  field_of_view = (2.0 * (100.5 / 100.0).atan()).to_degrees()
-  camera = Camera(vec3(0.0, 0.0, 0.0), vec3(0.0, 0.0, -1.0), 201, 201, field_of_view, near: 1.0)
+  camera = level_view(201, 201, 100.0, near: 1.0)
   Segment(Piece { start, end, radius: diameter / 2.0 }, camera, to_sun)
 }
 

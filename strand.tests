@@ -1,10 +1,10 @@
 import random
 import shading { white }
 import vectors { vec3 }
+import ./tests/support { any_point, down }
 
 test "a part that touches no pixel stands for the middle of a cable that dips out of the picture" {
   camera = Camera(vec3(0.0, 0.0, 100.0), vec3(0.0, 0.0, 0.0), 40, 40)
-  down = vec3(0.0, -1.0, 0.0)
   sag = each(20.0, 200.0)
   start = vec3(-9.0, 0.0, 0.0)
   cable = Cable { start, end: -start, sag, diameter: 1.0, color: white }
@@ -15,9 +15,8 @@ test "a part that touches no pixel stands for the middle of a cable that dips ou
 
 test "holding samples behind a cable's nearest depth only undoes rounding" (seed: u32) {
   var rng = random.new(seed)
-  points = List.filled_by(3, _ => vec3(rng.normal(), rng.normal(), rng.normal()) * 10.0)
+  points = List.filled_by(3, _ => any_point(edit rng, 10.0))
   camera = Camera(points[0] * 2.0, vec3(0.0, 0.0, 0.0), 8, 8, near: 1.0)
-  down = vec3(0.0, -1.0, 0.0)
   (sag, diameter) = (rng.normal() * 5.0, rng.float() * 5.0)
   cable = Cable { start: points[1], end: points[2], sag, diameter, color: white }
   first = Strand(cable, camera, Light { to_sun: down }, down).parts.first() else return

@@ -1,11 +1,12 @@
 // Compares banded cables with the tracer's, and with themselves as the camera moves. Cables are red
 // with white bands, so a pixel's red is its coverage, and its green is how much of that is white.
 
-import cables { Bands, Cable, Camera, Light, Vec3 }
+import cables { Bands, Cable, Camera, Vec3 }
 import random
-import shading { Rgb, black, rgb, white }
+import shading { Rgb, rgb, white }
 import vectors { vec3 }
-import ./tracer { Lens, Trace, any_direction, any_lens, locate, point_on }
+import ./support { drawn, main_cable }
+import ./tracer { Lens, Trace, any_direction, any_lens, level_lens, locate, point_on }
 
 const up: Vec3 = vec3(0.0, 1.0, 0.0)
 
@@ -18,19 +19,6 @@ fn banded(start: Vec3, end: Vec3, sag: F64, diameter: F64, length: F64) -> Cable
     color: rgb(1.0, 0.0, 0.0),
     bands: Bands { color: white, length },
   }
-}
-
-fn drawn(cable: Cable, camera: Camera) -> List<Rgb> {
-  var colors = List.filled(camera.width * camera.height, black)
-  flat = Light { sun: black, ambient: white }
-  cables.draw(edit colors, List.filled(colors.size, F32.infinity()), camera, [cable], flat)
-  colors
-}
-
-// Returns a lens that looks along -z at the origin, where a pixel is 1 unit across.
-fn level_lens(width: Int, height: Int, focal_length: F64 = 1000.0) -> Lens {
-  (right, ahead) = (vec3(1.0, 0.0, 0.0), vec3(0.0, 0.0, -1.0))
-  Lens { eye: ahead * -focal_length, right, up, ahead, width, height, focal_length }
 }
 
 // Returns the most that a pixel's white is out by. Its coverage is tested elsewhere.
@@ -62,7 +50,7 @@ fn compare_tube(seed: Int) {
   tube = any_crossing(edit rng, lens, 1.0 + rng.float() * 7.0)
 
   // Both sides estimate a pixel's area, and can have a band's edge a sixteenth of a pixel out.
-  expect worst_error(drawn(tube, lens.camera()), lens.trace_tube(tube, up, 400)) <= 0.25
+  expect worst_error(drawn([tube], lens.camera()), lens.trace_tube(tube, up, 400)) <= 0.25
 }
 
 test "a tube's bands are where the tracer finds them, from any side" (seed: u32) {
@@ -77,12 +65,12 @@ test "so are a ribbon's" (seed: u32) {
   var rng = random.new(seed)
   lens = any_lens(edit rng, 16, 24, 60.0 * 20.0.pow(rng.float()))
   ribbon = any_crossing(edit rng, lens, 0.3 * 0.01.pow(rng.float()))
-  expect worst_error(drawn(ribbon, lens.camera()), lens.trace_ribbon(ribbon, up))
+  expect worst_error(drawn([ribbon], lens.camera()), lens.trace_ribbon(ribbon, up))
     <= 0.25 * ribbon.diameter
 }
 
 test "a main cable that's seen along its length has no specks of its far side's bands" {
-  lens = level_lens(20, 20)
+  lens = level_lens(20, 20, 1000.0)
   (top, half) = (up * 6.3, lens.right * each(0.5, 4.0, 7.0) + lens.ahead * 150.0)
   cable = banded(top - half, top + half, 10.0, each(0.05, 1.5, 9.0), each(47.0, 79.0))
   traces = if cable.diameter < 1.0 {
@@ -91,7 +79,7 @@ test "a main cable that's seen along its length has no specks of its far side's 
     lens.trace_tube(cable, up, 400)
   }
 
-  expect worst_error(drawn(cable, lens.camera()), traces) <= 0.25 * min(cable.diameter, 1.0)
+  expect worst_error(drawn([cable], lens.camera()), traces) <= 0.25 * min(cable.diameter, 1.0)
 }
 
 // Its axis turns with a radius of a pixel or more. README.md has the limit for a tighter one.
@@ -101,7 +89,7 @@ fn compare_folded_tube(seed: Int, tolerance: F64) {
   sag = 4.0 + rng.float() * 8.0
   (top, half) = (up * (sag - 4.0), vec3(5.0 + rng.float() * 3.0, rng.float() * 5.0, 0.0))
   tube = banded(top - half, top + half, sag, 5.0 + rng.float() * 7.0, 3.0 + rng.float() * 6.0)
-  (colors, traces) = (drawn(tube, lens.camera()), lens.trace_tube(tube, up, 400))
+  (colors, traces) = (drawn([tube], lens.camera()), lens.trace_tube(tube, up, 400))
   for pixel in 21..379 {
     around = [-21, -20, -19, -1, 0, 1, 19, 20, 21].map(offset => traces[pixel + offset])
     for share in [0.0, 1.0] {
@@ -125,18 +113,18 @@ test "a band's edge is square to a thick, slack tube, however that's divided" {
   radius = each(20.0, 45.0, 70.0)
   (top, half) = (up * (8.0 * radius), vec3(8.0 * radius, 0.0, 0.0))
   tube = banded(top - half, top + half, 8.0 * radius, 2.0 * radius, 11.831543 * radius)
-  for pixel, color in drawn(tube, level_lens(8, 150, 1e4).camera()) {
+  for pixel, color in drawn([tube], level_lens(8, 150, 1e4).camera()) {
     expect color.g.is_near(if pixel % 8 < 4 { 0.0 } else { color.r }, 0.05)
   }
 }
 
 test "a band's edge glides across the pixels, with no step" {
-  (lens, diameter) = (level_lens(12, 9), each(0.1, 1.0, 6.0))
+  (lens, diameter) = (level_lens(12, 9, 1000.0), each(0.1, 1.0, 6.0))
   pixel_at_surface = 1.0 - diameter / 2000.0
   for sixteenths in 0..16 {
     shift = F64(sixteenths) / 16.0
     cable = banded(vec3(shift - 50.0, 0.0, 0.0), vec3(50.0, 0.0, 0.0), 0.0, diameter, 50.0)
-    color = drawn(cable, lens.camera())[4 * 12 + 6]
+    color = drawn([cable], lens.camera())[4 * 12 + 6]
     expect F64(color.g / color.r).is_near(1.0 - shift / pixel_at_surface, 0.002)
   }
 }
@@ -150,17 +138,17 @@ test "bands that are too short to show don't sparkle, at any slope or width" (se
   length = (0.1 + rng.float() * 0.6) * lean.hypot(1.0)
   cable =
     banded(-half, half + any_direction(edit rng) * 0.1, 0.0, 6.0 * 0.01.pow(rng.float()), length)
-  colors = drawn(cable, lens.camera())
+  colors = drawn([cable], lens.camera())
   expect colors.any(color => color.r > 0.0)
   for color in colors { expect (color.g - color.r / 2.0).abs() <= color.r * 0.01 }
 }
 
 test "a distant cable keeps its color as it drifts, whatever the length of its bands" {
-  (lens, length) = (level_lens(32, 32), each(0.3, 0.8, 1.0, 1.2, 2.0, 5.0))
+  (lens, length) = (level_lens(32, 32, 1000.0), each(0.3, 0.8, 1.0, 1.2, 2.0, 5.0))
   half = each(vec3(12.0, 0.0, 0.0), vec3(9.0, 9.0, 0.0), vec3(4.0, 11.0, 9.0))
   shares = List.filled_by(8, step => {
     drift = vec3(F64(step) / 8.0, F64(step) / 11.0, 0.0)
-    colors = drawn(banded(drift - half, drift + half, 1.0, 0.05, length), lens.camera())
+    colors = drawn([banded(drift - half, drift + half, 1.0, 0.05, length)], lens.camera())
     colors.sum(color => color.g) / colors.sum(color => color.r)
   })
 
@@ -169,9 +157,9 @@ test "a distant cable keeps its color as it drifts, whatever the length of its b
 
 test "a tube that's seen end on has the color of its nearer end" {
   (near, far) = (vec3(each(0.0, 0.3), 0.0, 100.0), vec3(0.0, 0.0, -100.0))
-  camera = level_lens(12, 12).camera()
-  expect drawn(banded(near, far, 0.0, 8.0, 50.01), camera).all(color => color.g <= 0.01)
-  colors = drawn(banded(far, near, 0.0, 8.0, 50.01), camera)
+  camera = level_lens(12, 12, 1000.0).camera()
+  expect drawn([banded(near, far, 0.0, 8.0, 50.01)], camera).all(color => color.g <= 0.01)
+  colors = drawn([banded(far, near, 0.0, 8.0, 50.01)], camera)
   expect colors[6 * 12 + 6] == white and colors.all(color => color.g >= color.r - 0.01)
 }
 
@@ -179,7 +167,7 @@ test "a tube that the near plane cuts has the color of the band that's cut" {
   tube = banded(vec3(0.0, 0.0, 20.0), vec3(0.0, 0.0, -80.0), 0.0, 9.0, 10.0)
   (near, green) = each((5.0, F32(0.0)), (15.0, F32(1.0)))
   camera = Camera(vec3(0.0, 0.0, 0.0), vec3(0.0, 0.0, -1.0), 8, 8, 10.0, near: near)
-  expect drawn(tube, camera).all(color => color == rgb(1.0, green, green))
+  expect drawn([tube], camera).all(color => color == rgb(1.0, green, green))
 }
 
 test "a sagging cable's cut face has the color of the band that it's in" {
@@ -187,9 +175,9 @@ test "a sagging cable's cut face has the color of the band that it's in" {
     (110.0, 2.0, vec3(6.7, 60.03, 0.0), F32(1.0)),
     (10.0, 10.0, vec3(19.8, 160.02, 0.0), F32(0.0)),
   )
-  main = banded(vec3(-400.0, 170.0, 0.0), vec3(400.0, 170.0, 0.0), sag, 1.0, length)
+  main = banded(main_cable.start, main_cable.end, sag, 1.0, length)
   camera = Camera(eye, eye + vec3(10.0, 0.0, 0.0), 101, 101)
-  expect drawn(main, camera).all(color => color == rgb(1.0, green, green))
+  expect drawn([main], camera).all(color => color == rgb(1.0, green, green))
 }
 
 // Puts the eye in or near a tube, and returns how many pixels of the cut face it checked.
@@ -211,7 +199,7 @@ fn compare_cut_face(seed: Int) -> Int {
   cuts = List.filled_by(144, i => eye + camera.ray(F64(i % 12) + 0.5, F64(i / 12) + 0.5) * near)
 
   // This leaves out the face's rim, and a pixel and a little more on each side of a band's edge.
-  (colors, length) = (drawn(tube, camera), tube.bands?.length else 0.0)
+  (colors, length) = (drawn([tube], camera), tube.bands?.length else 0.0)
   margin = near / camera.focal_length + 0.02
   var compared = 0
   for pixel, (from_axis, distance) in locate(tube, cuts) {

@@ -1,27 +1,15 @@
 // A white wire on, beside and inside a black cable, in flat light. So all of the light in a picture
 // is the wire's.
 
-import cables { Cable, Camera, Haze, HazeLayer, Light, Vec3 }
+import cables { Cable, Camera, Haze, HazeLayer, Vec3 }
 import math { tau }
 import random
 import shading { Rgb, black, rgb, white }
 import vectors { vec3 }
+import ./support { column_sum, drawn, long_view, main_cable }
 import ./tracer { Lens, any_direction, any_lens }
 
-const main_cable = Cable {
-  start: vec3(-400.0, 170.0, 0.0),
-  end: vec3(400.0, 170.0, 0.0),
-  sag: 110.0,
-  diameter: 1.0,
-  color: black,
-}
-
-fn drawn(camera: Camera, all: [Cable], haze: Haze = Haze.clear()) -> List<Rgb> {
-  var colors = List.filled(camera.width * camera.height, black)
-  flat = Light { sun: black, ambient: white }
-  cables.draw(edit colors, List.filled(colors.size, F32.infinity()), camera, all, flat, haze: haze)
-  colors
-}
+const dark_cable = Cable { ..main_cable, color: black }
 
 fn wire_at(offset: Vec3, diameter: F64 = 0.04, color: Rgb = white) -> Cable {
   (start, end) = (main_cable.start + offset, main_cable.end + offset)
@@ -31,13 +19,8 @@ fn wire_at(offset: Vec3, diameter: F64 = 0.04, color: Rgb = white) -> Cable {
 // Returns each column's light, with the wire moved from the main cable's axis, in either order.
 fn columns(eye: Vec3, offset: Vec3) -> List<F32> {
   wire = wire_at(offset)
-  camera = Camera(eye, vec3(0.0, 60.0, 0.0), 320, 180, 9.0)
-  var sums = List.filled(320, F32(0.0))
-  for pixel, color in drawn(camera, each([main_cable, wire], [wire, main_cable])) {
-    sums[pixel % 320] += color.r
-  }
-
-  sums
+  colors = drawn(each([dark_cable, wire], [wire, dark_cable]), long_view(eye))
+  List.filled_by(320, column => column_sum(colors, column, 320).r)
 }
 
 test "a wire that rests on a cable is as strong as it is alone" {
@@ -88,7 +71,7 @@ fn Host.wire(self, diameter: F64, distance: F64, angle: F64, twist: F64 = 0.0) -
 fn Host.drawn_with(self, wire: Cable) -> List<Rgb> {
   // Of two cables that are alike, the first is in front where their depths are exactly the same.
   is_wire_first = wire.diameter == @cable.diameter or each(true, false)
-  drawn(@lens.camera(), if is_wire_first { [wire, @cable] } else { [@cable, wire] })
+  drawn(if is_wire_first { [wire, @cable] } else { [@cable, wire] }, @lens.camera())
 }
 
 fn expect_full_strength(seed: Int) {
@@ -105,7 +88,7 @@ fn expect_full_strength(seed: Int) {
 
   wire = host.wire(diameter, distance, angle, twist)
   colors = host.drawn_with(wire)
-  for pixel, alone in drawn(host.lens.camera(), [wire]) {
+  for pixel, alone in drawn([wire], host.lens.camera()) {
     expect F64(colors[pixel].r).is_near(F64(alone.r), 0.05 * min(diameter, 1.0))
   }
 }
@@ -131,8 +114,8 @@ fn expect_hidden(seed: Int) {
 
   // Coverage is blended as opacity, so it only shows in as much of a pixel as the host leaves.
   colors = host.drawn_with(wire)
-  covered = drawn(host.lens.camera(), [Cable { ..host.cable, color: white }])
-  for pixel, alone in drawn(host.lens.camera(), [wire]) {
+  covered = drawn([Cable { ..host.cable, color: white }], host.lens.camera())
+  for pixel, alone in drawn([wire], host.lens.camera()) {
     expect colors[pixel].r.is_near(
       alone.r * (1.0 - covered[pixel].r),
       F32(0.02 * min(diameter, 1.0)),
@@ -156,11 +139,11 @@ test "a wire on a sagging cable shows, and one in it doesn't, though it's thinne
   (around, above) = (rng.float() * 1.2, 0.3 + rng.float())
   way = vec3(around.sin() * above.cos(), above.sin(), around.cos() * above.cos())
   camera = small_view(vec3(0.0, 60.0, 0.0) + way * (100.0 * 20.0.pow(rng.float())))
-  covered = drawn(camera, [Cable { ..main_cable, color: white }])
+  covered = drawn([main_cable], camera)
   is_inside = each(false, true)
   wire = wire_at(vec3(0.0, if is_inside { 0.497 } else { 0.503 }, 0.0), 0.004)
-  colors = drawn(camera, [main_cable, wire])
-  for pixel, alone in drawn(camera, [wire]) {
+  colors = drawn([dark_cable, wire], camera)
+  for pixel, alone in drawn([wire], camera) {
     expect colors[pixel].r.is_near(
       alone.r * if is_inside { 1.0 - covered[pixel].r } else { 1.0 },
       1e-4,
@@ -173,8 +156,8 @@ test "two wires that share a pixel on a cable both show, each in its own haze" {
   red = wire_at(vec3(0.0, 0.52, 0.04), color: rgb(1.0, 0.0, 0.0))
   blue = wire_at(vec3(0.0, 0.52, -0.04), color: rgb(0.0, 0.0, 1.0))
   haze = Haze { layers: [HazeLayer { density: 0.002 }], color: :uniform(black) }
-  colors = drawn(camera, each([main_cable, red, blue], [blue, main_cable, red]), haze)
-  for pixel, alone in drawn(camera, [red, blue], haze) {
+  colors = drawn(each([dark_cable, red, blue], [blue, dark_cable, red]), camera, haze: haze)
+  for pixel, alone in drawn([red, blue], camera, haze: haze) {
     expect colors[pixel].r.is_near(alone.r, 1e-4) and colors[pixel].b.is_near(alone.b, 1e-4)
   }
 }
@@ -184,7 +167,7 @@ test "a wire fades as it goes behind a cable's rim, and doesn't blink out" {
   camera = small_view(vec3(0.0, 60.0, 283.0), 0.1)
   frames = List.filled_by(200, step => {
     angle = F64(step) * 0.005
-    drawn(camera, [main_cable, wire_at(vec3(0.0, angle.cos(), -angle.sin()) * 0.52)])
+    drawn([dark_cable, wire_at(vec3(0.0, angle.cos(), -angle.sin()) * 0.52)], camera)
   })
 
   expect frames[0].sum(color => color.r) > 3.5 and frames[199].sum(color => color.r) < 0.5
@@ -196,8 +179,8 @@ test "a wire fades as it goes behind a cable's rim, and doesn't blink out" {
 test "a wire on a cable that's seen along its length is steady" {
   // Its turn is in view, where a layer's depth mustn't jump from one side to the other.
   eye = each(vec3(-498.0, 110.0, 10.5), vec3(-457.0, 66.0, 6.9), vec3(-438.0, 83.7, 14.9))
-  both = [main_cable, wire_at(vec3(0.0, 0.65, 0.0), 0.26)]
-  frames = List.filled_by(200, step => drawn(small_view(eye, F64(step) * 0.002), both))
+  both = [dark_cable, wire_at(vec3(0.0, 0.65, 0.0), 0.26)]
+  frames = List.filled_by(200, step => drawn(both, small_view(eye, F64(step) * 0.002)))
   expect frames[0].any(color => color.r > 0.2)
   for step in 1..200 {
     for pixel, color in frames[step] { expect color.r.is_near(frames[step - 1][pixel].r, 0.07) }
@@ -205,11 +188,11 @@ test "a wire on a cable that's seen along its length is steady" {
 }
 
 test "a wire that comes out of a cable's end isn't hidden by it" {
-  socket = Cable { ..main_cable, start: vec3(-9.0, 60.0, 0.0), end: vec3(0.0, 60.0, 0.0), sag: 0.0 }
+  socket = Cable { ..dark_cable, start: vec3(-9.0, 60.0, 0.0), end: vec3(0.0, 60.0, 0.0), sag: 0.0 }
   wire = Cable { ..socket, end: vec3(9.0, 60.0, 0.0), diameter: 0.04, color: white }
   camera = small_view(vec3(200.0, 60.0, each(60.0, 200.0)))
-  colors = drawn(camera, [socket, wire])
-  for pixel, alone in drawn(camera, [wire]) {
+  colors = drawn([socket, wire], camera)
+  for pixel, alone in drawn([wire], camera) {
     if pixel % 24 >= 15 { expect colors[pixel].r.is_near(alone.r, 1e-6) }
   }
 }

@@ -4,10 +4,8 @@ import cables { Bands, Cable, Camera, Haze, HazeLayer, Light, Vec3 }
 import random
 import shading { black, gray, white }
 import vectors { vec3 }
+import ./support { ahead, column_sum, drawn, filled, level_view, origin, sky }
 
-const origin: Vec3 = vec3(0.0, 0.0, 0.0)
-const ahead: Vec3 = vec3(0.0, 0.0, -1.0)
-const flat = Light { sun: black, ambient: white }
 const lengths = [0.0, 0.0, 1e-300, 1e-30, 1e-6, 0.1, 1.0, 3.0, 1e3, 1e12]
 
 fn any_length(edit rng: random.Rng) -> F64 { lengths[rng.below(lengths.size)] }
@@ -16,7 +14,7 @@ fn any_offset(edit rng: random.Rng) -> F64 {
   any_length(edit rng) * if rng.chance(0.5) { 1.0 } else { -1.0 }
 }
 
-fn any_point(edit rng: random.Rng) -> Vec3 {
+fn any_extreme_point(edit rng: random.Rng) -> Vec3 {
   vec3(any_offset(edit rng), any_offset(edit rng), any_offset(edit rng))
 }
 
@@ -26,15 +24,15 @@ test "any cable leaves each pixel between the background's color and its own" (s
   side = rng.between(1, 4)
   camera = Camera(origin, ahead, side, side, field_of_view, near: [1e-6, 0.1, 1e12][rng.below(3)])
   cable = Cable {
-    start: any_point(edit rng),
-    end: any_point(edit rng),
+    start: any_extreme_point(edit rng),
+    end: any_extreme_point(edit rng),
     sag: any_offset(edit rng),
     diameter: any_length(edit rng),
     color: white,
   }
 
-  var colors = List.filled(side * side, gray(0.1))
-  cables.draw(edit colors, List.filled(side * side, F32.infinity()), camera, [cable])
+  var colors = filled(camera, gray(0.1))
+  cables.draw(edit colors, sky(camera), camera, [cable])
   expect colors.all(color => 0.0999 <= color.r <= 1.0001)
 
   // So does a wire that runs beside it, or in it.
@@ -46,13 +44,13 @@ test "any cable leaves each pixel between the background's color and its own" (s
     color: gray(0.5),
   }
 
-  cables.draw(edit colors, List.filled(side * side, F32.infinity()), camera, [cable, wire])
+  cables.draw(edit colors, sky(camera), camera, [cable, wire])
   expect colors.all(color => 0.0999 <= color.r <= 1.0001)
 
   // So do any bands whose color is between them.
   bands = Bands { color: gray(0.5), length: max(any_length(edit rng), 5e-324) }
   banded = Cable { ..cable, bands }
-  cables.draw(edit colors, List.filled(side * side, F32.infinity()), camera, [banded])
+  cables.draw(edit colors, sky(camera), camera, [banded])
   expect colors.all(color => 0.0999 <= color.r <= 1.0001)
 
   // So does any haze whose color is between them.
@@ -63,9 +61,8 @@ test "any cable leaves each pixel between the background's color and its own" (s
   })
 
   haze = Haze { layers, color: :uniform(gray(0.5)), start: any_length(edit rng) }
-  sky = List.filled(side * side, F32.infinity())
-  cables.haze_background(edit colors, sky, camera, haze)
-  cables.draw(edit colors, sky, camera, [cable], haze: haze)
+  cables.haze_background(edit colors, sky(camera), camera, haze)
+  cables.draw(edit colors, sky(camera), camera, [cable], haze: haze)
   expect colors.all(color => 0.0999 <= color.r <= 1.0001)
 }
 
@@ -85,12 +82,9 @@ test "the longest lens still shows a long cable at its true width" {
     color: white,
   }
 
-  var colors = List.filled(4 * height, black)
-  cables.draw(edit colors, List.filled(4 * height, F32.infinity()), camera, [cable], flat)
+  colors = drawn([cable], camera)
   for column in 0..4 {
-    var total: F32 = 0.0
-    for row in 12_750..12_790 { total += colors[row * 4 + column].r }
-    expect total.is_near(0.4 * 1.25, 0.005)
+    expect column_sum(colors[12_750 * 4..12_790 * 4], column, 4).r.is_near(0.4 * 1.25, 0.005)
   }
 }
 
@@ -105,9 +99,7 @@ test "a scene looks the same at a surveyor's coordinates as at the origin" {
       color: white,
     }
 
-    var colors = List.filled(256, black)
-    cables.draw(edit colors, List.filled(256, F32.infinity()), camera, [cable])
-    colors
+    drawn([cable], camera, Light {})
   })
 
   expect pictures[0] == pictures[1] and pictures[0].any(color => color != black)
@@ -116,8 +108,8 @@ test "a scene looks the same at a surveyor's coordinates as at the origin" {
 test "from inside a tube, whichever way it runs, the whole picture is that tube" {
   half = each(vec3(9.0, 0.0, 0.0), vec3(0.0, 9.0, 0.0), vec3(0.0, 0.0, 9.0))
   tube = Cable { start: -half, end: half, sag: 0.0, diameter: 2.0, color: white }
-  var colors = List.filled(64, gray(5.0))
-  cables.draw(edit colors, List.filled(64, F32.infinity()), Camera(origin, ahead, 8, 8), [tube])
+  camera = Camera(origin, ahead, 8, 8)
+  colors = drawn([tube], camera, Light {}, background: filled(camera, gray(5.0)))
   expect colors.all(color => 0.2 <= color.r <= 1.0)
 }
 
@@ -125,9 +117,8 @@ test "bands keep their places at the far end of the longest cable" {
   (start, end) = (vec3(-1e12, 0.0, -100.0), vec3(1e3, 0.0, -100.0))
   bands = Bands { color: white, length: 4.0 }
   cable = Cable { start, end, sag: 0.0, diameter: 3.0, color: black, bands }
-  camera = Camera(origin, ahead, 16, 1, field_of_view: (2.0 * 0.005.atan()).to_degrees())
-  var colors = List.filled(16, gray(9.0))
-  cables.draw(edit colors, List.filled(16, F32.infinity()), camera, [cable], flat)
+  camera = level_view(16, 1, 100.0)
+  colors = drawn([cable], camera, background: filled(camera, gray(9.0)))
   for column in [1, 2, 5, 6, 9, 10, 13, 14] { expect colors[column] == gray(F32(column / 4 % 2)) }
 }
 
@@ -143,13 +134,6 @@ test "the brightest and darkest colors mix without overflowing" {
     bands,
   }
 
-  var colors = List.filled(64, black)
-  cables.draw(
-    edit colors,
-    List.filled(64, F32.infinity()),
-    Camera(origin, ahead, 8, 8, 10.0),
-    [cable],
-    flat,
-  )
+  colors = drawn([cable], Camera(origin, ahead, 8, 8, 10.0))
   expect colors.all(color => color.r.is_finite()) and colors.any(color => color.r.abs() < 3e38)
 }

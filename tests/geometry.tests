@@ -1,24 +1,21 @@
 // Compares pictures with what geometry says they should be. These tests use only the package's
 // public calls, and work out what they expect by themselves.
 
-import cables { Cable, Camera, Light, Vec3 }
+import cables { Cable, Vec3 }
 import math { pi }
 import random
-import shading { black, white }
+import shading { white }
 import vectors { vec3 }
-import ./tracer { any_direction }
+import ./support { drawn, filled, level_view }
+import ./tracer { any_direction, point_on }
 
 // A view from the origin down the negative z axis.
 data View { width: Int, height: Int, focal_length: F64 }
 
 // Returns the share of each pixel that a cable covers, in front of a wall at the given depth.
 fn View.coverage(self, cable: Cable, wall: F32 = F32.infinity()) -> List<F64> {
-  degrees = (2.0 * (F64(@height) / 2.0 / @focal_length).atan()).to_degrees()
-  camera = Camera(vec3(0.0, 0.0, 0.0), vec3(0.0, 0.0, -1.0), @width, @height, degrees)
-  var colors = List.filled(@width * @height, black)
-  flat = Light { sun: black, ambient: white }
-  cables.draw(edit colors, List.filled(colors.size, wall), camera, [cable], flat)
-  colors.map(color => F64(color.r))
+  camera = level_view(@width, @height, @focal_length)
+  drawn([cable], camera, depths: filled(camera, wall)).map(color => F64(color.r))
 }
 
 fn View.column_total(self, coverage: [F64], column: Int) -> F64 {
@@ -29,10 +26,6 @@ fn View.column_total(self, coverage: [F64], column: Int) -> F64 {
 
 fn cable(start: Vec3, end: Vec3, sag: F64, diameter: F64) -> Cable {
   Cable { start, end, sag, diameter, color: white }
-}
-
-fn point_on(cable: Cable, t: F64) -> Vec3 {
-  cable.start + (cable.end - cable.start) * t - vec3(0.0, 4.0 * cable.sag * t * (1.0 - t), 0.0)
 }
 
 test "a straight cable has its true width in every column, at any slope" (tilt: i8, shift: u8) {

@@ -2,9 +2,10 @@
 // one depth, and has to stay as it was if that's in front of the cable, even where the cable
 // passes over the deck through the top of that pixel.
 
-import cables { Cable, Light }
-import shading { black, white }
+import cables { Cable }
+import shading { white }
 import vectors { vec3 }
+import ./support { column_sum, drawn }
 import ./tracer { Lens }
 
 const width = 40
@@ -29,14 +30,10 @@ fn over_deck(lens: Lens, clearance: F64, slope: F64, shift: F64) -> Cable {
 // Returns the share of its strength in the open that the cable keeps in each column.
 fn shares_kept(lens: Lens, cable: Cable) -> List<F64> {
   deck = lens.deck(vec3(0.0, 0.0, 0.0), vec3(0.0, 1.0, 0.0))
-  totals = [deck, List.filled(deck.size, F32.infinity())].map(depths => {
-    var colors = List.filled(depths.size, black), columns = List.filled(width, 0.0)
-    cables.draw(edit colors, depths, lens.camera(), [cable], Light { sun: black, ambient: white })
-    for pixel, color in colors { columns[pixel % width] += F64(color.r) }
-    columns
+  (over, open) = (drawn([cable], lens.camera(), depths: deck), drawn([cable], lens.camera()))
+  List.filled_by(width, column => {
+    F64(column_sum(over, column, width).r) / F64(column_sum(open, column, width).r)
   })
-
-  List.filled_by(width, column => totals[0][column] / totals[1][column])
 }
 
 test "a cable that clears the deck by a pixel and a quarter keeps all of its strength" (

@@ -5,7 +5,8 @@ import cables { Bands, Cable, Haze, HazeLayer, Light, Vec3 }
 import random
 import shading { Rgb, black, rgb, white }
 import vectors { vec3 }
-import ./tracer { Lens, Trace, any_direction, any_lens }
+import ./support { drawn }
+import ./tracer { Lens, Trace, any_direction, any_lens, level_lens }
 
 const background = rgb(0.3, 0.5, 0.7)
 const haze_color = rgb(0.9, 0.7, 1.0)
@@ -133,18 +134,14 @@ test "no join of a tube is lit differently from the rest" (seed: u32) {
   half = (lens.right + lens.up * (rng.float() - 0.5) + lens.ahead * (rng.float() * 0.8)) * 300.0
   diameter = 1.0 + rng.float() * 7.0
   tube = Cable { start: middle - half, end: middle + half, sag: 0.0, diameter, color: white }
-  light = Light { to_sun: half, sun: rgb(1.0, 0.0, 0.0), ambient: rgb(0.0, 1.0, 0.0) }
-
-  var colors = List.filled(32 * 32, black)
-  cables.draw(edit colors, List.filled(32 * 32, F32.infinity()), lens.camera(), [tube], light)
+  colors = lit_in_red(lens, tube, half)
   expect colors.any(color => color.g > 0.5)
   expect colors.all(color => (color.r - color.g / 4.0).abs() < 1e-4)
 }
 
 test "no background shows through the crook of a tightly folded tube" (seed: u32) {
   var rng = random.new(seed)
-  (right, up, ahead) = (vec3(1.0, 0.0, 0.0), vec3(0.0, 1.0, 0.0), vec3(0.0, 0.0, -1.0))
-  lens = Lens { eye: ahead * -28.0, right, up, ahead, width: 20, height: 20, focal_length: 30.0 }
+  lens = Lens { ..level_lens(20, 20, 30.0), eye: vec3(0.0, 0.0, 28.0) }
   tube = Cable {
     start: vec3(rng.float() * -2.0, 7.0, 0.0),
     end: vec3(rng.float() * 4.0, 7.0, rng.float() * -6.0),
@@ -153,12 +150,10 @@ test "no background shows through the crook of a tightly folded tube" (seed: u32
     color: white,
   }
 
-  var colors = List.filled(20 * 20, black)
-  flat = Light { sun: black, ambient: white }
-  cables.draw(edit colors, List.filled(20 * 20, F32.infinity()), lens.camera(), [tube], flat)
+  colors = drawn([tube], lens.camera())
 
   // The division can move each of the crook's two edges by a sixteenth of a pixel.
-  for pixel, found in lens.trace_tube(tube, up) {
+  for pixel, found in lens.trace_tube(tube, lens.up) {
     if found.is_inside and found.coverage > 0.99 { expect colors[pixel].r >= 1.0 - 2.0 / 16.0 }
   }
 }
@@ -166,16 +161,14 @@ test "no background shows through the crook of a tightly folded tube" (seed: u32
 // Draws a white cable in a red sun and green ambient light, so that a pixel's green is its
 // coverage, and its red is that times the share of the sun that it gets.
 fn lit_in_red(lens: Lens, cable: Cable, to_sun: Vec3) -> List<Rgb> {
-  var colors = List.filled(lens.width * lens.height, black)
   light = Light { to_sun, sun: rgb(1.0, 0.0, 0.0), ambient: rgb(0.0, 1.0, 0.0) }
-  cables.draw(edit colors, List.filled(colors.size, F32.infinity()), lens.camera(), [cable], light)
-  colors
+  drawn([cable], lens.camera(), light)
 }
 
 test "the bottom of a tube that's seen edge on doesn't glitter" {
   // All that shows is the underside of its nearer half, which gets at most a quarter of the sun.
-  (right, up, ahead) = (vec3(1.0, 0.0, 0.0), vec3(0.0, 1.0, 0.0), vec3(0.0, 0.0, -1.0))
-  lens = Lens { eye: ahead * -600.0, right, up, ahead, width: 24, height: 24, focal_length: 600.0 }
+  lens = level_lens(24, 24, 600.0)
+  Lens { right, up, ahead, .. } = lens
   top = up * 120.0 + right * each(0.0, 0.5, 2.0, 4.0)
   (start, end) = (top - ahead * 200.0, top + ahead * 200.0)
   colors = lit_in_red(lens, Cable { start, end, sag: 120.0, diameter: 20.0, color: white }, up)
@@ -215,16 +208,12 @@ test "a tube that looks straight, but bends toward the eye, hides its own far pa
 }
 
 test "a main cable that's seen along its length has no specks of its far side's haze" {
-  (right, up, ahead) = (vec3(1.0, 0.0, 0.0), vec3(0.0, 1.0, 0.0), vec3(0.0, 0.0, -1.0))
-  clear = Lens { eye: ahead * -600.0, right, up, ahead, width: 24, height: 24, focal_length: 600.0 }
-  lens = Lens { ..clear, haze_density: 0.004, haze_start: 400.0 }
+  lens = Lens { ..level_lens(24, 24, 600.0), haze_density: 0.004, haze_start: 400.0 }
+  Lens { right, up, ahead, .. } = lens
   (top, half) = (up * 16.0, right * each(4.0, 7.0, 10.0) - ahead * 200.0)
   diameter = each(8.0, 12.0)
   tube = Cable { start: top - half, end: top + half, sag: 20.0, diameter, color: black }
-  var colors = List.filled(24 * 24, black)
-  sky = List.filled(24 * 24, F32.infinity())
-  cables.draw(edit colors, sky, lens.camera(), [tube], haze: lens.haze(white))
-
+  colors = drawn([tube], lens.camera(), Light {}, lens.haze(white))
   expect colors.count(color => color.r > 0.1) > 100
   for pixel, found in lens.trace_tube(tube, up) {
     expect F64(colors[pixel].r).is_near(found.coverage * (1.0 - found.kept), 0.08)
@@ -244,10 +233,8 @@ fn any_tangle(seed: Int, haze: Haze, band_length: F64? = none) -> List<Rgb> {
     bands: band_length.map(length => Bands { color: rgb(F32(i), 1.0, 1.0), length }),
   })
 
-  var colors = List.filled(scene.depths.size, black)
   light = Light { sun: rgb(1.0, 0.0, 0.0), ambient: white }
-  cables.draw(edit colors, scene.depths, scene.lens.camera(), all, light, haze: haze)
-  colors
+  drawn(all, scene.lens.camera(), light, haze, scene.depths)
 }
 
 test "haze changes no cable's coverage, and no pixel in which they're all hidden" (seed: u32) {
@@ -284,10 +271,11 @@ test "a gently sagging tube has no specks of the wrong light, from any place in 
   // The lens looks along the tube's underside, where its outline turns. It's from 8 to 40 pixels
   // wide there, and the eye is in its plane or beside it.
   var rng = random.new(seed)
-  (right, up, ahead) = (vec3(1.0, 0.0, 0.0), vec3(0.0, 1.0, 0.0), vec3(0.0, 0.0, -1.0))
+  level = level_lens(20, 20, 1200.0)
+  Lens { right, up, ahead, .. } = level
   distance = 30.0 + rng.float() * 120.0
   eye = ahead * -distance + right * (rng.normal() * 0.1.powi(rng.below(4)))
-  lens = Lens { eye, right, up, ahead, width: 20, height: 20, focal_length: 1200.0 }
+  lens = Lens { ..level, eye }
   sag = 0.1 + rng.float() * 0.9
   (top, half) = (up * (sag + 0.45 + rng.float() * 0.1), ahead * 25.0)
   tube = Cable { start: top - half, end: top + half, sag, diameter: 1.0, color: white }

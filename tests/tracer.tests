@@ -67,6 +67,12 @@ pub fn any_lens(edit rng: random.Rng, width: Int, height: Int, focal_length: F64
   }
 }
 
+// Returns a lens that looks along -z at the origin, where a pixel is 1 unit across.
+pub fn level_lens(width: Int, height: Int, focal_length: F64) -> Lens {
+  (right, up, ahead) = (vec3(1.0, 0.0, 0.0), vec3(0.0, 1.0, 0.0), vec3(0.0, 0.0, -1.0))
+  Lens { eye: ahead * -focal_length, right, up, ahead, width, height, focal_length }
+}
+
 pub fn Lens.camera(self) -> Camera {
   degrees = (2.0 * (F64(@height) / 2.0 / @focal_length).atan()).to_degrees()
   Camera(@eye, @eye + @ahead * 3.0, @width, @height, degrees, up: @up + @ahead)
