@@ -25,19 +25,19 @@ test "every pixel that a piece covers is in its outline" (seed: u32) {
   expect_outline_holds(Piece { start, end, radius }, camera_with(30.0 + 110.0 * rng.float()))
 }
 
-test "so it is for a piece that's level, upright, end on or only a point" {
+test "an outline holds a piece that's level, upright, end on or only a point" {
   start = vec3(each(0.0, -1.3), 0.0, each(0.2, 9.0))
   span = each(vec3(3.0, 0.0, 0.0), vec3(0.0, 3.0, 0.0), vec3(0.0, 0.0, 3.0), vec3(0.0, 0.0, 0.0))
   piece = Piece { start, end: start + span, radius: each(0.01, 1.0) }
   expect_outline_holds(piece, camera_with(60.0))
 }
 
-test "so it is for a ribbon that ends just beyond the near plane, in a wide view" {
+test "an outline holds a ribbon that ends just beyond the near plane, in a wide view" {
   piece = Piece { start: vec3(-0.96, -0.332, 0.545), end: vec3(0.211, 0.403, 0.473), radius: 0.002 }
   expect_outline_holds(piece, camera_with(124.93))
 }
 
-test "so it is for any piece that lies along the near plane" (seed: u32) {
+test "an outline holds any piece that lies along the near plane" (seed: u32) {
   var rng = random.new(seed)
   camera = camera_with(30.0 + 140.0 * rng.float())
   pixel = camera.near / camera.focal_length
@@ -49,7 +49,7 @@ test "so it is for any piece that lies along the near plane" (seed: u32) {
   expect_outline_holds(Piece { start: ends[0], end: ends[1], radius }, camera)
 }
 
-test "so it is for a piece that a ray passes only behind the eye" {
+test "an outline holds a piece that a ray passes only behind the eye" {
   piece = Piece { start: vec3(2.7, -7.2, 0.7), end: vec3(0.56, -2.0, 0.93), radius: 0.05 }
   expect_outline_holds(piece, camera_with(172.0))
 }

@@ -57,11 +57,15 @@ test "a tube's bands are where the tracer finds them, from any side" (seed: u32)
   compare_tube(seed)
 }
 
-test "so are those of a thick tube that has few segments" { compare_tube(2639856969) }
+test "bands are where the tracer finds them on a thick tube that has few segments" {
+  compare_tube(2639856969)
+}
 
-test "so are those that fade at a slanting tube's rim" { compare_tube(1142373707) }
+test "bands that fade at a slanting tube's rim are where the tracer finds them" {
+  compare_tube(1142373707)
+}
 
-test "so are a ribbon's" (seed: u32) {
+test "a ribbon's bands are where the tracer finds them, from any side" (seed: u32) {
   var rng = random.new(seed)
   lens = any_lens(edit rng, 16, 24, 60.0 * 20.0.pow(rng.float()))
   ribbon = any_crossing(edit rng, lens, 0.3 * 0.01.pow(rng.float()))
@@ -217,6 +221,6 @@ test "any cut face has the colors of the bands that it's in" (seed: u32) {
   _ = compare_cut_face(seed)
 }
 
-test "that comparison passes over few enough pixels to mean something" {
+test "the comparison of cut faces checks enough pixels to mean something" {
   expect [0, 1, 2, 3, 4, 5, 6, 7].sum(seed => compare_cut_face(seed)) > 400
 }

@@ -28,12 +28,12 @@ test "a wire that rests on a cable is as strong as it is alone" {
     .all(sum => sum.is_near(0.162, 0.0162))
 }
 
-test "so is one that's a little clear of it" {
+test "a wire that's a little clear of a cable is as strong as it is alone" {
   expect columns(vec3(0.0, 660.0, 600.0), vec3(0.0, 0.7, 0.0))
     .all(sum => sum.is_near(0.054, 0.0054))
 }
 
-test "so is one that's straight in front of it" {
+test "a wire that's straight in front of a cable is as strong as it is alone" {
   expect columns(vec3(0.0, 260.0, 200.0), vec3(0.0, 0.4, 0.4)).all(sum => sum.is_near(0.162, 0.002))
 }
 

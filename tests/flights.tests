@@ -66,12 +66,10 @@ fn expect_smooth_tube(seed: Int) {
   expect largest_step_at_turn(edit rng, width, density: each(0.0, 0.003)) <= 0.07
 }
 
-test "so does a tube's, at any width, and so does that of one that's becoming a ribbon" (
-  seed: u32,
-) {
+test "a tube's bend changes smoothly at any width, even as it becomes a ribbon" (seed: u32) {
   expect_smooth_tube(seed)
 }
 
-test "so do those whose coverage or light once jumped with a ray" {
+test "a tube's bend changes smoothly as its edge crosses a row of rays" {
   expect_smooth_tube(each(2454289657, 25635))
 }

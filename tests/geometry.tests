@@ -116,7 +116,7 @@ test "a cable that's only a few pixels long, or less than one, covers its own ar
   expect 0.8 * area <= total <= 1.2 * area + 0.25 * diameter * diameter
 }
 
-test "a ribbon stops at its ends, so two that meet leave no bright spot" (shift: u8) {
+test "a very thin ribbon stops at its ends, so two that meet leave no bright spot" (shift: u8) {
   view = View { width: 12, height: 3, focal_length: 1000.0 }
   meeting = vec3(F64(shift) / 256.0, 0.0, -1000.0)
   left = view.coverage(cable(meeting - vec3(20.0, 0.0, 0.0), meeting, 0.0, 0.001))
@@ -160,12 +160,14 @@ test "a tube covers what rays find of a row of balls along its curve" (seed: u32
   expect_row_of_balls(seed)
 }
 
-test "so it does in the bends that it once got wrong" {
+test "a tube covers what rays find in its bends, even where both sides are in one pixel" {
   // The last four bend so tightly that both of their sides reach one pixel.
   expect_row_of_balls(each(0, 1, 2, 3, 4, 5, 6, 7, 24, 4428, 7795, 2049276481))
 }
 
-test "so does the round end of a tube that's three pixels wide" { expect_row_of_balls(2169943336) }
+test "the round end of a tube that's three pixels wide covers what rays find" {
+  expect_row_of_balls(2169943336)
+}
 
 test "a cable that's seen edge on has no step where it becomes a tube" {
   // Its two sides are in line, so a tube hides its far side, though a thin ribbon doesn't.

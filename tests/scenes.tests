@@ -111,7 +111,7 @@ test "ribbons are lit, placed and hidden as the tracer finds" (seed: u32) {
   _ = compare_ribbons(seed)
 }
 
-test "so is a ribbon that has a join just where it goes behind the deck" {
+test "a ribbon is hidden as the tracer finds when it has a join just where it goes behind the deck" {
   _ = compare_ribbons(734643121)
 }
 
@@ -119,7 +119,7 @@ test "tubes are hazed as the tracer finds" (seed: u32) { _ = compare_tubes(seed,
 
 test "ribbons are hazed as the tracer finds" (seed: u32) { _ = compare_ribbons(seed, 0.06) }
 
-test "those comparisons pass over few enough pixels to mean something" {
+test "the comparisons with the tracer check enough pixels to mean something" {
   seeds = [0, 1, 2, 3, 4, 5]
   expect seeds.sum(seed => compare_tubes(seed)) > 600
   expect seeds.sum(seed => compare_ribbons(seed)) > 300
