@@ -120,8 +120,9 @@ Cables are blended as opacity, so two that each cover half of a pixel hide three
 whichever halves those are. So do the two sides of a ribbon under half a pixel wide that doubles back.
 - Cables that are in line add up. Looking exactly along a row of 100 hangers, each 0.09 of a pixel wide,
   gives a line that pulses from 1.0 to 2 pixels wide.
-- Cables that are laid end to end are stronger where they meet: 1.12 times at 0.2 of a pixel wide, and
-  1.24 times at 0.6.
+- Cables that are laid end to end are stronger where they meet. One measurement gave 1.12 times at 0.2
+  of a pixel wide, and 1.24 at 0.6. It depends on where the ends fall among the pixels, and those two
+  can be up to about 1.2 and 1.4. At a whole pixel wide it can be 1.5.
 - A wire that's behind a cable or inside it shows in whatever share of a pixel that cable leaves. That
   happens within a pixel of a tube's outline, and anywhere on a ribbon.
 
