@@ -1,7 +1,7 @@
 // What a haze does to the things that a camera sees through it. Cables and backgrounds both get
 // their haze from `Air.hazed`, so they can't disagree.
 //
-// It's all in F64. An exponent is a height times a falloff, so F32's rounding would show as bands.
+// It's all in F64. An exponent is a height times a falloff, so F32's rounding would show as steps.
 
 import shading { Rgb }
 import ./camera { Camera, Vec3 }

@@ -1,7 +1,7 @@
 // Blends the cables that share a pixel, in order of their depths there.
 
 import shading { Rgb }
-import ./band { Band }
+import ./tile { Tile }
 import ./blend {
   Fragment, blended, in_play, inserted, is_in_order, most_neighbors, nearest_first, rank, settled,
   stacked, tinted,
@@ -66,12 +66,12 @@ pub inline fn Layers.add(edit self, pixel: u32, fragment: Fragment) {
   }
 }
 
-// Blends each of the band's pixels over its color.
-pub fn Layers.finish(self, edit colors: [Rgb], band: Band) {
-  proved require colors.size == @added.size == band.depths.size
+// Blends each of the tile's pixels over its color.
+pub fn Layers.finish(self, edit colors: [Rgb], tile: Tile) {
+  proved require colors.size == @added.size == tile.depths.size
 
   claim every pixel, color in colors {
-    identical(color, blended(@added[pixel], band.spot(pixel), (old colors)[pixel]))
+    identical(color, blended(@added[pixel], tile.spot(pixel), (old colors)[pixel]))
   }
 
   var stack = List<Fragment>()
@@ -81,7 +81,7 @@ pub fn Layers.finish(self, edit colors: [Rgb], band: Band) {
       is_done = 0 < @latest[pixel] <= at
       identical(
         color,
-        if is_done { blended(@added[pixel], band.spot(pixel), background) } else { background },
+        if is_done { blended(@added[pixel], tile.spot(pixel), background) } else { background },
       )
     }
 
@@ -92,7 +92,7 @@ pub fn Layers.finish(self, edit colors: [Rgb], band: Band) {
     last = link.fragment
     proof last_link(@links, link.pixel, at + 1, @links.size)
     if link.previous == 0 {
-      proof blend.one_alone(last, band.spot(link.pixel), color)
+      proof blend.one_alone(last, tile.spot(link.pixel), color)
       color = last.over(color)
       continue
     }
@@ -100,7 +100,7 @@ pub fn Layers.finish(self, edit colors: [Rgb], band: Band) {
     first = @links[link.previous - 1].fragment
     if @links[link.previous - 1].previous == 0
         and not (first.is_close_to(last) or last.is_close_to(first)) {
-      proof blend.two_apart(first, last, band.spot(link.pixel), color)
+      proof blend.two_apart(first, last, tile.spot(link.pixel), color)
       color = if last.depth < first.depth {
         last.over(first.over(color))
       } else {
@@ -108,7 +108,7 @@ pub fn Layers.finish(self, edit colors: [Rgb], band: Band) {
       }
     } else {
       @gather(edit stack, link.pixel)
-      color = blend_all(edit stack, band.spot(link.pixel), color)
+      color = blend_all(edit stack, tile.spot(link.pixel), color)
     }
   }
 }

@@ -8,7 +8,7 @@ fn painted(fragments: [(u32, Fragment)]) -> List<Rgb> {
   var colors = List.filled(3, black), layers = Layers(3)
   for (pixel, fragment) in fragments { layers.add(pixel, fragment) }
   depths = List.filled(3, F32.infinity())
-  layers.finish(edit colors, Band { rows: Span { start: 0, end: 1 }, width: 3, depths })
+  layers.finish(edit colors, Tile { rows: Span { start: 0, end: 1 }, width: 3, depths })
   colors
 }
 

@@ -1,10 +1,10 @@
-// Paints cables into the picture in bands of rows. A band's work stays in cache, and shares nothing
-// with another's, so the bands run on all cores and the picture doesn't depend on how many.
+// Paints cables into the picture a tile at a time. A tile's work stays in cache, and shares nothing
+// with another's, so the tiles run on all cores and the picture doesn't depend on how many.
 
 import parallel
 import shading { Rgb }
 import ./air { Air }
-import ./band { Band, band_height, misses, skipping }
+import ./tile { Tile, tile_height, misses, skipping }
 import ./batch { Batch }
 import ./blend { Fragment }
 import ./camera { Camera, Side, Vec3 }
@@ -20,7 +20,7 @@ import ./stroke { Mark, Stroke, each_mark_is_a_run, runs_among }
 
 part proofs/paint
 
-// The parts of one strand, from `first` to `last`, that may reach a band.
+// The parts of one strand, from `first` to `last`, that may reach a tile.
 data Visit { strand: Size, first: Size, last: Size }
 
 // Says that the visits are in the order of their strands, and have every part that reaches the
@@ -72,8 +72,8 @@ pub fn paint(
   }
 
   strands = parallel.map(cables, cable => Strand(cable, camera, light, down))
-  visits = visits_by_band(strands, camera.height)
-  colors.parallel_chunks(band_height * camera.width, (start, edit chunk) => {
+  visits = visits_by_tile(strands, camera.height)
+  colors.parallel_chunks(tile_height * camera.width, (start, edit chunk) => {
     invariant every pixel, color in colors {
       background = (old colors)[pixel]
       if pixel < start {
@@ -84,40 +84,40 @@ pub fn paint(
     }
 
     rows = Span { start: start / camera.width, end: (start + chunk.size) / camera.width }
-    band = Band { rows, width: camera.width, depths: depths[start..start + chunk.size] }
-    paint_band(edit chunk, band, air, strands, visits[rows.start / band_height])
+    tile = Tile { rows, width: camera.width, depths: depths[start..start + chunk.size] }
+    paint_tile(edit chunk, tile, air, strands, visits[rows.start / tile_height])
 
-    // The band numbers its pixels from its own top, and they're the picture's from `start` on.
-    proof spots_agree(band, camera, depths, start)
+    // The tile numbers its pixels from its own top, and they're the picture's from `start` on.
+    proof spots_agree(tile, camera, depths, start)
   })
 }
 
-// Returns each band's visits, in the order of the strands, with at most one for each strand.
-fn visits_by_band(strands: [Strand], height: Side) -> List<List<Visit>> {
+// Returns each tile's visits, in the order of the strands, with at most one for each strand.
+fn visits_by_tile(strands: [Strand], height: Side) -> List<List<Visit>> {
   proved require every strand in strands {
     every part in strand.parts { part.outline.rows.end <= height }
   }
 
-  claim result.size == height.ceil_div(band_height)
+  claim result.size == height.ceil_div(tile_height)
   claim every number, visits in result {
-    are_complete(visits, strands, number * band_height, (number + 1) * band_height)
+    are_complete(visits, strands, number * tile_height, (number + 1) * tile_height)
   }
 
-  var bands = List.filled(height.ceil_div(band_height), List<Visit>())
+  var tiles = List.filled(height.ceil_div(tile_height), List<Visit>())
   for strand, each in strands {
     for index, part in each.parts {
       rows = part.outline.rows
-      for number in rows.start / band_height..rows.end.ceil_div(band_height) {
-        invariant every other, visits in bands {
+      for number in rows.start / tile_height..rows.end.ceil_div(tile_height) {
+        invariant every other, visits in tiles {
           reach(visits, strands, other, strand, if other < number { index + 1 } else { index })
         }
 
-        add_visit(edit bands[number], strand, index)
+        add_visit(edit tiles[number], strand, index)
       }
     }
   }
 
-  bands
+  tiles
 }
 
 inline fn add_visit(edit visits: List<Visit>, strand: Size, index: Size) {
@@ -128,8 +128,8 @@ inline fn add_visit(edit visits: List<Visit>, strand: Size, index: Size) {
   }
 }
 
-// The same as `are_complete`, for a band and just the parts before the given one.
-spec fn reach(visits: [Visit], strands: [Strand], band: Int, strand: Int, index: Int) -> Bool {
+// The same as `are_complete`, for a tile and just the parts before the given one.
+spec fn reach(visits: [Visit], strands: [Strand], tile: Int, strand: Int, index: Int) -> Bool {
   are_in_order(visits, strands)
     and (every visit in visits {
       visit.strand < strand or (visit.strand == strand and visit.last < index)
@@ -138,31 +138,31 @@ spec fn reach(visits: [Visit], strands: [Strand], band: Int, strand: Int, index:
       every i, part in each.parts {
         is_later = s > strand or (s == strand and i >= index)
         is_later
-          or misses(part, band * band_height, (band + 1) * band_height)
+          or misses(part, tile * tile_height, (tile + 1) * tile_height)
           or is_visited(visits, s, i)
       }
     }
 }
 
-spec fn is_in_picture(band: Band, air: Air) -> Bool {
-  band.width == air.camera.width and 0 <= band.rows.start and band.rows.end <= air.camera.height
+spec fn is_in_picture(tile: Tile, air: Air) -> Bool {
+  tile.width == air.camera.width and 0 <= tile.rows.start and tile.rows.end <= air.camera.height
 }
 
-// `colors` has just the band's rows.
-simd fn paint_band(edit colors: [Rgb], band: Band, air: Air, strands: [Strand], visits: [Visit]) {
-  proved require is_in_picture(band, air)
-  proved require band.is_valid() and band.depths.size == colors.size
-  proved require are_complete(visits, strands, band.rows.start, band.rows.end)
+// `colors` has just the tile's rows.
+simd fn paint_tile(edit colors: [Rgb], tile: Tile, air: Air, strands: [Strand], visits: [Visit]) {
+  proved require is_in_picture(tile, air)
+  proved require tile.is_valid() and tile.depths.size == colors.size
+  proved require are_complete(visits, strands, tile.rows.start, tile.rows.end)
   proved require every strand in strands {
     strand.has_all_places()
-      and every part in strand.parts { part.outline.columns.end <= band.width }
+      and every part in strand.parts { part.outline.columns.end <= tile.width }
   }
 
   claim every pixel, color in colors {
-    identical(color, color_at(strands, air, band.spot(pixel), (old colors)[pixel]))
+    identical(color, color_at(strands, air, tile.spot(pixel), (old colors)[pixel]))
   }
 
-  proof passing_over(band, air, strands, visits, 0)
+  proof passing_over(tile, air, strands, visits, 0)
   if visits.is_empty() { return }
 
   var stroke = Stroke(colors.size), layers = Layers(colors.size), batch = Batch()
@@ -170,31 +170,31 @@ simd fn paint_band(edit colors: [Rgb], band: Band, air: Air, strands: [Strand], 
     invariant every pixel in 0..colors.size {
       identical(
         layers.added[pixel],
-        layers_of_all(strands[..next_strand(strands, visits, at)], air, band.spot(pixel)),
+        layers_of_all(strands[..next_strand(strands, visits, at)], air, tile.spot(pixel)),
       )
     }
 
     strand = strands[visit.strand]
-    band.trace(edit stroke, edit batch, strand, visit.first, visit.last)
+    tile.trace(edit stroke, edit batch, strand, visit.first, visit.last)
 
     // Each call is compiled separately, so the inner loop only pays for the haze or paint it has.
     if strand.paintwork is not none {
-      add_marks(edit layers, band, air, strand, stroke, not air.is_clear(), is_painted: true)
+      add_marks(edit layers, tile, air, strand, stroke, not air.is_clear(), is_painted: true)
     } else if air.is_clear() {
-      add_marks(edit layers, band, air, strand, stroke, is_hazy: false)
+      add_marks(edit layers, tile, air, strand, stroke, is_hazy: false)
     } else {
-      add_marks(edit layers, band, air, strand, stroke, is_hazy: true)
+      add_marks(edit layers, tile, air, strand, stroke, is_hazy: true)
     }
 
-    proof passing_over(band, air, strands, visits, at + 1)
+    proof passing_over(tile, air, strands, visits, at + 1)
   }
 
-  layers.finish(edit colors, band)
+  layers.finish(edit colors, tile)
 }
 
 inline fn add_marks(
   edit layers: Layers,
-  band: Band,
+  tile: Tile,
   air: Air,
   strand: Strand,
   stroke: Stroke,
@@ -203,32 +203,32 @@ inline fn add_marks(
 ) {
   from strand
   proved require is_painted == (strand.paintwork is not none) and strand.has_all_places()
-  proved require band.is_valid() and is_in_picture(band, air) and is_hazy != air.is_clear()
-  proved require layers.added.size == band.depths.size
-  proved require band.is_traced(stroke, strand, strand.parts.size)
+  proved require tile.is_valid() and is_in_picture(tile, air) and is_hazy != air.is_clear()
+  proved require layers.added.size == tile.depths.size
+  proved require tile.is_traced(stroke, strand, strand.parts.size)
 
-  claim layers.added.size == band.depths.size
-  claim every pixel in 0..band.depths.size {
+  claim layers.added.size == tile.depths.size
+  claim every pixel in 0..tile.depths.size {
     identical(
       layers.added[pixel],
-      (old layers.added)[pixel] + layers_of(strand, air, band.spot(pixel)),
+      (old layers.added)[pixel] + layers_of(strand, air, tile.spot(pixel)),
     )
   }
 
   proof each_mark_is_a_run(stroke)
   for at, mark in stroke.marks {
-    invariant every pixel in 0..band.depths.size {
+    invariant every pixel in 0..tile.depths.size {
       runs = runs_among(stroke.marks[..at], pixel)
       identical(
         layers.added[pixel],
-        (old layers.added)[pixel] + runs.map(run => layer_of(strand, air, run, band.spot(pixel))),
+        (old layers.added)[pixel] + runs.map(run => layer_of(strand, air, run, tile.spot(pixel))),
       )
     }
 
     // Finding the spot takes a division, so it's left until it's needed.
     sample = if may_be_folded(mark.run)
-        and is_folded(mark.run, strand.parts, band.spot(mark.pixel)) {
-      traced_sample(mark.run, strand.parts, band.spot(mark.pixel))
+        and is_folded(mark.run, strand.parts, tile.spot(mark.pixel)) {
+      traced_sample(mark.run, strand.parts, tile.spot(mark.pixel))
     } else {
       mark.run.sample
     }
@@ -242,18 +242,18 @@ inline fn add_marks(
     }
 
     if is_painted and strand.paintwork is some(paintwork) {
-      spot = band.spot(mark.pixel)
+      spot = tile.spot(mark.pixel)
       fragment.color =
         paintwork.color(fragment.color, sample.exposure, mark.run, strand.parts, spot)
     }
 
     if is_hazy {
-      spot = band.spot(mark.pixel)
+      spot = tile.spot(mark.pixel)
       fragment.color = air.hazed(fragment.color, spot.column, spot.row, sample.depth)
     }
 
     // These steps spare an importer's proof a long search.
-    prove identical(fragment, layer_of(strand, air, mark.run, band.spot(mark.pixel)))
+    prove identical(fragment, layer_of(strand, air, mark.run, tile.spot(mark.pixel)))
     proof one_more_mark(stroke.marks, at)
     layers.add(mark.pixel, fragment)
   }

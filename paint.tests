@@ -9,7 +9,7 @@ import ./tests/support { any_point, down }
 
 const light = Light { to_sun: vec3(0.6, 0.8, 0.0) }
 
-// The plain version: every segment is sampled at every pixel, with no outlines, bands or layers.
+// The plain version: every segment is sampled at every pixel, with no outlines, tiles or chains.
 fn paint_plainly(edit colors: [Rgb], depths: [F32], camera: Camera, cables: [Cable], air: Air) {
   to_sun = camera.direction_to_view(light.to_sun)
   pieces = cables.map(cable => divide(cable, camera, down))

@@ -1,5 +1,5 @@
 // What `draw` leaves in a pixel, worked out for that pixel alone. Nothing here is compiled: the
-// painter works by bands and batches, and is proved to give exactly these colors.
+// painter works by tiles and batches, and is proved to give exactly these colors.
 
 import shading { Rgb }
 import ./air { Air }

@@ -1,5 +1,5 @@
 // Which of a banded cable's two colors is where along it. A share here is that of the second color,
-// from 0 to 1. The name keeps these apart from band.stet's bands, which are rows of the picture.
+// from 0 to 1.
 //
 // It's all in F64, since a cable can be far longer than its bands.
 

@@ -1,4 +1,4 @@
-// Gathers one cable's runs in all of a band's pixels.
+// Gathers one cable's runs in all of a tile's pixels.
 
 import ./run { Run, offered }
 import ./segment { Sample }

@@ -1,4 +1,4 @@
-// How the bands, and the visits to each, add up to the whole picture.
+// How the tiles, and the visits to each, add up to the whole picture.
 
 part of paint
 
@@ -16,50 +16,50 @@ spec fn next_strand(strands: [Strand], visits: [Visit], at: Int) -> Int {
   if 0 <= at < visits.size { visits[at].strand } else { strands.size }
 }
 
-// The strands between one visit and the next have no layers in the band.
-proof fn passing_over(band: Band, air: Air, strands: [Strand], visits: [Visit], at: Int) {
-  require band.is_valid(), are_complete(visits, strands, band.rows.start, band.rows.end)
+// The strands between one visit and the next have no layers in the tile.
+proof fn passing_over(tile: Tile, air: Air, strands: [Strand], visits: [Visit], at: Int) {
+  require tile.is_valid(), are_complete(visits, strands, tile.rows.start, tile.rows.end)
   require 0 <= at <= visits.size
 
   spec from = if at == 0 { 0 } else { visits[at - 1].strand + 1 }
   spec to = next_strand(strands, visits, at)
-  claim every pixel in 0..band.depths.size {
+  claim every pixel in 0..tile.depths.size {
     identical(
-      layers_of_all(strands[..to], air, band.spot(pixel)),
-      layers_of_all(strands[..from], air, band.spot(pixel)),
+      layers_of_all(strands[..to], air, tile.spot(pixel)),
+      layers_of_all(strands[..from], air, tile.spot(pixel)),
     )
   }
 
-  missing_the_band(band, air, strands, from, to)
+  missing_the_tile(tile, air, strands, from, to)
 }
 
-proof fn missing_the_band(band: Band, air: Air, strands: [Strand], from: Int, to: Int) {
-  require band.is_valid(), 0 <= from <= to <= strands.size
+proof fn missing_the_tile(tile: Tile, air: Air, strands: [Strand], from: Int, to: Int) {
+  require tile.is_valid(), 0 <= from <= to <= strands.size
   require every number in from..to {
-    every part in strands[number].parts { misses(part, band.rows.start, band.rows.end) }
+    every part in strands[number].parts { misses(part, tile.rows.start, tile.rows.end) }
   }
 
   decreases to
 
-  claim every pixel in 0..band.depths.size {
+  claim every pixel in 0..tile.depths.size {
     identical(
-      layers_of_all(strands[..to], air, band.spot(pixel)),
-      layers_of_all(strands[..from], air, band.spot(pixel)),
+      layers_of_all(strands[..to], air, tile.spot(pixel)),
+      layers_of_all(strands[..from], air, tile.spot(pixel)),
     )
   }
 
   if from < to {
-    missing_the_band(band, air, strands, from, to - 1)
-    skipping(band, strands[to - 1], 0, strands[to - 1].parts.size)
+    missing_the_tile(tile, air, strands, from, to - 1)
+    skipping(tile, strands[to - 1], 0, strands[to - 1].parts.size)
   }
 }
 
-proof fn spots_agree(band: Band, camera: Camera, depths: [F32], start: Int) {
-  require band.width == camera.width, start == band.rows.start * band.width
-  require start + band.depths.size <= depths.size <= camera.width * camera.height
-  require identical(band.depths, depths[start..start + band.depths.size])
+proof fn spots_agree(tile: Tile, camera: Camera, depths: [F32], start: Int) {
+  require tile.width == camera.width, start == tile.rows.start * tile.width
+  require start + tile.depths.size <= depths.size <= camera.width * camera.height
+  require identical(tile.depths, depths[start..start + tile.depths.size])
 
-  claim every pixel in start..start + band.depths.size {
-    identical(spot_in(camera, depths, pixel), band.spot(pixel - start))
+  claim every pixel in start..start + tile.depths.size {
+    identical(spot_in(camera, depths, pixel), tile.spot(pixel - start))
   }
 }

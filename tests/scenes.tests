@@ -14,7 +14,7 @@ const tints = [rgb(1.0, 0.2, 0.1), rgb(0.1, 0.9, 0.3)]
 
 data Scene { lens: Lens, depths: List<F32>, light: Light }
 
-// The picture is three bands high. Its view is from 10 to 70 degrees, and the deck cuts through it.
+// The picture is three tiles high. Its view is from 10 to 70 degrees, and the deck cuts through it.
 // The haze starts among the cables.
 fn any_scene(edit rng: random.Rng, haze_density: F64) -> Scene {
   clear = any_lens(edit rng, 24, 36, 26.0 * 8.0.pow(rng.float()))

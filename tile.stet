@@ -1,4 +1,4 @@
-// A band of the picture's rows, and the gathering of a cable's runs in it.
+// A tile is a few whole rows of the picture. This finds a cable's runs in one.
 
 import ./batch { Batch, capacity }
 import ./camera { Side }
@@ -8,18 +8,18 @@ import ./segment { Sample }
 import ./strand { Part, Strand }
 import ./stroke { Stroke }
 
-part proofs/band
+part proofs/tile
 
-pub const band_height = 16
+pub const tile_height = 16
 
-// A band's pixels are numbered from its own top left, and `depths` has just those.
-pub data Band { rows: Span, width: Side, depths: [F32] }
+// A tile's pixels are numbered from its own top left, and `depths` has just those.
+pub data Tile { rows: Span, width: Side, depths: [F32] }
 
-pub spec fn Band.is_valid(self) -> Bool {
-  @rows.end - @rows.start <= band_height and @depths.size == (@rows.end - @rows.start) * @width
+pub spec fn Tile.is_valid(self) -> Bool {
+  @rows.end - @rows.start <= tile_height and @depths.size == (@rows.end - @rows.start) * @width
 }
 
-pub inline fn Band.spot(self, pixel: Size) -> Spot {
+pub inline fn Tile.spot(self, pixel: Size) -> Spot {
   require pixel < @depths.size
 
   claim never panics
@@ -32,17 +32,17 @@ pub spec fn misses(part: Part, top: Int, bottom: Int) -> Bool {
   part.outline.rows.end <= top or bottom <= part.outline.rows.start
 }
 
-// Says that the stroke has the runs of a strand's first `count` parts, in each of the band's
+// Says that the stroke has the runs of a strand's first `count` parts, in each of the tile's
 // pixels.
-pub spec fn Band.is_traced(self, stroke: Stroke, strand: Strand, count: Int) -> Bool {
+pub spec fn Tile.is_traced(self, stroke: Stroke, strand: Strand, count: Int) -> Bool {
   stroke.pixel_count() == @depths.size and every pixel in 0..@depths.size {
     identical(stroke.runs_in(pixel), runs_of(strand, count, @spot(pixel)))
   }
 }
 
 // Replaces the stroke's runs with the strand's. Only its parts from `first` to `last` reach the
-// band.
-pub inline fn Band.trace(
+// tile.
+pub inline fn Tile.trace(
   self,
   edit stroke: Stroke,
   edit batch: Batch,
@@ -72,7 +72,7 @@ pub inline fn Band.trace(
 }
 
 // Adds a part's samples to the stroke. The batch is empty before and after.
-inline fn Band.trace_part(
+inline fn Tile.trace_part(
   self,
   edit stroke: Stroke,
   edit batch: Batch,
@@ -109,7 +109,7 @@ inline fn Band.trace_part(
   }
 }
 
-fn Band.drain(self, edit stroke: Stroke, edit batch: Batch, strand: Strand, number: Size) {
+fn Tile.drain(self, edit stroke: Stroke, edit batch: Batch, strand: Strand, number: Size) {
   proved require number < strand.parts.size
   proved require @is_gathered(batch, strand, number) and @is_partly_traced(stroke, strand, number)
 
