@@ -34,8 +34,8 @@ pub inline fn Fragment.is_close_to(self, other: Fragment) -> Bool {
   @depth <= other.depth and other.depth - other.reach < @depth + @reach
 }
 
-// Returns a fragment's color, once any of those behind it that are really in front are painted on
-// it. That gives the picture that swapping them would, and can go just part of the way.
+// Returns a fragment's color, once it's tinted by any of those behind it that are really in front.
+// That gives the picture that swapping them would, and can go just part of the way.
 pub inline fn tinted(top: Fragment, behind: [Fragment], spot: Spot) -> Rgb {
   claim never panics
   claim if behind.all(other => not top.is_close_to(other)) { identical(result, top.color) }

@@ -12,7 +12,7 @@ import ./camera
 import ./curve { is_finite_color }
 import ./haze
 import ./lighting
-import ./paint { paint, spot_in }
+import ./drawing { draw_tiles, spot_in }
 import ./picture {
   are_hidden, color_at, haze_changes_only_colors, hidden_cables_change_nothing, seen_through,
 }
@@ -108,7 +108,7 @@ pub fn draw(
   if haze.fault(colors.size) is some(fault) { fail :haze(fault) }
 
   air = Air(haze, view, unit_down)
-  paint(edit colors, depths, view, cables, Light { ..light, to_sun }, unit_down, air)
+  draw_tiles(edit colors, depths, view, cables, Light { ..light, to_sun }, unit_down, air)
 
   spec strands = cables.map(cable => Strand(cable, view, Light { ..light, to_sun }, unit_down))
   prove every pixel, color in colors {

@@ -4,7 +4,7 @@ import ./outline { Span }
 const red = rgb(1.0, 0.0, 0.0)
 const green = rgb(0.0, 1.0, 0.0)
 
-fn painted(fragments: [(u32, Fragment)]) -> List<Rgb> {
+fn finished(fragments: [(u32, Fragment)]) -> List<Rgb> {
   var colors = List.filled(3, black), layers = Layers(3)
   for (pixel, fragment) in fragments { layers.add(pixel, fragment) }
   depths = List.filled(3, F32.infinity())
@@ -15,13 +15,13 @@ fn painted(fragments: [(u32, Fragment)]) -> List<Rgb> {
 test "the nearer fragment is on top, whichever is added first" {
   near = (u32(1), Fragment { depth: 2.0, coverage: 0.5, color: red })
   far = (u32(1), Fragment { depth: 3.0, coverage: 0.5, color: green })
-  expect painted(each([near, far], [far, near])) == [black, rgb(0.5, 0.25, 0.0), black]
+  expect finished(each([near, far], [far, near])) == [black, rgb(0.5, 0.25, 0.0), black]
 }
 
 // There are few pixels and depths, so that fragments often share a pixel, and tie.
 type Few = Int where 0 <= it <= 2
 
-test "layers agree with painting each pixel from back to front" (drawn: [(Few, Few, Few, u8)]) {
+test "layers agree with blending each pixel from back to front" (drawn: [(Few, Few, Few, u8)]) {
   fragments = drawn.map(
     ((pixel, depth, quarters, tint)) => (
       u32(pixel),
@@ -42,5 +42,5 @@ test "layers agree with painting each pixel from back to front" (drawn: [(Few, F
     }
   }
 
-  expect painted(fragments) == expected
+  expect finished(fragments) == expected
 }

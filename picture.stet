@@ -1,5 +1,5 @@
-// What `draw` leaves in a pixel, worked out for that pixel alone. Nothing here is compiled: the
-// painter works by tiles and batches, and is proved to give exactly these colors.
+// What `draw` leaves in a pixel, worked out for that pixel alone. Nothing here is compiled:
+// drawing.stet works by tiles and batches, and is proved to give exactly these colors.
 
 import shading { Rgb }
 import ./air { Air }
@@ -43,9 +43,9 @@ pub spec fn layer_of(strand: Strand, air: Air?, run: Run, spot: Spot) -> Fragmen
 // Returns a run's color before any haze.
 pub spec fn lit_color(strand: Strand, run: Run, spot: Spot, exposure: F32) -> Rgb {
   own = strand.shaded + strand.sunlit * exposure
-  if strand.paintwork is some(paintwork)
-      and run.first_segment <= run.last_segment < strand.parts.size == paintwork.places.size {
-    paintwork.color(own, exposure, run, strand.parts, spot)
+  if strand.banding is some(banding)
+      and run.first_segment <= run.last_segment < strand.parts.size == banding.places.size {
+    banding.color(own, exposure, run, strand.parts, spot)
   } else {
     own
   }
@@ -99,7 +99,7 @@ pub proof fn one_pass_is_one_layer(strand: Strand, air: Air?, spot: Spot, first:
     run.no_segment_is_skipped(strand, strand.parts.size, spot, part)
   }
 
-  run.no_join_is_painted_twice(strand, strand.parts.size, spot)
+  run.no_join_is_drawn_twice(strand, strand.parts.size, spot)
   run.nothing_hidden_is_kept(strand, strand.parts.size, spot)
   kept = runs_of(strand, strand.parts.size, spot)
   if kept.size > 1 {
@@ -136,7 +136,8 @@ pub proof fn a_layer_is_hazed_as_a_surface_is(strand: Strand, air: Air, run: Run
 }
 
 // With bands, a pixel has the same layers as without them, in the same order and each with the same
-// depth and coverage. strand.stet's `bands_are_only_paint` shows that the parts are the same.
+// depth and coverage. strand.stet's `bands_leave_the_parts_alone` shows that the parts are the
+// same.
 pub proof fn bands_change_only_colors(banded: [Strand], plain: [Strand], air: Air?, spot: Spot) {
   require banded.size == plain.size
   require every i, strand in banded { identical(strand.parts, plain[i].parts) }
@@ -165,10 +166,10 @@ pub proof fn a_band_is_lit_and_hazed_as_a_cable_is(
 ) {
   require run.first_segment <= run.last_segment < strand.parts.size, strand.has_all_places()
 
-  claim if strand.paintwork is some(paintwork) {
-    own = Strand { ..strand, paintwork: none }
-    second = Strand { ..own, shaded: paintwork.shaded, sunlit: paintwork.sunlit }
-    (layer, share) = (layer_of(strand, air, run, spot), paintwork.share(run, strand.parts, spot))
+  claim if strand.banding is some(banding) {
+    own = Strand { ..strand, banding: none }
+    second = Strand { ..own, shaded: banding.shaded, sunlit: banding.sunlit }
+    (layer, share) = (layer_of(strand, air, run, spot), banding.share(run, strand.parts, spot))
     (if share == 0.0 { identical(layer, layer_of(own, air, run, spot)) })
       and if share == 1.0 { identical(layer, layer_of(second, air, run, spot)) }
   }

@@ -1,7 +1,7 @@
 // What a cable puts in one pixel each time that it passes through.
 //
 // Neighboring segments overlap at their join, so that none is skipped. Just one sample is kept from
-// each run of neighbors that touch a pixel, so that none is painted twice. A cable that leaves the
+// each run of neighbors that touch a pixel, so that none is drawn twice. A cable that leaves the
 // pixel and comes back, as one that's seen edge on does, has another run there.
 
 import ./segment { Sample }
@@ -63,7 +63,7 @@ pub spec fn is_in_view(strand: Strand, part: Int, spot: Spot) -> Bool {
 }
 
 // Between any two runs, the cable leaves the pixel. So the segments at a join are never in two.
-pub proof fn no_join_is_painted_twice(strand: Strand, count: Int, spot: Spot) {
+pub proof fn no_join_is_drawn_twice(strand: Strand, count: Int, spot: Spot) {
   require 0 <= count <= strand.parts.size
 
   spec runs = runs_of(strand, count, spot)
@@ -75,7 +75,7 @@ pub proof fn no_join_is_painted_twice(strand: Strand, count: Int, spot: Spot) {
     run.last_segment + 1 == count or not touches(strand, run.last_segment + 1, spot)
   }
 
-  if count > 0 { no_join_is_painted_twice(strand, count - 1, spot) }
+  if count > 0 { no_join_is_drawn_twice(strand, count - 1, spot) }
 }
 
 // A run never leaves the pixel, so two passes are never taken for one.

@@ -10,7 +10,7 @@ import ./coverage { Strip, Taper, larger, ribbon_width, smaller }
 import ./curve { Piece, measured_depth }
 import ./lighting { exposure, mean_exposure }
 import ./probe { Finding, Probe, probe_rays }
-import ./stripes { Window }
+import ./band_pattern { Window }
 
 type Vec3 = vectors.Vec3<F32>
 

@@ -6,11 +6,11 @@ import ./contact { Body }
 import ./curve { Cable, Portion, divide }
 import ./lighting { Light }
 import ./outline { Outline }
-import ./paintwork { Paintwork }
+import ./banding { Banding }
 import ./segment { Sample, Segment }
 
-// Its color at a point is `shaded + sunlit * exposure`, except in the bands of its paintwork.
-pub data Strand { parts: List<Part>, shaded: Rgb, sunlit: Rgb, paintwork: Paintwork? }
+// Its color at a point is `shaded + sunlit * exposure`, except in its bands.
+pub data Strand { parts: List<Part>, shaded: Rgb, sunlit: Rgb, banding: Banding? }
 
 // Parts that are next to each other in a strand meet. Where some of the cable was left out, a part
 // with an empty outline stands for it.
@@ -23,8 +23,8 @@ pub fn Strand.new(cable: Cable, camera: Camera, light: Light, down: Vec3) -> Str
 
   // The bands are taken off first, so they can't affect the cable's shape.
   parts = parts_of(Cable { ..cable, bands: none }, camera, light, down)
-  paintwork = cable.bands.map(bands => Paintwork(cable, bands, parts, camera, light, down))
-  Strand { parts, shaded: cable.color * light.ambient, sunlit: cable.color * light.sun, paintwork }
+  banding = cable.bands.map(bands => Banding(cable, bands, parts, camera, light, down))
+  Strand { parts, shaded: cable.color * light.ambient, sunlit: cable.color * light.sun, banding }
 }
 
 fn parts_of(cable: Cable, camera: Camera, light: Light, down: Vec3) -> List<Part> {
@@ -53,7 +53,7 @@ pub spec fn Strand.fits(self, width: Int, height: Int) -> Bool {
 }
 
 pub spec fn Strand.has_all_places(self) -> Bool {
-  if @paintwork is some(paintwork) { paintwork.places.size == @parts.size } else { true }
+  if @banding is some(banding) { banding.places.size == @parts.size } else { true }
 }
 
 // No point of a cable is nearer than its nearer end, less its radius, and less however far its sag
@@ -78,17 +78,17 @@ pub inline fn Part.sample(self, column: Int, row: Int) -> Sample {
 }
 
 // Bands don't touch a cable's segments or its own color, and their color is lit as a cable of that
-// color is. A cable with no bands has no paintwork.
-pub proof fn bands_are_only_paint(cable: Cable, camera: Camera, light: Light, down: Vec3) {
+// color is. A cable with no bands has no banding.
+pub proof fn bands_leave_the_parts_alone(cable: Cable, camera: Camera, light: Light, down: Vec3) {
   spec strand = Strand(cable, camera, light, down)
   claim identical(Strand(Cable { ..cable, bands: none }, camera, light, down), Strand {
     ..strand,
-    paintwork: none,
+    banding: none,
   })
 
-  claim (strand.paintwork is none) == (cable.bands is none)
-  claim if cable.bands is some(bands) and strand.paintwork is some(paintwork) {
+  claim (strand.banding is none) == (cable.bands is none)
+  claim if cable.bands is some(bands) and strand.banding is some(banding) {
     other = Strand(Cable { ..cable, color: bands.color }, camera, light, down)
-    identical(paintwork.shaded, other.shaded) and identical(paintwork.sunlit, other.sunlit)
+    identical(banding.shaded, other.shaded) and identical(banding.sunlit, other.sunlit)
   }
 }

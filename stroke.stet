@@ -109,7 +109,7 @@ pub inline fn Stroke.add(
   proof if is_marked { latest_is_last(before, slot) } else { unmarked_has_none(before, pixel) }
 
   if is_marked and segment <= @marks[slot].run.last_segment + 1 {
-    // A hidden segment carries the run on too, or its two neighbors would both be painted.
+    // A hidden segment carries the run on too, or its two neighbors would both be drawn.
     edit mark = @marks[slot]
     mark.run.last_segment = max(mark.run.last_segment, segment)
     if is_in_front and is_better(sample, mark.run.sample) { mark.run.sample = sample }

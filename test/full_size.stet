@@ -18,15 +18,15 @@ fn check(name: Str, camera: Camera, bands: Bands? = none) {
   cables.draw(edit colors, depths, camera, rigging, bridge.light)
   Console.print("{name}: {rigging.size} cables in {Clock.monotonic() - start}")
 
-  var painted = 0
+  var changed = 0
   for index, color in colors {
     if color == black { continue }
     if index % width < width / 2 { panic("a cable shows through the wall") }
     if not (0.0 < color.r <= 1.0) { panic("a pixel is brighter or darker than any cable") }
-    painted += 1
+    changed += 1
   }
 
-  if painted < 10_000 { panic("the cables are missing") }
+  if changed < 10_000 { panic("the cables are missing") }
 }
 
 // Each pixel has its own haze color, and is a wall of that color, so haze can't change it.

@@ -10,30 +10,30 @@ import ./probe { Probe, probe_rays }
 import ./run { Run, Spot }
 import ./segment { ray_offset }
 import ./strand { Part }
-import ./stripes { Extent, Stripes, Window }
+import ./band_pattern { Extent, BandPattern, Window }
 import ./turn { glimpses }
 
 // About how far apart a probe's rays are, in pixels.
 const ray_spacing = 1.0 / F64(probe_rays).sqrt()
 
 // `shaded` and `sunlit` are as in a Strand, for the second color. Each part has a place.
-pub data Paintwork { stripes: Stripes, places: List<Place>, shaded: Rgb, sunlit: Rgb }
+pub data Banding { pattern: BandPattern, places: List<Place>, shaded: Rgb, sunlit: Rgb }
 
 // Where a part is along its cable, and how the cable curves there, in the camera's space.
 pub data Place { extent: Extent, curvature: Vec3 }
 
-pub fn Paintwork.new(
+pub fn Banding.new(
   cable: Cable,
   bands: Bands,
   parts: [Part],
   camera: Camera,
   light: Light,
   down: Vec3,
-) -> Paintwork {
+) -> Banding {
   claim result.places.size == parts.size
 
-  Paintwork {
-    stripes: Stripes(cable, bands.length, down),
+  Banding {
+    pattern: BandPattern(cable, bands.length, down),
     places: parts.map(part => {
       Portion { from, to } = part.portion
       Place {
@@ -47,14 +47,14 @@ pub fn Paintwork.new(
 }
 
 // Returns a run's lit color, given what that would be with no bands.
-pub fn Paintwork.color(self, own: Rgb, exposure: F32, run: Run, parts: [Part], spot: Spot) -> Rgb {
+pub fn Banding.color(self, own: Rgb, exposure: F32, run: Run, parts: [Part], spot: Spot) -> Rgb {
   proved require run.first_segment <= run.last_segment < parts.size == @places.size
 
   mixed(@shaded + @sunlit * exposure, own, @share(run, parts, spot))
 }
 
 // Returns the share of a run that has the second color.
-pub fn Paintwork.share(self, run: Run, parts: [Part], spot: Spot) -> F64 {
+pub fn Banding.share(self, run: Run, parts: [Part], spot: Spot) -> F64 {
   proved require run.first_segment <= run.last_segment < parts.size == @places.size
 
   (column, row) = (F32(spot.column), F32(spot.row))
@@ -65,12 +65,12 @@ pub fn Paintwork.share(self, run: Run, parts: [Part], spot: Spot) -> F64 {
 
   // Along a gentle curve, any of the segments can stand for the rest.
   window = @window(cut else sampled_segment(run, parts, spot), parts, column, row)
-  @stripes.share(window, @extent(run.first_segment, run.last_segment))
+  @pattern.share(window, @extent(run.first_segment, run.last_segment))
 }
 
 // In a bend, a pixel can see parts of the cable that are far apart along it, and one can hide
 // another. Returns none if it finds none of them.
-fn Paintwork.share_in_bend(self, run: Run, parts: [Part], spot: Spot) -> F64? {
+fn Banding.share_in_bend(self, run: Run, parts: [Part], spot: Spot) -> F64? {
   proved require run.first_segment <= run.last_segment < parts.size == @places.size
 
   weight = F64(weight_of_rays(run, parts, spot))
@@ -82,20 +82,20 @@ fn Paintwork.share_in_bend(self, run: Run, parts: [Part], spot: Spot) -> F64? {
 }
 
 // Each of a thin ribbon's segments counts by how much of it shows, as it does for the light.
-fn Paintwork.share_by_area(self, run: Run, parts: [Part], spot: Spot) -> F64? {
+fn Banding.share_by_area(self, run: Run, parts: [Part], spot: Spot) -> F64? {
   proved require run.first_segment <= run.last_segment < parts.size == @places.size
 
   var total = 0.0, whole_area = 0.0
   for glimpse in glimpses(run, parts, spot) {
     window = @window(glimpse.segment, parts, F32(spot.column), F32(spot.row))
-    total += glimpse.share * @stripes.share(window, @around(glimpse.segment, run))
+    total += glimpse.share * @pattern.share(window, @around(glimpse.segment, run))
     whole_area += glimpse.share
   }
 
   if whole_area > 0.0 { total / whole_area } else { none }
 }
 
-fn Paintwork.share_by_rays(self, run: Run, parts: [Part], spot: Spot) -> F64? {
+fn Banding.share_by_rays(self, run: Run, parts: [Part], spot: Spot) -> F64? {
   proved require run.first_segment <= run.last_segment < parts.size == @places.size
 
   var probe = Probe(), met: [Size; probe_rays] = [run.first_segment; probe_rays]
@@ -115,7 +115,7 @@ fn Paintwork.share_by_rays(self, run: Run, parts: [Part], spot: Spot) -> F64? {
     (column, row) = (F32(spot.column) + x, F32(spot.row) + y)
     is_cut = parts[number].segment.cut_at(column, row) is not none
     seen = if is_cut { cut_segment(run, parts, column, row) else number } else { number }
-    share = @stripes.share(@window(seen, parts, column, row), @around(seen, run), ray_spacing)
+    share = @pattern.share(@window(seen, parts, column, row), @around(seen, run), ray_spacing)
     total += share * F64(probe.covers[ray])
     count += F64(probe.covers[ray])
   }
@@ -123,7 +123,7 @@ fn Paintwork.share_by_rays(self, run: Run, parts: [Part], spot: Spot) -> F64? {
   if count > 0.0 { total / count } else { none }
 }
 
-fn Paintwork.window(self, number: Size, parts: [Part], column: F32, row: F32) -> Window {
+fn Banding.window(self, number: Size, parts: [Part], column: F32, row: F32) -> Window {
   proved require number < parts.size == @places.size
 
   window = parts[number].segment.window(column, row, @places[number].curvature)
@@ -131,13 +131,13 @@ fn Paintwork.window(self, number: Size, parts: [Part], column: F32, row: F32) ->
 }
 
 // In a bend a segment only stands for its neighbors, or one that's seen end on would stand for all.
-fn Paintwork.around(self, number: Size, run: Run) -> Extent {
+fn Banding.around(self, number: Size, run: Run) -> Extent {
   proved require run.first_segment <= number <= run.last_segment < @places.size
 
   @extent(max(number - 1, run.first_segment), min(number + 1, run.last_segment))
 }
 
-fn Paintwork.extent(self, first: Size, last: Size) -> Extent {
+fn Banding.extent(self, first: Size, last: Size) -> Extent {
   proved require first <= last < @places.size
 
   Extent { from: @places[first].extent.from, to: @places[last].extent.to }

@@ -15,7 +15,7 @@ const least_shown_length = 0.75
 const least_size = 1e-30
 
 // `length` is the whole cable's.
-pub type Stripes { band_length: F64, length: F64, last_share: F64, mean_share: F64 }
+pub type BandPattern { band_length: F64, length: F64, last_share: F64, mean_share: F64 }
 
 // Part of a cable, as distances along it from its start.
 pub data Extent { from: F64, to: F64 }
@@ -25,7 +25,7 @@ pub data Extent { from: F64, to: F64 }
 pub data Window { middle: F64, size: F64, start_cap: F64 = 0.0, end_cap: F64 = 0.0 }
 
 // The camera plays no part in this, so it can't move a band. `down` is a unit vector.
-pub fn Stripes.new(cable: Cable, band_length: F64, down: Vec3) -> Stripes {
+pub fn BandPattern.new(cable: Cable, band_length: F64, down: Vec3) -> BandPattern {
   length = cable.length_to(1.0, down)
   left_over = length.floor_mod(2.0 * band_length)
   second = (length - left_over) / 2.0 + max(left_over - band_length, 0.0)
@@ -33,7 +33,7 @@ pub fn Stripes.new(cable: Cable, band_length: F64, down: Vec3) -> Stripes {
   // If the bands fit exactly, rounding mustn't start another, which would recolor the round end.
   rounding = 8.0 * F64.epsilon() * (cable.start.max_abs_component() + length)
   is_last_second = max(length - rounding, 0.0).floor_mod(2.0 * band_length) >= band_length
-  Stripes {
+  BandPattern {
     band_length,
     length,
     last_share: if is_last_second { 1.0 } else { 0.0 },
@@ -43,7 +43,7 @@ pub fn Stripes.new(cable: Cable, band_length: F64, down: Vec3) -> Stripes {
 
 // Returns the share in a pixel that can see no more of the cable than `within`. One of several
 // rays through the pixel takes just a `fraction` of its window.
-pub fn Stripes.share(self, window: Window, within: Extent, fraction: F64 = 1.0) -> F64 {
+pub fn BandPattern.share(self, window: Window, within: Extent, fraction: F64 = 1.0) -> F64 {
   low = if within.from > 0.0 { within.from } else { -window.start_cap }
   high = if within.to < @length { within.to } else { @length + window.end_cap }
 
@@ -61,7 +61,7 @@ pub fn Stripes.share(self, window: Window, within: Extent, fraction: F64 = 1.0) 
 }
 
 // `pixel` is how much of the cable's length one pixel has.
-fn Stripes.faded_share(self, seen: Extent, pixel: F64) -> F64 {
+fn BandPattern.faded_share(self, seen: Extent, pixel: F64) -> F64 {
   in_pixels = @band_length / max(pixel, least_size)
   if in_pixels <= least_shown_length { return @mean_share }
 
@@ -69,7 +69,7 @@ fn Stripes.faded_share(self, seen: Extent, pixel: F64) -> F64 {
   @exact_share(seen) * shown + @mean_share * (1.0 - shown)
 }
 
-fn Stripes.exact_share(self, seen: Extent) -> F64 {
+fn BandPattern.exact_share(self, seen: Extent) -> F64 {
   // These are counts of bands, from the start of the pair that `seen` starts in.
   passed = seen.from / @band_length
   from = passed - 2.0 * (passed / 2.0).floor()

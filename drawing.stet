@@ -1,4 +1,4 @@
-// Paints cables into the picture a tile at a time. A tile's work stays in cache, and shares nothing
+// Draws cables into the picture a tile at a time. A tile's work stays in cache, and shares nothing
 // with another's, so the tiles run on all cores and the picture doesn't depend on how many.
 
 import parallel
@@ -18,7 +18,7 @@ import ./run { Run, Spot, runs_of }
 import ./strand { Strand }
 import ./stroke { Mark, Stroke, each_mark_is_a_run, runs_among }
 
-part proofs/paint
+part proofs/drawing
 
 // The parts of one strand, from `first` to `last`, that may reach a tile.
 data Visit { strand: Size, first: Size, last: Size }
@@ -54,7 +54,7 @@ pub spec fn spot_in(camera: Camera, depths: [F32], pixel: Int) -> Spot {
 }
 
 // The cables have no faults, and `down` and `light.to_sun` are unit vectors.
-pub fn paint(
+pub fn draw_tiles(
   edit colors: [Rgb],
   depths: [F32],
   camera: Camera,
@@ -85,7 +85,7 @@ pub fn paint(
 
     rows = Span { start: start / camera.width, end: (start + chunk.size) / camera.width }
     tile = Tile { rows, width: camera.width, depths: depths[start..start + chunk.size] }
-    paint_tile(edit chunk, tile, air, strands, visits[rows.start / tile_height])
+    draw_tile(edit chunk, tile, air, strands, visits[rows.start / tile_height])
 
     // The tile numbers its pixels from its own top, and they're the picture's from `start` on.
     proof spots_agree(tile, camera, depths, start)
@@ -149,7 +149,7 @@ spec fn is_in_picture(tile: Tile, air: Air) -> Bool {
 }
 
 // `colors` has just the tile's rows.
-simd fn paint_tile(edit colors: [Rgb], tile: Tile, air: Air, strands: [Strand], visits: [Visit]) {
+simd fn draw_tile(edit colors: [Rgb], tile: Tile, air: Air, strands: [Strand], visits: [Visit]) {
   proved require is_in_picture(tile, air)
   proved require tile.is_valid() and tile.depths.size == colors.size
   proved require are_complete(visits, strands, tile.rows.start, tile.rows.end)
@@ -177,9 +177,9 @@ simd fn paint_tile(edit colors: [Rgb], tile: Tile, air: Air, strands: [Strand], 
     strand = strands[visit.strand]
     tile.trace(edit stroke, edit batch, strand, visit.first, visit.last)
 
-    // Each call is compiled separately, so the inner loop only pays for the haze or paint it has.
-    if strand.paintwork is not none {
-      add_marks(edit layers, tile, air, strand, stroke, not air.is_clear(), is_painted: true)
+    // Each call is compiled separately, so the inner loop only pays for the haze or bands it has.
+    if strand.banding is not none {
+      add_marks(edit layers, tile, air, strand, stroke, not air.is_clear(), is_banded: true)
     } else if air.is_clear() {
       add_marks(edit layers, tile, air, strand, stroke, is_hazy: false)
     } else {
@@ -199,10 +199,10 @@ inline fn add_marks(
   strand: Strand,
   stroke: Stroke,
   is_hazy: Bool,
-  is_painted: Bool = false,
+  is_banded: Bool = false,
 ) {
   from strand
-  proved require is_painted == (strand.paintwork is not none) and strand.has_all_places()
+  proved require is_banded == (strand.banding is not none) and strand.has_all_places()
   proved require tile.is_valid() and is_in_picture(tile, air) and is_hazy != air.is_clear()
   proved require layers.added.size == tile.depths.size
   proved require tile.is_traced(stroke, strand, strand.parts.size)
@@ -241,10 +241,9 @@ inline fn add_marks(
       body: strand.parts[mark.run.first_segment].body,
     }
 
-    if is_painted and strand.paintwork is some(paintwork) {
+    if is_banded and strand.banding is some(banding) {
       spot = tile.spot(mark.pixel)
-      fragment.color =
-        paintwork.color(fragment.color, sample.exposure, mark.run, strand.parts, spot)
+      fragment.color = banding.color(fragment.color, sample.exposure, mark.run, strand.parts, spot)
     }
 
     if is_hazy {

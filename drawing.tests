@@ -10,7 +10,7 @@ import ./tests/support { any_point, down }
 const light = Light { to_sun: vec3(0.6, 0.8, 0.0) }
 
 // The plain version: every segment is sampled at every pixel, with no outlines, tiles or chains.
-fn paint_plainly(edit colors: [Rgb], depths: [F32], camera: Camera, cables: [Cable], air: Air) {
+fn draw_plainly(edit colors: [Rgb], depths: [F32], camera: Camera, cables: [Cable], air: Air) {
   to_sun = camera.direction_to_view(light.to_sun)
   pieces = cables.map(cable => divide(cable, camera, down))
   strands = cables.map(cable => Strand(cable, camera, light, down))
@@ -31,8 +31,8 @@ fn paint_plainly(edit colors: [Rgb], depths: [F32], camera: Camera, cables: [Cab
         if is_folded(run, parts[number], spot) { sample = traced_sample(run, parts[number], spot) }
 
         var lit = lit_plainly(cable.color, sample)
-        if cable.bands is some(bands) and strands[number].paintwork is some(paintwork) {
-          share = paintwork.share(run, parts[number], spot)
+        if cable.bands is some(bands) and strands[number].banding is some(banding) {
+          share = banding.share(run, parts[number], spot)
           lit = lighting.mixed(lit_plainly(bands.color, sample), lit, share)
         }
 
@@ -66,8 +66,8 @@ fn blend_plainly(seen: [Fragment], spot: Spot, background: Rgb) -> Rgb {
   color
 }
 
-fn lit_plainly(paint: Rgb, sample: Sample) -> Rgb {
-  paint * light.ambient + paint * light.sun * sample.exposure
+fn lit_plainly(color: Rgb, sample: Sample) -> Rgb {
+  color * light.ambient + color * light.sun * sample.exposure
 }
 
 // Each time that a cable passes through a pixel, it leaves a run of samples.
@@ -93,7 +93,7 @@ fn plain_runs(pieces: [Piece], samples: [Sample], depth: F32) -> List<Run> {
   })
 }
 
-test "the painter gives exactly the plain version's picture" (seed: u32) {
+test "drawing by tiles gives exactly the plain version's picture" (seed: u32) {
   var rng = random.new(seed)
   (width, height) = (rng.between(6, 20), rng.between(10, 40))
   camera = Camera(any_point(edit rng, 10.0), vec3(0.0, 0.0, 0.0), width, height, 70.0, near: 2.0)
@@ -117,8 +117,8 @@ test "the painter gives exactly the plain version's picture" (seed: u32) {
 
   air = Air(each(Haze.clear(), fog), camera, down)
   var expected = copy colors
-  paint(edit colors, depths, camera, cables, light, down, air)
-  paint_plainly(edit expected, depths, camera, cables, air)
+  draw_tiles(edit colors, depths, camera, cables, light, down, air)
+  draw_plainly(edit expected, depths, camera, cables, air)
   expect colors == expected
 }
 
@@ -136,7 +136,7 @@ test "hundreds of cables in the same pixels are blended as the plain version ble
   depths = List.filled(25, F32.infinity())
   var colors = List.filled(25, gray(0.0)), expected = List.filled(25, gray(0.0))
   air = Air(Haze.clear(), camera, down)
-  paint(edit colors, depths, camera, cables, light, down, air)
-  paint_plainly(edit expected, depths, camera, cables, air)
+  draw_tiles(edit colors, depths, camera, cables, light, down, air)
+  draw_plainly(edit expected, depths, camera, cables, air)
   expect colors == expected and colors[12].r > 1.0
 }

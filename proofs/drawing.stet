@@ -1,6 +1,6 @@
 // How the tiles, and the visits to each, add up to the whole picture.
 
-part of paint
+part of drawing
 
 proof fn one_more_mark(marks: [Mark], at: Int) {
   require 0 <= at < marks.size
