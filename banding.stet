@@ -16,11 +16,11 @@ import ./turn { glimpses }
 // About how far apart a probe's rays are, in pixels.
 const ray_spacing = 1.0 / F64(probe_rays).sqrt()
 
-// `shaded` and `sunlit` are as in a Strand, for the second color. Each part has a place.
-pub data Banding { pattern: BandPattern, places: List<Place>, shaded: Rgb, sunlit: Rgb }
+// `from_ambient` and `from_sun` are as in a Strand, for the second color. Each part has a course.
+pub data Banding { pattern: BandPattern, courses: List<Course>, from_ambient: Rgb, from_sun: Rgb }
 
 // Where a part is along its cable, and how the cable curves there, in the camera's space.
-pub data Place { extent: Extent, curvature: Vec3 }
+pub data Course { extent: Extent, curvature: Vec3 }
 
 pub fn Banding.new(
   cable: Cable,
@@ -30,32 +30,32 @@ pub fn Banding.new(
   light: Light,
   down: Vec3,
 ) -> Banding {
-  claim result.places.size == parts.size
+  claim result.courses.size == parts.size
 
   Banding {
     pattern: BandPattern(cable, bands.length, down),
-    places: parts.map(part => {
+    courses: parts.map(part => {
       Portion { from, to } = part.portion
-      Place {
+      Course {
         extent: Extent { from: cable.length_to(from, down), to: cable.length_to(to, down) },
         curvature: camera.direction_to_view(cable.curvature((from + to) / 2.0, down)),
       }
     }),
-    shaded: bands.color * light.ambient,
-    sunlit: bands.color * light.sun,
+    from_ambient: bands.color * light.ambient,
+    from_sun: bands.color * light.sun,
   }
 }
 
 // Returns a run's lit color, given what that would be with no bands.
 pub fn Banding.color(self, own: Rgb, exposure: F32, run: Run, parts: [Part], spot: Spot) -> Rgb {
-  proved require run.first_segment <= run.last_segment < parts.size == @places.size
+  proved require run.first_segment <= run.last_segment < parts.size == @courses.size
 
-  mixed(@shaded + @sunlit * exposure, own, @share(run, parts, spot))
+  mixed(@from_ambient + @from_sun * exposure, own, @share(run, parts, spot))
 }
 
 // Returns the share of a run that has the second color.
 pub fn Banding.share(self, run: Run, parts: [Part], spot: Spot) -> F64 {
-  proved require run.first_segment <= run.last_segment < parts.size == @places.size
+  proved require run.first_segment <= run.last_segment < parts.size == @courses.size
 
   (column, row) = (F32(spot.column), F32(spot.row))
   cut = cut_segment(run, parts, column, row)
@@ -71,7 +71,7 @@ pub fn Banding.share(self, run: Run, parts: [Part], spot: Spot) -> F64 {
 // In a bend, a pixel can see parts of the cable that are far apart along it, and one can hide
 // another. Returns none if it finds none of them.
 fn Banding.share_in_bend(self, run: Run, parts: [Part], spot: Spot) -> F64? {
-  proved require run.first_segment <= run.last_segment < parts.size == @places.size
+  proved require run.first_segment <= run.last_segment < parts.size == @courses.size
 
   weight = F64(weight_of_rays(run, parts, spot))
   if weight == 0.0 { return @share_by_area(run, parts, spot) }
@@ -83,7 +83,7 @@ fn Banding.share_in_bend(self, run: Run, parts: [Part], spot: Spot) -> F64? {
 
 // Each of a thin ribbon's segments counts by how much of it shows, as it does for the light.
 fn Banding.share_by_area(self, run: Run, parts: [Part], spot: Spot) -> F64? {
-  proved require run.first_segment <= run.last_segment < parts.size == @places.size
+  proved require run.first_segment <= run.last_segment < parts.size == @courses.size
 
   var total = 0.0, whole_area = 0.0
   for glimpse in glimpses(run, parts, spot) {
@@ -96,7 +96,7 @@ fn Banding.share_by_area(self, run: Run, parts: [Part], spot: Spot) -> F64? {
 }
 
 fn Banding.share_by_rays(self, run: Run, parts: [Part], spot: Spot) -> F64? {
-  proved require run.first_segment <= run.last_segment < parts.size == @places.size
+  proved require run.first_segment <= run.last_segment < parts.size == @courses.size
 
   var probe = Probe(), met: [Size; probe_rays] = [run.first_segment; probe_rays]
   for step in 0..run.last_segment - run.first_segment + 1 {
@@ -124,23 +124,23 @@ fn Banding.share_by_rays(self, run: Run, parts: [Part], spot: Spot) -> F64? {
 }
 
 fn Banding.window(self, number: Size, parts: [Part], column: F32, row: F32) -> Window {
-  proved require number < parts.size == @places.size
+  proved require number < parts.size == @courses.size
 
-  window = parts[number].segment.window(column, row, @places[number].curvature)
-  Window { ..window, middle: @places[number].extent.from + window.middle }
+  window = parts[number].segment.window(column, row, @courses[number].curvature)
+  Window { ..window, middle: @courses[number].extent.from + window.middle }
 }
 
 // In a bend a segment only stands for its neighbors, or one that's seen end on would stand for all.
 fn Banding.around(self, number: Size, run: Run) -> Extent {
-  proved require run.first_segment <= number <= run.last_segment < @places.size
+  proved require run.first_segment <= number <= run.last_segment < @courses.size
 
   @extent(max(number - 1, run.first_segment), min(number + 1, run.last_segment))
 }
 
 fn Banding.extent(self, first: Size, last: Size) -> Extent {
-  proved require first <= last < @places.size
+  proved require first <= last < @courses.size
 
-  Extent { from: @places[first].extent.from, to: @places[last].extent.to }
+  Extent { from: @courses[first].extent.from, to: @courses[last].extent.to }
 }
 
 // Returns the segment that the cut face is in at the given place, if the near plane cuts the tube

@@ -24,8 +24,8 @@ const least_crossing = 0.26
 // A tangent can't stand for a cable whose radius is more than this share of its tightest bend's.
 const greatest_tightness = 0.2
 
-// A wire is tested at this many places across its part of a pixel.
-const places = 4
+// A wire is tested at this many points across its part of a pixel.
+const point_count = 4
 
 // A piece's curve in the camera's space, which carries on as the rest of its cable does. Its
 // parameter is from 0 to 1 along the piece, and from `first` to `last` along the cable.
@@ -53,7 +53,7 @@ pub type Body {
 pub data Contact { body: read Box<Body>, depth: F32, coverage: F32 }
 
 // A point of a curve, with its parameter, and the curve's velocity there.
-data Place { at: F64, point: Vec3, velocity: Vec3 }
+data Tangent { at: F64, point: Vec3, velocity: Vec3 }
 
 // A point as the eye sees it in a tube's cross section: how far it is to one side of the axis, and
 // how far behind that.
@@ -92,8 +92,8 @@ pub fn Body.new(piece: Piece, cable: Cable, camera: Camera, down: Vec3) -> Body 
   }
 }
 
-// Two layers are in the right order if their depths differ by the sum of their reaches.
-pub inline fn Body.reach(self) -> F32 { @thickness + @slope }
+// Two layers are in the right order if their depths differ by the sum of their margins.
+pub inline fn Body.depth_margin(self) -> F32 { @thickness + @slope }
 
 // Returns the share of two layers' overlap in which the deeper one is really in front. If either
 // cable is end on or has no length, this may be NaN, and their order should be left as it is.
@@ -115,8 +115,8 @@ pub inline fn overturned(nearer: Contact, deeper: Contact, spot: Spot) -> F64 {
   }
 
   // It fades out, so that nothing jumps as two cables part.
-  reach = one.thickness + other.thickness + (one.slope + other.slope) * F32(sine)
-  closeness = min(2.0 - 2.0 * (deeper.depth - nearer.depth) / reach, 1.0)
+  margin = one.thickness + other.thickness + (one.slope + other.slope) * F32(sine)
+  closeness = min(2.0 - 2.0 * (deeper.depth - nearer.depth) / margin, 1.0)
   if closeness > 0.0 { F64(closeness) * traced_share(nearer, deeper, spot) } else { 0.0 }
 }
 
@@ -154,13 +154,13 @@ fn traced_share(nearer: Contact, deeper: Contact, spot: Spot) -> F64 {
   (surely_behind + in_doubt) * hiding.trust
 }
 
-// Returns how much a host hides of a wire, from the places that the pixel sees of each.
-fn hiding_of(wire: Body, on_wire: Place, host: Body, seen: Place, through: Vec3) -> Hiding {
+// Returns how much a host hides of a wire, from the tangent of each where the pixel sees it.
+fn hiding_of(wire: Body, on_wire: Tangent, host: Body, seen: Tangent, through: Vec3) -> Hiding {
   ray = unit(through)
   pixel = on_wire.point.z.abs() * wire.pixel_size
 
   // A curved host is taken as its tangent at the place that's most in the wire's way.
-  on_host = host.place(seen.in_the_way(on_wire.point, ray))
+  on_host = host.tangent_at(seen.in_the_way(on_wire.point, ray))
   section = on_host.section(ray)
 
   // This is the wire's length on each side of the pixel that could touch it.
@@ -174,21 +174,21 @@ fn hiding_of(wire: Body, on_wire: Place, host: Body, seen: Place, through: Vec3)
   limit = half_width + 0.4 * pixel  // A pixel that's touched only at a corner still has some.
   middle = (-on_wire.point.dot(own.side)).clamp(-limit, limit)
   low = max((middle - 0.5 * pixel) / half_width, -1.0)
-  step = (min((middle + 0.5 * pixel) / half_width, 1.0) - low) / F64(places)
+  step = (min((middle + 0.5 * pixel) / half_width, 1.0) - low) / F64(point_count)
 
   to_end = min(on_host.at - host.first, host.last - on_host.at) * on_host.velocity.length()
   trust = (to_end / (length + wire.radius)).clamp(0.0, 1.0)
   var hiding = Hiding { most: 0.0, least: 0.0, trust }
-  for number in 0..places {
+  for number in 0..point_count {
     across = low + step * (F64(number) + 0.5)
     outward = own.side * across - own.back * (1.0 - across * across).sqrt()
     surface = on_wire.point + outward * wire.radius
     (least, most) = section.offset(surface - on_host.point).distances_along(along)
 
-    // A place that touches the host is hidden. It comes into view over half of the way to the next.
+    // A point that touches the host is hidden. It comes into view over half of the way to the next.
     per_clearance = 2.0 / (step * wire.radius)
-    hiding.most += (1.0 - (least - host.radius) * per_clearance).clamp(0.0, 1.0) / F64(places)
-    hiding.least += (1.0 - (most - host.radius) * per_clearance).clamp(0.0, 1.0) / F64(places)
+    hiding.most += (1.0 - (least - host.radius) * per_clearance).clamp(0.0, 1.0) / F64(point_count)
+    hiding.least += (1.0 - (most - host.radius) * per_clearance).clamp(0.0, 1.0) / F64(point_count)
   }
 
   hiding
@@ -200,8 +200,8 @@ inline fn Body.through(self, spot: Spot) -> Vec3 {
   vec3(x * @pixel_size, y * @pixel_size, 1.0)
 }
 
-inline fn Body.place(self, at: F64) -> Place {
-  Place {
+inline fn Body.tangent_at(self, at: F64) -> Tangent {
+  Tangent {
     at,
     point: @start + @span * at + @bow * (4.0 * at * (1.0 - at)),
     velocity: @span + @bow * (4.0 - 8.0 * at),
@@ -209,36 +209,36 @@ inline fn Body.place(self, at: F64) -> Place {
 }
 
 // The point is on the surface near this piece, so two steps along the tangent are enough. Beside a
-// round end, the place is past the cable's.
-inline fn Body.closest_to(self, point: Vec3) -> Place {
-  @place(@place(@place(0.5).beside(point)).beside(point))
+// round end, the answer is past the cable's end.
+inline fn Body.closest_to(self, point: Vec3) -> Tangent {
+  @tangent_at(@tangent_at(@tangent_at(0.5).beside(point)).beside(point))
 }
 
 // Returns the parameter at which the tangent passes closest to a point.
-inline fn Place.beside(self, point: Vec3) -> F64 {
+inline fn Tangent.beside(self, point: Vec3) -> F64 {
   @at + (point - @point).dot(@velocity) / @velocity.length_squared()
 }
 
 // Returns the same for a ray from the eye that ends at the point.
-inline fn Place.in_the_way(self, point: Vec3, ray: Vec3) -> F64 {
+inline fn Tangent.in_the_way(self, point: Vec3, ray: Vec3) -> F64 {
   across = @square_part(ray)
   past = (point - @point).dot(across)
   @beside(if past > 0.0 { point - ray * (past / across.length_squared()) } else { point })
 }
 
 // Returns which way another curve's tangent is from this one's, where they're closest.
-inline fn Place.way_to(self, other: Place) -> Vec3 {
+inline fn Tangent.way_to(self, other: Tangent) -> Vec3 {
   (between, normal) = (other.point - @point, unit(@velocity).cross(unit(other.velocity)))
   if normal.length() > least_crossing { return normal * between.dot(normal) }
   @square_part(between) + other.square_part(between)
 }
 
 // Returns the part of a vector that's at right angles to the curve.
-inline fn Place.square_part(self, vector: Vec3) -> Vec3 {
+inline fn Tangent.square_part(self, vector: Vec3) -> Vec3 {
   vector - @velocity * (vector.dot(@velocity) / @velocity.length_squared())
 }
 
-inline fn Place.section(self, ray: Vec3) -> Section {
+inline fn Tangent.section(self, ray: Vec3) -> Section {
   side = unit(ray.cross(@velocity))
   Section { side, back: unit(@velocity).cross(side) }
 }

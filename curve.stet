@@ -136,7 +136,7 @@ pub fn measured_depth(depth: F64, radius: F64, camera: Camera) -> F64 {
 
 // Returns how far a cable's axis can be from the ray of a pixel that the cable touches, where the
 // axis is no deeper than `depth`.
-pub fn reach(radius: F64, depth: F64, camera: Camera) -> F64 {
+pub fn touching_distance(radius: F64, depth: F64, camera: Camera) -> F64 {
   // A tube's pixels are measured at its edge, which can be deeper than its axis.
   pixel = (measured_depth(depth, radius, camera) + radius) / camera.focal_length
   max(radius, F64(ribbon_width) / 2.0 * pixel) + pixel_radius * pixel
@@ -172,7 +172,7 @@ fn Arc.is_out_of_view(self, camera: Camera) -> Bool {
   deepest = @most(point => point.z)
   if deepest + @radius < camera.near { return true }
 
-  margin = reach(@radius, deepest, camera)
+  margin = touching_distance(@radius, deepest, camera)
   (slope_x, slope_y) = edge_slopes(camera)
   @most(point => point.z * slope_x - point.x) < -margin * (1.0 + slope_x)
     or @most(point => point.z * slope_x + point.x) < -margin * (1.0 + slope_x)

@@ -6,7 +6,7 @@ import shading { Rgb }
 import ./air { Air }
 import ./tile { Tile, tile_height, misses, skipping }
 import ./batch { Batch }
-import ./blend { Fragment }
+import ./blend { Layer }
 import ./camera { Camera, Side, Vec3 }
 import ./curve { Cable }
 import ./fold { is_folded, may_be_folded, traced_sample }
@@ -109,7 +109,13 @@ fn visits_by_tile(strands: [Strand], height: Side) -> List<List<Visit>> {
       rows = part.outline.rows
       for number in rows.start / tile_height..rows.end.ceil_div(tile_height) {
         invariant every other, visits in tiles {
-          reach(visits, strands, other, strand, if other < number { index + 1 } else { index })
+          are_complete_before(
+            visits,
+            strands,
+            other,
+            strand,
+            if other < number { index + 1 } else { index },
+          )
         }
 
         add_visit(edit tiles[number], strand, index)
@@ -129,7 +135,13 @@ inline fn add_visit(edit visits: List<Visit>, strand: Size, index: Size) {
 }
 
 // The same as `are_complete`, for a tile and just the parts before the given one.
-spec fn reach(visits: [Visit], strands: [Strand], tile: Int, strand: Int, index: Int) -> Bool {
+spec fn are_complete_before(
+  visits: [Visit],
+  strands: [Strand],
+  tile: Int,
+  strand: Int,
+  index: Int,
+) -> Bool {
   are_in_order(visits, strands)
     and (every visit in visits {
       visit.strand < strand or (visit.strand == strand and visit.last < index)
@@ -154,7 +166,7 @@ simd fn draw_tile(edit colors: [Rgb], tile: Tile, air: Air, strands: [Strand], v
   proved require tile.is_valid() and tile.depths.size == colors.size
   proved require are_complete(visits, strands, tile.rows.start, tile.rows.end)
   proved require every strand in strands {
-    strand.has_all_places()
+    strand.has_all_courses()
       and every part in strand.parts { part.outline.columns.end <= tile.width }
   }
 
@@ -175,7 +187,7 @@ simd fn draw_tile(edit colors: [Rgb], tile: Tile, air: Air, strands: [Strand], v
     }
 
     strand = strands[visit.strand]
-    tile.trace(edit stroke, edit batch, strand, visit.first, visit.last)
+    tile.find_runs(edit stroke, edit batch, strand, visit.first, visit.last)
 
     // Each call is compiled separately, so the inner loop only pays for the haze or bands it has.
     if strand.banding is not none {
@@ -202,10 +214,10 @@ inline fn add_marks(
   is_banded: Bool = false,
 ) {
   from strand
-  proved require is_banded == (strand.banding is not none) and strand.has_all_places()
+  proved require is_banded == (strand.banding is not none) and strand.has_all_courses()
   proved require tile.is_valid() and is_in_picture(tile, air) and is_hazy != air.is_clear()
   proved require layers.added.size == tile.depths.size
-  proved require tile.is_traced(stroke, strand, strand.parts.size)
+  proved require tile.has_runs(stroke, strand, strand.parts.size)
 
   claim layers.added.size == tile.depths.size
   claim every pixel in 0..tile.depths.size {
@@ -233,27 +245,27 @@ inline fn add_marks(
       mark.run.sample
     }
 
-    var fragment = Fragment {
+    var layer = Layer {
       depth: sample.depth,
       coverage: sample.coverage,
-      color: strand.shaded + strand.sunlit * sample.exposure,
-      reach: strand.parts[mark.run.first_segment].body.reach(),
+      color: strand.from_ambient + strand.from_sun * sample.exposure,
+      depth_margin: strand.parts[mark.run.first_segment].body.depth_margin(),
       body: strand.parts[mark.run.first_segment].body,
     }
 
     if is_banded and strand.banding is some(banding) {
       spot = tile.spot(mark.pixel)
-      fragment.color = banding.color(fragment.color, sample.exposure, mark.run, strand.parts, spot)
+      layer.color = banding.color(layer.color, sample.exposure, mark.run, strand.parts, spot)
     }
 
     if is_hazy {
       spot = tile.spot(mark.pixel)
-      fragment.color = air.hazed(fragment.color, spot.column, spot.row, sample.depth)
+      layer.color = air.hazed(layer.color, spot.column, spot.row, sample.depth)
     }
 
     // These steps spare an importer's proof a long search.
-    prove identical(fragment, layer_of(strand, air, mark.run, tile.spot(mark.pixel)))
+    prove identical(layer, layer_of(strand, air, mark.run, tile.spot(mark.pixel)))
     proof one_more_mark(stroke.marks, at)
-    layers.add(mark.pixel, fragment)
+    layers.add(mark.pixel, layer)
   }
 }

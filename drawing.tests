@@ -22,7 +22,7 @@ fn draw_plainly(edit colors: [Rgb], depths: [F32], camera: Camera, cables: [Cabl
 
   for index, edit color in colors {
     (column, row) = (index % camera.width, index / camera.width)
-    var seen = List<Fragment>()
+    var seen = List<Layer>()
     for number, cable in cables {
       samples = segments[number].map(segment => segment.sample(F32(column), F32(row)))
       for run in plain_runs(pieces[number], samples, depths[index]) {
@@ -37,11 +37,11 @@ fn draw_plainly(edit colors: [Rgb], depths: [F32], camera: Camera, cables: [Cabl
         }
 
         body = parts[number][run.first_segment].body
-        seen.push(Fragment {
+        seen.push(Layer {
           depth: sample.depth,
           coverage: sample.coverage,
           color: air.hazed(lit, column, row, sample.depth),
-          reach: body.reach(),
+          depth_margin: body.depth_margin(),
           body,
         })
       }
@@ -52,8 +52,8 @@ fn draw_plainly(edit colors: [Rgb], depths: [F32], camera: Camera, cables: [Cabl
 }
 
 // Only the nearest solid layer counts, and each layer is tinted by the 8 behind it.
-fn blend_plainly(seen: [Fragment], spot: Spot, background: Rgb) -> Rgb {
-  var layers = List<Fragment>(), color = background
+fn blend_plainly(seen: [Layer], spot: Spot, background: Rgb) -> Rgb {
+  var layers = List<Layer>(), color = background
   for layer in seen.sorted_by(layer => layer.depth) {
     if layer.coverage < 1.0 or layers.all(nearer => nearer.coverage < 1.0) { layers.push(layer) }
   }

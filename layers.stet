@@ -3,7 +3,7 @@
 import shading { Rgb }
 import ./tile { Tile }
 import ./blend {
-  Fragment, blended, in_play, inserted, is_in_order, most_neighbors, nearest_first, rank, settled,
+  Layer, blended, in_play, inserted, is_in_order, most_neighbors, nearest_first, rank, settled,
   stacked, tinted,
 }
 import ./coverage { smaller }
@@ -12,18 +12,18 @@ import ./run { Spot }
 part proofs/layers
 
 // `previous` counts the links up to the pixel's last one before this, and is 0 if it has none.
-data Link { fragment: Fragment, pixel: u32, previous: Size }
+data Link { layer: Layer, pixel: u32, previous: Size }
 
 // Each pixel has a chain of links, and `latest` counts the links up to its last one. Of two solid
-// fragments in a row, just the nearer is kept. So memory goes to ribbons and the edges of tubes,
+// layers in a row, just the nearer is kept. So memory goes to ribbons and the edges of tubes,
 // however many tubes fill the picture.
 pub type Layers {
   links: List<Link>,
   latest: List<Size>,
-  pub readonly added: ProofOnly<List<List<Fragment>>>,
+  pub readonly added: ProofOnly<List<List<Layer>>>,
 }
   claim @added.size == @latest.size
-  claim every link in @links { link.fragment.depth > 0.0 }
+  claim every link in @links { link.layer.depth > 0.0 }
   claim every at, link in @links {
     link.pixel < @latest.size
       and at < @latest[link.pixel]
@@ -44,24 +44,24 @@ pub fn Layers.new(pixel_count: Size) -> Layers {
   }
 }
 
-// Of two fragments at the same depth, the one that's added first is in front.
-pub inline fn Layers.add(edit self, pixel: u32, fragment: Fragment) {
-  from fragment
+// Of two layers at the same depth, the one that's added first is in front.
+pub inline fn Layers.add(edit self, pixel: u32, layer: Layer) {
+  from layer
 
-  proved require pixel < @added.size and fragment.depth > 0.0
+  proved require pixel < @added.size and layer.depth > 0.0
 
-  claim identical(@added, (old @added).with_item_at(pixel, (old @added)[pixel] + [fragment]))
+  claim identical(@added, (old @added).with_item_at(pixel, (old @added)[pixel] + [layer]))
 
   spec before = @links
-  proof adding_one(kept(before, pixel), @added[pixel], fragment)
-  @added = proof_only(@added.with_item_at(pixel, @added[pixel] + [fragment]))
+  proof adding_one(kept(before, pixel), @added[pixel], layer)
+  @added = proof_only(@added.with_item_at(pixel, @added[pixel] + [layer]))
   previous = @latest[pixel]
-  if previous > 0 and fragment.is_solid() and @links[previous - 1].fragment.is_solid() {
-    edit last = @links[previous - 1].fragment
-    if fragment.depth < last.depth { last = fragment }
+  if previous > 0 and layer.is_solid() and @links[previous - 1].layer.is_solid() {
+    edit last = @links[previous - 1].layer
+    if layer.depth < last.depth { last = layer }
     proof editing_latest(before, @links, previous - 1)
   } else {
-    @links.push(Link { fragment, pixel, previous })
+    @links.push(Link { layer, pixel, previous })
     @latest[pixel] = @links.size
   }
 }
@@ -74,7 +74,7 @@ pub fn Layers.finish(self, edit colors: [Rgb], tile: Tile) {
     identical(color, blended(@added[pixel], tile.spot(pixel), (old colors)[pixel]))
   }
 
-  var stack = List<Fragment>()
+  var stack = List<Layer>()
   for at, link in @links {
     invariant every pixel, color in colors {
       background = (old colors)[pixel]
@@ -87,9 +87,9 @@ pub fn Layers.finish(self, edit colors: [Rgb], tile: Tile) {
 
     if @latest[link.pixel] != at + 1 { continue }
 
-    // Most pixels have just one fragment, or two that are well apart.
+    // Most pixels have just one layer, or two that are well apart.
     edit color = colors[link.pixel]
-    last = link.fragment
+    last = link.layer
     proof last_link(@links, link.pixel, at + 1, @links.size)
     if link.previous == 0 {
       proof blend.one_alone(last, tile.spot(link.pixel), color)
@@ -97,7 +97,7 @@ pub fn Layers.finish(self, edit colors: [Rgb], tile: Tile) {
       continue
     }
 
-    first = @links[link.previous - 1].fragment
+    first = @links[link.previous - 1].layer
     if @links[link.previous - 1].previous == 0
         and not (first.is_close_to(last) or last.is_close_to(first)) {
       proof blend.two_apart(first, last, tile.spot(link.pixel), color)
@@ -113,8 +113,8 @@ pub fn Layers.finish(self, edit colors: [Rgb], tile: Tile) {
   }
 }
 
-// Replaces the stack with a pixel's fragments, in the order that they were added.
-inline fn Layers.gather(self, edit stack: List<Fragment>, pixel: u32) {
+// Replaces the stack with a pixel's layers, in the order that they were added.
+inline fn Layers.gather(self, edit stack: List<Layer>, pixel: u32) {
   from self
 
   proved require pixel < @latest.size
@@ -130,23 +130,23 @@ inline fn Layers.gather(self, edit stack: List<Fragment>, pixel: u32) {
 
     proof last_link(@links, pixel, count, end)
     spec end = count - 1
-    stack.push(@links[count - 1].fragment)
+    stack.push(@links[count - 1].layer)
     count = @links[count - 1].previous
   }
 
   stack.reverse()
 }
 
-fn blend_all(edit stack: List<Fragment>, spot: Spot, background: Rgb) -> Rgb {
+fn blend_all(edit stack: List<Layer>, spot: Spot, background: Rgb) -> Rgb {
   claim identical(result, blended(old stack, spot, background))
 
   // Positive floats are in the same order as their bits.
-  stack.sort_by_int(fragment => Int(fragment.depth.bits()))
+  stack.sort_by_int(layer => Int(layer.depth.bits()))
   proof blend.sorting_agrees(stack, old stack)
   proof blend.in_play_by_first_solid(stack)
-  if stack.find_where(fragment => fragment.is_solid()) is some(first) and first + 1 < stack.size {
+  if stack.find_where(layer => layer.is_solid()) is some(first) and first + 1 < stack.size {
     var behind = stack.split_off(first + 1)
-    behind.retain(fragment => not fragment.is_solid())
+    behind.retain(layer => not layer.is_solid())
     stack.append(behind)
   }
 
@@ -156,17 +156,17 @@ fn blend_all(edit stack: List<Fragment>, spot: Spot, background: Rgb) -> Rgb {
     invariant identical(stack, unsettled[..at] + settled(unsettled[at..], spot))
     invariant identical(color, stacked(settled(unsettled[at..], spot), background))
 
-    // No fragment behind this one reaches nearer than `least`, so most have none to look at.
+    // No layer behind this one could be nearer than `least`, so most have none to look at.
     invariant least == least
-      and every each in unsettled[at..] { not (each.depth - each.reach < least) }
+      and every each in unsettled[at..] { not (each.depth - each.depth_margin < least) }
 
     top = stack[at]
-    if least < top.depth + top.reach {
+    if least < top.depth + top.depth_margin {
       stack[at].color = tinted(top, stack[at + 1..min(at + 1 + most_neighbors, stack.size)], spot)
     }
 
     color = stack[at].over(color)
-    least = smaller(top.depth - top.reach, least)
+    least = smaller(top.depth - top.depth_margin, least)
   }
 
   color

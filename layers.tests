@@ -4,28 +4,28 @@ import ./outline { Span }
 const red = rgb(1.0, 0.0, 0.0)
 const green = rgb(0.0, 1.0, 0.0)
 
-fn finished(fragments: [(u32, Fragment)]) -> List<Rgb> {
+fn finished(added: [(u32, Layer)]) -> List<Rgb> {
   var colors = List.filled(3, black), layers = Layers(3)
-  for (pixel, fragment) in fragments { layers.add(pixel, fragment) }
+  for (pixel, layer) in added { layers.add(pixel, layer) }
   depths = List.filled(3, F32.infinity())
   layers.finish(edit colors, Tile { rows: Span { start: 0, end: 1 }, width: 3, depths })
   colors
 }
 
-test "the nearer fragment is on top, whichever is added first" {
-  near = (u32(1), Fragment { depth: 2.0, coverage: 0.5, color: red })
-  far = (u32(1), Fragment { depth: 3.0, coverage: 0.5, color: green })
+test "the nearer layer is on top, whichever is added first" {
+  near = (u32(1), Layer { depth: 2.0, coverage: 0.5, color: red })
+  far = (u32(1), Layer { depth: 3.0, coverage: 0.5, color: green })
   expect finished(each([near, far], [far, near])) == [black, rgb(0.5, 0.25, 0.0), black]
 }
 
-// There are few pixels and depths, so that fragments often share a pixel, and tie.
+// There are few pixels and depths, so that layers often share a pixel, and tie.
 type Few = Int where 0 <= it <= 2
 
 test "layers agree with blending each pixel from back to front" (drawn: [(Few, Few, Few, u8)]) {
-  fragments = drawn.map(
+  layers = drawn.map(
     ((pixel, depth, quarters, tint)) => (
       u32(pixel),
-      Fragment {
+      Layer {
         depth: F32(depth + 1) * 0.7,
         coverage: F32(quarters + 2) / 4.0,
         color: rgb(F32(tint), 1.0, 0.0),
@@ -35,12 +35,12 @@ test "layers agree with blending each pixel from back to front" (drawn: [(Few, F
 
   var expected = List.filled(3, black)
   for depth in reverse 1..4 {
-    for (pixel, each) in reverse fragments {
+    for (pixel, each) in reverse layers {
       if each.depth != F32(depth) * 0.7 { continue }
       behind = expected[pixel] * (1.0 - each.coverage)
       expected[pixel] = behind + each.color * each.coverage
     }
   }
 
-  expect finished(fragments) == expected
+  expect finished(layers) == expected
 }

@@ -1,7 +1,7 @@
 // The pixels that a piece of a cable may touch, so that only those are sampled.
 
 import ./camera { Camera, Side, Vec3, max_side }
-import ./curve { Piece, reach }
+import ./curve { Piece, touching_distance }
 
 // The number of a column or a row, or of the one after the last.
 pub type Line = Int where 0 <= it <= max_side
@@ -21,7 +21,7 @@ const no_edge = Edge { slope: 0.0, left: -F64.infinity(), right: F64.infinity() 
 pub fn Outline.new(piece: Piece, camera: Camera) -> Outline {
   claim result.fits(camera.width, camera.height)
 
-  radius = reach(piece.radius, max(piece.start.z, piece.end.z), camera)
+  radius = touching_distance(piece.radius, max(piece.start.z, piece.end.z), camera)
   Outline {
     rows: span_of(piece, radius, camera, camera.height, point => point.y),
     columns: span_of(piece, radius, camera, camera.width, point => point.x),

@@ -3,7 +3,7 @@
 
 import shading { Rgb }
 import ./air { Air }
-import ./blend { Fragment, blended }
+import ./blend { Layer, blended }
 import ./fold { is_folded, traced_sample }
 import ./run { Run, Spot, is_in_view, runs_of, touches }
 import ./strand { Strand }
@@ -14,37 +14,37 @@ pub spec fn color_at(strands: [Strand], air: Air?, spot: Spot, background: Rgb) 
   blended(layers_of_all(strands, air, spot), spot, background)
 }
 
-pub spec fn layers_of_all(strands: [Strand], air: Air?, spot: Spot) -> [Fragment] {
+pub spec fn layers_of_all(strands: [Strand], air: Air?, spot: Spot) -> [Layer] {
   if strands.size == 0 { return [] }
   layers_of_all(strands[..strands.size - 1], air, spot)
     + layers_of(strands[strands.size - 1], air, spot)
 }
 
 // A cable has one layer in a pixel for each of its runs there.
-pub spec fn layers_of(strand: Strand, air: Air?, spot: Spot) -> [Fragment] {
+pub spec fn layers_of(strand: Strand, air: Air?, spot: Spot) -> [Layer] {
   runs_of(strand, strand.parts.size, spot).map(run => layer_of(strand, air, run, spot))
 }
 
-pub spec fn layer_of(strand: Strand, air: Air?, run: Run, spot: Spot) -> Fragment {
+pub spec fn layer_of(strand: Strand, air: Air?, run: Run, spot: Spot) -> Layer {
   opaque
 
   has_parts = run.first_segment <= run.last_segment < strand.parts.size
   is_traced = has_parts and is_folded(run, strand.parts, spot)
   sample = if is_traced { traced_sample(run, strand.parts, spot) } else { run.sample }
-  Fragment {
+  Layer {
     depth: sample.depth,
     coverage: sample.coverage,
     color: seen_through(air, lit_color(strand, run, spot, sample.exposure), spot, sample.depth),
-    reach: if has_parts { strand.parts[run.first_segment].body.reach() } else { 0.0 },
+    depth_margin: if has_parts { strand.parts[run.first_segment].body.depth_margin() } else { 0.0 },
     body: if has_parts { strand.parts[run.first_segment].body } else { none },
   }
 }
 
 // Returns a run's color before any haze.
 pub spec fn lit_color(strand: Strand, run: Run, spot: Spot, exposure: F32) -> Rgb {
-  own = strand.shaded + strand.sunlit * exposure
+  own = strand.from_ambient + strand.from_sun * exposure
   if strand.banding is some(banding)
-      and run.first_segment <= run.last_segment < strand.parts.size == banding.places.size {
+      and run.first_segment <= run.last_segment < strand.parts.size == banding.courses.size {
     banding.color(own, exposure, run, strand.parts, spot)
   } else {
     own
@@ -113,9 +113,7 @@ pub proof fn haze_changes_only_colors(strands: [Strand], air: Air, spot: Spot) {
   spec hazy = layers_of_all(strands, air, spot)
   spec clear = layers_of_all(strands, none, spot)
   claim hazy.size == clear.size
-  claim every i, layer in hazy {
-    identical(layer, Fragment { ..clear[i], color: layer.color })
-  }
+  claim every i, layer in hazy { identical(layer, Layer { ..clear[i], color: layer.color }) }
 
   claim if air.is_clear() { identical(hazy, clear) }
 
@@ -146,7 +144,7 @@ pub proof fn bands_change_only_colors(banded: [Strand], plain: [Strand], air: Ai
   spec without = layers_of_all(plain, air, spot)
   claim with_bands.size == without.size
   claim every i, layer in with_bands {
-    identical(layer, Fragment { ..without[i], color: layer.color })
+    identical(layer, Layer { ..without[i], color: layer.color })
   }
 
   if banded.size > 0 {
@@ -164,11 +162,11 @@ pub proof fn a_band_is_lit_and_hazed_as_a_cable_is(
   run: Run,
   spot: Spot,
 ) {
-  require run.first_segment <= run.last_segment < strand.parts.size, strand.has_all_places()
+  require run.first_segment <= run.last_segment < strand.parts.size, strand.has_all_courses()
 
   claim if strand.banding is some(banding) {
     own = Strand { ..strand, banding: none }
-    second = Strand { ..own, shaded: banding.shaded, sunlit: banding.sunlit }
+    second = Strand { ..own, from_ambient: banding.from_ambient, from_sun: banding.from_sun }
     (layer, share) = (layer_of(strand, air, run, spot), banding.share(run, strand.parts, spot))
     (if share == 0.0 { identical(layer, layer_of(own, air, run, spot)) })
       and if share == 1.0 { identical(layer, layer_of(second, air, run, spot)) }

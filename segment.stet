@@ -58,7 +58,7 @@ pub type Segment {
   axis: Vec3,  // A unit vector.
   length: F32,
   radius: F32,
-  shaded: Stretch,  // What it's lit as. That's itself, but endless where the cable carries on.
+  lit_as: Stretch,  // What it's lit as. That's itself, but endless where the cable carries on.
   across: vectors.Vec2<F32>,  // The unit vector at right angles to it in the picture.
   pixel_across: F32,  // How much of the scene a pixel spans that way, at a depth of 1.
   foreshortening: F32,  // The share of its length that shows, from 0 if it's end on to 1.
@@ -66,7 +66,7 @@ pub type Segment {
   taper: Taper,
   least_measured_depth: F32,
   near: F32,
-  reaches_near: Bool,
+  may_be_cut: Bool,
   pub readonly least_depth: F32,  // No part of its cable is drawn nearer than this.
   pixel_size: F32,                // At a depth of 1.
   center_x: F32,
@@ -131,10 +131,10 @@ pub fn Segment.new(piece: Piece, camera: Camera, to_sun: vectors.Vec3<F64>) -> S
     taper: Taper(0.0, apparent_length),
     length: F32(span.length()),
     radius: F32(piece.radius),
-    shaded: Stretch { from: 0.0, to: F32(span.length()) },
+    lit_as: Stretch { from: 0.0, to: F32(span.length()) },
     least_measured_depth: F32(measured_depth(0.0, piece.radius, camera)),
     near: F32(camera.near),
-    reaches_near: min(piece.start.z, piece.end.z) - piece.radius < camera.near,
+    may_be_cut: min(piece.start.z, piece.end.z) - piece.radius < camera.near,
     least_depth: F32(camera.near),
     pixel_size: F32(1.0 / camera.focal_length),
     center_x: F32(camera.width - 1) / 2.0,
@@ -169,8 +169,8 @@ pub fn Segment.chain(
     // A round end at a join is inside the tube. If it were lit as round, it would show as a speck
     // wherever it covers a little more of a pixel than its neighbor does. Where the cable bends
     // sharply a join does show, and fold.stet lights it again.
-    if index > 0 { segment.shaded.from = -F32.infinity() }
-    if index < pieces.size - 1 { segment.shaded.to = F32.infinity() }
+    if index > 0 { segment.lit_as.from = -F32.infinity() }
+    if index < pieces.size - 1 { segment.lit_as.to = F32.infinity() }
   }
 
   // A ray meets a join's ball in both segments, and only rounding says which is the nearer.
@@ -216,13 +216,13 @@ pub inline fn Segment.sample(self, column: F32, row: F32, may_be_tube: Bool = tr
   is_ahead = (depth >= @near) & (pass.ray.dot(point) > 0.0)
 
   // Where the near plane cuts a tube, the tube is solid. Otherwise its joins would show inside it.
-  is_cut = @reaches_near and @contains(through * @near)
+  is_cut = @may_be_cut and @contains(through * @near)
 
-  shaded = @tube_exposure(pass, distance, width, gauge.pixel)
+  on_surface = @tube_exposure(pass, distance, width, gauge.pixel)
   Sample {
     coverage: if is_ahead | is_cut { coverage } else { 0.0 },
     depth: larger(depth, @least_depth),
-    exposure: faded(@mean_exposure, shaded, roundness, is_cut),
+    exposure: faded(@mean_exposure, on_surface, roundness, is_cut),
   }
 }
 
@@ -247,7 +247,7 @@ pub fn Segment.width_at(self, column: F32, row: F32) -> F32 {
 // If the near plane cuts the segment at the given place, returns the square of that point's
 // distance from the axis.
 pub inline fn Segment.cut_at(self, column: F32, row: F32) -> F32? {
-  if not @reaches_near { return none }
+  if not @may_be_cut { return none }
 
   gap_squared = @gap_squared(@through(column, row) * @near)
   if gap_squared < @radius * @radius { gap_squared } else { none }
@@ -480,8 +480,8 @@ inline fn roundness_at(width: F32) -> F32 {
 }
 
 // Returns the exposure that a tube's surface is drawn with. A cut face is lit evenly.
-inline fn faded(mean: F32, shaded: F32, roundness: F32, is_cut: Bool) -> F32 {
-  mean + (shaded - mean) * if is_cut { 0.0 } else { roundness }
+inline fn faded(mean: F32, on_surface: F32, roundness: F32, is_cut: Bool) -> F32 {
+  mean + (on_surface - mean) * if is_cut { 0.0 } else { roundness }
 }
 
 // `distance` and `width` are in pixels, and `pixel` is the size of one in the scene.
@@ -491,7 +491,7 @@ inline fn Segment.tube_exposure(self, pass: Pass, distance: F32, width: F32, pix
   half = larger(width, ribbon_width) * 0.5
   middle = (distance + (half - 0.5)) * 0.5
   radius = half * pixel * if middle < distance { distance / middle } else { 1.0 }
-  exposure(@hit(pass, radius, @shaded).normal.dot(@to_sun))
+  exposure(@hit(pass, radius, @lit_as).normal.dot(@to_sun))
 }
 
 inline fn Segment.contains(self, point: Vec3) -> Bool { @gap_squared(point) < @radius * @radius }

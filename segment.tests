@@ -100,8 +100,8 @@ test "only a cable's own two ends are lit as round" {
   })
 
   chain = Segment.chain(pieces, 0.0, camera, to_sun)
-  expect chain.map(link => link.shaded.from.is_finite()) == [true, false, false]
-  expect chain.map(link => link.shaded.to.is_finite()) == [false, false, true]
+  expect chain.map(link => link.lit_as.from.is_finite()) == [true, false, false]
+  expect chain.map(link => link.lit_as.to.is_finite()) == [false, false, true]
 }
 
 test "a probe finds a tube that's cut open at the cut, and not behind the eye" {

@@ -9,8 +9,8 @@ import ./outline { Outline }
 import ./banding { Banding }
 import ./segment { Sample, Segment }
 
-// Its color at a point is `shaded + sunlit * exposure`, except in its bands.
-pub data Strand { parts: List<Part>, shaded: Rgb, sunlit: Rgb, banding: Banding? }
+// Its color at a point is `from_ambient + from_sun * exposure`, except in its bands.
+pub data Strand { parts: List<Part>, from_ambient: Rgb, from_sun: Rgb, banding: Banding? }
 
 // Parts that are next to each other in a strand meet. Where some of the cable was left out, a part
 // with an empty outline stands for it.
@@ -18,13 +18,18 @@ pub data Part { segment: Segment, outline: Outline, body: Box<Body>, portion: Po
 
 // The cable has no fault, and `down` and `light.to_sun` are unit vectors.
 pub fn Strand.new(cable: Cable, camera: Camera, light: Light, down: Vec3) -> Strand {
-  claim result.fits(camera.width, camera.height) and result.has_all_places()
+  claim result.fits(camera.width, camera.height) and result.has_all_courses()
   claim result.is_no_nearer_than(nearest_depth(cable, camera, down))
 
   // The bands are taken off first, so they can't affect the cable's shape.
   parts = parts_of(Cable { ..cable, bands: none }, camera, light, down)
   banding = cable.bands.map(bands => Banding(cable, bands, parts, camera, light, down))
-  Strand { parts, shaded: cable.color * light.ambient, sunlit: cable.color * light.sun, banding }
+  Strand {
+    parts,
+    from_ambient: cable.color * light.ambient,
+    from_sun: cable.color * light.sun,
+    banding,
+  }
 }
 
 fn parts_of(cable: Cable, camera: Camera, light: Light, down: Vec3) -> List<Part> {
@@ -52,8 +57,8 @@ pub spec fn Strand.fits(self, width: Int, height: Int) -> Bool {
   every part in @parts { part.outline.fits(width, height) }
 }
 
-pub spec fn Strand.has_all_places(self) -> Bool {
-  if @banding is some(banding) { banding.places.size == @parts.size } else { true }
+pub spec fn Strand.has_all_courses(self) -> Bool {
+  if @banding is some(banding) { banding.courses.size == @parts.size } else { true }
 }
 
 // No point of a cable is nearer than its nearer end, less its radius, and less however far its sag
@@ -89,6 +94,7 @@ pub proof fn bands_leave_the_parts_alone(cable: Cable, camera: Camera, light: Li
   claim (strand.banding is none) == (cable.bands is none)
   claim if cable.bands is some(bands) and strand.banding is some(banding) {
     other = Strand(Cable { ..cable, color: bands.color }, camera, light, down)
-    identical(banding.shaded, other.shaded) and identical(banding.sunlit, other.sunlit)
+    identical(banding.from_ambient, other.from_ambient)
+      and identical(banding.from_sun, other.from_sun)
   }
 }

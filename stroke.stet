@@ -7,7 +7,7 @@ part proofs/stroke
 
 pub data Mark { pixel: u32, run: Run }
 
-// `slots` has the place of each pixel's latest mark. An entry only counts if that mark names the
+// `slots` has the index of each pixel's latest mark. An entry only counts if that mark names the
 // pixel back, so starting the next cable needn't reset them.
 pub type Stroke { pub readonly marks: List<Mark>, slots: List<Size> }
   claim every i, mark in @marks {

@@ -34,7 +34,7 @@ pub spec fn misses(part: Part, top: Int, bottom: Int) -> Bool {
 
 // Says that the stroke has the runs of a strand's first `count` parts, in each of the tile's
 // pixels.
-pub spec fn Tile.is_traced(self, stroke: Stroke, strand: Strand, count: Int) -> Bool {
+pub spec fn Tile.has_runs(self, stroke: Stroke, strand: Strand, count: Int) -> Bool {
   stroke.pixel_count() == @depths.size and every pixel in 0..@depths.size {
     identical(stroke.runs_in(pixel), runs_of(strand, count, @spot(pixel)))
   }
@@ -42,7 +42,7 @@ pub spec fn Tile.is_traced(self, stroke: Stroke, strand: Strand, count: Int) -> 
 
 // Replaces the stroke's runs with the strand's. Only its parts from `first` to `last` reach the
 // tile.
-pub inline fn Tile.trace(
+pub inline fn Tile.find_runs(
   self,
   edit stroke: Stroke,
   edit batch: Batch,
@@ -57,22 +57,22 @@ pub inline fn Tile.trace(
       and (first <= number <= last or misses(part, @rows.start, @rows.end))
   }
 
-  claim batch.size == 0 and @is_traced(stroke, strand, strand.parts.size)
+  claim batch.size == 0 and @has_runs(stroke, strand, strand.parts.size)
 
   stroke.clear()
   proof skipping(self, strand, 0, first)
   for number in first..last + 1 {
     // The parts before this one are all in the stroke.
-    invariant batch.size == 0 and @is_traced(stroke, strand, number)
+    invariant batch.size == 0 and @has_runs(stroke, strand, number)
 
-    @trace_part(edit stroke, edit batch, strand, number)
+    @add_part(edit stroke, edit batch, strand, number)
   }
 
   proof skipping(self, strand, last + 1, strand.parts.size)
 }
 
 // Adds a part's samples to the stroke. The batch is empty before and after.
-inline fn Tile.trace_part(
+inline fn Tile.add_part(
   self,
   edit stroke: Stroke,
   edit batch: Batch,
@@ -81,9 +81,9 @@ inline fn Tile.trace_part(
 ) {
   proved require @is_valid() and batch.size == 0
   proved require number < strand.parts.size and strand.parts[number].outline.columns.end <= @width
-  proved require @is_traced(stroke, strand, number)
+  proved require @has_runs(stroke, strand, number)
 
-  claim batch.size == 0 and @is_traced(stroke, strand, number + 1)
+  claim batch.size == 0 and @has_runs(stroke, strand, number + 1)
 
   outline = strand.parts[number].outline
   for row in max(@rows.start, outline.rows.start)..min(@rows.end, outline.rows.end) {
@@ -111,9 +111,9 @@ inline fn Tile.trace_part(
 
 fn Tile.drain(self, edit stroke: Stroke, edit batch: Batch, strand: Strand, number: Size) {
   proved require number < strand.parts.size
-  proved require @is_gathered(batch, strand, number) and @is_partly_traced(stroke, strand, number)
+  proved require @is_gathered(batch, strand, number) and @has_runs_partly(stroke, strand, number)
 
-  claim batch.size == 0 and @is_partly_traced(stroke, strand, number)
+  claim batch.size == 0 and @has_runs_partly(stroke, strand, number)
   claim every pixel in 0..@depths.size {
     if (old batch).has(pixel) or @is_done(old stroke, strand, number, pixel) {
       @is_done(stroke, strand, number, pixel)
@@ -122,7 +122,7 @@ fn Tile.drain(self, edit stroke: Stroke, edit batch: Batch, strand: Strand, numb
 
   batch.sample(strand.parts[number].segment)
   for index in 0..batch.size {
-    invariant @is_partly_traced(stroke, strand, number)
+    invariant @has_runs_partly(stroke, strand, number)
     invariant every i in 0..index { @is_done(stroke, strand, number, batch.pixels[i]) }
 
     pixel = batch.pixels[index]

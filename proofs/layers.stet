@@ -1,12 +1,12 @@
-// Why a pixel's chain has all that's needed of the fragments that were added there.
+// Why a pixel's chain has all that's needed of the layers that were added there.
 
 part of layers
 
-spec fn kept(links: [Link], pixel: Int) -> [Fragment] {
-  links.filter(link => link.pixel == pixel).map(link => link.fragment)
+spec fn kept(links: [Link], pixel: Int) -> [Layer] {
+  links.filter(link => link.pixel == pixel).map(link => link.layer)
 }
 
-spec fn nothing_in(pixel_count: Int) -> [[Fragment]] {
+spec fn nothing_in(pixel_count: Int) -> [[Layer]] {
   claim result.size == max(pixel_count, 0) and every each in result { each.size == 0 }
 
   if pixel_count <= 0 { [] } else { nothing_in(pixel_count - 1) + [[]] }
@@ -19,7 +19,7 @@ spec fn is_latest(links: [Link], pixel: Int, count: Int, end: Int) -> Bool {
     and every at in count..end { links[at].pixel != pixel }
 }
 
-spec fn stands_for(chain: [Fragment], added: [Fragment]) -> Bool {
+spec fn stands_for(chain: [Layer], added: [Layer]) -> Bool {
   identical(in_play(nearest_first(chain)), in_play(nearest_first(added)))
 }
 
@@ -28,11 +28,7 @@ proof fn last_link(links: [Link], pixel: Int, count: Int, end: Int) {
 
   claim identical(
     kept(links[..end], pixel),
-    if count == 0 {
-      []
-    } else {
-      kept(links[..count - 1], pixel) + [links[count - 1].fragment]
-    },
+    if count == 0 { [] } else { kept(links[..count - 1], pixel) + [links[count - 1].layer] },
   )
 }
 
@@ -42,7 +38,7 @@ proof fn splitting_at(links: [Link], at: Int, pixel: Int) {
   claim identical(
     kept(links, pixel),
     kept(links[..at], pixel)
-      + (if links[at].pixel == pixel { [links[at].fragment] } else { [] })
+      + (if links[at].pixel == pixel { [links[at].layer] } else { [] })
       + kept(links[at + 1..], pixel),
   )
 }
@@ -53,8 +49,8 @@ proof fn editing_latest(before: [Link], after: [Link], at: Int) {
   require identical(after, before.with_item_at(at, after[at])), after[at].pixel == before[at].pixel
 
   spec pixel = before[at].pixel
-  claim identical(kept(before, pixel), kept(before[..at], pixel) + [before[at].fragment])
-  claim identical(kept(after, pixel), kept(before[..at], pixel) + [after[at].fragment])
+  claim identical(kept(before, pixel), kept(before[..at], pixel) + [before[at].layer])
+  claim identical(kept(after, pixel), kept(before[..at], pixel) + [after[at].layer])
   claim every other: Int {
     other == pixel or identical(kept(after, other), kept(before, other))
   } by {
@@ -62,7 +58,7 @@ proof fn editing_latest(before: [Link], after: [Link], at: Int) {
   }
 }
 
-proof fn adding_one(chain: [Fragment], added: [Fragment], new: Fragment) {
+proof fn adding_one(chain: [Layer], added: [Layer], new: Layer) {
   require stands_for(chain, added)
 
   claim stands_for(chain + [new], added + [new])
@@ -85,7 +81,7 @@ proof fn adding_one(chain: [Fragment], added: [Fragment], new: Fragment) {
 }
 
 // What's out of play stays so, whatever is added.
-proof fn inserting_in_play(sorted: [Fragment], new: Fragment) {
+proof fn inserting_in_play(sorted: [Layer], new: Layer) {
   require is_in_order(sorted)
 
   claim identical(in_play(inserted(sorted, new)), in_play(inserted(in_play(sorted), new)))
@@ -108,13 +104,13 @@ proof fn inserting_in_play(sorted: [Fragment], new: Fragment) {
   }
 }
 
-proof fn in_play_twice(sorted: [Fragment]) {
+proof fn in_play_twice(sorted: [Layer]) {
   claim identical(in_play(in_play(sorted)), in_play(sorted))
 
   if sorted.size > 0 { in_play_twice(sorted[1..]) }
 }
 
-proof fn inserting_either_first(sorted: [Fragment], far: Fragment, near: Fragment) {
+proof fn inserting_either_first(sorted: [Layer], far: Layer, near: Layer) {
   require rank(near.depth) < rank(far.depth)
 
   claim identical(inserted(inserted(sorted, far), near), inserted(inserted(sorted, near), far))
@@ -122,7 +118,7 @@ proof fn inserting_either_first(sorted: [Fragment], far: Fragment, near: Fragmen
   if sorted.size > 0 { inserting_either_first(sorted[1..], far, near) }
 }
 
-proof fn inserting_hidden(sorted: [Fragment], near: Fragment, far: Fragment) {
+proof fn inserting_hidden(sorted: [Layer], near: Layer, far: Layer) {
   require is_in_order(sorted), near.is_solid(), far.is_solid(), rank(near.depth) <= rank(far.depth)
 
   claim identical(in_play(inserted(inserted(sorted, near), far)), in_play(inserted(sorted, near)))

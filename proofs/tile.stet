@@ -1,4 +1,4 @@
-// How far a part has been traced, while some of its pixels are still waiting in a batch.
+// How much of a part is in the stroke, while some of its pixels are still waiting in a batch.
 
 part of tile
 
@@ -8,7 +8,7 @@ spec fn Tile.is_done(self, stroke: Stroke, strand: Strand, number: Int, pixel: I
 }
 
 // Each pixel has either had the part's sample, or is as it was before the part.
-spec fn Tile.is_partly_traced(self, stroke: Stroke, strand: Strand, number: Int) -> Bool {
+spec fn Tile.has_runs_partly(self, stroke: Stroke, strand: Strand, number: Int) -> Bool {
   stroke.pixel_count() == @depths.size and every pixel in 0..@depths.size {
     @is_done(stroke, strand, number, pixel)
       or identical(stroke.runs_in(pixel), runs_of(strand, number, @spot(pixel)))
@@ -40,7 +40,7 @@ spec fn Tile.is_under_way(
   row: Int,
   column: Int,
 ) -> Bool {
-  @is_partly_traced(stroke, strand, number)
+  @has_runs_partly(stroke, strand, number)
     and @is_gathered(batch, strand, number)
     and every pixel in 0..@depths.size {
       spot = @spot(pixel)

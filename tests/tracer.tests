@@ -152,7 +152,10 @@ pub fn Lens.trace_tube(self, cable: Cable, to_sun: Vec3, steps: Int = 120) -> Li
     var found = Trace {}
     if close.is_empty() { return found }
 
-    for ball in close { found.reach(ball.center.dot(@ahead), radius, @focal_length) }
+    for ball in close {
+      found.note_depth(ball.center.dot(@ahead), radius, @focal_length)
+    }
+
     for k in 0..25 {
       // No two rays share a row or a column, so a level edge is measured to a 25th of a pixel.
       ray = unit(@ray(pixel, (F64(k) + 0.5) / 25.0, (F64(k * 7 % 25) + 0.5) / 25.0))
@@ -191,7 +194,7 @@ pub fn Lens.trace_ribbon(self, cable: Cable, to_sun: Vec3) -> List<Trace> {
     for k in -20..20 {
       pixel = @pixel_at(@place(middle) + across * ((F64(k) + 0.5) / 16.0)) else continue
       edit found = picture[pixel]
-      found.reach(depth, cable.diameter / 2.0, @focal_length)
+      found.note_depth(depth, cable.diameter / 2.0, @focal_length)
       if -8 <= k < 8 {
         found.cover(
           run.length() * 2.0 * half_width / 16.0,
@@ -205,7 +208,7 @@ pub fn Lens.trace_ribbon(self, cable: Cable, to_sun: Vec3) -> List<Trace> {
     // Where a ribbon goes behind the deck, the part that's in front spills along it too.
     for offset in [-0.5, 0.5] {
       pixel = @pixel_at(@place(middle) + run * (offset / run.length())) else continue
-      picture[pixel].reach(depth, cable.diameter / 2.0, @focal_length)
+      picture[pixel].note_depth(depth, cable.diameter / 2.0, @focal_length)
     }
   }
 
@@ -224,7 +227,7 @@ fn Lens.pixel_at(self, place: vectors.Vec2<F64>) -> Int? {
 }
 
 // Allows for a curve being drawn up to a sixteenth of a pixel from where it is.
-fn Trace.reach(edit self, depth: F64, radius: F64, focal_length: F64) {
+fn Trace.note_depth(edit self, depth: F64, radius: F64, focal_length: F64) {
   margin = radius + depth / focal_length / 16.0
   @nearest = min(@nearest, depth - margin)
   @farthest = max(@farthest, depth + margin)
