@@ -6,10 +6,10 @@
 //
 // It's all in F64, and uses the true curves, since a segment can stray by more than a wire's width.
 
-import vectors { vec3 }
 import ./camera { Camera, Vec3 }
 import ./coverage { ribbon_width }
 import ./curve { Cable, Piece }
+import ./grid { Grid }
 import ./run { Spot }
 
 // How far a ribbon can be from the center of a pixel that it touches, in pixels.
@@ -44,9 +44,7 @@ pub type Body {
   bow: Vec3,
   first: F64,
   last: F64,
-  pixel_size: F64,  // At a depth of 1.
-  center_x: F64,
-  center_y: F64,
+  grid: Grid<F64>,
 }
 
 // What `overturned` needs to know of a layer.
@@ -86,9 +84,7 @@ pub fn Body.new(piece: Piece, cable: Cable, camera: Camera, down: Vec3) -> Body 
     bow: piece.bow,
     first: -piece.portion.from / share,
     last: (1.0 - piece.portion.from) / share,
-    pixel_size: 1.0 / camera.focal_length,
-    center_x: F64(camera.width - 1) / 2.0,
-    center_y: F64(camera.height - 1) / 2.0,
+    grid: Grid<F64>.new(camera),
   }
 }
 
@@ -123,7 +119,7 @@ pub inline fn overturned(nearer: Contact, deeper: Contact, spot: Spot) -> F64 {
 fn traced_share(nearer: Contact, deeper: Contact, spot: Spot) -> F64 {
   claim never panics
 
-  ray = nearer.body.through(spot)
+  ray = nearer.body.grid.through(F64(spot.column), F64(spot.row))
   one = nearer.body.closest_to(ray * F64(nearer.depth))
   other = deeper.body.closest_to(ray * F64(deeper.depth))
 
@@ -146,7 +142,7 @@ fn traced_share(nearer: Contact, deeper: Contact, spot: Spot) -> F64 {
 
   // The rest enters its host here, or crosses behind it, and stays where its depth puts it. So that
   // the pixel doesn't jump as the two depths cross, it's split evenly when they're the same.
-  quarter_pixel = F64(wire.depth) * wire.body.pixel_size / 4.0
+  quarter_pixel = F64(wire.depth) * wire.body.grid.pixel_size / 4.0
   margin = F64(wire.body.thickness) / 4.0 * min(quarter_pixel / wire.body.radius, 1.0)
   tie = max(1.0 - F64(deeper.depth - nearer.depth) / margin, 0.0)
   in_doubt = (1.0 - surely_in_front - surely_behind) * tie / 2.0
@@ -157,7 +153,7 @@ fn traced_share(nearer: Contact, deeper: Contact, spot: Spot) -> F64 {
 // Returns how much a host hides of a wire, from the tangent of each where the pixel sees it.
 fn hiding_of(wire: Body, on_wire: Tangent, host: Body, seen: Tangent, through: Vec3) -> Hiding {
   ray = unit(through)
-  pixel = on_wire.point.z.abs() * wire.pixel_size
+  pixel = on_wire.point.z.abs() * wire.grid.pixel_size
 
   // A curved host is taken as its tangent at the place that's most in the wire's way.
   on_host = host.tangent_at(seen.in_the_way(on_wire.point, ray))
@@ -192,12 +188,6 @@ fn hiding_of(wire: Body, on_wire: Tangent, host: Body, seen: Tangent, through: V
   }
 
   hiding
-}
-
-// Returns the point at a depth of 1 that appears at the pixel's center.
-inline fn Body.through(self, spot: Spot) -> Vec3 {
-  (x, y) = (F64(spot.column) - @center_x, F64(spot.row) - @center_y)
-  vec3(x * @pixel_size, y * @pixel_size, 1.0)
 }
 
 inline fn Body.tangent_at(self, at: F64) -> Tangent {

@@ -6,25 +6,19 @@
 
 import vectors { vec2, vec3 }
 import ./camera { Camera }
+import ./capsule { Approach, Capsule, Stretch, Vec3, half_chord, least_angle, least_length }
 import ./coverage { Strip, Taper, larger, ribbon_width, smaller }
 import ./curve { Piece, measured_depth }
+import ./grid { Grid }
 import ./lighting { exposure, mean_exposure }
 import ./probe { Finding, Probe, probe_rays }
 import ./band_pattern { Window }
-
-type Vec3 = vectors.Vec3<F32>
-
-// A ray is taken to be at least this angle from a segment, so that the two always span a plane.
-const least_angle: F32 = 1e-7
 
 // Neighbors that turn by less than this, which is 15 degrees, look about the same.
 const greatest_turn: F32 = 0.26
 
 // Rounding alone can put this angle between the segments of a straight cable.
 const straight_angle: F32 = 1e-6
-
-// Below this, a length's square is lost in F32.
-const least_length: F32 = 1e-18
 
 // A pixel in a corner of the widest picture spans a little more than this share of what one in the
 // center does. So this only limits a tube whose axis is out of the picture, beside the eye.
@@ -54,10 +48,8 @@ pub type Covers = [F32; 64]
 // A piece of a cable and what a pixel needs of the camera, in the camera's space.
 pub type Segment {
   pub readonly is_all_ribbon: Bool,
-  start: Vec3,
-  axis: Vec3,  // A unit vector.
-  length: F32,
-  radius: F32,
+  capsule: Capsule,
+  grid: Grid<F32>,
   lit_as: Stretch,  // What it's lit as. That's itself, but endless where the cable carries on.
   across: vectors.Vec2<F32>,  // The unit vector at right angles to it in the picture.
   pixel_across: F32,  // How much of the scene a pixel spans that way, at a depth of 1.
@@ -68,9 +60,6 @@ pub type Segment {
   near: F32,
   may_be_cut: Bool,
   pub readonly least_depth: F32,  // No part of its cable is drawn nearer than this.
-  pixel_size: F32,                // At a depth of 1.
-  center_x: F32,
-  center_y: F32,
   to_sun: Vec3,
   mean_exposure: F32,
   start_exposure: F32,  // The same at each of its ends, where it's shared with a neighbor.
@@ -83,23 +72,8 @@ pub type Segment {
 // there.
 pub data Sample { coverage: F32, depth: F32, exposure: F32 }
 
-// How a ray passes the endless line that a segment is part of.
-data Pass {
-  ray: Vec3,     // A unit vector.
-  closest: F32,  // How far along the line the ray comes closest.
-  normal: Vec3,  // The unit vector at right angles to both.
-  gap: F32,      // How close it comes there.
-  slant: F32,    // How far the ray moves along the line for each unit that it moves across it.
-}
-
 // How much of the scene a pixel spans across an edge, and which way that is in the picture.
 data Gauge { pixel: F32, across: vectors.Vec2<F32> }
-
-// Part of the endless line, as distances along it from the segment's start.
-data Stretch { from: F32, to: F32 }
-
-// A point on a segment's surface: the nearest point of the axis, and the direction out from there.
-data Hit { center: Vec3, normal: Vec3 }
 
 // `to_sun` is a unit vector in the camera's space.
 pub fn Segment.new(piece: Piece, camera: Camera, to_sun: vectors.Vec3<F64>) -> Segment {
@@ -122,23 +96,23 @@ pub fn Segment.new(piece: Piece, camera: Camera, to_sun: vectors.Vec3<F64>) -> S
   Segment {
     // The margin is for rounding. It's only a shortcut, since `sample` draws ribbons too.
     is_all_ribbon: widest < 0.99 * F64(ribbon_width),
-    start: piece.start.to_f32(),
-    axis: axis.to_f32(),
+    capsule: Capsule {
+      start: piece.start.to_f32(),
+      axis: axis.to_f32(),
+      length: F32(span.length()),
+      radius: F32(piece.radius),
+    },
+    grid: Grid<F32>.new(camera),
     across: (normal.xy().normalize() else vec2(1.0, 0.0)).to_f32(),
     pixel_across: F32(pixel_across),
     foreshortening: F32(foreshortening),
     apparent_length,
     taper: Taper(0.0, apparent_length),
-    length: F32(span.length()),
-    radius: F32(piece.radius),
     lit_as: Stretch { from: 0.0, to: F32(span.length()) },
     least_measured_depth: F32(measured_depth(0.0, piece.radius, camera)),
     near: F32(camera.near),
     may_be_cut: min(piece.start.z, piece.end.z) - piece.radius < camera.near,
     least_depth: F32(camera.near),
-    pixel_size: F32(1.0 / camera.focal_length),
-    center_x: F32(camera.width - 1) / 2.0,
-    center_y: F32(camera.height - 1) / 2.0,
     to_sun: to_sun.to_f32(),
     mean_exposure: mean,
     start_exposure: mean,
@@ -191,34 +165,34 @@ pub fn Segment.chain(
 pub inline fn Segment.sample(self, column: F32, row: F32, may_be_tube: Bool = true) -> Sample {
   claim result.depth >= @least_depth
 
-  through = @through(column, row)
-  pass = @pass(through)
-  point = @point_at(pass.closest, @whole())
+  through = @grid.through(column, row)
+  approach = @capsule.approach(through)
+  point = @capsule.closest_point(approach)
 
   // The width is measured at this point of the cable, so it can be a tube here and a ribbon in the
   // next pixel.
   at_axis = Gauge { pixel: @pixel_at(point), across: @across }
   per_axis_pixel = 1.0 / at_axis.pixel
-  roundness = if may_be_tube { roundness_at(2.0 * @radius * per_axis_pixel) } else { 0.0 }
+  roundness = if may_be_tube { roundness_at(2.0 * @capsule.radius * per_axis_pixel) } else { 0.0 }
 
   // A ribbon is measured at its axis, which keeps its width exact, and a tube at its edge.
-  toward_edge = at_axis.toward(@gauge_at_edge(pass, point), roundness)
+  toward_edge = at_axis.toward(@gauge_at_edge(approach, point), roundness)
   gauge = if roundness > 0.0 { toward_edge } else { at_axis }
   per_pixel = 1.0 / gauge.pixel
-  width = 2.0 * @radius * per_pixel
-  distance = pass.ray.cross(point).length() * per_pixel
-  along = @whole().nearest_to(pass.closest) * @foreshortening * per_axis_pixel
+  width = 2.0 * @capsule.radius * per_pixel
+  distance = approach.ray.cross(point).length() * per_pixel
+  along = @capsule.whole().nearest_to(approach.closest) * @foreshortening * per_axis_pixel
   strip = Strip.of(width).tapered(@taper, along)
   coverage = strip.coverage(distance, gauge.across.x, gauge.across.y)
 
-  hit = @hit(pass, @radius, @whole())
-  depth = hit.center.z + hit.normal.z * @radius
-  is_ahead = (depth >= @near) & (pass.ray.dot(point) > 0.0)
+  hit = @capsule.hit(approach)
+  depth = @capsule.depth_of(hit)
+  is_ahead = (depth >= @near) & (approach.ray.dot(point) > 0.0)
 
   // Where the near plane cuts a tube, the tube is solid. Otherwise its joins would show inside it.
-  is_cut = @may_be_cut and @contains(through * @near)
+  is_cut = @may_be_cut and @capsule.contains(through * @near)
 
-  on_surface = @tube_exposure(pass, distance, width, gauge.pixel)
+  on_surface = @tube_exposure(approach, distance, width, gauge.pixel)
   Sample {
     coverage: if is_ahead | is_cut { coverage } else { 0.0 },
     depth: larger(depth, @least_depth),
@@ -241,7 +215,8 @@ pub fn Segment.quick_sample(self, column: F32, row: F32) -> Sample {
 
 // Returns the segment's width in pixels, where it's closest to the given pixel.
 pub fn Segment.width_at(self, column: F32, row: F32) -> F32 {
-  2.0 * @radius / @pixel_at(@point_at(@pass(@through(column, row)).closest, @whole()))
+  2.0 * @capsule.radius
+    / @pixel_at(@capsule.closest_point(@capsule.approach(@grid.through(column, row))))
 }
 
 // If the near plane cuts the segment at the given place, returns the square of that point's
@@ -249,15 +224,15 @@ pub fn Segment.width_at(self, column: F32, row: F32) -> F32 {
 pub inline fn Segment.cut_at(self, column: F32, row: F32) -> F32? {
   if not @may_be_cut { return none }
 
-  gap_squared = @gap_squared(@through(column, row) * @near)
-  if gap_squared < @radius * @radius { gap_squared } else { none }
+  gap_squared = @capsule.gap_squared(@grid.through(column, row) * @near)
+  if gap_squared < @capsule.radius * @capsule.radius { gap_squared } else { none }
 }
 
 // Returns what a pixel sees along the cable, measured from the segment's start. The cable carries
 // on past both ends, with the given curvature.
 pub fn Segment.window(self, column: F32, row: F32, curvature: vectors.Vec3<F64>) -> Window {
-  through = @through(column, row)
-  (straight, outward) = if @contains(through * @near) {
+  through = @grid.through(column, row)
+  (straight, outward) = if @capsule.contains(through * @near) {
     @cut_window(through)
   } else {
     @surface_window(through)
@@ -266,7 +241,7 @@ pub fn Segment.window(self, column: F32, row: F32, curvature: vectors.Vec3<F64>)
   // Bands are square to the curve, so they fan out on the outside of a bend. If they were square to
   // each segment, they'd kink at joins, and jump whenever the cable was divided differently.
   scale = 1.0 / max(1.0 - outward.dot(curvature), least_spread)
-  halfway = F64(@length) / 2.0
+  halfway = F64(@capsule.length) / 2.0
   Window {
     middle: halfway + (straight.middle - halfway) * scale,
     size: straight.size * scale,
@@ -277,53 +252,54 @@ pub fn Segment.window(self, column: F32, row: F32, curvature: vectors.Vec3<F64>)
 
 // Returns the window on a straight tube's cut face, and the way to the pixel from the axis.
 inline fn Segment.cut_window(self, through: Vec3) -> (Window, vectors.Vec3<F64>) {
-  along = (through * @near - @start).dot(@axis)
-  (size, radius) = (F64(@near * @pixel_size), F64(@radius))
-  outward = through * @near - @start - @axis * along
+  along = (through * @near - @capsule.start).dot(@capsule.axis)
+  (size, radius) = (F64(@near * @grid.pixel_size), F64(@capsule.radius))
+  outward = through * @near - @capsule.start - @capsule.axis * along
   (Window { middle: F64(along), size, start_cap: radius, end_cap: radius }, outward.to_f64())
 }
 
 // Returns the same for its surface.
 inline fn Segment.surface_window(self, through: Vec3) -> (Window, vectors.Vec3<F64>) {
-  pass = @pass(through)
-  half_pixel = @pixel_at(@point_at(pass.closest, @whole())) * 0.5
-  half_width = larger(@radius, half_pixel * ribbon_width)
+  approach = @capsule.approach(through)
+  half_pixel = @pixel_at(@capsule.closest_point(approach)) * 0.5
+  half_width = larger(@capsule.radius, half_pixel * ribbon_width)
 
   // These are the pixel's two sides, from -1 to 1 across the cable as it's drawn.
-  center = -@start.dot(pass.normal)
+  center = -@capsule.start.dot(approach.normal)
   low = smaller(larger((center - half_pixel) / half_width, -1.0), 1.0)
   high = smaller(larger((center + half_pixel) / half_width, -1.0), 1.0)
 
   // A slanting ray meets the surface before it passes the axis, the more so the higher the surface
   // rises toward the eye. That height is found for each half of the pixel.
   (lower, upper) = (low + (high - low) * 0.25, low + (high - low) * 0.75)
-  first = F64(@radius * half_chord(1.0, lower * lower))
-  second = F64(@radius * half_chord(1.0, upper * upper))
+  first = F64(@capsule.radius * half_chord(1.0, lower * lower))
+  second = F64(@capsule.radius * half_chord(1.0, upper * upper))
 
   // The pixel's size along the cable, and its size across, each add to the length that it sees.
-  (height, slant) = ((first + second) / 2.0, F64(pass.slant))
-  hit = @hit(pass, @radius, @whole())
-  pixel = larger(hit.center.z + hit.normal.z * @radius, @near) * @pixel_size
-  lengthwise = F64(pixel / larger((@axis.xy() - through.xy() * @axis.z).length(), least_angle))
+  (height, slant) = ((first + second) / 2.0, F64(approach.slant))
+  hit = @capsule.hit(approach)
+  pixel = larger(@capsule.depth_of(hit), @near) * @grid.pixel_size
+  lengthwise =
+    F64(pixel / larger((@capsule.axis.xy() - through.xy() * @capsule.axis.z).length(), least_angle))
   crosswise = 2.0 * (first - second) * slant
   per_sine = (1.0 + slant * slant).sqrt()
   window = Window {
-    middle: F64(pass.closest) - height * slant,
+    middle: F64(approach.closest) - height * slant,
     size: (lengthwise * lengthwise + crosswise * crosswise).sqrt(),
     start_cap: height * (per_sine + slant),
     end_cap: height * (per_sine - slant),
   }
 
-  aside = pass.normal * (@radius * (low + high) * 0.5)
-  (window, (aside + pass.normal.cross(@axis) * F32(height)).to_f64())
+  aside = approach.normal * (@capsule.radius * (low + high) * 0.5)
+  (window, (aside + approach.normal.cross(@capsule.axis) * F32(height)).to_f64())
 }
 
 // Adds the segment to what's covered of a pixel's rays.
 pub simd fn Segment.cover(self, edit covers: Covers, column: F32, row: F32) {
   for k in 0..64 {
     (x, y) = ray_offset(k, 64)
-    pass = @pass(@through(column + x, row + y))
-    inset = @inset(pass, @point_at(pass.closest, @whole()))
+    approach = @capsule.approach(@grid.through(column + x, row + y))
+    inset = @inset(approach, @capsule.closest_point(approach))
     covers[k] = larger(covers[k], smaller(0.5 + inset * (1.0 / cover_beam), 1.0))
   }
 }
@@ -339,21 +315,22 @@ pub simd fn Segment.offer_to(
 ) {
   for k in 0..probe_rays {
     (x, y) = ray_offset(k, probe_rays)
-    through = @through(column + x, row + y)
-    pass = @pass(through)
-    point = @point_at(pass.closest, @whole())
-    hit = @hit(pass, @radius, @whole())
-    is_cut = @contains(through * @near)
-    depth = hit.center.z + hit.normal.z * @radius
-    beams = @inset(pass, point) * (1.0 / probe_beam)
-    along = smaller(larger((hit.center - @start).dot(@axis) / @length, 0.0), 1.0)
+    through = @grid.through(column + x, row + y)
+    approach = @capsule.approach(through)
+    point = @capsule.closest_point(approach)
+    hit = @capsule.hit(approach)
+    is_cut = @capsule.contains(through * @near)
+    depth = @capsule.depth_of(hit)
+    beams = @inset(approach, point) * (1.0 / probe_beam)
+    along =
+      smaller(larger((hit.center - @capsule.start).dot(@capsule.axis) / @capsule.length, 0.0), 1.0)
     found = Finding {
       cover: larger(smaller(0.5 + beams, 1.0), stray_cover / (1.0 + beams * beams)),
       depth: larger(depth, @least_depth),  // A tube that's cut open is found at the cut.
       exposure: faded(
         @start_exposure + (@end_exposure - @start_exposure) * along,
         exposure(hit.normal.dot(@to_sun)),
-        roundness_at(2.0 * @radius / @pixel_at(point)),
+        roundness_at(2.0 * @capsule.radius / @pixel_at(point)),
         is_cut,
       ),
     }
@@ -368,28 +345,33 @@ pub simd fn Segment.offer_to(
 // tube. And a ray that's nearly along them can come at one from above and the other from below,
 // however slight the bend. So the bend is measured against the ray's own angle too.
 pub inline fn Segment.is_in_line_with(self, other: Segment, column: F32, row: F32) -> Bool {
-  through = @through(column, row)
-  aside = smaller(through.cross(@axis).length_squared(), through.cross(other.axis).length_squared())
+  through = @grid.through(column, row)
+  aside = smaller(
+    through.cross(@capsule.axis).length_squared(),
+    through.cross(other.capsule.axis).length_squared(),
+  )
   most = greatest_turn * greatest_turn
   (@across - other.across).length_squared() <= most
-    and (@axis - other.axis).length_squared() * through.length_squared()
+    and (@capsule.axis - other.capsule.axis).length_squared() * through.length_squared()
       <= larger(aside * most, straight_angle * straight_angle)
 }
 
 pub inline fn Segment.is_nearer_than(self, other: Segment) -> Bool {
-  @start.z + @axis.z * @length * 0.5 < other.start.z + other.axis.z * other.length * 0.5
+  @capsule.start.z + @capsule.axis.z * @capsule.length * 0.5
+    < other.capsule.start.z + other.capsule.axis.z * other.capsule.length * 0.5
 }
 
 // Returns how much of a pixel a ribbon covers with just the point where the next segment starts.
 pub fn Segment.coverage_at_join(self, next: Segment, column: F32, row: F32) -> F32 {
-  larger(@coverage_at(@length, column, row), next.coverage_at(0.0, column, row))
+  larger(@coverage_at(@capsule.length, column, row), next.coverage_at(0.0, column, row))
 }
 
 inline fn Segment.coverage_at(self, along: F32, column: F32, row: F32) -> F32 {
-  (point, through) = (@point_at(along, @whole()), @through(column, row))
+  (point, through) = (@capsule.point_at(along, @capsule.whole()), @grid.through(column, row))
   per_pixel = 1.0 / @pixel_at(point)
   distance = through.cross(point).length() / through.length() * per_pixel
-  strip = Strip.of(2.0 * @radius * per_pixel).tapered(@taper, along * @foreshortening * per_pixel)
+  strip =
+    Strip.of(2.0 * @capsule.radius * per_pixel).tapered(@taper, along * @foreshortening * per_pixel)
   strip.coverage(distance, @across.x, @across.y)
 }
 
@@ -402,31 +384,26 @@ pub inline fn ray_offset(ray: Int, count: Int) -> (F32, F32) {
   ((F32(ray) - middle) / F32(count), (F32((ray * 27) & (count - 1)) - middle) / F32(count))
 }
 
-// Returns the point at a depth of 1 that appears at the given place.
-inline fn Segment.through(self, column: F32, row: F32) -> Vec3 {
-  vec3((column - @center_x) * @pixel_size, (row - @center_y) * @pixel_size, 1.0)
-}
-
 // Returns how much of the scene a pixel spans across the segment, at a point of its axis.
 inline fn Segment.pixel_at(self, point: Vec3) -> F32 {
   larger(point.z, @least_measured_depth) * @pixel_across
 }
 
 // Returns how many pixels inside the segment's edge a ray passes, beside a point of its axis.
-inline fn Segment.inset(self, pass: Pass, point: Vec3) -> F32 {
-  (@radius - pass.ray.cross(point).length()) / @pixel_at(point)
+inline fn Segment.inset(self, approach: Approach, point: Vec3) -> F32 {
+  (@capsule.radius - approach.ray.cross(point).length()) / @pixel_at(point)
 }
 
 // Returns the gauge where a ray passes the tube's edge, beside a point of its axis. The edge can be
 // at quite another depth and slope than the axis, if it's close to the eye or in a wide view.
-inline fn Segment.gauge_at_edge(self, pass: Pass, point: Vec3) -> Gauge {
-  aside = pass.ray.cross(point)
-  outward = pass.ray.cross(aside) * (1.0 / larger(aside.length(), least_length))
-  depth = larger(point.z + outward.z * @radius, @near)
+inline fn Segment.gauge_at_edge(self, approach: Approach, point: Vec3) -> Gauge {
+  aside = approach.ray.cross(point)
+  outward = approach.ray.cross(aside) * (1.0 / larger(aside.length(), least_length))
+  depth = larger(point.z + outward.z * @capsule.radius, @near)
 
   // A ray through the axis has no way outward, and the margin gives it one.
   across = outward.xy().abs() + 1e-6
-  Gauge { pixel: depth * across.length() * @pixel_size, across }
+  Gauge { pixel: depth * across.length() * @grid.pixel_size, across }
 }
 
 // Returns the gauge that's `share` of the way to another, with a unit vector across.
@@ -436,41 +413,6 @@ inline fn Gauge.toward(self, other: Gauge, share: F32) -> Gauge {
     pixel: @pixel * (1.0 - share) + other.pixel * share,
     across: across * (1.0 / across.length()),
   }
-}
-
-inline fn Segment.pass(self, through: Vec3) -> Pass {
-  ray = through * (1.0 / through.length())
-  crossed = ray.cross(@axis)
-  is_parallel = crossed.length_squared() < least_angle * least_angle
-  sideways = vec3(
-    if is_parallel { 0.0 } else { crossed.x },
-    if is_parallel { ray.z * least_angle } else { crossed.y },
-    if is_parallel { -ray.y * least_angle } else { crossed.z },
-  )
-
-  per_sine = 1.0 / sideways.length()
-  normal = sideways * per_sine
-  Pass {
-    ray,
-    closest: -ray.cross(@start).dot(normal) * per_sine,
-    normal,
-    gap: @start.dot(normal).abs(),
-    slant: ray.dot(@axis) * per_sine,
-  }
-}
-
-// Finds where the ray would enter the segment if it had the given radius and stretch. If the ray
-// misses, this is the point of the surface that's closest to it. A point on the ray wouldn't do,
-// since that can be in front of a wall that the whole cable is behind.
-inline fn Segment.hit(self, pass: Pass, radius: F32, stretch: Stretch) -> Hit {
-  // The capsule is a row of balls, and this is the center of the one that the ray meets first.
-  center = @point_at(pass.closest - half_chord(radius, pass.gap * pass.gap) * pass.slant, stretch)
-  aside = pass.ray.cross(center)
-  outward = pass.ray.cross(aside) - pass.ray * half_chord(radius, aside.length_squared())
-
-  // This is outward's length, but the processor needn't wait for outward to start on it.
-  length = larger(aside.length(), larger(radius, least_length))
-  Hit { center, normal: outward * (1.0 / length) }
 }
 
 // Returns how much of a tube's shading shows, from 0 for a ribbon up to 1.
@@ -485,31 +427,17 @@ inline fn faded(mean: F32, on_surface: F32, roundness: F32, is_cut: Bool) -> F32
 }
 
 // `distance` and `width` are in pixels, and `pixel` is the size of one in the scene.
-inline fn Segment.tube_exposure(self, pass: Pass, distance: F32, width: F32, pixel: F32) -> F32 {
+inline fn Segment.tube_exposure(
+  self,
+  approach: Approach,
+  distance: F32,
+  width: F32,
+  pixel: F32,
+) -> F32 {
   // An edge pixel is lit by the middle of the part that's covered. Its own center is often on the
   // rim, whose light changes fast enough to glitter. Widening the tube brings that point under it.
   half = larger(width, ribbon_width) * 0.5
   middle = (distance + (half - 0.5)) * 0.5
   radius = half * pixel * if middle < distance { distance / middle } else { 1.0 }
-  exposure(@hit(pass, radius, @lit_as).normal.dot(@to_sun))
-}
-
-inline fn Segment.contains(self, point: Vec3) -> Bool { @gap_squared(point) < @radius * @radius }
-
-inline fn Segment.gap_squared(self, point: Vec3) -> F32 {
-  (point - @point_at((point - @start).dot(@axis), @whole())).length_squared()
-}
-
-// Returns the point that's `along` the axis, or the end of the stretch that it lies beyond.
-inline fn Segment.point_at(self, along: F32, stretch: Stretch) -> Vec3 {
-  @start + @axis * stretch.nearest_to(along)
-}
-
-inline fn Stretch.nearest_to(self, along: F32) -> F32 { smaller(larger(along, @from), @to) }
-
-inline fn Segment.whole(self) -> Stretch { Stretch { from: 0.0, to: @length } }
-
-// Returns half the length that a line has inside a circle, or 0 if it misses.
-inline fn half_chord(radius: F32, gap_squared: F32) -> F32 {
-  larger(radius * radius - gap_squared, 0.0).sqrt()
+  exposure(@capsule.hit_as(approach, radius, @lit_as).normal.dot(@to_sun))
 }
