@@ -5,6 +5,7 @@
 
 import ./camera { Vec3 }
 import ./curve { Cable }
+import ./window { Window }
 
 // Bands fade into their mean between these lengths, in pixels. Even smoothed, bands of a pixel or
 // so would beat against the pixels, and sparkle as they moved.
@@ -19,10 +20,6 @@ pub type BandPattern { band_length: F64, length: F64, last_share: F64, mean_shar
 
 // Part of a cable, as distances along it from its start.
 pub data Extent { from: F64, to: F64 }
-
-// What a pixel sees along a cable, as if it were endless: `size` of it, around `middle`. On the
-// same scale, the round ends would seem to add `start_cap` and `end_cap` to it.
-pub data Window { middle: F64, size: F64, start_cap: F64 = 0.0, end_cap: F64 = 0.0 }
 
 // The camera plays no part in this, so it can't move a band. `down` is a unit vector.
 pub fn BandPattern.new(cable: Cable, band_length: F64, down: Vec3) -> BandPattern {

@@ -8,9 +8,11 @@ import ./fold { from_nearer_end, is_bent, weight_of_rays }
 import ./lighting { Light, mixed }
 import ./probe { Probe, probe_rays }
 import ./run { Run, Spot }
-import ./segment { ray_offset }
+import ./rays { cast_probe, ray_offset }
+import ./segment { Segment }
+import ./window { Window }
 import ./strand { Part }
-import ./band_pattern { Extent, BandPattern, Window }
+import ./band_pattern { Extent, BandPattern }
 import ./turn { glimpses }
 
 // About how far apart a probe's rays are, in pixels.
@@ -103,7 +105,7 @@ fn Banding.share_by_rays(self, run: Run, parts: [Part], spot: Spot) -> F64? {
     invariant every each in met { run.first_segment <= each <= run.last_segment }
 
     number = from_nearer_end(run, parts, step)
-    parts[number].segment.offer_to(edit probe, F32(spot.column), F32(spot.row), spot.depth)
+    cast_probe(edit probe, parts[number].segment, F32(spot.column), F32(spot.row), spot.depth)
     for ray in 0..probe_rays {
       if probe.taken[ray] > 0.5 { met[ray] = number }
     }
@@ -113,7 +115,7 @@ fn Banding.share_by_rays(self, run: Run, parts: [Part], spot: Spot) -> F64? {
   for ray, number in met {
     (x, y) = ray_offset(ray, probe_rays)
     (column, row) = (F32(spot.column) + x, F32(spot.row) + y)
-    is_cut = parts[number].segment.cut_at(column, row) is not none
+    is_cut = cut_at(parts[number].segment, column, row) is not none
     seen = if is_cut { cut_segment(run, parts, column, row) else number } else { number }
     share = @pattern.share(@window(seen, parts, column, row), @around(seen, run), ray_spacing)
     total += share * F64(probe.covers[ray])
@@ -126,7 +128,7 @@ fn Banding.share_by_rays(self, run: Run, parts: [Part], spot: Spot) -> F64? {
 fn Banding.window(self, number: Size, parts: [Part], column: F32, row: F32) -> Window {
   proved require number < parts.size == @courses.size
 
-  window = parts[number].segment.window(column, row, @courses[number].curvature)
+  window = Window.of(parts[number].segment, column, row, @courses[number].curvature)
   Window { ..window, middle: @courses[number].extent.from + window.middle }
 }
 
@@ -152,7 +154,7 @@ inline fn cut_segment(run: Run, parts: [Part], column: F32, row: F32) -> Size? {
 
   var closest: Size? = none, least = F32.infinity()
   for number in run.first_segment..run.last_segment + 1 {
-    if parts[number].segment.cut_at(column, row) is some(gap) and gap < least {
+    if cut_at(parts[number].segment, column, row) is some(gap) and gap < least {
       (closest, least) = (number, gap)
     }
   }
@@ -171,4 +173,13 @@ fn sampled_segment(run: Run, parts: [Part], spot: Spot) -> Size {
   }
 
   run.last_segment
+}
+
+// If the near plane cuts a segment at the given place, returns the square of that point's distance
+// from the axis.
+inline fn cut_at(segment: Segment, column: F32, row: F32) -> F32? {
+  if not segment.may_be_cut { return none }
+
+  point = segment.grid.through(column, row) * segment.near
+  if segment.capsule.contains(point) { segment.capsule.gap_squared(point) } else { none }
 }

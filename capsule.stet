@@ -78,6 +78,11 @@ pub inline fn Capsule.hit_as(self, approach: Approach, radius: F32, stretch: Str
 
 pub inline fn Capsule.depth_of(self, hit: Hit) -> F32 { hit.center.z + hit.normal.z * @radius }
 
+// Compares the depths of their middles.
+pub inline fn Capsule.is_nearer_than(self, other: Capsule) -> Bool {
+  @start.z + @axis.z * @length * 0.5 < other.start.z + other.axis.z * other.length * 0.5
+}
+
 pub inline fn Capsule.contains(self, point: Vec3) -> Bool {
   @gap_squared(point) < @radius * @radius
 }

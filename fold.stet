@@ -7,10 +7,11 @@
 // wrong too. Those pixels are rare, so they're worked out again by casting rays. Rays are too
 // coarse for a thin ribbon, which turn.stet deals with.
 
-import ./coverage { larger }
+import ./coverage { larger, smaller }
 import ./probe { Finding, Probe }
 import ./run { Run, Spot }
-import ./segment { Covers, Sample }
+import ./rays { Covers, cast_covers, cast_probe }
+import ./segment { Sample, Segment }
 import ./strand { Part }
 import ./stroke { Stroke }
 import ./turn { turning_sample }
@@ -18,6 +19,12 @@ import ./turn { turning_sample }
 // Rays are too coarse for a ribbon that's narrower than this. From here up to a pixel, the count
 // gradually takes over, so that there's no step where a ribbon becomes a tube.
 const least_counted_width: F32 = 0.5
+
+// Neighbors that turn by less than this, which is 15 degrees, look about the same.
+const greatest_turn: F32 = 0.26
+
+// Rounding alone can put this angle between the segments of a straight cable.
+const straight_angle: F32 = 1e-6
 
 // Returns whether the cable bends, as the pixel's ray sees it, or doubles back there. If so, the
 // run's sample may be wrong.
@@ -38,7 +45,7 @@ pub inline fn is_bent(run: Run, parts: [Part], spot: Spot) -> Bool {
   if run.first_segment == run.last_segment { return false }
 
   (column, row) = (F32(spot.column), F32(spot.row))
-  not parts[run.first_segment].segment.is_in_line_with(parts[run.last_segment].segment, column, row)
+  not are_in_line(parts[run.first_segment].segment, parts[run.last_segment].segment, column, row)
 }
 
 // Returns a folded run's sample, with the coverage, the light and the depth of all that shows. Its
@@ -112,7 +119,7 @@ fn probed(run: Run, parts: [Part], spot: Spot) -> Finding? {
   var probe = Probe()
   for step in 0..run.last_segment - run.first_segment + 1 {
     segment = parts[from_nearer_end(run, parts, step)].segment
-    segment.offer_to(edit probe, F32(spot.column), F32(spot.row), spot.depth)
+    cast_probe(edit probe, segment, F32(spot.column), F32(spot.row), spot.depth)
   }
 
   probe.mean()
@@ -122,7 +129,8 @@ fn probed(run: Run, parts: [Part], spot: Spot) -> Finding? {
 pub inline fn from_nearer_end(run: Run, parts: [Part], step: Size) -> Size {
   proved require run.first_segment + step <= run.last_segment < parts.size
 
-  is_approaching = parts[run.last_segment].segment.is_nearer_than(parts[run.first_segment].segment)
+  is_approaching =
+    parts[run.last_segment].segment.capsule.is_nearer_than(parts[run.first_segment].segment.capsule)
   if is_approaching { run.last_segment - step } else { run.first_segment + step }
 }
 
@@ -132,7 +140,9 @@ fn greatest_width(run: Run, parts: [Part], spot: Spot) -> F32 {
 
   var width: F32 = 0.0
   for part in parts[run.first_segment..run.last_segment + 1] {
-    width = max(width, part.segment.width_at(F32(spot.column), F32(spot.row)))
+    (capsule, grid) = (part.segment.capsule, part.segment.grid)
+    approach = capsule.approach(grid.through(F32(spot.column), F32(spot.row)))
+    width = max(width, part.segment.width_at(capsule.closest_point(approach)))
   }
 
   width
@@ -149,7 +159,21 @@ fn cover(edit covers: Covers, run: Run, parts: [Part], spot: Spot) {
 
   for part in parts[run.first_segment..run.last_segment + 1] {
     if part.sample(spot.column, spot.row).depth < spot.depth {
-      part.segment.cover(edit covers, F32(spot.column), F32(spot.row))
+      cast_covers(edit covers, part.segment, F32(spot.column), F32(spot.row))
     }
   }
+}
+
+// Returns whether either of two neighbors can stand for the other, in a pixel that both touch.
+//
+// The picture alone can't tell. A bend toward the eye looks straight, but can hide part of the
+// tube. And a ray that's nearly along them can come at one from above and the other from below,
+// however slight the bend. So the bend is measured against the ray's own angle too.
+inline fn are_in_line(one: Segment, other: Segment, column: F32, row: F32) -> Bool {
+  (through, first, second) = (one.grid.through(column, row), one.capsule.axis, other.capsule.axis)
+  aside = smaller(through.cross(first).length_squared(), through.cross(second).length_squared())
+  most = greatest_turn * greatest_turn
+  (one.appearance.across - other.appearance.across).length_squared() <= most
+    and (first - second).length_squared() * through.length_squared()
+      <= larger(aside * most, straight_angle * straight_angle)
 }

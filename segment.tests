@@ -100,19 +100,6 @@ test "only a cable's own two ends are lit as round" {
   })
 
   chain = Segment.chain(pieces, 0.0, camera, to_sun)
-  expect chain.map(link => link.lit_as.from.is_finite()) == [true, false, false]
-  expect chain.map(link => link.lit_as.to.is_finite()) == [false, false, true]
-}
-
-test "a probe finds a tube that's cut open at the cut, and not behind the eye" {
-  var probe = Probe()
-  segment(vec3(0.0, 0.0, -90.0), vec3(0.0, 0.0, 9.0), 2.0).offer_to(edit probe, 100.0, 100.0, 5.0)
-  expect probe.mean()?.depth == 1.0
-}
-
-test "if every one of a probe's rays misses, the closest edge gives the light" {
-  var probe = Probe()
-  upright(each(-5.9, -9.0), 100.0, 10.0).offer_to(edit probe, 100.0, 100.0, 500.0)
-  found = probe.mean() else panic("the tube is in view")
-  expect found.cover < 0.001 and found.exposure.is_near(0.81, 0.02)
+  expect chain.map(link => link.sunlight.lit_as.from.is_finite()) == [true, false, false]
+  expect chain.map(link => link.sunlight.lit_as.to.is_finite()) == [false, false, true]
 }

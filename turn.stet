@@ -5,8 +5,9 @@
 // become two runs, which both count. So each segment counts here, less what it shares with its
 // neighbors. That gives one side's coverage if there's only one, and both as the tip leaves.
 
+import ./coverage { Strip, larger }
 import ./run { Run, Spot }
-import ./segment { Sample }
+import ./segment { Sample, Segment }
 import ./strand { Part }
 
 // One of a run's segments, and the share of the pixel in which it shows.
@@ -53,11 +54,13 @@ pub fn glimpses(run: Run, parts: [Part], spot: Spot) -> List<Glimpse> {
 
     if number < run.last_segment {
       (this, next) = (parts[number].segment, parts[number + 1].segment)
-      shared = min(shared, this.coverage_at_join(next, F32(spot.column), F32(spot.row)))
+      shared = min(shared, coverage_at_join(this, next, F32(spot.column), F32(spot.row)))
     }
   }
 
-  if parts[run.last_segment].segment.is_nearer_than(parts[run.first_segment].segment) {
+  if parts[run.last_segment].segment.capsule.is_nearer_than(
+    parts[run.first_segment].segment.capsule
+  ) {
     found.reverse()
     clear.reverse()
   }
@@ -69,4 +72,19 @@ pub fn glimpses(run: Run, parts: [Part], spot: Spot) -> List<Glimpse> {
   }
 
   found
+}
+
+// Returns how much of a pixel a ribbon covers with just the point where two segments join.
+fn coverage_at_join(this: Segment, next: Segment, column: F32, row: F32) -> F32 {
+  larger(coverage_at(this, this.capsule.length, column, row), coverage_at(next, 0.0, column, row))
+}
+
+inline fn coverage_at(segment: Segment, along: F32, column: F32, row: F32) -> F32 {
+  (capsule, appearance) = (segment.capsule, segment.appearance)
+  (point, through) = (capsule.point_at(along, capsule.whole()), segment.grid.through(column, row))
+  per_pixel = 1.0 / appearance.pixel_at(point)
+  distance = through.cross(point).length() / through.length() * per_pixel
+  Strip.of(2.0 * capsule.radius * per_pixel)
+    .tapered(appearance.taper, along * appearance.foreshortening * per_pixel)
+    .coverage(distance, appearance.across.x, appearance.across.y)
 }
