@@ -2,18 +2,18 @@
 // works out for itself where on the cable a pixel is. So a cable with no bands pays nothing for it.
 
 import shading { Rgb }
+import ./band_pattern { BandPattern, Extent }
 import ./camera { Camera, Vec3 }
 import ./curve { Bands, Cable, Portion }
-import ./fold { from_nearer_end, is_bent, weight_of_rays }
+import ./fold { from_nearer_end, weight_of_rays }
+import ./glimpse { glimpses }
 import ./lighting { Light, mixed }
 import ./probe { Probe, probe_rays }
-import ./run { Run, Spot }
 import ./rays { cast_probe, ray_offset }
-import ./segment { Segment }
-import ./window { Window }
+import ./run { Run }
+import ./sighting { Sighting, cut_at }
 import ./strand { Part }
-import ./band_pattern { Extent, BandPattern }
-import ./turn { glimpses }
+import ./window { Window }
 
 // About how far apart a probe's rays are, in pixels.
 const ray_spacing = 1.0 / F64(probe_rays).sqrt()
@@ -49,47 +49,47 @@ pub fn Banding.new(
 }
 
 // Returns a run's lit color, given what that would be with no bands.
-pub fn Banding.color(self, own: Rgb, exposure: F32, run: Run, parts: [Part], spot: Spot) -> Rgb {
-  proved require run.first_segment <= run.last_segment < parts.size == @courses.size
+pub fn Banding.color(self, own: Rgb, exposure: F32, sighting: Sighting) -> Rgb {
+  proved require sighting.parts.size == @courses.size
 
-  mixed(@from_ambient + @from_sun * exposure, own, @share(run, parts, spot))
+  mixed(@from_ambient + @from_sun * exposure, own, @share(sighting))
 }
 
 // Returns the share of a run that has the second color.
-pub fn Banding.share(self, run: Run, parts: [Part], spot: Spot) -> F64 {
-  proved require run.first_segment <= run.last_segment < parts.size == @courses.size
+pub fn Banding.share(self, sighting: Sighting) -> F64 {
+  proved require sighting.parts.size == @courses.size
 
-  (column, row) = (F32(spot.column), F32(spot.row))
-  cut = cut_segment(run, parts, column, row)
-  if cut is none and is_bent(run, parts, spot) and @share_in_bend(run, parts, spot) is some(share) {
-    return share
-  }
+  Sighting { run, parts, .. } = sighting
+  (column, row) = (sighting.column(), sighting.row())
+  cut = sighting.cut_segment(column, row)
+  if cut is none and sighting.is_bent() and @share_in_bend(sighting) is some(share) { return share }
 
   // Along a gentle curve, any of the segments can stand for the rest.
-  window = @window(cut else sampled_segment(run, parts, spot), parts, column, row)
+  window = @window(cut else sighting.sampled_segment(), parts, column, row)
   @pattern.share(window, @extent(run.first_segment, run.last_segment))
 }
 
 // In a bend, a pixel can see parts of the cable that are far apart along it, and one can hide
 // another. Returns none if it finds none of them.
-fn Banding.share_in_bend(self, run: Run, parts: [Part], spot: Spot) -> F64? {
-  proved require run.first_segment <= run.last_segment < parts.size == @courses.size
+fn Banding.share_in_bend(self, sighting: Sighting) -> F64? {
+  proved require sighting.parts.size == @courses.size
 
-  weight = F64(weight_of_rays(run, parts, spot))
-  if weight == 0.0 { return @share_by_area(run, parts, spot) }
+  weight = F64(weight_of_rays(sighting))
+  if weight == 0.0 { return @share_by_area(sighting) }
 
-  by_rays = try @share_by_rays(run, parts, spot)
+  by_rays = try @share_by_rays(sighting)
   if weight == 1.0 { return by_rays }
-  by_rays * weight + (@share_by_area(run, parts, spot) else by_rays) * (1.0 - weight)
+  by_rays * weight + (@share_by_area(sighting) else by_rays) * (1.0 - weight)
 }
 
 // Each of a thin ribbon's segments counts by how much of it shows, as it does for the light.
-fn Banding.share_by_area(self, run: Run, parts: [Part], spot: Spot) -> F64? {
-  proved require run.first_segment <= run.last_segment < parts.size == @courses.size
+fn Banding.share_by_area(self, sighting: Sighting) -> F64? {
+  proved require sighting.parts.size == @courses.size
 
+  Sighting { run, parts, .. } = sighting
   var total = 0.0, whole_area = 0.0
-  for glimpse in glimpses(run, parts, spot) {
-    window = @window(glimpse.segment, parts, F32(spot.column), F32(spot.row))
+  for glimpse in glimpses(sighting) {
+    window = @window(glimpse.segment, parts, sighting.column(), sighting.row())
     total += glimpse.share * @pattern.share(window, @around(glimpse.segment, run))
     whole_area += glimpse.share
   }
@@ -97,15 +97,16 @@ fn Banding.share_by_area(self, run: Run, parts: [Part], spot: Spot) -> F64? {
   if whole_area > 0.0 { total / whole_area } else { none }
 }
 
-fn Banding.share_by_rays(self, run: Run, parts: [Part], spot: Spot) -> F64? {
-  proved require run.first_segment <= run.last_segment < parts.size == @courses.size
+fn Banding.share_by_rays(self, sighting: Sighting) -> F64? {
+  proved require sighting.parts.size == @courses.size
 
+  Sighting { run, parts, spot } = sighting
   var probe = Probe(), met: [Size; probe_rays] = [run.first_segment; probe_rays]
   for step in 0..run.last_segment - run.first_segment + 1 {
     invariant every each in met { run.first_segment <= each <= run.last_segment }
 
-    number = from_nearer_end(run, parts, step)
-    cast_probe(edit probe, parts[number].segment, F32(spot.column), F32(spot.row), spot.depth)
+    number = from_nearer_end(sighting, step)
+    cast_probe(edit probe, parts[number].segment, sighting.column(), sighting.row(), spot.depth)
     for ray in 0..probe_rays {
       if probe.taken[ray] > 0.5 { met[ray] = number }
     }
@@ -114,9 +115,9 @@ fn Banding.share_by_rays(self, run: Run, parts: [Part], spot: Spot) -> F64? {
   var total = 0.0, count = 0.0
   for ray, number in met {
     (x, y) = ray_offset(ray, probe_rays)
-    (column, row) = (F32(spot.column) + x, F32(spot.row) + y)
+    (column, row) = (sighting.column() + x, sighting.row() + y)
     is_cut = cut_at(parts[number].segment, column, row) is not none
-    seen = if is_cut { cut_segment(run, parts, column, row) else number } else { number }
+    seen = if is_cut { sighting.cut_segment(column, row) else number } else { number }
     share = @pattern.share(@window(seen, parts, column, row), @around(seen, run), ray_spacing)
     total += share * F64(probe.covers[ray])
     count += F64(probe.covers[ray])
@@ -143,43 +144,4 @@ fn Banding.extent(self, first: Size, last: Size) -> Extent {
   proved require first <= last < @courses.size
 
   Extent { from: @courses[first].extent.from, to: @courses[last].extent.to }
-}
-
-// Returns the segment that the cut face is in at the given place, if the near plane cuts the tube
-// there. Any segment within a radius of the cut is cut too, so it's the one with the closest axis.
-inline fn cut_segment(run: Run, parts: [Part], column: F32, row: F32) -> Size? {
-  proved require run.first_segment <= run.last_segment < parts.size
-
-  claim if result is some(number) { run.first_segment <= number <= run.last_segment }
-
-  var closest: Size? = none, least = F32.infinity()
-  for number in run.first_segment..run.last_segment + 1 {
-    if cut_at(parts[number].segment, column, row) is some(gap) and gap < least {
-      (closest, least) = (number, gap)
-    }
-  }
-
-  closest
-}
-
-// Returns the segment whose sample the run kept.
-fn sampled_segment(run: Run, parts: [Part], spot: Spot) -> Size {
-  proved require run.first_segment <= run.last_segment < parts.size
-
-  claim run.first_segment <= result <= run.last_segment
-
-  for number in run.first_segment..run.last_segment {
-    if parts[number].sample(spot.column, spot.row) == run.sample { return number }
-  }
-
-  run.last_segment
-}
-
-// If the near plane cuts a segment at the given place, returns the square of that point's distance
-// from the axis.
-inline fn cut_at(segment: Segment, column: F32, row: F32) -> F32? {
-  if not segment.may_be_cut { return none }
-
-  point = segment.grid.through(column, row) * segment.near
-  if segment.capsule.contains(point) { segment.capsule.gap_squared(point) } else { none }
 }

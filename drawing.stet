@@ -15,6 +15,7 @@ import ./lighting { Light }
 import ./outline { Span }
 import ./picture { color_at, layer_of, layers_of, layers_of_all }
 import ./run { Run, Spot, runs_of }
+import ./sighting { Sighting }
 import ./strand { Strand }
 import ./stroke { Mark, Stroke, each_mark_is_a_run, runs_among }
 
@@ -238,11 +239,10 @@ inline fn add_marks(
     }
 
     // Finding the spot takes a division, so it's left until it's needed.
-    sample = if may_be_folded(mark.run)
-        and is_folded(mark.run, strand.parts, tile.spot(mark.pixel)) {
-      traced_sample(mark.run, strand.parts, tile.spot(mark.pixel))
-    } else {
-      mark.run.sample
+    var sample = mark.run.sample
+    if may_be_folded(mark.run) {
+      sighting = Sighting { run: mark.run, parts: strand.parts, spot: tile.spot(mark.pixel) }
+      if is_folded(sighting) { sample = traced_sample(sighting) }
     }
 
     var layer = Layer {
@@ -254,8 +254,8 @@ inline fn add_marks(
     }
 
     if is_banded and strand.banding is some(banding) {
-      spot = tile.spot(mark.pixel)
-      layer.color = banding.color(layer.color, sample.exposure, mark.run, strand.parts, spot)
+      sighting = Sighting { run: mark.run, parts: strand.parts, spot: tile.spot(mark.pixel) }
+      layer.color = banding.color(layer.color, sample.exposure, sighting)
     }
 
     if is_hazy {

@@ -27,12 +27,12 @@ fn draw_plainly(edit colors: [Rgb], depths: [F32], camera: Camera, cables: [Cabl
       samples = segments[number].map(segment => segment.sample(F32(column), F32(row)))
       for run in plain_runs(pieces[number], samples, depths[index]) {
         spot = Spot { column, row, depth: depths[index] }
-        var sample = run.sample
-        if is_folded(run, parts[number], spot) { sample = traced_sample(run, parts[number], spot) }
+        sighting = Sighting { run, parts: parts[number], spot }
+        sample = if is_folded(sighting) { traced_sample(sighting) } else { run.sample }
 
         var lit = lit_plainly(cable.color, sample)
         if cable.bands is some(bands) and strands[number].banding is some(banding) {
-          share = banding.share(run, parts[number], spot)
+          share = banding.share(sighting)
           lit = lighting.mixed(lit_plainly(bands.color, sample), lit, share)
         }
 

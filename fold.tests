@@ -4,7 +4,9 @@ import ./camera { Vec3 }
 import ./contact { Body }
 import ./curve { Cable, Piece }
 import ./outline { Outline }
+import ./run { Spot }
 import ./segment { Segment }
+import ./strand { Part }
 import ./tests/support { down, level_view }
 
 // At a depth of 1,000 a pixel is 1 unit across, and pixel (10, 10) is on the view's axis.
@@ -28,8 +30,9 @@ fn coverages(parts: [Part], background_depth: F32 = F32.infinity()) -> List<F32>
   var stroke = Stroke(1)
   for number, each in parts { stroke.add(0, number, each.sample(10, 10), background_depth) }
   spot = Spot { column: 10, row: 10, depth: background_depth }
-  expect stroke.marks.all(mark => is_folded(mark.run, parts, spot))
-  stroke.marks.map(mark => traced_sample(mark.run, parts, spot).coverage)
+  sightings = stroke.marks.map(mark => Sighting { run: mark.run, parts, spot })
+  expect sightings.all(is_folded)
+  sightings.map(sighting => traced_sample(sighting).coverage)
 }
 
 // Where two edges just meet, each covers half of the beams there, which leaves a 64th of the pixel.
@@ -73,8 +76,9 @@ test "an arm that's hidden lends a corner none of its light" {
   corner = vec3(2.0, 2.0, 1000.0)
   arms = [part(vec3(2.0, -9.0, 990.0), corner, 2.0), part(corner, vec3(-9.0, -9.0, 1001.0), 2.0)]
   run = Run { first_segment: 0, last_segment: 1, sample: arms[0].sample(10, 10), is_shared: false }
-  spot = Spot { column: 10, row: 10, depth: 998.1 }
-  expect probed(run, arms, spot) == probed(Run { ..run, last_segment: 0 }, arms, spot)
-  expect probed(run, arms, spot)?.exposure
-    != probed(run, arms, Spot { ..spot, depth: 2000.0 })?.exposure
+  walled = Sighting { run, parts: arms, spot: Spot { column: 10, row: 10, depth: 998.1 } }
+  one_arm = Sighting { ..walled, run: Run { ..run, last_segment: 0 } }
+  in_the_open = Sighting { ..walled, spot: Spot { ..walled.spot, depth: 2000.0 } }
+  expect probed(walled) == probed(one_arm)
+  expect probed(walled)?.exposure != probed(in_the_open)?.exposure
 }

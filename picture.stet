@@ -6,6 +6,7 @@ import ./air { Air }
 import ./blend { Layer, blended }
 import ./fold { is_folded, traced_sample }
 import ./run { Run, Spot, is_in_view, runs_of, touches }
+import ./sighting { Sighting }
 import ./strand { Strand }
 
 // Returns a pixel's color once the strands are drawn over its background. Here and below, an `air`
@@ -28,24 +29,24 @@ pub spec fn layers_of(strand: Strand, air: Air?, spot: Spot) -> [Layer] {
 pub spec fn layer_of(strand: Strand, air: Air?, run: Run, spot: Spot) -> Layer {
   opaque
 
-  has_parts = run.first_segment <= run.last_segment < strand.parts.size
-  is_traced = has_parts and is_folded(run, strand.parts, spot)
-  sample = if is_traced { traced_sample(run, strand.parts, spot) } else { run.sample }
+  require run.first_segment <= run.last_segment < strand.parts.size
+
+  sighting = Sighting { run, parts: strand.parts, spot }
+  sample = if is_folded(sighting) { traced_sample(sighting) } else { run.sample }
   Layer {
     depth: sample.depth,
     coverage: sample.coverage,
-    color: seen_through(air, lit_color(strand, run, spot, sample.exposure), spot, sample.depth),
-    depth_margin: if has_parts { strand.parts[run.first_segment].body.depth_margin() } else { 0.0 },
-    body: if has_parts { strand.parts[run.first_segment].body } else { none },
+    color: seen_through(air, lit_color(strand, sighting, sample.exposure), spot, sample.depth),
+    depth_margin: strand.parts[run.first_segment].body.depth_margin(),
+    body: strand.parts[run.first_segment].body,
   }
 }
 
 // Returns a run's color before any haze.
-pub spec fn lit_color(strand: Strand, run: Run, spot: Spot, exposure: F32) -> Rgb {
+pub spec fn lit_color(strand: Strand, sighting: Sighting, exposure: F32) -> Rgb {
   own = strand.from_ambient + strand.from_sun * exposure
-  if strand.banding is some(banding)
-      and run.first_segment <= run.last_segment < strand.parts.size == banding.courses.size {
-    banding.color(own, exposure, run, strand.parts, spot)
+  if strand.banding is some(banding) and sighting.parts.size == banding.courses.size {
+    banding.color(own, exposure, sighting)
   } else {
     own
   }
@@ -167,7 +168,8 @@ pub proof fn a_band_is_lit_and_hazed_as_a_cable_is(
   claim if strand.banding is some(banding) {
     own = Strand { ..strand, banding: none }
     second = Strand { ..own, from_ambient: banding.from_ambient, from_sun: banding.from_sun }
-    (layer, share) = (layer_of(strand, air, run, spot), banding.share(run, strand.parts, spot))
+    layer = layer_of(strand, air, run, spot)
+    share = banding.share(Sighting { run, parts: strand.parts, spot })
     (if share == 0.0 { identical(layer, layer_of(own, air, run, spot)) })
       and if share == 1.0 { identical(layer, layer_of(second, air, run, spot)) }
   }

@@ -6,26 +6,23 @@
 // neighbors. That gives one side's coverage if there's only one, and both as the tip leaves.
 
 import ./coverage { Strip, larger }
-import ./run { Run, Spot }
 import ./segment { Sample, Segment }
-import ./strand { Part }
+import ./sighting { Sighting }
 
 // One of a run's segments, and the share of the pixel in which it shows.
 pub data Glimpse { segment: Size, sample: Sample, share: F64 }
 
 // Returns the sample of a run that's all ribbon, with its mean depth and light.
-pub fn turning_sample(run: Run, parts: [Part], spot: Spot) -> Sample {
-  proved require run.first_segment <= run.last_segment < parts.size
-
+pub fn turning_sample(sighting: Sighting) -> Sample {
   var coverage = 0.0, depth = 0.0, exposure = 0.0
-  for glimpse in glimpses(run, parts, spot) {
+  for glimpse in glimpses(sighting) {
     coverage += glimpse.share
     depth += F64(glimpse.sample.depth) * glimpse.share
     exposure += F64(glimpse.sample.exposure) * glimpse.share
   }
 
   // It can be too faint to have a share at all.
-  if not (coverage > 0.0) { return run.sample }
+  if not (coverage > 0.0) { return sighting.run.sample }
   Sample {
     coverage: F32(coverage),
     depth: F32(depth / coverage),
@@ -34,10 +31,10 @@ pub fn turning_sample(run: Run, parts: [Part], spot: Spot) -> Sample {
 }
 
 // Returns those segments of a run that's all ribbon that are in view, from its nearer end.
-pub fn glimpses(run: Run, parts: [Part], spot: Spot) -> List<Glimpse> {
-  proved require run.first_segment <= run.last_segment < parts.size
+pub fn glimpses(sighting: Sighting) -> List<Glimpse> {
+  claim every glimpse in result { sighting.has(glimpse.segment) }
 
-  claim every glimpse in result { run.first_segment <= glimpse.segment <= run.last_segment }
+  Sighting { run, parts, spot } = sighting
 
   // `shared` is the least that the cable has covered since the last segment that's in view.
   var found = List<Glimpse>(), clear = List<F64>(), shared: F32 = 0.0
@@ -54,13 +51,11 @@ pub fn glimpses(run: Run, parts: [Part], spot: Spot) -> List<Glimpse> {
 
     if number < run.last_segment {
       (this, next) = (parts[number].segment, parts[number + 1].segment)
-      shared = min(shared, coverage_at_join(this, next, F32(spot.column), F32(spot.row)))
+      shared = min(shared, coverage_at_join(this, next, sighting.column(), sighting.row()))
     }
   }
 
-  if parts[run.last_segment].segment.capsule.is_nearer_than(
-    parts[run.first_segment].segment.capsule
-  ) {
+  if sighting.comes_nearer() {
     found.reverse()
     clear.reverse()
   }
