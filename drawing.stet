@@ -9,7 +9,7 @@ import ./batch { Batch }
 import ./blend { Layer }
 import ./camera { Camera, Side, Vec3 }
 import ./curve { Cable }
-import ./fold { is_folded, may_be_folded, traced_sample }
+import ./fold { is_folded, may_be_folded, folded_sample }
 import ./layers { Layers }
 import ./lighting { Light }
 import ./outline { Span }
@@ -239,10 +239,10 @@ inline fn add_marks(
     }
 
     // Finding the spot takes a division, so it's left until it's needed.
-    var sample = mark.run.sample
-    if may_be_folded(mark.run) {
-      sighting = Sighting { run: mark.run, parts: strand.parts, spot: tile.spot(mark.pixel) }
-      if is_folded(sighting) { sample = traced_sample(sighting) }
+    sample = if may_be_folded(mark.run) and is_folded(sighting_of(mark, strand, tile)) {
+      folded_sample(sighting_of(mark, strand, tile))
+    } else {
+      mark.run.sample
     }
 
     var layer = Layer {
@@ -254,8 +254,7 @@ inline fn add_marks(
     }
 
     if is_banded and strand.banding is some(banding) {
-      sighting = Sighting { run: mark.run, parts: strand.parts, spot: tile.spot(mark.pixel) }
-      layer.color = banding.color(layer.color, sample.exposure, sighting)
+      layer.color = banding.color(layer.color, sample.exposure, sighting_of(mark, strand, tile))
     }
 
     if is_hazy {
@@ -268,4 +267,13 @@ inline fn add_marks(
     proof one_more_mark(stroke.marks, at)
     layers.add(mark.pixel, layer)
   }
+}
+
+inline fn sighting_of(mark: Mark, strand: Strand, tile: Tile) -> Sighting {
+  from strand
+
+  proved require mark.run.first_segment <= mark.run.last_segment < strand.parts.size
+  proved require mark.pixel < tile.depths.size
+
+  Sighting { run: mark.run, parts: strand.parts, spot: tile.spot(mark.pixel) }
 }

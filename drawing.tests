@@ -28,7 +28,7 @@ fn draw_plainly(edit colors: [Rgb], depths: [F32], camera: Camera, cables: [Cabl
       for run in plain_runs(pieces[number], samples, depths[index]) {
         spot = Spot { column, row, depth: depths[index] }
         sighting = Sighting { run, parts: parts[number], spot }
-        sample = if is_folded(sighting) { traced_sample(sighting) } else { run.sample }
+        sample = if is_folded(sighting) { folded_sample(sighting) } else { run.sample }
 
         var lit = lit_plainly(cable.color, sample)
         if cable.bands is some(bands) and strands[number].banding is some(banding) {
@@ -88,7 +88,7 @@ fn plain_runs(pieces: [Piece], samples: [Sample], depth: F32) -> List<Run> {
       first_segment: in_view[0].0,
       last_segment: run[run.size - 1].0,
       sample: best.1,
-      is_shared: runs.size > 1,
+      has_overlap: runs.size > 1,
     }
   })
 }

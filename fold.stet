@@ -1,75 +1,166 @@
-// What a pixel sees of a tube that meets itself there.
+// What a pixel sees of a cable that meets itself there, which is called a fold. It's a bend if one
+// run's segments are out of line, and an overlap if the cable has other runs in the pixel too.
 //
 // A sample says how much of a pixel a segment covers, but not which part. That's enough along a
-// tube, where neighbors cover the same part. In the crook of a bend, or where a tube passes behind
-// itself, two edges may fill a pixel between them, or one may hide the other. In a bend, the
-// segment that covers the most may not be the one that's seen, so its light and its haze can be
-// wrong too. Those pixels are rare, so they're worked out again by casting rays. Rays are too
-// coarse for a thin ribbon, which glimpse.stet deals with.
+// cable, where neighbors cover the same part. In a fold, two edges may fill a pixel between them,
+// or one may hide the other. In a bend, the segment that covers the most may not be the one that's
+// seen, so its light, its haze and its band can be wrong too.
+//
+// Those pixels are rare, so they're measured again: a tube by rays, and a thin ribbon by the area
+// of each of its glimpses.
 
 import ./coverage { larger }
-import ./glimpse { turning_sample }
-import ./probe { Finding, Probe }
-import ./rays { Covers, cast_covers, cast_probe }
+import ./glimpse { Glimpse, glimpses, mean_sample }
+import ./probe { Probe, probe_rays }
+import ./rays { Covers, cast_covers, cast_probe, cover_rays, ray_offset }
 import ./run { Run }
 import ./segment { Sample }
-import ./sighting { Sighting }
+import ./sighting { Look, Sighting }
 import ./stroke { Stroke }
 
-// Rays are too coarse for a ribbon that's narrower than this. From here up to a pixel, the count
-// gradually takes over, so that there's no step where a ribbon becomes a tube.
-const least_counted_width: F32 = 0.5
+// Rays are too coarse for a ribbon that's narrower than this. From here up to a pixel they
+// gradually take over, so that there's no step where a ribbon becomes a tube.
+const least_width_for_rays: F32 = 0.5
 
-// Returns whether the cable bends, as the pixel's ray sees it, or doubles back there. If so, the
-// run's sample may be wrong.
+// About how far apart a probe's rays are, in pixels.
+const ray_spacing = 1.0 / F64(probe_rays).sqrt()
+
+// Both measures of a fold. `ray_weight` is how much the rays count, from 0 for a thin ribbon up to
+// 1 for a tube. Only a bend has glimpses or a probing, and then only if they count.
+data Fold { ray_weight: F32, glimpses: List<Glimpse>, probing: Probing? }
+
+// What a probe found of a run, and the segment that each of its rays sees the most of.
+data Probing { probe: Probe, met: [Size; probe_rays] }
+
+// If this is true, the run's own sample may be wrong.
 pub inline fn is_folded(sighting: Sighting) -> Bool {
-  (sighting.run.is_shared and sighting.run.sample.coverage < 1.0) or sighting.is_bent()
+  (sighting.run.has_overlap and sighting.run.sample.coverage < 1.0) or sighting.is_bent()
 }
 
 // A cheap first check: if this is false, the run isn't folded, whichever pixel it's in.
 pub inline fn may_be_folded(run: Run) -> Bool {
-  run.is_shared or run.first_segment != run.last_segment
+  run.has_overlap or run.first_segment != run.last_segment
 }
 
 // Returns a folded run's sample, with the coverage, the light and the depth of all that shows. Its
 // own sample's depth can jump from one side of the fold to the other.
-pub fn traced_sample(sighting: Sighting) -> Sample {
+pub fn folded_sample(sighting: Sighting) -> Sample {
   claim result.depth > 0.0
 
-  weight = weight_of_rays(sighting)
-  is_turning = weight < 1.0 and sighting.is_bent()
-  var sample = if is_turning { turning_sample(sighting) } else { sighting.run.sample }
+  fold = Fold(sighting, sighting.is_bent(), notes_met: false)
+  var sample = mean_sample(fold.glimpses) else sighting.run.sample
 
   // If the pixel is full, there's nothing to count.
-  if weight > 0.0 and sample.coverage < 1.0 and counted_coverage(sighting) is some(counted) {
-    sample.coverage = counted * weight + sample.coverage * (1.0 - weight)
+  if fold.ray_weight > 0.0 and sample.coverage < 1.0 and coverage_by_rays(sighting) is some(found) {
+    sample.coverage = fold.weigh(found, sample.coverage)
   }
 
-  if weight > 0.0 and sighting.is_bent() and probed(sighting) is some(found) {
-    sample.depth = found.depth * weight + sample.depth * (1.0 - weight)
-    sample.exposure = found.exposure * weight + sample.exposure * (1.0 - weight)
+  if fold.probing is some(probing) and probing.probe.mean() is some(found) {
+    sample.depth = fold.weigh(found.depth, sample.depth)
+    sample.exposure = fold.weigh(found.exposure, sample.exposure)
   }
 
   // Rounding mustn't bring it nearer than the cable is.
   Sample { ..sample, depth: larger(sample.depth, sighting.first().least_depth) }
 }
 
-// Returns how much what rays find of a run counts, from 0 for a thin ribbon up to 1 for a tube.
-pub inline fn weight_of_rays(sighting: Sighting) -> F32 {
+// Returns the mean, over what a pixel sees of any run, of a value that varies along the cable.
+pub inline fn mean_seen(sighting: Sighting, value: fn(Look) -> F64) -> F64 {
+  // A cut face is in front of any bend.
+  cut = sighting.cut_segment(sighting.column(), sighting.row())
+  if cut is none and sighting.is_bent() and mean_in_bend(sighting, value) is some(mean) {
+    return mean
+  }
+
+  value(sighting.look_at_all(cut else sighting.sampled_segment()))
+}
+
+// In a bend, a pixel can see parts of the cable that are far apart along it, and one can hide
+// another. Returns none if it finds none of them.
+fn mean_in_bend(sighting: Sighting, value: fn(Look) -> F64) -> F64? {
+  fold = Fold(sighting, is_bent: true, notes_met: true)
+  by_area = mean_by_area(sighting, fold.glimpses, value)
+  probing = fold.probing else return by_area
+  by_rays = try mean_by_rays(sighting, probing, value)
+  fold.weigh(by_rays, by_area else by_rays)
+}
+
+inline fn Fold.new(sighting: Sighting, is_bent: Bool, notes_met: Bool) -> Fold {
+  ray_weight = weight_of_rays(sighting)
+  Fold {
+    ray_weight,
+    glimpses: if is_bent and ray_weight < 1.0 { glimpses(sighting) } else { [] },
+    probing: if is_bent and ray_weight > 0.0 { Probing(sighting, notes_met) } else { none },
+  }
+}
+
+inline fn Fold.weigh<T: Float>(self, by_rays: T, by_area: T) -> T {
+  by_rays * T(@ray_weight) + by_area * (1.0 - T(@ray_weight))
+}
+
+inline fn weight_of_rays(sighting: Sighting) -> F32 {
   // Only a tube can fill a pixel.
   if not (sighting.run.sample.coverage < 1.0) { return 1.0 }
 
   width = sighting.greatest_width()
-  if not (width > least_counted_width) { return 0.0 }
-  min((width - least_counted_width) / (1.0 - least_counted_width), 1.0)
+  if not (width > least_width_for_rays) { return 0.0 }
+  min((width - least_width_for_rays) / (1.0 - least_width_for_rays), 1.0)
+}
+
+// A probe is exact if it's offered the nearest segments first. Only bands need `met`, so it's only
+// filled in if `notes_met` is set.
+inline fn Probing.new(sighting: Sighting, notes_met: Bool) -> Probing {
+  claim every number in result.met { sighting.has(number) }
+
+  Sighting { run, parts, spot } = sighting
+  is_backward = sighting.comes_nearer()
+  var probe = Probe(), met: [Size; probe_rays] = [run.first_segment; probe_rays]
+  for step in 0..run.last_segment - run.first_segment + 1 {
+    invariant every number in met { sighting.has(number) }
+
+    number = if is_backward { run.last_segment - step } else { run.first_segment + step }
+    cast_probe(edit probe, parts[number].segment, sighting.column(), sighting.row(), spot.depth)
+    for ray in 0..probe_rays {
+      if notes_met and probe.taken[ray] > 0.5 { met[ray] = number }
+    }
+  }
+
+  Probing { probe, met }
+}
+
+inline fn mean_by_area(sighting: Sighting, seen: [Glimpse], value: fn(Look) -> F64) -> F64? {
+  proved require every glimpse in seen { sighting.has(glimpse.segment) }
+
+  var total = 0.0, area = 0.0
+  for glimpse in seen {
+    total += glimpse.share * value(sighting.look_at(glimpse.segment))
+    area += glimpse.share
+  }
+
+  if area > 0.0 { total / area } else { none }
+}
+
+inline fn mean_by_rays(sighting: Sighting, probing: Probing, value: fn(Look) -> F64) -> F64? {
+  proved require every number in probing.met { sighting.has(number) }
+
+  var total = 0.0, cover = 0.0
+  for ray, number in probing.met {
+    (x, y) = ray_offset(ray, probe_rays)
+    (column, row) = (sighting.column() + x, sighting.row() + y)
+    look = sighting.look_at(sighting.segment_shown(number, column, row))
+    total += value(Look { ..look, column, row, size: ray_spacing }) * F64(probing.probe.covers[ray])
+    cover += F64(probing.probe.covers[ray])
+  }
+
+  if cover > 0.0 { total / cover } else { none }
 }
 
 // Returns the share that a run covers of what the cable's nearer runs leave of the pixel, or none
 // if they leave nothing.
-fn counted_coverage(sighting: Sighting) -> F32? {
+fn coverage_by_rays(sighting: Sighting) -> F32? {
   Sighting { run, parts, spot } = sighting
-  var covers: Covers = [0.0; 64]
-  if run.is_shared {
+  var covers: Covers = [0.0; cover_rays]
+  if run.has_overlap {
     var stroke = Stroke(1)
     for number, part in parts {
       invariant every each in stroke.marks { each.run.last_segment < number }
@@ -84,30 +175,11 @@ fn counted_coverage(sighting: Sighting) -> F32? {
     }
   }
 
-  taken = covers.sum()
-  if not (taken < 64.0) { return none }
+  (taken, all) = (covers.sum(), F32(cover_rays))
+  if not (taken < all) { return none }
 
   cover(edit covers, sighting)
-  (covers.sum() - taken) / (64.0 - taken)
-}
-
-fn probed(sighting: Sighting) -> Finding? {
-  Sighting { run, parts, spot } = sighting
-  var probe = Probe()
-  for step in 0..run.last_segment - run.first_segment + 1 {
-    segment = parts[from_nearer_end(sighting, step)].segment
-    cast_probe(edit probe, segment, sighting.column(), sighting.row(), spot.depth)
-  }
-
-  probe.mean()
-}
-
-// Returns the number of the run's segment that's `step` from its nearer end.
-pub inline fn from_nearer_end(sighting: Sighting, step: Size) -> Size {
-  proved require sighting.has(sighting.run.first_segment + step)
-
-  run = sighting.run
-  if sighting.comes_nearer() { run.last_segment - step } else { run.first_segment + step }
+  (covers.sum() - taken) / (all - taken)
 }
 
 fn is_blended_over(run: Run, other: Run) -> Bool {

@@ -4,6 +4,7 @@ import ./camera { Vec3 }
 import ./contact { Body }
 import ./curve { Cable, Piece }
 import ./outline { Outline }
+import ./probe { Finding }
 import ./run { Spot }
 import ./segment { Segment }
 import ./strand { Part }
@@ -32,7 +33,7 @@ fn coverages(parts: [Part], background_depth: F32 = F32.infinity()) -> List<F32>
   spot = Spot { column: 10, row: 10, depth: background_depth }
   sightings = stroke.marks.map(mark => Sighting { run: mark.run, parts, spot })
   expect sightings.all(is_folded)
-  sightings.map(sighting => traced_sample(sighting).coverage)
+  sightings.map(sighting => folded_sample(sighting).coverage)
 }
 
 // Where two edges just meet, each covers half of the beams there, which leaves a 64th of the pixel.
@@ -72,10 +73,18 @@ test "a thin ribbon's sides keep their own coverage" {
   expect coverages([thin, elsewhere(), thin]).all(each => each == thin.sample(10, 10).coverage)
 }
 
+fn probed(sighting: Sighting) -> Finding? { Probing(sighting, notes_met: false).probe.mean() }
+
 test "an arm that's hidden lends a corner none of its light" {
   corner = vec3(2.0, 2.0, 1000.0)
   arms = [part(vec3(2.0, -9.0, 990.0), corner, 2.0), part(corner, vec3(-9.0, -9.0, 1001.0), 2.0)]
-  run = Run { first_segment: 0, last_segment: 1, sample: arms[0].sample(10, 10), is_shared: false }
+  run = Run {
+    first_segment: 0,
+    last_segment: 1,
+    sample: arms[0].sample(10, 10),
+    has_overlap: false,
+  }
+
   walled = Sighting { run, parts: arms, spot: Spot { column: 10, row: 10, depth: 998.1 } }
   one_arm = Sighting { ..walled, run: Run { ..run, last_segment: 0 } }
   in_the_open = Sighting { ..walled, spot: Spot { ..walled.spot, depth: 2000.0 } }

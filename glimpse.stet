@@ -1,6 +1,6 @@
-// What a pixel sees of a ribbon that turns back there.
+// Measures a ribbon's bend by area, for fold.stet.
 //
-// The segment that covers the most can't stand for the rest. The two sides of a turn have different
+// The segment that covers the most can't stand for the rest. The two sides of a bend have different
 // light, depth and bands, and either may cover the most. And when the tip leaves the pixel, they
 // become two runs, which both count. So each segment counts here, less what it shares with its
 // neighbors. That gives one side's coverage if there's only one, and both as the tip leaves.
@@ -12,17 +12,17 @@ import ./sighting { Sighting }
 // One of a run's segments, and the share of the pixel in which it shows.
 pub data Glimpse { segment: Size, sample: Sample, share: F64 }
 
-// Returns the sample of a run that's all ribbon, with its mean depth and light.
-pub fn turning_sample(sighting: Sighting) -> Sample {
+// Returns the glimpses' whole coverage, with their mean depth and light, or none if they're too
+// faint to have any.
+pub inline fn mean_sample(seen: [Glimpse]) -> Sample? {
   var coverage = 0.0, depth = 0.0, exposure = 0.0
-  for glimpse in glimpses(sighting) {
+  for glimpse in seen {
     coverage += glimpse.share
     depth += F64(glimpse.sample.depth) * glimpse.share
     exposure += F64(glimpse.sample.exposure) * glimpse.share
   }
 
-  // It can be too faint to have a share at all.
-  if not (coverage > 0.0) { return sighting.run.sample }
+  if not (coverage > 0.0) { return none }
   Sample {
     coverage: F32(coverage),
     depth: F32(depth / coverage),

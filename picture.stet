@@ -4,7 +4,7 @@
 import shading { Rgb }
 import ./air { Air }
 import ./blend { Layer, blended }
-import ./fold { is_folded, traced_sample }
+import ./fold { is_folded, folded_sample }
 import ./run { Run, Spot, is_in_view, runs_of, touches }
 import ./sighting { Sighting }
 import ./strand { Strand }
@@ -32,7 +32,7 @@ pub spec fn layer_of(strand: Strand, air: Air?, run: Run, spot: Spot) -> Layer {
   require run.first_segment <= run.last_segment < strand.parts.size
 
   sighting = Sighting { run, parts: strand.parts, spot }
-  sample = if is_folded(sighting) { traced_sample(sighting) } else { run.sample }
+  sample = if is_folded(sighting) { folded_sample(sighting) } else { run.sample }
   Layer {
     depth: sample.depth,
     coverage: sample.coverage,

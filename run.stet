@@ -7,9 +7,9 @@
 import ./segment { Sample }
 import ./strand { Strand }
 
-// A run is from its first segment that's in view to its last one so far. `is_shared` says that the
-// cable has another run in the pixel.
-pub data Run { first_segment: Size, last_segment: Size, sample: Sample, is_shared: Bool }
+// A run is from its first segment that's in view to its last one so far. `has_overlap` says that
+// the cable has another run in the pixel.
+pub data Run { first_segment: Size, last_segment: Size, sample: Sample, has_overlap: Bool }
 
 // A pixel of the picture, and the depth of the background there.
 pub data Spot { column: Int, row: Int, depth: F32 }
@@ -21,7 +21,7 @@ pub spec fn offered(runs: [Run], segment: Size, sample: Sample, background_depth
   if not (sample.coverage > 0.0) { return runs }
 
   is_in_front = sample.depth < background_depth
-  new = Run { first_segment: segment, last_segment: segment, sample, is_shared: runs.size > 0 }
+  new = Run { first_segment: segment, last_segment: segment, sample, has_overlap: runs.size > 0 }
   if runs.size == 0 {
     return if is_in_front { [new] } else { [] }
   }
@@ -34,7 +34,7 @@ pub spec fn offered(runs: [Run], segment: Size, sample: Sample, background_depth
     return earlier + [Run { ..last, last_segment: max(last.last_segment, segment), sample: kept }]
   }
 
-  if is_in_front { earlier + [Run { ..last, is_shared: true }, new] } else { runs }
+  if is_in_front { earlier + [Run { ..last, has_overlap: true }, new] } else { runs }
 }
 
 // Returns the runs that a strand's first `count` parts have in a pixel.

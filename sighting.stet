@@ -16,6 +16,10 @@ const straight_angle: F32 = 1e-6
 pub data Sighting { run: Run, parts: [Part], spot: Spot }
   where run.first_segment <= run.last_segment < parts.size
 
+// A place in the pixel, and the segment that shows there. That stands for those from `first` to
+// `last`, and the place for `size` of the pixel's width.
+pub data Look { segment: Size, first: Size, last: Size, column: F32, row: F32, size: F64 = 1.0 }
+
 pub inline fn Sighting.column(self) -> F32 { F32(@spot.column) }
 pub inline fn Sighting.row(self) -> F32 { F32(@spot.row) }
 
@@ -62,6 +66,25 @@ pub fn Sighting.greatest_width(self) -> F32 {
   width
 }
 
+// Along a gentle curve, any of the segments can stand for the rest.
+pub inline fn Sighting.look_at_all(self, segment: Size) -> Look {
+  Look {
+    segment,
+    first: @run.first_segment,
+    last: @run.last_segment,
+    column: @column(),
+    row: @row(),
+  }
+}
+
+// In a bend a segment only stands for its neighbors, or one that's seen end on would stand for all.
+pub inline fn Sighting.look_at(self, segment: Size) -> Look {
+  proved require @has(segment)
+
+  (first, last) = (max(segment - 1, @run.first_segment), min(segment + 1, @run.last_segment))
+  Look { segment, first, last, column: @column(), row: @row() }
+}
+
 // Returns the segment whose sample the run kept.
 pub fn Sighting.sampled_segment(self) -> Size {
   claim @has(result)
@@ -88,9 +111,19 @@ pub inline fn Sighting.cut_segment(self, column: F32, row: F32) -> Size? {
   closest
 }
 
+// Returns the segment that shows where a ray has met one. That's the same one, unless it's cut.
+pub inline fn Sighting.segment_shown(self, met: Size, column: F32, row: F32) -> Size {
+  proved require @has(met)
+
+  claim @has(result)
+
+  if cut_at(@parts[met].segment, column, row) is none { return met }
+  @cut_segment(column, row) else met
+}
+
 // If the near plane cuts a segment at the given place, returns the square of that point's distance
 // from the axis.
-pub inline fn cut_at(segment: Segment, column: F32, row: F32) -> F32? {
+inline fn cut_at(segment: Segment, column: F32, row: F32) -> F32? {
   if not segment.may_be_cut { return none }
 
   point = segment.grid.through(column, row) * segment.near

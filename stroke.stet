@@ -115,10 +115,10 @@ pub inline fn Stroke.add(
     if is_in_front and is_better(sample, mark.run.sample) { mark.run.sample = sample }
     proof editing_latest(before, @marks, slot)
   } else if is_in_front {
-    if is_marked { @marks[slot].run.is_shared = true }
+    if is_marked { @marks[slot].run.has_overlap = true }
     proof if is_marked { editing_latest(before, @marks, slot) }
     @slots[pixel] = @marks.size
-    run = Run { first_segment: segment, last_segment: segment, sample, is_shared: is_marked }
+    run = Run { first_segment: segment, last_segment: segment, sample, has_overlap: is_marked }
     @marks.push(Mark { pixel, run })
   }
 }

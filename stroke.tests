@@ -1,7 +1,7 @@
 fn sample(coverage: F32, depth: F32) -> Sample { Sample { coverage, depth, exposure: 0.5 } }
 
 fn only_mark(pixel: u32, last_segment: Size, sample: Sample) -> Mark {
-  Mark { pixel, run: Run { first_segment: 0, last_segment, sample, is_shared: false } }
+  Mark { pixel, run: Run { first_segment: 0, last_segment, sample, has_overlap: false } }
 }
 
 test "a pixel keeps the sample that covers most, and of those the nearest" {
@@ -45,5 +45,5 @@ test "a cable that comes back to a pixel marks it again, unless it was only hidd
   stroke.add(1, 1, if is_hidden { sample(0.3, 6.0) } else { sample(0.0, 2.0) }, 5.0)
   stroke.add(1, 2, sample(0.3, 3.0), 5.0)
   expect stroke.marks.size == if is_hidden { 1 } else { 2 }
-  expect stroke.marks.all(mark => mark.run.is_shared == not is_hidden)
+  expect stroke.marks.all(mark => mark.run.has_overlap == not is_hidden)
 }

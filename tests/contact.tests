@@ -177,7 +177,7 @@ test "a wire fades as it goes behind a cable's rim, and doesn't blink out" {
 }
 
 test "a wire on a cable that's seen along its length is steady" {
-  // Its turn is in view, where a layer's depth mustn't jump from one side to the other.
+  // Its bend is in view, where a layer's depth mustn't jump from one side to the other.
   eye = each(vec3(-498.0, 110.0, 10.5), vec3(-457.0, 66.0, 6.9), vec3(-438.0, 83.7, 14.9))
   both = [dark_cable, wire_at(vec3(0.0, 0.65, 0.0), 0.26)]
   frames = List.filled_by(200, step => drawn(both, small_view(eye, F64(step) * 0.002)))

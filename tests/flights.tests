@@ -18,7 +18,7 @@ test "a near cable's shaded underside doesn't flash on its outline" {
   }
 }
 
-test "a distant cable's turn doesn't flash" {
+test "a distant cable's bend doesn't flash" {
   lights = [60.66, 60.67, 60.68].map(y => {
     camera = long_view(vec3(-2400.0, 60.0, 14.0), vec3(0.0, y, 0.0))
     drawn([main_cable], camera, Light {})[90 * 320 + 159].r
@@ -27,10 +27,10 @@ test "a distant cable's turn doesn't flash" {
   expect lights[0] > 0.05 and lights.all(one => lights.all(other => one.is_near(other, 0.005)))
 }
 
-// Returns the largest step as a small view of the cable's turn slides by 0.005 of a pixel a frame.
+// Returns the largest step as a small view of the cable's bend slides by 0.005 of a pixel a frame.
 // The cable is `width` pixels wide there, the eye is in its plane or beside it, and the view is
 // rolled by any angle.
-fn largest_step_at_turn(edit rng: random.Rng, width: F64, density: F64 = 0.0) -> F32 {
+fn largest_step_in_bend(edit rng: random.Rng, width: F64, density: F64 = 0.0) -> F32 {
   distance = focal_length / width
   aside = if rng.chance(0.3) { 0.0 } else { rng.float() * distance * 0.015 }
   eye = vec3(-distance, 59.5, aside)
@@ -51,19 +51,19 @@ fn largest_step_at_turn(edit rng: random.Rng, width: F64, density: F64 = 0.0) ->
   })
 }
 
-test "a ribbon's turn changes smoothly, from any place in line with it and in any light" (
+test "a ribbon's bend changes smoothly, from any place in line with it and in any light" (
   seed: u32,
 ) {
   var rng = random.new(seed)
   width = 0.2 + rng.float() * 0.3
-  expect largest_step_at_turn(edit rng, width, density: each(0.0, 0.003)) <= 0.04
+  expect largest_step_in_bend(edit rng, width, density: each(0.0, 0.003)) <= 0.04
 }
 
 fn expect_smooth_tube(seed: Int) {
   // Dividing the curve differently can move an edge by a sixteenth of a pixel.
   var rng = random.new(seed)
   width = 0.5 * 60.0.pow(rng.float())
-  expect largest_step_at_turn(edit rng, width, density: each(0.0, 0.003)) <= 0.07
+  expect largest_step_in_bend(edit rng, width, density: each(0.0, 0.003)) <= 0.07
 }
 
 test "a tube's bend changes smoothly at any width, even as it becomes a ribbon" (seed: u32) {
