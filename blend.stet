@@ -2,7 +2,8 @@
 // to give these colors.
 
 import shading { Rgb }
-import ./contact { Body, Contact, overturned }
+import ./contact { overturned }
+import ./layer { Layer }
 import ./lighting { mixed }
 import ./run { Spot }
 
@@ -12,28 +13,6 @@ part proofs/blend
 // would take hours where 100,000 cables meet.
 pub const most_neighbors = 8
 
-// What one run of a cable puts in its pixel. `depth_margin` is its body's, which is too slow to
-// fetch for each pair.
-pub data Layer {
-  depth: F32,
-  coverage: F32,
-  color: Rgb,
-  depth_margin: F32 = 0.0,
-  body: read Box<Body>? = none,
-}
-
-pub inline fn Layer.is_solid(self) -> Bool { @coverage >= 1.0 }
-
-pub inline fn Layer.over(self, behind: Rgb) -> Rgb {
-  if @is_solid() { @color } else { behind * (1.0 - @coverage) + @color * @coverage }
-}
-
-// Says that another layer is no nearer, but is so little deeper that it could really be in
-// front.
-pub inline fn Layer.is_close_to(self, other: Layer) -> Bool {
-  @depth <= other.depth and other.depth - other.depth_margin < @depth + @depth_margin
-}
-
 // Returns a layer's color, once it's tinted by any of those behind it that are really in front.
 // That gives the picture that swapping them would, and can go just part of the way.
 pub inline fn tinted(top: Layer, behind: [Layer], spot: Spot) -> Rgb {
@@ -42,10 +21,8 @@ pub inline fn tinted(top: Layer, behind: [Layer], spot: Spot) -> Rgb {
 
   var color = top.color
   for other in reverse behind {
-    if top.is_close_to(other) and top.body is some(body) and other.body is some(other_body) {
-      nearer = Contact { body, depth: top.depth, coverage: top.coverage }
-      deeper = Contact { body: other_body, depth: other.depth, coverage: other.coverage }
-      share = overturned(nearer, deeper, spot) * F64(other.coverage)
+    if top.is_close_to(other) {
+      share = overturned(top, other, spot) * F64(other.coverage)
       if share > 0.0 { color = mixed(other.color, color, share) }
     }
   }

@@ -85,6 +85,16 @@ pub fn Cable.curvature(self, at: F64, down: Vec3) -> Vec3 {
   if curvature.is_finite() { curvature } else { Vec3.zero() }
 }
 
+// Returns the length of the curvature where that's greatest.
+pub fn Cable.greatest_curvature(self, down: Vec3) -> F64 {
+  if @sag == 0.0 { return 0.0 }
+
+  // That's where it's level, or else at the end that's closest to level. A tiny sag can make
+  // this infinite, but not NaN.
+  level_at = 0.5 + (@end - @start).dot(down) / (8.0 * @sag)
+  @curvature(level_at.clamp(0.0, 1.0), down).length()
+}
+
 // Returns the length of the cable as it hangs, from its start to a value of the parameter.
 pub fn Cable.length_to(self, at: F64, down: Vec3) -> F64 {
   level = (@end - @start).cross(down).length()

@@ -97,6 +97,12 @@ test "a cable's length is that of many short steps along it, however it hangs" {
   }
 }
 
+test "no point of a cable curves more than its greatest curvature, even with no sag" {
+  cable = span(each(0.0, 5e-324, 0.5, 12.0, -6.0))
+  curvatures = List.filled_by(1001, step => cable.curvature(F64(step) / 1000.0, down).length())
+  expect cable.greatest_curvature(down).is_near(curvatures.max() else panic("it has some"), 1e-6)
+}
+
 expect span(each(-1e12, 0.0, 1e12)).fault() is none
 expect span(each(2e12, F64.nan())).fault() == :sag
 expect Cable { ..span(1.0), start: down * F64.infinity() }.fault() == :ends

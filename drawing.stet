@@ -6,10 +6,10 @@ import shading { Rgb }
 import ./air { Air }
 import ./tile { Tile, tile_height, misses, skipping }
 import ./batch { Batch }
-import ./blend { Layer }
 import ./camera { Camera, Side, Vec3 }
 import ./curve { Cable }
 import ./fold { is_folded, may_be_folded, folded_sample }
+import ./layer { Layer }
 import ./layers { Layers }
 import ./lighting { Light }
 import ./outline { Span }
@@ -249,7 +249,7 @@ inline fn add_marks(
       depth: sample.depth,
       coverage: sample.coverage,
       color: strand.from_ambient + strand.from_sun * sample.exposure,
-      depth_margin: strand.parts[mark.run.first_segment].body.depth_margin(),
+      depth_margin: strand.parts[mark.run.first_segment].body.depth_margin,
       body: strand.parts[mark.run.first_segment].body,
     }
 

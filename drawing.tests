@@ -6,6 +6,7 @@ import ./haze { Haze, HazeLayer }
 import ./run { Run, Spot }
 import ./segment { Sample, Segment }
 import ./tests/support { any_point, down }
+import ./blend
 
 const light = Light { to_sun: vec3(0.6, 0.8, 0.0) }
 
@@ -41,7 +42,7 @@ fn draw_plainly(edit colors: [Rgb], depths: [F32], camera: Camera, cables: [Cabl
           depth: sample.depth,
           coverage: sample.coverage,
           color: air.hazed(lit, column, row, sample.depth),
-          depth_margin: body.depth_margin(),
+          depth_margin: body.depth_margin,
           body,
         })
       }

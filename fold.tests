@@ -1,7 +1,7 @@
 import shading { white }
 import vectors { vec3 }
+import ./body { Body }
 import ./camera { Vec3 }
-import ./contact { Body }
 import ./curve { Cable, Piece }
 import ./outline { Outline }
 import ./probe { Finding }

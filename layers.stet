@@ -3,10 +3,11 @@
 import shading { Rgb }
 import ./tile { Tile }
 import ./blend {
-  Layer, blended, in_play, inserted, is_in_order, most_neighbors, nearest_first, rank, settled,
-  stacked, tinted,
+  blended, in_play, inserted, is_in_order, most_neighbors, nearest_first, rank, settled, stacked,
+  tinted,
 }
 import ./coverage { smaller }
+import ./layer { Layer }
 import ./run { Spot }
 
 part proofs/layers

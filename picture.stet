@@ -3,8 +3,9 @@
 
 import shading { Rgb }
 import ./air { Air }
-import ./blend { Layer, blended }
+import ./blend { blended }
 import ./fold { is_folded, folded_sample }
+import ./layer { Layer }
 import ./run { Run, Spot, is_in_view, runs_of, touches }
 import ./sighting { Sighting }
 import ./strand { Strand }
@@ -37,7 +38,7 @@ pub spec fn layer_of(strand: Strand, air: Air?, run: Run, spot: Spot) -> Layer {
     depth: sample.depth,
     coverage: sample.coverage,
     color: seen_through(air, lit_color(strand, sighting, sample.exposure), spot, sample.depth),
-    depth_margin: strand.parts[run.first_segment].body.depth_margin(),
+    depth_margin: strand.parts[run.first_segment].body.depth_margin,
     body: strand.parts[run.first_segment].body,
   }
 }

@@ -1,8 +1,8 @@
 // A cable as the camera sees it: a row of segments, each with the pixels that it may touch.
 
 import shading { Rgb }
+import ./body { Body }
 import ./camera { Camera, Vec3 }
-import ./contact { Body }
 import ./curve { Cable, Portion, divide }
 import ./lighting { Light }
 import ./outline { Outline }
