@@ -4,6 +4,10 @@ import shading { Rgb, black }
 import ./camera { max_length }
 import ./curve { is_finite_color }
 
+// These are rates for each unit of length, so the limit on lengths isn't theirs.
+const max_density = 1e12
+const max_falloff = 1e12
+
 // The densities of the layers add. The air within `start` of the eye is clear.
 pub data Haze { layers: List<HazeLayer>, color: HazeColor, start: F64 = 0.0 }
 
@@ -38,9 +42,9 @@ pub fn Haze.fault(self, pixel_count: Int) -> HazeFault? {
   claim (result is none) == @is_valid(pixel_count)
 
   for index, layer in @layers {
-    if not (0.0 <= layer.density <= max_length) { return :density(index) }
+    if not (0.0 <= layer.density <= max_density) { return :density(index) }
     if not (layer.level.abs() <= max_length) { return :level(index) }
-    if not (0.0 <= layer.falloff <= max_length) { return :falloff(index) }
+    if not (0.0 <= layer.falloff <= max_falloff) { return :falloff(index) }
   }
 
   if not (0.0 <= @start <= max_length) { return :start }

@@ -88,29 +88,41 @@ pub fn Layers.finish(self, edit colors: [Rgb], tile: Tile) {
 
     if @latest[link.pixel] != at + 1 { continue }
 
-    // Most pixels have just one layer, or two that are well apart.
     edit color = colors[link.pixel]
-    last = link.layer
-    proof last_link(@links, link.pixel, at + 1, @links.size)
-    if link.previous == 0 {
-      proof blend.one_alone(last, tile.spot(link.pixel), color)
-      color = last.over(color)
-      continue
-    }
-
-    first = @links[link.previous - 1].layer
-    if @links[link.previous - 1].previous == 0
-        and not (first.is_close_to(last) or last.is_close_to(first)) {
-      proof blend.two_apart(first, last, tile.spot(link.pixel), color)
-      color = if last.depth < first.depth {
-        last.over(first.over(color))
-      } else {
-        first.over(last.over(color))
-      }
+    if @blend_few(at, color, proof_only(tile.spot(link.pixel))) is some(few) {
+      color = few
     } else {
       @gather(edit stack, link.pixel)
       color = blend_all(edit stack, tile.spot(link.pixel), color)
     }
+  }
+}
+
+// Most pixels have just one layer, or two that are well apart, and those need no list or sort.
+// Returns none for any other. `at` is the index of the pixel's last link.
+inline fn Layers.blend_few(self, at: Size, background: Rgb, spot: ProofOnly<Spot>) -> Rgb? {
+  proved require at < @links.size and @latest[@links[at].pixel] == at + 1
+
+  claim if result is some(color) {
+    identical(color, blended(kept(@links, @links[at].pixel), spot, background))
+  }
+
+  (last, previous) = (@links[at].layer, @links[at].previous)
+  proof last_link(@links, @links[at].pixel, at + 1, @links.size)
+  if previous == 0 {
+    proof blend.one_alone(last, spot, background)
+    return last.over(background)
+  }
+
+  first = @links[previous - 1].layer
+  has_more = @links[previous - 1].previous > 0
+  if has_more or first.is_close_to(last) or last.is_close_to(first) { return none }
+
+  proof blend.two_apart(first, last, spot, background)
+  if last.depth < first.depth {
+    last.over(first.over(background))
+  } else {
+    first.over(last.over(background))
   }
 }
 
@@ -123,16 +135,18 @@ inline fn Layers.gather(self, edit stack: List<Layer>, pixel: u32) {
   claim identical(stack, kept(@links, pixel))
 
   stack.clear()
-  var count = @latest[pixel]
-  spec var end = @links.size
-  while count > 0 {
+
+  // A chain only leads backward, so `count` is never over `end`. The loop's test says so too, which
+  // shows an importer that it ends without their having to prove the claims on Layers.
+  var count = @latest[pixel], end = @links.size
+  while 0 < count <= end {
     invariant identical(kept(@links[..end], pixel) + stack.reversed(), kept(@links, pixel))
-    decreases count
+    decreases end
 
     proof last_link(@links, pixel, count, end)
-    spec end = count - 1
-    stack.push(@links[count - 1].layer)
-    count = @links[count - 1].previous
+    end = count - 1
+    stack.push(@links[end].layer)
+    count = @links[end].previous
   }
 
   stack.reverse()

@@ -55,10 +55,6 @@ pub inline fn Stroke.add(
   proved require pixel < @pixel_count()
   proved require if sample.coverage > 0.0 { sample.depth > 0.0 }
 
-  spec is_seen = sample.coverage > 0.0 and sample.depth < background_depth
-  spec is_join =
-    (old @marks).any(mark => mark.pixel == pixel and segment <= mark.run.last_segment + 1)
-
   claim identical(
     @runs_in(pixel),
     offered((old self).runs_in(pixel), segment, sample, background_depth),
@@ -69,35 +65,10 @@ pub inline fn Stroke.add(
   }
 
   claim @pixel_count() == old @pixel_count()
-  claim every i in 0..@marks.size {
-    @marks[i].run.last_segment == segment
-      or (i < old @marks.size and @marks[i].run.last_segment == (old @marks)[i].run.last_segment)
-  }
 
-  // A join is never marked twice, and a sample that's in view is never skipped.
-  claim @marks.size == old @marks.size + if is_seen and not is_join { 1 } else { 0 }
-  claim if is_seen {
-    any mark in @marks {
-      mark.pixel == pixel
-        and mark.run.last_segment >= segment
-        and not (mark.run.sample.coverage < sample.coverage)
-    }
-  }
-
-  claim if sample.coverage > 0.0 and is_join {
-    any mark in @marks { mark.pixel == pixel and mark.run.last_segment >= segment }
-  }
-
-  // Marks stay in their pixels and never shrink, and only a sample that's in view is ever kept.
+  // The runs above say nothing of the order between one pixel's marks and another's.
   claim every i in 0..old @marks.size {
-    @marks[i].pixel == (old @marks)[i].pixel
-      and @marks[i].run.last_segment >= (old @marks)[i].run.last_segment
-      and not (@marks[i].run.sample.coverage < (old @marks)[i].run.sample.coverage)
-  }
-
-  claim every i in 0..@marks.size {
-    (is_seen and @marks[i].pixel == pixel and identical(@marks[i].run.sample, sample))
-      or (i < old @marks.size and identical(@marks[i].run.sample, (old @marks)[i].run.sample))
+    i < @marks.size and @marks[i].pixel == (old @marks)[i].pixel
   }
 
   if not (sample.coverage > 0.0) { return }
