@@ -18,8 +18,8 @@ pub type Air {
 }
   claim if @color is :per_pixel(colors) { colors.size == @camera.width * @camera.height }
 
-// A layer that has some density. It's kept as a logarithm, since the density at the eye can be too
-// large or too small for a float, while that at the other end of a ray isn't.
+// A haze layer that has some density. It's kept as a logarithm, since the density at the eye can be
+// too large or too small for a float, while that at the other end of a ray isn't.
 data Profile { log_density_at_eye: F64, falloff: F64 }
 
 // `down` is a unit vector.
@@ -69,7 +69,7 @@ fn Air.transmittance(self, column: Int, row: Int, depth: F32) -> F64 {
   distance = F64(depth) * length
   if distance <= @start { return 1.0 }
 
-  // A level ray never leaves a layer, and one that climbs at all does. Rounding mustn't pick which.
+  // A level ray never leaves a fog, and one that climbs at all does. Rounding mustn't pick which.
   rounded_rise = -ray.dot(@down) / length
   rise = if rounded_rise.abs() <= @level_rise { 0.0 } else { rounded_rise }
   var total = 0.0

@@ -10,9 +10,9 @@ import vectors { vec3 }
 import ./air { Air }
 import ./camera
 import ./curve { is_finite_color }
+import ./drawing { draw_tiles, spot_in }
 import ./haze
 import ./lighting
-import ./drawing { draw_tiles, spot_in }
 import ./picture {
   are_hidden, color_at, haze_changes_only_colors, hidden_cables_change_nothing, seen_through,
 }

@@ -4,11 +4,10 @@
 import parallel
 import shading { Rgb }
 import ./air { Air }
-import ./tile { Tile, tile_height, misses, skipping }
 import ./batch { Batch }
 import ./camera { Camera, Side, Vec3 }
 import ./curve { Cable }
-import ./fold { is_folded, may_be_folded, folded_sample }
+import ./fold { folded_sample, is_folded, may_be_folded }
 import ./layer { Layer }
 import ./layers { Layers }
 import ./lighting { Light }
@@ -18,6 +17,7 @@ import ./run { Run, Spot, runs_of }
 import ./sighting { Sighting }
 import ./strand { Strand }
 import ./stroke { Mark, Stroke, each_mark_is_a_run, runs_among }
+import ./tile { Tile, misses, skipping, tile_height }
 
 part proofs/drawing
 

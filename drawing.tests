@@ -1,12 +1,12 @@
 import random
 import shading { gray, rgb }
 import vectors { vec3 }
+import ./blend
 import ./curve { Bands, Piece, divide }
 import ./haze { Haze, HazeLayer }
 import ./run { Run, Spot }
 import ./segment { Sample, Segment }
 import ./tests/support { any_point, down }
-import ./blend
 
 const light = Light { to_sun: vec3(0.6, 0.8, 0.0) }
 

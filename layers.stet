@@ -1,7 +1,6 @@
 // Blends the cables that share a pixel, in order of their depths there.
 
 import shading { Rgb }
-import ./tile { Tile }
 import ./blend {
   blended, in_play, inserted, is_in_order, most_neighbors, nearest_first, rank, settled, stacked,
   tinted,
@@ -9,6 +8,7 @@ import ./blend {
 import ./coverage { smaller }
 import ./layer { Layer }
 import ./run { Spot }
+import ./tile { Tile }
 
 part proofs/layers
 

@@ -4,7 +4,7 @@
 import shading { Rgb }
 import ./air { Air }
 import ./blend { blended }
-import ./fold { is_folded, folded_sample }
+import ./fold { folded_sample, is_folded }
 import ./layer { Layer }
 import ./run { Run, Spot, is_in_view, runs_of, touches }
 import ./sighting { Sighting }

@@ -1,12 +1,12 @@
 // A cable as the camera sees it: a row of segments, each with the pixels that it may touch.
 
 import shading { Rgb }
+import ./banding { Banding }
 import ./body { Body }
 import ./camera { Camera, Vec3 }
 import ./curve { Cable, Portion, divide }
 import ./lighting { Light }
 import ./outline { Outline }
-import ./banding { Banding }
 import ./segment { Sample, Segment }
 
 // Its color at a point is `from_ambient + from_sun * exposure`, except in its bands.
