@@ -1,13 +1,19 @@
 # cables
 
-Draws hanging cables over a picture that you've already rendered, such as a bridge without its
-rigging. Where a cable is at least a pixel wide it's a shaded tube. Where it's thinner, it's a ribbon
-one pixel wide and as faint as the cable is thin, so it fades with distance and never breaks into
-dashes. Cables are hidden by whatever is in front of them, and are blended in depth order, even where
-a thin wire lies on a thick one. They can be painted in warning bands, and fade into haze and fog
-along with the rest of the picture.
+This package draws hanging cables over a picture that you've already rendered, such as a bridge without
+its rigging. It's for cables so distant that an ordinary renderer makes them sparkle or vanish.
 
-Add it to a program with `stet add PATH/TO/THIS/FOLDER bridge/cables`.
+Where a cable is at least a pixel wide it's a shaded tube. Where it's thinner, it's a ribbon one pixel
+wide and as faint as the cable is thin, so it fades with distance instead of breaking into dashes.
+Cables are hidden by whatever is in front of them, and are blended in depth order, even where a thin
+wire lies on a thick one. They can have warning bands, and can fade into haze and fog along with the
+rest of the picture.
+
+## Drawing cables
+You give `draw` your picture's colors and depths, a camera and a list of cables, and it changes the colors.
+To try it, make a project with `stet new demo tool empty`, and in that folder run
+`stet add PATH/TO/THIS/FOLDER bridge/cables`. Save this program as src/main.stet, and run it with
+`stet run src/main.stet`. It prints 0.10.
 
 ```stet
 import shading { black, white }
@@ -100,7 +106,6 @@ cables.draw(edit colors, depths, camera, [wire], haze: haze)
 - `color: :per_pixel(sky)` gives each pixel its own haze color, such as from a picture of the sky alone.
   It's only borrowed, so make a copy first if it's the picture that you're drawing on.
 - A layer with no falloff hides the sky, while a fog bank leaves some of it overhead.
-  `haze_background` leaves a pixel as it was if its depth is NaN, zero or negative.
 - In both calls, a ray that's level to within rounding counts as level. The limit is a slope of
   1e-14 × (1 + s / d), and never over 1e-6. Here d is the distance from the eye to the target, and s
   is |x × down.x| + |y × down.y| + |z × down.z| at the eye, for a `down` of length 1.
@@ -151,84 +156,54 @@ Ends and tight bends are estimated.
 flight toward a suspension bridge with 412 cables, and fog.png, in which its towers rise out of a fog
 bank.
 
-bench/main.stet is built the same way. On four cores and with no haze, it draws a bridge of 764 cables
-in 2 to 9 ms at 1920x1080, and in 4 to 40 ms at 3840x2160. Rays are cast wherever a tube meets itself,
-so one that's seen exactly edge on takes 1 to 2 ms if it's as high as a 1080p picture. A tight fold that
-fills a 4K picture takes seconds, and so does the view from inside a tube through the longest lens.
-Where many cables share each pixel it's slower: 1,000 tubes that cross each other all over a 1080p
-picture take about 0.1 s, and a bundle of 100,000 that all touch takes 1.5 s for a few pixels.
+## Speed
+These times are for four cores and no haze. bench/main.stet is built as the demo is, and measures your own.
+- A bridge of 764 cables takes 2 to 9 ms at 1920x1080, and 4 to 40 ms at 3840x2160.
+- A tube takes longer wherever it bends or hides itself. One that's seen exactly edge on takes 1 to 2 ms if
+  it's as high as a 1080p picture, and a tight bend that fills a 4K picture takes seconds.
+- Looking along a near cable through a long lens can take minutes. The demo's main cable alone, seen in 4K
+  from (−40, 60, 0) toward (0, 60, 0), takes 0.7 s in a view 9 degrees high. At 1 degree it takes 33 s, or
+  77 s with bands, and a longer lens takes longer still.
+- It's slower where many cables share each pixel. 1,000 tubes that cross all over a 1080p picture take
+  about 0.1 s, and a bundle of 100,000 that all touch takes 1.5 s for a few pixels.
 
 ## What's proved
-`draw` divides each cable into straight segments. A *sample* is the coverage, depth and light that one
-pixel sees of one segment. Each time a cable passes through a pixel in view, its samples there make one
-*layer*, and the pixel's layers are blended over the background.
+`draw` divides each cable into straight pieces, measures what each pixel sees of them, and blends the
+results. **The proofs take those measurements as given,** so they don't show that a cable is in the right
+place, or appears at all. That includes the second look at a pixel in which a cable bends or hides itself,
+which they assume gives an answer. Beyond that, these hold for every call:
 
-**The proofs take the segments and their samples as given.** That those are right is only tested, and
-so is that a cable shows up at all. The same goes for a pixel in which a cable turns, doubles back or
-is seen along its length, where the layer's coverage, light and depth are worked out again from all of
-its segments there. The prover assumes that this code returns an answer.
-
-These hold for every call of `draw`:
-- **It always ends, and nothing in the package panics,** short of running out of memory.
-- **A refused call changes no pixel.** It's refused exactly when there's the wrong count of colors or
-  depths, a color isn't finite, a number is out of range, or `down` or `to_sun` has no direction. That
-  covers the cables, their bands, the light and the haze, but not the values in the background. That the
-  error names the right cable and fault is only tested.
-- **Sharing the rows among cores changes nothing.** Each pixel gets exactly the color that picture.stet
-  works out for that pixel alone.
-- **A hidden pixel stays exactly as it was.** A pixel is hidden if no sample is in front of its depth.
-  Whatever the samples say, it's also hidden if every cable in the call is wholly behind that depth,
-  going by the cable's nearer end, less its radius and any sag toward the camera.
-- **No join is skipped or painted twice.** Neighboring segments that touch a pixel make just one layer,
-  from the sample in view that covers the most. That a cable's segments meet end to end, and are kept as
-  neighbors, is only tested.
-- **Nearer layers are blended over farther ones,** and none is lost or repeated. The order of the
-  cables only matters for layers at the same depth. If two layers are so close that the deeper could
-  really be in front, it may be painted on the nearer, which changes only that one's color. Which layers
-  are close, and how much is painted, are only tested.
-- **Haze and bands change only the colors of a pixel's layers,** and not their number, coverage or
-  order. A haze with no density changes nothing.
-- **A cable and a background surface at the same depth in a pixel get the same haze,** if both calls
-  are given the same camera, haze and `down`. How much haze they get is only tested.
-- **A band is lit and hazed as a cable of its color is,** in a pixel that's found to see only one of the
-  two colors. Finding which band a pixel sees is only tested. So is mixing the colors, at a band's edge
-  and where distant bands fade.
-- **A cable under a pixel wide becomes a strip one pixel wide, whose opacity is its true width.** A wider
-  one becomes a solid strip of its own width. Measuring that width, fading a ribbon's ends and finding how
-  much of each pixel the strip covers are only tested.
-
-`haze_background` always ends too. It's refused exactly when the picture's size, `down` or the haze is
-wrong, and then changes no pixel. It leaves a pixel exactly as it was if its depth is NaN, zero or
-negative, or if the haze has no density.
+- **Both calls always end, and never panic** unless memory runs out.
+- **A refused call changes no pixel.** A call is refused exactly when a list has the wrong size, a color
+  isn't finite, a number is out of range, or `down` or `to_sun` has no direction. The background's own values
+  aren't checked. That the error names the right cable and fault is only tested.
+- **The picture is the same on any number of cores.**
+- **A pixel stays exactly as it was if the cables are hidden there.** That's so if nothing was measured to be
+  in front of its depth. It's also so, whatever was measured, if every cable is wholly behind that depth,
+  going by its nearer end, less its radius and any sag toward the camera.
+- **No join between pieces is skipped or drawn twice.** Neighboring pieces count once in a pixel that they
+  share. That the pieces meet end to end, and are kept as neighbors, is only tested.
+- **Nearer cables are blended over farther ones,** and none is lost or repeated. Their order in the list
+  only matters at equal depths. Where two nearly touch, the deeper may tint the nearer, and when and how much
+  it does is only tested.
+- **A cable under a pixel wide is drawn one pixel wide, with its true width as its opacity.** A wider one is
+  solid, at its own width. Measuring that width, fading the ends and smoothing the edges are only tested.
+- **Haze and bands change only a cable's color,** and not what it covers or its order in depth.
+- **A band is lit and hazed as a cable of its color is,** in a pixel that's found to see just one of the two
+  colors. Finding the band, and mixing the colors, are only tested.
+- **A cable and the background get the same haze at the same depth in a pixel,** if both calls have the same
+  camera, haze and `down`. How much they get is only tested. A haze with no layers or no density changes
+  nothing, and `haze_background` leaves a pixel exactly as it was if its depth is NaN, zero or negative.
 
 ## What's only tested
-All of the geometry and lighting, and so that a cable is in the right place, is as wide as it should
-be, never breaks into dashes, and has no step from tube to ribbon. So are the camera and its limits.
-- Whole pictures are compared with a tracer that shares no code with the package, under any sun, from
-  a camera that's turned any way and over a deck with any slope. Pixels in which the depths of two
-  things overlap are left out.
-- A cable has its true width at any slope and across its joins, keeps its brightness as it moves, and
-  is lit evenly across its joins. A tightly folded tube lets no more than an eighth of the background
-  through a pixel that it fills, and has no specks of the wrong light.
-- A cable covers the same pixels whichever end is its start, and a tube's edge is smooth even a tenth
-  of its radius from the eye.
-- A cable that grazes the deck, is only a pixel long or doubles back keeps to the limits above.
-  Those for a dot that recedes steeply, or is far off the view's axis, were only measured.
-- As the view slides over a cable's turn in steps of 0.005 of a pixel, from in line with it and in any
-  sun or an even haze, no pixel of a ribbon changes by over 0.04, nor one of a tube by over 0.07.
-- A wire on, beside or across a cable is as strong as it is alone, from any side and in either order.
-  One that's inside or behind it is hidden wherever the cable covers, and fades as it goes behind the
-  rim. The limits for cables that touch, and for bands at a turn, were only measured.
-- The outlines leave nothing out: a plain painter that samples every segment at every pixel gives
-  exactly the same picture.
-- The share of its color that a point keeps in haze is compared with a sum of densities along its ray.
-  It's from 0 to 1 and never NaN, and has no seam at a level ray or at an infinite depth. The horizon
-  is in the same row whichever way is down, up to 1e7 from the origin.
-- Hazy tubes and ribbons are compared with the tracer, and a cable that's seen along its length has no
-  specks of the wrong haze. Haze grows steadily along a cable that recedes from a tube to a ribbon.
-- Bands are compared with the tracer's from any side, on tubes, ribbons and folded tubes, so they stay
-  where they're painted. So are those on a face that `near` cuts. A cable's length is compared
-  with many short steps along it.
-- A band's edge glides across the pixels, bands that are too short to show don't sparkle, and a distant
-  banded cable keeps its color as it drifts. The limit for a hairpin's tip was only observed.
-- The ends of each range are tried, and so is the demo's bridge in 4K: plain, in fog and with bands.
+How the cables look is tested, and not proved. That covers the camera, where a cable is, how wide and how
+bright it is, where its bands are and how much haze it gets. It also covers the promises that a cable doesn't
+break into dashes or sparkle, has no step from tube to ribbon, and shows on a cable that it lies on.
+
+The tests compare random pictures with those of a separate ray tracer, except in pixels where the depths of
+two things overlap. They also slide the view over a cable's bend by 0.005 of a pixel at a time, and allow no
+pixel to change by over 0.04 on a ribbon or 0.07 on a tube. Others try the ends of each range, a horizon up
+to 1e7 from the origin, and the demo's bridge in 4K.
+
+Most of the limits above have tests. Those for the order of cables that touch, for bands in a tight bend, and
+for a tiny cable that recedes steeply or is far off the view's axis were only measured.
