@@ -116,8 +116,6 @@ inline fn Probing.new(sighting: Sighting, notes_met: Bool) -> Probing {
   is_backward = sighting.comes_nearer()
   var probe = Probe(), met: [Size; probe_rays] = [run.first_segment; probe_rays]
   for step in 0..run.last_segment - run.first_segment + 1 {
-    invariant every number in met { sighting.has(number) }
-
     number = if is_backward { run.last_segment - step } else { run.first_segment + step }
     cast_probe(edit probe, parts[number].segment, sighting.column(), sighting.row(), spot.depth)
     for ray in 0..probe_rays {

@@ -110,6 +110,7 @@ inline fn Layers.blend_few(self, at: Size, background: Rgb, spot: ProofOnly<Spot
   (last, previous) = (@links[at].layer, @links[at].previous)
   proof last_link(@links, @links[at].pixel, at + 1, @links.size)
   if previous == 0 {
+    // Blending a list of one layer just puts it over the background.
     proof blend.one_alone(last, spot, background)
     return last.over(background)
   }

@@ -152,6 +152,8 @@ pub proof fn bands_change_only_colors(banded: [Strand], plain: [Strand], air: Ai
   if banded.size > 0 {
     last = banded.size - 1
     bands_change_only_colors(banded[..last], plain[..last], air, spot)
+
+    // The same parts give the same runs, and so the same layers but for their colors.
     run.runs_depend_only_on_parts(banded[last], plain[last], banded[last].parts.size, spot)
   }
 }

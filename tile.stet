@@ -123,6 +123,8 @@ fn Tile.drain(self, edit stroke: Stroke, edit batch: Batch, strand: Strand, numb
   batch.sample(strand.parts[number].segment)
   for index in 0..batch.size {
     invariant @has_runs_partly(stroke, strand, number)
+
+    // The pixels before this one in the batch have had their samples.
     invariant every i in 0..index { @is_done(stroke, strand, number, batch.pixels[i]) }
 
     pixel = batch.pixels[index]
