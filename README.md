@@ -11,7 +11,7 @@ rest of the picture.
 
 ## Drawing cables
 You give `draw` your picture's colors and depths, a camera and a list of cables, and it changes the colors.
-To try it, make a project with `stet new demo tool empty`, and in that folder run
+To try it, make a project with `stet new flyover tool empty`, and in that folder run
 `stet add PATH/TO/THIS/FOLDER bridge/cables`. Save this program as src/main.stet, and run it with
 `stet run src/main.stet`. It prints 0.10.
 

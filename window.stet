@@ -18,9 +18,9 @@ pub data Window { middle: F64, size: F64, start_cap: F64 = 0.0, end_cap: F64 = 0
 pub fn Window.of(segment: Segment, column: F32, row: F32, curvature: vectors.Vec3<F64>) -> Window {
   through = segment.grid.through(column, row)
   (straight, outward) = if segment.capsule.contains(through * segment.near) {
-    on_cut_face(segment, through)
+    cut_face_window(segment, through)
   } else {
-    on_surface(segment, through)
+    surface_window(segment, through)
   }
 
   // Bands are square to the curve, so they fan out on the outside of a bend. If they were square to
@@ -36,7 +36,7 @@ pub fn Window.of(segment: Segment, column: F32, row: F32, curvature: vectors.Vec
 }
 
 // Returns the window on a straight tube's cut face, and the way to the pixel from the axis.
-inline fn on_cut_face(segment: Segment, through: Vec3) -> (Window, vectors.Vec3<F64>) {
+inline fn cut_face_window(segment: Segment, through: Vec3) -> (Window, vectors.Vec3<F64>) {
   Capsule { start, axis, radius, .. } = segment.capsule
   along = (through * segment.near - start).dot(axis)
   (size, cap) = (F64(segment.near * segment.grid.pixel_size), F64(radius))
@@ -45,7 +45,7 @@ inline fn on_cut_face(segment: Segment, through: Vec3) -> (Window, vectors.Vec3<
 }
 
 // Returns the same for its surface.
-inline fn on_surface(segment: Segment, through: Vec3) -> (Window, vectors.Vec3<F64>) {
+inline fn surface_window(segment: Segment, through: Vec3) -> (Window, vectors.Vec3<F64>) {
   capsule = segment.capsule
   Capsule { start, axis, radius, .. } = capsule
   approach = capsule.approach(through)
