@@ -1,8 +1,7 @@
 // Worked examples of haze. Unless one says otherwise, the picture is black and infinitely deep, the
 // eye is at the origin and looks along -z, cables are black and the haze is white.
 
-import arrays
-import cables { Cable, Camera, Haze, HazeLayer, draw, haze_background }
+import cables { Cable, Camera, Haze, HazeLayer, Vec3, draw, haze_background }
 import random
 import shading { Rgb, black, gray, rgb, white }
 import vectors { vec3 }
@@ -130,11 +129,14 @@ test "a cable's haze doesn't change as the camera turns" {
 
 // Returns the middle of a picture of a bar, from straight behind or above the origin.
 fn bar_from(height: F64, cable: Cable, haze: Haze, is_z_up: Bool) -> Rgb {
-  points = [vec3(0.0, height, 0.0), vec3(0.0, 1.0, 0.0), cable.start, cable.end]
-  [eye, up, start, end] =
-    arrays.map(points, point => if is_z_up { with_z_up(point) } else { point })
+  (eye, up) = (turned(vec3(0.0, height, 0.0), is_z_up), turned(vec3(0.0, 1.0, 0.0), is_z_up))
+  (start, end) = (turned(cable.start, is_z_up), turned(cable.end, is_z_up))
   camera = Camera(eye, start.mix(end, 0.5), side, side, 10.0, up)
   drawn([Cable { ..cable, start, end }], camera, haze: haze, sagging: -up)[middle]
+}
+
+fn turned(point: Vec3, is_z_up: Bool) -> Vec3 {
+  if is_z_up { with_z_up(point) } else { point }
 }
 
 test "a fog bank thins with height, and layers add, whichever way is up" {
