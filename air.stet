@@ -73,7 +73,13 @@ fn Air.transmittance(self, column: Int, row: Int, depth: F32) -> F64 {
   rounded_rise = -ray.dot(@down) / length
   rise = if rounded_rise.abs() <= @level_rise { 0.0 } else { rounded_rise }
   var total = 0.0
-  for profile in @profiles { total += profile.integral(rise, @start, distance) }
+  for profile in @profiles {
+    total += profile.integral(rise, @start, distance)
+
+    // This also keeps the loop from being vectorized, which slows a haze of just a few layers.
+    if total == F64.infinity() { return 0.0 }
+  }
+
   (-total).exp()
 }
 

@@ -245,21 +245,23 @@ inline fn add_marks(
       mark.run.sample
     }
 
-    var layer = Layer {
-      depth: sample.depth,
-      coverage: sample.coverage,
-      color: strand.from_ambient + strand.from_sun * sample.exposure,
-      depth_margin: strand.parts[mark.run.first_segment].body.depth_margin,
-      body: strand.parts[mark.run.first_segment].body,
-    }
-
+    var color = strand.from_ambient + strand.from_sun * sample.exposure
     if is_banded and strand.banding is some(banding) {
-      layer.color = banding.color(layer.color, sample.exposure, sighting_of(mark, strand, tile))
+      color = banding.color(color, sample.exposure, sighting_of(mark, strand, tile))
     }
 
     if is_hazy {
       spot = tile.spot(mark.pixel)
-      layer.color = air.hazed(layer.color, spot.column, spot.row, sample.depth)
+      color = air.hazed(color, spot.column, spot.row, sample.depth)
+    }
+
+    body = strand.parts[mark.run.first_segment].body
+    layer = Layer {
+      depth: sample.depth,
+      coverage: sample.coverage,
+      color,
+      depth_margin: body.depth_margin,
+      body,
     }
 
     // These steps spare an importer's proof a long search.
