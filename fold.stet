@@ -9,7 +9,6 @@
 // Those pixels are rare, so they're measured again: a tube by rays, and a thin ribbon by the area
 // of each of its glimpses.
 
-import hint
 import ./coverage { larger }
 import ./glimpse { Glimpse, glimpses, mean_sample }
 import ./probe { Probe, probe_rays }
@@ -48,8 +47,6 @@ pub inline fn may_be_folded(run: Run) -> Bool {
 pub fn folded_sample(sighting: Sighting) -> Sample {
   claim result.depth > 0.0
 
-  // Folds are rare, so they're kept out of the loop over a tile's runs.
-  hint.no_inline()
   fold = Fold(sighting, sighting.is_bent(), notes_met: false)
   var sample = mean_sample(fold.glimpses) else sighting.run.sample
 
@@ -81,8 +78,6 @@ pub inline fn mean_seen(sighting: Sighting, value: fn(Look) -> F64) -> F64 {
 // In a bend, a pixel can see parts of the cable that are far apart along it, and one can hide
 // another. Returns none if it finds none of them.
 fn mean_in_bend(sighting: Sighting, value: fn(Look) -> F64) -> F64? {
-  // Inside `draw_tile`, the probe's loop would get 512-bit vectors, and take a tenth longer.
-  hint.no_inline()
   fold = Fold(sighting, is_bent: true, notes_met: true)
   by_area = mean_by_area(sighting, fold.glimpses, value)
   probing = fold.probing else return by_area
@@ -123,8 +118,12 @@ inline fn Probing.new(sighting: Sighting, notes_met: Bool) -> Probing {
   for step in 0..run.last_segment - run.first_segment + 1 {
     number = if is_backward { run.last_segment - step } else { run.first_segment + step }
     cast_probe(edit probe, parts[number].segment, sighting.column(), sighting.row(), spot.depth)
-    for ray in 0..probe_rays {
-      if notes_met and probe.taken[ray] > 0.5 { met[ray] = number }
+
+    // Most of a long run's segments take no ray, and it's a tenth faster to test for that first.
+    if notes_met and probe.taken.any(share => share > 0.5) {
+      for ray in 0..probe_rays {
+        if probe.taken[ray] > 0.5 { met[ray] = number }
+      }
     }
   }
 
